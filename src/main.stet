@@ -11,9 +11,11 @@ import server/members
 import server/saved_state
 import ./accounts
 import ./state { database, operator_role }
+import ./components
 
 fn add_routes(edit router: http.Router<Text>) {
   accounts.add_routes(edit router)
+  components.add_routes(edit router)
   router.health("/healthz", () => true)
 }
 

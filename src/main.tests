@@ -8,12 +8,21 @@ import ./portal { hire, signed_in, with_server }
 with scenarios
 
 fn set_up_agency(name: Str) -> Customer {
-  Customer { people: [hire(name, name)], staff: [signed_in("operator")], staff_only: ["/people/*"] }
+  (person, spare) = (hire(name, name), signed_in(name))
+  expect person.put("/components/{name}", `{"servers":2,"spare":1}`).status() == 201
+  Customer {
+    people: [person],
+    staff: [signed_in("operator")],
+    staff_only: ["/people/*"],
+    leavers: [(spare, spare.new_request("POST", "/logout", ""))],
+  }
 }
 
 test "each route refuses those who may not use it" {
   set_time_limit(5m)
-  access_test.run(with_server, set_up_agency)
+
+  // The agencies share one portal, so they all see what each has listed.
+  access_test.run(with_server, set_up_agency, [:shared("GET /*")])
 }
 
 test "no sequence of requests breaks a rule" (seed: request_search.Seed) {

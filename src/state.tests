@@ -18,3 +18,24 @@ test "only an operator says who is in an agency" {
   expect broken_rule(State {}, "ann", state => state.people.put("ann", ann))
     == "only an operator says who is in an agency"
 }
+
+const db = Component { agency: "motor", servers: 3, spare: 1, release: "" }
+
+// Ann is in the agency that owns db, and Bo is in another.
+fn portal() -> State {
+  var state = State {}
+  state.people.put("ann", Person { agency: "motor" })
+  state.people.put("bo", Person { agency: "tax" })
+  state.components.put("db", db)
+  state
+}
+
+test "only its agency changes a component" {
+  rule = "only its agency changes a component"
+  taken = Component { ..db, agency: "tax" }
+  expect broken_rule(portal(), "ann", state => state.components.remove("db")) == ""
+  expect broken_rule(portal(), each("bo", "operator", ""), state => state.components.remove("db"))
+    == rule
+  expect broken_rule(portal(), each("ann", "bo"), state => state.components.put("db", taken))
+    == rule
+}

@@ -1,0 +1,62 @@
+// The routes by which agencies list their components and spare capacity.
+import error
+import json { Json }
+import server/http { Request, Response, SignedIn }
+import server/verbs { Verbs }
+import ./access
+import ./catalog { Component, Release, ServerCount, max_components }
+import ./names { Name }
+import ./state { database }
+
+pub fn add_routes(edit router: http.Router<Text>) {
+  router.read("GET /components", list)
+  router.read("GET /components/:name", show)
+  router.write("PUT /components/:name", save)
+  router.write("DELETE /components/:name", remove)
+}
+
+data ComponentView is Json { name: Name, agency: Name, servers: Int, spare: Int, release: Text }
+data ComponentList is Json { components: List<ComponentView> }
+
+fn view(name: Name, component: Component) -> ComponentView {
+  Component { agency, servers, spare, release } = component
+  ComponentView { name, agency, servers, spare, release }
+}
+
+fn list(_: SignedIn<Text>, request: Request) -> ComponentList {
+  database.read(request, state => {
+    ComponentList { components: state.components.all().map(row => view(row.key(), row.value())) }
+  })
+}
+
+fn show(_: SignedIn<Text>, request: Request, name: Name) -> ComponentView {
+  database.read(request, state => view(name, error.found(state.components.get(name))))
+}
+
+data ComponentForm is Json { servers: ServerCount, spare: ServerCount, release: Release = "" }
+
+fn save(caller: SignedIn<Text>, request: Request, name: Name, form: ComponentForm) -> Response {
+  ComponentForm { servers, spare, release } = form
+  if spare >= servers { fail error.bad_request("spare must be less than servers") }
+
+  database.write(request, caller, (state, tx) => {
+    component = Component { agency: access.agency(state, tx), servers, spare, release }
+    previous = state.components.get(name)
+    if previous is some(listed) {
+      access.check_owner(state, tx, listed.agency)
+    } else if state.components.size() >= max_components {
+      fail error.conflict("the portal has too many components", code: "quota")
+    }
+
+    state.components.put(name, component)
+    http.json_of(if previous is none { 201 } else { 200 }, view(name, component))
+  })
+}
+
+fn remove(caller: SignedIn<Text>, request: Request, name: Name) -> Response {
+  database.write(request, caller, (state, tx) => {
+    _ = access.own_component(state, tx, name)
+    state.components.remove(name)
+    http.empty(204)
+  })
+}

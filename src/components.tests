@@ -1,0 +1,36 @@
+import server/scenarios
+import ./portal { hire, signed_in, with_server }
+
+with scenarios
+
+test "an agency lists, changes and removes a component" {
+  with_server(() => {
+    ann = hire("ann", "motor")
+    expect ann.put("/components/db", `{"servers":3,"spare":1}`).status() == 201
+    expect ann.put("/components/db", `{"servers":4,"spare":2,"release":"v2"}`).status() == 200
+    expect ann.get("/components").json_at("components")
+      == `[{"name":"db","agency":"motor","servers":4,"spare":2,"release":"v2"}]`
+    expect ann.delete("/components/db").status() == 204
+    expect ann.get("/components/db").status() == 404
+  })
+}
+
+test "a component needs at least one server that isn't spare" {
+  with_server(() => {
+    ann = hire("ann", "motor")
+    for body in [`{"servers":2,"spare":2}`, `{"servers":0,"spare":0}`, `{"servers":2,"spare":-1}`] {
+      expect ann.put("/components/db", body).status() == 400
+    }
+  })
+}
+
+test "other agencies and operators see a component, but can't change it" {
+  with_server(() => {
+    expect hire("ann", "motor").put("/components/db", `{"servers":3,"spare":1}`).status() == 201
+    for other in [hire("bo", "tax"), signed_in("operator")] {
+      expect other.put("/components/db", `{"servers":3,"spare":2}`).status() == 403
+      expect other.delete("/components/db").status() == 403
+      expect other.get("/components/db").int_at("spare") == 1
+    }
+  })
+}
