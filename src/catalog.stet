@@ -1,7 +1,9 @@
 // What the agencies list about the portal.
+import ./calendar { ProtectedDates }
 import ./names { Name }
 
 pub const max_components = 1_000
+pub const max_tasks = 1_000
 
 pub type ServerCount = Int where 0 <= it <= 1_000
 pub type Release = Text where it.char_count() <= 100
@@ -10,3 +12,17 @@ pub type Release = Text where it.char_count() <= 100
 // is the agency's own label for what's deployed there.
 pub data Component { agency: Name, servers: ServerCount, spare: ServerCount, release: Release }
   where spare < servers
+
+pub type ComponentNames = List<Name> where 1 <= it.size <= 50, "must have 1 to 50 components"
+
+// How many percentage points a task's success may fall by in a drill.
+pub type Tolerance = Int where 0 <= it <= 10
+
+// Something that citizens do on the portal, such as renewing a license.
+pub data Task {
+  agency: Name,
+  components: ComponentNames,
+  tolerance: Tolerance,
+  time_zone: Text,
+  protected_dates: List<ProtectedDates>,
+}

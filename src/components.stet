@@ -56,6 +56,10 @@ fn save(caller: SignedIn<Text>, request: Request, name: Name, form: ComponentFor
 fn remove(caller: SignedIn<Text>, request: Request, name: Name) -> Response {
   database.write(request, caller, (state, tx) => {
     _ = access.own_component(state, tx, name)
+    if not state.tasks_using(name).is_empty() {
+      fail error.conflict("a task still depends on it", code: "in_use")
+    }
+
     state.components.remove(name)
     http.empty(204)
   })

@@ -12,10 +12,12 @@ import server/saved_state
 import ./accounts
 import ./state { database, operator_role }
 import ./components
+import ./public_tasks
 
 fn add_routes(edit router: http.Router<Text>) {
   accounts.add_routes(edit router)
   components.add_routes(edit router)
+  public_tasks.add_routes(edit router)
   router.health("/healthz", () => true)
 }
 

@@ -3,13 +3,15 @@
 import server/access_test { Customer }
 import server/request_search
 import server/scenarios
-import ./portal { hire, signed_in, with_server }
+import ./portal { add_component, hire, task_json, signed_in, with_server }
 
 with scenarios
 
 fn set_up_agency(name: Str) -> Customer {
   (person, spare) = (hire(name, name), signed_in(name))
-  expect person.put("/components/{name}", `{"servers":2,"spare":1}`).status() == 201
+  add_component(person, name)
+  add_component(person, "{name}-unused")
+  expect person.put("/tasks/{name}", task_json([name], "2027-04-15")).status() == 201
   Customer {
     people: [person],
     staff: [signed_in("operator")],
@@ -21,8 +23,9 @@ fn set_up_agency(name: Str) -> Customer {
 test "each route refuses those who may not use it" {
   set_time_limit(5m)
 
-  // The agencies share one portal, so they all see what each has listed.
-  access_test.run(with_server, set_up_agency, [:shared("GET /*")])
+  // The agencies share one portal, so they all see what each has listed, and a task may depend on
+  // any agency's component.
+  access_test.run(with_server, set_up_agency, [:shared("GET /*"), :shared("PUT /tasks/:name")])
 }
 
 test "no sequence of requests breaks a rule" (seed: request_search.Seed) {

@@ -26,3 +26,20 @@ pub fn hire(name: Str, agency: Str) -> TestClient {
   expect signed_in("operator").post("/people", person_json(name, agency)).status() == 201
   signed_in(name)
 }
+
+// Lists a component that has two servers, and can spare one.
+pub fn add_component(owner: TestClient, name: Str) {
+  expect owner.put("/components/{name}", `{"servers":2,"spare":1}`).status() == 201
+}
+
+data Dates is json.Json { first: Text, last: Text }
+
+pub fn task_json(components: [Str], protected_date: Str? = none) -> Text {
+  var dates = List<Dates>()
+  if protected_date is some(date) { dates.push(Dates { first: date, last: date }) }
+  json.object()
+    .put("components", components.map(name => "{name}"))
+    .put("time_zone", "UTC")
+    .put("protected_dates", dates)
+    .finish()
+}

@@ -2,28 +2,42 @@
 import server/saved_state { Tx }
 import server/store
 import ./names { Name }
-import ./catalog { Component }
+import ./catalog { Component, Task }
 
 // Operators run the portal. They manage accounts, but belong to no agency.
 pub const operator_role = 1
 
 pub data Person { agency: Name }
 
+pub data TaskIndexes { component: store.Index<Name> }
+
+pub TaskIndexes is store.Indexes<Name, Task> {
+  fn add_keys(edit self, _name: Name, task: Task) {
+    for component in task.components { @component.add(component) }
+  }
+}
+
 pub type State {
   pub people: store.Table<Text, Person> = store.Table(),  // by account id
   pub components: store.Table<Name, Component> = store.Table(),
+  pub tasks: store.Table<Name, Task, store.InMemory, TaskIndexes> = store.Table(),
 }
 
 pub State is store.Tables
 
 pub const database = saved_state.Database<State>.new()
 
+// The tasks that a drill on this component would affect, by name.
+pub fn State.tasks_using(self, component: Name) -> List<(Name, Task)> {
+  @tasks.all_with_key(it => it.component, component).to_list()
+}
+
 pub State is saved_state.Stored {
   keeps_members = true
 
   fn rules(before: State, after: State, edit tx: Tx) {
     // A new table won't compile until it's listed here. Give it a rule, or write `name: _`.
-    State { people, components } = after
+    State { people, components, tasks } = after
 
     by_operator = people.all_changes(before.people, (_, _, _) => tx.role >= operator_role)
     tx.guard_rule("only an operator says who is in an agency", by_operator)
@@ -34,5 +48,22 @@ pub State is saved_state.Stored {
     })
 
     tx.guard_rule("only its agency changes a component", own_components)
+
+    own_tasks = tasks.all_changes(before.tasks, (_, was, task) => {
+      (was is none or was?.agency == agency) and (task is none or task?.agency == agency)
+    })
+
+    tx.guard_rule("only its agency changes a task", own_tasks)
+
+    none_unknown = tasks.all_changes(before.tasks, (_, _, changed) => {
+      task = changed else return true
+      task.components.all(name => components.has(name))
+    })
+
+    none_removed = components.all_changes(before.components, (name, _, component) => {
+      component is not none or after.tasks_using(name).is_empty()
+    })
+
+    tx.guard_rule("a task's components are listed", none_unknown and none_removed)
   }
 }

@@ -39,3 +39,23 @@ test "only its agency changes a component" {
   expect broken_rule(portal(), each("ann", "bo"), state => state.components.put("db", taken))
     == rule
 }
+
+fn task_on(take components: List<Name>) -> Task {
+  Task { agency: "tax", components, tolerance: 2, time_zone: "UTC", protected_dates: [] }
+}
+
+test "only its agency changes a task" {
+  var before = portal()
+  before.tasks.put("file", task_on(["db"]))
+  expect broken_rule(before, "bo", state => state.tasks.remove("file")) == ""
+  expect broken_rule(before, "ann", state => state.tasks.remove("file"))
+    == "only its agency changes a task"
+}
+
+test "a task's components are listed" {
+  rule = "a task's components are listed"
+  var before = portal()
+  before.tasks.put("file", task_on(["db"]))
+  expect broken_rule(before, "bo", state => state.tasks.put("pay", task_on(["web"]))) == rule
+  expect broken_rule(before, "ann", state => state.components.remove("db")) == rule
+}
