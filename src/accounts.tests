@@ -17,3 +17,24 @@ test "only an operator adds a person, whose account survives a crash" {
     expect try_login("bo", "bo password").status() == 401
   })
 }
+
+test "a person who's removed is signed out" {
+  with_server(() => {
+    (ann, operator) = (hire("ann", "motor"), signed_in("operator"))
+    id = operator.get("/people").text_at("people.0.id")
+    expect ann.delete("/people/{id}").status() == 403
+    expect operator.delete("/people/{id}").status() == 204
+    expect ann.get("/tasks").status() == 401
+    expect operator.get("/people").int_at("people.size") == 0
+  })
+}
+
+test "a person replaces the password that the operator gave them" {
+  with_server(() => {
+    ann = hire("ann", "motor")
+    change = `{"old_password":"ann password","password":"only ann knows"}`
+    expect ann.put("/password", change).status() == 200
+    expect try_login("ann", "ann password").status() == 401
+    expect try_login("ann", "only ann knows").status() == 200
+  })
+}
