@@ -1,4 +1,5 @@
 // What the agencies list about the portal.
+import json { Json }
 import ./calendar { ProtectedDates }
 import ./names { Name }
 
@@ -26,3 +27,12 @@ pub data Task {
   time_zone: Text,
   protected_dates: List<ProtectedDates>,
 }
+
+// What a drill does to one server.
+pub type Fault = slow | missing
+pub Fault is Json
+
+pub type DrillSeconds = Int where 30 <= it <= 300
+
+// Allows drills of one fault on one component. Each lasts `seconds`, and is over by `until`.
+pub data Approval { seconds: DrillSeconds, until: Moment, approved_by: Text }

@@ -4,7 +4,7 @@ import json { Json }
 import server/http { Request, Response, SignedIn }
 import server/verbs { Verbs }
 import ./access
-import ./catalog { Component, Release, ServerCount, max_components }
+import ./catalog { Component, Fault, Release, ServerCount, max_components }
 import ./names { Name }
 import ./state { database }
 
@@ -60,6 +60,7 @@ fn remove(caller: SignedIn<Text>, request: Request, name: Name) -> Response {
       fail error.conflict("a task still depends on it", code: "in_use")
     }
 
+    for fault in Fault.all { state.approvals.remove((name, fault.name)) }
     state.components.remove(name)
     http.empty(204)
   })

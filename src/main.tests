@@ -3,15 +3,18 @@
 import server/access_test { Customer }
 import server/request_search
 import server/scenarios
-import ./portal { add_component, hire, task_json, signed_in, with_server }
+import ./portal { add_component, approval_json, hire, task_json, signed_in, with_server }
 
 with scenarios
 
 fn set_up_agency(name: Str) -> Customer {
-  (person, spare) = (hire(name, name), signed_in(name))
+  same_password = "\{\"old_password\":\"{name} password\",\"password\":\"{name} password\"}"
+  expect hire(name, name).put("/password", same_password).status() == 200
+  (person, spare) = (signed_in(name), signed_in(name))
   add_component(person, name)
   add_component(person, "{name}-unused")
   expect person.put("/tasks/{name}", task_json([name], "2027-04-15")).status() == 201
+  expect person.put("/components/{name}/approvals/slow", approval_json(30)).status() == 200
   Customer {
     people: [person],
     staff: [signed_in("operator")],

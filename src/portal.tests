@@ -43,3 +43,7 @@ pub fn task_json(components: [Str], protected_date: Str? = none) -> Text {
     .put("protected_dates", dates)
     .finish()
 }
+
+pub fn approval_json(seconds: Int, until: Str = "2028-01-01T00:00:00Z") -> Text {
+  json.object().put("seconds", seconds).put("until", until).finish()
+}

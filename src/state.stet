@@ -2,7 +2,7 @@
 import server/saved_state { Tx }
 import server/store
 import ./names { Name }
-import ./catalog { Component, Task }
+import ./catalog { Approval, Component, Fault, Task }
 
 // Operators run the portal. They manage accounts, but belong to no agency.
 pub const operator_role = 1
@@ -21,6 +21,7 @@ pub type State {
   pub people: store.Table<Text, Person> = store.Table(),  // by account id
   pub components: store.Table<Name, Component> = store.Table(),
   pub tasks: store.Table<Name, Task, store.InMemory, TaskIndexes> = store.Table(),
+  pub approvals: store.Table<(Name, Text), Approval> = store.Table(),  // by component and fault
 }
 
 pub State is store.Tables
@@ -32,12 +33,19 @@ pub fn State.tasks_using(self, component: Name) -> List<(Name, Task)> {
   @tasks.all_with_key(it => it.component, component).to_list()
 }
 
+// An approval only counts while the person who gave it is in the agency that owns the component.
+pub fn State.approval(self, component: Name, fault: Fault) -> Approval? {
+  approval = try @approvals.get((component, fault.name))
+  approver = try @people.get(approval.approved_by)
+  if @components.get(component)?.agency == approver.agency { approval } else { none }
+}
+
 pub State is saved_state.Stored {
   keeps_members = true
 
   fn rules(before: State, after: State, edit tx: Tx) {
     // A new table won't compile until it's listed here. Give it a rule, or write `name: _`.
-    State { people, components, tasks } = after
+    State { people, components, tasks, approvals } = after
 
     by_operator = people.all_changes(before.people, (_, _, _) => tx.role >= operator_role)
     tx.guard_rule("only an operator says who is in an agency", by_operator)
@@ -65,5 +73,14 @@ pub State is saved_state.Stored {
     })
 
     tx.guard_rule("a task's components are listed", none_unknown and none_removed)
+
+    own_approvals = approvals.all_changes(before.approvals, ((name, _), _, changed) => {
+      approval = changed else return true
+      approval.approved_by == tx.user_id
+        and components.get(name) is some(component)
+        and agency == component.agency
+    })
+
+    tx.guard_rule("only a component's agency approves its drills", own_approvals)
   }
 }

@@ -59,3 +59,14 @@ test "a task's components are listed" {
   expect broken_rule(before, "bo", state => state.tasks.put("pay", task_on(["web"]))) == rule
   expect broken_rule(before, "ann", state => state.components.remove("db")) == rule
 }
+
+fn approve(edit state: State, approved_by: Str) {
+  state.approvals.put(("db", "slow"), Approval { seconds: 60, until: now + 1h, approved_by })
+}
+
+test "only a component's agency approves its drills" {
+  rule = "only a component's agency approves its drills"
+  expect broken_rule(portal(), "ann", state => approve(edit state, "ann")) == ""
+  expect broken_rule(portal(), "bo", state => approve(edit state, each("ann", "bo"))) == rule
+  expect broken_rule(portal(), "ann", state => approve(edit state, "bo")) == rule
+}

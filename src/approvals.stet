@@ -1,0 +1,59 @@
+// The routes by which a component's owner allows drills on it.
+import error
+import json { Json }
+import server/http { Request, Response, SignedIn }
+import server/verbs { Verbs }
+import ./access
+import ./catalog { Approval, DrillSeconds, Fault }
+import ./names { Name }
+import ./state { database }
+
+pub fn add_routes(edit router: http.Router<Text>) {
+  router.read("GET /components/:name/approvals", list)
+  router.write("PUT /components/:name/approvals/:fault", approve)
+  router.write("DELETE /components/:name/approvals/:fault", withdraw)
+}
+
+data ApprovalView is Json { fault: Fault, seconds: Int, until: Moment, approved_by: Text }
+data ApprovalList is Json { approvals: List<ApprovalView> }
+
+fn view(fault: Fault, approval: Approval) -> ApprovalView {
+  Approval { seconds, until, approved_by } = approval
+  ApprovalView { fault, seconds, until, approved_by }
+}
+
+fn list(_: SignedIn<Text>, request: Request, name: Name) -> ApprovalList {
+  database.read(request, state => {
+    _ = error.found(state.components.get(name))
+    approvals = Fault.all.filter_map(fault => view(fault, try state.approval(name, fault)))
+    ApprovalList { approvals }
+  })
+}
+
+data ApprovalForm is Json { seconds: DrillSeconds, until: Moment }
+
+fn approve(
+  caller: SignedIn<Text>,
+  request: Request,
+  name: Name,
+  fault: Fault,
+  form: ApprovalForm,
+) -> Response {
+  database.write(request, caller, (state, tx) => {
+    _ = access.own_component(state, tx, name)
+    if form.until <= tx.now { fail error.bad_request("until must be in the future") }
+
+    approval = Approval { seconds: form.seconds, until: form.until, approved_by: tx.user_id }
+    state.approvals.put((name, fault.name), approval)
+    http.json_of(200, view(fault, approval))
+  })
+}
+
+fn withdraw(caller: SignedIn<Text>, request: Request, name: Name, fault: Fault) -> Response {
+  database.write(request, caller, (state, tx) => {
+    _ = access.own_component(state, tx, name)
+    tx.allow_when_full()
+    state.approvals.remove((name, fault.name))
+    http.empty(204)
+  })
+}

@@ -1,0 +1,54 @@
+import server/scenarios
+import ./portal { add_component, approval_json, hire, signed_in, with_server }
+
+with scenarios
+
+const slow = "/components/db/approvals/slow"
+
+test "only the owner approves a drill, or withdraws its approval" {
+  with_server(() => {
+    ann = hire("ann", "motor")
+    add_component(ann, "db")
+    expect ann.put(slow, approval_json(60)).status() == 200
+    for other in [hire("bo", "tax"), signed_in("operator")] {
+      expect other.put(slow, approval_json(300)).status() == 403
+      expect other.delete(slow).status() == 403
+      expect other.get("/components/db/approvals").int_at("approvals.0.seconds") == 60
+    }
+
+    expect ann.delete(slow).status() == 204
+    expect ann.get("/components/db/approvals").int_at("approvals.size") == 0
+  })
+}
+
+test "an approval is for a short drill, a known fault and a time that hasn't passed" {
+  with_server(() => {
+    ann = hire("ann", "motor")
+    add_component(ann, "db")
+    expect ann.put(slow, approval_json(301)).status() == 400
+    expect ann.put(slow, approval_json(29)).status() == 400
+    expect ann.put(slow, approval_json(60, until: "2027-03-01T08:00:00Z")).status() == 400
+    expect ann.put("/components/db/approvals/fire", approval_json(60)).status() == 404
+  })
+}
+
+test "a component that's listed again doesn't inherit approvals" {
+  with_server(() => {
+    ann = hire("ann", "motor")
+    add_component(ann, "db")
+    expect ann.put(slow, approval_json(60)).status() == 200
+    expect ann.delete("/components/db").status() == 204
+    add_component(ann, "db")
+    expect ann.get("/components/db/approvals").int_at("approvals.size") == 0
+  })
+}
+
+test "an approval lapses when the person who gave it is removed" {
+  with_server(() => {
+    (ann, operator) = (hire("ann", "motor"), signed_in("operator"))
+    add_component(ann, "db")
+    id = ann.put(slow, approval_json(60)).text_at("approved_by")
+    expect operator.delete("/people/{id}").status() == 204
+    expect operator.get("/components/db/approvals").int_at("approvals.size") == 0
+  })
+}
