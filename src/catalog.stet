@@ -5,6 +5,7 @@ import ./names { Name }
 
 pub const max_components = 1_000
 pub const max_tasks = 1_000
+pub const max_agents = 5_000
 
 pub type ServerCount = Int where 0 <= it <= 1_000
 pub type Release = Text where it.char_count() <= 100
@@ -36,3 +37,10 @@ pub type DrillSeconds = Int where 30 <= it <= 300
 
 // Allows drills of one fault on one component. Each lasts `seconds`, and is over by `until`.
 pub data Approval { seconds: DrillSeconds, until: Moment, approved_by: Text }
+
+// A component's name, and the name of one of its servers.
+pub type ServerId = (Name, Name)
+
+// The program on a server that reports its health and carries out drills. `key_id` identifies its
+// key, and isn't a secret.
+pub data Agent { key_id: Text, enrolled_by: Text }

@@ -4,6 +4,7 @@ import json { Json }
 import server/http { Request, Response, SignedIn }
 import server/verbs { Verbs }
 import ./access
+import ./agents
 import ./catalog { Component, Fault, Release, ServerCount, max_components }
 import ./names { Name }
 import ./state { database }
@@ -61,6 +62,10 @@ fn remove(caller: SignedIn<Text>, request: Request, name: Name) -> Response {
     }
 
     for fault in Fault.all { state.approvals.remove((name, fault.name)) }
+    for server in state.agents.all().under(name).keys() {
+      agents.dismiss(edit state, edit tx, server)
+    }
+
     state.components.remove(name)
     http.empty(204)
   })

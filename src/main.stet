@@ -14,12 +14,14 @@ import ./state { database, operator_role }
 import ./components
 import ./public_tasks
 import ./approvals
+import ./agents
 
 fn add_routes(edit router: http.Router<Text>) {
   accounts.add_routes(edit router)
   components.add_routes(edit router)
   public_tasks.add_routes(edit router)
   approvals.add_routes(edit router)
+  agents.add_routes(edit router)
   router.health("/healthz", () => true)
 }
 

@@ -3,7 +3,7 @@
 import server/access_test { Customer }
 import server/request_search
 import server/scenarios
-import ./portal { add_component, approval_json, hire, task_json, signed_in, with_server }
+import ./portal { add_component, approval_json, enrolled, hire, task_json, signed_in, with_server }
 
 with scenarios
 
@@ -15,6 +15,7 @@ fn set_up_agency(name: Str) -> Customer {
   add_component(person, "{name}-unused")
   expect person.put("/tasks/{name}", task_json([name], "2027-04-15")).status() == 201
   expect person.put("/components/{name}/approvals/slow", approval_json(30)).status() == 200
+  _ = enrolled(person, name, "a")
   Customer {
     people: [person],
     staff: [signed_in("operator")],

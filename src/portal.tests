@@ -47,3 +47,9 @@ pub fn task_json(components: [Str], protected_date: Str? = none) -> Text {
 pub fn approval_json(seconds: Int, until: Str = "2028-01-01T00:00:00Z") -> Text {
   json.object().put("seconds", seconds).put("until", until).finish()
 }
+
+// Enrolls a server's agent, and returns a client that has its key.
+pub fn enrolled(owner: TestClient, component: Str, server: Str) -> TestClient {
+  reply = owner.put("/components/{component}/agents/{server}", "")
+  as_user("{component}-{server}").with_login(reply, token_at: "key")
+}

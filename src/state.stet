@@ -2,7 +2,7 @@
 import server/saved_state { Tx }
 import server/store
 import ./names { Name }
-import ./catalog { Approval, Component, Fault, Task }
+import ./catalog { Agent, Approval, Component, Fault, ServerId, Task }
 
 // Operators run the portal. They manage accounts, but belong to no agency.
 pub const operator_role = 1
@@ -17,11 +17,21 @@ pub TaskIndexes is store.Indexes<Name, Task> {
   }
 }
 
+pub data AgentIndexes { caller: store.Index<Text> }
+
+pub AgentIndexes is store.Indexes<ServerId, Agent> {
+  // This is the id that server/api_keys gives a caller who signs in with the key.
+  fn add_keys(edit self, _server: ServerId, agent: Agent) {
+    @caller.add_unique("key:{agent.key_id}")
+  }
+}
+
 pub type State {
   pub people: store.Table<Text, Person> = store.Table(),  // by account id
   pub components: store.Table<Name, Component> = store.Table(),
   pub tasks: store.Table<Name, Task, store.InMemory, TaskIndexes> = store.Table(),
   pub approvals: store.Table<(Name, Text), Approval> = store.Table(),  // by component and fault
+  pub agents: store.Table<ServerId, Agent, store.InMemory, AgentIndexes> = store.Table(),
 }
 
 pub State is store.Tables
@@ -45,7 +55,7 @@ pub State is saved_state.Stored {
 
   fn rules(before: State, after: State, edit tx: Tx) {
     // A new table won't compile until it's listed here. Give it a rule, or write `name: _`.
-    State { people, components, tasks, approvals } = after
+    State { people, components, tasks, approvals, agents } = after
 
     by_operator = people.all_changes(before.people, (_, _, _) => tx.role >= operator_role)
     tx.guard_rule("only an operator says who is in an agency", by_operator)
@@ -82,5 +92,11 @@ pub State is saved_state.Stored {
     })
 
     tx.guard_rule("only a component's agency approves its drills", own_approvals)
+
+    own_agents = agents.all_changes(before.agents, ((name, _), _, _) => {
+      before.components.get(name) is some(component) and agency == component.agency
+    })
+
+    tx.guard_rule("only a component's agency enrolls its agents", own_agents)
   }
 }

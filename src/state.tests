@@ -70,3 +70,10 @@ test "only a component's agency approves its drills" {
   expect broken_rule(portal(), "bo", state => approve(edit state, each("ann", "bo"))) == rule
   expect broken_rule(portal(), "ann", state => approve(edit state, "bo")) == rule
 }
+
+test "only a component's agency enrolls its agents" {
+  agent = Agent { key_id: "1", enrolled_by: "ann" }
+  expect broken_rule(portal(), "ann", state => state.agents.put(("db", "a"), agent)) == ""
+  expect broken_rule(portal(), "bo", state => state.agents.put(("db", "a"), agent))
+    == "only a component's agency enrolls its agents"
+}

@@ -1,0 +1,67 @@
+// The routes by which a component's owner enrolls an agent for each of its servers.
+import error
+import json { Json }
+import server/api_keys
+import server/auth
+import server/http { Request, Response, SignedIn }
+import server/saved_state { Tx }
+import server/verbs { Verbs }
+import ./access
+import ./catalog { Agent, ServerId, max_agents }
+import ./names { Name }
+import ./state { State, database }
+
+pub fn add_routes(edit router: http.Router<Text>) {
+  router.read("GET /components/:name/agents", list)
+  router.write("PUT /components/:name/agents/:server", enroll)
+  router.write("DELETE /components/:name/agents/:server", remove)
+}
+
+data AgentView is Json { server: Name, enrolled_by: Text }
+data AgentList is Json { agents: List<AgentView> }
+
+fn list(_: SignedIn<Text>, request: Request, name: Name) -> AgentList {
+  database.read(request, state => {
+    _ = error.found(state.components.get(name))
+    agents = state.agents.all().under(name).map(row => {
+      AgentView { server: row.key().1, enrolled_by: row.value().enrolled_by }
+    })
+
+    AgentList { agents }
+  })
+}
+
+// A server has one agent, so that it's never counted twice as capacity. Enrolling it again replaces
+// its key. The reply is the only place where the key is shown.
+fn enroll(caller: SignedIn<Text>, request: Request, name: Name, server: Name) -> Response {
+  token = auth.new_token()
+  database.write(request, caller, (state, tx) => {
+    _ = access.own_component(state, tx, name)
+    if state.agents.has((name, server)) {
+      dismiss(edit state, edit tx, (name, server))
+    } else if state.agents.size() >= max_agents {
+      fail error.conflict("the portal has too many agents", code: "quota")
+    }
+
+    key = api_keys.add(edit tx, caller, server, token, rights: :team(team((name, server))))
+    state.agents.insert((name, server), Agent { key_id: key.id, enrolled_by: tx.user_id })
+    http.json_of(201, AgentView { server, enrolled_by: tx.user_id }).with_token("key", token)
+  })
+}
+
+fn remove(caller: SignedIn<Text>, request: Request, name: Name, server: Name) -> Response {
+  database.write(request, caller, (state, tx) => {
+    _ = access.own_component(state, tx, name)
+    _ = error.found(state.agents.get((name, server)))
+    dismiss(edit state, edit tx, (name, server))
+    http.empty(204)
+  })
+}
+
+// To server/api_keys, each server is a team that has one key. A name has no slash.
+fn team(server: ServerId) -> Text { "{server.0}/{server.1}" }
+
+pub fn dismiss(edit state: State, edit tx: Tx, server: ServerId) {
+  api_keys.revoke_team_keys(edit tx, team(server))
+  state.agents.remove(server)
+}
