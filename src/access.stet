@@ -2,7 +2,7 @@
 // their people may read everything. Only the agency that listed something may change it.
 import error
 import server/saved_state { Tx }
-import ./catalog { Component }
+import ./catalog { Component, ServerId }
 import ./names { Name }
 import ./state { State }
 
@@ -23,4 +23,11 @@ pub fn own_component(state: State, tx: Tx, name: Name) -> Component {
   component = error.found(state.components.get(name))
   check_owner(state, tx, component.agency)
   component
+}
+
+// Returns the server whose agent is calling.
+pub fn server(state: State, caller_id: Str) -> ServerId {
+  (id, _) = state.agents.find(it => it.caller, caller_id)
+    else fail error.forbidden("only an enrolled agent may do this", code: "not_an_agent")
+  id
 }

@@ -8,6 +8,7 @@ import server/saved_state { Tx }
 import server/verbs { Verbs }
 import ./access
 import ./catalog { Agent, ServerId, max_agents }
+import ./health { Condition }
 import ./names { Name }
 import ./state { State, database }
 
@@ -17,14 +18,16 @@ pub fn add_routes(edit router: http.Router<Text>) {
   router.write("DELETE /components/:name/agents/:server", remove)
 }
 
-data AgentView is Json { server: Name, enrolled_by: Text }
+data AgentView is Json { server: Name, enrolled_by: Text, condition: Condition }
 data AgentList is Json { agents: List<AgentView> }
 
 fn list(_: SignedIn<Text>, request: Request, name: Name) -> AgentList {
+  now = Clock.now()
   database.read(request, state => {
     _ = error.found(state.components.get(name))
     agents = state.agents.all().under(name).map(row => {
-      AgentView { server: row.key().1, enrolled_by: row.value().enrolled_by }
+      condition = health.condition(state.pulses.get(row.key()), now)
+      AgentView { server: row.key().1, enrolled_by: row.value().enrolled_by, condition }
     })
 
     AgentList { agents }
@@ -45,7 +48,8 @@ fn enroll(caller: SignedIn<Text>, request: Request, name: Name, server: Name) ->
 
     key = api_keys.add(edit tx, caller, server, token, rights: :team(team((name, server))))
     state.agents.insert((name, server), Agent { key_id: key.id, enrolled_by: tx.user_id })
-    http.json_of(201, AgentView { server, enrolled_by: tx.user_id }).with_token("key", token)
+    view = AgentView { server, enrolled_by: tx.user_id, condition: :silent }
+    http.json_of(201, view).with_token("key", token)
   })
 }
 
@@ -64,4 +68,5 @@ fn team(server: ServerId) -> Text { "{server.0}/{server.1}" }
 pub fn dismiss(edit state: State, edit tx: Tx, server: ServerId) {
   api_keys.revoke_team_keys(edit tx, team(server))
   state.agents.remove(server)
+  state.pulses.remove(server)
 }

@@ -15,6 +15,7 @@ import ./components
 import ./public_tasks
 import ./approvals
 import ./agents
+import ./agent_calls
 
 fn add_routes(edit router: http.Router<Text>) {
   accounts.add_routes(edit router)
@@ -22,6 +23,7 @@ fn add_routes(edit router: http.Router<Text>) {
   public_tasks.add_routes(edit router)
   approvals.add_routes(edit router)
   agents.add_routes(edit router)
+  agent_calls.add_routes(edit router)
   router.health("/healthz", () => true)
 }
 

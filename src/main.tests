@@ -3,7 +3,9 @@
 import server/access_test { Customer }
 import server/request_search
 import server/scenarios
-import ./portal { add_component, approval_json, enrolled, hire, task_json, signed_in, with_server }
+import ./portal {
+  add_component, approval_json, enrolled, report_json, hire, task_json, signed_in, with_server,
+}
 
 with scenarios
 
@@ -15,9 +17,10 @@ fn set_up_agency(name: Str) -> Customer {
   add_component(person, "{name}-unused")
   expect person.put("/tasks/{name}", task_json([name], "2027-04-15")).status() == 201
   expect person.put("/components/{name}/approvals/slow", approval_json(30)).status() == 200
-  _ = enrolled(person, name, "a")
+  agent = enrolled(person, name, "a")
+  expect agent.post("/agent/report", report_json([(name, 50, 0)])).status() == 200
   Customer {
-    people: [person],
+    people: [person, agent],
     staff: [signed_in("operator")],
     staff_only: ["/people/*"],
     leavers: [(spare, spare.new_request("POST", "/logout", ""))],
@@ -33,5 +36,6 @@ test "each route refuses those who may not use it" {
 }
 
 test "no sequence of requests breaks a rule" (seed: request_search.Seed) {
-  request_search.run(with_server, seed, set_up_agency)
+  // A report only changes what's in memory.
+  request_search.run(with_server, seed, set_up_agency, except: ["POST /agent/report"])
 }

@@ -1,7 +1,7 @@
 // Helpers for tests that run the real server on a simulated network, disk and clock. Each scene
 // begins just after 09:00 UTC on 2027-03-01.
 import json
-import server/scenarios { Reply, TestClient, anonymous, as_user }
+import server/scenarios { Reply, TestClient, anonymous, as_user, checkpoint }
 import ./main
 
 pub fn with_server(scene: fn()) {
@@ -52,4 +52,25 @@ pub fn approval_json(seconds: Int, until: Str = "2028-01-01T00:00:00Z") -> Text 
 pub fn enrolled(owner: TestClient, component: Str, server: Str) -> TestClient {
   reply = owner.put("/components/{component}/agents/{server}", "")
   as_user("{component}-{server}").with_login(reply, token_at: "key")
+}
+
+pub fn now() -> Moment { Moment.from_ms(checkpoint().at) }
+
+// Each of `counts` is a task, with how many attempts succeeded and failed.
+pub fn report_json(
+  counts: [(Str, Int, Int)] = [],
+  is_healthy: Bool = true,
+  drill: Text? = none,
+) -> Text {
+  var tasks = json.object()
+  for (task, succeeded, failed) in counts {
+    tasks = tasks.object(task, json.object().put("succeeded", succeeded).put("failed", failed))
+  }
+
+  json.object()
+    .put("measured_at", "{now()}")
+    .put("healthy", is_healthy)
+    .put("drill", drill)
+    .object("tasks", tasks)
+    .finish()
 }

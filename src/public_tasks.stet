@@ -97,6 +97,7 @@ fn remove(caller: SignedIn<Text>, request: Request, name: Name) -> Response {
     task = error.found(state.tasks.get(name))
     access.check_owner(state, tx, task.agency)
     state.tasks.remove(name)
+    state.traffic.remove(name)
     http.empty(204)
   })
 }

@@ -1,6 +1,7 @@
 // The stored data, and the rules that every change to it has to follow.
 import server/saved_state { Tx }
 import server/store
+import ./health { Pulse, Traffic }
 import ./names { Name }
 import ./catalog { Agent, Approval, Component, Fault, ServerId, Task }
 
@@ -32,6 +33,11 @@ pub type State {
   pub tasks: store.Table<Name, Task, store.InMemory, TaskIndexes> = store.Table(),
   pub approvals: store.Table<(Name, Text), Approval> = store.Table(),  // by component and fault
   pub agents: store.Table<ServerId, Agent, store.InMemory, AgentIndexes> = store.Table(),
+
+  // Health is out of date within seconds, so it isn't saved, and a report doesn't wait for the
+  // disk.
+  pub pulses: store.Table<ServerId, Pulse, store.Unsaved> = store.Table(),
+  pub traffic: store.Table<Name, Traffic, store.Unsaved> = store.Table(),  // by task
 }
 
 pub State is store.Tables
@@ -55,7 +61,7 @@ pub State is saved_state.Stored {
 
   fn rules(before: State, after: State, edit tx: Tx) {
     // A new table won't compile until it's listed here. Give it a rule, or write `name: _`.
-    State { people, components, tasks, approvals, agents } = after
+    State { people, components, tasks, approvals, agents, pulses: _, traffic: _ } = after
 
     by_operator = people.all_changes(before.people, (_, _, _) => tx.role >= operator_role)
     tx.guard_rule("only an operator says who is in an agency", by_operator)

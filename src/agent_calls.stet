@@ -1,0 +1,75 @@
+// The routes that agents call.
+import error
+import json { Json }
+import server/http { Request, Response, SignedIn }
+import server/rules
+import server/verbs { Verbs }
+import ./access
+import ./health { Pulse, Report, Traffic }
+import ./names { Name }
+import ./state { State, database }
+import ./success { Tally }
+
+pub fn add_routes(edit router: http.Router<Text>) {
+  router.with(http.Options { caller_kinds: ["team_key"], max_body: 262_144 }, group => {
+    group.read("GET /agent", identify)
+    group.write("POST /agent/report", report)
+  })
+}
+
+data Identity is Json { component: Name, server: Name }
+
+// Lets an agent check that it was given its own server's key, before it breaks anything.
+fn identify(caller: SignedIn<Text>) -> Identity {
+  (component, server) = access.server(database.state(), caller.id)
+  Identity { component, server }
+}
+
+type ReportedCount = Int where 0 <= it <= 1_000_000
+
+data Counts is Json { succeeded: ReportedCount, failed: ReportedCount }
+
+data ReportForm is Json {
+  measured_at: Moment,
+  healthy: Bool,
+  drill: Text? = none,
+  tasks: Map<Name, Counts> = Map(),
+}
+
+data Receipt is Json { is_repeat: Bool = false, ignored_tasks: List<Name> = [] }
+
+// A repeat is known by its `measured_at`, so no idempotency key has to be stored for each report.
+fn report(caller: SignedIn<Text>, request: Request, form: ReportForm) -> Response {
+  database.write(request, rules.caller(caller).ignore_idempotency_key(), (state, tx) => {
+    server = access.server(state, tx.user_id)
+    if not health.is_timely(form.measured_at, tx.now) {
+      fail error.bad_request("measured_at must be within 10 seconds of now", code: "stale_report")
+    }
+
+    if state.pulses.get(server) is some(last) and last.supersedes(form.measured_at, tx.now) {
+      return http.json_of(200, Receipt { is_repeat: true })
+    }
+
+    // A task may have just been removed, which is no reason to lose the rest of the report.
+    var heard = Report { server, is_healthy: form.healthy, drill: form.drill }, receipt = Receipt {}
+    for name, counts in form.tasks {
+      if state.tasks.read(name, task => task.components.has(server.0)) == true {
+        heard.tasks[name] = Tally { succeeded: counts.succeeded, failed: counts.failed }
+      } else {
+        receipt.ignored_tasks.push(name)
+      }
+    }
+
+    record(edit state, heard, form.measured_at, tx.now)
+    http.json_of(200, receipt)
+  })
+}
+
+fn record(edit state: State, heard: Report, measured_at: Moment, now: Moment) {
+  state.pulses.put(heard.server, Pulse { is_healthy: heard.is_healthy, measured_at, heard_at: now })
+  for name, tally in heard.tasks {
+    var traffic = state.traffic.get(name) else Traffic()
+    traffic.add(tally, now)
+    state.traffic.put(name, traffic)
+  }
+}

@@ -1,0 +1,36 @@
+const start = Moment.from_seconds(1_800_000_000)
+const good = Tally { succeeded: 100 }
+
+// Five minutes in which the task never failed, up to `start`.
+fn steady() -> Traffic {
+  var traffic = Traffic()
+  for step in reverse 0..60 { traffic.add(good, start - 5s * step) }
+  traffic
+}
+
+test "a baseline is the last five minutes" {
+  var traffic = steady()
+  expect traffic.baseline(2, start) == Tally { succeeded: 6000 }
+  traffic.add(good, start + 301s)
+  expect traffic.baseline(2, start + 301s) == good
+}
+
+test "a task that has gone quiet has no baseline" {
+  var traffic = steady()
+  traffic.add(Tally {}, start + 10s)
+  expect traffic.baseline(2, start + 14s) is not none
+  expect traffic.baseline(2, start + 15s) is none
+}
+
+test "a task that has just begun to fail has no baseline" {
+  var traffic = steady()
+  traffic.add(Tally { succeeded: 50, failed: 50 }, start + 5s)
+  expect traffic.baseline(2, start + 5s) is none
+}
+
+test "what was heard before the clock was set back doesn't count" {
+  pulse = Pulse { is_healthy: true, measured_at: start, heard_at: start }
+  expect condition(pulse, start) is :healthy and condition(pulse, start - 1h) is :silent
+  expect pulse.supersedes(start, start) and not pulse.supersedes(start - 1h, start - 1h)
+  expect steady().baseline(2, start - 1h) is none
+}
