@@ -32,7 +32,12 @@ test "each route refuses those who may not use it" {
 
   // The agencies share one portal, so they all see what each has listed, and a task may depend on
   // any agency's component.
-  access_test.run(with_server, set_up_agency, [:shared("GET /*"), :shared("PUT /tasks/:name")])
+  access_test.run(with_server, set_up_agency, [
+    :shared("GET /*"),
+    :shared("PUT /tasks/:name"),
+    // A copy of a report goes stale within seconds, so agent_calls.tests covers this route.
+    :untested("POST /agent/report"),
+  ])
 }
 
 test "no sequence of requests breaks a rule" (seed: request_search.Seed) {
