@@ -1,0 +1,33 @@
+// One drill, and the record of how it went.
+import ./catalog { Fault }
+import ./names { Name }
+import ./success { Tally }
+
+// A fault on one server of a component. `tasks` are those that depend on the component.
+pub data Drill {
+  id: Text,
+  server: Name,
+  fault: Fault,
+  approved_by: Text,
+  started_at: Moment,
+  ends_at: Moment,
+  tasks: List<Name>,
+} where started_at < ends_at <= started_at + 5m
+
+// Why a drill is over. After some endings, the owner has to approve the fault again, so that the
+// service doesn't keep repeating what may have done harm.
+pub table Ending   | withdraws_approval: Bool {
+  completed        | false
+  task_suffered    | true
+  server_unhealthy | true
+  reports_missing  | true
+  stopped          | true   // by a person
+  portal_changed   | false  // Something that it was planned on was edited.
+  interrupted      | false  // This service restarted, or its clock was set back.
+}
+
+pub type Verdict = held_up | suffered | inconclusive
+
+// `during` is what was reported while the drill ran. `latest` is its last 15 seconds or less, which
+// may include reports that came just after it.
+pub data Comparison { task: Name, before: Tally, during: Tally, latest: Tally, verdict: Verdict }

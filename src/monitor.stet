@@ -1,0 +1,131 @@
+// Follows the health reports during one drill, and decides when it's over.
+//
+// An agent never gets a whole drill, only a short lease that it has to keep renewing. So the fault
+// stops even if the agent can't reach this service.
+import ./catalog { ServerId, Tolerance }
+import ./drill { Comparison, Ending, Verdict }
+import ./health { Report, silence_limit }
+import ./names { Name }
+import ./success { Tally }
+
+const max_lease = 10s
+
+// Failures are also judged over windows this long, or a good start would hide a late collapse.
+const latest_window = 15s
+
+pub data Baseline { before: Tally, tolerance: Tolerance }
+
+data Watch {
+  baseline: Baseline,
+  heard_at: Moment,
+  latest_since: Moment,
+  during: Tally = Tally {},
+  latest: Tally = Tally {},
+}
+
+fn Watch.add(edit self, tally: Tally, now: Moment, ends_at: Moment) {
+  if tally.attempts() == 0 { return }
+
+  if now >= @latest_since + latest_window {
+    @latest = Tally {}
+    @latest_since = now
+  }
+
+  @heard_at = now
+  @latest = @latest.plus(tally)
+
+  // A report from just after the drill can still fail it, but can't help it pass.
+  if now <= ends_at { @during = @during.plus(tally) }
+}
+
+fn Watch.suffers(self) -> Bool {
+  Baseline { before, tolerance } = @baseline
+  success.suffers(before, @during, tolerance) or success.suffers(before, @latest, tolerance)
+}
+
+fn Watch.verdict(self, ending: Ending?) -> Verdict {
+  if @suffers() { return :suffered }
+  holds_up = success.holds_up(@baseline.before, @during, @baseline.tolerance)
+  if ending == :completed and holds_up { :held_up } else { :inconclusive }
+}
+
+pub type Monitor {
+  drill_id: Text,
+  target: ServerId,
+  ends_at: Moment,
+  updated_at: Moment,
+  servers: Map<ServerId, Moment>,  // when each that has to report was last heard
+  tasks: Map<Name, Watch>,
+  has_unhealthy_server: Bool = false,
+}
+
+// `servers` have to go on reporting, as the target does.
+pub fn Monitor.new(
+  drill_id: Str,
+  target: ServerId,
+  servers: [ServerId],
+  baselines: Map<Name, Baseline>,
+  now: Moment,
+  ends_at: Moment,
+) -> Monitor {
+  var heard = Map<ServerId, Moment>(), tasks = Map<Name, Watch>()
+  for server in servers { heard[server] = now }
+  heard[target] = now
+  for name, baseline in baselines {
+    tasks[name] = Watch { baseline, heard_at: now, latest_since: now }
+  }
+
+  Monitor { drill_id, target, ends_at, updated_at: now, servers: heard, tasks }
+}
+
+// The time by which every server and task has last been heard from.
+fn Monitor.all_heard_at(self) -> Moment {
+  var oldest = @updated_at
+  for _, heard_at in @servers { oldest = min(oldest, heard_at) }
+  for _, watch in @tasks { oldest = min(oldest, watch.heard_at) }
+  oldest
+}
+
+// When the drill ends for missing reports, unless more arrive.
+pub fn Monitor.deadline(self) -> Moment { @all_heard_at() + silence_limit }
+
+// Returns none while the drill goes on. It's only complete once everyone has reported on its last
+// seconds.
+pub fn Monitor.ending(self, now: Moment) -> Ending? {
+  if @tasks.any((_, watch) => watch.suffers()) { return :task_suffered }
+  if @has_unhealthy_server { return :server_unhealthy }
+
+  heard_at = @all_heard_at()
+  if heard_at > @ends_at { return :completed }
+  if now < @updated_at { return :interrupted }
+  if now >= heard_at + silence_limit { :reports_missing } else { none }
+}
+
+// Takes a report from any server that's behind one of the drill's tasks.
+pub fn Monitor.hear(edit self, report: Report, now: Moment) {
+  if @ending(now) is not none { return }
+
+  @updated_at = now
+  if not report.is_healthy { @has_unhealthy_server = true }
+
+  // The target has to say that it's applying the fault, or a drill that never happened could pass.
+  is_confirmed = report.server != @target or report.drill == @drill_id or now > @ends_at
+  if is_confirmed and @servers.has(report.server) { @servers[report.server] = now }
+
+  for name, tally in report.tasks {
+    if edit @tasks.get(name) is some(watch) { watch.add(tally, now, @ends_at) }
+  }
+}
+
+// How much longer the agent may apply the fault without asking again.
+pub fn Monitor.lease(self, now: Moment) -> Duration? {
+  if @ending(now) is not none or now >= @ends_at { return none }
+  min(max_lease, min(@ends_at, @deadline()) - now)
+}
+
+pub fn Monitor.comparisons(self, ending: Ending?) -> List<Comparison> {
+  @tasks.map((task, watch) => {
+    Watch { baseline, during, latest, .. } = watch
+    Comparison { task, before: baseline.before, during, latest, verdict: watch.verdict(ending) }
+  })
+}

@@ -1,0 +1,92 @@
+const start = Moment.from_seconds(1_800_000_000)
+const good = Tally { succeeded: 100 }
+
+// A drill on db/a. The renew task is reported by web/a.
+fn begin(length: Duration = 60s) -> Monitor {
+  baseline = Baseline { before: Tally { succeeded: 1000 }, tolerance: 2 }
+  baselines = Map<Name, Baseline>.of_pairs([("renew", baseline)])
+  Monitor("d1", ("db", "a"), [("web", "a")], baselines, start, start + length)
+}
+
+fn from_target() -> Report {
+  Report { server: ("db", "a"), is_healthy: true, drill: "d1" }
+}
+
+fn from_web(tally: Tally) -> Report {
+  Report { server: ("web", "a"), is_healthy: true, tasks: Map.of_pairs([("renew", tally)]) }
+}
+
+// Hears these reports every 5 seconds, from the drill's start through `last`.
+fn Monitor.repeat(edit self, reports: [Report], last: Int) {
+  for second in 5..=last by 5 {
+    for report in reports { @hear(report, start + 1s * second) }
+  }
+}
+
+fn Monitor.verdict_at(self, now: Moment) -> Verdict { @comparisons(@ending(now))[0].verdict }
+
+test "a drill's lease runs out at its end, and it's complete after the next reports" {
+  var monitor = begin()
+  expect monitor.lease(start) == 10s
+  monitor.repeat([from_target(), from_web(good)], 55)
+  expect monitor.lease(start + 57s) == 3s
+  expect monitor.lease(start + 60s) is none and monitor.ending(start + 60s) is none
+
+  monitor.hear(Report { ..from_target(), drill: none }, start + 61s)
+  expect monitor.verdict_at(start + 61s) is :inconclusive
+  monitor.hear(from_web(good), start + 61s)
+  expect monitor.ending(start + 61s) == :completed and monitor.verdict_at(start + 61s) is :held_up
+}
+
+test "a late collapse isn't hidden by a good start, even if it's reported after the end" {
+  var monitor = begin(300s)
+  monitor.repeat([from_target(), from_web(good)], 295)
+  now = start + each(299s, 302s)
+  monitor.hear(from_web(Tally { succeeded: 70, failed: 30 }), now)
+  expect monitor.ending(now) == :task_suffered and monitor.verdict_at(now) is :suffered
+}
+
+test "a trickle of failures adds up" {
+  var monitor = begin()
+  for second in [1, 14, 15, 29, 30] {
+    tally = if [1, 15, 30].has(second) { Tally { failed: 1 } } else { Tally { succeeded: 1 } }
+    for report in [from_target(), from_web(tally)] { monitor.hear(report, start + 1s * second) }
+  }
+
+  expect monitor.ending(start + 30s) == :task_suffered
+}
+
+test "an unhealthy server ends it, even one that was silent at the start" {
+  var monitor = begin()
+  monitor.hear(Report { server: ("web", each("a", "b")), is_healthy: false }, start + 1s)
+  expect monitor.ending(start + 1s) == :server_unhealthy and monitor.lease(start + 1s) is none
+}
+
+test "it ends after 15 seconds without a server, a task's attempts or the target's confirmation" {
+  reports: List<List<Report>> = [
+    [from_web(good)],
+    [from_target(), Report { ..from_web(good), server: ("web", "b") }],
+    [from_target(), from_web(Tally {})],
+    [Report { ..from_target(), drill: none }, from_web(good)],
+    [Report { ..from_target(), drill: "d0" }, from_web(good)],
+  ]
+
+  var monitor = begin()
+  monitor.repeat(reports[each(0..5)], 10)
+  expect monitor.lease(start + 14s) == 1s
+  expect monitor.ending(start + 15s) == :reports_missing
+
+  // Reports that come too late don't bring it back.
+  for report in [from_target(), from_web(good)] { monitor.hear(report, start + 15s) }
+  expect monitor.ending(start + 15s) == :reports_missing
+}
+
+test "too few attempts prove nothing, however many come afterward" {
+  var monitor = begin()
+  monitor.repeat([from_target(), from_web(Tally { succeeded: 1 })], 60)
+  for report in [from_target(), from_web(good)] { monitor.hear(report, start + 61s) }
+  expect monitor.ending(start + 61s) == :completed
+  expect monitor.verdict_at(start + 61s) is :inconclusive
+}
+
+expect begin().ending(start - 1h) == :interrupted
