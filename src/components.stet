@@ -49,6 +49,12 @@ fn save(caller: SignedIn<Text>, request: Request, name: Name, form: ComponentFor
       fail error.conflict("the portal has too many components", code: "quota")
     }
 
+    if previous != component {
+      for (task_name, task) in state.tasks_using(name) {
+        _ = state.coverage.update(task_name, known => known.outdate(task.components))
+      }
+    }
+
     state.components.put(name, component)
     http.json_of(if previous is none { 201 } else { 200 }, view(name, component))
   })

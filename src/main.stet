@@ -16,6 +16,7 @@ import ./public_tasks
 import ./approvals
 import ./agents
 import ./agent_calls
+import ./coverage_map
 
 fn add_routes(edit router: http.Router<Text>) {
   accounts.add_routes(edit router)
@@ -24,6 +25,7 @@ fn add_routes(edit router: http.Router<Text>) {
   approvals.add_routes(edit router)
   agents.add_routes(edit router)
   agent_calls.add_routes(edit router)
+  coverage_map.add_routes(edit router)
   router.health("/healthz", () => true)
 }
 

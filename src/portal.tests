@@ -74,3 +74,17 @@ pub fn report_json(
     .object("tasks", tasks)
     .finish()
 }
+
+// Returns a line for each result on the map, such as "renew db slow proven".
+pub fn map_of(client: TestClient) -> List<Text> {
+  page = json.parse(client.get("/map").body)
+  var lines = List<Text>()
+  for row in page.at("tasks").items() {
+    for cell in row.at("results").items() {
+      words = ["component", "fault", "status"].map(field => cell.at(field).text())
+      lines.push("{row.at("task").text()} {words.join(" ")}")
+    }
+  }
+
+  lines
+}

@@ -87,6 +87,10 @@ fn save(caller: SignedIn<Text>, request: Request, name: Name, form: TaskForm) ->
 
     TaskForm { tolerance, time_zone, .. } = form
     task = Task { agency, components, tolerance, time_zone, protected_dates }
+    if previous?.components != task.components or previous?.tolerance != tolerance {
+      _ = state.coverage.update(name, known => known.outdate(components))
+    }
+
     state.tasks.put(name, task)
     http.json_of(if previous is none { 201 } else { 200 }, view(name, task))
   })
@@ -97,6 +101,7 @@ fn remove(caller: SignedIn<Text>, request: Request, name: Name) -> Response {
     task = error.found(state.tasks.get(name))
     access.check_owner(state, tx, task.agency)
     state.tasks.remove(name)
+    state.coverage.remove(name)
     state.traffic.remove(name)
     http.empty(204)
   })

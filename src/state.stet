@@ -1,6 +1,7 @@
 // The stored data, and the rules that every change to it has to follow.
 import server/saved_state { Tx }
 import server/store
+import ./coverage { Coverage }
 import ./health { Pulse, Traffic }
 import ./names { Name }
 import ./catalog { Agent, Approval, Component, Fault, ServerId, Task }
@@ -33,6 +34,7 @@ pub type State {
   pub tasks: store.Table<Name, Task, store.InMemory, TaskIndexes> = store.Table(),
   pub approvals: store.Table<(Name, Text), Approval> = store.Table(),  // by component and fault
   pub agents: store.Table<ServerId, Agent, store.InMemory, AgentIndexes> = store.Table(),
+  pub coverage: store.Table<Name, Coverage> = store.Table(),  // by task
 
   // Health is out of date within seconds, so it isn't saved, and a report doesn't wait for the
   // disk.
@@ -61,7 +63,8 @@ pub State is saved_state.Stored {
 
   fn rules(before: State, after: State, edit tx: Tx) {
     // A new table won't compile until it's listed here. Give it a rule, or write `name: _`.
-    State { people, components, tasks, approvals, agents, pulses: _, traffic: _ } = after
+    State { people, components, tasks, approvals, agents, coverage: _, pulses: _, traffic: _ } =
+      after
 
     by_operator = people.all_changes(before.people, (_, _, _) => tx.role >= operator_role)
     tx.guard_rule("only an operator says who is in an agency", by_operator)
