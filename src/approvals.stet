@@ -1,4 +1,4 @@
-// The routes by which a component's owner allows drills on it.
+// The routes by which a component's owner allows drills on it, and sees what they're waiting for.
 import error
 import json { Json }
 import server/http { Request, Response, SignedIn }
@@ -6,10 +6,12 @@ import server/verbs { Verbs }
 import ./access
 import ./catalog { Approval, DrillSeconds, Fault }
 import ./names { Name }
-import ./state { database }
+import ./planner { Obstacle }
+import ./state { State, database }
 
 pub fn add_routes(edit router: http.Router<Text>) {
   router.read("GET /components/:name/approvals", list)
+  router.read("GET /components/:name/readiness", readiness)
   router.write("PUT /components/:name/approvals/:fault", approve)
   router.write("DELETE /components/:name/approvals/:fault", withdraw)
 }
@@ -56,4 +58,25 @@ fn withdraw(caller: SignedIn<Text>, request: Request, name: Name, fault: Fault) 
     state.approvals.remove((name, fault.name))
     http.empty(204)
   })
+}
+
+data FaultReadiness is Json { fault: Fault, score: Int, obstacle: Obstacle? }
+data Readiness is Json { faults: List<FaultReadiness> }
+
+fn readiness(_: SignedIn<Text>, request: Request, name: Name) -> Readiness {
+  now = Clock.now()
+  database.read(request, state => {
+    _ = error.found(state.components.get(name))
+    faults = Fault.all.map(fault => {
+      score = planner.score(state, name, fault, now)
+      FaultReadiness { fault, score, obstacle: obstacle(state, name, fault, now) }
+    })
+
+    Readiness { faults }
+  })
+}
+
+fn obstacle(state: State, name: Name, fault: Fault, now: Moment) -> Obstacle? {
+  _ = planner.plan(state, name, fault, now) catch found { return found }
+  none
 }

@@ -1,5 +1,5 @@
 import server/scenarios
-import ./portal { add_component, approval_json, hire, signed_in, with_server }
+import ./portal { add_component, approval_json, hire, signed_in, task_json, with_server }
 
 with scenarios
 
@@ -50,5 +50,17 @@ test "an approval lapses when the person who gave it is removed" {
     id = ann.put(slow, approval_json(60)).text_at("approved_by")
     expect operator.delete("/people/{id}").status() == 204
     expect operator.get("/components/db/approvals").int_at("approvals.size") == 0
+  })
+}
+
+test "an owner sees why a drill isn't starting" {
+  with_server(() => {
+    ann = hire("ann", "motor")
+    add_component(ann, "db")
+    expect ann.put("/tasks/renew", task_json(["db"], "2027-03-01")).status() == 201
+    expect ann.put(slow, approval_json(60)).status() == 200
+    reply = ann.get("/components/db/readiness")
+    expect reply.json_at("faults.0") == `{"fault":"slow","score":2,"obstacle":"protected_dates"}`
+    expect reply.text_at("faults.1.obstacle") == "not_approved"
   })
 }

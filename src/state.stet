@@ -2,12 +2,17 @@
 import server/saved_state { Tx }
 import server/store
 import ./coverage { Coverage }
+import ./drill { Drill }
 import ./health { Pulse, Traffic }
 import ./names { Name }
 import ./catalog { Agent, Approval, Component, Fault, ServerId, Task }
 
 // Operators run the portal. They manage accounts, but belong to no agency.
 pub const operator_role = 1
+
+// After a drill, its tasks are left alone for this long. The agent's lease runs out in that time,
+// and the drill's failures leave the next one's baseline.
+const rest_after_drill = 10m
 
 pub data Person { agency: Name }
 
@@ -35,6 +40,10 @@ pub type State {
   pub approvals: store.Table<(Name, Text), Approval> = store.Table(),  // by component and fault
   pub agents: store.Table<ServerId, Agent, store.InMemory, AgentIndexes> = store.Table(),
   pub coverage: store.Table<Name, Coverage> = store.Table(),  // by task
+  pub open_drills: store.Table<Name, Drill> = store.Table(),  // by component
+
+  // When the last drill ended, by component and fault.
+  pub last_drilled: store.Table<(Name, Text), Moment> = store.Table(),
 
   // Health is out of date within seconds, so it isn't saved, and a report doesn't wait for the
   // disk.
@@ -58,13 +67,31 @@ pub fn State.approval(self, component: Name, fault: Fault) -> Approval? {
   if @components.get(component)?.agency == approver.agency { approval } else { none }
 }
 
+pub fn State.has_drilled_since(self, component: Name, fault: Fault, since: Moment) -> Bool {
+  @last_drilled.get((component, fault.name)) is some(ended_at) and ended_at > since
+}
+
+pub fn State.is_resting(self, component: Name, now: Moment) -> Bool {
+  Fault.all.any(fault => @has_drilled_since(component, fault, now - rest_after_drill))
+}
+
 pub State is saved_state.Stored {
   keeps_members = true
 
   fn rules(before: State, after: State, edit tx: Tx) {
     // A new table won't compile until it's listed here. Give it a rule, or write `name: _`.
-    State { people, components, tasks, approvals, agents, coverage: _, pulses: _, traffic: _ } =
-      after
+    State {
+      people,
+      components,
+      tasks,
+      approvals,
+      agents,
+      coverage: _,
+      open_drills: _,
+      last_drilled: _,
+      pulses: _,
+      traffic: _,
+    } = after
 
     by_operator = people.all_changes(before.people, (_, _, _) => tx.role >= operator_role)
     tx.guard_rule("only an operator says who is in an agency", by_operator)

@@ -1,0 +1,115 @@
+// Decides whether a drill may start, and how much it would add to the map.
+import ./calendar
+import ./catalog { Approval, Fault, ServerId, Task }
+import ./coverage
+import ./health
+import ./monitor { Baseline }
+import ./names { Name }
+import ./state { State }
+
+// A drill that proves nothing mustn't keep the others waiting by running again and again.
+const repeat_after = 1h
+
+// Why a drill can't start now.
+pub type Obstacle =
+  | not_approved
+  | nothing_to_test
+  | tried_recently
+  | protected_dates
+  | no_baseline
+  | task_in_drill
+  | task_resting
+  | server_unhealthy
+  | no_spare_capacity
+
+// A drill that may start now. `components` are all those behind its tasks, and `servers` are their
+// servers that are reporting.
+pub check Plan {
+  pub readonly component: Name,
+  pub readonly fault: Fault,
+  pub readonly approval: Approval,
+  pub readonly ends_at: Moment,
+  pub readonly score: Int,
+  pub readonly baselines: Map<Name, Baseline>,
+  pub readonly components: Set<Name>,
+  pub readonly servers: List<ServerId>,
+}
+
+// How much remains untested about this fault, over all the tasks that depend on the component.
+pub fn score(state: State, component: Name, fault: Fault, now: Moment) -> Int {
+  var total = 0
+  for task in state.tasks.all_with_key(it => it.component, component).keys() {
+    finding = state.coverage.read(task, known => known.find(component, fault)) else none
+    total += coverage.status(finding, now).weight
+  }
+
+  total
+}
+
+// Fails with the first Obstacle that it finds.
+pub fn plan(state: State, component: Name, fault: Fault, now: Moment) -> Plan {
+  approval = state.approval(component, fault) else fail Obstacle.not_approved
+  ends_at = now + 1s * approval.seconds
+  if ends_at > approval.until { fail Obstacle.not_approved }
+
+  untested = score(state, component, fault, now)
+  if untested == 0 { fail Obstacle.nothing_to_test }
+  if state.has_drilled_since(component, fault, now - repeat_after) { fail Obstacle.tried_recently }
+
+  tasks = state.tasks_using(component)
+  if tasks.any(((_, task)) => calendar.is_protected(task.protected_dates, now, ends_at)) {
+    fail Obstacle.protected_dates
+  }
+
+  components = components_behind(tasks)
+  if components.any(name => state.open_drills.has(name)) { fail Obstacle.task_in_drill }
+  if components.any(name => state.is_resting(name, now)) { fail Obstacle.task_resting }
+
+  servers = reporting_servers(state, components, now)
+  if not can_spare_one(state, component, servers) { fail Obstacle.no_spare_capacity }
+
+  baselines = baselines_of(state, tasks, now)
+  Plan { component, fault, approval, ends_at, score: untested, baselines, components, servers }
+}
+
+fn components_behind(tasks: [(Name, Task)]) -> Set<Name> {
+  var components = Set<Name>()
+  for (_, task) in tasks {
+    for name in task.components { components.add(name) }
+  }
+
+  components
+}
+
+// Fails if one of them is unhealthy, since a drill mustn't add to real trouble.
+fn reporting_servers(state: State, components: Set<Name>, now: Moment) -> List<ServerId> {
+  var servers = List<ServerId>()
+  for component in components {
+    for row in state.pulses.all().under(component) {
+      match health.condition(row.value(), now) {
+        :healthy => servers.push(row.key())
+        :unhealthy => fail Obstacle.server_unhealthy
+        :silent => {}
+      }
+    }
+  }
+
+  servers
+}
+
+// A server that's silent, or has no agent, may be down, so it uses up spare capacity too.
+fn can_spare_one(state: State, name: Name, healthy: [ServerId]) -> Bool {
+  component = state.components.get(name) else panic("an approved component is listed")
+  others = healthy.count(server => server.0 == name) - 1
+  component.spare >= 1 and others >= component.servers - component.spare
+}
+
+fn baselines_of(state: State, tasks: [(Name, Task)], now: Moment) -> Map<Name, Baseline> {
+  var baselines = Map<Name, Baseline>()
+  for (name, task) in tasks {
+    before = state.traffic.get(name)?.baseline(task.tolerance, now) else fail Obstacle.no_baseline
+    baselines[name] = Baseline { before, tolerance: task.tolerance }
+  }
+
+  baselines
+}

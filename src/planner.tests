@@ -1,0 +1,121 @@
+import time
+import ./calendar { ProtectedDates }
+import ./catalog { Component }
+import ./coverage { Coverage, Finding }
+import ./drill { Drill }
+import ./health { Pulse, Traffic }
+import ./state { Person }
+import ./success { Tally }
+
+const now = Moment.from_seconds(1_800_000_000)
+
+fn State.add_task(edit self, name: Name, take components: List<Name>) {
+  task = Task { agency: "tax", components, tolerance: 2, time_zone: "UTC", protected_dates: [] }
+  @tasks.put(name, task)
+  var traffic = Traffic()
+  traffic.add(Tally { succeeded: 100 }, now)
+  @traffic.put(name, traffic)
+}
+
+fn State.hear(edit self, server: ServerId, is_healthy: Bool, at: Moment = now) {
+  @pulses.put(server, Pulse { is_healthy, measured_at: at, heard_at: at })
+}
+
+fn State.approve(edit self, component: Name, fault: Fault, until: Moment = now + 1h) {
+  @approvals.put((component, fault.name), Approval { seconds: 60, until, approved_by: "ann" })
+}
+
+// A slow drill on db may start. Two tasks depend on db, and one of them also on web.
+fn ready() -> State {
+  var state = State {}
+  state.people.put("ann", Person { agency: "motor" })
+  for name in ["db", "web", "mail"] {
+    state.components.put(name, Component { agency: "motor", servers: 2, spare: 1, release: "" })
+    for server in ["a", "b"] { state.hear((name, server), true) }
+  }
+
+  state.add_task("file", ["db"])
+  state.add_task("renew", ["db", "web"])
+  state.add_task("write", ["mail"])
+  state.approve("db", :slow)
+  state
+}
+
+fn obstacle_after(change: fn(edit State)) -> Obstacle? {
+  var state = ready()
+  change(edit state)
+  _ = plan(state, "db", :slow, now) catch obstacle { return obstacle }
+  none
+}
+
+test "a plan watches every server behind the component's tasks, and no others" {
+  state = ready()
+  planned = plan(state, "db", :slow, now)
+  expect planned.servers == [("db", "a"), ("db", "b"), ("web", "a"), ("web", "b")]
+  expect planned.baselines.keys() == ["file", "renew"] and planned.ends_at == now + 60s
+}
+
+test "the approval has to be for this fault, and to last the whole drill" {
+  expect plan(ready(), "db", :missing, now) fails :not_approved
+  expect obstacle_after(state => state.approve("db", :slow, now + 60s)) is none
+  expect obstacle_after(state => state.approve("db", :slow, now + 59s)) == :not_approved
+  expect obstacle_after(state => state.people.remove("ann")) == :not_approved
+}
+
+fn State.protect(edit self, name: Name, starts: Moment) {
+  day = time.date(starts)
+  period = ProtectedDates { first: day, last: day, starts, ends: starts + 24h }
+  _ = @tasks.update(name, task => task.protected_dates.push(period))
+}
+
+test "a drill can't run into the protected dates of any of its tasks" {
+  task = each("file", "renew")
+  expect obstacle_after(state => state.protect(task, now + 59s)) == :protected_dates
+  expect obstacle_after(state => state.protect(task, now + 60s)) is none
+  expect obstacle_after(state => state.protect("write", now)) is none
+}
+
+test "a task has one drill at a time, and then ten minutes' rest" {
+  drill = Drill {
+    id: "d1",
+    server: "a",
+    fault: :missing,
+    approved_by: "ann",
+    started_at: now,
+    ends_at: now + 1m,
+    tasks: [],
+  }
+
+  expect obstacle_after(state => state.open_drills.put(each("db", "web"), drill)) == :task_in_drill
+  expect obstacle_after(state => state.open_drills.put("mail", drill)) is none
+  expect obstacle_after(state => state.last_drilled.put(("web", "slow"), now - 9m)) == :task_resting
+  expect obstacle_after(state => state.last_drilled.put(("web", "slow"), now - 10m)) is none
+  expect obstacle_after(state => state.last_drilled.put(("db", "slow"), now - 59m))
+    == :tried_recently
+}
+
+test "only healthy servers count as capacity" {
+  expect obstacle_after(state => state.hear(("db", "b"), true, now - 15s)) == :no_spare_capacity
+  expect obstacle_after(state => state.hear(("web", "b"), true, now - 15s)) is none
+  expect obstacle_after(state => state.hear(("web", "b"), false)) == :server_unhealthy
+  expect obstacle_after(state => state.hear(("mail", "b"), false)) is none
+
+  no_spare = Component { agency: "motor", servers: 1, spare: 0, release: "" }
+  expect obstacle_after(state => state.components.put("db", no_spare)) == :no_spare_capacity
+}
+
+expect obstacle_after(state => state.traffic.remove("renew")) == :no_baseline
+
+fn State.prove_task(edit self, task: Name, found_at: Moment) {
+  finding = Finding { component: "db", fault: :slow, held_up: true, drill_id: "d1", found_at }
+  @coverage.put(task, Coverage { findings: [finding] })
+}
+
+test "an untested task counts twice as much as an outdated one, and a proven one not at all" {
+  var state = ready()
+  expect score(state, "db", :slow, now) == 4
+  state.prove_task("file", now - 800h)
+  expect score(state, "db", :slow, now) == 3
+  for task in ["file", "renew"] { state.prove_task(task, now) }
+  expect plan(state, "db", :slow, now) fails :nothing_to_test
+}
