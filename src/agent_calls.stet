@@ -5,8 +5,10 @@ import server/http { Request, Response, SignedIn }
 import server/rules
 import server/verbs { Verbs }
 import ./access
+import ./catalog { Fault, ServerId }
 import ./health { Pulse, Report, Traffic }
 import ./names { Name }
+import ./running
 import ./state { State, database }
 import ./success { Tally }
 
@@ -14,6 +16,7 @@ pub fn add_routes(edit router: http.Router<Text>) {
   router.with(http.Options { caller_kinds: ["team_key"], max_body: 262_144 }, group => {
     group.read("GET /agent", identify)
     group.write("POST /agent/report", report)
+    group.write("POST /agent/poll", poll)
   })
 }
 
@@ -61,6 +64,7 @@ fn report(caller: SignedIn<Text>, request: Request, form: ReportForm) -> Respons
     }
 
     record(edit state, heard, form.measured_at, tx.now)
+    running.hear(edit state, edit tx, heard)
     http.json_of(200, receipt)
   })
 }
@@ -72,4 +76,34 @@ fn record(edit state: State, heard: Report, measured_at: Moment, now: Moment) {
     traffic.add(tally, now)
     state.traffic.put(name, traffic)
   }
+}
+
+// It's the same in every slow drill, so that their results can be compared.
+const slow_delay_ms = 2_000
+
+data Order is Json { id: Text, fault: Fault, delay_ms: Int?, lease_ms: Int, ends_at: Moment }
+data PollReply { drill: Order? }
+PollReply is Json { writes_null = true }
+
+// A stored reply would give out a lease for a drill that has ended, so every poll is answered anew.
+fn poll(caller: SignedIn<Text>, request: Request) -> Response {
+  database.write(request, rules.caller(caller).ignore_idempotency_key(), (state, tx) => {
+    server = access.server(state, tx.user_id)
+    if state.open_drills.has(server.0) {
+      running.end_if_over(edit state, edit tx, server.0)
+    } else {
+      running.try_start(edit state, edit tx, server)
+    }
+
+    http.json_of(200, PollReply { drill: order_for(state, server, tx.now) })
+  })
+}
+
+fn order_for(state: State, server: ServerId, now: Moment) -> Order? {
+  drill = try state.open_drills.get(server.0)
+  if drill.server != server.1 { return none }
+
+  lease = try (try state.monitors.read(server.0, watched => watched.monitor.lease(now)))
+  delay_ms = if drill.fault is :slow { some(slow_delay_ms) } else { none }
+  Order { id: drill.id, fault: drill.fault, delay_ms, lease_ms: lease.ms(), ends_at: drill.ends_at }
 }

@@ -23,7 +23,7 @@ pub table Ending   | withdraws_approval: Bool {
   reports_missing  | true
   stopped          | true   // by a person
   portal_changed   | false  // Something that it was planned on was edited.
-  interrupted      | false  // This service restarted, or its clock was set back.
+  interrupted      | true   // This service restarted, or its clock was set back.
 }
 
 pub type Verdict = held_up | suffered | inconclusive
@@ -31,3 +31,12 @@ pub type Verdict = held_up | suffered | inconclusive
 // `during` is what was reported while the drill ran. `latest` is its last 15 seconds or less, which
 // may include reports that came just after it.
 pub data Comparison { task: Name, before: Tally, during: Tally, latest: Tally, verdict: Verdict }
+
+// A drill that's over. It has no comparisons if a restart cut it short.
+pub data Outcome {
+  component: Name,
+  drill: Drill,
+  ending: Ending,
+  ended_at: Moment,
+  comparisons: List<Comparison>,
+}

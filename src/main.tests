@@ -19,6 +19,8 @@ fn set_up_agency(name: Str) -> Customer {
   expect person.put("/components/{name}/approvals/slow", approval_json(30)).status() == 200
   agent = enrolled(person, name, "a")
   expect agent.post("/agent/report", report_json([(name, 50, 0)])).status() == 200
+  expect enrolled(person, name, "b").post("/agent/report", report_json()).status() == 200
+  expect agent.post("/agent/poll", "").text_at("drill.fault") == "slow"
   Customer {
     people: [person, agent],
     staff: [signed_in("operator")],

@@ -113,3 +113,14 @@ fn baselines_of(state: State, tasks: [(Name, Task)], now: Moment) -> Map<Name, B
 
   baselines
 }
+
+// Returns the component's drill that would add the most to the map, of those that may start.
+pub fn best_plan(state: State, component: Name, now: Moment) -> Plan? {
+  var best: Plan? = none
+  for fault in Fault.all {
+    candidate = plan(state, component, fault, now) catch _ { continue }
+    if candidate.score > (best?.score else 0) { best = candidate }
+  }
+
+  best
+}

@@ -2,8 +2,9 @@
 import server/saved_state { Tx }
 import server/store
 import ./coverage { Coverage }
-import ./drill { Drill }
+import ./drill { Drill, Outcome }
 import ./health { Pulse, Traffic }
+import ./monitor { Monitor }
 import ./names { Name }
 import ./catalog { Agent, Approval, Component, Fault, ServerId, Task }
 
@@ -33,6 +34,9 @@ pub AgentIndexes is store.Indexes<ServerId, Agent> {
   }
 }
 
+// An open drill's monitor, and the components whose servers' reports it needs.
+pub data Watched { components: Set<Name>, monitor: Monitor }
+
 pub type State {
   pub people: store.Table<Text, Person> = store.Table(),  // by account id
   pub components: store.Table<Name, Component> = store.Table(),
@@ -41,6 +45,7 @@ pub type State {
   pub agents: store.Table<ServerId, Agent, store.InMemory, AgentIndexes> = store.Table(),
   pub coverage: store.Table<Name, Coverage> = store.Table(),  // by task
   pub open_drills: store.Table<Name, Drill> = store.Table(),  // by component
+  pub history: store.Table<Text, Outcome> = store.Table(),    // by drill id
 
   // When the last drill ended, by component and fault.
   pub last_drilled: store.Table<(Name, Text), Moment> = store.Table(),
@@ -48,7 +53,8 @@ pub type State {
   // Health is out of date within seconds, so it isn't saved, and a report doesn't wait for the
   // disk.
   pub pulses: store.Table<ServerId, Pulse, store.Unsaved> = store.Table(),
-  pub traffic: store.Table<Name, Traffic, store.Unsaved> = store.Table(),  // by task
+  pub monitors: store.Table<Name, Watched, store.Unsaved> = store.Table(),  // by component
+  pub traffic: store.Table<Name, Traffic, store.Unsaved> = store.Table(),   // by task
 }
 
 pub State is store.Tables
@@ -88,6 +94,8 @@ pub State is saved_state.Stored {
       agents,
       coverage: _,
       open_drills: _,
+      history: _,
+      monitors: _,
       last_drilled: _,
       pulses: _,
       traffic: _,

@@ -1,0 +1,103 @@
+// A small portal for scenes, whose agents follow the protocol in README.md. The renew task depends
+// on db and web, which have two servers each. web/a reports its attempts.
+import server/scenarios { Reply, TestClient, wait }
+import ./portal { add_component, approval_json, enrolled, hire, report_json, task_json }
+
+data Applied { drill_id: Text, fault: Text }
+
+pub type Fleet {
+  pub owner: TestClient,
+  agents: Map<Text, TestClient> = Map(),  // by component/server
+  tasks: Map<Text, Text> = Map(),         // the task that a server reports on
+  applied: Map<Text, Applied> = Map(),
+}
+
+pub fn Fleet.new() -> Fleet {
+  var fleet = Fleet { owner: hire("ann", "motor") }
+  for component in ["db", "web"] { fleet.add_component(component) }
+  fleet.add_task("renew", ["db", "web"], "web/a")
+  fleet
+}
+
+// Returns a fleet that has just begun a slow drill of 30 seconds on db/a.
+pub fn Fleet.drilling() -> Fleet {
+  var fleet = Fleet()
+  fleet.approve("db", "slow")
+  fleet.run(5s)
+  expect fleet.faults() == ["db/a slow"]
+  fleet
+}
+
+pub fn Fleet.add_component(edit self, name: Str) {
+  add_component(@owner, name)
+  for server in ["a", "b"] { @agents["{name}/{server}"] = enrolled(@owner, name, server) }
+}
+
+pub fn Fleet.add_task(edit self, name: Str, components: [Str], reporter: Str) {
+  expect @owner.put("/tasks/{name}", task_json(components)).status() == 201
+  @tasks[reporter] = name
+}
+
+pub fn Fleet.approve(self, component: Str, fault: Str, seconds: Int = 30) {
+  path = "/components/{component}/approvals/{fault}"
+  expect @owner.put(path, approval_json(seconds)).status() == 200
+}
+
+pub fn Fleet.agent(self, server: Str) -> TestClient {
+  @agents.get(server) else panic("no such agent")
+}
+
+// The agent makes no more calls, so its lease isn't renewed.
+pub fn Fleet.unplug(edit self, server: Str) {
+  @agents.retain((name, _) => name != server)
+  _ = @applied.swap_remove(server)
+}
+
+pub fn Fleet.report(
+  self,
+  server: Str,
+  succeeded: Int = 100,
+  failed: Int = 0,
+  is_healthy: Bool = true,
+) {
+  var counts = List<(Str, Int, Int)>()
+  if @tasks.get(server) is some(task) { counts.push((task, succeeded, failed)) }
+  body = report_json(counts, is_healthy, @applied.get(server)?.drill_id)
+  expect @agent(server).post("/agent/report", body).json_at("is_repeat") == "false"
+}
+
+pub fn Fleet.poll(edit self, server: Str) -> Reply {
+  reply = @agent(server).post("/agent/poll", "")
+  if reply.json_at("drill") == "null" {
+    _ = @applied.swap_remove(server)
+  } else {
+    expect 0 < reply.int_at("drill.lease_ms") <= 10_000
+    @applied[server] = Applied {
+      drill_id: reply.text_at("drill.id"),
+      fault: reply.text_at("drill.fault"),
+    }
+  }
+
+  reply
+}
+
+pub fn Fleet.report_all(self) {
+  for server in @agents.keys() { @report(server) }
+}
+
+// Every 5 seconds, all the agents report, and then they all poll.
+pub fn Fleet.run(edit self, length: Duration) {
+  for _ in 0..length.seconds() / 5 {
+    @report_all()
+    for server in @agents.keys() { _ = @poll(server) }
+    wait(5s)
+  }
+}
+
+// The faults that the agents are applying, such as "db/a slow".
+pub fn Fleet.faults(self) -> List<Text> { @applied.map((server, it) => "{server} {it.fault}") }
+
+pub fn Fleet.obstacle(self, component: Str, fault: Str) -> Text {
+  at = if fault == "slow" { 0 } else { 1 }
+  @owner.get("/components/{component}/readiness").text_at("faults.{at}.obstacle")
+}

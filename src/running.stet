@@ -1,0 +1,92 @@
+// Starts and ends drills. Nothing else edits the open drills, their monitors or the history.
+import server/saved_state { Tx }
+import ./catalog { ServerId }
+import ./coverage { Coverage, Finding }
+import ./drill { Drill, Ending, Outcome }
+import ./health { Report }
+import ./monitor { Monitor }
+import ./names { Name }
+import ./planner
+import ./state { State, Watched }
+
+// Starts a drill on this server, if one may start and is worth running.
+pub fn try_start(edit state: State, edit tx: Tx, target: ServerId) {
+  (component, server) = target
+  if health.condition(state.pulses.get(target), tx.now) is not :healthy { return }
+  plan = planner.best_plan(state, component, tx.now) else return
+
+  drill = Drill {
+    id: tx.new_id(),
+    server,
+    fault: plan.fault,
+    approved_by: plan.approval.approved_by,
+    started_at: tx.now,
+    ends_at: plan.ends_at,
+    tasks: plan.baselines.keys(),
+  }
+
+  monitor = Monitor(drill.id, target, plan.servers, plan.baselines, tx.now, plan.ends_at)
+  tx.log_after_commit("drill {drill.id} started on {component}/{server}: {drill.fault}")
+  state.monitors.put(component, Watched { components: plan.components, monitor })
+  state.open_drills.insert(component, drill)
+}
+
+// Passes a report to each drill whose tasks depend on its server, and ends those that are over.
+pub fn hear(edit state: State, edit tx: Tx, report: Report) {
+  var concerned = List<Name>()
+  for row in state.monitors.all() {
+    if row.value().components.has(report.server.0) { concerned.push(row.key()) }
+  }
+
+  for component in concerned {
+    _ = state.monitors.update(component, watched => watched.monitor.hear(report, tx.now))
+    end_if_over(edit state, edit tx, component)
+  }
+}
+
+// Monitors aren't saved, so an open drill without one has been through a restart.
+fn own_ending(state: State, component: Name, now: Moment) -> Ending? {
+  state.monitors.read(component, watched => watched.monitor.ending(now)) else some(:interrupted)
+}
+
+pub fn end_if_over(edit state: State, edit tx: Tx, component: Name) {
+  if own_ending(state, component, tx.now) is some(ending) {
+    end(edit state, edit tx, component, ending)
+  }
+}
+
+// Ends the component's drill, if it has one. If that was already over, it keeps its own ending.
+pub fn end(edit state: State, edit tx: Tx, component: Name, reason: Ending) {
+  drill = state.open_drills.get(component) else return
+  ending = own_ending(state, component, tx.now) else reason
+  comparisons =
+    state.monitors.read(component, watched => watched.monitor.comparisons(ending)) else []
+
+  tx.allow_when_full()
+  tx.log_after_commit("drill {drill.id} ended: {ending}")
+  state.open_drills.remove(component)
+  state.monitors.remove(component)
+  state.last_drilled.put((component, drill.fault.name), tx.now)
+  if ending.withdraws_approval { state.approvals.remove((component, drill.fault.name)) }
+
+  outcome = Outcome { component, drill, ending, ended_at: tx.now, comparisons }
+  add_to_map(edit state, outcome)
+  state.history.insert(drill.id, outcome)
+}
+
+fn add_to_map(edit state: State, outcome: Outcome) {
+  for comparison in outcome.comparisons {
+    if comparison.verdict is :inconclusive { continue }
+
+    var known = state.coverage.get(comparison.task) else Coverage {}
+    known.add(Finding {
+      component: outcome.component,
+      fault: outcome.drill.fault,
+      held_up: comparison.verdict is :held_up,
+      drill_id: outcome.drill.id,
+      found_at: outcome.ended_at,
+    })
+
+    state.coverage.put(comparison.task, known)
+  }
+}
