@@ -17,6 +17,7 @@ import ./approvals
 import ./agents
 import ./agent_calls
 import ./coverage_map
+import ./drills
 
 fn add_routes(edit router: http.Router<Text>) {
   accounts.add_routes(edit router)
@@ -26,6 +27,7 @@ fn add_routes(edit router: http.Router<Text>) {
   agents.add_routes(edit router)
   agent_calls.add_routes(edit router)
   coverage_map.add_routes(edit router)
+  drills.add_routes(edit router)
   router.health("/healthz", () => true)
 }
 

@@ -34,6 +34,12 @@ pub AgentIndexes is store.Indexes<ServerId, Agent> {
   }
 }
 
+pub data DrillIndexes { id: store.Index<Text> }
+
+pub DrillIndexes is store.Indexes<Name, Drill> {
+  fn add_keys(edit self, _component: Name, drill: Drill) { @id.add_unique(drill.id) }
+}
+
 // An open drill's monitor, and the components whose servers' reports it needs.
 pub data Watched { components: Set<Name>, monitor: Monitor }
 
@@ -44,8 +50,9 @@ pub type State {
   pub approvals: store.Table<(Name, Text), Approval> = store.Table(),  // by component and fault
   pub agents: store.Table<ServerId, Agent, store.InMemory, AgentIndexes> = store.Table(),
   pub coverage: store.Table<Name, Coverage> = store.Table(),  // by task
-  pub open_drills: store.Table<Name, Drill> = store.Table(),  // by component
-  pub history: store.Table<Text, Outcome> = store.Table(),    // by drill id
+  // by component
+  pub open_drills: store.Table<Name, Drill, store.InMemory, DrillIndexes> = store.Table(),
+  pub history: store.Table<Text, Outcome> = store.Table(),  // by drill id
 
   // When the last drill ended, by component and fault.
   pub last_drilled: store.Table<(Name, Text), Moment> = store.Table(),

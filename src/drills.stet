@@ -1,0 +1,74 @@
+// The routes that show open and past drills.
+import error
+import json { Json }
+import server/http { Request, SignedIn }
+import server/verbs { Verbs }
+import ./catalog { Fault }
+import ./drill { Comparison, Drill, Ending, Outcome }
+import ./names { Name }
+import ./state { State, database }
+
+pub fn add_routes(edit router: http.Router<Text>) {
+  router.read("GET /drills", list_open)
+  router.read("GET /drills/:id", show)
+  router.read("GET /history", list_past)
+}
+
+data DrillView is Json {
+  id: Text,
+  component: Name,
+  server: Name,
+  fault: Fault,
+  approved_by: Text,
+  started_at: Moment,
+  ends_at: Moment,
+  tasks: List<Name>,
+  comparisons: List<Comparison>,
+  ending: Ending? = none,
+  ended_at: Moment? = none,
+}
+
+fn view(component: Name, drill: Drill, take comparisons: List<Comparison>) -> DrillView {
+  Drill { id, server, fault, approved_by, started_at, ends_at, tasks } = drill
+  DrillView { id, component, server, fault, approved_by, started_at, ends_at, tasks, comparisons }
+}
+
+fn open_view(state: State, component: Name, drill: Drill) -> DrillView {
+  so_far = state.monitors.read(component, watched => watched.monitor.comparisons(none))
+  view(component, drill, so_far else [])
+}
+
+fn past_view(outcome: Outcome) -> DrillView {
+  Outcome { component, drill, ending, ended_at, comparisons } = outcome
+  DrillView { ..view(component, drill, comparisons), ending, ended_at }
+}
+
+data DrillList is Json { drills: List<DrillView>, next: Text? = none }
+
+fn list_open(_: SignedIn<Text>, request: Request) -> DrillList {
+  database.read(request, state => {
+    DrillList {
+      drills: state.open_drills.all().map(row => open_view(state, row.key(), row.value())),
+    }
+  })
+}
+
+fn show(_: SignedIn<Text>, request: Request, id: Str) -> DrillView {
+  database.read(request, state => {
+    if state.open_drills.find(it => it.id, id) is some((component, drill)) {
+      return open_view(state, component, drill)
+    }
+
+    past_view(error.found(state.history.get(id)))
+  })
+}
+
+data Wanted is http.Query { from: Text = "" }
+
+// Ids are in order of time, so this is newest first.
+fn list_past(_: SignedIn<Text>, request: Request, wanted: Wanted) -> DrillList {
+  database.read(request, state => {
+    page = state.history.all().reversed().page(wanted.from, 50, (_, outcome) => past_view(outcome))
+    DrillList { drills: page.items, next: page.next }
+  })
+}
