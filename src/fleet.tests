@@ -101,3 +101,6 @@ pub fn Fleet.obstacle(self, component: Str, fault: Str) -> Text {
   at = if fault == "slow" { 0 } else { 1 }
   @owner.get("/components/{component}/readiness").text_at("faults.{at}.obstacle")
 }
+
+// How the newest of the past drills ended.
+pub fn Fleet.last_ending(self) -> Text { @owner.get("/history").text_at("drills.0.ending") }

@@ -18,6 +18,7 @@ import ./agents
 import ./agent_calls
 import ./coverage_map
 import ./drills
+import ./running
 
 fn add_routes(edit router: http.Router<Text>) {
   accounts.add_routes(edit router)
@@ -28,6 +29,7 @@ fn add_routes(edit router: http.Router<Text>) {
   agent_calls.add_routes(edit router)
   coverage_map.add_routes(edit router)
   drills.add_routes(edit router)
+  router.background(running.end_abandoned_drills)
   router.health("/healthz", () => true)
 }
 

@@ -1,4 +1,6 @@
 // Starts and ends drills. Nothing else edits the open drills, their monitors or the history.
+import server/jobs
+import server/rules
 import server/saved_state { Tx }
 import ./catalog { ServerId }
 import ./coverage { Coverage, Finding }
@@ -7,7 +9,7 @@ import ./health { Report }
 import ./monitor { Monitor }
 import ./names { Name }
 import ./planner
-import ./state { State, Watched }
+import ./state { State, Watched, database }
 
 // Starts a drill on this server, if one may start and is worth running.
 pub fn try_start(edit state: State, edit tx: Tx, target: ServerId) {
@@ -42,6 +44,16 @@ pub fn hear(edit state: State, edit tx: Tx, report: Report) {
     _ = state.monitors.update(component, watched => watched.monitor.hear(report, tx.now))
     end_if_over(edit state, edit tx, component)
   }
+}
+
+// Records the end of each drill that a restart cut short, and then of each whose agents go quiet.
+// This only keeps the records up to date. If it's late, no lease is any longer for it.
+pub fn end_abandoned_drills() {
+  for component in database.state().open_drills.all().keys() {
+    database.change(rules.no_caller(), (state, tx) => end_if_over(edit state, edit tx, component))
+  }
+
+  jobs.when_due(database, state => state.monitors.times(it => it.deadline), end_if_over)
 }
 
 // Monitors aren't saved, so an open drill without one has been through a restart.

@@ -1,4 +1,4 @@
-import server/scenarios { wait }
+import server/scenarios { kill, move_clock, power_loss, send_sigterm, start, wait }
 import ./portal { map_of, with_server }
 import ./fleet { Fleet }
 
@@ -63,5 +63,41 @@ test "a poll that's repeated doesn't get an old lease again" {
     expect agent.post("/agent/poll", "").int_at("drill.delay_ms") == 2000
     fleet.report("web/b", is_healthy: false)
     expect agent.post("/agent/poll", "").json_at("drill") == "null"
+  })
+}
+
+test "a drill ends by itself when nobody calls at all" {
+  with_server(() => {
+    fleet = Fleet.drilling()
+    wait(9s)
+    expect fleet.owner.get("/drills").int_at("drills.size") == 1
+    wait(2s)
+    expect fleet.last_ending() == "reports_missing"
+  })
+}
+
+test "a restart ends a drill, and its task still gets its rest" {
+  with_server(() => {
+    var fleet = Fleet.drilling()
+    fleet.approve("web", "missing")
+    match each(0..3) {
+      0 => kill()
+      1 => power_loss()
+      else => send_sigterm()
+    }
+
+    start([])
+    wait(1s)
+    expect fleet.last_ending() == "interrupted"
+    fleet.run(10s)
+    expect fleet.faults().is_empty() and fleet.obstacle("web", "missing") == "task_resting"
+  })
+}
+
+test "moving the clock either way doesn't lengthen a drill" {
+  with_server(() => {
+    var fleet = Fleet.drilling()
+    move_clock(each(-1h, 1h))
+    expect fleet.poll("db/a").json_at("drill") == "null"
   })
 }

@@ -43,6 +43,14 @@ pub DrillIndexes is store.Indexes<Name, Drill> {
 // An open drill's monitor, and the components whose servers' reports it needs.
 pub data Watched { components: Set<Name>, monitor: Monitor }
 
+pub data WatchedIndexes { deadline: store.Due }
+
+pub WatchedIndexes is store.Indexes<Name, Watched> {
+  fn add_keys(edit self, _component: Name, watched: Watched) {
+    @deadline.add(watched.monitor.deadline())
+  }
+}
+
 pub type State {
   pub people: store.Table<Text, Person> = store.Table(),  // by account id
   pub components: store.Table<Name, Component> = store.Table(),
@@ -60,8 +68,9 @@ pub type State {
   // Health is out of date within seconds, so it isn't saved, and a report doesn't wait for the
   // disk.
   pub pulses: store.Table<ServerId, Pulse, store.Unsaved> = store.Table(),
-  pub monitors: store.Table<Name, Watched, store.Unsaved> = store.Table(),  // by component
-  pub traffic: store.Table<Name, Traffic, store.Unsaved> = store.Table(),   // by task
+  // by component
+  pub monitors: store.Table<Name, Watched, store.Unsaved, WatchedIndexes> = store.Table(),
+  pub traffic: store.Table<Name, Traffic, store.Unsaved> = store.Table(),  // by task
 }
 
 pub State is store.Tables
