@@ -6,6 +6,7 @@ import server/http { Anyone, Created, NoLimit, Reply, Request, Response, SignedI
 import server/members
 import server/verbs { Verbs }
 import ./names { Name }
+import ./running
 import ./state { Person, database }
 
 pub fn add_routes(edit router: http.Router<Text>) {
@@ -67,6 +68,10 @@ fn remove_person(operator: Staff<Text>, request: Request, id: Str) -> Response {
   database.write(request, operator, (state, tx) => {
     _ = error.found(state.people.get(id))
     members.remove_account(edit tx, id, members.as_staff(operator), database)
+    for (component, drill) in state.open_drills.all().to_list() {
+      if drill.approved_by == id { running.end(edit state, edit tx, component, :portal_changed) }
+    }
+
     state.people.remove(id)
     http.empty(204)
   })

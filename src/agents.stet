@@ -10,6 +10,7 @@ import ./access
 import ./catalog { Agent, ServerId, max_agents }
 import ./health { Condition }
 import ./names { Name }
+import ./running
 import ./state { State, database }
 
 pub fn add_routes(edit router: http.Router<Text>) {
@@ -66,6 +67,7 @@ fn remove(caller: SignedIn<Text>, request: Request, name: Name, server: Name) ->
 fn team(server: ServerId) -> Text { "{server.0}/{server.1}" }
 
 pub fn dismiss(edit state: State, edit tx: Tx, server: ServerId) {
+  running.end_drills_near(edit state, edit tx, server.0)
   api_keys.revoke_team_keys(edit tx, team(server))
   state.agents.remove(server)
   state.pulses.remove(server)

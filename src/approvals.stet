@@ -7,6 +7,7 @@ import ./access
 import ./catalog { Approval, DrillSeconds, Fault }
 import ./names { Name }
 import ./planner { Obstacle }
+import ./running
 import ./state { State, database }
 
 pub fn add_routes(edit router: http.Router<Text>) {
@@ -46,6 +47,7 @@ fn approve(
     if form.until <= tx.now { fail error.bad_request("until must be in the future") }
 
     approval = Approval { seconds: form.seconds, until: form.until, approved_by: tx.user_id }
+    running.end_drill_of(edit state, edit tx, name, fault)
     state.approvals.put((name, fault.name), approval)
     http.json_of(200, view(fault, approval))
   })
@@ -55,6 +57,7 @@ fn withdraw(caller: SignedIn<Text>, request: Request, name: Name, fault: Fault) 
   database.write(request, caller, (state, tx) => {
     _ = access.own_component(state, tx, name)
     tx.allow_when_full()
+    running.end_drill_of(edit state, edit tx, name, fault)
     state.approvals.remove((name, fault.name))
     http.empty(204)
   })

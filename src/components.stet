@@ -7,6 +7,7 @@ import ./access
 import ./agents
 import ./catalog { Component, Fault, Release, ServerCount, max_components }
 import ./names { Name }
+import ./running
 import ./state { database }
 
 pub fn add_routes(edit router: http.Router<Text>) {
@@ -50,6 +51,7 @@ fn save(caller: SignedIn<Text>, request: Request, name: Name, form: ComponentFor
     }
 
     if previous != component {
+      running.end_drills_near(edit state, edit tx, name)
       for (task_name, task) in state.tasks_using(name) {
         _ = state.coverage.update(task_name, known => known.outdate(task.components))
       }

@@ -10,6 +10,7 @@ import ./access
 import ./calendar { ProtectedDates }
 import ./catalog { ComponentNames, Task, Tolerance, max_tasks }
 import ./names { Name }
+import ./running
 import ./state { database }
 
 pub fn add_routes(edit router: http.Router<Text>) {
@@ -87,6 +88,13 @@ fn save(caller: SignedIn<Text>, request: Request, name: Name, form: TaskForm) ->
 
     TaskForm { tolerance, time_zone, .. } = form
     task = Task { agency, components, tolerance, time_zone, protected_dates }
+    if previous != task {
+      running.end_drills_on(edit state, edit tx, components)
+      if previous is some(listed) {
+        running.end_drills_on(edit state, edit tx, listed.components)
+      }
+    }
+
     if previous?.components != task.components or previous?.tolerance != tolerance {
       _ = state.coverage.update(name, known => known.outdate(components))
     }
@@ -100,6 +108,7 @@ fn remove(caller: SignedIn<Text>, request: Request, name: Name) -> Response {
   database.write(request, caller, (state, tx) => {
     task = error.found(state.tasks.get(name))
     access.check_owner(state, tx, task.agency)
+    running.end_drills_on(edit state, edit tx, task.components)
     state.tasks.remove(name)
     state.coverage.remove(name)
     state.traffic.remove(name)

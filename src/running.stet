@@ -2,7 +2,7 @@
 import server/jobs
 import server/rules
 import server/saved_state { Tx }
-import ./catalog { ServerId }
+import ./catalog { Fault, ServerId }
 import ./coverage { Coverage, Finding }
 import ./drill { Drill, Ending, Outcome }
 import ./health { Report }
@@ -33,14 +33,19 @@ pub fn try_start(edit state: State, edit tx: Tx, target: ServerId) {
   state.open_drills.insert(component, drill)
 }
 
-// Passes a report to each drill whose tasks depend on its server, and ends those that are over.
-pub fn hear(edit state: State, edit tx: Tx, report: Report) {
-  var concerned = List<Name>()
+// The components whose open drills affect a task that depends on this one.
+fn drills_near(state: State, component: Name) -> List<Name> {
+  var drilled = List<Name>()
   for row in state.monitors.all() {
-    if row.value().components.has(report.server.0) { concerned.push(row.key()) }
+    if row.value().components.has(component) { drilled.push(row.key()) }
   }
 
-  for component in concerned {
+  drilled
+}
+
+// Passes a report to each drill whose tasks depend on its server, and ends those that are over.
+pub fn hear(edit state: State, edit tx: Tx, report: Report) {
+  for component in drills_near(state, report.server.0) {
     _ = state.monitors.update(component, watched => watched.monitor.hear(report, tx.now))
     end_if_over(edit state, edit tx, component)
   }
@@ -84,6 +89,21 @@ pub fn end(edit state: State, edit tx: Tx, component: Name, reason: Ending) {
   outcome = Outcome { component, drill, ending, ended_at: tx.now, comparisons }
   add_to_map(edit state, outcome)
   state.history.insert(drill.id, outcome)
+}
+
+// A drill was planned on the portal as it was, so an edit first calls one of the next three.
+pub fn end_drills_on(edit state: State, edit tx: Tx, components: [Name]) {
+  for component in components { end(edit state, edit tx, component, :portal_changed) }
+}
+
+pub fn end_drills_near(edit state: State, edit tx: Tx, component: Name) {
+  end_drills_on(edit state, edit tx, drills_near(state, component))
+}
+
+pub fn end_drill_of(edit state: State, edit tx: Tx, component: Name, fault: Fault) {
+  if state.open_drills.get(component)?.fault == fault {
+    end(edit state, edit tx, component, :portal_changed)
+  }
 }
 
 fn add_to_map(edit state: State, outcome: Outcome) {

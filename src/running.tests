@@ -1,5 +1,5 @@
 import server/scenarios { kill, move_clock, power_loss, send_sigterm, start, wait }
-import ./portal { map_of, with_server }
+import ./portal { approval_json, hire, map_of, signed_in, task_json, with_server }
 import ./fleet { Fleet }
 
 with scenarios
@@ -23,7 +23,7 @@ test "an approved drill runs on one server, expires, and proves its task" {
     fleet.run(10s)
     expect fleet.faults().is_empty()
     wait(720h, jumps: 2)
-    fleet.owner = portal.signed_in("ann")
+    fleet.owner = signed_in("ann")
     expect map_of(fleet.owner).has("renew db slow outdated")
     fleet.run(10s)
     expect fleet.faults().size == 1
@@ -99,5 +99,60 @@ test "moving the clock either way doesn't lengthen a drill" {
     var fleet = Fleet.drilling()
     move_clock(each(-1h, 1h))
     expect fleet.poll("db/a").json_at("drill") == "null"
+  })
+}
+
+test "a drill ends when anything that it was planned on changes" {
+  with_server(() => {
+    var fleet = Fleet.drilling()
+    ann = fleet.owner
+    ann_id = ann.get("/drills").text_at("drills.0.approved_by")
+    reply = match each(0..10) {
+      0 => ann.put("/tasks/renew", task_json(["db", "web"], "2027-03-01"))
+      1 => ann.put("/tasks/renew", task_json(["web"]))
+      2 => ann.delete("/tasks/renew")
+      3 => hire("bo", "tax").put("/tasks/file", task_json(["db"]))
+      4 => ann.put("/components/db", `{"servers":2,"spare":0}`)
+      5 => ann.put("/components/web", `{"servers":2,"spare":1,"release":"v2"}`)
+      6 => ann.delete("/components/db/approvals/slow")
+      7 => ann.put("/components/db/approvals/slow", approval_json(30, "2027-03-01T09:00:20Z"))
+      8 => ann.delete("/components/db/agents/b")
+      else => signed_in("operator").delete("/people/{ann_id}")
+    }
+
+    expect reply.status() < 300
+    expect fleet.poll("db/a").json_at("drill") == "null"
+    expect signed_in("operator").get("/history").text_at("drills.0.ending") == "portal_changed"
+  })
+}
+
+test "a drill goes on through edits that don't concern it" {
+  with_server(() => {
+    var fleet = Fleet.drilling()
+    expect fleet.owner.put("/tasks/renew", task_json(["web", "db"])).status() == 200
+    expect fleet.owner.put("/components/db", `{"servers":2,"spare":1}`).status() == 200
+    fleet.approve("db", "missing")
+    fleet.add_component("mail")
+    fleet.add_task("write", ["mail"], "mail/a")
+    fleet.run(35s)
+    expect fleet.last_ending() == "completed"
+  })
+}
+
+test "a change behind a task outdates its result, but new protected dates don't" {
+  with_server(() => {
+    var fleet = Fleet.drilling()
+    fleet.run(35s)
+    ann = fleet.owner
+    expect ann.put("/tasks/renew", task_json(["db", "web"], "2027-04-15")).status() == 200
+    expect map_of(ann).has("renew db slow proven")
+
+    reply = match each(0..3) {
+      0 => ann.put("/components/web", `{"servers":2,"spare":1,"release":"v2"}`)
+      1 => ann.put("/tasks/renew", task_json(["db"]))
+      else => ann.put("/tasks/renew", task_json(["db", "web"]).replace("\{", `{"tolerance":0,`))
+    }
+
+    expect reply.status() == 200 and map_of(ann).has("renew db slow outdated")
   })
 }
