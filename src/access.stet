@@ -4,7 +4,7 @@ import error
 import server/saved_state { Tx }
 import ./catalog { Component, ServerId }
 import ./names { Name }
-import ./state { State }
+import ./state { State, operator_role }
 
 // Returns the caller's agency. Operators have none, and are refused.
 pub fn agency(state: State, tx: Tx) -> Name {
@@ -23,6 +23,18 @@ pub fn own_component(state: State, tx: Tx, name: Name) -> Component {
   component = error.found(state.components.get(name))
   check_owner(state, tx, component.agency)
   component
+}
+
+// A drill may be stopped by an operator, by the component's agency, or by that of an affected task.
+pub fn check_may_stop(state: State, tx: Tx, component: Name) {
+  if tx.role >= operator_role { return }
+
+  caller = agency(state, tx)
+  is_concerned = state.components.get(component)?.agency == caller
+    or state.tasks_using(component).any(((_, task)) => task.agency == caller)
+  if not is_concerned {
+    fail error.forbidden("it doesn't affect your agency", code: "not_affected")
+  }
 }
 
 // Returns the server whose agent is calling.

@@ -1,16 +1,19 @@
-// The routes that show open and past drills.
+// The routes that show open and past drills, and stop one by hand.
 import error
 import json { Json }
-import server/http { Request, SignedIn }
+import server/http { Request, Response, SignedIn }
 import server/verbs { Verbs }
+import ./access
 import ./catalog { Fault }
 import ./drill { Comparison, Drill, Ending, Outcome }
 import ./names { Name }
+import ./running
 import ./state { State, database }
 
 pub fn add_routes(edit router: http.Router<Text>) {
   router.read("GET /drills", list_open)
   router.read("GET /drills/:id", show)
+  router.write("POST /drills/:id/stop", stop)
   router.read("GET /history", list_past)
 }
 
@@ -60,6 +63,20 @@ fn show(_: SignedIn<Text>, request: Request, id: Str) -> DrillView {
     }
 
     past_view(error.found(state.history.get(id)))
+  })
+}
+
+fn stop(caller: SignedIn<Text>, request: Request, id: Str) -> Response {
+  database.write(request, caller, (state, tx) => {
+    if state.history.has(id) {
+      fail error.conflict("it's already over", code: "already_ended")
+    }
+
+    (component, _) = error.found(state.open_drills.find(it => it.id, id))
+    access.check_may_stop(state, tx, component)
+    running.end(edit state, edit tx, component, :stopped)
+    outcome = state.history.get(id) else panic("a drill that has ended is in the history")
+    http.json_of(200, past_view(outcome))
   })
 }
 
