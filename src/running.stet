@@ -15,7 +15,9 @@ import ./state { State, Watched, database }
 pub fn try_start(edit state: State, edit tx: Tx, target: ServerId) {
   (component, server) = target
   if health.condition(state.pulses.get(target), tx.now) is not :healthy { return }
-  plan = planner.best_plan(state, component, tx.now) else return
+
+  state.last_polled.put(component, tx.now)
+  plan = planner.choose(state, component, tx.now) else return
 
   drill = Drill {
     id: tx.new_id(),

@@ -156,3 +156,23 @@ test "a change behind a task outdates its result, but new protected dates don't"
     expect reply.status() == 200 and map_of(ann).has("renew db slow outdated")
   })
 }
+
+test "drills go in order of what's untested, and side by side only on separate tasks" {
+  with_server(() => {
+    var fleet = Fleet()
+    fleet.add_component("mail")
+    fleet.add_task("browse", ["web"], "web/b")
+    fleet.add_task("write", ["mail"], "mail/a")
+    fleet.run(5s)
+
+    // db's agents poll first, but two tasks depend on web.
+    for component in ["db", "web", "mail"] { fleet.approve(component, "missing") }
+    fleet.run(5s)
+    expect fleet.faults() == ["web/a missing", "mail/a missing"]
+    fleet.run(35s)
+    expect fleet.faults().is_empty()
+    wait(10m)
+    fleet.run(5s)
+    expect fleet.faults() == ["db/a missing"]
+  })
+}

@@ -70,7 +70,8 @@ pub type State {
   pub pulses: store.Table<ServerId, Pulse, store.Unsaved> = store.Table(),
   // by component
   pub monitors: store.Table<Name, Watched, store.Unsaved, WatchedIndexes> = store.Table(),
-  pub traffic: store.Table<Name, Traffic, store.Unsaved> = store.Table(),  // by task
+  pub last_polled: store.Table<Name, Moment, store.Unsaved> = store.Table(),  // by component
+  pub traffic: store.Table<Name, Traffic, store.Unsaved> = store.Table(),     // by task
 }
 
 pub State is store.Tables
@@ -114,6 +115,7 @@ pub State is saved_state.Stored {
       monitors: _,
       last_drilled: _,
       pulses: _,
+      last_polled: _,
       traffic: _,
     } = after
 
