@@ -39,6 +39,8 @@ test "each route refuses those who may not use it" {
     :shared("PUT /tasks/:name"),
     // A copy of a report goes stale within seconds, so agent_calls.tests covers this route.
     :untested("POST /agent/report"),
+    // A drill can only be stopped once, and soon ends by itself, so drills.tests covers this one.
+    :untested("POST /drills/:id/stop"),
   ])
 }
 

@@ -6,6 +6,7 @@ import ./drill { Drill, Outcome }
 import ./health { Pulse, Traffic }
 import ./monitor { Monitor }
 import ./names { Name }
+import ./calendar
 import ./catalog { Agent, Approval, Component, Fault, ServerId, Task }
 
 // Operators run the portal. They manage accounts, but belong to no agency.
@@ -55,23 +56,24 @@ pub type State {
   pub people: store.Table<Text, Person> = store.Table(),  // by account id
   pub components: store.Table<Name, Component> = store.Table(),
   pub tasks: store.Table<Name, Task, store.InMemory, TaskIndexes> = store.Table(),
-  pub approvals: store.Table<(Name, Text), Approval> = store.Table(),  // by component and fault
   pub agents: store.Table<ServerId, Agent, store.InMemory, AgentIndexes> = store.Table(),
   pub coverage: store.Table<Name, Coverage> = store.Table(),  // by task
-  // by component
-  pub open_drills: store.Table<Name, Drill, store.InMemory, DrillIndexes> = store.Table(),
-  pub history: store.Table<Text, Outcome> = store.Table(),  // by drill id
+  pub history: store.Table<Text, Outcome> = store.Table(),    // by drill id
 
-  // When the last drill ended, by component and fault.
+  // By component, since each has at most one.
+  pub open_drills: store.Table<Name, Drill, store.InMemory, DrillIndexes> = store.Table(),
+
+  // By component and fault. `last_drilled` is when the last such drill ended.
+  pub approvals: store.Table<(Name, Text), Approval> = store.Table(),
   pub last_drilled: store.Table<(Name, Text), Moment> = store.Table(),
 
-  // Health is out of date within seconds, so it isn't saved, and a report doesn't wait for the
-  // disk.
+  // The rest is out of date within seconds. It isn't saved, so reports don't wait for the disk.
   pub pulses: store.Table<ServerId, Pulse, store.Unsaved> = store.Table(),
-  // by component
+  pub traffic: store.Table<Name, Traffic, store.Unsaved> = store.Table(),  // by task
+
+  // By component.
   pub monitors: store.Table<Name, Watched, store.Unsaved, WatchedIndexes> = store.Table(),
-  pub last_polled: store.Table<Name, Moment, store.Unsaved> = store.Table(),  // by component
-  pub traffic: store.Table<Name, Traffic, store.Unsaved> = store.Table(),     // by task
+  pub last_polled: store.Table<Name, Moment, store.Unsaved> = store.Table(),
 }
 
 pub State is store.Tables
@@ -110,10 +112,10 @@ pub State is saved_state.Stored {
       approvals,
       agents,
       coverage: _,
-      open_drills: _,
-      history: _,
+      open_drills,
+      history,
       monitors: _,
-      last_drilled: _,
+      last_drilled,
       pulses: _,
       last_polled: _,
       traffic: _,
@@ -160,5 +162,63 @@ pub State is saved_state.Stored {
     })
 
     tx.guard_rule("only a component's agency enrolls its agents", own_agents)
+
+    // Each of the next three is tested as a drill starts. The one after them keeps it true.
+    is_approved = open_drills.all_changes(before.open_drills, (name, _, changed) => {
+      drill = changed else return true
+      after.approval(name, drill.fault) is some(approval)
+        and approval.approved_by == drill.approved_by
+        and drill.ends_at <= min(approval.until, tx.now + 1s * approval.seconds)
+    })
+
+    tx.guard_rule("a drill is approved by its component's owner", is_approved)
+
+    avoids_dates = open_drills.all_changes(before.open_drills, (name, _, changed) => {
+      drill = changed else return true
+      after.tasks_using(name).all(((_, task)) => {
+        not calendar.is_protected(task.protected_dates, tx.now, drill.ends_at)
+      })
+    })
+
+    tx.guard_rule("a drill avoids its tasks' protected dates", avoids_dates)
+
+    is_alone = open_drills.all_changes(before.open_drills, (name, was, drill) => {
+      drill is none
+        or (was is none and after.tasks_using(name).all(((_, task)) => {
+          task.components.all(other => {
+            (other == name or not open_drills.has(other)) and not after.is_resting(other, tx.now)
+          })
+        }))
+    })
+
+    tx.guard_rule("a task has one drill at a time, and a rest after it", is_alone)
+
+    tasks_are_fixed = tasks.all_changes(before.tasks, (_, _, changed) => {
+      task = changed else return true
+      not task.components.any(name => open_drills.has(name))
+    })
+
+    approvals_are_fixed = approvals.all_changes(before.approvals, ((name, fault), _, _) => {
+      open_drills.get(name)?.fault.name != fault
+    })
+
+    approvers_are_fixed = people.all_changes(before.people, (id, _, _) => {
+      open_drills.all().values().all(drill => drill.approved_by != id)
+    })
+
+    components_are_fixed =
+      components.all_changes(before.components, (name, _, _) => not open_drills.has(name))
+    tx.guard_rule(
+      "what a drill was planned on doesn't change under it",
+      tasks_are_fixed and approvals_are_fixed and approvers_are_fixed and components_are_fixed,
+    )
+
+    is_recorded = open_drills.all_changes(before.open_drills, (name, was, _) => {
+      drill = was else return true
+      history.has(drill.id) and last_drilled.get((name, drill.fault.name)) == tx.now
+    })
+
+    history_is_fixed = history.all_old_rows(before.history, _ => false)
+    tx.guard_rule("a drill's end is recorded for good", is_recorded and history_is_fixed)
   }
 }

@@ -1,6 +1,9 @@
 // These tests break each rule in `State.rules` on purpose. The routes never do, so nothing else
 // would notice if a rule were weakened or removed.
 
+import time
+import ./calendar { ProtectedDates }
+
 const now = Moment.from_seconds(1_800_000_000)
 
 // Returns the name of the rule that this edit breaks, or "" if it's allowed.
@@ -76,4 +79,90 @@ test "only a component's agency enrolls its agents" {
   expect broken_rule(portal(), "ann", state => state.agents.put(("db", "a"), agent)) == ""
   expect broken_rule(portal(), "bo", state => state.agents.put(("db", "a"), agent))
     == "only a component's agency enrolls its agents"
+}
+
+fn drill(length: Duration = 60s) -> Drill {
+  Drill {
+    id: "d1",
+    server: "a",
+    fault: :slow,
+    approved_by: "ann",
+    started_at: now,
+    ends_at: now + length,
+    tasks: ["file"],
+  }
+}
+
+// A slow drill on db may start.
+fn approved_portal() -> State {
+  var state = portal()
+  state.components.put("web", db)
+  state.tasks.put("file", task_on(["db", "web"]))
+  approve(edit state, "ann")
+  state
+}
+
+// Returns the rule that starting that drill breaks, once `prepare` has edited the portal.
+fn broken_by_start(prepare: fn(edit State), length: Duration = 60s) -> Text {
+  var before = approved_portal()
+  prepare(edit before)
+  broken_rule(before, "key:1", state => state.open_drills.put("db", drill(length)))
+}
+
+test "a drill is approved by its component's owner" {
+  rule = "a drill is approved by its component's owner"
+  expect broken_by_start(_ => {}) == ""
+  expect broken_by_start(_ => {}, 61s) == rule
+  expect broken_by_start(state => state.approvals.clear()) == rule
+  expect broken_by_start(state => state.people.put("ann", Person { agency: "tax" })) == rule
+}
+
+test "a drill avoids its tasks' protected dates" {
+  day = time.date(now)
+  period = ProtectedDates { first: day, last: day, starts: now + 59s, ends: now + 24h }
+  task = Task { ..task_on(["db"]), protected_dates: [period] }
+  expect broken_by_start(state => state.tasks.put("pay", task))
+    == "a drill avoids its tasks' protected dates"
+}
+
+test "a task has one drill at a time, and a rest after it" {
+  rule = "a task has one drill at a time, and a rest after it"
+  other = Drill { ..drill(), id: "d0" }
+  expect broken_by_start(state => state.open_drills.put(each("db", "web"), other)) == rule
+  expect broken_by_start(state => state.last_drilled.put(("web", "missing"), now - 1m)) == rule
+}
+
+fn drilling_portal() -> State {
+  var state = approved_portal()
+  state.open_drills.put("db", drill())
+  state
+}
+
+test "what a drill was planned on doesn't change under it" {
+  rule = "what a drill was planned on doesn't change under it"
+  before = drilling_portal()
+  expect broken_rule(before, "bo", state => state.tasks.put("pay", task_on(["db"]))) == rule
+  expect broken_rule(before, "ann", state => state.approvals.remove(("db", "slow"))) == rule
+  expect broken_rule(before, "operator", state => state.people.remove("ann")) == rule
+  expect broken_rule(before, "ann", state => state.components.put("db", Component {
+    ..db,
+    spare: 0,
+  })) == rule
+}
+
+test "a drill's end is recorded for good" {
+  rule = "a drill's end is recorded for good"
+  var before = drilling_portal()
+  expect broken_rule(before, "", state => state.open_drills.remove("db")) == rule
+
+  outcome = Outcome {
+    component: "db",
+    drill: drill(),
+    ending: :stopped,
+    ended_at: now,
+    comparisons: [],
+  }
+
+  before.history.put("d0", outcome)
+  expect broken_rule(before, "", state => state.history.remove("d0")) == rule
 }
