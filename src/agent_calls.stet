@@ -64,7 +64,7 @@ fn report(caller: SignedIn<Text>, request: Request, form: ReportForm) -> Respons
     }
 
     record(edit state, heard, form.measured_at, tx.now)
-    running.hear(edit state, edit tx, heard)
+    running.hear(edit state, heard, tx.now)
     http.json_of(200, receipt)
   })
 }

@@ -29,7 +29,7 @@ fn add_routes(edit router: http.Router<Text>) {
   agent_calls.add_routes(edit router)
   coverage_map.add_routes(edit router)
   drills.add_routes(edit router)
-  router.background(running.end_abandoned_drills)
+  router.background(running.record_endings)
   router.health("/healthz", () => true)
 }
 

@@ -87,7 +87,7 @@ fn Monitor.all_heard_at(self) -> Moment {
 }
 
 // When the drill ends for missing reports, unless more arrive.
-pub fn Monitor.deadline(self) -> Moment { @all_heard_at() + silence_limit }
+fn Monitor.deadline(self) -> Moment { @all_heard_at() + silence_limit }
 
 // Returns none while the drill goes on. It's only complete once everyone has reported on its last
 // seconds.
@@ -99,6 +99,11 @@ pub fn Monitor.ending(self, now: Moment) -> Ending? {
   if heard_at > @ends_at { return :completed }
   if now < @updated_at { return :interrupted }
   if now >= heard_at + silence_limit { :reports_missing } else { none }
+}
+
+// When the drill was over, or will be if no more reports arrive.
+pub fn Monitor.over_at(self) -> Moment {
+  if @ending(@updated_at) is none { @deadline() } else { @updated_at }
 }
 
 // Takes a report from any server that's behind one of the drill's tasks.

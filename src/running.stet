@@ -45,22 +45,23 @@ fn drills_near(state: State, component: Name) -> List<Name> {
   drilled
 }
 
-// Passes a report to each drill whose tasks depend on its server, and ends those that are over.
-pub fn hear(edit state: State, edit tx: Tx, report: Report) {
+// Passes a report to each drill whose tasks depend on its server. This mustn't save anything: if
+// the disk failed, a bad report would be undone, and the drill would go on. `record_endings` saves
+// the end of a drill that's over.
+pub fn hear(edit state: State, report: Report, now: Moment) {
   for component in drills_near(state, report.server.0) {
-    _ = state.monitors.update(component, watched => watched.monitor.hear(report, tx.now))
-    end_if_over(edit state, edit tx, component)
+    _ = state.monitors.update(component, watched => watched.monitor.hear(report, now))
   }
 }
 
-// Records the end of each drill that a restart cut short, and then of each whose agents go quiet.
+// Records the end of each drill that a restart cut short, and then of each as its monitor ends it.
 // This only keeps the records up to date. If it's late, no lease is any longer for it.
-pub fn end_abandoned_drills() {
+pub fn record_endings() {
   for component in database.state().open_drills.all().keys() {
     database.change(rules.no_caller(), (state, tx) => end_if_over(edit state, edit tx, component))
   }
 
-  jobs.when_due(database, state => state.monitors.times(it => it.deadline), end_if_over)
+  jobs.when_due(database, state => state.monitors.times(it => it.over_at), end_if_over)
 }
 
 // Monitors aren't saved, so an open drill without one has been through a restart.

@@ -44,11 +44,11 @@ pub DrillIndexes is store.Indexes<Name, Drill> {
 // An open drill's monitor, and the components whose servers' reports it needs.
 pub data Watched { components: Set<Name>, monitor: Monitor }
 
-pub data WatchedIndexes { deadline: store.Due }
+pub data WatchedIndexes { over_at: store.Due }
 
 pub WatchedIndexes is store.Indexes<Name, Watched> {
   fn add_keys(edit self, _component: Name, watched: Watched) {
-    @deadline.add(watched.monitor.deadline())
+    @over_at.add(watched.monitor.over_at())
   }
 }
 
