@@ -49,13 +49,19 @@ fn Watch.verdict(self, ending: Ending?) -> Verdict {
   if ending == :completed and holds_up { :held_up } else { :inconclusive }
 }
 
+// Where each server and task is in a Monitor's lists.
+data Roster { servers: Map<ServerId, Size>, tasks: Map<Name, Size> }
+
+// Every report copies the monitor, which may be watching thousands of servers. So their names are
+// shared between the copies, and the lists hold only plain values.
 pub type Monitor {
   drill_id: Text,
   target: ServerId,
   ends_at: Moment,
   updated_at: Moment,
-  servers: Map<ServerId, Moment>,  // when each that has to report was last heard
-  tasks: Map<Name, Watch>,
+  roster: Frozen<Roster>,
+  servers_heard_at: List<Moment>,
+  watches: List<Watch>,
   has_unhealthy_server: Bool = false,
 }
 
@@ -68,21 +74,34 @@ pub fn Monitor.new(
   now: Moment,
   ends_at: Moment,
 ) -> Monitor {
-  var heard = Map<ServerId, Moment>(), tasks = Map<Name, Watch>()
-  for server in servers { heard[server] = now }
-  heard[target] = now
-  for name, baseline in baselines {
-    tasks[name] = Watch { baseline, heard_at: now, latest_since: now }
+  var roster = Roster { servers: Map.of_pairs([(target, 0)]), tasks: Map() }
+  for server in servers {
+    if not roster.servers.has(server) { roster.servers[server] = roster.servers.size }
   }
 
-  Monitor { drill_id, target, ends_at, updated_at: now, servers: heard, tasks }
+  var watches = List<Watch>()
+  for name, baseline in baselines {
+    roster.tasks[name] = watches.size
+    watches.push(Watch { baseline, heard_at: now, latest_since: now })
+  }
+
+  servers_heard_at = List.filled(roster.servers.size, now)
+  Monitor {
+    drill_id,
+    target,
+    ends_at,
+    updated_at: now,
+    roster: Frozen.of(roster),
+    servers_heard_at,
+    watches,
+  }
 }
 
 // The time by which every server and task has last been heard from.
 fn Monitor.all_heard_at(self) -> Moment {
   var oldest = @updated_at
-  for _, heard_at in @servers { oldest = min(oldest, heard_at) }
-  for _, watch in @tasks { oldest = min(oldest, watch.heard_at) }
+  for heard_at in @servers_heard_at { oldest = min(oldest, heard_at) }
+  for watch in @watches { oldest = min(oldest, watch.heard_at) }
   oldest
 }
 
@@ -92,7 +111,7 @@ fn Monitor.deadline(self) -> Moment { @all_heard_at() + silence_limit }
 // Returns none while the drill goes on. It's only complete once everyone has reported on its last
 // seconds.
 pub fn Monitor.ending(self, now: Moment) -> Ending? {
-  if @tasks.any((_, watch) => watch.suffers()) { return :task_suffered }
+  if @watches.any(watch => watch.suffers()) { return :task_suffered }
   if @has_unhealthy_server { return :server_unhealthy }
 
   heard_at = @all_heard_at()
@@ -115,10 +134,10 @@ pub fn Monitor.hear(edit self, report: Report, now: Moment) {
 
   // The target has to say that it's applying the fault, or a drill that never happened could pass.
   is_confirmed = report.server != @target or report.drill == @drill_id or now > @ends_at
-  if is_confirmed and @servers.has(report.server) { @servers[report.server] = now }
+  if is_confirmed and @roster.servers.get(report.server) is some(at) { @servers_heard_at[at] = now }
 
   for name, tally in report.tasks {
-    if edit @tasks.get(name) is some(watch) { watch.add(tally, now, @ends_at) }
+    if @roster.tasks.get(name) is some(at) { @watches[at].add(tally, now, @ends_at) }
   }
 }
 
@@ -129,7 +148,8 @@ pub fn Monitor.lease(self, now: Moment) -> Duration? {
 }
 
 pub fn Monitor.comparisons(self, ending: Ending?) -> List<Comparison> {
-  @tasks.map((task, watch) => {
+  @roster.tasks.map((task, at) => {
+    watch = @watches[at]
     Watch { baseline, during, latest, .. } = watch
     Comparison { task, before: baseline.before, during, latest, verdict: watch.verdict(ending) }
   })

@@ -31,7 +31,7 @@ pub fn try_start(edit state: State, edit tx: Tx, target: ServerId) {
 
   monitor = Monitor(drill.id, target, plan.servers, plan.baselines, tx.now, plan.ends_at)
   tx.log_after_commit("drill {drill.id} started on {component}/{server}: {drill.fault}")
-  state.monitors.put(component, Watched { components: plan.components, monitor })
+  state.monitors.put(component, Watched { components: Frozen.of(plan.components), monitor })
   state.open_drills.insert(component, drill)
 }
 

@@ -42,7 +42,7 @@ pub DrillIndexes is store.Indexes<Name, Drill> {
 }
 
 // An open drill's monitor, and the components whose servers' reports it needs.
-pub data Watched { components: Set<Name>, monitor: Monitor }
+pub data Watched { components: Frozen<Set<Name>>, monitor: Monitor }
 
 pub data WatchedIndexes { over_at: store.Due }
 
