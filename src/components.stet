@@ -78,7 +78,7 @@ fn remove(caller: SignedIn<Text>, request: Request, name: Name) -> Response {
       agents.dismiss(edit state, edit tx, server)
     }
 
-    state.last_polled.remove(name)
+    state.bids.remove(name)
     state.components.remove(name)
     http.empty(204)
   })

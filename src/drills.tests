@@ -1,4 +1,4 @@
-import server/scenarios
+import server/scenarios { wait }
 import ./fleet { Fleet }
 import ./portal { hire, report_json, signed_in, task_json, with_server }
 
@@ -10,7 +10,7 @@ test "a drill shows its task's success before and during it, and moves to the hi
     fleet.report("web/a", succeeded: 99, failed: 1)
     id = fleet.owner.get("/drills").text_at("drills.0.id")
     open = fleet.owner.get("/drills/{id}")
-    expect open.json_at("comparisons.0.before") == `{"succeeded":100,"failed":0}`
+    expect open.json_at("comparisons.0.before") == `{"succeeded":300,"failed":0}`
     expect open.json_at("comparisons.0.during") == `{"succeeded":99,"failed":1}`
     expect open.text_at("comparisons.0.verdict") == "inconclusive"
 
@@ -30,8 +30,11 @@ test "a drill can be stopped by those whom it concerns, and by nobody else" {
     (bo, cy) = (hire("bo", "tax"), hire("cy", "parks"))
     expect bo.put("/tasks/file", task_json(["db"])).status() == 201
     expect fleet.agent("db/b").post("/agent/report", report_json([("file", 50, 0)])).status() == 200
-    scenarios.wait(1s)
+    wait(1s)
     fleet.approve("db", "missing")
+    fleet.run(10s)
+    expect fleet.agent("db/b").post("/agent/report", report_json([("file", 50, 0)])).status() == 200
+    wait(1s)
     fleet.run(5s)
 
     path = "/drills/{bo.get("/drills").text_at("drills.0.id")}/stop"

@@ -10,8 +10,9 @@ const servers: List<Text> = ["db/a", "db/b", "web/a", "web/b"]
 
 // Each of the four agents could start a drill on the one task.
 fn contested() -> Fleet {
-  fleet = Fleet()
+  var fleet = Fleet()
   for component in ["db", "web"] { fleet.approve(component, "missing") }
+  fleet.run(10s)
   fleet.report_all()
   fleet
 }
@@ -36,6 +37,7 @@ test "a poll that races with new protected dates, or a withdrawal, leaves no dri
   with_server(() => {
     var fleet = Fleet()
     fleet.approve("db", "slow")
+    fleet.run(10s)
     fleet.report_all()
     (ann, agent, adds_dates) = (fleet.owner, fleet.agent("db/a"), each(true, false))
     (_, edited) = simulate(
@@ -59,11 +61,14 @@ test "a poll that races with new protected dates, or a withdrawal, leaves no dri
 test "whatever fails, a drill that was handed out is on record, and no second one joins it" {
   with_server(() => {
     fleet = contested()
-    first = simulate(() => poll_together(fleet))
-    wait(1s)
-    fleet.report_all()
+    var replies = simulate(() => poll_together(fleet))
+    for _ in 0..3 {
+      wait(5s)
+      fleet.report_all()
+      replies += poll_together(fleet)
+    }
 
-    ids = Set.of((first + poll_together(fleet)).filter(has_lease).map(it => it.text_at("drill.id")))
+    ids = Set.of(replies.filter(has_lease).map(it => it.text_at("drill.id")))
     expect ids.size <= 1
     for id in ids { expect fleet.owner.get("/drills/{id}").status() == 200 }
   })

@@ -23,7 +23,7 @@ pub fn Fleet.new() -> Fleet {
 pub fn Fleet.drilling() -> Fleet {
   var fleet = Fleet()
   fleet.approve("db", "slow")
-  fleet.run(5s)
+  fleet.run(15s)
   expect fleet.faults() == ["db/a slow"]
   fleet
 }

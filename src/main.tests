@@ -18,9 +18,16 @@ fn set_up_agency(name: Str) -> Customer {
   expect person.put("/tasks/{name}", task_json([name], "2027-04-15")).status() == 201
   expect person.put("/components/{name}/approvals/slow", approval_json(30)).status() == 200
   agent = enrolled(person, name, "a")
-  expect agent.post("/agent/report", report_json([(name, 50, 0)])).status() == 200
-  expect enrolled(person, name, "b").post("/agent/report", report_json()).status() == 200
-  expect agent.post("/agent/poll", "").text_at("drill.fault") == "slow"
+  other = enrolled(person, name, "b")
+
+  // The third poll starts a drill.
+  for round in 0..3 {
+    if round > 0 { scenarios.wait(5s) }
+    expect agent.post("/agent/report", report_json([(name, 50, 0)])).status() == 200
+    expect other.post("/agent/report", report_json()).status() == 200
+    expect (agent.post("/agent/poll", "").json_at("drill") != "null") == (round == 2)
+  }
+
   Customer {
     people: [person, agent],
     staff: [signed_in("operator")],

@@ -114,28 +114,13 @@ fn baselines_of(state: State, tasks: [(Name, Task)], now: Moment) -> Map<Name, B
   baselines
 }
 
-// Returns the component's drill that would add the most to the map, of those that may start and
-// have a score above `floor`.
-fn best_plan(state: State, component: Name, floor: Int, now: Moment) -> Plan? {
+// Returns the component's drill that would add the most to the map, of those that may start.
+pub fn best_plan(state: State, component: Name, now: Moment) -> Plan? {
   var best: Plan? = none
   for fault in Fault.all {
-    candidate = plan(state, component, fault, now) catch _ { continue }
-    if candidate.score > (best?.score else floor) { best = candidate }
+    if best is some(found) and score(state, component, fault, now) <= found.score { continue }
+    best = plan(state, component, fault, now) catch _ { continue }
   }
 
   best
-}
-
-// Returns the drill to give an agent of this component. The first to ask doesn't win: if a drill
-// that shares one of its tasks would add more to the map, and could start, this one waits for it.
-pub fn choose(state: State, component: Name, now: Moment) -> Plan? {
-  own = try best_plan(state, component, 0, now)
-  if own.components.any(rival => outranks(state, rival, own.score, now)) { none } else { own }
-}
-
-// Nothing waits for a component whose agents have stopped asking for drills.
-fn outranks(state: State, component: Name, own_score: Int, now: Moment) -> Bool {
-  state.last_polled.get(component) is some(polled_at)
-    and health.is_fresh(polled_at, now)
-    and best_plan(state, component, own_score, now) is not none
 }

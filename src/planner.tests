@@ -123,23 +123,7 @@ test "an untested task counts twice as much as an outdated one, and a proven one
 test "of a component's faults, the less tested goes first" {
   var state = ready()
   state.approve("db", :missing)
-  expect choose(state, "db", now)?.fault == :slow
+  expect best_plan(state, "db", now)?.fault == :slow
   state.prove_task("file", now)
-  expect choose(state, "db", now)?.fault == :missing
-}
-
-test "a drill waits for a better one on the same task, but only if that could start" {
-  var state = ready()
-  for name in ["web", "mail"] { state.approve(name, :slow) }
-  state.last_polled.put("db", now)
-  expect choose(state, "web", now) is none
-  expect choose(state, "db", now) is not none and choose(state, "mail", now) is not none
-
-  match each(0..3) {
-    0 => state.last_polled.put("db", now - 15s)
-    1 => state.protect("file", now)
-    else => state.prove_task("file", now)  // This makes it a tie.
-  }
-
-  expect choose(state, "web", now) is not none
+  expect best_plan(state, "db", now)?.fault == :missing
 }

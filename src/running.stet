@@ -2,13 +2,14 @@
 import server/jobs
 import server/rules
 import server/saved_state { Tx }
+import ./bidding
 import ./catalog { Fault, ServerId }
 import ./coverage { Coverage, Finding }
 import ./drill { Drill, Ending, Outcome }
 import ./health { Report }
 import ./monitor { Monitor }
 import ./names { Name }
-import ./planner
+import ./planner { Plan }
 import ./state { State, Watched, database }
 
 // Starts a drill on this server, if one may start and is worth running.
@@ -16,8 +17,7 @@ pub fn try_start(edit state: State, edit tx: Tx, target: ServerId) {
   (component, server) = target
   if health.condition(state.pulses.get(target), tx.now) is not :healthy { return }
 
-  state.last_polled.put(component, tx.now)
-  plan = planner.choose(state, component, tx.now) else return
+  plan = bid(edit state, component, tx.now) else return
 
   drill = Drill {
     id: tx.new_id(),
@@ -33,6 +33,20 @@ pub fn try_start(edit state: State, edit tx: Tx, target: ServerId) {
   tx.log_after_commit("drill {drill.id} started on {component}/{server}: {drill.fault}")
   state.monitors.put(component, Watched { components: Frozen.of(plan.components), monitor })
   state.open_drills.insert(component, drill)
+}
+
+// Renews the component's bid, and returns its plan if the bid has won.
+fn bid(edit state: State, component: Name, now: Moment) -> Plan? {
+  earlier = state.bids.get(component)
+  if earlier is some(last) and last.is_new(now) { return none }
+
+  best = planner.best_plan(state, component, now)
+  own = bidding.renew(earlier, best?.score else 0, now)
+  state.bids.put(component, own)
+
+  plan = try best
+  rivals = plan.components.filter_map(name => state.bids.get(name))
+  if own.wins(rivals, now) { plan } else { none }
 }
 
 // The components whose open drills affect a task that depends on this one.

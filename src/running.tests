@@ -11,7 +11,7 @@ test "an approved drill runs on one server, expires, and proves its task" {
     expect fleet.faults().is_empty()
 
     fleet.approve("db", "slow")
-    fleet.run(25s)
+    fleet.run(35s)
     expect fleet.faults() == ["db/a slow"]
     fleet.run(15s)
     expect fleet.faults().is_empty()
@@ -20,12 +20,12 @@ test "an approved drill runs on one server, expires, and proves its task" {
 
     // There's nothing left to learn from it until the result is outdated.
     wait(2h)
-    fleet.run(10s)
+    fleet.run(15s)
     expect fleet.faults().is_empty()
     wait(720h, jumps: 2)
     fleet.owner = signed_in("ann")
     expect map_of(fleet.owner).has("renew db slow outdated")
-    fleet.run(10s)
+    fleet.run(15s)
     expect fleet.faults().size == 1
   })
 }
@@ -38,10 +38,10 @@ test "a drill that hurts a task ends at once, and isn't repeated without a new a
     expect map_of(fleet.owner).has("renew db slow weak")
 
     wait(2h)
-    fleet.run(10s)
+    fleet.run(15s)
     expect fleet.faults().is_empty()
     fleet.approve("db", "slow")
-    fleet.run(40s)
+    fleet.run(50s)
     expect map_of(fleet.owner).has("renew db slow proven")
   })
 }
@@ -89,7 +89,7 @@ test "a restart ends a drill, and its task still gets its rest" {
     start([])
     wait(1s)
     expect fleet.last_ending() == "interrupted"
-    fleet.run(10s)
+    fleet.run(15s)
     expect fleet.faults().is_empty() and fleet.obstacle("web", "missing") == "task_resting"
   })
 }
@@ -163,16 +163,15 @@ test "drills go in order of what's untested, and side by side only on separate t
     fleet.add_component("mail")
     fleet.add_task("browse", ["web"], "web/b")
     fleet.add_task("write", ["mail"], "mail/a")
-    fleet.run(5s)
 
     // db's agents poll first, but two tasks depend on web.
     for component in ["db", "web", "mail"] { fleet.approve(component, "missing") }
-    fleet.run(5s)
+    fleet.run(15s)
     expect fleet.faults() == ["web/a missing", "mail/a missing"]
     fleet.run(35s)
     expect fleet.faults().is_empty()
     wait(10m)
-    fleet.run(5s)
+    fleet.run(15s)
     expect fleet.faults() == ["db/a missing"]
   })
 }

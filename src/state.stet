@@ -6,6 +6,7 @@ import ./drill { Drill, Outcome }
 import ./health { Pulse, Traffic }
 import ./monitor { Monitor }
 import ./names { Name }
+import ./bidding { Bid }
 import ./calendar
 import ./catalog { Agent, Approval, Component, Fault, ServerId, Task }
 
@@ -73,7 +74,7 @@ pub type State {
 
   // By component.
   pub monitors: store.Table<Name, Watched, store.Unsaved, WatchedIndexes> = store.Table(),
-  pub last_polled: store.Table<Name, Moment, store.Unsaved> = store.Table(),
+  pub bids: store.Table<Name, Bid, store.Unsaved> = store.Table(),
 }
 
 pub State is store.Tables
@@ -117,7 +118,7 @@ pub State is saved_state.Stored {
       monitors: _,
       last_drilled,
       pulses: _,
-      last_polled: _,
+      bids: _,
       traffic: _,
     } = after
 

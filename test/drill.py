@@ -13,7 +13,7 @@ try:
     a, b = (call(ann, "PUT", f"/components/db/agents/{server}")["key"] for server in "ab")
 
     drill = None
-    for _ in range(25):
+    for _ in range(30):
         report(a, drill=drill and drill["id"])
         report(b, ["renew"])
         drill = poll(a)
