@@ -18,5 +18,13 @@ pub fn protect(first: time.Date, last: time.Date, time_zone: Zone) -> ProtectedD
 
 // Whether any of the time from `starts` up to `ends` is protected.
 pub fn is_protected(periods: [ProtectedDates], starts: Moment, ends: Moment) -> Bool {
+  claim if not result {
+    every period in periods {
+      every moment: Moment {
+        not (starts <= moment < ends and period.starts <= moment < period.ends)
+      }
+    }
+  }
+
   periods.any(period => period.starts < ends and starts < period.ends)
 }

@@ -24,6 +24,13 @@ pub data Finding {
 
 // Time and changes don't clear a weakness. Only a later drill does.
 pub fn status(finding: Finding?, now: Moment) -> Status {
+  claim (result is :proven)
+    == (finding is some(it)
+      and it.held_up
+      and not it.has_changed_since
+      and it.found_at <= now
+      and now - it.found_at <= 720h)
+
   found = finding else return :untested
   if not found.held_up { return :weak }
   is_recent = found.found_at.is_within_last(shelf_life, now)
@@ -45,6 +52,8 @@ pub fn Coverage.add(edit self, take new: Finding) {
 // Call this when the task changes, or any of the `components` that are now behind it. A new release
 // of one can change how the task copes with a fault in another, so every finding is affected.
 pub fn Coverage.outdate(edit self, components: [Name]) {
+  claim every finding in @findings { finding.has_changed_since }
+
   @findings.retain(finding => components.has(finding.component))
   for edit finding in @findings { finding.has_changed_since = true }
 }

@@ -44,6 +44,10 @@ fn Watch.suffers(self) -> Bool {
 }
 
 fn Watch.verdict(self, ending: Ending?) -> Verdict {
+  claim if result is :held_up {
+    ending == :completed and success.holds_up(@baseline.before, @during, @baseline.tolerance)
+  }
+
   if @suffers() { return :suffered }
   holds_up = success.holds_up(@baseline.before, @during, @baseline.tolerance)
   if ending == :completed and holds_up { :held_up } else { :inconclusive }
@@ -99,6 +103,10 @@ pub fn Monitor.new(
 
 // The time by which every server and task has last been heard from.
 fn Monitor.all_heard_at(self) -> Moment {
+  claim result <= @updated_at
+  claim every heard_at in @servers_heard_at { result <= heard_at }
+  claim every watch in @watches { result <= watch.heard_at }
+
   var oldest = @updated_at
   for heard_at in @servers_heard_at { oldest = min(oldest, heard_at) }
   for watch in @watches { oldest = min(oldest, watch.heard_at) }
@@ -111,6 +119,12 @@ fn Monitor.deadline(self) -> Moment { @all_heard_at() + silence_limit }
 // Returns none while the drill goes on. It's only complete once everyone has reported on its last
 // seconds.
 pub fn Monitor.ending(self, now: Moment) -> Ending? {
+  claim if result == :completed {
+    not @has_unhealthy_server
+      and @servers_heard_at.all(heard_at => heard_at > @ends_at)
+      and @watches.all(watch => watch.heard_at > @ends_at and not watch.suffers())
+  }
+
   if @watches.any(watch => watch.suffers()) { return :task_suffered }
   if @has_unhealthy_server { return :server_unhealthy }
 
@@ -127,6 +141,11 @@ pub fn Monitor.over_at(self) -> Moment {
 
 // Takes a report from any server that's behind one of the drill's tasks.
 pub fn Monitor.hear(edit self, report: Report, now: Moment) {
+  // No report can bring back a drill that's over, or move its end.
+  claim if (old self).ending(now) is not none { identical(self, old self) }
+  claim @ends_at == old @ends_at
+  claim if not report.is_healthy { @ending(now) is not none }
+
   if @ending(now) is not none { return }
 
   @updated_at = now
@@ -143,6 +162,15 @@ pub fn Monitor.hear(edit self, report: Report, now: Moment) {
 
 // How much longer the agent may apply the fault without asking again.
 pub fn Monitor.lease(self, now: Moment) -> Duration? {
+  claim if result is some(lease) { 0s < lease <= 10s and now + lease <= @ends_at }
+  claim if @has_unhealthy_server or @watches.any(watch => watch.suffers()) { result is none }
+
+  // Silence stops the fault within 15 seconds, even if no later poll is answered.
+  claim if result is some(lease) {
+    @servers_heard_at.all(heard_at => now + lease <= heard_at + 15s)
+      and @watches.all(watch => now + lease <= watch.heard_at + 15s)
+  }
+
   if @ending(now) is not none or now >= @ends_at { return none }
   min(max_lease, min(@ends_at, @deadline()) - now)
 }

@@ -48,6 +48,13 @@ pub fn score(state: State, component: Name, fault: Fault, now: Moment) -> Int {
 
 // Fails with the first Obstacle that it finds.
 pub fn plan(state: State, component: Name, fault: Fault, now: Moment) -> Plan {
+  // The component keeps the servers that it needs without the one that's drilled.
+  claim if succeeds {
+    state.components.row(component) is some(listed)
+      and listed.spare >= 1
+      and result.servers.count(server => server.0 == component) - 1 >= listed.servers - listed.spare
+  }
+
   approval = state.approval(component, fault) else fail Obstacle.not_approved
   ends_at = now + 1s * approval.seconds
   if ends_at > approval.until { fail Obstacle.not_approved }

@@ -31,10 +31,24 @@ fn has_excess(before: Tally, during: Tally, tolerance: Tolerance, margin: u8) ->
 }
 
 pub fn suffers(before: Tally, during: Tally, tolerance: Tolerance) -> Bool {
+  // Whatever the tolerance, a task suffers once a third of its attempts fail, out of 20 or more.
+  claim if before.is_baseline()
+      and during.attempts() >= 20
+      and during.failed * 3 >= during.attempts() {
+    result
+  }
+
+  // A task that does no worse than before doesn't suffer.
+  claim if during.failed * before.attempts() <= before.failed * during.attempts() { not result }
+
   has_excess(before, during, tolerance, stray_failures)
 }
 
 // This is more than not suffering: a stray failure doesn't end a drill, but it does count here.
 pub fn holds_up(before: Tally, during: Tally, tolerance: Tolerance) -> Bool {
+  claim if result and before.is_baseline() {
+    during.attempts() >= 20 and during.succeeded * 5 >= during.attempts() * 4
+  }
+
   during.attempts() >= min_attempts and not has_excess(before, during, tolerance, 0)
 }
