@@ -68,10 +68,7 @@ fn remove_person(operator: Staff<Text>, request: Request, id: Str) -> Response {
   database.write(request, operator, (state, tx) => {
     _ = error.found(state.people.get(id))
     members.remove_account(edit tx, id, members.as_staff(operator), database)
-    for (component, drill) in state.open_drills.all().to_list() {
-      if drill.approved_by == id { running.end(edit state, edit tx, component, :portal_changed) }
-    }
-
+    running.end_drills_approved_by(edit state, edit tx, id)
     state.people.remove(id)
     http.empty(204)
   })

@@ -66,9 +66,17 @@ fn remove(caller: SignedIn<Text>, request: Request, name: Name, server: Name) ->
 // To server/api_keys, each server is a team that has one key. A name has no slash.
 fn team(server: ServerId) -> Text { "{server.0}/{server.1}" }
 
-pub fn dismiss(edit state: State, edit tx: Tx, server: ServerId) {
+fn dismiss(edit state: State, edit tx: Tx, server: ServerId) {
+  claim running.only_ends_drills(old state, state)
+
   running.end_drills_near(edit state, edit tx, server.0)
   api_keys.revoke_team_keys(edit tx, team(server))
   state.agents.remove(server)
   state.pulses.remove(server)
+}
+
+pub fn dismiss_all(edit state: State, edit tx: Tx, component: Name) {
+  claim running.only_ends_drills(old state, state)
+
+  for server in state.agents.all().under(component).keys() { dismiss(edit state, edit tx, server) }
 }

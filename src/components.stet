@@ -69,13 +69,11 @@ fn remove(caller: SignedIn<Text>, request: Request, name: Name) -> Response {
       fail error.conflict("a task still depends on it", code: "in_use")
     }
 
+    agents.dismiss_all(edit state, edit tx, name)
+    running.end_drills_near(edit state, edit tx, name)
     for fault in Fault.all {
       state.approvals.remove((name, fault.name))
       state.last_drilled.remove((name, fault.name))
-    }
-
-    for server in state.agents.all().under(name).keys() {
-      agents.dismiss(edit state, edit tx, server)
     }
 
     state.bids.remove(name)

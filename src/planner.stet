@@ -35,6 +35,13 @@ pub check Plan {
   pub readonly servers: List<ServerId>,
 }
 
+pub spec fn Plan.is_safe(self, state: State, component: Name, now: Moment) -> Bool {
+  state.approval(component, @fault) == some(@approval)
+    and @ends_at <= @approval.until
+    and state.dates_allow(component, now, @ends_at)
+    and state.tasks_are_free(component)
+}
+
 // How much remains untested about this fault, over all the tasks that depend on the component.
 pub fn score(state: State, component: Name, fault: Fault, now: Moment) -> Int {
   var total = 0
@@ -48,6 +55,8 @@ pub fn score(state: State, component: Name, fault: Fault, now: Moment) -> Int {
 
 // Fails with the first Obstacle that it finds.
 pub fn plan(state: State, component: Name, fault: Fault, now: Moment) -> Plan {
+  claim if succeeds { result.is_safe(state, component, now) }
+
   // The component keeps the servers that it needs without the one that's drilled.
   claim if succeeds {
     state.components.row(component) is some(listed)
@@ -80,6 +89,10 @@ pub fn plan(state: State, component: Name, fault: Fault, now: Moment) -> Plan {
 }
 
 fn components_behind(tasks: [(Name, Task)]) -> Set<Name> {
+  claim every pair in tasks {
+    every name in pair.1.components { result.has(name) }
+  }
+
   var components = Set<Name>()
   for (_, task) in tasks {
     for name in task.components { components.add(name) }
@@ -123,6 +136,8 @@ fn baselines_of(state: State, tasks: [(Name, Task)], now: Moment) -> Map<Name, B
 
 // Returns the component's drill that would add the most to the map, of those that may start.
 pub fn best_plan(state: State, component: Name, now: Moment) -> Plan? {
+  claim if result is some(chosen) { chosen.is_safe(state, component, now) }
+
   var best: Plan? = none
   for fault in Fault.all {
     if best is some(found) and score(state, component, fault, now) <= found.score { continue }

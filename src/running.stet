@@ -91,6 +91,10 @@ pub fn end_if_over(edit state: State, edit tx: Tx, component: Name) {
 
 // Ends the component's drill, if it has one. If that was already over, it keeps its own ending.
 pub fn end(edit state: State, edit tx: Tx, component: Name, reason: Ending) {
+  claim state.open_drills.row(component) is none
+  claim state.open_drills.differs_only_at((old state).open_drills, component)
+  claim if (old state).drills_are_approved() { state.drills_are_approved() }
+
   drill = state.open_drills.get(component) else return
   ending = own_ending(state, component, tx.now) else reason
   comparisons =
@@ -108,13 +112,36 @@ pub fn end(edit state: State, edit tx: Tx, component: Name, reason: Ending) {
   state.history.insert(drill.id, outcome)
 }
 
-// A drill was planned on the portal as it was, so an edit first calls one of the next three.
+// A drill was planned on the portal as it was, so an edit first calls one of the next four.
 pub fn end_drills_on(edit state: State, edit tx: Tx, components: [Name]) {
+  claim every component in components { state.open_drills.row(component) is none }
+  claim only_ends_drills(old state, state)
+
   for component in components { end(edit state, edit tx, component, :portal_changed) }
 }
 
 pub fn end_drills_near(edit state: State, edit tx: Tx, component: Name) {
+  claim state.open_drills.row(component) is none
+  claim only_ends_drills(old state, state)
+
   end_drills_on(edit state, edit tx, drills_near(state, component))
+
+  // Just after a restart its own drill has no monitor, so isn't among those.
+  end(edit state, edit tx, component, :portal_changed)
+}
+
+pub fn end_drills_approved_by(edit state: State, edit tx: Tx, person: Str) {
+  claim every name: Name {
+    if state.open_drills.row(name) is some(drill) { drill.approved_by != person }
+  }
+
+  claim only_ends_drills(old state, state)
+
+  theirs = state.open_drills.all().keys().filter(name => {
+    state.open_drills.get(name) is some(drill) and drill.approved_by == person
+  })
+
+  end_drills_on(edit state, edit tx, theirs)
 }
 
 pub fn end_drill_of(edit state: State, edit tx: Tx, component: Name, fault: Fault) {
@@ -138,4 +165,12 @@ fn add_to_map(edit state: State, outcome: Outcome) {
 
     state.coverage.put(comparison.task, known)
   }
+}
+
+// The drills that are still open are as they were, and have kept their approvals.
+pub spec fn only_ends_drills(before: State, after: State) -> Bool {
+  (every name: Name {
+    after.open_drills.row(name) is none
+      or after.open_drills.row(name) == before.open_drills.row(name)
+  }) and (if before.drills_are_approved() { after.drills_are_approved() })
 }

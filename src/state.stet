@@ -23,6 +23,10 @@ pub data TaskIndexes { component: store.Index<Name> }
 
 pub TaskIndexes is store.Indexes<Name, Task> {
   fn add_keys(edit self, _name: Name, task: Task) {
+    claim every name: Name {
+      @component.has(name) == ((old @component).has(name) or task.components.has(name))
+    }
+
     for component in task.components { @component.add(component) }
   }
 }
@@ -83,6 +87,12 @@ pub const database = saved_state.Database<State>.new()
 
 // The tasks that a drill on this component would affect, by name.
 pub fn State.tasks_using(self, component: Name) -> List<(Name, Task)> {
+  claim every name: Name {
+    if @tasks.row(name) is some(task) and task.components.has(component) {
+      result.has((name, task))
+    }
+  }
+
   @tasks.all_with_key(it => it.component, component).to_list()
 }
 
@@ -99,6 +109,66 @@ pub fn State.has_drilled_since(self, component: Name, fault: Fault, since: Momen
 
 pub fn State.is_resting(self, component: Name, now: Moment) -> Bool {
   Fault.all.any(fault => @has_drilled_since(component, fault, now - rest_after_drill))
+}
+
+// What must be true of the stored data after every change, in the words of NOTES.md.
+pub spec fn State.drills_are_approved(self) -> Bool {
+  every name: Name {
+    if @open_drills.row(name) is some(drill) {
+      @approvals.row((name, drill.fault.name)) is some(approval)
+        and approval.approved_by == drill.approved_by
+        and drill.ends_at <= approval.until
+        and @people.row(drill.approved_by) is some(approver)
+        and @components.row(name) is some(component)
+        and approver.agency == component.agency
+    }
+  }
+}
+
+spec fn State.drills_avoid_protected_dates(self) -> Bool {
+  every name: Name {
+    if @open_drills.row(name) is some(drill) { @dates_allow(name, drill.started_at, drill.ends_at) }
+  }
+}
+
+spec fn State.drills_share_no_task(self) -> Bool {
+  every task_name: Name {
+    every one: Name {
+      every other: Name {
+        if @tasks.row(task_name) is some(task)
+            and task.components.has(one)
+            and task.components.has(other)
+            and @open_drills.row(one) is not none
+            and @open_drills.row(other) is not none {
+          one == other
+        }
+      }
+    }
+  }
+}
+
+// No task that depends on the component has a protected date in this time.
+pub spec fn State.dates_allow(self, component: Name, starts: Moment, ends: Moment) -> Bool {
+  every name: Name {
+    if @tasks.row(name) is some(task) and task.components.has(component) {
+      every period in task.protected_dates { ends <= period.starts or period.ends <= starts }
+    }
+  }
+}
+
+// No task that depends on the component is under a drill.
+pub spec fn State.tasks_are_free(self, component: Name) -> Bool {
+  every name: Name {
+    if @tasks.row(name) is some(task) and task.components.has(component) {
+      every other in task.components { @open_drills.row(other) is none }
+    }
+  }
+}
+
+pub proof fn new_state_is_safe() {
+  claim State {}.drills_are_approved()
+  claim State {}.drills_avoid_protected_dates()
+  claim State {}.drills_share_no_task()
 }
 
 pub State is saved_state.Stored {
@@ -221,5 +291,14 @@ pub State is saved_state.Stored {
 
     history_is_fixed = history.all_old_rows(before.history, _ => false)
     tx.guard_rule("a drill's end is recorded for good", is_recorded and history_is_fixed)
+
+    if not tx.skips_proof {
+      proved require if before.drills_are_approved() { after.drills_are_approved() }
+      proved require if before.drills_avoid_protected_dates() {
+        after.drills_avoid_protected_dates()
+      }
+
+      proved require if before.drills_share_no_task() { after.drills_share_no_task() }
+    }
   }
 }
