@@ -34,7 +34,11 @@ pub fn Fleet.add_component(edit self, name: Str) {
 }
 
 pub fn Fleet.add_task(edit self, name: Str, components: [Str], reporter: Str) {
-  expect @owner.put("/tasks/{name}", task_json(components)).status() == 201
+  @add_task_json(@owner, name, task_json(components), reporter)
+}
+
+pub fn Fleet.add_task_json(edit self, owner: TestClient, name: Str, body: Str, reporter: Str) {
+  expect owner.put("/tasks/{name}", body).status() == 201
   @tasks[reporter] = name
 }
 

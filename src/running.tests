@@ -175,3 +175,21 @@ test "drills go in order of what's untested, and side by side only on separate t
     expect fleet.faults() == ["db/a missing"]
   })
 }
+
+test "another agency's protected dates hold a drill back, by that task's own clock" {
+  with_server(() => {
+    var fleet = Fleet()
+
+    // It's still 23:00 on February 28 in Honolulu.
+    protected = task_json(["db"], "2027-02-28").replace("UTC", "Pacific/Honolulu")
+    bo = hire("bo", "tax")
+    fleet.add_task_json(bo, "file", protected, "db/b")
+    fleet.approve("db", "slow")
+    fleet.run(20s)
+    expect fleet.faults().is_empty() and fleet.obstacle("db", "slow") == "protected_dates"
+
+    wait(1h)
+    fleet.run(15s)
+    expect fleet.faults() == ["db/a slow"]
+  })
+}

@@ -52,6 +52,14 @@ try:
         each(approve, components)
         keys = each(lambda it: call(ann, "PUT", "/components/%s/agents/%s" % it)["key"], servers)
 
+    task = {"components": [shared], "time_zone": "UTC", "protected_dates": []}
+    for path, body in [
+        ("/components/extra", {"servers": 2, "spare": 1}),
+        ("/tasks/extra", task),
+        (f"/components/{shared}/agents/extra", None),
+    ]:
+        assert call(ann, "PUT", path, body, refusal=409)["error"] == "quota"
+
     with timed("5,000 polls, with no health reports yet"):
         assert not any(each(poll, keys))
 

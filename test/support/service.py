@@ -22,8 +22,8 @@ def start():
     return process
 
 
-def call(token, method, path, body=None):
-    """Returns the reply's JSON, and fails unless its status is 2xx."""
+def call(token, method, path, body=None, refusal=None):
+    """Returns the reply's JSON, and fails unless its status is `refusal`, or without one, 2xx."""
     if getattr(connections, "open", None) is None:
         connections.open = http.client.HTTPConnection("127.0.0.1", int(os.environ["PORT"]))
     headers = {"content-type": "application/json"}
@@ -32,7 +32,7 @@ def call(token, method, path, body=None):
     connections.open.request(method, path, body and json.dumps(body).encode(), headers)
     reply = connections.open.getresponse()
     text = reply.read()
-    assert reply.status < 300, (method, path, reply.status, text)
+    assert reply.status == refusal if refusal else reply.status < 300, (method, path, reply.status, text)
     return json.loads(text) if text else None
 
 
