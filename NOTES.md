@@ -6,8 +6,11 @@
   here stands for one fault on one component until a time that its owner sets.
 - **Who owns a component?** Here it's the agency that listed it. Operators create every account,
   so an operator could make one in that agency and approve with it. Operators are trusted not to.
+- **Should an affected task's agency approve too?** The spec only asks for the component's owner.
+  The task's agency can protect dates, and stop a drill.
 - **When does a task suffer, and when is a report missing or a result outdated?** The spec gives no
   numbers, so they're chosen here, and listed in README.md.
+- **How long should the history be kept?** For now it's kept for good, and held in memory.
 
 ## Rules that must always hold
 
@@ -18,3 +21,22 @@
 5. A drill ends when citizens' tasks begin to suffer, or when health reports are bad or missing.
 6. No drill takes a server that its component can't spare.
 7. The map calls a result proven only if a whole drill showed it, and nothing has changed since.
+
+## Other rules that a user would notice
+
+- When a drill ends early, its agent learns of that at its next poll. So the fault can last up to
+  10 seconds more, even into protected dates that were only just added.
+- Protected dates are whole days, including the last. They're turned into times when the task is
+  saved, so save it again if its zone's rules change.
+- An approval lapses when the person who gave it is removed. Agents that they enrolled keep working.
+- Approving a fault again ends a drill of it that's open. Saving a task or a component unchanged
+  doesn't.
+- A component can't be removed while a task depends on it. Removing it removes its approvals and
+  agents, and removing a task removes its results. The history keeps both.
+- One task that's too quiet for a baseline holds back every drill on its components.
+- A drill that can't start yet doesn't reserve its tasks, so smaller ones may go before it.
+- A drill that neither proves nor hurts a task leaves that task's result as it was.
+- A report that comes just after a drill can fail it, but its attempts don't help it pass.
+- A report's counts for a task that doesn't depend on the agent's component are ignored, and the
+  reply lists that task. A repeated or overtaken report is ignored, and the reply says so.
+- Health isn't saved. After a restart, baselines start again, and an interrupted drill has no counts.

@@ -1,3 +1,142 @@
 # Public Portal Failure Drills
 
-An HTTP service that tells a portal's own servers when to rehearse a failure. SPEC.md describes it.
+An HTTP service that tells a portal's own servers when to rehearse a failure. Agencies list their
+components and public tasks, and approve drills. An agent on each server reports health and polls.
+The service hands out the drill with the most left to test, ends it if citizens' tasks suffer, and
+keeps a map of what's proven. The agent isn't included: its protocol is below.
+
+## Running it
+
+    stet build
+    OPERATOR_NAME=operator OPERATOR_PASSWORD='a long first password' tmp/main
+
+It listens on `HOST`:`PORT` (127.0.0.1:8080), and keeps its data in `DATA` (data/). Once it's
+deployed, `HOSTS` lists the names that it answers to. This runs a first drill:
+
+```sh
+call() { curl -s -X "$2" "127.0.0.1:8080$3" -H "Authorization: Bearer $1" ${4:+--json "$4"}; echo; }
+field() { python3 -c "import json, sys; print(json.load(sys.stdin)['$1'])"; }
+log_in() { curl -s 127.0.0.1:8080/login --json "$1" | field token; }
+
+operator=$(log_in '{"name": "operator", "password": "a long first password"}')
+call $operator POST /people '{"name": "ann", "password": "a password for now", "agency": "motor"}'
+ann=$(log_in '{"name": "ann", "password": "a password for now"}')
+
+call $ann PUT /components/db '{"servers": 2, "spare": 1}'
+call $ann PUT /tasks/renew-license '{"components": ["db"], "time_zone": "America/New_York",
+  "protected_dates": [{"first": "2027-04-14", "last": "2027-04-15"}]}'
+call $ann PUT /components/db/approvals/slow '{"seconds": 30, "until": "2030-01-01T00:00:00Z"}'
+a=$(call $ann PUT /components/db/agents/a | field key)
+b=$(call $ann PUT /components/db/agents/b | field key)
+
+# Play both agents. The third poll gets a drill, which ends when the task then starts to fail.
+for failed in 0 0 0 30; do
+  health='"healthy": true, "measured_at": "'$(date -u +%FT%TZ)'"'
+  call $a POST /agent/report "{$health}"
+  call $b POST /agent/report "{$health,
+    \"tasks\": {\"renew-license\": {\"succeeded\": 100, \"failed\": $failed}}}"
+  call $a POST /agent/poll
+  sleep 5
+done
+call $ann GET /history
+call $ann GET /map
+```
+
+## Routes for people
+
+Send the token from `/login` as a bearer token. Everyone who's signed in may read all but `/people`.
+Only the agency that listed a component or a task may change it. Names are up to 64 lower-case
+letters, digits and hyphens. An error is `{"error": code, "message": text}`.
+
+| Route | Body, and notes |
+|-|-|
+| `POST /login`, `POST /logout` | `name`, `password` |
+| `PUT /password` | `old_password`, `password`. The reply has a new token |
+| `GET`, `POST /people`, `DELETE /people/:id` | `name`, `password`, `agency`. For operators |
+| `GET /components`; `GET`, `PUT`, `DELETE /components/:name` | `servers`, how many of them are `spare`, and an optional `release` label. Change that at each deploy |
+| `GET /tasks`; `GET`, `PUT`, `DELETE /tasks/:name` | `components` of any agency, `time_zone`, `protected_dates`, and an optional `tolerance` of 0 to 10 percentage points (2) |
+| `GET /components/:name/approvals`; `PUT`, `DELETE …/approvals/:fault` | The fault is `slow` or `missing`. Each drill lasts `seconds` (30 to 300), and is over by `until` |
+| `GET /components/:name/agents`; `PUT`, `DELETE …/agents/:server` | `PUT` shows the agent's `key` once, and replaces any earlier one |
+| `GET /components/:name/readiness` | Each fault's `score`, and the `obstacle` that it's waiting on, if any |
+| `GET /drills`, `GET /drills/:id`, `GET /history` | Open and past drills, with each task's counts `before` and `during` |
+| `POST /drills/:id/stop` | For an operator, the component's agency, or that of an affected task |
+| `GET /map` | `untested`, `proven`, `outdated` or `weak`, for each task, component and fault |
+| `GET /healthz` | Open to anyone |
+
+`/history` and `/map` come in pages: pass a reply's `next` as `?from=`. A portal may have 1,000
+components, 1,000 tasks and 5,000 agents, and a task 50 components and 100 protected periods.
+
+## What an agent has to do
+
+Its key is a bearer token, and `GET /agent` says which server that's for. Every 5 seconds:
+
+1. `POST /agent/report`, and send it again if it gets no answer or a 5xx. It has:
+   - `measured_at`, which is later than in the last report, and within 10 seconds of now.
+   - `healthy`: whether the server is well, apart from any fault that the agent is applying.
+   - `drill`: the id of the drill that it's applying, if any.
+   - `tasks`: how many attempts `succeeded` and `failed` since the last report, up to a million
+     each. Only one agent should count each attempt. Probe a quiet task, so that it has some.
+2. `POST /agent/poll`. If the reply's `drill` is null, apply no fault. Otherwise apply its `fault`:
+   for `slow`, delay responses by `delay_ms`, and for `missing`, take the server out of service.
+   **Undo the fault `lease_ms` after the poll was sent,** unless a later poll has renewed it.
+
+## How drills go
+
+**Starting.** Besides an approval and clear dates, a drill needs:
+- A healthy server to spare. One that's silent, or has no agent, counts as down.
+- No unhealthy server behind any task that depends on the component.
+- For each of those tasks, no other drill now or in the last 10 minutes.
+- For each, a baseline: 20 attempts in the last 5 minutes, some in the last 15 seconds, with 90%
+  success and no fall in the last 30 seconds.
+
+**Choosing.** A drill scores 2 for each untested task, and 1 for each that's outdated or weak. Once
+it could start, it waits 10 seconds, and gives way to any that shares a task and scores higher.
+One that scores 0 doesn't run, and none runs twice within an hour.
+
+**Ending.** The endings marked * withdraw the approval, so only the owner can let it run again.
+
+| `ending` | When |
+|-|-|
+| `completed` | Its time is up, and every server and task has been reported on since |
+| `task_suffered` * | A task has over two more failures than its baseline plus its tolerance would give, in the whole drill or in a window of 15 seconds |
+| `server_unhealthy` * | Any server behind its tasks says so |
+| `reports_missing` * | 15 seconds pass with no report from one of the servers that were reporting, no attempt at one of the tasks, or no word from the drilled server that it's applying the fault |
+| `stopped` * | A person stopped it |
+| `interrupted` * | This service restarted, or its clock was set back |
+| `portal_changed` | Its approval or its tasks changed, a component behind them did, or its approver or one of their agents was removed |
+
+**The map.** A task is `proven` by a completed drill in which it had 20 attempts and stayed within
+its tolerance. That's `outdated` after 30 days, or when the task's tolerance, its list of components
+or any of those components changes. A task that suffered is `weak` until a later drill proves it.
+
+## What's proved, and what's tested
+
+Proved for every route and job, taking the store's word for its tables:
+- Each open drill has an approval for its fault that lasts to its end, from a current member of the
+  agency that owns the component.
+- No open drill overlaps the protected time of a task that depends on its component. Turning dates
+  and a time zone into that time is only tested.
+- No task depends on two components that both have an open drill.
+
+Proved of the functions that decide. That the routes feed them the right reports, servers and tasks,
+and act on their answers, is only tested:
+- A lease is at most 10 seconds, and never runs past the drill's end, or more than 15 seconds past
+  the last report on any watched server or task. There's none after an unhealthy report or while a
+  task is suffering, and a report can't bring back a drill that's over.
+- Against a valid baseline, a task suffers if a third of 20 or more attempts fail. It never does if
+  it fares no worse than before. The exact thresholds are only tested.
+- A planned drill leaves the component enough of the servers that were found healthy. Finding them
+  is only tested.
+- A task only passes in a completed drill, with 20 attempts and at least 80% success against a valid
+  baseline. A result only shows as proven if it passed, is at most 30 days old, and isn't marked as
+  changed. Marking it at each change is only tested.
+
+Checked on every change as the service runs: who may edit what, the five-minute limit, a task's
+rest between drills, and that the history is never rewritten.
+
+Only tested: that drills do start, their order, sign-in, and behavior under races, crashes and a
+full disk. The largest portal that the quotas allow keeps up with its agents on four cores, in
+about 80 MB.
+
+Nothing here can check that an agent obeys its lease or reports truthfully, or that the agencies'
+lists are complete.

@@ -1,5 +1,10 @@
 // Tells a portal's servers when to rehearse a failure, and ends the drill when citizens' tasks
-// begin to suffer. NOTES.md lists what must never happen.
+// begin to suffer. NOTES.md lists the rules that must always hold, and these enforce them:
+// - Approval, protected dates, and one drill for each task: planner.stet decides, and `State.rules`
+//   holds every route to it.
+// - Expiry, and bad or missing reports: monitor.stet, which gives out the leases.
+// - Spare capacity: planner.stet.
+// - What counts as proven: success.stet, monitor.stet and coverage.stet.
 
 import cores
 import settings
