@@ -89,7 +89,9 @@ PollReply is Json { writes_null = true }
 fn poll(caller: SignedIn<Text>, request: Request) -> Response {
   database.write(request, rules.caller(caller).ignore_idempotency_key(), (state, tx) => {
     server = access.server(state, tx.user_id)
-    if state.open_drills.has(server.0) {
+    if is_time_paused(tx.now) {
+      running.end(edit state, edit tx, server.0, :interrupted)
+    } else if state.open_drills.has(server.0) {
       running.end_if_over(edit state, edit tx, server.0)
     } else {
       running.try_start(edit state, edit tx, server)
@@ -98,6 +100,10 @@ fn poll(caller: SignedIn<Text>, request: Request) -> Response {
     http.json_of(200, PollReply { drill: order_for(state, server, tx.now) })
   })
 }
+
+// If the clock is set back by up to a minute, the store's time stands still until it catches up. A
+// drill would then neither expire nor notice missing reports.
+fn is_time_paused(store_time: Moment) -> Bool { Clock.now() < store_time - 1s }
 
 fn order_for(state: State, server: ServerId, now: Moment) -> Order? {
   drill = try state.open_drills.get(server.0)

@@ -97,7 +97,7 @@ test "a restart ends a drill, and its task still gets its rest" {
 test "moving the clock either way doesn't lengthen a drill" {
   with_server(() => {
     var fleet = Fleet.drilling()
-    move_clock(each(-1h, 1h))
+    move_clock(each(-1h, -50s, 1h))
     expect fleet.poll("db/a").json_at("drill") == "null"
   })
 }
