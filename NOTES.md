@@ -35,6 +35,7 @@
   agents, and removing a task removes its results. The history keeps both.
 - One task that's too quiet for a baseline holds back every drill on its components.
 - A drill that can't start yet doesn't reserve its tasks, so smaller ones may go before it.
+- A drill whose fault has lapsed goes on to its end. It can still find a weakness, but proves nothing.
 - A drill that neither proves nor hurts a task leaves that task's result as it was.
 - A report that comes just after a drill can fail it, but its attempts don't help it pass.
 - A report's counts for a task that doesn't depend on the agent's component are ignored, and the

@@ -98,6 +98,7 @@ One that scores 0 doesn't run, and none runs twice within an hour.
 | `ending` | When |
 |-|-|
 | `completed` | Its time is up, and every server and task has been reported on since |
+| `partial` | The same, but its lease ran out on the way, or a report from the drilled server didn't name it. Reports in its first and last second are excused. It may run again in an hour |
 | `task_suffered` * | A task has over two more failures than its baseline plus its tolerance would give, in the whole drill or in a window of 15 seconds |
 | `server_unhealthy` * | Any server behind its tasks says so |
 | `reports_missing` * | 15 seconds pass with no report from one of the servers that were reporting, no attempt at one of the tasks, or no word from the drilled server that it's applying the fault |

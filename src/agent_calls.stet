@@ -97,7 +97,7 @@ fn poll(caller: SignedIn<Text>, request: Request) -> Response {
       running.try_start(edit state, edit tx, server)
     }
 
-    http.json_of(200, PollReply { drill: order_for(state, server, tx.now) })
+    http.json_of(200, PollReply { drill: order_for(edit state, server, tx.now) })
   })
 }
 
@@ -105,11 +105,11 @@ fn poll(caller: SignedIn<Text>, request: Request) -> Response {
 // drill would then neither expire nor notice missing reports.
 fn is_time_paused(store_time: Moment) -> Bool { Clock.now() < store_time - 1s }
 
-fn order_for(state: State, server: ServerId, now: Moment) -> Order? {
+fn order_for(edit state: State, server: ServerId, now: Moment) -> Order? {
   drill = try state.open_drills.get(server.0)
   if drill.server != server.1 { return none }
 
-  lease = try (try state.monitors.read(server.0, watched => watched.monitor.lease(now)))
+  lease = try running.renew_lease(edit state, server.0, now)
   delay_ms = if drill.fault is :slow { some(slow_delay_ms) } else { none }
   Order { id: drill.id, fault: drill.fault, delay_ms, lease_ms: lease.ms(), ends_at: drill.ends_at }
 }

@@ -13,6 +13,10 @@ const max_lease = 10s
 // Failures are also judged over windows this long, or a good start would hide a late collapse.
 const latest_window = 15s
 
+// Reports and leases take time to arrive, so an agent's idea of when a drill begins and ends may be
+// this far from ours.
+const transit_time = 1s
+
 pub data Baseline { before: Tally, tolerance: Tolerance }
 
 data Watch {
@@ -61,12 +65,15 @@ data Roster { servers: Map<ServerId, Size>, tasks: Map<Name, Size> }
 pub type Monitor {
   drill_id: Text,
   target: ServerId,
+  started_at: Moment,
   ends_at: Moment,
+  leased_until: Moment,
   updated_at: Moment,
   roster: Frozen<Roster>,
   servers_heard_at: List<Moment>,
   watches: List<Watch>,
   has_unhealthy_server: Bool = false,
+  has_lapsed: Bool = false,  // For some of the drill, the fault wasn't applied.
 }
 
 // `servers` have to go on reporting, as the target does.
@@ -93,7 +100,9 @@ pub fn Monitor.new(
   Monitor {
     drill_id,
     target,
+    started_at: now,
     ends_at,
+    leased_until: now,
     updated_at: now,
     roster: Frozen.of(roster),
     servers_heard_at,
@@ -116,6 +125,8 @@ fn Monitor.all_heard_at(self) -> Moment {
 // When the drill ends for missing reports, unless more arrive.
 fn Monitor.deadline(self) -> Moment { @all_heard_at() + silence_limit }
 
+fn Monitor.is_whole(self) -> Bool { not @has_lapsed and @leased_until >= @ends_at }
+
 // Returns none while the drill goes on. It's only complete once everyone has reported on its last
 // seconds.
 pub fn Monitor.ending(self, now: Moment) -> Ending? {
@@ -129,7 +140,10 @@ pub fn Monitor.ending(self, now: Moment) -> Ending? {
   if @has_unhealthy_server { return :server_unhealthy }
 
   heard_at = @all_heard_at()
-  if heard_at > @ends_at { return :completed }
+  if heard_at > @ends_at {
+    return if @is_whole() { :completed } else { :partial }
+  }
+
   if now < @updated_at { return :interrupted }
   if now >= heard_at + silence_limit { :reports_missing } else { none }
 }
@@ -153,6 +167,8 @@ pub fn Monitor.hear(edit self, report: Report, now: Moment) {
 
   // The target has to say that it's applying the fault, or a drill that never happened could pass.
   is_confirmed = report.server != @target or report.drill == @drill_id or now > @ends_at
+  is_midway = @started_at + transit_time <= now <= @ends_at - transit_time
+  if is_midway and not is_confirmed { @has_lapsed = true }
   if is_confirmed and @roster.servers.get(report.server) is some(at) { @servers_heard_at[at] = now }
 
   for name, tally in report.tasks {
@@ -161,7 +177,7 @@ pub fn Monitor.hear(edit self, report: Report, now: Moment) {
 }
 
 // How much longer the agent may apply the fault without asking again.
-pub fn Monitor.lease(self, now: Moment) -> Duration? {
+fn Monitor.lease(self, now: Moment) -> Duration? {
   claim if result is some(lease) { 0s < lease <= 10s and now + lease <= @ends_at }
   claim if @has_unhealthy_server or @watches.any(watch => watch.suffers()) { result is none }
 
@@ -173,6 +189,15 @@ pub fn Monitor.lease(self, now: Moment) -> Duration? {
 
   if @ending(now) is not none or now >= @ends_at { return none }
   min(max_lease, min(@ends_at, @deadline()) - now)
+}
+
+// Gives the target its next lease. If the last one has run out, the agent undid the fault
+// meanwhile.
+pub fn Monitor.renew(edit self, now: Moment) -> Duration? {
+  lease = try @lease(now)
+  if now > @leased_until { @has_lapsed = true }
+  @leased_until = now + lease
+  lease
 }
 
 pub fn Monitor.comparisons(self, ending: Ending?) -> List<Comparison> {

@@ -5,7 +5,9 @@ const good = Tally { succeeded: 100 }
 fn begin(length: Duration = 60s) -> Monitor {
   baseline = Baseline { before: Tally { succeeded: 1000 }, tolerance: 2 }
   baselines = Map<Name, Baseline>.of_pairs([("renew", baseline)])
-  Monitor("d1", ("db", "a"), [("web", "a")], baselines, start, start + length)
+  var monitor = Monitor("d1", ("db", "a"), [("web", "a")], baselines, start, start + length)
+  _ = monitor.renew(start)
+  monitor
 }
 
 fn from_target() -> Report {
@@ -16,10 +18,11 @@ fn from_web(tally: Tally) -> Report {
   Report { server: ("web", "a"), is_healthy: true, tasks: Map.of_pairs([("renew", tally)]) }
 }
 
-// Hears these reports every 5 seconds, from the drill's start through `last`.
-fn Monitor.repeat(edit self, reports: [Report], last: Int) {
-  for second in 5..=last by 5 {
+// Hears these reports and renews the lease every 5 seconds, from `first` through `last`.
+fn Monitor.repeat(edit self, reports: [Report], last: Int, first: Int = 5) {
+  for second in first..=last by 5 {
     for report in reports { @hear(report, start + 1s * second) }
+    _ = @renew(start + 1s * second)
   }
 }
 
@@ -87,6 +90,32 @@ test "too few attempts prove nothing, however many come afterward" {
   for report in [from_target(), from_web(good)] { monitor.hear(report, start + 61s) }
   expect monitor.ending(start + 61s) == :completed
   expect monitor.verdict_at(start + 61s) is :inconclusive
+}
+
+test "one report without the fault makes a drill partial, except in its first or last second" {
+  (at, ending) = each(
+    (999ms, Ending.completed),
+    (1s, Ending.partial),
+    (59s, Ending.partial),
+    (59001ms, Ending.completed),
+  )
+  denial = Report { ..from_target(), drill: each(none, some("d0")) }
+  var monitor = begin()
+  if at < 5s { monitor.hear(denial, start + at) }
+  monitor.repeat([from_target(), from_web(good)], 55)
+  if at > 55s { monitor.hear(denial, start + at) }
+  monitor.repeat([from_target(), from_web(good)], 65, first: 60)
+  expect monitor.ending(start + 65s) == ending
+  expect (monitor.verdict_at(start + 65s) is :held_up) == (ending is :completed)
+}
+
+test "a lease has to be renewed by the time that it runs out" {
+  (at, ending) = each((10s, Ending.completed), (10001ms, Ending.partial))
+  var monitor = begin()
+  for report in [from_target(), from_web(good)] { monitor.hear(report, start + 5s) }
+  expect monitor.renew(start + at) is not none
+  monitor.repeat([from_target(), from_web(good)], 65, first: 15)
+  expect monitor.ending(start + 65s) == ending
 }
 
 expect begin().ending(start - 1h) == :interrupted

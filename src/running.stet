@@ -68,6 +68,13 @@ pub fn hear(edit state: State, report: Report, now: Moment) {
   }
 }
 
+pub fn renew_lease(edit state: State, component: Name, now: Moment) -> Duration? {
+  var watched = try state.monitors.get(component)
+  lease = try watched.monitor.renew(now)
+  state.monitors.put(component, watched)
+  lease
+}
+
 // Records the end of each drill that a restart cut short, and then of each as its monitor ends it.
 // This only keeps the records up to date. If it's late, no lease is any longer for it.
 pub fn record_endings() {

@@ -1,5 +1,5 @@
 import server/scenarios { kill, move_clock, power_loss, send_sigterm, start, wait }
-import ./portal { approval_json, hire, map_of, signed_in, task_json, with_server }
+import ./portal { approval_json, hire, map_of, report_json, signed_in, task_json, with_server }
 import ./fleet { Fleet }
 
 with scenarios
@@ -27,6 +27,40 @@ test "an approved drill runs on one server, expires, and proves its task" {
     expect map_of(fleet.owner).has("renew db slow outdated")
     fleet.run(15s)
     expect fleet.faults().size == 1
+  })
+}
+
+test "a drill proves nothing if its server only sometimes says that it's applying the fault" {
+  with_server(() => {
+    var fleet = Fleet.drilling()
+    id = fleet.owner.get("/drills").text_at("drills.0.id")
+    confirmed: List<List<Int>> = [[2, 4], [2, 3, 4, 5], [1, 2, 4, 5], [1, 2, 3, 4]]
+    rounds = confirmed[each(0..4)]
+    for round in 1..=7 {
+      body = report_json(drill: if rounds.has(round) { some(id) } else { none })
+      expect fleet.agent("db/a").post("/agent/report", body).status() == 200
+      for server in ["db/b", "web/a", "web/b"] { fleet.report(server) }
+      _ = fleet.poll("db/a")
+      wait(5s)
+    }
+
+    expect map_of(fleet.owner).has("renew db slow untested")
+    expect fleet.last_ending() == "partial" and fleet.obstacle("db", "slow") == "tried_recently"
+  })
+}
+
+test "a drill proves nothing if its lease ran out on the way, whatever its server says" {
+  with_server(() => {
+    var fleet = Fleet.drilling()
+    first_missed = each(1, 3, 4)
+    for round in 1..=7 {
+      fleet.report_all()
+      if not (first_missed <= round <= first_missed + 1) { _ = fleet.poll("db/a") }
+      wait(5100ms)
+    }
+
+    expect map_of(fleet.owner).has("renew db slow untested")
+    expect fleet.last_ending() == "partial"
   })
 }
 
