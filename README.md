@@ -107,7 +107,8 @@ One that scores 0 doesn't run, and none runs twice within an hour.
 | `portal_changed` | Its approval or its tasks changed, a component behind them did, or its approver or one of their agents was removed |
 
 **The map.** A task is `proven` by a completed drill in which it had 20 attempts and stayed within
-its tolerance. That's `outdated` after 30 days, or when the task's tolerance, its list of components
+its tolerance, both with and without each agent's first report, which may count attempts from before
+the drill. That's `outdated` after 30 days, or when the task's tolerance, its list of components
 or any of those components changes. A task that suffered is `weak` until a later drill proves it.
 
 ## What's proved, and what's tested

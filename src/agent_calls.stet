@@ -54,7 +54,9 @@ fn report(caller: SignedIn<Text>, request: Request, form: ReportForm) -> Respons
     }
 
     // A task may have just been removed, which is no reason to lose the rest of the report.
-    var heard = Report { server, is_healthy: form.healthy, drill: form.drill }, receipt = Receipt {}
+    since = state.pulses.get(server)?.heard_at
+    var heard = Report { server, is_healthy: form.healthy, drill: form.drill, since }
+    var receipt = Receipt {}
     for name, counts in form.tasks {
       if state.tasks.read(name, task => task.components.has(server.0)) == true {
         heard.tasks[name] = Tally { succeeded: counts.succeeded, failed: counts.failed }

@@ -24,10 +24,14 @@ data Watch {
   heard_at: Moment,
   latest_since: Moment,
   during: Tally = Tally {},
+  under_fault: Tally = Tally {},  // the part of `during` that can't be from before the drill
   latest: Tally = Tally {},
 }
 
-fn Watch.add(edit self, tally: Tally, now: Moment, ends_at: Moment) {
+// Which time a report's attempts are from, compared with the drill's.
+type Span = across_start | inside | past_end
+
+fn Watch.add(edit self, tally: Tally, now: Moment, span: Span) {
   if tally.attempts() == 0 { return }
 
   if now >= @latest_since + latest_window {
@@ -38,8 +42,9 @@ fn Watch.add(edit self, tally: Tally, now: Moment, ends_at: Moment) {
   @heard_at = now
   @latest = @latest.plus(tally)
 
-  // A report from just after the drill can still fail it, but can't help it pass.
-  if now <= ends_at { @during = @during.plus(tally) }
+  // A report that reaches outside the drill can still fail it, but can't make it pass.
+  if span is not :past_end { @during = @during.plus(tally) }
+  if span is :inside { @under_fault = @under_fault.plus(tally) }
 }
 
 fn Watch.suffers(self) -> Bool {
@@ -49,11 +54,15 @@ fn Watch.suffers(self) -> Bool {
 
 fn Watch.verdict(self, ending: Ending?) -> Verdict {
   claim if result is :held_up {
-    ending == :completed and success.holds_up(@baseline.before, @during, @baseline.tolerance)
+    ending == :completed
+      and success.holds_up(@baseline.before, @during, @baseline.tolerance)
+      and success.holds_up(@baseline.before, @under_fault, @baseline.tolerance)
   }
 
   if @suffers() { return :suffered }
-  holds_up = success.holds_up(@baseline.before, @during, @baseline.tolerance)
+  Baseline { before, tolerance } = @baseline
+  holds_up = success.holds_up(before, @during, tolerance)
+    and success.holds_up(before, @under_fault, tolerance)
   if ending == :completed and holds_up { :held_up } else { :inconclusive }
 }
 
@@ -171,9 +180,15 @@ pub fn Monitor.hear(edit self, report: Report, now: Moment) {
   if is_midway and not is_confirmed { @has_lapsed = true }
   if is_confirmed and @roster.servers.get(report.server) is some(at) { @servers_heard_at[at] = now }
 
+  span = @span_of(report, now)
   for name, tally in report.tasks {
-    if @roster.tasks.get(name) is some(at) { @watches[at].add(tally, now, @ends_at) }
+    if @roster.tasks.get(name) is some(at) { @watches[at].add(tally, now, span) }
   }
+}
+
+fn Monitor.span_of(self, report: Report, now: Moment) -> Span {
+  if now > @ends_at { return :past_end }
+  if report.since is some(since) and since > @started_at { :inside } else { :across_start }
 }
 
 // How much longer the agent may apply the fault without asking again.

@@ -21,8 +21,9 @@ fn from_web(tally: Tally) -> Report {
 // Hears these reports and renews the lease every 5 seconds, from `first` through `last`.
 fn Monitor.repeat(edit self, reports: [Report], last: Int, first: Int = 5) {
   for second in first..=last by 5 {
-    for report in reports { @hear(report, start + 1s * second) }
-    _ = @renew(start + 1s * second)
+    now = start + 1s * second
+    for report in reports { @hear(Report { ..report, since: now - 5s }, now) }
+    _ = @renew(now)
   }
 }
 
@@ -116,6 +117,18 @@ test "a lease has to be renewed by the time that it runs out" {
   expect monitor.renew(start + at) is not none
   monitor.repeat([from_target(), from_web(good)], 65, first: 15)
   expect monitor.ending(start + 65s) == ending
+}
+
+test "a task needs 20 attempts from reports that lie wholly inside the drill" {
+  (since, verdict) = each<(Moment?, Verdict)>(
+    (some(start + 1ms), Verdict.held_up),
+    (some(start), Verdict.inconclusive),
+    (none, Verdict.inconclusive),
+  )
+  var monitor = begin()
+  monitor.hear(Report { ..from_web(good), since }, start + 1s)
+  monitor.repeat([from_target(), from_web(Tally { succeeded: 1 })], 65)
+  expect monitor.verdict_at(start + 65s) == verdict
 }
 
 expect begin().ending(start - 1h) == :interrupted

@@ -64,6 +64,23 @@ test "a drill proves nothing if its lease ran out on the way, whatever its serve
   })
 }
 
+test "attempts from just before a drill don't prove a task that only failed under the fault" {
+  with_server(() => {
+    var fleet = Fleet.drilling()
+    fleet.report("web/a", succeeded: 1000)
+    for round in 1..=5 {
+      for server in ["db/a", "db/b", "web/b"] { fleet.report(server) }
+      if round % 2 == 0 { fleet.report("web/a", succeeded: 0, failed: 1) }
+      _ = fleet.poll("db/a")
+      wait(5s)
+    }
+
+    fleet.run(10s)
+    expect fleet.last_ending() == "completed"
+    expect map_of(fleet.owner).has("renew db slow untested")
+  })
+}
+
 test "a drill that hurts a task ends at once, and isn't repeated without a new approval" {
   with_server(() => {
     var fleet = Fleet.drilling()
