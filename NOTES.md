@@ -29,6 +29,8 @@
 - Protected dates are whole days, including the last. They're turned into times when the task is
   saved, so save it again if its zone's rules change.
 - An approval lapses when the person who gave it is removed. Agents that they enrolled keep working.
+- A withdrawal that the disk refuses gets a 5xx, and has to be sent again, but its open drill stops
+  anyway. Any other edit that the disk refuses has no effect, so stop the drill by hand.
 - Approving a fault again ends a drill of it that's open. Saving a task or a component unchanged
   doesn't.
 - A component can't be removed while a task depends on it. Removing it removes its approvals and

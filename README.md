@@ -59,7 +59,7 @@ letters, digits and hyphens. An error is `{"error": code, "message": text}`.
 | `GET /components/:name/agents`; `PUT`, `DELETE …/agents/:server` | `PUT` shows the agent's `key` once, and replaces any earlier one |
 | `GET /components/:name/readiness` | Each fault's `score`, and the `obstacle` that it's waiting on, if any |
 | `GET /drills`, `GET /drills/:id`, `GET /history` | Open and past drills, with each task's counts `before` and `during` |
-| `POST /drills/:id/stop` | For an operator, the component's agency, or that of an affected task |
+| `POST /drills/:id/stop` | For an operator, the component's agency, or that of an affected task. If the disk takes no writes, it still stops, and the reply is an empty 202 |
 | `GET /map` | `untested`, `proven`, `outdated` or `weak`, for each task, component and fault |
 | `GET /healthz` | Open to anyone |
 

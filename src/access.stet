@@ -1,35 +1,34 @@
 // Who may do what. The agencies share one portal and depend on each other's components, so all of
 // their people may read everything. Only the agency that listed something may change it.
 import error
-import server/saved_state { Tx }
 import ./catalog { Component, ServerId }
 import ./names { Name }
 import ./state { State, operator_role }
 
 // Returns the caller's agency. Operators have none, and are refused.
-pub fn agency(state: State, tx: Tx) -> Name {
-  person = state.people.get(tx.user_id)
+pub fn agency(state: State, user_id: Str) -> Name {
+  person = state.people.get(user_id)
     else fail error.forbidden("only an agency's people may do this", code: "no_agency")
   person.agency
 }
 
-pub fn check_owner(state: State, tx: Tx, owner: Name) {
-  if agency(state, tx) != owner {
+pub fn check_owner(state: State, user_id: Str, owner: Name) {
+  if agency(state, user_id) != owner {
     fail error.forbidden("it belongs to another agency", code: "not_owner")
   }
 }
 
-pub fn own_component(state: State, tx: Tx, name: Name) -> Component {
+pub fn own_component(state: State, user_id: Str, name: Name) -> Component {
   component = error.found(state.components.get(name))
-  check_owner(state, tx, component.agency)
+  check_owner(state, user_id, component.agency)
   component
 }
 
 // A drill may be stopped by an operator, by the component's agency, or by that of an affected task.
-pub fn check_may_stop(state: State, tx: Tx, component: Name) {
-  if tx.role >= operator_role { return }
+pub fn check_may_stop(state: State, user_id: Str, role: Int, component: Name) {
+  if role >= operator_role { return }
 
-  caller = agency(state, tx)
+  caller = agency(state, user_id)
   is_concerned = state.components.get(component)?.agency == caller
     or state.tasks_using(component).any(((_, task)) => task.agency == caller)
   if not is_concerned {

@@ -10,6 +10,7 @@ import ./health { Pulse, Report, Traffic }
 import ./names { Name }
 import ./running
 import ./state { State, database }
+import ./stops { UnsavedStops }
 import ./success { Tally }
 
 pub fn add_routes(edit router: http.Router<Text>) {
@@ -43,8 +44,10 @@ data Receipt is Json { is_repeat: Bool = false, ignored_tasks: List<Name> = [] }
 
 // A repeat is known by its `measured_at`, so no idempotency key has to be stored for each report.
 fn report(caller: SignedIn<Text>, request: Request, form: ReportForm) -> Response {
+  stopped = UnsavedStops.all()
   database.write(request, rules.caller(caller).ignore_idempotency_key(), (state, tx) => {
     server = access.server(state, tx.user_id)
+    running.hear_stops(edit state, stopped, tx.now)
     if not health.is_timely(form.measured_at, tx.now) {
       fail error.bad_request("measured_at must be within 10 seconds of now", code: "stale_report")
     }
@@ -89,8 +92,10 @@ PollReply is Json { writes_null = true }
 
 // A stored reply would give out a lease for a drill that has ended, so every poll is answered anew.
 fn poll(caller: SignedIn<Text>, request: Request) -> Response {
+  stopped = UnsavedStops.all()
   database.write(request, rules.caller(caller).ignore_idempotency_key(), (state, tx) => {
     server = access.server(state, tx.user_id)
+    running.hear_stops(edit state, stopped, tx.now)
     if is_time_paused(tx.now) {
       running.end(edit state, edit tx, server.0, :interrupted)
     } else if state.open_drills.has(server.0) {

@@ -40,7 +40,7 @@ fn list(_: SignedIn<Text>, request: Request, name: Name) -> AgentList {
 fn enroll(caller: SignedIn<Text>, request: Request, name: Name, server: Name) -> Response {
   token = auth.new_token()
   database.write(request, caller, (state, tx) => {
-    _ = access.own_component(state, tx, name)
+    _ = access.own_component(state, tx.user_id, name)
     if state.agents.has((name, server)) {
       dismiss(edit state, edit tx, (name, server))
     } else if state.agents.size() >= max_agents {
@@ -56,7 +56,7 @@ fn enroll(caller: SignedIn<Text>, request: Request, name: Name, server: Name) ->
 
 fn remove(caller: SignedIn<Text>, request: Request, name: Name, server: Name) -> Response {
   database.write(request, caller, (state, tx) => {
-    _ = access.own_component(state, tx, name)
+    _ = access.own_component(state, tx.user_id, name)
     _ = error.found(state.agents.get((name, server)))
     dismiss(edit state, edit tx, (name, server))
     http.empty(204)

@@ -9,6 +9,7 @@ import ./names { Name }
 import ./planner { Obstacle }
 import ./running
 import ./state { State, database }
+import ./stops { UnsavedStops }
 
 pub fn add_routes(edit router: http.Router<Text>) {
   router.read("GET /components/:name/approvals", list)
@@ -43,7 +44,7 @@ fn approve(
   form: ApprovalForm,
 ) -> Response {
   database.write(request, caller, (state, tx) => {
-    _ = access.own_component(state, tx, name)
+    _ = access.own_component(state, tx.user_id, name)
     if form.until <= tx.now { fail error.bad_request("until must be in the future") }
 
     approval = Approval { seconds: form.seconds, until: form.until, approved_by: tx.user_id }
@@ -55,12 +56,23 @@ fn approve(
 
 fn withdraw(caller: SignedIn<Text>, request: Request, name: Name, fault: Fault) -> Response {
   database.write(request, caller, (state, tx) => {
-    _ = access.own_component(state, tx, name)
+    _ = access.own_component(state, tx.user_id, name)
     tx.allow_when_full()
     running.end_drill_of(edit state, edit tx, name, fault)
     state.approvals.remove((name, fault.name))
     http.empty(204)
-  })
+  }) catch failure {
+    if failure.status < 500 { fail failure }
+
+    // The owner has to send it again, but its drill mustn't wait for that.
+    state = database.state()
+    _ = access.own_component(state, caller.id, name)
+    if state.open_drills.get(name) is some(drill) and drill.fault == fault {
+      UnsavedStops.add(name, drill.id)
+    }
+
+    fail failure
+  }
 }
 
 data FaultReadiness is Json { fault: Fault, score: Int, obstacle: Obstacle? }

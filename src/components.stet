@@ -42,10 +42,10 @@ fn save(caller: SignedIn<Text>, request: Request, name: Name, form: ComponentFor
   if spare >= servers { fail error.bad_request("spare must be less than servers") }
 
   database.write(request, caller, (state, tx) => {
-    component = Component { agency: access.agency(state, tx), servers, spare, release }
+    component = Component { agency: access.agency(state, tx.user_id), servers, spare, release }
     previous = state.components.get(name)
     if previous is some(listed) {
-      access.check_owner(state, tx, listed.agency)
+      access.check_owner(state, tx.user_id, listed.agency)
     } else if state.components.size() >= max_components {
       fail error.conflict("the portal has too many components", code: "quota")
     }
@@ -64,7 +64,7 @@ fn save(caller: SignedIn<Text>, request: Request, name: Name, form: ComponentFor
 
 fn remove(caller: SignedIn<Text>, request: Request, name: Name) -> Response {
   database.write(request, caller, (state, tx) => {
-    _ = access.own_component(state, tx, name)
+    _ = access.own_component(state, tx.user_id, name)
     if not state.tasks_using(name).is_empty() {
       fail error.conflict("a task still depends on it", code: "in_use")
     }

@@ -9,6 +9,7 @@ import ./drill { Comparison, Drill, Ending, Outcome }
 import ./names { Name }
 import ./running
 import ./state { State, database }
+import ./stops { UnsavedStops }
 
 pub fn add_routes(edit router: http.Router<Text>) {
   router.read("GET /drills", list_open)
@@ -73,11 +74,20 @@ fn stop(caller: SignedIn<Text>, request: Request, id: Str) -> Response {
     }
 
     (component, _) = error.found(state.open_drills.find(it => it.id, id))
-    access.check_may_stop(state, tx, component)
+    access.check_may_stop(state, tx.user_id, tx.role, component)
     running.end(edit state, edit tx, component, :stopped)
     outcome = state.history.get(id) else panic("a drill that has ended is in the history")
     http.json_of(200, past_view(outcome))
-  })
+  }) catch failure {
+    if failure.status < 500 { fail failure }
+
+    // The drill has to stop even if the disk takes no writes.
+    state = database.state()
+    (component, _) = state.open_drills.find(it => it.id, id) else fail failure
+    access.check_may_stop(state, caller.id, caller.role, component)
+    UnsavedStops.add(component, id)
+    http.empty(202)
+  }
 }
 
 data Wanted is http.Query { from: Text = "" }

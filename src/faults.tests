@@ -1,8 +1,8 @@
 // Agents and people who act at the same time, and a service whose machine fails.
 import tasks
-import server/scenarios { Reply, set_disk_fault, wait }
+import server/scenarios { DiskFault, Reply, kill, set_disk_fault, start, wait }
 import ./fleet { Fleet }
-import ./portal { task_json, with_server }
+import ./portal { hire, task_json, with_server }
 
 with scenarios
 
@@ -99,5 +99,94 @@ test "a bad report ends a drill when the disk is full" {
     set_disk_fault(:ok)
     wait(2m)
     expect fleet.last_ending() == "task_suffered"
+  })
+}
+
+test "a stop or a withdrawal ends a drill when the disk takes no writes" {
+  with_server(() => {
+    var fleet = Fleet.drilling()
+    id = fleet.owner.get("/drills").text_at("drills.0.id")
+    (fault, status) = each((DiskFault.full, 507), (DiskFault.error, 503))
+    set_disk_fault(fault)
+    if each(true, false) {
+      expect fleet.owner.post("/drills/{id}/stop", "").status() == 202
+    } else {
+      expect fleet.owner.delete("/components/db/approvals/slow").status() == status
+    }
+
+    if each(true, false) {
+      expect not has_lease(fleet.agent("db/a").post("/agent/poll", ""))
+    }
+
+    wait(1s)
+
+    restarts = each(true, false)
+    if restarts { kill() }
+    set_disk_fault(:ok)
+    if restarts { start([]) }
+    expect not has_lease(fleet.agent("db/a").post("/agent/poll", ""))
+    wait(2m)
+    expect fleet.last_ending() == if restarts { "interrupted" } else { "stopped" }
+    expect fleet.obstacle("db", "slow") == "not_approved"
+  })
+}
+
+test "a full disk doesn't let anyone else stop a drill" {
+  with_server(() => {
+    var fleet = Fleet.drilling()
+    cy = hire("cy", "parks")
+    id = cy.get("/drills").text_at("drills.0.id")
+    fleet.approve("db", "missing")
+    set_disk_fault(:full)
+    expect cy.post("/drills/{id}/stop", "").status() == 403
+    expect cy.delete("/components/db/approvals/slow").status() == 403
+    expect fleet.owner.delete("/components/db/approvals/missing").status() == 507
+    expect has_lease(fleet.poll("db/a"))
+  })
+}
+
+test "a stop gets through while other people's writes are failing too" {
+  with_server(() => {
+    fleet = Fleet.drilling()
+    id = fleet.owner.get("/drills").text_at("drills.0.id")
+    ann = fleet.owner
+    fleet.approve("web", "slow")
+    set_disk_fault(:full)
+    replies = simulate(only: [], () => tasks.map_index(4, at => {
+      if at == 0 { return ann.post("/drills/{id}/stop", "") }
+      wait(1ms * at)
+      ann.delete("/components/web/approvals/slow")
+    }))
+
+    expect replies[0].status() == 202
+    expect not has_lease(fleet.agent("db/a").post("/agent/poll", ""))
+  })
+}
+
+test "whatever fails, a drill doesn't go on once a stop has been accepted" {
+  with_server(() => {
+    var fleet = Fleet.drilling()
+    id = fleet.owner.get("/drills").text_at("drills.0.id")
+    ann = fleet.owner
+    reply = simulate(() => ann.post("/drills/{id}/stop", ""))
+    if reply.end is not :status(200 | 202) { _ = ann.post("/drills/{id}/stop", "") }
+    expect fleet.poll("db/a").json_at("drill") == "null"
+    wait(1s)
+    expect fleet.obstacle("db", "slow") == "not_approved"
+  })
+}
+
+test "a stop that couldn't be saved withdraws the approval, even in the drill's last seconds" {
+  with_server(() => {
+    var fleet = Fleet.drilling()
+    fleet.run(20s)
+    fleet.report_all()
+    id = fleet.poll("db/a").text_at("drill.id")
+    set_disk_fault(:full)
+    expect fleet.owner.post("/drills/{id}/stop", "").status() == 202
+    set_disk_fault(:ok)
+    wait(5s)
+    fleet.run(5s)
+    expect fleet.last_ending() == "stopped" and fleet.obstacle("db", "slow") == "not_approved"
   })
 }

@@ -24,6 +24,7 @@ import ./agent_calls
 import ./coverage_map
 import ./drills
 import ./running
+import ./stops { StopList, UnsavedStops }
 
 fn add_routes(edit router: http.Router<Text>) {
   accounts.add_routes(edit router)
@@ -50,7 +51,7 @@ fn main() {
 
   // Check the settings first, since opening the data may upgrade it, and that can't be undone.
   http_config.validate(host)
-  with saved_state.Store = database.open() {
+  with saved_state.Store = database.open(), UnsavedStops = StopList() {
     members.add_admin_from_env("OPERATOR_NAME", "OPERATOR_PASSWORD", database, operator_role)
     cores.each(config.core_count(port), _ => {
       http.serve(

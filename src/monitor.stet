@@ -82,6 +82,7 @@ pub type Monitor {
   servers_heard_at: List<Moment>,
   watches: List<Watch>,
   has_unhealthy_server: Bool = false,
+  is_stopped: Bool = false,
   has_lapsed: Bool = false,  // For some of the drill, the fault wasn't applied.
 }
 
@@ -147,6 +148,7 @@ pub fn Monitor.ending(self, now: Moment) -> Ending? {
 
   if @watches.any(watch => watch.suffers()) { return :task_suffered }
   if @has_unhealthy_server { return :server_unhealthy }
+  if @is_stopped { return :stopped }
 
   heard_at = @all_heard_at()
   if heard_at > @ends_at {
@@ -189,6 +191,15 @@ pub fn Monitor.hear(edit self, report: Report, now: Moment) {
 fn Monitor.span_of(self, report: Report, now: Moment) -> Span {
   if now > @ends_at { return :past_end }
   if report.since is some(since) and since > @started_at { :inside } else { :across_start }
+}
+
+// A drill that's already over keeps its own ending.
+pub fn Monitor.stop(edit self, now: Moment) {
+  claim @ending(now) is not none
+
+  if @ending(now) is not none { return }
+  @updated_at = now
+  @is_stopped = true
 }
 
 // How much longer the agent may apply the fault without asking again.

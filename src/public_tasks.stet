@@ -74,10 +74,10 @@ fn save(caller: SignedIn<Text>, request: Request, name: Name, form: TaskForm) ->
   components.dedup()
 
   database.write(request, caller, (state, tx) => {
-    agency = access.agency(state, tx)
+    agency = access.agency(state, tx.user_id)
     previous = state.tasks.get(name)
     if previous is some(listed) {
-      access.check_owner(state, tx, listed.agency)
+      access.check_owner(state, tx.user_id, listed.agency)
     } else if state.tasks.size() >= max_tasks {
       fail error.conflict("the portal has too many tasks", code: "quota")
     }
@@ -107,7 +107,7 @@ fn save(caller: SignedIn<Text>, request: Request, name: Name, form: TaskForm) ->
 fn remove(caller: SignedIn<Text>, request: Request, name: Name) -> Response {
   database.write(request, caller, (state, tx) => {
     task = error.found(state.tasks.get(name))
-    access.check_owner(state, tx, task.agency)
+    access.check_owner(state, tx.user_id, task.agency)
     running.end_drills_on(edit state, edit tx, task.components)
     state.tasks.remove(name)
     state.coverage.remove(name)

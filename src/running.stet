@@ -68,6 +68,14 @@ pub fn hear(edit state: State, report: Report, now: Moment) {
   }
 }
 
+// Stops those of these drills that are still going. Like `hear`, this mustn't save anything.
+pub fn hear_stops(edit state: State, drill_ids: [Text], now: Moment) {
+  for id in drill_ids {
+    (component, _) = state.open_drills.find(it => it.id, id) else continue
+    _ = state.monitors.update(component, watched => watched.monitor.stop(now))
+  }
+}
+
 pub fn renew_lease(edit state: State, component: Name, now: Moment) -> Duration? {
   var watched = try state.monitors.get(component)
   lease = try watched.monitor.renew(now)
