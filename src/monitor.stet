@@ -19,7 +19,7 @@ const transit_time = 1s
 
 pub data Baseline { before: Tally, tolerance: Tolerance }
 
-data Watch {
+pub data Watch {
   baseline: Baseline,
   heard_at: Moment,
   latest_since: Moment,
@@ -29,9 +29,11 @@ data Watch {
 }
 
 // Which time a report's attempts are from, compared with the drill's.
-type Span = across_start | inside | past_end
+pub type Span = across_start | inside | past_end
 
 fn Watch.add(edit self, tally: Tally, now: Moment, span: Span) {
+  claim @has_counted(old self, tally, now, span)
+
   if tally.attempts() == 0 { return }
 
   if now >= @latest_since + latest_window {
@@ -47,17 +49,41 @@ fn Watch.add(edit self, tally: Tally, now: Moment, span: Span) {
   if span is :inside { @under_fault = @under_fault.plus(tally) }
 }
 
-fn Watch.suffers(self) -> Bool {
+// This is the `earlier` watch with the attempts added, once each. A report of none changes nothing.
+pub spec fn Watch.has_counted(self, earlier: Watch, tally: Tally, now: Moment, span: Span) -> Bool {
+  if tally.succeeded == 0 and tally.failed == 0 { return self == earlier }
+
+  @baseline == earlier.baseline
+    and @heard_at == now
+    and is_sum(@during, earlier.during, if span is :past_end { Tally {} } else { tally })
+    and is_sum(@under_fault, earlier.under_fault, if span is :inside { tally } else { Tally {} })
+    and if now < earlier.latest_since + 15s {
+      is_sum(@latest, earlier.latest, tally) and @latest_since == earlier.latest_since
+    } else {
+      @latest == tally and @latest_since == now
+    }
+}
+
+spec fn is_sum(sum: Tally, one: Tally, other: Tally) -> Bool {
+  sum.succeeded == one.succeeded + other.succeeded and sum.failed == one.failed + other.failed
+}
+
+// The task had enough attempts under the fault, and fared about as well as before.
+pub spec fn Watch.has_held_up(self) -> Bool {
+  success.holds_up(@baseline.before, @during, @baseline.tolerance)
+    and success.holds_up(@baseline.before, @under_fault, @baseline.tolerance)
+}
+
+pub fn Watch.suffers(self) -> Bool {
+  claim if success.suffers(@baseline.before, @during, @baseline.tolerance) { result }
+  claim if success.suffers(@baseline.before, @latest, @baseline.tolerance) { result }
+
   Baseline { before, tolerance } = @baseline
   success.suffers(before, @during, tolerance) or success.suffers(before, @latest, tolerance)
 }
 
 fn Watch.verdict(self, ending: Ending?) -> Verdict {
-  claim if result is :held_up {
-    ending == :completed
-      and success.holds_up(@baseline.before, @during, @baseline.tolerance)
-      and success.holds_up(@baseline.before, @under_fault, @baseline.tolerance)
-  }
+  claim if result is :held_up { ending == :completed and @has_held_up() }
 
   if @suffers() { return :suffered }
   Baseline { before, tolerance } = @baseline
@@ -69,21 +95,74 @@ fn Watch.verdict(self, ending: Ending?) -> Verdict {
 // Where each server and task is in a Monitor's lists.
 data Roster { servers: Map<ServerId, Size>, tasks: Map<Name, Size> }
 
+// Each name has a place in a list of this size, and shares it with no other.
+spec fn has_own_places<K: Key>(places: Map<K, Size>, size: Int) -> Bool {
+  every name, at in places {
+    at < size and every other, other_at in places { other_at != at or other == name }
+  }
+}
+
 // Every report copies the monitor, which may be watching thousands of servers. So their names are
 // shared between the copies, and the lists hold only plain values.
 pub type Monitor {
-  drill_id: Text,
-  target: ServerId,
-  started_at: Moment,
-  ends_at: Moment,
-  leased_until: Moment,
+  pub readonly drill_id: Text,
+  pub readonly target: ServerId,
+  pub readonly started_at: Moment,
+  pub readonly ends_at: Moment,
+  pub readonly leased_until: Moment,
   updated_at: Moment,
   roster: Frozen<Roster>,
   servers_heard_at: List<Moment>,
   watches: List<Watch>,
   has_unhealthy_server: Bool = false,
   is_stopped: Bool = false,
-  has_lapsed: Bool = false,  // For some of the drill, the fault wasn't applied.
+  pub readonly has_lapsed: Bool = false,  // For some of the drill, the fault wasn't applied.
+}
+  claim has_own_places(@roster.servers, @servers_heard_at.size)
+  claim has_own_places(@roster.tasks, @watches.size)
+
+// When a server that has to report last did.
+pub spec fn Monitor.heard_from(self, server: ServerId) -> Moment? {
+  @servers_heard_at.get(try @roster.servers.get(server))
+}
+
+pub spec fn Monitor.watch(self, task: Name) -> Watch? { @watches.get(try @roster.tasks.get(task)) }
+
+// It follows the same drill, servers and tasks as the `earlier` one, and hasn't forgotten a lapse.
+pub spec fn Monitor.continues(self, earlier: Monitor) -> Bool {
+  @drill_id == earlier.drill_id
+    and @target == earlier.target
+    and @started_at == earlier.started_at
+    and @ends_at == earlier.ends_at
+    and (@has_lapsed or not earlier.has_lapsed)
+    and (every server: ServerId {
+      (@heard_from(server) is none) == (earlier.heard_from(server) is none)
+    })
+    and (every task: Name { @watch(task)?.baseline == earlier.watch(task)?.baseline })
+}
+
+// No task is suffering, and every server and task will have been heard from within 15 seconds at
+// any time up to `until`.
+pub spec fn Monitor.is_calm(self, until: Moment) -> Bool {
+  (every server: ServerId {
+    if @heard_from(server) is some(heard_at) { until <= heard_at + 15s }
+  })
+    and every task: Name {
+      if @watch(task) is some(watch) { until <= watch.heard_at + 15s and not watch.suffers() }
+    }
+}
+
+// The drill ran to its end with the fault on, and the task held up.
+pub spec fn Monitor.has_proven(self, task: Name) -> Bool {
+  not @has_lapsed
+    and @leased_until >= @ends_at
+    and not @has_unhealthy_server
+    and not @is_stopped
+    and (every server: ServerId {
+      if @heard_from(server) is some(heard_at) { heard_at > @ends_at }
+    })
+    and @watch(task) is some(watch)
+    and watch.has_held_up()
 }
 
 // `servers` have to go on reporting, as the target does.
@@ -95,6 +174,15 @@ pub fn Monitor.new(
   now: Moment,
   ends_at: Moment,
 ) -> Monitor {
+  claim result.drill_id == drill_id and result.target == target
+  claim result.started_at == now and result.ends_at == ends_at and result.leased_until == now
+  claim result.heard_from(target) == now
+  claim every server in servers { result.heard_from(server) == now }
+  claim every task: Name {
+    result.watch(task)
+      == baselines.get(task).map(baseline => Watch { baseline, heard_at: now, latest_since: now })
+  }
+
   var roster = Roster { servers: Map.of_pairs([(target, 0)]), tasks: Map() }
   for server in servers {
     if not roster.servers.has(server) { roster.servers[server] = roster.servers.size }
@@ -142,6 +230,9 @@ fn Monitor.is_whole(self) -> Bool { not @has_lapsed and @leased_until >= @ends_a
 pub fn Monitor.ending(self, now: Moment) -> Ending? {
   claim if result == :completed {
     not @has_unhealthy_server
+      and not @is_stopped
+      and not @has_lapsed
+      and @leased_until >= @ends_at
       and @servers_heard_at.all(heard_at => heard_at > @ends_at)
       and @watches.all(watch => watch.heard_at > @ends_at and not watch.suffers())
   }
@@ -164,12 +255,35 @@ pub fn Monitor.over_at(self) -> Moment {
   if @ending(@updated_at) is none { @deadline() } else { @updated_at }
 }
 
+// What a report does to a drill that was still going, when this is the monitor afterward.
+pub spec fn Monitor.has_heard(self, earlier: Monitor, report: Report, now: Moment) -> Bool {
+  is_denial = report.server == @target and report.drill != @drill_id and now <= @ends_at
+  is_inside = report.since is some(since) and since > @started_at
+  span: Span = if now > @ends_at { :past_end } else if is_inside { :inside } else { :across_start }
+
+  (report.is_healthy or @ending(now) is not none)
+    and (if is_denial and @started_at + 1s <= now <= @ends_at - 1s { @has_lapsed })
+    and (every server: ServerId {
+      if earlier.heard_from(server) is some(heard_at) {
+        @heard_from(server)
+          == if server == report.server and not is_denial { now } else { heard_at }
+      }
+    })
+    and every task: Name {
+      if earlier.watch(task) is some(was) {
+        @watch(task) is some(watch)
+          and watch.has_counted(was, report.tasks.get(task) else Tally {}, now, span)
+      }
+    }
+}
+
 // Takes a report from any server that's behind one of the drill's tasks.
 pub fn Monitor.hear(edit self, report: Report, now: Moment) {
   // No report can bring back a drill that's over, or move its end.
   claim if (old self).ending(now) is not none { identical(self, old self) }
-  claim @ends_at == old @ends_at
+  claim @continues(old self) and @leased_until == old @leased_until
   claim if not report.is_healthy { @ending(now) is not none }
+  claim if (old self).ending(now) is none { @has_heard(old self, report, now) }
 
   if @ending(now) is not none { return }
 
@@ -196,6 +310,9 @@ fn Monitor.span_of(self, report: Report, now: Moment) -> Span {
 // A drill that's already over keeps its own ending.
 pub fn Monitor.stop(edit self, now: Moment) {
   claim @ending(now) is not none
+  claim if (old self).ending(now) is not none { identical(self, old self) }
+  claim @continues(old self) and identical(@watches, old @watches)
+  claim @servers_heard_at == old @servers_heard_at
 
   if @ending(now) is not none { return }
   @updated_at = now
@@ -220,6 +337,26 @@ fn Monitor.lease(self, now: Moment) -> Duration? {
 // Gives the target its next lease. If the last one has run out, the agent undid the fault
 // meanwhile.
 pub fn Monitor.renew(edit self, now: Moment) -> Duration? {
+  claim @continues(old self)
+  claim identical(self, Monitor {
+    ..old self,
+    leased_until: @leased_until,
+    has_lapsed: @has_lapsed,
+  })
+
+  claim (result is none) == ((old self).ending(now) is not none or now >= @ends_at)
+  claim if result is none { identical(self, old self) }
+  claim if result is some(lease) {
+    0s < lease <= 10s and now + lease <= @ends_at and @is_calm(now + lease)
+  }
+
+  // Unless it has lapsed, no moment before `leased_until` was without a lease.
+  claim if result is some(lease) and not @has_lapsed {
+    every moment: Moment {
+      if moment < @leased_until { moment < old @leased_until or now <= moment < now + lease }
+    }
+  }
+
   lease = try @lease(now)
   if now > @leased_until { @has_lapsed = true }
   @leased_until = now + lease
@@ -227,6 +364,12 @@ pub fn Monitor.renew(edit self, now: Moment) -> Duration? {
 }
 
 pub fn Monitor.comparisons(self, ending: Ending?) -> List<Comparison> {
+  claim every comparison in result {
+    if comparison.verdict is :held_up {
+      ending == :completed and @watch(comparison.task) is some(watch) and watch.has_held_up()
+    }
+  }
+
   @roster.tasks.map((task, at) => {
     watch = @watches[at]
     Watch { baseline, during, latest, .. } = watch
