@@ -81,6 +81,8 @@ fn Traffic.total(self, window: Duration, now: Moment) -> Tally {
 // Returns what a drill that began now would be compared with. It's none if the task is too quiet to
 // judge, or is already in trouble.
 pub fn Traffic.baseline(self, tolerance: Tolerance, now: Moment) -> Tally? {
+  claim if result is some(tally) { tally.is_baseline() }
+
   before = @total(baseline_window, now)
   is_steady = is_fresh(@heard_at, now)
     and before.is_baseline()

@@ -40,6 +40,21 @@ pub spec fn Plan.is_safe(self, state: State, component: Name, now: Moment) -> Bo
     and @ends_at <= @approval.until
     and state.dates_allow(component, now, @ends_at)
     and state.tasks_are_free(component)
+    and @covers_tasks(state, component)
+}
+
+// It has a baseline for just the tasks that depend on the component, and all that's behind them.
+pub spec fn Plan.covers_tasks(self, state: State, component: Name) -> Bool {
+  every name: Name {
+    if state.tasks.row(name) is some(task) and task.components.has(component) {
+      @baselines.get(name) is some(baseline)
+        and baseline.tolerance == task.tolerance
+        and baseline.before.is_baseline()
+        and every other in task.components { @components.has(other) }
+    } else {
+      not @baselines.has(name)
+    }
+  }
 }
 
 // How much remains untested about this fault, over all the tasks that depend on the component.
@@ -125,6 +140,17 @@ fn can_spare_one(state: State, name: Name, healthy: [ServerId]) -> Bool {
 }
 
 fn baselines_of(state: State, tasks: [(Name, Task)], now: Moment) -> Map<Name, Baseline> {
+  claim if succeeds {
+    every pair in tasks { result.has(pair.0) }
+  }
+
+  claim if succeeds {
+    every name, baseline in result {
+      baseline.before.is_baseline()
+        and any pair in tasks { pair.0 == name and pair.1.tolerance == baseline.tolerance }
+    }
+  }
+
   var baselines = Map<Name, Baseline>()
   for (name, task) in tasks {
     before = state.traffic.get(name)?.baseline(task.tolerance, now) else fail Obstacle.no_baseline

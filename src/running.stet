@@ -63,6 +63,8 @@ fn drills_near(state: State, component: Name) -> List<Name> {
 // the disk failed, a bad report would be undone, and the drill would go on. `record_endings` saves
 // the end of a drill that's over.
 pub fn hear(edit state: State, report: Report, now: Moment) {
+  claim monitors_continue(old state, state)
+
   for component in drills_near(state, report.server.0) {
     _ = state.monitors.update(component, watched => watched.monitor.hear(report, now))
   }
@@ -70,6 +72,8 @@ pub fn hear(edit state: State, report: Report, now: Moment) {
 
 // Stops those of these drills that are still going. Like `hear`, this mustn't save anything.
 pub fn hear_stops(edit state: State, drill_ids: [Text], now: Moment) {
+  claim monitors_continue(old state, state)
+
   for id in drill_ids {
     (component, _) = state.open_drills.find(it => it.id, id) else continue
     _ = state.monitors.update(component, watched => watched.monitor.stop(now))
@@ -77,6 +81,8 @@ pub fn hear_stops(edit state: State, drill_ids: [Text], now: Moment) {
 }
 
 pub fn renew_lease(edit state: State, component: Name, now: Moment) -> Duration? {
+  claim monitors_continue(old state, state)
+
   var watched = try state.monitors.get(component)
   lease = try watched.monitor.renew(now)
   state.monitors.put(component, watched)
@@ -108,7 +114,7 @@ pub fn end_if_over(edit state: State, edit tx: Tx, component: Name) {
 pub fn end(edit state: State, edit tx: Tx, component: Name, reason: Ending) {
   claim state.open_drills.row(component) is none
   claim state.open_drills.differs_only_at((old state).open_drills, component)
-  claim if (old state).drills_are_approved() { state.drills_are_approved() }
+  claim only_ends_drills(old state, state)
 
   drill = state.open_drills.get(component) else return
   ending = own_ending(state, component, tx.now) else reason
@@ -182,10 +188,24 @@ fn add_to_map(edit state: State, outcome: Outcome) {
   }
 }
 
-// The drills that are still open are as they were, and have kept their approvals.
+// The drills that are still open are as they were, and have kept their approvals and monitors.
 pub spec fn only_ends_drills(before: State, after: State) -> Bool {
   (every name: Name {
-    after.open_drills.row(name) is none
-      or after.open_drills.row(name) == before.open_drills.row(name)
+    (after.open_drills.row(name) is none and after.monitors.row(name) is none)
+      or (after.open_drills.row(name) == before.open_drills.row(name)
+        and identical(after.monitors.row(name), before.monitors.row(name)))
   }) and (if before.drills_are_approved() { after.drills_are_approved() })
+}
+
+// No monitor has come or gone, and each follows what it did before.
+pub spec fn monitors_continue(before: State, after: State) -> Bool {
+  every name: Name {
+    if before.monitors.row(name) is some(was) {
+      after.monitors.row(name) is some(watched)
+        and identical(watched.components, was.components)
+        and watched.monitor.continues(was.monitor)
+    } else {
+      after.monitors.row(name) is none
+    }
+  }
 }

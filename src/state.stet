@@ -93,6 +93,10 @@ pub fn State.tasks_using(self, component: Name) -> List<(Name, Task)> {
     }
   }
 
+  claim every pair in result {
+    @tasks.row(pair.0) == pair.1 and pair.1.components.has(component)
+  }
+
   @tasks.all_with_key(it => it.component, component).to_list()
 }
 
@@ -165,10 +169,41 @@ pub spec fn State.tasks_are_free(self, component: Name) -> Bool {
   }
 }
 
+// Each monitor follows its component's open drill. A restart leaves no monitors, so keeps this
+// true.
+pub spec fn State.monitors_match_drills(self) -> Bool {
+  every name: Name {
+    if @monitors.row(name) is some(watched) {
+      @open_drills.row(name) is some(drill)
+        and watched.monitor.drill_id == drill.id
+        and watched.monitor.target == (name, drill.server)
+        and watched.monitor.started_at == drill.started_at
+        and watched.monitor.ends_at == drill.ends_at
+        and @is_covered_by(watched, name)
+    }
+  }
+}
+
+// It watches just the tasks that depend on the component, each against a valid baseline and its
+// own tolerance, and listens to every component behind them.
+pub spec fn State.is_covered_by(self, watched: Watched, component: Name) -> Bool {
+  every name: Name {
+    if @tasks.row(name) is some(task) and task.components.has(component) {
+      watched.monitor.watch(name) is some(watch)
+        and watch.baseline.tolerance == task.tolerance
+        and watch.baseline.before.is_baseline()
+        and every other in task.components { watched.components.has(other) }
+    } else {
+      watched.monitor.watch(name) is none
+    }
+  }
+}
+
 pub proof fn new_state_is_safe() {
   claim State {}.drills_are_approved()
   claim State {}.drills_avoid_protected_dates()
   claim State {}.drills_share_no_task()
+  claim State {}.monitors_match_drills()
 }
 
 pub State is saved_state.Stored {
@@ -299,6 +334,7 @@ pub State is saved_state.Stored {
       }
 
       proved require if before.drills_share_no_task() { after.drills_share_no_task() }
+      proved require if before.monitors_match_drills() { after.monitors_match_drills() }
     }
   }
 }
