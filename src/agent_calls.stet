@@ -44,34 +44,89 @@ data Receipt is Json { is_repeat: Bool = false, ignored_tasks: List<Name> = [] }
 
 // A repeat is known by its `measured_at`, so no idempotency key has to be stored for each report.
 fn report(caller: SignedIn<Text>, request: Request, form: ReportForm) -> Response {
+  claim before take_report(_, _, taken, _) { identical(taken, form) }
+
   stopped = UnsavedStops.all()
   database.write(request, rules.caller(caller).ignore_idempotency_key(), (state, tx) => {
+    claim if succeeds { take_report returned _ }
+    claim before take_report(_, server, _, now) {
+      now == old tx.now
+        and last access.server(caller_id: old tx.user_id) returned found
+        and found == server
+    }
+
     server = access.server(state, tx.user_id)
     running.hear_stops(edit state, stopped, tx.now)
-    if not health.is_timely(form.measured_at, tx.now) {
-      fail error.bad_request("measured_at must be within 10 seconds of now", code: "stale_report")
-    }
+    http.json_of(200, take_report(edit state, server, form, tx.now))
+  })
+}
 
-    if state.pulses.get(server) is some(last) and last.supersedes(form.measured_at, tx.now) {
-      return http.json_of(200, Receipt { is_repeat: true })
-    }
+fn take_report(edit state: State, server: ServerId, form: ReportForm, now: Moment) -> Receipt {
+  claim succeeds == (now - 10s <= form.measured_at <= now + 10s)
+  claim if succeeds and result.is_repeat {
+    (old state).pulses.row(server) is some(last) and form.measured_at <= last.measured_at
+  }
 
-    // A task may have just been removed, which is no reason to lose the rest of the report.
-    since = state.pulses.get(server)?.heard_at
-    var heard = Report { server, is_healthy: form.healthy, drill: form.drill, since }
-    var receipt = Receipt {}
-    for name, counts in form.tasks {
-      if state.tasks.read(name, task => task.components.has(server.0)) == true {
-        heard.tasks[name] = Tally { succeeded: counts.succeeded, failed: counts.failed }
-      } else {
-        receipt.ignored_tasks.push(name)
+  claim if succeeds and not result.is_repeat {
+    state.pulses.row(server) is some(pulse)
+      and pulse.is_healthy == form.healthy
+      and pulse.heard_at == now
+  }
+
+  claim state.pulses.differs_only_at((old state).pulses, server)
+
+  // It reaches every drill that affects a task which depends on this server.
+  claim if succeeds and not result.is_repeat and (old state).monitors_match_drills() {
+    every name: Name {
+      every drilled: Name {
+        if state.tasks.row(name) is some(task)
+            and task.components.has(server.0)
+            and task.components.has(drilled) {
+          running.has_reached(old state, state, drilled, form.as_report(old state, server), now)
+        }
       }
     }
+  }
 
-    record(edit state, heard, form.measured_at, tx.now)
-    running.hear(edit state, heard, tx.now)
-    http.json_of(200, receipt)
-  })
+  if not health.is_timely(form.measured_at, now) {
+    fail error.bad_request("measured_at must be within 10 seconds of now", code: "stale_report")
+  }
+
+  if state.pulses.get(server) is some(last) and last.supersedes(form.measured_at, now) {
+    return Receipt { is_repeat: true }
+  }
+
+  heard = form.as_report(state, server)
+  record(edit state, heard, form.measured_at, now)
+  running.hear(edit state, heard, now)
+  Receipt { ignored_tasks: form.tasks.keys().filter(name => not heard.tasks.has(name)) }
+}
+
+// A task may have just been removed, which is no reason to lose the rest of the report.
+fn ReportForm.as_report(self, state: State, server: ServerId) -> Report {
+  claim result.server == server and result.is_healthy == @healthy and result.drill == @drill
+  claim result.since == state.pulses.row(server)?.heard_at
+  claim every name: Name {
+    if @tasks.get(name) is some(counts)
+        and state.tasks.row(name) is some(task)
+        and task.components.has(server.0) {
+      result.tasks.get(name) is some(tally)
+        and tally.succeeded == counts.succeeded
+        and tally.failed == counts.failed
+    } else {
+      not result.tasks.has(name)
+    }
+  }
+
+  var tasks = Map<Name, Tally>()
+  for name, counts in @tasks {
+    if state.tasks.read(name, task => task.components.has(server.0)) == true {
+      tasks[name] = Tally { succeeded: counts.succeeded, failed: counts.failed }
+    }
+  }
+
+  since = state.pulses.get(server)?.heard_at
+  Report { server, is_healthy: @healthy, drill: @drill, since, tasks }
 }
 
 fn record(edit state: State, heard: Report, measured_at: Moment, now: Moment) {

@@ -257,6 +257,7 @@ pub fn Monitor.over_at(self) -> Moment {
 
 // What a report does to a drill that was still going, when this is the monitor afterward.
 pub spec fn Monitor.has_heard(self, earlier: Monitor, report: Report, now: Moment) -> Bool {
+  opaque
   is_denial = report.server == @target and report.drill != @drill_id and now <= @ends_at
   is_inside = report.since is some(since) and since > @started_at
   span: Span = if now > @ends_at { :past_end } else if is_inside { :inside } else { :across_start }

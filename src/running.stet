@@ -51,6 +51,13 @@ fn bid(edit state: State, component: Name, now: Moment) -> Plan? {
 
 // The components whose open drills affect a task that depends on this one.
 fn drills_near(state: State, component: Name) -> List<Name> {
+  claim every name: Name {
+    result.has(name)
+      == (state.monitors.row(name) is some(watched) and watched.components.has(component))
+  }
+
+  claim every i in 0..result.size { not result[..i].has(result[i]) }
+
   var drilled = List<Name>()
   for row in state.monitors.all() {
     if row.value().components.has(component) { drilled.push(row.key()) }
@@ -63,16 +70,40 @@ fn drills_near(state: State, component: Name) -> List<Name> {
 // the disk failed, a bad report would be undone, and the drill would go on. `record_endings` saves
 // the end of a drill that's over.
 pub fn hear(edit state: State, report: Report, now: Moment) {
-  claim monitors_continue(old state, state)
+  claim monitors_continue(old state, state, now)
+  claim every name: Name {
+    if not report.is_healthy
+        and state.monitors.row(name) is some(watched)
+        and watched.components.has(report.server.0) {
+      watched.monitor.ending(now) is not none
+    }
+  }
 
-  for component in drills_near(state, report.server.0) {
+  claim every name: Name {
+    if (old state).monitors.row(name) is some(was) and was.components.has(report.server.0) {
+      has_reached(old state, state, name, report, now)
+    } else {
+      identical(state.monitors.row(name), (old state).monitors.row(name))
+    }
+  }
+
+  drilled = drills_near(state, report.server.0)
+  for done, component in drilled {
+    invariant every name: Name {
+      if drilled[..done].has(name) {
+        has_reached(old state, state, name, report, now)
+      } else {
+        identical(state.monitors.row(name), (old state).monitors.row(name))
+      }
+    }
+
     _ = state.monitors.update(component, watched => watched.monitor.hear(report, now))
   }
 }
 
 // Stops those of these drills that are still going. Like `hear`, this mustn't save anything.
 pub fn hear_stops(edit state: State, drill_ids: [Text], now: Moment) {
-  claim monitors_continue(old state, state)
+  claim monitors_continue(old state, state, now)
 
   for id in drill_ids {
     (component, _) = state.open_drills.find(it => it.id, id) else continue
@@ -81,7 +112,7 @@ pub fn hear_stops(edit state: State, drill_ids: [Text], now: Moment) {
 }
 
 pub fn renew_lease(edit state: State, component: Name, now: Moment) -> Duration? {
-  claim monitors_continue(old state, state)
+  claim monitors_continue(old state, state, now)
 
   var watched = try state.monitors.get(component)
   lease = try watched.monitor.renew(now)
@@ -197,15 +228,33 @@ pub spec fn only_ends_drills(before: State, after: State) -> Bool {
   }) and (if before.drills_are_approved() { after.drills_are_approved() })
 }
 
-// No monitor has come or gone, and each follows what it did before.
-pub spec fn monitors_continue(before: State, after: State) -> Bool {
+// No monitor has come or gone, and each follows what it did before. One that's over is unchanged.
+pub spec fn monitors_continue(before: State, after: State, now: Moment) -> Bool {
   every name: Name {
     if before.monitors.row(name) is some(was) {
       after.monitors.row(name) is some(watched)
         and identical(watched.components, was.components)
         and watched.monitor.continues(was.monitor)
+        and (was.monitor.ending(now) is none or identical(watched.monitor, was.monitor))
     } else {
       after.monitors.row(name) is none
     }
+  }
+}
+
+// If the component has a drill that was still going, it has heard the report just once.
+pub spec fn has_reached(
+  before: State,
+  after: State,
+  component: Name,
+  report: Report,
+  now: Moment,
+) -> Bool {
+  was = before.monitors.row(component) else return true
+  watched = after.monitors.row(component) else return false
+  if was.monitor.ending(now) is none {
+    watched.monitor.has_heard(was.monitor, report, now)
+  } else {
+    identical(watched.monitor, was.monitor)
   }
 }

@@ -199,6 +199,33 @@ pub spec fn State.is_covered_by(self, watched: Watched, component: Name) -> Bool
   }
 }
 
+// These are about one change. An unhealthy report ends every drill that listens to its server.
+spec fn bad_reports_end_drills(before: State, after: State, now: Moment) -> Bool {
+  every server: ServerId {
+    if after.pulses.row(server) is some(pulse)
+        and not pulse.is_healthy
+        and before.pulses.row(server) != pulse {
+      every name: Name {
+        if after.monitors.row(name) is some(watched) and watched.components.has(server.0) {
+          watched.monitor.ending(now) is not none
+        }
+      }
+    }
+  }
+}
+
+// A drill's monitor is never swapped for a new one, and doesn't change at all once the drill's
+// over.
+spec fn drills_stay_over(before: State, after: State, now: Moment) -> Bool {
+  every name: Name {
+    if before.open_drills.row(name) is not none and after.monitors.row(name) is some(watched) {
+      before.monitors.row(name) is some(was)
+        and watched.monitor.continues(was.monitor)
+        and (was.monitor.ending(now) is none or identical(watched.monitor, was.monitor))
+    }
+  }
+}
+
 pub proof fn new_state_is_safe() {
   claim State {}.drills_are_approved()
   claim State {}.drills_avoid_protected_dates()
@@ -335,6 +362,8 @@ pub State is saved_state.Stored {
 
       proved require if before.drills_share_no_task() { after.drills_share_no_task() }
       proved require if before.monitors_match_drills() { after.monitors_match_drills() }
+      proved require bad_reports_end_drills(before, after, tx.now)
+      proved require drills_stay_over(before, after, tx.now)
     }
   }
 }
