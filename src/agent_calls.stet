@@ -3,6 +3,7 @@ import error
 import json { Json }
 import server/http { Request, Response, SignedIn }
 import server/rules
+import server/saved_state { Tx }
 import server/verbs { Verbs }
 import ./access
 import ./catalog { Fault, ServerId }
@@ -149,18 +150,64 @@ PollReply is Json { writes_null = true }
 fn poll(caller: SignedIn<Text>, request: Request) -> Response {
   stopped = UnsavedStops.all()
   database.write(request, rules.caller(caller).ignore_idempotency_key(), (state, tx) => {
-    server = access.server(state, tx.user_id)
-    running.hear_stops(edit state, stopped, tx.now)
-    if is_time_paused(tx.now) {
-      running.end(edit state, edit tx, server.0, :interrupted)
-    } else if state.open_drills.has(server.0) {
-      running.end_if_over(edit state, edit tx, server.0)
-    } else {
-      running.try_start(edit state, edit tx, server)
+    claim if succeeds {
+      last take_poll returned reply and identical(result, http.json_of(200, reply))
     }
 
-    http.json_of(200, PollReply { drill: order_for(edit state, server, tx.now) })
+    claim before take_poll(_, _, server, _, _) {
+      last access.server(caller_id: old tx.user_id) returned found and found == server
+    }
+
+    server = access.server(state, tx.user_id)
+    http.json_of(200, take_poll(edit state, edit tx, server, stopped, is_time_paused(tx.now)))
   })
+}
+
+fn take_poll(
+  edit state: State,
+  edit tx: Tx,
+  server: ServerId,
+  stopped: [Text],
+  is_paused: Bool,
+) -> PollReply {
+  claim if result.drill is some(order) and (old state).monitors_match_drills() {
+    order.is_allowed(state, server, tx.now)
+  }
+
+  claim if (old state).monitors_match_drills() { state.monitors_match_drills() }
+  claim if is_paused { result.drill is none }
+
+  // A drill that's over, or whose stop couldn't be saved, gives no more leases.
+  claim if (old state).open_drills.row(server.0) is some(drill) {
+    was = (old state).monitors.row(server.0)
+    is_going = was is some(watched) and watched.monitor.ending(tx.now) is none
+    if stopped.has(drill.id) or not is_going { result.drill is none }
+  }
+
+  running.hear_stops(edit state, stopped, tx.now)
+  if is_paused {
+    running.end(edit state, edit tx, server.0, :interrupted)
+  } else if state.open_drills.has(server.0) {
+    running.end_if_over(edit state, edit tx, server.0)
+  } else {
+    running.try_start(edit state, edit tx, server)
+  }
+
+  PollReply { drill: order_for(edit state, server, tx.now) }
+}
+
+// The order is for this server's own open drill, and its lease is over before that drill is, and
+// before any of its reports would be missing.
+spec fn Order.is_allowed(self, state: State, server: ServerId, now: Moment) -> Bool {
+  until = now + 1ms * @lease_ms
+  state.open_drills.row(server.0) is some(drill)
+    and drill.id == @id
+    and drill.server == server.1
+    and drill.fault == @fault
+    and @lease_ms <= 10_000
+    and drill.started_at <= now <= until <= drill.ends_at <= drill.started_at + 5m
+    and state.monitors.row(server.0) is some(watched)
+    and watched.monitor.is_calm(until)
 }
 
 // If the clock is set back by up to a minute, the store's time stands still until it catches up. A
@@ -168,6 +215,17 @@ fn poll(caller: SignedIn<Text>, request: Request) -> Response {
 fn is_time_paused(store_time: Moment) -> Bool { Clock.now() < store_time - 1s }
 
 fn order_for(edit state: State, server: ServerId, now: Moment) -> Order? {
+  claim if result is some(order) and (old state).monitors_match_drills() {
+    order.is_allowed(state, server, now)
+  }
+
+  // It's only refused if the server has no drill that's still going.
+  claim (result is not none)
+    == ((old state).open_drills.row(server.0)?.server == server.1
+      and (old state).monitors.row(server.0) is some(was)
+      and was.monitor.ending(now) is none
+      and now < was.monitor.ends_at)
+
   drill = try state.open_drills.get(server.0)
   if drill.server != server.1 { return none }
 

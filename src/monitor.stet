@@ -120,6 +120,7 @@ pub type Monitor {
 }
   claim has_own_places(@roster.servers, @servers_heard_at.size)
   claim has_own_places(@roster.tasks, @watches.size)
+  claim @started_at <= @updated_at
 
 // When a server that has to report last did.
 pub spec fn Monitor.heard_from(self, server: ServerId) -> Moment? {
@@ -348,7 +349,7 @@ pub fn Monitor.renew(edit self, now: Moment) -> Duration? {
   claim (result is none) == ((old self).ending(now) is not none or now >= @ends_at)
   claim if result is none { identical(self, old self) }
   claim if result is some(lease) {
-    0s < lease <= 10s and now + lease <= @ends_at and @is_calm(now + lease)
+    0s < lease <= 10s and @started_at <= now and now + lease <= @ends_at and @is_calm(now + lease)
   }
 
   // Unless it has lapsed, no moment before `leased_until` was without a lease.

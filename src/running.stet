@@ -14,6 +14,8 @@ import ./state { State, Watched, database }
 
 // Starts a drill on this server, if one may start and is worth running.
 pub fn try_start(edit state: State, edit tx: Tx, target: ServerId) {
+  claim if (old state).monitors_match_drills() { state.monitors_match_drills() }
+
   (component, server) = target
   if health.condition(state.pulses.get(target), tx.now) is not :healthy { return }
 
@@ -104,6 +106,13 @@ pub fn hear(edit state: State, report: Report, now: Moment) {
 // Stops those of these drills that are still going. Like `hear`, this mustn't save anything.
 pub fn hear_stops(edit state: State, drill_ids: [Text], now: Moment) {
   claim monitors_continue(old state, state, now)
+  claim every name: Name {
+    if state.open_drills.row(name) is some(drill)
+        and drill_ids.has(drill.id)
+        and state.monitors.row(name) is some(watched) {
+      watched.monitor.ending(now) is not none
+    }
+  }
 
   for id in drill_ids {
     (component, _) = state.open_drills.find(it => it.id, id) else continue
