@@ -10,7 +10,7 @@ import ./catalog { Fault, ServerId }
 import ./health { Pulse, Report, Traffic }
 import ./names { Name }
 import ./running
-import ./state { State, database }
+import ./state { State, database, drills_start_safely }
 import ./stops { UnsavedStops }
 import ./success { Tally }
 
@@ -175,6 +175,7 @@ fn take_poll(
   }
 
   claim if (old state).monitors_match_drills() { state.monitors_match_drills() }
+  claim drills_start_safely(old state, state, tx.now)
   claim if is_paused { result.drill is none }
 
   // A drill that's over, or whose stop couldn't be saved, gives no more leases.

@@ -5,7 +5,7 @@ import ./coverage
 import ./health
 import ./monitor { Baseline }
 import ./names { Name }
-import ./state { State }
+import ./state { State, is_distinct }
 
 // A drill that proves nothing mustn't keep the others waiting by running again and again.
 const repeat_after = 1h
@@ -41,6 +41,12 @@ pub spec fn Plan.is_safe(self, state: State, component: Name, now: Moment) -> Bo
     and state.dates_allow(component, now, @ends_at)
     and state.tasks_are_free(component)
     and @covers_tasks(state, component)
+    and state.has_one_to_spare(component, @servers, now)
+    and every server: ServerId {
+      if @components.has(server.0) and state.said_healthy(server, now) is some(is_healthy) {
+        is_healthy and @servers.has(server)
+      }
+    }
 }
 
 // It has a baseline for just the tasks that depend on the component, and all that's behind them.
@@ -118,14 +124,61 @@ fn components_behind(tasks: [(Name, Task)]) -> Set<Name> {
 
 // Fails if one of them is unhealthy, since a drill mustn't add to real trouble.
 fn reporting_servers(state: State, components: Set<Name>, now: Moment) -> List<ServerId> {
+  claim if succeeds { is_distinct(result) }
+  claim if succeeds {
+    every server: ServerId {
+      result.has(server) == (components.has(server.0) and state.said_healthy(server, now) == true)
+        and not (components.has(server.0) and state.said_healthy(server, now) == false)
+    }
+  }
+
   var servers = List<ServerId>()
   for component in components {
-    for row in state.pulses.all().under(component) {
-      match health.condition(row.value(), now) {
-        :healthy => servers.push(row.key())
-        :unhealthy => fail Obstacle.server_unhealthy
-        :silent => {}
-      }
+    invariant is_distinct(servers)
+    invariant every server: ServerId {
+      servers.has(server)
+        == (components.has(server.0)
+          and not _rest.has(server.0)
+          and state.said_healthy(server, now) == true)
+    }
+
+    servers += reporting_in(state, component, now)
+  }
+
+  servers
+}
+
+fn reporting_in(state: State, component: Name, now: Moment) -> List<ServerId> {
+  claim if succeeds { is_distinct(result) }
+  claim if succeeds {
+    every server: ServerId {
+      result.has(server) == (server.0 == component and state.said_healthy(server, now) == true)
+        and not (server.0 == component and state.said_healthy(server, now) == false)
+    }
+  }
+
+  pulses = state.pulses.all().under(component).to_list()
+  var servers = List<ServerId>()
+  for done, (server, pulse) in pulses {
+    invariant is_distinct(servers)
+    invariant every found in servers {
+      any i in 0..done { pulses[i].0 == found }
+    }
+
+    invariant every found in servers {
+      found.0 == component and state.said_healthy(found, now) == true
+    }
+
+    invariant every i in 0..done {
+      state.said_healthy(pulses[i].0, now) is none or servers.has(pulses[i].0)
+    }
+
+    prove state.pulses.row(server) == pulse
+    prove (health.condition(pulse, now) is :silent) == (state.said_healthy(server, now) is none)
+    match health.condition(pulse, now) {
+      :healthy => servers.push(server)
+      :unhealthy => fail Obstacle.server_unhealthy
+      :silent => {}
     }
   }
 

@@ -10,11 +10,12 @@ import ./health { Report }
 import ./monitor { Monitor }
 import ./names { Name }
 import ./planner { Plan }
-import ./state { State, Watched, database }
+import ./state { State, Watched, database, drills_start_safely }
 
 // Starts a drill on this server, if one may start and is worth running.
 pub fn try_start(edit state: State, edit tx: Tx, target: ServerId) {
   claim if (old state).monitors_match_drills() { state.monitors_match_drills() }
+  claim drills_start_safely(old state, state, tx.now)
 
   (component, server) = target
   if health.condition(state.pulses.get(target), tx.now) is not :healthy { return }

@@ -199,6 +199,62 @@ pub spec fn State.is_covered_by(self, watched: Watched, component: Name) -> Bool
   }
 }
 
+// Only an enrolled server has a pulse, so one that was removed doesn't count as capacity.
+spec fn State.pulses_have_agents(self) -> Bool {
+  every server: ServerId {
+    @pulses.row(server) is none or @agents.row(server) is not none
+  }
+}
+
+// What the server said about its health, if that was in the last 15 seconds.
+pub spec fn State.said_healthy(self, server: ServerId, now: Moment) -> Bool? {
+  pulse = try @pulses.row(server)
+  if pulse.heard_at <= now < pulse.heard_at + 15s { pulse.is_healthy } else { none }
+}
+
+pub spec fn is_distinct(servers: [ServerId]) -> Bool {
+  every i in 0..servers.size {
+    every j in 0..i { servers[i] != servers[j] }
+  }
+}
+
+// These are different servers that are healthy, and the component could do without one of its own.
+pub spec fn State.has_one_to_spare(
+  self,
+  component: Name,
+  servers: [ServerId],
+  now: Moment,
+) -> Bool {
+  is_distinct(servers)
+    and (every server in servers { @said_healthy(server, now) == true })
+    and @components.row(component) is some(listed)
+    and listed.spare >= 1
+    and servers.count(server => server.0 == component) - 1 >= listed.servers - listed.spare
+}
+
+// A drill that has just started took a healthy server that could be spared. No server behind its
+// tasks is unhealthy, and it watches all those that are reporting.
+pub spec fn State.has_started_safely(self, name: Name, now: Moment) -> Bool {
+  @open_drills.row(name) is some(drill)
+    and @monitors.row(name) is some(watched)
+    and drill.started_at == now
+    and @said_healthy((name, drill.server), now) == true
+    and (any servers: List<ServerId> { @has_one_to_spare(name, servers, now) })
+    and every server: ServerId {
+      if watched.components.has(server.0) and @said_healthy(server, now) is some(is_healthy) {
+        is_healthy and watched.monitor.heard_from(server) == now
+      }
+    }
+}
+
+pub spec fn drills_start_safely(before: State, after: State, now: Moment) -> Bool {
+  every name: Name {
+    if after.open_drills.row(name) is some(drill) and before.open_drills.row(name) != drill {
+      after.has_started_safely(name, now)
+    }
+  }
+}
+
 // These are about one change. An unhealthy report ends every drill that listens to its server.
 spec fn bad_reports_end_drills(before: State, after: State, now: Moment) -> Bool {
   every server: ServerId {
@@ -231,6 +287,7 @@ pub proof fn new_state_is_safe() {
   claim State {}.drills_avoid_protected_dates()
   claim State {}.drills_share_no_task()
   claim State {}.monitors_match_drills()
+  claim State {}.pulses_have_agents()
 }
 
 pub State is saved_state.Stored {
@@ -362,6 +419,8 @@ pub State is saved_state.Stored {
 
       proved require if before.drills_share_no_task() { after.drills_share_no_task() }
       proved require if before.monitors_match_drills() { after.monitors_match_drills() }
+      proved require if before.pulses_have_agents() { after.pulses_have_agents() }
+      proved require drills_start_safely(before, after, tx.now)
       proved require bad_reports_end_drills(before, after, tx.now)
       proved require drills_stay_over(before, after, tx.now)
     }
