@@ -10,7 +10,7 @@ import ./catalog { Fault, ServerId }
 import ./health { Pulse, Report, Traffic }
 import ./names { Name }
 import ./running
-import ./state { State, database, drills_start_safely }
+import ./state { State, database, drills_start_safely, results_are_earned }
 import ./stops { UnsavedStops }
 import ./success { Tally }
 
@@ -176,6 +176,7 @@ fn take_poll(
 
   claim if (old state).monitors_match_drills() { state.monitors_match_drills() }
   claim drills_start_safely(old state, state, tx.now)
+  claim results_are_earned(old state, state, tx.now)
   claim if is_paused { result.drill is none }
 
   // A drill that's over, or whose stop couldn't be saved, gives no more leases.
@@ -194,6 +195,8 @@ fn take_poll(
     running.try_start(edit state, edit tx, server)
   }
 
+  prove if (old state).monitors_match_drills() { state.monitors_match_drills() }
+  prove drills_start_safely(old state, state, tx.now)
   PollReply { drill: order_for(edit state, server, tx.now) }
 }
 
@@ -216,6 +219,11 @@ spec fn Order.is_allowed(self, state: State, server: ServerId, now: Moment) -> B
 fn is_time_paused(store_time: Moment) -> Bool { Clock.now() < store_time - 1s }
 
 fn order_for(edit state: State, server: ServerId, now: Moment) -> Order? {
+  claim if (old state).monitors_match_drills() { state.monitors_match_drills() }
+  claim every name: Name {
+    if (old state).has_started_safely(name, now) { state.has_started_safely(name, now) }
+  }
+
   claim if result is some(order) and (old state).monitors_match_drills() {
     order.is_allowed(state, server, now)
   }

@@ -67,7 +67,7 @@ fn remove(caller: SignedIn<Text>, request: Request, name: Name, server: Name) ->
 fn team(server: ServerId) -> Text { "{server.0}/{server.1}" }
 
 fn dismiss(edit state: State, edit tx: Tx, server: ServerId) {
-  claim running.only_ends_drills(old state, state)
+  claim running.only_ends_drills(old state, state, tx.now)
 
   running.end_drills_near(edit state, edit tx, server.0)
   api_keys.revoke_team_keys(edit tx, team(server))
@@ -76,7 +76,7 @@ fn dismiss(edit state: State, edit tx: Tx, server: ServerId) {
 }
 
 pub fn dismiss_all(edit state: State, edit tx: Tx, component: Name) {
-  claim running.only_ends_drills(old state, state)
+  claim running.only_ends_drills(old state, state, tx.now)
 
   for server in state.agents.all().under(component).keys() { dismiss(edit state, edit tx, server) }
 }

@@ -45,6 +45,11 @@ pub fn Coverage.find(self, component: Name, fault: Fault) -> Finding? {
 }
 
 pub fn Coverage.add(edit self, take new: Finding) {
+  claim every finding in @findings { finding == old new or (old @findings).has(finding) }
+
+  // A later result replaces the earlier one, so an old pass can't hide a new weakness.
+  claim @find((old new).component, (old new).fault) == old new
+
   @findings.retain(finding => finding.component != new.component or finding.fault != new.fault)
   @findings.push(new)
 }

@@ -25,6 +25,16 @@ fn show(_: SignedIn<Text>, request: Request, wanted: Wanted) -> MapPage {
 }
 
 fn task_row(state: State, name: Name, task: Task, now: Moment) -> TaskRow {
+  claim every cell in result.results {
+    if cell.status is :proven {
+      state.coverage.row(name) is some(stored) and any found in stored.findings {
+        found.component == cell.component
+          and found.fault == cell.fault
+          and coverage.status(found, now) is :proven
+      }
+    }
+  }
+
   known = state.coverage.get(name) else Coverage {}
   var results = List<Cell>()
   for component in task.components {

@@ -155,6 +155,7 @@ pub spec fn Monitor.is_calm(self, until: Moment) -> Bool {
 
 // The drill ran to its end with the fault on, and the task held up.
 pub spec fn Monitor.has_proven(self, task: Name) -> Bool {
+  opaque
   not @has_lapsed
     and @leased_until >= @ends_at
     and not @has_unhealthy_server
@@ -315,6 +316,9 @@ pub fn Monitor.stop(edit self, now: Moment) {
   claim if (old self).ending(now) is not none { identical(self, old self) }
   claim @continues(old self) and identical(@watches, old @watches)
   claim @servers_heard_at == old @servers_heard_at
+  claim every task: Name {
+    if @has_proven(task) { (old self).has_proven(task) }
+  }
 
   if @ending(now) is not none { return }
   @updated_at = now
@@ -363,6 +367,15 @@ pub fn Monitor.renew(edit self, now: Moment) -> Duration? {
   if now > @leased_until { @has_lapsed = true }
   @leased_until = now + lease
   lease
+}
+
+// The verdicts of a drill that's over, or is being cut short.
+pub fn Monitor.final_comparisons(self, now: Moment) -> List<Comparison> {
+  claim every comparison in result {
+    if comparison.verdict is :held_up { @has_proven(comparison.task) }
+  }
+
+  @comparisons(@ending(now))
 }
 
 pub fn Monitor.comparisons(self, ending: Ending?) -> List<Comparison> {

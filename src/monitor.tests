@@ -27,7 +27,7 @@ fn Monitor.repeat(edit self, reports: [Report], last: Int, first: Int = 5) {
   }
 }
 
-fn Monitor.verdict_at(self, now: Moment) -> Verdict { @comparisons(@ending(now))[0].verdict }
+fn Monitor.verdict_at(self, now: Moment) -> Verdict { @final_comparisons(now)[0].verdict }
 
 test "a drill's lease runs out at its end, and it's complete after the next reports" {
   var monitor = begin()

@@ -10,7 +10,7 @@ import ./health { Report }
 import ./monitor { Monitor }
 import ./names { Name }
 import ./planner { Plan }
-import ./state { State, Watched, database, drills_start_safely }
+import ./state { State, Watched, database, drills_start_safely, results_are_earned }
 
 // Starts a drill on this server, if one may start and is worth running.
 pub fn try_start(edit state: State, edit tx: Tx, target: ServerId) {
@@ -106,12 +106,21 @@ pub fn hear(edit state: State, report: Report, now: Moment) {
 
 // Stops those of these drills that are still going. Like `hear`, this mustn't save anything.
 pub fn hear_stops(edit state: State, drill_ids: [Text], now: Moment) {
+  claim if (old state).monitors_match_drills() { state.monitors_match_drills() }
   claim monitors_continue(old state, state, now)
   claim every name: Name {
     if state.open_drills.row(name) is some(drill)
         and drill_ids.has(drill.id)
         and state.monitors.row(name) is some(watched) {
       watched.monitor.ending(now) is not none
+    }
+  }
+
+  claim every name: Name {
+    every task: Name {
+      if state.monitors.row(name) is some(watched) and watched.monitor.has_proven(task) {
+        (old state).monitors.row(name) is some(was) and was.monitor.has_proven(task)
+      }
     }
   }
 
@@ -155,12 +164,12 @@ pub fn end_if_over(edit state: State, edit tx: Tx, component: Name) {
 pub fn end(edit state: State, edit tx: Tx, component: Name, reason: Ending) {
   claim state.open_drills.row(component) is none
   claim state.open_drills.differs_only_at((old state).open_drills, component)
-  claim only_ends_drills(old state, state)
+  claim only_ends_drills(old state, state, tx.now)
 
   drill = state.open_drills.get(component) else return
   ending = own_ending(state, component, tx.now) else reason
   comparisons =
-    state.monitors.read(component, watched => watched.monitor.comparisons(ending)) else []
+    state.monitors.read(component, watched => watched.monitor.final_comparisons(tx.now)) else []
 
   tx.allow_when_full()
   tx.log_after_commit("drill {drill.id} ended: {ending}")
@@ -177,14 +186,20 @@ pub fn end(edit state: State, edit tx: Tx, component: Name, reason: Ending) {
 // A drill was planned on the portal as it was, so an edit first calls one of the next four.
 pub fn end_drills_on(edit state: State, edit tx: Tx, components: [Name]) {
   claim every component in components { state.open_drills.row(component) is none }
-  claim only_ends_drills(old state, state)
+  claim only_ends_drills(old state, state, tx.now)
 
   for component in components { end(edit state, edit tx, component, :portal_changed) }
 }
 
 pub fn end_drills_near(edit state: State, edit tx: Tx, component: Name) {
   claim state.open_drills.row(component) is none
-  claim only_ends_drills(old state, state)
+  claim only_ends_drills(old state, state, tx.now)
+
+  claim if (old state).monitors_match_drills() {
+    every name: Name {
+      if state.monitors.row(name) is some(watched) { not watched.components.has(component) }
+    }
+  }
 
   end_drills_on(edit state, edit tx, drills_near(state, component))
 
@@ -197,7 +212,7 @@ pub fn end_drills_approved_by(edit state: State, edit tx: Tx, person: Str) {
     if state.open_drills.row(name) is some(drill) { drill.approved_by != person }
   }
 
-  claim only_ends_drills(old state, state)
+  claim only_ends_drills(old state, state, tx.now)
 
   theirs = state.open_drills.all().keys().filter(name => {
     state.open_drills.get(name) is some(drill) and drill.approved_by == person
@@ -213,6 +228,20 @@ pub fn end_drill_of(edit state: State, edit tx: Tx, component: Name, fault: Faul
 }
 
 fn add_to_map(edit state: State, outcome: Outcome) {
+  claim every name: Name {
+    if state.coverage.row(name) is some(known) {
+      every finding in known.findings {
+        not finding.held_up
+          or (old state).has_result(name, finding)
+          or (finding.component == outcome.component
+            and finding.fault == outcome.drill.fault
+            and finding.drill_id == outcome.drill.id
+            and finding.found_at == outcome.ended_at
+            and outcome.comparisons.any(it => it.task == name and it.verdict is :held_up))
+      }
+    }
+  }
+
   for comparison in outcome.comparisons {
     if comparison.verdict is :inconclusive { continue }
 
@@ -230,12 +259,14 @@ fn add_to_map(edit state: State, outcome: Outcome) {
 }
 
 // The drills that are still open are as they were, and have kept their approvals and monitors.
-pub spec fn only_ends_drills(before: State, after: State) -> Bool {
+pub spec fn only_ends_drills(before: State, after: State, now: Moment) -> Bool {
   (every name: Name {
     (after.open_drills.row(name) is none and after.monitors.row(name) is none)
       or (after.open_drills.row(name) == before.open_drills.row(name)
         and identical(after.monitors.row(name), before.monitors.row(name)))
-  }) and (if before.drills_are_approved() { after.drills_are_approved() })
+  })
+    and (if before.drills_are_approved() { after.drills_are_approved() })
+    and results_are_earned(before, after, now)
 }
 
 // No monitor has come or gone, and each follows what it did before. One that's over is unchanged.

@@ -1,7 +1,7 @@
 // The stored data, and the rules that every change to it has to follow.
 import server/saved_state { Tx }
 import server/store
-import ./coverage { Coverage }
+import ./coverage { Coverage, Finding }
 import ./drill { Drill, Outcome }
 import ./health { Pulse, Traffic }
 import ./monitor { Monitor }
@@ -235,6 +235,7 @@ pub spec fn State.has_one_to_spare(
 // A drill that has just started took a healthy server that could be spared. No server behind its
 // tasks is unhealthy, and it watches all those that are reporting.
 pub spec fn State.has_started_safely(self, name: Name, now: Moment) -> Bool {
+  opaque
   @open_drills.row(name) is some(drill)
     and @monitors.row(name) is some(watched)
     and drill.started_at == now
@@ -280,6 +281,63 @@ spec fn drills_stay_over(before: State, after: State, now: Moment) -> Bool {
         and (was.monitor.ending(now) is none or identical(watched.monitor, was.monitor))
     }
   }
+}
+
+// The task's tolerance and list of components are as they were, and so is each of those components.
+spec fn is_task_unchanged(before: State, after: State, name: Name) -> Bool {
+  task = after.tasks.row(name) else return before.tasks.row(name) is none
+  before.tasks.row(name) is some(was)
+    and was.components == task.components
+    and was.tolerance == task.tolerance
+    and every component in task.components {
+      after.components.row(component) == before.components.row(component)
+    }
+}
+
+spec fn changes_outdate_results(before: State, after: State) -> Bool {
+  every name: Name {
+    if after.coverage.row(name) is some(known) and not is_task_unchanged(before, after, name) {
+      every finding in known.findings { finding.has_changed_since }
+    }
+  }
+}
+
+// A result that's still to come can't be marked as outdated, so a change has to end its drill.
+spec fn changes_end_drills(before: State, after: State) -> Bool {
+  every drilled: Name {
+    every name: Name {
+      if after.monitors.row(drilled) is some(watched) and watched.monitor.watch(name) is not none {
+        is_task_unchanged(before, after, name)
+      }
+    }
+  }
+}
+
+// A result that could show as proven was there already, or is from a whole drill that has just
+// ended.
+pub spec fn results_are_earned(before: State, after: State, now: Moment) -> Bool {
+  every name: Name {
+    if after.coverage.row(name) is some(known) {
+      every finding in known.findings {
+        if finding.held_up and not finding.has_changed_since {
+          before.has_result(name, finding)
+            or (finding.found_at == now and before.has_shown(name, finding))
+        }
+      }
+    }
+  }
+}
+
+pub spec fn State.has_result(self, task: Name, finding: Finding) -> Bool {
+  @coverage.row(task) is some(known) and known.findings.has(finding)
+}
+
+pub spec fn State.has_shown(self, task: Name, finding: Finding) -> Bool {
+  @open_drills.row(finding.component) is some(drill)
+    and drill.id == finding.drill_id
+    and drill.fault == finding.fault
+    and @monitors.row(finding.component) is some(watched)
+    and watched.monitor.has_proven(task)
 }
 
 pub proof fn new_state_is_safe() {
@@ -421,6 +479,9 @@ pub State is saved_state.Stored {
       proved require if before.monitors_match_drills() { after.monitors_match_drills() }
       proved require if before.pulses_have_agents() { after.pulses_have_agents() }
       proved require drills_start_safely(before, after, tx.now)
+      proved require changes_outdate_results(before, after)
+      proved require if before.monitors_match_drills() { changes_end_drills(before, after) }
+      proved require results_are_earned(before, after, tx.now)
       proved require bad_reports_end_drills(before, after, tx.now)
       proved require drills_stay_over(before, after, tx.now)
     }
