@@ -1,5 +1,3 @@
-import tzdata
-
 fn dates(first: Str, last: Str, zone_name: Str) -> ProtectedDates? {
   protect(
     time.Date.read(first) else panic("not a date"),
@@ -32,3 +30,29 @@ test "the whole calendar can be protected" {
 }
 
 expect dates("2027-04-15", "2027-04-14", "UTC") is none
+
+// A period ends when its zone's calendar first passes its last date. If the clocks were then set
+// back past midnight, as Newfoundland's once were, some of that date would be left unprotected.
+test "no zone's calendar goes back to an earlier date in this century" {
+  for name in tzdata.names() {
+    time_zone = tzdata.load(name) else panic("it's listed")
+    var moment = at("2027-01-01T00:00:00Z")
+    while time_zone.next_change(moment) is some(change) and change < at("2100-01-01T00:00:00Z") {
+      expect time_zone.to_local(change - 1ms).date <= time_zone.to_local(change).date
+      moment = change
+    }
+  }
+}
+
+test "a date is protected from its first moment to its last, even if its midnight is skipped or repeated" {
+  (zone_name, date, starts, ends) = each(
+    ("America/Havana", "2028-03-12", "2028-03-12T05:00:00Z", "2028-03-13T04:00:00Z"),
+    ("America/Havana", "2027-11-07", "2027-11-07T04:00:00Z", "2027-11-08T05:00:00Z"),
+    ("America/Santiago", "2027-04-03", "2027-04-03T03:00:00Z", "2027-04-04T04:00:00Z"),
+    ("Pacific/Kiritimati", "2027-12-31", "2027-12-30T10:00:00Z", "2027-12-31T10:00:00Z"),
+  )
+
+  expect dates(date, date, zone_name) is some(day)
+    and day.starts == at(starts)
+    and day.ends == at(ends)
+}

@@ -61,6 +61,15 @@ data TaskForm is Json {
 }
 
 fn TaskForm.periods(self) -> List<ProtectedDates> {
+  // Every period that was asked for is kept.
+  claim if succeeds {
+    result.size == @protected_dates.size and every i in 0..result.size {
+      result[i].first == @protected_dates[i].first and result[i].last == @protected_dates[i].last
+    }
+  }
+
+  claim if succeeds { calendar.are_right(result, @time_zone) }
+
   time_zone = error.check_field("time_zone", tzdata.load(@time_zone), "isn't a known time zone")
   @protected_dates.map(dates => {
     period = calendar.protect(dates.first, dates.last, time_zone)
@@ -69,11 +78,11 @@ fn TaskForm.periods(self) -> List<ProtectedDates> {
 }
 
 fn save(caller: SignedIn<Text>, request: Request, name: Name, form: TaskForm) -> Response {
-  protected_dates = form.periods()
   var components = form.components.sorted()
   components.dedup()
 
   database.write(request, caller, (state, tx) => {
+    protected_dates = form.periods()
     agency = access.agency(state, tx.user_id)
     previous = state.tasks.get(name)
     if previous is some(listed) {

@@ -283,6 +283,14 @@ spec fn drills_stay_over(before: State, after: State, now: Moment) -> Bool {
   }
 }
 
+spec fn dates_are_saved_right(before: State, after: State) -> Bool {
+  every name: Name {
+    if after.tasks.row(name) is some(task) and before.tasks.row(name) != task {
+      calendar.are_right(task.protected_dates, task.time_zone)
+    }
+  }
+}
+
 // The task's tolerance and list of components are as they were, and so is each of those components.
 spec fn is_task_unchanged(before: State, after: State, name: Name) -> Bool {
   task = after.tasks.row(name) else return before.tasks.row(name) is none
@@ -482,6 +490,7 @@ pub State is saved_state.Stored {
       proved require changes_outdate_results(before, after)
       proved require if before.monitors_match_drills() { changes_end_drills(before, after) }
       proved require results_are_earned(before, after, tx.now)
+      proved require dates_are_saved_right(before, after)
       proved require bad_reports_end_drills(before, after, tx.now)
       proved require drills_stay_over(before, after, tx.now)
     }
