@@ -1,6 +1,6 @@
-import server/scenarios { wait }
+import server/scenarios { anonymous, wait }
 import ./fleet { Fleet }
-import ./portal { hire, report_json, signed_in, task_json, with_server }
+import ./portal { add_component, enrolled, hire, report_json, signed_in, task_json, with_server }
 
 with scenarios
 
@@ -44,5 +44,30 @@ test "a drill can be stopped by those whom it concerns, and by nobody else" {
     expect allowed.post(path, "").text_at("error") == "already_ended"
     expect fleet.poll("db/a").json_at("drill") == "null"
     expect fleet.obstacle("db", "missing") == "not_approved"
+  })
+}
+
+test "an agent with no part in a drill can't end it, feed it or take its lease" {
+  with_server(() => {
+    var fleet = Fleet.drilling()
+    cy = hire("cy", "parks")
+    add_component(cy, "trails")
+    stranger = enrolled(cy, "trails", "a")
+    id = cy.get("/drills").text_at("drills.0.id")
+
+    bad = report_json([("renew", 0, 50)], is_healthy: false, drill: id)
+    expect stranger.post("/agent/report", bad).json_at("ignored_tasks") == `["renew"]`
+    expect stranger.post("/agent/poll", "").json_at("drill") == "null"
+    for client in [stranger, fleet.agent("db/a"), anonymous()] {
+      expect client.post("/drills/{id}/stop", "").status() == 401
+    }
+
+    for client in [fleet.owner, signed_in("operator"), anonymous()] {
+      expect client.post("/agent/report", bad).status() == 401
+      expect client.post("/agent/poll", "").status() == 401
+    }
+
+    expect cy.get("/drills/{id}").json_at("comparisons.0.during") == `{"succeeded":0,"failed":0}`
+    expect fleet.poll("db/a").text_at("drill.id") == id
   })
 }
