@@ -1,5 +1,8 @@
 import server/scenarios { anonymous, kill, start }
-import ./portal { hire, signed_in, person_json, try_login, with_server }
+import server/two_worlds
+import ./portal {
+  add_component, enrolled, hire, signed_in, person_json, task_json, try_login, with_server,
+}
 
 with scenarios
 
@@ -36,5 +39,20 @@ test "a person replaces the password that the operator gave them" {
     expect ann.put("/password", change).status() == 200
     expect try_login("ann", "ann password").status() == 401
     expect try_login("ann", "only ann knows").status() == 200
+  })
+}
+
+test "only operators can tell who has an account" {
+  two_worlds.run(with_server, worlds => {
+    (ann, operator) = (hire("ann", "motor"), signed_in("operator"))
+    add_component(ann, "db")
+    _ = worlds.secretly(
+      owner: operator,
+      outsiders: [ann, enrolled(ann, "db", "a"), anonymous()],
+      () => operator.post("/people", person_json("bo", "tax")),
+    )
+
+    expect try_login("bo", "a wrong password").status() == 401
+    expect ann.put("/tasks/bo", task_json(["db"])).status() == 201
   })
 }
