@@ -1,0 +1,244 @@
+// What `State.rules` proves of every change, by any route or job. None of this is run. The
+// methods are about one state, and the functions that take `before` and `after` about one change.
+part of state
+
+pub spec fn State.drills_are_approved(self) -> Bool {
+  every name: Name {
+    if @open_drills.row(name) is some(drill) {
+      @approvals.row((name, drill.fault.name)) is some(approval)
+        and approval.approved_by == drill.approved_by
+        and drill.ends_at <= approval.until
+        and @people.row(drill.approved_by) is some(approver)
+        and @components.row(name) is some(component)
+        and approver.agency == component.agency
+    }
+  }
+}
+
+spec fn State.drills_avoid_protected_dates(self) -> Bool {
+  every name: Name {
+    if @open_drills.row(name) is some(drill) { @dates_allow(name, drill.started_at, drill.ends_at) }
+  }
+}
+
+spec fn State.drills_share_no_task(self) -> Bool {
+  every task_name: Name {
+    every one: Name {
+      every other: Name {
+        if @tasks.row(task_name) is some(task)
+            and task.components.has(one)
+            and task.components.has(other)
+            and @open_drills.row(one) is not none
+            and @open_drills.row(other) is not none {
+          one == other
+        }
+      }
+    }
+  }
+}
+
+// No task that depends on the component has a protected date in this time.
+pub spec fn State.dates_allow(self, component: Name, starts: Moment, ends: Moment) -> Bool {
+  every name: Name {
+    if @tasks.row(name) is some(task) and task.components.has(component) {
+      every period in task.protected_dates { ends <= period.starts or period.ends <= starts }
+    }
+  }
+}
+
+// No task that depends on the component is under a drill.
+pub spec fn State.tasks_are_free(self, component: Name) -> Bool {
+  every name: Name {
+    if @tasks.row(name) is some(task) and task.components.has(component) {
+      every other in task.components { @open_drills.row(other) is none }
+    }
+  }
+}
+
+// Each monitor follows its component's open drill. A restart leaves no monitors, so keeps this
+// true.
+pub spec fn State.monitors_match_drills(self) -> Bool {
+  every name: Name {
+    if @monitors.row(name) is some(watched) {
+      @open_drills.row(name) is some(drill)
+        and watched.monitor.drill_id == drill.id
+        and watched.monitor.target == (name, drill.server)
+        and watched.monitor.started_at == drill.started_at
+        and watched.monitor.ends_at == drill.ends_at
+        and @is_covered_by(watched, name)
+    }
+  }
+}
+
+// It watches just the tasks that depend on the component, each against a valid baseline and its
+// own tolerance, and listens to every component behind them.
+pub spec fn State.is_covered_by(self, watched: Watched, component: Name) -> Bool {
+  every name: Name {
+    if @tasks.row(name) is some(task) and task.components.has(component) {
+      watched.monitor.watch(name) is some(watch)
+        and watch.baseline.tolerance == task.tolerance
+        and watch.baseline.before.is_baseline()
+        and every other in task.components { watched.components.has(other) }
+    } else {
+      watched.monitor.watch(name) is none
+    }
+  }
+}
+
+// Only an enrolled server has a pulse, so one that was removed doesn't count as capacity.
+spec fn State.pulses_have_agents(self) -> Bool {
+  every server: ServerId {
+    @pulses.row(server) is none or @agents.row(server) is not none
+  }
+}
+
+// What the server said about its health, if that was in the last 15 seconds.
+pub spec fn State.said_healthy(self, server: ServerId, now: Moment) -> Bool? {
+  pulse = try @pulses.row(server)
+  if pulse.heard_at <= now < pulse.heard_at + 15s { pulse.is_healthy } else { none }
+}
+
+pub spec fn is_distinct(servers: [ServerId]) -> Bool {
+  every i in 0..servers.size {
+    every j in 0..i { servers[i] != servers[j] }
+  }
+}
+
+// These are different servers that are healthy, and the component could do without one of its own.
+pub spec fn State.has_one_to_spare(
+  self,
+  component: Name,
+  servers: [ServerId],
+  now: Moment,
+) -> Bool {
+  is_distinct(servers)
+    and (every server in servers { @said_healthy(server, now) == true })
+    and @components.row(component) is some(listed)
+    and listed.spare >= 1
+    and servers.count(server => server.0 == component) - 1 >= listed.servers - listed.spare
+}
+
+// A drill that has just started took a healthy server that could be spared. No server behind its
+// tasks is unhealthy, and it watches all those that are reporting.
+pub spec fn State.has_started_safely(self, name: Name, now: Moment) -> Bool {
+  opaque
+  @open_drills.row(name) is some(drill)
+    and @monitors.row(name) is some(watched)
+    and drill.started_at == now
+    and @said_healthy((name, drill.server), now) == true
+    and (any servers: List<ServerId> { @has_one_to_spare(name, servers, now) })
+    and every server: ServerId {
+      if watched.components.has(server.0) and @said_healthy(server, now) is some(is_healthy) {
+        is_healthy and watched.monitor.heard_from(server) == now
+      }
+    }
+}
+
+pub spec fn drills_start_safely(before: State, after: State, now: Moment) -> Bool {
+  every name: Name {
+    if after.open_drills.row(name) is some(drill) and before.open_drills.row(name) != drill {
+      after.has_started_safely(name, now)
+    }
+  }
+}
+
+// An unhealthy report ends every drill that listens to its server.
+spec fn bad_reports_end_drills(before: State, after: State, now: Moment) -> Bool {
+  every server: ServerId {
+    if after.pulses.row(server) is some(pulse)
+        and not pulse.is_healthy
+        and before.pulses.row(server) != pulse {
+      every name: Name {
+        if after.monitors.row(name) is some(watched) and watched.components.has(server.0) {
+          watched.monitor.ending(now) is not none
+        }
+      }
+    }
+  }
+}
+
+// A drill's monitor is never swapped for a new one, and doesn't change at all once the drill's
+// over.
+spec fn drills_stay_over(before: State, after: State, now: Moment) -> Bool {
+  every name: Name {
+    if before.open_drills.row(name) is not none and after.monitors.row(name) is some(watched) {
+      before.monitors.row(name) is some(was)
+        and watched.monitor.continues(was.monitor)
+        and (was.monitor.ending(now) is none or identical(watched.monitor, was.monitor))
+    }
+  }
+}
+
+spec fn dates_are_saved_right(before: State, after: State) -> Bool {
+  every name: Name {
+    if after.tasks.row(name) is some(task) and before.tasks.row(name) != task {
+      calendar.are_right(task.protected_dates, task.time_zone)
+    }
+  }
+}
+
+// The task's tolerance and list of components are as they were, and so is each of those components.
+spec fn is_task_unchanged(before: State, after: State, name: Name) -> Bool {
+  task = after.tasks.row(name) else return before.tasks.row(name) is none
+  before.tasks.row(name) is some(was)
+    and was.components == task.components
+    and was.tolerance == task.tolerance
+    and every component in task.components {
+      after.components.row(component) == before.components.row(component)
+    }
+}
+
+spec fn changes_outdate_results(before: State, after: State) -> Bool {
+  every name: Name {
+    if after.coverage.row(name) is some(known) and not is_task_unchanged(before, after, name) {
+      every finding in known.findings { finding.has_changed_since }
+    }
+  }
+}
+
+// A result that's still to come can't be marked as outdated, so a change has to end its drill.
+spec fn changes_end_drills(before: State, after: State) -> Bool {
+  every drilled: Name {
+    every name: Name {
+      if after.monitors.row(drilled) is some(watched) and watched.monitor.watch(name) is not none {
+        is_task_unchanged(before, after, name)
+      }
+    }
+  }
+}
+
+// A result that could show as proven was there already, or is from a whole drill that has just
+// ended.
+pub spec fn results_are_earned(before: State, after: State, now: Moment) -> Bool {
+  every name: Name {
+    if after.coverage.row(name) is some(known) {
+      every finding in known.findings {
+        if finding.held_up and not finding.has_changed_since {
+          before.has_result(name, finding)
+            or (finding.found_at == now and before.has_shown(name, finding))
+        }
+      }
+    }
+  }
+}
+
+pub spec fn State.has_result(self, task: Name, finding: Finding) -> Bool {
+  @coverage.row(task) is some(known) and known.findings.has(finding)
+}
+
+// The finding's drill is still open, and its monitor has seen the task through it.
+pub spec fn State.has_shown(self, task: Name, finding: Finding) -> Bool {
+  @open_drills.row(finding.component) is some(drill)
+    and drill.id == finding.drill_id
+    and drill.fault == finding.fault
+    and @monitors.row(finding.component) is some(watched)
+    and watched.monitor.has_proven(task)
+}
+
+pub proof fn new_state_is_safe() {
+  claim State {}.drills_are_approved()
+  claim State {}.drills_avoid_protected_dates()
+  claim State {}.drills_share_no_task()
+  claim State {}.monitors_match_drills()
+  claim State {}.pulses_have_agents()
+}
