@@ -201,7 +201,7 @@ fn take_poll(
 }
 
 // The order is for this server's own open drill, and its lease is over before that drill is, and
-// before any of its reports would be missing.
+// before any of its reports would be missing. It's the lease that the monitor has noted.
 spec fn Order.is_allowed(self, state: State, server: ServerId, now: Moment) -> Bool {
   until = now + 1ms * @lease_ms
   state.open_drills.row(server.0) is some(drill)
@@ -212,6 +212,7 @@ spec fn Order.is_allowed(self, state: State, server: ServerId, now: Moment) -> B
     and drill.started_at <= now <= until <= drill.ends_at <= drill.started_at + 5m
     and state.monitors.row(server.0) is some(watched)
     and watched.monitor.is_calm(until)
+    and watched.monitor.leased_until - until < 1ms
 }
 
 // If the clock is set back by up to a minute, the store's time stands still until it catches up. A

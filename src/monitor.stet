@@ -252,6 +252,14 @@ pub fn Monitor.ending(self, now: Moment) -> Ending? {
   if now >= heard_at + silence_limit { :reports_missing } else { none }
 }
 
+// Waiting doesn't bring a drill back, unless it only seemed over because the clock was set back.
+pub proof fn stays_over(monitor: Monitor, now: Moment, later: Moment) {
+  require now <= later
+  claim if monitor.ending(now) is some(ending) and ending is not :interrupted {
+    monitor.ending(later) == ending
+  }
+}
+
 // When the drill was over, or will be if no more reports arrive.
 pub fn Monitor.over_at(self) -> Moment {
   if @ending(@updated_at) is none { @deadline() } else { @updated_at }
@@ -355,6 +363,8 @@ pub fn Monitor.renew(edit self, now: Moment) -> Duration? {
   claim if result is some(lease) {
     0s < lease <= 10s and @started_at <= now and now + lease <= @ends_at and @is_calm(now + lease)
   }
+
+  claim if result is some(lease) { @leased_until == now + lease }
 
   // Unless it has lapsed, no moment before `leased_until` was without a lease.
   claim if result is some(lease) and not @has_lapsed {
