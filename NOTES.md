@@ -10,6 +10,8 @@
   The task's agency can protect dates, and stop a drill.
 - **When does a task suffer, and when is a report missing or a result outdated?** The spec gives no
   numbers, so they're chosen here, and listed in README.md.
+- **Should a drill whose fault lapsed withdraw its approval?** Here it doesn't, since it did no harm.
+  So an agent that always lets its lease run out is drilled every hour, and proves nothing.
 - **How long should the history be kept?** For now it's kept for good, and held in memory.
 
 ## Rules that must always hold
@@ -39,7 +41,8 @@
 - A drill that can't start yet doesn't reserve its tasks, so smaller ones may go before it.
 - A drill whose fault has lapsed goes on to its end. It can still find a weakness, but proves nothing.
 - A drill that neither proves nor hurts a task leaves that task's result as it was.
-- A report that comes just after a drill can fail it, but its attempts don't help it pass.
+- A report that comes just after a drill can fail it, but its attempts don't help it pass. Each
+  agent's first report is shown in `during`, but doesn't count toward the 20 attempts.
 - A report's counts for a task that doesn't depend on the agent's component are ignored, and the
   reply lists that task. A repeated or overtaken report is ignored, and the reply says so.
 - Health isn't saved. After a restart, baselines start again, and an interrupted drill has no counts.

@@ -113,32 +113,55 @@ or any of those components changes. A task that suffered is `weak` until a later
 
 ## What's proved, and what's tested
 
-Proved for every route and job, taking the store's word for its tables:
-- Each open drill has an approval for its fault that lasts to its end, from a current member of the
-  agency that owns the component.
-- No open drill overlaps the protected time of a task that depends on its component. Turning dates
-  and a time zone into that time is only tested.
-- No task depends on two components that both have an open drill.
+The numbers are those of the rules in NOTES.md. The proofs take the libraries' word for the store's
+tables and the time zones, and go by this service's clock.
 
-Proved of the functions that decide. That the routes feed them the right reports, servers and tasks,
-and act on their answers, is only tested:
-- A lease is at most 10 seconds, and never runs past the drill's end, or more than 15 seconds past
-  the last report on any watched server or task. There's none after an unhealthy report or while a
-  task is suffering, and a report can't bring back a drill that's over.
-- Against a valid baseline, a task suffers if a third of 20 or more attempts fail. It never does if
-  it fares no worse than before. The exact thresholds are only tested.
-- A planned drill leaves the component enough of the servers that were found healthy. Finding them
-  is only tested.
-- A task only passes in a completed drill, with 20 attempts and at least 80% success against a valid
-  baseline. A result only shows as proven if it passed, is at most 30 days old, and isn't marked as
-  changed. Marking it at each change is only tested.
+**Proved for every route and job:**
+- (1) Each open drill has an approval for its fault that lasts to its end, from a current member of
+  the agency that owns the component.
+- (2) No open drill overlaps the protected time of a task that depends on its component. When a task
+  is saved, that time runs from when its zone's calendar first reaches a period's first date until
+  it first passes the last. Dates in the years 0, 9998 and 9999 are only tested, and so are that no
+  zone's calendar goes backward before 2100, and that the route saves the dates that it was sent.
+- (3) No task depends on two components that both have an open drill.
+- (5) A drill watches every task that depends on its component, against a valid baseline and by that
+  task's tolerance. It watches every server behind them that was reporting when it began. Once any
+  server behind them is recorded as unhealthy, it's over. A drill that's over stays over, unless the
+  clock is set back.
+- (6) A drill starts only on a healthy server of a component that has some to spare, and leaves it as
+  many others as it needs. Healthy means enrolled, and reported as such in the last 15 seconds.
+- (7) A passing result comes only from a drill that ran to its end, whose lease never ran out, and
+  whose server didn't deny the fault between its first and last second. The task had 20 attempts
+  from within it, with at least 80% success. A change to the task's tolerance, its list of components
+  or any of those components ends its drill, and marks all its results as changed.
 
-Checked on every change as the service runs: who may edit what, the five-minute limit, a task's
-rest between drills, and that the history is never rewritten.
+**Proved of the report and poll routes,** from the form that's been read to the reply's record.
+Finding which server a key is for is only tested.
+- (4) A poll gets a lease only for that server's own open drill. It's at most 10 seconds long, and
+  lies within the drill, which lasts at most five minutes.
+- (5) There's no lease once the drill is over or while a task is suffering, and none that runs more
+  than 15 seconds past the last report on any watched server or task.
+- (5) A report is taken unless it's over 10 seconds off, or no newer than the last. It then reaches
+  every drill on a task that depends on its server. Its counts go once to their own tasks, and it
+  doesn't pass for word from any other server or task.
 
-Only tested: that drills do start, their order, sign-in, and behavior under races, crashes and a
-full disk. The largest portal that the quotas allow keeps up with its agents on four cores, in
-about 80 MB.
+**Proved of the functions that decide:**
+- (5) Against a valid baseline, a task suffers if a third of 20 or more attempts fail. It never does
+  if it fares no worse than before. The exact thresholds, and adding up the baseline, are only tested.
+- (7) A row of the map only shows a result as proven if it passed, is at most 30 days old, and isn't
+  marked as changed.
+
+**Checked on every change as the service runs:** who may edit what, a drill's length, a task's rest
+between drills, and that the history is never rewritten.
+
+**Only tested:**
+- That drills do start, their order, and that their endings are recorded and withdraw approvals.
+- That a stop ends a drill, even if the disk takes no writes, and that a clock set back does too.
+- One drill's leases and outcome, against a plain model, with generated lapses and interruptions.
+- Sign-in, who may call each route, and that only operators can tell who has an account.
+- Behavior under races, crashes and a failing disk.
+- That the largest portal that the quotas allow keeps up with its agents on four cores. It takes
+  about 80 MB, as measured by hand.
 
 Nothing here can check that an agent obeys its lease or reports truthfully, or that the agencies'
 lists are complete.
