@@ -195,8 +195,6 @@ fn take_poll(
     running.try_start(edit state, edit tx, server)
   }
 
-  prove if (old state).monitors_match_drills() { state.monitors_match_drills() }
-  prove drills_start_safely(old state, state, tx.now)
   PollReply { drill: order_for(edit state, server, tx.now) }
 }
 

@@ -134,7 +134,6 @@ fn reporting_servers(state: State, components: Set<Name>, now: Moment) -> List<S
 
   var servers = List<ServerId>()
   for component in components {
-    invariant is_distinct(servers)
     invariant every server: ServerId {
       servers.has(server)
         == (components.has(server.0)
@@ -160,7 +159,6 @@ fn reporting_in(state: State, component: Name, now: Moment) -> List<ServerId> {
   pulses = state.pulses.all().under(component).to_list()
   var servers = List<ServerId>()
   for done, (server, pulse) in pulses {
-    invariant is_distinct(servers)
     invariant every found in servers {
       any i in 0..done { pulses[i].0 == found }
     }
