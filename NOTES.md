@@ -2,17 +2,7 @@
 
 ## Open questions about the spec
 
-- **Is an approval for one drill, or for many?** The service chooses the drills, so an approval
-  here stands for one fault on one component until a time that its owner sets.
-- **Who owns a component?** Here it's the agency that listed it. Operators create every account,
-  so an operator could make one in that agency and approve with it. Operators are trusted not to.
-- **Should an affected task's agency approve too?** The spec only asks for the component's owner.
-  The task's agency can protect dates, and stop a drill.
-- **When does a task suffer, and when is a report missing or a result outdated?** The spec gives no
-  numbers, so they're chosen here, and listed in README.md.
-- **Should a drill whose fault lapsed withdraw its approval?** Here it doesn't, since it did no harm.
-  So an agent that always lets its lease run out is drilled every hour, and proves nothing.
-- **How long should the history be kept?** For now it's kept for good, and held in memory.
+None.
 
 ## Rules that must always hold
 
@@ -26,6 +16,13 @@
 
 ## Other rules that a user would notice
 
+- An approval stands for many drills of its fault, until its time. A `partial` drill keeps it.
+- A component's owner is the agency that listed it. Operators create every account, and are trusted
+  not to approve in its name.
+- An affected task's agency needn't approve a drill. It can protect dates, and stop one.
+- The thresholds for a task that suffers, a missing report and an outdated result are those that
+  README.md lists.
+- The history is kept for good, and results that are already saved stand.
 - When a drill ends early, its agent learns of that at its next poll. So the fault can last up to
   10 seconds more, even into protected dates that were only just added.
 - Protected dates are whole days, including the last. They're turned into times when the task is
