@@ -1,5 +1,5 @@
 // A small portal for scenes, whose agents follow the protocol in README.md. The renew task depends
-// on db and web, which have two servers each. web/a reports its attempts.
+// on db and web, which have two servers each. By default, web/a reports its attempts.
 import server/scenarios { Reply, TestClient, wait }
 import ./portal { add_component, approval_json, enrolled, hire, report_json, task_json }
 
@@ -10,12 +10,13 @@ pub type Fleet {
   agents: Map<Text, TestClient> = Map(),  // by component/server
   tasks: Map<Text, Text> = Map(),         // the task that a server reports on
   applied: Map<Text, Applied> = Map(),
+  successes: Int,  // how many each task has in a round
 }
 
-pub fn Fleet.new() -> Fleet {
-  var fleet = Fleet { owner: hire("ann", "motor") }
+pub fn Fleet.new(reporter: Str = "web/a", successes: Int = 100) -> Fleet {
+  var fleet = Fleet { owner: hire("ann", "motor"), successes }
   for component in ["db", "web"] { fleet.add_component(component) }
-  fleet.add_task("renew", ["db", "web"], "web/a")
+  fleet.add_task("renew", ["db", "web"], reporter)
   fleet
 }
 
@@ -30,7 +31,11 @@ pub fn Fleet.drilling() -> Fleet {
 
 pub fn Fleet.add_component(edit self, name: Str) {
   add_component(@owner, name)
-  for server in ["a", "b"] { @agents["{name}/{server}"] = enrolled(@owner, name, server) }
+  for server in ["a", "b"] { @enroll(name, server) }
+}
+
+pub fn Fleet.enroll(edit self, component: Str, server: Str) {
+  @plug_in("{component}/{server}", enrolled(@owner, component, server))
 }
 
 pub fn Fleet.add_task(edit self, name: Str, components: [Str], reporter: Str) {
@@ -50,6 +55,8 @@ pub fn Fleet.approve(self, component: Str, fault: Str, seconds: Int = 30) {
 pub fn Fleet.agent(self, server: Str) -> TestClient {
   @agents.get(server) else panic("no such agent")
 }
+
+pub fn Fleet.plug_in(edit self, server: Str, agent: TestClient) { @agents[server] = agent }
 
 // The agent makes no more calls, so its lease isn't renewed.
 pub fn Fleet.unplug(edit self, server: Str) {
@@ -86,7 +93,7 @@ pub fn Fleet.poll(edit self, server: Str) -> Reply {
 }
 
 pub fn Fleet.report_all(self) {
-  for server in @agents.keys() { @report(server) }
+  for server in @agents.keys() { @report(server, @successes) }
 }
 
 // Every 5 seconds, all the agents report, and then they all poll.
