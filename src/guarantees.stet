@@ -118,14 +118,31 @@ pub spec fn State.has_one_to_spare(
     and servers.count(server => server.0 == component) - 1 >= listed.servers - listed.spare
 }
 
-// A drill that has just started took a healthy server that could be spared. No server behind its
-// tasks is unhealthy, and it watches all those that are reporting.
+// Some task depends on both components, so a drill on `drilled` would affect it.
+pub spec fn State.is_behind_tasks_of(self, component: Name, drilled: Name) -> Bool {
+  any name: Name {
+    @tasks.row(name) is some(task) and task.components.has(drilled) and task.components.has(component)
+  }
+}
+
+// Every enrolled server behind the component's tasks has last reported healthy, within 15 seconds.
+pub spec fn State.all_said_healthy(self, drilled: Name, now: Moment) -> Bool {
+  every server: ServerId {
+    if @agents.row(server) is not none and @is_behind_tasks_of(server.0, drilled) {
+      @said_healthy(server, now) == true
+    }
+  }
+}
+
+// A drill that has just started took a healthy server that could be spared. Every enrolled server
+// behind its tasks is healthy, and it watches them all.
 pub spec fn State.has_started_safely(self, name: Name, now: Moment) -> Bool {
   opaque
   @open_drills.row(name) is some(drill)
     and @monitors.row(name) is some(watched)
     and drill.started_at == now
     and @said_healthy((name, drill.server), now) == true
+    and @all_said_healthy(name, now)
     and (any servers: List<ServerId> { @has_one_to_spare(name, servers, now) })
     and every server: ServerId {
       if watched.components.has(server.0) and @said_healthy(server, now) is some(is_healthy) {

@@ -42,6 +42,7 @@ pub spec fn Plan.is_safe(self, state: State, component: Name, now: Moment) -> Bo
     and state.tasks_are_free(component)
     and @covers_tasks(state, component)
     and state.has_one_to_spare(component, @servers, now)
+    and state.all_said_healthy(component, now)
     and every server: ServerId {
       if @components.has(server.0) and state.said_healthy(server, now) is some(is_healthy) {
         is_healthy and @servers.has(server)

@@ -1,6 +1,6 @@
 import time
 import ./calendar { ProtectedDates }
-import ./catalog { Component }
+import ./catalog { Agent, Component }
 import ./coverage { Coverage, Finding }
 import ./drill { Drill }
 import ./health { Pulse, Traffic }
@@ -17,7 +17,12 @@ fn State.add_task(edit self, name: Name, take components: List<Name>) {
   @traffic.put(name, traffic)
 }
 
+fn State.enroll(edit self, server: ServerId) {
+  @agents.put(server, Agent { key_id: "{server}", enrolled_by: "ann" })
+}
+
 fn State.hear(edit self, server: ServerId, is_healthy: Bool, at: Moment = now) {
+  @enroll(server)
   @pulses.put(server, Pulse { is_healthy, measured_at: at, heard_at: at })
 }
 
@@ -105,6 +110,81 @@ test "only healthy servers count as capacity" {
 }
 
 expect obstacle_after(state => state.traffic.remove("renew")) == :no_baseline
+
+table Standing    | is_silent: Bool {
+  no_agent        | false
+  healthy         | false
+  nearly_silent   | false
+  unhealthy       | false
+  never_heard     | true
+  was_healthy     | true
+  was_unhealthy   | true
+  from_the_future | true
+}
+
+fn State.set_standing(edit self, server: ServerId, standing: Standing) {
+  @pulses.remove(server)
+  match standing {
+    :no_agent => @agents.remove(server)
+    :healthy => @hear(server, true)
+    :nearly_silent => @hear(server, true, now - 14_999ms)
+    :unhealthy => @hear(server, false)
+    :never_heard => @enroll(server)
+    :was_healthy => @hear(server, true, now - 15s)
+    :was_unhealthy => @hear(server, false, now - 15s)
+    :from_the_future => @hear(server, true, now + 1h)
+  }
+}
+
+type Group = db | web | mail
+type Member = a | b | c
+type Spare = Int where 0 <= it <= 2
+type Standings = List<((Group, Member), Standing)> where it.size <= 4
+
+// Each component has three servers, which are healthy unless `standings` says otherwise.
+fn expect_right_obstacle(standings: Standings, spare: Spare, has_baseline: Bool) {
+  by_server = Map.of_pairs(standings)
+  found = obstacle_after(state => {
+    state.add_task("write", ["web", "mail"])
+    if not has_baseline { state.traffic.remove("renew") }
+    for group in Group.all {
+      state.components.put(group.name, Component {
+        agency: "motor",
+        servers: 3,
+        spare,
+        release: "",
+      })
+
+      for member in Member.all {
+        state.set_standing((group.name, member.name), by_server.get((group, member)) else :healthy)
+      }
+    }
+  })
+
+  down = by_server.count(((group, _), it) => group is :db and (it.is_silent or it is :no_agent))
+  expected = if by_server.any(((group, _), it) => group is not :mail and it is :unhealthy) {
+    "server_unhealthy"
+  } else if down >= spare {
+    "no_spare_capacity"
+  } else if not has_baseline {
+    "no_baseline"
+  } else if by_server.any(((group, _), it) => group is not :mail and it.is_silent) {
+    "server_silent"
+  } else {
+    "none"
+  }
+
+  expect (found?.name else "none") == expected
+}
+
+test "any mix of servers gives the right obstacle" (standings: Standings, spare: Spare) {
+  for has_baseline in [true, false] { expect_right_obstacle(standings, spare, has_baseline) }
+}
+
+test "so does any one server, however it stands" {
+  server = (each(Group.all), each(Member.all))
+  expect_right_obstacle([(server, each(Standing.all))], each<Spare>(1, 2), each(true, false))
+}
 
 fn State.prove_task(edit self, task: Name, found_at: Moment) {
   finding = Finding { component: "db", fault: :slow, held_up: true, drill_id: "d1", found_at }
