@@ -13,6 +13,9 @@ None.
 5. A drill ends when citizens' tasks begin to suffer, or when health reports are bad or missing.
 6. No drill takes a server that its component can't spare.
 7. The map calls a result proven only if a whole drill showed it, and nothing has changed since.
+8. No drill starts unless every enrolled server behind its tasks has last reported healthy, within
+   the past 15 seconds.
+9. A silent server that's behind none of a drill's tasks doesn't hold it back.
 
 ## Other rules that a user would notice
 
@@ -34,6 +37,8 @@ None.
   doesn't.
 - A component can't be removed while a task depends on it. Removing it removes its approvals and
   agents, and removing a task removes its results. The history keeps both.
+- Waiting for a silent server costs no approval or result. It's over once the server reports
+  healthy, or its agent is removed.
 - One task that's too quiet for a baseline holds back every drill on its components.
 - A drill that can't start yet doesn't reserve its tasks, so smaller ones may go before it.
 - A drill whose fault has lapsed goes on to its end. It can still find a weakness, but proves nothing.

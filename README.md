@@ -85,6 +85,9 @@ Its key is a bearer token, and `GET /agent` says which server that's for. Every 
 **Starting.** Besides an approval and clear dates, a drill needs:
 - A healthy server to spare. One that's silent, or has no agent, counts as down.
 - No unhealthy server behind any task that depends on the component.
+- No enrolled server behind those tasks that's `silent`: not heard from in the last 15 seconds, or
+  since it was enrolled, or since a restart. A server with no agent owes no reports. The obstacle
+  is `server_silent`, unless another applies too.
 - For each of those tasks, no other drill now or in the last 10 minutes.
 - For each, a baseline: 20 attempts in the last 5 minutes, some in the last 15 seconds, with 90%
   success and no fall in the last 30 seconds.
@@ -125,7 +128,7 @@ tables and the time zones, and go by this service's clock.
   zone's calendar goes backward before 2100, and that the route saves the dates that it was sent.
 - (3) No task depends on two components that both have an open drill.
 - (5) A drill watches every task that depends on its component, against a valid baseline and by that
-  task's tolerance. It watches every server behind them that was reporting when it began. Once any
+  task's tolerance. It watches every server behind them that was enrolled when it began. Once any
   server behind them is recorded as unhealthy, it's over. A drill that's over stays over, unless the
   clock is set back.
 - (6) A drill starts only on a healthy server of a component that has some to spare, and leaves it as
@@ -134,6 +137,8 @@ tables and the time zones, and go by this service's clock.
   whose server didn't deny the fault between its first and last second. The task had 20 attempts
   from within it, with at least 80% success. A change to the task's tolerance, its list of components
   or any of those components ends its drill, and marks all its results as changed.
+- (8) A drill starts only if every enrolled server behind its tasks has last reported healthy, in the
+  last 15 seconds. That a restart forgets earlier reports is only tested.
 
 **Proved of the report and poll routes,** from the form that's been read to the reply's record.
 Finding which server a key is for is only tested.
@@ -150,6 +155,9 @@ Finding which server a key is for is only tested.
   if it fares no worse than before. The exact thresholds, and adding up the baseline, are only tested.
 - (7) A row of the map only shows a result as proven if it passed, is at most 30 days old, and isn't
   marked as changed.
+- (9) The obstacle is `server_silent` only if an enrolled server behind the drill's own tasks hasn't
+  just reported healthy. That other silent servers hold it back in no other way is only tested, and
+  so is which obstacle is shown first.
 
 **Checked on every change as the service runs:** who may edit what, a drill's length, a task's rest
 between drills, and that the history is never rewritten.

@@ -86,10 +86,14 @@ pub spec fn State.is_covered_by(self, watched: Watched, component: Name) -> Bool
 }
 
 // Only an enrolled server has a pulse, so one that was removed doesn't count as capacity.
-spec fn State.pulses_have_agents(self) -> Bool {
+pub spec fn State.pulses_have_agents(self) -> Bool {
   every server: ServerId {
     @pulses.row(server) is none or @agents.row(server) is not none
   }
+}
+
+pub spec fn State.is_enrolled_in(self, components: Set<Name>, server: ServerId) -> Bool {
+  components.has(server.0) and @agents.row(server) is not none
 }
 
 // What the server said about its health, if that was in the last 15 seconds.
@@ -121,7 +125,9 @@ pub spec fn State.has_one_to_spare(
 // Some task depends on both components, so a drill on `drilled` would affect it.
 pub spec fn State.is_behind_tasks_of(self, component: Name, drilled: Name) -> Bool {
   any name: Name {
-    @tasks.row(name) is some(task) and task.components.has(drilled) and task.components.has(component)
+    @tasks.row(name) is some(task)
+      and task.components.has(drilled)
+      and task.components.has(component)
   }
 }
 
@@ -142,7 +148,7 @@ pub spec fn State.has_started_safely(self, name: Name, now: Moment) -> Bool {
     and @monitors.row(name) is some(watched)
     and drill.started_at == now
     and @said_healthy((name, drill.server), now) == true
-    and @all_said_healthy(name, now)
+    and (if @pulses_have_agents() { @all_said_healthy(name, now) })
     and (any servers: List<ServerId> { @has_one_to_spare(name, servers, now) })
     and every server: ServerId {
       if watched.components.has(server.0) and @said_healthy(server, now) is some(is_healthy) {

@@ -1,7 +1,7 @@
 // Tells a portal's servers when to rehearse a failure, and ends the drill when citizens' tasks
 // begin to suffer. NOTES.md lists the rules that must always hold, and these enforce them:
-// - Approval, protected dates, one drill for each task, and spare capacity: planner.stet decides,
-//   with calendar.stet.
+// - Approval, protected dates, one drill for each task, spare capacity, and which silent servers to
+//   wait for: planner.stet decides, with calendar.stet.
 // - Expiry, and bad or missing reports: monitor.stet, through the routes in agent_calls.stet.
 // - What counts as proven: success.stet, monitor.stet and coverage.stet.
 // `State.rules` holds every route to them, in the terms of guarantees.stet.

@@ -21,9 +21,10 @@ pub type Obstacle =
   | task_resting
   | server_unhealthy
   | no_spare_capacity
+  | server_silent
 
 // A drill that may start now. `components` are all those behind its tasks, and `servers` are their
-// servers that are reporting.
+// enrolled servers.
 pub check Plan {
   pub readonly component: Name,
   pub readonly fault: Fault,
@@ -42,7 +43,7 @@ pub spec fn Plan.is_safe(self, state: State, component: Name, now: Moment) -> Bo
     and state.tasks_are_free(component)
     and @covers_tasks(state, component)
     and state.has_one_to_spare(component, @servers, now)
-    and state.all_said_healthy(component, now)
+    and (if state.pulses_have_agents() { state.all_said_healthy(component, now) })
     and every server: ServerId {
       if @components.has(server.0) and state.said_healthy(server, now) is some(is_healthy) {
         is_healthy and @servers.has(server)
@@ -86,6 +87,11 @@ pub fn plan(state: State, component: Name, fault: Fault, now: Moment) -> Plan {
       and result.servers.count(server => server.0 == component) - 1 >= listed.servers - listed.spare
   }
 
+  // Only a server that owes the drill's own tasks a report is waited for.
+  claim if state.pulses_have_agents() and fails :server_silent {
+    not state.all_said_healthy(component, now)
+  }
+
   approval = state.approval(component, fault) else fail Obstacle.not_approved
   ends_at = now + 1s * approval.seconds
   if ends_at > approval.until { fail Obstacle.not_approved }
@@ -107,12 +113,20 @@ pub fn plan(state: State, component: Name, fault: Fault, now: Moment) -> Plan {
   if not can_spare_one(state, component, servers) { fail Obstacle.no_spare_capacity }
 
   baselines = baselines_of(state, tasks, now)
+
+  // This comes last, since any other obstacle is shown before it.
+  if has_silent_server(state, components, servers) { fail Obstacle.server_silent }
+
   Plan { component, fault, approval, ends_at, score: untested, baselines, components, servers }
 }
 
 fn components_behind(tasks: [(Name, Task)]) -> Set<Name> {
   claim every pair in tasks {
     every name in pair.1.components { result.has(name) }
+  }
+
+  claim every name in result {
+    any pair in tasks { pair.1.components.has(name) }
   }
 
   var components = Set<Name>()
@@ -125,7 +139,7 @@ fn components_behind(tasks: [(Name, Task)]) -> Set<Name> {
 
 // Fails if one of them is unhealthy, since a drill mustn't add to real trouble.
 fn reporting_servers(state: State, components: Set<Name>, now: Moment) -> List<ServerId> {
-  claim if succeeds { is_distinct(result) }
+  claim if succeeds { is_distinct(result) } else { fails :server_unhealthy }
   claim if succeeds {
     every server: ServerId {
       result.has(server) == (components.has(server.0) and state.said_healthy(server, now) == true)
@@ -149,7 +163,7 @@ fn reporting_servers(state: State, components: Set<Name>, now: Moment) -> List<S
 }
 
 fn reporting_in(state: State, component: Name, now: Moment) -> List<ServerId> {
-  claim if succeeds { is_distinct(result) }
+  claim if succeeds { is_distinct(result) } else { fails :server_unhealthy }
   claim if succeeds {
     every server: ServerId {
       result.has(server) == (server.0 == component and state.said_healthy(server, now) == true)
@@ -184,6 +198,57 @@ fn reporting_in(state: State, component: Name, now: Moment) -> List<ServerId> {
   servers
 }
 
+// A crashed server can't say that it's unhealthy, so every agent has to be among the `healthy`.
+// They're only counted, since looking each one up would double a large portal's time to plan.
+fn has_silent_server(state: State, components: Set<Name>, healthy: [ServerId]) -> Bool {
+  spec are_enrolled = is_distinct(healthy)
+    and every server in healthy { state.is_enrolled_in(components, server) }
+  claim if are_enrolled {
+    result == any server: ServerId {
+      state.is_enrolled_in(components, server) and not healthy.has(server)
+    }
+  }
+
+  var agent_count = 0
+  spec var enrolled: [ServerId] = []
+  for name in components {
+    invariant min(agent_count, 1 << 50) == min(enrolled.size, 1 << 50) and is_distinct(enrolled)
+    invariant every server: ServerId {
+      enrolled.has(server) == (state.is_enrolled_in(components, server) and not _rest.has(server.0))
+    }
+
+    agent_count += count_agents(state, name)
+    spec enrolled += enrolled_in(state, name)
+  }
+
+  prove if are_enrolled and agent_count <= healthy.size {
+    every server in enrolled { healthy.has(server) }
+  } by {
+    pigeonhole(healthy, server => server, enrolled)
+  }
+
+  prove if (every server in enrolled { healthy.has(server) }) { agent_count <= healthy.size } by {
+    pigeonhole(enrolled, server => server, healthy)
+  }
+
+  agent_count > healthy.size
+}
+
+fn count_agents(state: State, component: Name) -> Int {
+  claim result == min(enrolled_in(state, component).size, 1 << 50)  // where the store's counts stop
+
+  state.agents.all().under(component).count()
+}
+
+spec fn enrolled_in(state: State, component: Name) -> [ServerId] {
+  claim is_distinct(result)
+  claim every server: ServerId {
+    result.has(server) == (server.0 == component and state.agents.row(server) is not none)
+  }
+
+  state.agents.contents().filter((server, _) => server.0 == component).keys()
+}
+
 // A server that's silent, or has no agent, may be down, so it uses up spare capacity too.
 fn can_spare_one(state: State, name: Name, healthy: [ServerId]) -> Bool {
   component = state.components.get(name) else panic("an approved component is listed")
@@ -192,6 +257,7 @@ fn can_spare_one(state: State, name: Name, healthy: [ServerId]) -> Bool {
 }
 
 fn baselines_of(state: State, tasks: [(Name, Task)], now: Moment) -> Map<Name, Baseline> {
+  claim succeeds or fails :no_baseline
   claim if succeeds {
     every pair in tasks { result.has(pair.0) }
   }
@@ -219,7 +285,11 @@ pub fn best_plan(state: State, component: Name, now: Moment) -> Plan? {
   var best: Plan? = none
   for fault in Fault.all {
     if best is some(found) and score(state, component, fault, now) <= found.score { continue }
-    best = plan(state, component, fault, now) catch _ { continue }
+    best = plan(state, component, fault, now) catch obstacle {
+      // A silent server holds back every fault, and takes a whole plan to find.
+      if obstacle is :server_silent { break }
+      continue
+    }
   }
 
   best

@@ -101,7 +101,7 @@ test "a task has one drill at a time, and then ten minutes' rest" {
 
 test "only healthy servers count as capacity" {
   expect obstacle_after(state => state.hear(("db", "b"), true, now - 15s)) == :no_spare_capacity
-  expect obstacle_after(state => state.hear(("web", "b"), true, now - 15s)) is none
+  expect obstacle_after(state => state.hear(("web", "b"), true, now - 15s)) == :server_silent
   expect obstacle_after(state => state.hear(("web", "b"), false)) == :server_unhealthy
   expect obstacle_after(state => state.hear(("mail", "b"), false)) is none
 

@@ -252,7 +252,7 @@ pub State is saved_state.Stored {
       proved require bad_reports_end_drills(before, after, tx.now)
       proved require drills_stay_over(before, after, tx.now)
 
-      // Spare capacity.
+      // Spare capacity, and healthy servers at the start.
       proved require if before.pulses_have_agents() { after.pulses_have_agents() }
       proved require drills_start_safely(before, after, tx.now)
 

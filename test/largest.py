@@ -43,6 +43,11 @@ def report_all(drill=None):
     report(keys[0], tasks, drill=drill)
 
 
+def let_bids_age():
+    """A component only plans a drill again once its last bid is 4 seconds old."""
+    time.sleep(4)
+
+
 service = start()
 try:
     ann = hire()
@@ -63,7 +68,17 @@ try:
     with timed("5,000 polls, with no health reports yet"):
         assert not any(each(poll, keys))
 
+    let_bids_age()
+    each(report, keys[1:-1])
+    report(keys[0], tasks)
+    with timed("GET readiness, with one server silent"):
+        faults = call(ann, "GET", f"/components/{shared}/readiness")["faults"]
+        assert [fault["obstacle"] for fault in faults] == ["server_silent"] * 2, faults
+    with timed("5,000 polls that wait for it"):
+        assert not any(each(poll, keys))
+
     # Every component could start a drill, but the shared one has the most left to test.
+    let_bids_age()
     with timed("5,000 reports"):
         report_all()
     with timed("5,000 polls that compete"):
