@@ -136,3 +136,30 @@ test "after a restart, no drill starts until every server behind its task has re
     expect_whole_drill(edit fleet)
   })
 }
+
+test "a server that's enrolled during a drill has to report, as the others do" {
+  with_server(() => {
+    var fleet = Fleet.drilling()
+    component = each("db", "web")
+    fleet.enroll(component, "c")
+    if each(false, true) { fleet.report("{component}/c") }
+    fleet.unplug("{component}/c")
+    fleet.run(15s)
+    expect fleet.faults() == ["db/a slow"]
+
+    fleet.run(20s)
+    expect map_of(fleet.owner).has("renew db slow untested")
+    expect fleet.last_ending() == "reports_missing"
+  })
+}
+
+test "the drill goes on if that server does report, or is behind none of its tasks" {
+  with_server(() => {
+    var fleet = Fleet.drilling()
+    fleet.enroll(each("db", "web"), "c")
+    fleet.add_component("mail")
+    fleet.unplug("mail/a")
+    fleet.run(35s)
+    expect map_of(fleet.owner).has("renew db slow proven")
+  })
+}
