@@ -165,6 +165,24 @@ pub spec fn drills_start_safely(before: State, after: State, now: Moment) -> Boo
   }
 }
 
+// A drill starts out watching every enrolled server behind its tasks. While it's going, it adds
+// each one that's enrolled there, and no other.
+spec fn drills_watch_new_agents(before: State, after: State, now: Moment) -> Bool {
+  every name: Name {
+    if before.open_drills.row(name) is not none
+        and before.monitors.row(name) is some(was)
+        and after.monitors.row(name) is some(watched)
+        and was.monitor.ending(now) is none {
+      every server: ServerId {
+        is_new =
+          after.is_enrolled_in(watched.components, server) and before.agents.row(server) is none
+        (watched.monitor.heard_from(server) is not none)
+          == (is_new or was.monitor.heard_from(server) is not none)
+      }
+    }
+  }
+}
+
 // An unhealthy report ends every drill that listens to its server.
 spec fn bad_reports_end_drills(before: State, after: State, now: Moment) -> Bool {
   every server: ServerId {

@@ -249,6 +249,7 @@ pub State is saved_state.Stored {
 
       // Expiry, and bad or missing reports. agent_calls.stet's claims build on these.
       proved require if before.monitors_match_drills() { after.monitors_match_drills() }
+      proved require drills_watch_new_agents(before, after, tx.now)
       proved require bad_reports_end_drills(before, after, tx.now)
       proved require drills_stay_over(before, after, tx.now)
 
