@@ -104,7 +104,7 @@ One that scores 0 doesn't run, and none runs twice within an hour.
 | `partial` | The same, but its lease ran out on the way, or a report from the drilled server didn't name it. Reports in its first and last second are excused. It may run again in an hour |
 | `task_suffered` * | A task has over two more failures than its baseline plus its tolerance would give, in the whole drill or in a window of 15 seconds |
 | `server_unhealthy` * | Any server behind its tasks says so |
-| `reports_missing` * | 15 seconds pass with no report from one of the servers that were reporting, no attempt at one of the tasks, or no word from the drilled server that it's applying the fault |
+| `reports_missing` * | 15 seconds pass with no report from one of the enrolled servers behind its tasks, no attempt at one of the tasks, or no word from the drilled server that it's applying the fault |
 | `stopped` * | A person stopped it |
 | `interrupted` * | This service restarted, or its clock was set back |
 | `portal_changed` | Its approval or its tasks changed, a component behind them did, or its approver or one of their agents was removed |
@@ -128,9 +128,9 @@ tables and the time zones, and go by this service's clock.
   zone's calendar goes backward before 2100, and that the route saves the dates that it was sent.
 - (3) No task depends on two components that both have an open drill.
 - (5) A drill watches every task that depends on its component, against a valid baseline and by that
-  task's tolerance. It watches every server behind them that was enrolled when it began. Once any
-  server behind them is recorded as unhealthy, it's over. A drill that's over stays over, unless the
-  clock is set back.
+  task's tolerance. It watches every enrolled server behind them, even one that's enrolled while it
+  runs. Once any server behind them is recorded as unhealthy, it's over. A drill that's over stays
+  over, unless the clock is set back.
 - (6) A drill starts only on a healthy server of a component that has some to spare, and leaves it as
   many others as it needs. Healthy means enrolled, and reported as such in the last 15 seconds.
 - (7) A passing result comes only from a drill that ran to its end, whose lease never ran out, and
@@ -145,7 +145,8 @@ Finding which server a key is for is only tested.
 - (4) A poll gets a lease only for that server's own open drill. It's at most 10 seconds long, and
   lies within the drill, which lasts at most five minutes.
 - (5) There's no lease once the drill is over or while a task is suffering, and none that runs more
-  than 15 seconds past the last report on any watched server or task.
+  than 15 seconds past the last report on any watched server or task. Until its first report in the
+  drill, that's counted from when the drill began to watch it.
 - (5) A report is taken unless it's over 10 seconds off, or no newer than the last. It then reaches
   every drill on a task that depends on its server. Its counts go once to their own tasks, and it
   doesn't pass for word from any other server or task.

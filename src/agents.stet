@@ -49,6 +49,7 @@ fn enroll(caller: SignedIn<Text>, request: Request, name: Name, server: Name) ->
 
     key = api_keys.add(edit tx, caller, server, token, rights: :team(team((name, server))))
     state.agents.insert((name, server), Agent { key_id: key.id, enrolled_by: tx.user_id })
+    running.watch_server(edit state, (name, server), tx.now)
     view = AgentView { server, enrolled_by: tx.user_id, condition: :silent }
     http.json_of(201, view).with_token("key", token)
   })

@@ -2,7 +2,7 @@
 import tasks
 import server/scenarios { DiskFault, Reply, kill, set_disk_fault, start, wait }
 import ./fleet { Fleet }
-import ./portal { hire, task_json, with_server }
+import ./portal { hire, map_of, task_json, with_server }
 
 with scenarios
 
@@ -55,6 +55,44 @@ test "a poll that races with new protected dates, or a withdrawal, leaves no dri
     )
 
     expect edited.status() < 300 and not poll_together(fleet).any(has_lease)
+  })
+}
+
+test "a poll that races with the enrolling of a silent server proves nothing" {
+  with_server(() => {
+    var fleet = Fleet()
+    fleet.approve("db", "slow")
+    fleet.run(10s)
+    fleet.report_all()
+    (ann, agent) = (fleet.owner, fleet.agent("db/a"))
+    (polled, enrolled) = simulate(
+      only: [],
+      () => tasks.all(
+        () => agent.post("/agent/poll", ""),
+        () => ann.put("/components/web/agents/c", ""),
+      ),
+    )
+
+    expect enrolled.status() == 201 and has_lease(fleet.poll("db/a")) == has_lease(polled)
+    wait(5s)
+    fleet.run(40s)
+    expect map_of(ann).has("renew db slow untested")
+    if has_lease(polled) {
+      expect fleet.last_ending() == "reports_missing"
+    } else {
+      expect fleet.obstacle("db", "slow") == "server_silent"
+    }
+  })
+}
+
+test "a drill doesn't wait for a server that the disk refused to enroll" {
+  with_server(() => {
+    var fleet = Fleet.drilling()
+    set_disk_fault(:full)
+    expect fleet.owner.put("/components/web/agents/c", "").status() == 507
+    set_disk_fault(:ok)
+    fleet.run(35s)
+    expect fleet.last_ending() == "completed"
   })
 }
 

@@ -204,7 +204,7 @@ spec fn drills_stay_over(before: State, after: State, now: Moment) -> Bool {
   every name: Name {
     if before.open_drills.row(name) is not none and after.monitors.row(name) is some(watched) {
       before.monitors.row(name) is some(was)
-        and watched.monitor.continues(was.monitor)
+        and watched.monitor.extends(was.monitor)
         and (was.monitor.ending(now) is none or identical(watched.monitor, was.monitor))
     }
   }

@@ -129,17 +129,24 @@ pub spec fn Monitor.heard_from(self, server: ServerId) -> Moment? {
 
 pub spec fn Monitor.watch(self, task: Name) -> Watch? { @watches.get(try @roster.tasks.get(task)) }
 
-// It follows the same drill, servers and tasks as the `earlier` one, and hasn't forgotten a lapse.
-pub spec fn Monitor.continues(self, earlier: Monitor) -> Bool {
+// It follows the same drill and tasks as the `earlier` one, and has forgotten no server or lapse.
+pub spec fn Monitor.extends(self, earlier: Monitor) -> Bool {
   @drill_id == earlier.drill_id
     and @target == earlier.target
     and @started_at == earlier.started_at
     and @ends_at == earlier.ends_at
     and (@has_lapsed or not earlier.has_lapsed)
     and (every server: ServerId {
-      (@heard_from(server) is none) == (earlier.heard_from(server) is none)
+      @heard_from(server) is not none or earlier.heard_from(server) is none
     })
     and (every task: Name { @watch(task)?.baseline == earlier.watch(task)?.baseline })
+}
+
+// The same, and it has no new server either.
+pub spec fn Monitor.continues(self, earlier: Monitor) -> Bool {
+  @extends(earlier) and every server: ServerId {
+    @heard_from(server) is none or earlier.heard_from(server) is not none
+  }
 }
 
 // No task is suffering, and every server and task will have been heard from within 15 seconds at
@@ -208,6 +215,24 @@ pub fn Monitor.new(
     servers_heard_at,
     watches,
   }
+}
+
+// A server that's enrolled during the drill has to report too, from now on.
+pub fn Monitor.add_server(edit self, server: ServerId, now: Moment) {
+  claim @extends(old self)
+  claim if (old self).ending(now) is not none { identical(self, old self) }
+  claim if (old self).ending(now) is none {
+    @heard_from(server) == ((old self).heard_from(server) else now)
+  }
+
+  claim every other: ServerId {
+    other == server or @heard_from(other) == (old self).heard_from(other)
+  }
+
+  if @ending(now) is not none or @roster.servers.has(server) { return }
+  at = @servers_heard_at.size
+  @servers_heard_at.push(now)
+  @roster.edit_value(roster => roster.servers[server] = at)
 }
 
 // The time by which every server and task has last been heard from.

@@ -104,6 +104,30 @@ pub fn hear(edit state: State, report: Report, now: Moment) {
   }
 }
 
+// Has each drill whose tasks depend on a newly enrolled server wait for its reports.
+pub fn watch_server(edit state: State, server: ServerId, now: Moment) {
+  claim every name: Name {
+    if (old state).monitors.row(name) is some(was) and was.components.has(server.0) {
+      has_joined(old state, state, name, server, now)
+    } else {
+      identical(state.monitors.row(name), (old state).monitors.row(name))
+    }
+  }
+
+  drilled = drills_near(state, server.0)
+  for done, component in drilled {
+    invariant every name: Name {
+      if drilled[..done].has(name) {
+        has_joined(old state, state, name, server, now)
+      } else {
+        identical(state.monitors.row(name), (old state).monitors.row(name))
+      }
+    }
+
+    _ = state.monitors.update(component, watched => watched.monitor.add_server(server, now))
+  }
+}
+
 // Stops those of these drills that are still going. Like `hear`, this mustn't save anything.
 pub fn hear_stops(edit state: State, drill_ids: [Text], now: Moment) {
   claim if (old state).monitors_match_drills() { state.monitors_match_drills() }
@@ -298,4 +322,24 @@ pub spec fn has_reached(
   } else {
     identical(watched.monitor, was.monitor)
   }
+}
+
+// If the component has a drill that was still going, it watches this server as well.
+pub spec fn has_joined(
+  before: State,
+  after: State,
+  component: Name,
+  server: ServerId,
+  now: Moment,
+) -> Bool {
+  was = before.monitors.row(component) else return true
+  watched = after.monitors.row(component) else return false
+  if was.monitor.ending(now) is not none { return identical(watched, was) }
+
+  identical(watched.components, was.components)
+    and watched.monitor.extends(was.monitor)
+    and every other: ServerId {
+      (watched.monitor.heard_from(other) is not none)
+        == (other == server or was.monitor.heard_from(other) is not none)
+    }
 }
