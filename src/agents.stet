@@ -11,7 +11,7 @@ import ./catalog { Agent, ServerId, max_agents }
 import ./health { Condition }
 import ./names { Name }
 import ./running
-import ./state { State, database }
+import ./state { State, database, read_with_time }
 
 pub fn add_routes(edit router: http.Router<Text>) {
   router.read("GET /components/:name/agents", list)
@@ -23,8 +23,7 @@ data AgentView is Json { server: Name, enrolled_by: Text, condition: Condition }
 data AgentList is Json { agents: List<AgentView> }
 
 fn list(_: SignedIn<Text>, request: Request, name: Name) -> AgentList {
-  now = Clock.now()
-  database.read(request, state => {
+  read_with_time(request, (state, now) => {
     _ = error.found(state.components.get(name))
     agents = state.agents.all().under(name).map(row => {
       condition = health.condition(state.pulses.get(row.key()), now)

@@ -8,7 +8,7 @@ import ./catalog { Approval, DrillSeconds, Fault }
 import ./names { Name }
 import ./planner { Obstacle }
 import ./running
-import ./state { State, database }
+import ./state { State, database, read_with_time }
 import ./stops { UnsavedStops }
 
 pub fn add_routes(edit router: http.Router<Text>) {
@@ -79,8 +79,7 @@ data FaultReadiness is Json { fault: Fault, score: Int, obstacle: Obstacle? }
 data Readiness is Json { faults: List<FaultReadiness> }
 
 fn readiness(_: SignedIn<Text>, request: Request, name: Name) -> Readiness {
-  now = Clock.now()
-  database.read(request, state => {
+  read_with_time(request, (state, now) => {
     _ = error.found(state.components.get(name))
     faults = Fault.all.map(fault => {
       score = planner.score(state, name, fault, now)

@@ -5,7 +5,7 @@ import server/verbs { Verbs }
 import ./catalog { Fault, Task }
 import ./coverage { Coverage, Status }
 import ./names { Name }
-import ./state { State, database }
+import ./state { State, database, read_with_time }
 
 pub fn add_routes(edit router: http.Router<Text>) { router.read("GET /map", show) }
 
@@ -16,8 +16,7 @@ data MapPage is Json { tasks: List<TaskRow>, next: Text? }
 data Wanted is http.Query { from: Text = "" }
 
 fn show(_: SignedIn<Text>, request: Request, wanted: Wanted) -> MapPage {
-  now = Clock.now()
-  database.read(request, state => {
+  read_with_time(request, (state, now) => {
     page =
       state.tasks.all().page(wanted.from, 100, (name, task) => task_row(state, name, task, now))
     MapPage { tasks: page.items, next: page.next }

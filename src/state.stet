@@ -1,6 +1,8 @@
 // The stored data, and the rules that every change to it has to follow.
 part guarantees
 
+import error
+import server/http { Request }
 import server/saved_state { Tx }
 import server/store
 import ./coverage { Coverage, Finding }
@@ -86,6 +88,19 @@ pub type State {
 pub State is store.Tables
 
 pub const database = saved_state.Database<State>.new()
+
+// A read that needs the time. The clock is read after the state, or a report that came in between
+// would seem to be from the future, and its server silent.
+pub fn read_with_time<T: Copy + Owned>(
+  request: Request,
+  view: pure fn(State, Moment) -> T fails error.Error,
+) -> T {
+  claim before Clock.now() { saved_state.Database.state returned _ }
+
+  state = database.state()
+  now = Clock.now()
+  request.compute(() => view(state, now))
+}
 
 // The tasks that a drill on this component would affect, by name.
 pub fn State.tasks_using(self, component: Name) -> List<(Name, Task)> {
