@@ -64,6 +64,8 @@ test "each route refuses those who may not use it" {
 }
 
 test "no sequence of requests breaks a rule" (seed: request_search.Seed) {
+  set_time_limit(120s)
+
   // The search sends reports too, but they only change what's in memory.
   request_search.run(with_server, seed, set_up_for_search, except: ["POST /agent/report"])
 }
