@@ -170,7 +170,8 @@ between drills, and that the history is never rewritten.
 - Sign-in, who may call each route, and that only operators can tell who has an account.
 - Behavior under races, crashes and a failing disk.
 - That the largest portal that the quotas allow keeps up with its agents on four cores. It takes
-  about 80 MB, as measured by hand.
+  about 80 MB, as measured by hand. If every component is bidding while some agent has yet to
+  report, a round of polls takes its full 5 seconds.
 
 Nothing here can check that an agent obeys its lease or reports truthfully, or that the agencies'
 lists are complete.

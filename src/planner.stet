@@ -109,13 +109,16 @@ pub fn plan(state: State, component: Name, fault: Fault, now: Moment) -> Plan {
   if components.any(name => state.open_drills.has(name)) { fail Obstacle.task_in_drill }
   if components.any(name => state.is_resting(name, now)) { fail Obstacle.task_resting }
 
-  servers = reporting_servers(state, components, now)
+  Heard { healthy: servers, has_stale } = reporting_servers(state, components, now)
   if not can_spare_one(state, component, servers) { fail Obstacle.no_spare_capacity }
 
   baselines = baselines_of(state, tasks, now)
 
-  // This comes last, since any other obstacle is shown before it.
-  if has_silent_server(state, components, servers) { fail Obstacle.server_silent }
+  // This comes last, since any other obstacle is shown before it. Counting the agents is slow on a
+  // large portal, and is only needed while one of them has yet to report.
+  if has_stale or (has_unheard_agent(state) and has_silent_server(state, components, servers)) {
+    fail Obstacle.server_silent
+  }
 
   Plan { component, fault, approval, ends_at, score: untested, baselines, components, servers }
 }
@@ -137,18 +140,36 @@ fn components_behind(tasks: [(Name, Task)]) -> Set<Name> {
   components
 }
 
+// Of the servers that have reported at all, those that are healthy, and whether any has gone
+// silent.
+data Heard { healthy: List<ServerId>, has_stale: Bool }
+
+spec fn is_stale(state: State, server: ServerId, now: Moment) -> Bool {
+  state.pulses.row(server) is not none and state.said_healthy(server, now) is none
+}
+
 // Fails if one of them is unhealthy, since a drill mustn't add to real trouble.
-fn reporting_servers(state: State, components: Set<Name>, now: Moment) -> List<ServerId> {
-  claim if succeeds { is_distinct(result) } else { fails :server_unhealthy }
+fn reporting_servers(state: State, components: Set<Name>, now: Moment) -> Heard {
+  claim if succeeds { is_distinct(result.healthy) } else { fails :server_unhealthy }
   claim if succeeds {
     every server: ServerId {
-      result.has(server) == (components.has(server.0) and state.said_healthy(server, now) == true)
+      result.healthy.has(server)
+          == (components.has(server.0) and state.said_healthy(server, now) == true)
         and not (components.has(server.0) and state.said_healthy(server, now) == false)
     }
   }
 
-  var servers = List<ServerId>()
+  claim if succeeds {
+    result.has_stale
+      == any server: ServerId { components.has(server.0) and is_stale(state, server, now) }
+  }
+
+  var servers = List<ServerId>(), has_stale = false
   for component in components {
+    invariant has_stale == any server: ServerId {
+      components.has(server.0) and not _rest.has(server.0) and is_stale(state, server, now)
+    }
+
     invariant every server: ServerId {
       servers.has(server)
         == (components.has(server.0)
@@ -156,23 +177,31 @@ fn reporting_servers(state: State, components: Set<Name>, now: Moment) -> List<S
           and state.said_healthy(server, now) == true)
     }
 
-    servers += reporting_in(state, component, now)
+    heard = reporting_in(state, component, now)
+    if heard.has_stale { has_stale = true }
+    servers.append(heard.healthy)
   }
 
-  servers
+  Heard { healthy: servers, has_stale }
 }
 
-fn reporting_in(state: State, component: Name, now: Moment) -> List<ServerId> {
-  claim if succeeds { is_distinct(result) } else { fails :server_unhealthy }
+fn reporting_in(state: State, component: Name, now: Moment) -> Heard {
+  claim if succeeds { is_distinct(result.healthy) } else { fails :server_unhealthy }
   claim if succeeds {
     every server: ServerId {
-      result.has(server) == (server.0 == component and state.said_healthy(server, now) == true)
+      result.healthy.has(server)
+          == (server.0 == component and state.said_healthy(server, now) == true)
         and not (server.0 == component and state.said_healthy(server, now) == false)
     }
   }
 
+  claim if succeeds {
+    result.has_stale
+      == any server: ServerId { server.0 == component and is_stale(state, server, now) }
+  }
+
   pulses = state.pulses.all().under(component).to_list()
-  var servers = List<ServerId>()
+  var servers = List<ServerId>(), has_stale = false
   for done, (server, pulse) in pulses {
     invariant every found in servers {
       any i in 0..done { pulses[i].0 == found }
@@ -186,16 +215,31 @@ fn reporting_in(state: State, component: Name, now: Moment) -> List<ServerId> {
       state.said_healthy(pulses[i].0, now) is none or servers.has(pulses[i].0)
     }
 
+    invariant has_stale == any i in 0..done { is_stale(state, pulses[i].0, now) }
+
     prove state.pulses.row(server) == pulse
     prove (health.condition(pulse, now) is :silent) == (state.said_healthy(server, now) is none)
     match health.condition(pulse, now) {
       :healthy => servers.push(server)
       :unhealthy => fail Obstacle.server_unhealthy
-      :silent => {}
+      :silent => has_stale = true
     }
   }
 
-  servers
+  Heard { healthy: servers, has_stale }
+}
+
+// Whether any agent of the portal hasn't reported since it was enrolled, or since a restart.
+fn has_unheard_agent(state: State) -> Bool {
+  claim if state.pulses_have_agents() and not result {
+    every server: ServerId {
+      state.agents.row(server) is none or state.pulses.row(server) is not none
+    }
+  } by {
+    pigeonhole(state.pulses.contents().keys(), server => server, state.agents.contents().keys())
+  }
+
+  state.agents.size() > state.pulses.size()
 }
 
 // A crashed server can't say that it's unhealthy, so every agent has to be among the `healthy`.
