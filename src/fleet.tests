@@ -10,7 +10,7 @@ pub type Fleet {
   agents: Map<Text, TestClient> = Map(),  // by component/server
   tasks: Map<Text, Text> = Map(),         // the task that a server reports on
   applied: Map<Text, Applied> = Map(),
-  successes: Int,  // how many each task has in a round
+  pub successes: Int,  // how many each task has in a round
 }
 
 pub fn Fleet.new(reporter: Str = "web/a", successes: Int = 100) -> Fleet {

@@ -163,3 +163,17 @@ test "the drill goes on if that server does report, or is behind none of its tas
     expect map_of(fleet.owner).has("renew db slow proven")
   })
 }
+
+test "a silence that began just before a drill ends it after 15 seconds, like any other" {
+  with_server(() => {
+    var fleet = Fleet()
+    fleet.approve("db", "missing")
+    fleet.run(5s)
+    if each(true, false) { fleet.unplug("web/b") } else { fleet.successes = 0 }
+    fleet.run(10s)
+    expect fleet.faults() == ["db/a missing"]
+
+    fleet.run(5s)
+    expect fleet.faults().is_empty() and fleet.last_ending() == "reports_missing"
+  })
+}
