@@ -141,7 +141,8 @@ pub spec fn State.all_said_healthy(self, drilled: Name, now: Moment) -> Bool {
 }
 
 // A drill that has just started took a healthy server that could be spared. Every enrolled server
-// behind its tasks is healthy, and it watches them all.
+// behind its tasks is healthy, and it watches them all. Its start doesn't pass for word from any
+// server or task.
 pub spec fn State.has_started_safely(self, name: Name, now: Moment) -> Bool {
   opaque
   @open_drills.row(name) is some(drill)
@@ -152,7 +153,12 @@ pub spec fn State.has_started_safely(self, name: Name, now: Moment) -> Bool {
     and (any servers: List<ServerId> { @has_one_to_spare(name, servers, now) })
     and every server: ServerId {
       if watched.components.has(server.0) and @said_healthy(server, now) is some(is_healthy) {
-        is_healthy and watched.monitor.heard_from(server) == now
+        is_healthy and watched.monitor.heard_from(server) == @pulses.row(server)?.heard_at
+      }
+    }
+    and every task: Name {
+      if watched.monitor.watch(task) is some(watch) {
+        @traffic.row(task)?.heard_at == watch.heard_at
       }
     }
 }
