@@ -39,8 +39,8 @@ None.
   agents, and removing a task removes its results. The history keeps both.
 - Waiting for a silent server costs no approval or result. It's over once the server reports
   healthy, or its agent is removed.
-- A server's 15 seconds to report in a drill run from the drill's start, or from its enrollment if
-  that's later. So a new agent that's slow to start ends the drill as `reports_missing`.
+- A server's 15 seconds to report in a drill run from its last report, even one from before the
+  drill, or else from its enrollment. So a new agent that's slow to start ends the drill as `reports_missing`.
 - One task that's too quiet for a baseline holds back every drill on its components.
 - A drill that can't start yet doesn't reserve its tasks, so smaller ones may go before it.
 - A drill whose fault has lapsed goes on to its end. It can still find a weakness, but proves nothing.

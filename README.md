@@ -145,8 +145,8 @@ Finding which server a key is for is only tested.
 - (4) A poll gets a lease only for that server's own open drill. It's at most 10 seconds long, and
   lies within the drill, which lasts at most five minutes.
 - (5) There's no lease once the drill is over or while a task is suffering, and none that runs more
-  than 15 seconds past the last report on any watched server or task. Until its first report in the
-  drill, that's counted from when the drill began to watch it.
+  than 15 seconds past the last report on any watched server or task, even if that came before
+  the drill. For a server that's enrolled during it, they run from then until its first report.
 - (5) A report is taken unless it's over 10 seconds off, or no newer than the last. It then reaches
   every drill on a task that depends on its server. Its counts go once to their own tasks, and it
   doesn't pass for word from any other server or task.

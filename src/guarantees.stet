@@ -149,6 +149,7 @@ pub spec fn State.has_started_safely(self, name: Name, now: Moment) -> Bool {
     and @monitors.row(name) is some(watched)
     and drill.started_at == now
     and @said_healthy((name, drill.server), now) == true
+    and watched.monitor.heard_from((name, drill.server)) is not none
     and (if @pulses_have_agents() { @all_said_healthy(name, now) })
     and (any servers: List<ServerId> { @has_one_to_spare(name, servers, now) })
     and every server: ServerId {

@@ -17,7 +17,8 @@ const latest_window = 15s
 // this far from ours.
 const transit_time = 1s
 
-pub data Baseline { before: Tally, tolerance: Tolerance }
+// How a task stood as its drill began. `heard_at` is when an attempt was last reported.
+pub data Baseline { before: Tally, tolerance: Tolerance, heard_at: Moment }
 
 pub data Watch {
   baseline: Baseline,
@@ -26,6 +27,10 @@ pub data Watch {
   during: Tally = Tally {},
   under_fault: Tally = Tally {},  // the part of `during` that can't be from before the drill
   latest: Tally = Tally {},
+}
+
+pub fn Watch.new(baseline: Baseline, now: Moment) -> Watch {
+  Watch { baseline, heard_at: baseline.heard_at, latest_since: now }
 }
 
 // Which time a report's attempts are from, compared with the drill's.
@@ -78,7 +83,7 @@ pub fn Watch.suffers(self) -> Bool {
   claim if success.suffers(@baseline.before, @during, @baseline.tolerance) { result }
   claim if success.suffers(@baseline.before, @latest, @baseline.tolerance) { result }
 
-  Baseline { before, tolerance } = @baseline
+  Baseline { before, tolerance, heard_at: _ } = @baseline
   success.suffers(before, @during, tolerance) or success.suffers(before, @latest, tolerance)
 }
 
@@ -86,7 +91,7 @@ fn Watch.verdict(self, ending: Ending?) -> Verdict {
   claim if result is :held_up { ending == :completed and @has_held_up() }
 
   if @suffers() { return :suffered }
-  Baseline { before, tolerance } = @baseline
+  Baseline { before, tolerance, heard_at: _ } = @baseline
   holds_up = success.holds_up(before, @during, tolerance)
     and success.holds_up(before, @under_fault, tolerance)
   if ending == :completed and holds_up { :held_up } else { :inconclusive }
@@ -174,36 +179,35 @@ pub spec fn Monitor.has_proven(self, task: Name) -> Bool {
     and watch.has_held_up()
 }
 
-// `servers` have to go on reporting, as the target does.
+// `servers` are those that have to go on reporting, including the target, and when each last did.
 pub fn Monitor.new(
   drill_id: Str,
   target: ServerId,
-  servers: [ServerId],
+  servers: Map<ServerId, Moment>,
   baselines: Map<Name, Baseline>,
   now: Moment,
   ends_at: Moment,
 ) -> Monitor {
   claim result.drill_id == drill_id and result.target == target
   claim result.started_at == now and result.ends_at == ends_at and result.leased_until == now
-  claim result.heard_from(target) == now
-  claim every server in servers { result.heard_from(server) == now }
+  claim every server: ServerId { result.heard_from(server) == servers.get(server) }
   claim every task: Name {
-    result.watch(task)
-      == baselines.get(task).map(baseline => Watch { baseline, heard_at: now, latest_since: now })
+    result.watch(task) == baselines.get(task).map(baseline => Watch(baseline, now))
   }
 
-  var roster = Roster { servers: Map.of_pairs([(target, 0)]), tasks: Map() }
-  for server in servers {
-    if not roster.servers.has(server) { roster.servers[server] = roster.servers.size }
+  var roster = Roster { servers: Map(), tasks: Map() }
+  var servers_heard_at = List<Moment>()
+  for server, heard_at in servers {
+    roster.servers[server] = servers_heard_at.size
+    servers_heard_at.push(heard_at)
   }
 
   var watches = List<Watch>()
   for name, baseline in baselines {
     roster.tasks[name] = watches.size
-    watches.push(Watch { baseline, heard_at: now, latest_since: now })
+    watches.push(Watch(baseline, now))
   }
 
-  servers_heard_at = List.filled(roster.servers.size, now)
   Monitor {
     drill_id,
     target,
@@ -302,7 +306,11 @@ pub spec fn Monitor.has_heard(self, earlier: Monitor, report: Report, now: Momen
     and (every server: ServerId {
       if earlier.heard_from(server) is some(heard_at) {
         @heard_from(server)
-          == if server == report.server and not is_denial { now } else { heard_at }
+          == if server != report.server {
+            heard_at
+          } else {
+            max(heard_at, if is_denial { @started_at } else { now })
+          }
       }
     })
     and every task: Name {
@@ -330,7 +338,12 @@ pub fn Monitor.hear(edit self, report: Report, now: Moment) {
   is_confirmed = report.server != @target or report.drill == @drill_id or now > @ends_at
   is_midway = @started_at + transit_time <= now <= @ends_at - transit_time
   if is_midway and not is_confirmed { @has_lapsed = true }
-  if is_confirmed and @roster.servers.get(report.server) is some(at) { @servers_heard_at[at] = now }
+
+  // Its 15 seconds to say so run from the start.
+  heard_at = if is_confirmed { now } else { @started_at }
+  if @roster.servers.get(report.server) is some(at) {
+    @servers_heard_at[at] = max(@servers_heard_at[at], heard_at)
+  }
 
   span = @span_of(report, now)
   for name, tally in report.tasks {

@@ -1,11 +1,12 @@
 const start = Moment.from_seconds(1_800_000_000)
 const good = Tally { succeeded: 100 }
 
-// A drill on db/a. The renew task is reported by web/a.
-fn begin(length: Duration = 60s) -> Monitor {
-  baseline = Baseline { before: Tally { succeeded: 1000 }, tolerance: 2 }
+// A drill on db/a. The renew task is reported by web/a. All were last heard at `heard_at`.
+fn begin(length: Duration = 60s, heard_at: Moment = start) -> Monitor {
+  baseline = Baseline { before: Tally { succeeded: 1000 }, tolerance: 2, heard_at }
   baselines = Map<Name, Baseline>.of_pairs([("renew", baseline)])
-  var monitor = Monitor("d1", ("db", "a"), [("web", "a")], baselines, start, start + length)
+  servers = Map<ServerId, Moment>.of_pairs([(("db", "a"), heard_at), (("web", "a"), heard_at)])
+  var monitor = Monitor("d1", ("db", "a"), servers, baselines, start, start + length)
   _ = monitor.renew(start)
   monitor
 }
@@ -83,6 +84,13 @@ test "it ends after 15 seconds without a server, a task's attempts or the target
   // Reports that come too late don't bring it back.
   for report in [from_target(), from_web(good)] { monitor.hear(report, start + 15s) }
   expect monitor.ending(start + 15s) == :reports_missing
+}
+
+test "the first lease ends when reports would be missing, but the target has 15 seconds to confirm" {
+  var monitor = begin(heard_at: start - 12s)
+  expect monitor.leased_until == start + 3s
+  monitor.repeat([Report { ..from_target(), drill: none }, from_web(good)], 10, first: 0)
+  expect monitor.ending(start + 14s) is none and monitor.ending(start + 15s) == :reports_missing
 }
 
 test "too few attempts prove nothing, however many come afterward" {

@@ -58,6 +58,7 @@ pub spec fn Plan.covers_tasks(self, state: State, component: Name) -> Bool {
       @baselines.get(name) is some(baseline)
         and baseline.tolerance == task.tolerance
         and baseline.before.is_baseline()
+        and state.traffic.row(name)?.heard_at == baseline.heard_at
         and every other in task.components { @components.has(other) }
     } else {
       not @baselines.has(name)
@@ -309,14 +310,16 @@ fn baselines_of(state: State, tasks: [(Name, Task)], now: Moment) -> Map<Name, B
   claim if succeeds {
     every name, baseline in result {
       baseline.before.is_baseline()
+        and state.traffic.row(name)?.heard_at == baseline.heard_at
         and any pair in tasks { pair.0 == name and pair.1.tolerance == baseline.tolerance }
     }
   }
 
   var baselines = Map<Name, Baseline>()
   for (name, task) in tasks {
-    before = state.traffic.get(name)?.baseline(task.tolerance, now) else fail Obstacle.no_baseline
-    baselines[name] = Baseline { before, tolerance: task.tolerance }
+    traffic = state.traffic.get(name) else fail Obstacle.no_baseline
+    before = traffic.baseline(task.tolerance, now) else fail Obstacle.no_baseline
+    baselines[name] = Baseline { before, tolerance: task.tolerance, heard_at: traffic.heard_at }
   }
 
   baselines

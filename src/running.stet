@@ -32,10 +32,22 @@ pub fn try_start(edit state: State, edit tx: Tx, target: ServerId) {
     tasks: plan.baselines.keys(),
   }
 
-  monitor = Monitor(drill.id, target, plan.servers, plan.baselines, tx.now, plan.ends_at)
+  servers = last_heard(state, plan.servers + [target])
+  monitor = Monitor(drill.id, target, servers, plan.baselines, tx.now, plan.ends_at)
   tx.log_after_commit("drill {drill.id} started on {component}/{server}: {drill.fault}")
   state.monitors.put(component, Watched { components: Frozen.of(plan.components), monitor })
   state.open_drills.insert(component, drill)
+}
+
+fn last_heard(state: State, servers: [ServerId]) -> Map<ServerId, Moment> {
+  claim every server in servers { result.get(server) == state.pulses.row(server)?.heard_at }
+
+  var times = Map<ServerId, Moment>()
+  for server in servers {
+    times[server] = state.pulses.get(server)?.heard_at else panic("a healthy server has reported")
+  }
+
+  times
 }
 
 // Renews the component's bid, and returns its plan if the bid has won.
