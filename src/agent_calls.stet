@@ -106,7 +106,9 @@ fn take_report(edit state: State, server: ServerId, form: ReportForm, now: Momen
 // A task may have just been removed, which is no reason to lose the rest of the report.
 fn ReportForm.as_report(self, state: State, server: ServerId) -> Report {
   claim result.server == server and result.is_healthy == @healthy and result.drill == @drill
-  claim result.since == state.pulses.row(server)?.heard_at
+
+  // Its attempts go back to the report before, by whichever clock puts that earlier.
+  claim result.since == state.pulses.row(server).map(last => min(last.measured_at, last.heard_at))
   claim every name: Name {
     if @tasks.get(name) is some(counts)
         and state.tasks.row(name) is some(task)

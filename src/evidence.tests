@@ -66,3 +66,22 @@ test "a late report doesn't let attempts from before a drill prove its task" {
     expect status_after(quiet_in_drill, [4, 0, 0, 0, 0, 0, 0, 0, 0, 0]) == "untested"
   })
 }
+
+type Round = Int where 1 <= it <= 7
+
+test "no delays hide a collapse at any time in a drill" (delays: [Delay; 10], round: Round) {
+  set_time_limit(120s)
+  with_server(() => {
+    expect status_after(second => collapse_at(made_at[round], second), delays) == "weak"
+  })
+}
+
+test "no delays prove a task that was quiet in the drill" (delays: [Delay; 10]) {
+  set_time_limit(120s)
+  with_server(() => expect status_after(quiet_in_drill, delays) == "untested")
+}
+
+test "no delays keep a busy task from being proven" (delays: [Delay; 10]) {
+  set_time_limit(120s)
+  with_server(() => expect status_after(_ => good, delays) == "proven")
+}
