@@ -46,7 +46,10 @@ None.
 - A drill whose fault has lapsed goes on to its end. It can still find a weakness, but proves nothing.
 - A drill that neither proves nor hurts a task leaves that task's result as it was.
 - A report that comes just after a drill can fail it, but its attempts don't help it pass. Each
-  agent's first report is shown in `during`, but doesn't count toward the 20 attempts.
+  agent's first report is shown in `during`, but doesn't count toward the 20 attempts. Nor does one
+  that follows a report measured before the drill.
+- Within 15 seconds of a drill's end, each server has to send a report that it measured after that.
+  Otherwise the drill ends as `reports_missing`.
 - A report's counts for a task that doesn't depend on the agent's component are ignored, and the
   reply lists that task. A repeated or overtaken report is ignored, and the reply says so.
 - Health isn't saved. After a restart, baselines start again, and an interrupted drill has no counts.

@@ -100,7 +100,7 @@ One that scores 0 doesn't run, and none runs twice within an hour.
 
 | `ending` | When |
 |-|-|
-| `completed` | Its time is up, and every server and task has been reported on since |
+| `completed` | Its time is up, and every server and task has been reported on since. A server's report has to have been measured since, too |
 | `partial` | The same, but its lease ran out on the way, or a report from the drilled server didn't name it. Reports in its first and last second are excused. It may run again in an hour |
 | `task_suffered` * | A task has over two more failures than its baseline plus its tolerance would give, in the whole drill or in a window of 15 seconds |
 | `server_unhealthy` * | Any server behind its tasks says so |
@@ -110,7 +110,7 @@ One that scores 0 doesn't run, and none runs twice within an hour.
 | `portal_changed` | Its approval or its tasks changed, a component behind them did, or its approver or one of their agents was removed |
 
 **The map.** A task is `proven` by a completed drill in which it had 20 attempts and stayed within
-its tolerance, both with and without each agent's first report, which may count attempts from before
+its tolerance, both with and without the reports that may count attempts from before
 the drill. That's `outdated` after 30 days, or when the task's tolerance, its list of components
 or any of those components changes. A task that suffered is `weak` until a later drill proves it.
 
@@ -134,8 +134,9 @@ tables and the time zones, and go by this service's clock.
 - (6) A drill starts only on a healthy server of a component that has some to spare, and leaves it as
   many others as it needs. Healthy means enrolled, and reported as such in the last 15 seconds.
 - (7) A passing result comes only from a drill that ran to its end, whose lease never ran out, and
-  whose server didn't deny the fault between its first and last second. The task had 20 attempts
-  from within it, with at least 80% success. A change to the task's tolerance, its list of components
+  whose server didn't deny the fault between its first and last second. Every server has sent a
+  report that it measured after the end. The task had 20 attempts, with at least 80% success, in
+  reports that arrived in the drill and follow one that was measured in it. A change to the task's tolerance, its list of components
   or any of those components ends its drill, and marks all its results as changed.
 - (8) A drill starts only if every enrolled server behind its tasks has last reported healthy, in the
   last 15 seconds. That a restart forgets earlier reports is only tested.

@@ -106,6 +106,7 @@ fn take_report(edit state: State, server: ServerId, form: ReportForm, now: Momen
 // A task may have just been removed, which is no reason to lose the rest of the report.
 fn ReportForm.as_report(self, state: State, server: ServerId) -> Report {
   claim result.server == server and result.is_healthy == @healthy and result.drill == @drill
+  claim result.measured_at == @measured_at
 
   // Its attempts go back to the report before, by whichever clock puts that earlier.
   claim result.since == state.pulses.row(server).map(last => min(last.measured_at, last.heard_at))
@@ -128,8 +129,8 @@ fn ReportForm.as_report(self, state: State, server: ServerId) -> Report {
     }
   }
 
-  since = state.pulses.get(server)?.heard_at
-  Report { server, is_healthy: @healthy, drill: @drill, since, tasks }
+  since = state.pulses.get(server).map(last => min(last.measured_at, last.heard_at))
+  Report { server, is_healthy: @healthy, measured_at: @measured_at, drill: @drill, since, tasks }
 }
 
 fn record(edit state: State, heard: Report, measured_at: Moment, now: Moment) {

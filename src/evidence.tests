@@ -16,20 +16,28 @@ type Delay = Int where 0 <= it <= 9
 const good = Tally { succeeded: 100 }
 
 // Returns the task's status afterward. `counts` gives those of the report that's made at a second.
-fn status_after(counts: fn(Int) -> Tally, delays: [Delay; 10] = [0; 10]) -> Text {
+fn status_after(
+  counts: fn(Int) -> Tally,
+  delays: [Delay; 10] = [0; 10],
+  clock_error: Duration = 0s,
+) -> Text {
   var fleet = Fleet()
   fleet.approve("db", "slow")
-  fleet.run(5s)
-  fleet.report_all()
   counter = fleet.agent("web/a")
   fleet.unplug("web/a")
+  for round in 0..2 {
+    baseline = report_json([("renew", 100, 0)], clock_error: clock_error)
+    expect counter.post("/agent/report", baseline).status() == 200
+    if round == 0 { fleet.run(5s) } else { fleet.report_all() }
+  }
 
   var unsent = Deque<(Int, Text)>()
   for second in -4..=45 {
     wait(1s)
     if made_at.find(second) is some(at) {
       Tally { succeeded, failed } = counts(second)
-      unsent.push_back((second + delays[at], report_json([("renew", succeeded, failed)])))
+      made = report_json([("renew", succeeded, failed)], clock_error: clock_error)
+      unsent.push_back((second + delays[at], made))
     }
 
     if second % 5 == 0 { fleet.report_all() }
@@ -84,4 +92,9 @@ test "no delays prove a task that was quiet in the drill" (delays: [Delay; 10]) 
 test "no delays keep a busy task from being proven" (delays: [Delay; 10]) {
   set_time_limit(120s)
   with_server(() => expect status_after(_ => good, delays) == "proven")
+}
+
+test "nor does an agent's clock that's nearly 10 seconds off" {
+  clock_error = each(-9900ms, 9900ms)
+  with_server(() => expect status_after(_ => good, clock_error: clock_error) == "proven")
 }

@@ -13,11 +13,12 @@ const baseline_window = 5m
 const recent_window = 30s
 const bucket_length = 10s
 
-// `tasks` counts the attempts that ended since the agent's last report, which was heard at `since`.
-// `drill` is the id of the drill whose fault the agent is applying.
+// `tasks` counts the attempts that ended between the agent's last report, at `since`, and
+// `measured_at`. `drill` is the id of the drill whose fault the agent is applying.
 pub data Report {
   server: ServerId,
   is_healthy: Bool,
+  measured_at: Moment,
   drill: Text? = none,
   since: Moment? = none,
   tasks: Map<Name, Tally> = Map(),

@@ -300,17 +300,20 @@ pub spec fn Monitor.has_heard(self, earlier: Monitor, report: Report, now: Momen
   is_denial = report.server == @target and report.drill != @drill_id and now <= @ends_at
   is_inside = report.since is some(since) and since > @started_at
   span: Span = if now > @ends_at { :past_end } else if is_inside { :inside } else { :across_start }
+  speaks_for = if is_denial {
+    @started_at
+  } else if report.measured_at <= @ends_at < now {
+    @ends_at
+  } else {
+    now
+  }
 
   (report.is_healthy or @ending(now) is not none)
     and (if is_denial and @started_at + 1s <= now <= @ends_at - 1s { @has_lapsed })
     and (every server: ServerId {
       if earlier.heard_from(server) is some(heard_at) {
         @heard_from(server)
-          == if server != report.server {
-            heard_at
-          } else {
-            max(heard_at, if is_denial { @started_at } else { now })
-          }
+          == if server != report.server { heard_at } else { max(heard_at, speaks_for) }
       }
     })
     and every task: Name {
@@ -329,6 +332,15 @@ pub fn Monitor.hear(edit self, report: Report, now: Moment) {
   claim if not report.is_healthy { @ending(now) is not none }
   claim if (old self).ending(now) is none { @has_heard(old self, report, now) }
 
+  // Only a report that was made after the drill's end lets its server off reporting again.
+  claim every server: ServerId {
+    if @heard_from(server) is some(last)
+        and last > @ends_at
+        and (old self).heard_from(server) != last {
+      server == report.server and report.measured_at > @ends_at
+    }
+  }
+
   if @ending(now) is not none { return }
 
   @updated_at = now
@@ -340,7 +352,10 @@ pub fn Monitor.hear(edit self, report: Report, now: Moment) {
   if is_midway and not is_confirmed { @has_lapsed = true }
 
   // Its 15 seconds to say so run from the start.
-  heard_at = if is_confirmed { now } else { @started_at }
+  var heard_at = if is_confirmed { now } else { @started_at }
+
+  // However late it comes, a report that was made in the drill leaves its last seconds untold.
+  if report.measured_at <= @ends_at { heard_at = min(heard_at, @ends_at) }
   if @roster.servers.get(report.server) is some(at) {
     @servers_heard_at[at] = max(@servers_heard_at[at], heard_at)
   }

@@ -12,18 +12,28 @@ fn begin(length: Duration = 60s, heard_at: Moment = start) -> Monitor {
 }
 
 fn from_target() -> Report {
-  Report { server: ("db", "a"), is_healthy: true, drill: "d1" }
+  Report { server: ("db", "a"), is_healthy: true, measured_at: start, drill: "d1" }
 }
 
 fn from_web(tally: Tally) -> Report {
-  Report { server: ("web", "a"), is_healthy: true, tasks: Map.of_pairs([("renew", tally)]) }
+  Report {
+    server: ("web", "a"),
+    is_healthy: true,
+    measured_at: start,
+    tasks: Map.of_pairs([("renew", tally)]),
+  }
+}
+
+// Hears the report as soon as it's made.
+fn Monitor.hear_fresh(edit self, report: Report, now: Moment) {
+  @hear(Report { ..report, measured_at: now }, now)
 }
 
 // Hears these reports and renews the lease every 5 seconds, from `first` through `last`.
 fn Monitor.repeat(edit self, reports: [Report], last: Int, first: Int = 5) {
   for second in first..=last by 5 {
     now = start + 1s * second
-    for report in reports { @hear(Report { ..report, since: now - 5s }, now) }
+    for report in reports { @hear_fresh(Report { ..report, since: now - 5s }, now) }
     _ = @renew(now)
   }
 }
@@ -37,9 +47,9 @@ test "a drill's lease runs out at its end, and it's complete after the next repo
   expect monitor.lease(start + 57s) == 3s
   expect monitor.lease(start + 60s) is none and monitor.ending(start + 60s) is none
 
-  monitor.hear(Report { ..from_target(), drill: none }, start + 61s)
+  monitor.hear_fresh(Report { ..from_target(), drill: none }, start + 61s)
   expect monitor.verdict_at(start + 61s) is :inconclusive
-  monitor.hear(from_web(good), start + 61s)
+  monitor.hear_fresh(from_web(good), start + 61s)
   expect monitor.ending(start + 61s) == :completed and monitor.verdict_at(start + 61s) is :held_up
 }
 
@@ -47,7 +57,7 @@ test "a late collapse isn't hidden by a good start, even if it's reported after 
   var monitor = begin(300s)
   monitor.repeat([from_target(), from_web(good)], 295)
   now = start + each(299s, 302s)
-  monitor.hear(from_web(Tally { succeeded: 70, failed: 30 }), now)
+  monitor.hear_fresh(from_web(Tally { succeeded: 70, failed: 30 }), now)
   expect monitor.ending(now) == :task_suffered and monitor.verdict_at(now) is :suffered
 }
 
@@ -55,7 +65,9 @@ test "a trickle of failures adds up" {
   var monitor = begin()
   for second in [1, 14, 15, 29, 30] {
     tally = if [1, 15, 30].has(second) { Tally { failed: 1 } } else { Tally { succeeded: 1 } }
-    for report in [from_target(), from_web(tally)] { monitor.hear(report, start + 1s * second) }
+    for report in [from_target(), from_web(tally)] {
+      monitor.hear_fresh(report, start + 1s * second)
+    }
   }
 
   expect monitor.ending(start + 30s) == :task_suffered
@@ -63,7 +75,10 @@ test "a trickle of failures adds up" {
 
 test "an unhealthy server ends it, even one that was silent at the start" {
   var monitor = begin()
-  monitor.hear(Report { server: ("web", each("a", "b")), is_healthy: false }, start + 1s)
+  monitor.hear_fresh(
+    Report { server: ("web", each("a", "b")), is_healthy: false, measured_at: start },
+    start + 1s,
+  )
   expect monitor.ending(start + 1s) == :server_unhealthy and monitor.lease(start + 1s) is none
 }
 
@@ -82,7 +97,7 @@ test "it ends after 15 seconds without a server, a task's attempts or the target
   expect monitor.ending(start + 15s) == :reports_missing
 
   // Reports that come too late don't bring it back.
-  for report in [from_target(), from_web(good)] { monitor.hear(report, start + 15s) }
+  for report in [from_target(), from_web(good)] { monitor.hear_fresh(report, start + 15s) }
   expect monitor.ending(start + 15s) == :reports_missing
 }
 
@@ -96,7 +111,7 @@ test "the first lease ends when reports would be missing, but the target has 15 
 test "too few attempts prove nothing, however many come afterward" {
   var monitor = begin()
   monitor.repeat([from_target(), from_web(Tally { succeeded: 1 })], 60)
-  for report in [from_target(), from_web(good)] { monitor.hear(report, start + 61s) }
+  for report in [from_target(), from_web(good)] { monitor.hear_fresh(report, start + 61s) }
   expect monitor.ending(start + 61s) == :completed
   expect monitor.verdict_at(start + 61s) is :inconclusive
 }
@@ -110,9 +125,9 @@ test "one report without the fault makes a drill partial, except in its first or
   )
   denial = Report { ..from_target(), drill: each(none, some("d0")) }
   var monitor = begin()
-  if at < 5s { monitor.hear(denial, start + at) }
+  if at < 5s { monitor.hear_fresh(denial, start + at) }
   monitor.repeat([from_target(), from_web(good)], 55)
-  if at > 55s { monitor.hear(denial, start + at) }
+  if at > 55s { monitor.hear_fresh(denial, start + at) }
   monitor.repeat([from_target(), from_web(good)], 65, first: 60)
   expect monitor.ending(start + 65s) == ending
   expect (monitor.verdict_at(start + 65s) is :held_up) == (ending is :completed)
@@ -121,7 +136,7 @@ test "one report without the fault makes a drill partial, except in its first or
 test "a lease has to be renewed by the time that it runs out" {
   (at, ending) = each((10s, Ending.completed), (10001ms, Ending.partial))
   var monitor = begin()
-  for report in [from_target(), from_web(good)] { monitor.hear(report, start + 5s) }
+  for report in [from_target(), from_web(good)] { monitor.hear_fresh(report, start + 5s) }
   expect monitor.renew(start + at) is not none
   monitor.repeat([from_target(), from_web(good)], 65, first: 15)
   expect monitor.ending(start + 65s) == ending
@@ -134,7 +149,7 @@ test "a task needs 20 attempts from reports that lie wholly inside the drill" {
     (none, Verdict.inconclusive),
   )
   var monitor = begin()
-  monitor.hear(Report { ..from_web(good), since }, start + 1s)
+  monitor.hear_fresh(Report { ..from_web(good), since }, start + 1s)
   monitor.repeat([from_target(), from_web(Tally { succeeded: 1 })], 65)
   expect monitor.verdict_at(start + 65s) == verdict
 }

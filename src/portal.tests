@@ -61,6 +61,7 @@ pub fn report_json(
   counts: [(Str, Int, Int)] = [],
   is_healthy: Bool = true,
   drill: Text? = none,
+  clock_error: Duration = 0s,
 ) -> Text {
   var tasks = json.object()
   for (task, succeeded, failed) in counts {
@@ -68,7 +69,7 @@ pub fn report_json(
   }
 
   json.object()
-    .put("measured_at", "{now()}")
+    .put("measured_at", "{now() + clock_error}")
     .put("healthy", is_healthy)
     .put("drill", drill)
     .object("tasks", tasks)
