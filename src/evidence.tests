@@ -98,3 +98,15 @@ test "nor does an agent's clock that's nearly 10 seconds off" {
   clock_error = each(-9900ms, 9900ms)
   with_server(() => expect status_after(_ => good, clock_error: clock_error) == "proven")
 }
+
+test "two failures keep a quiet task from being proven, even in the drill's last seconds" {
+  bad_second = each(17, 32)
+  with_server(() => {
+    status = status_after(second => Tally {
+      succeeded: 5,
+      failed: if second == bad_second { 2 } else { 0 },
+    })
+
+    expect status == "untested"
+  })
+}
