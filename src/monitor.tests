@@ -154,4 +154,23 @@ test "a task needs 20 attempts from reports that lie wholly inside the drill" {
   expect monitor.verdict_at(start + 65s) == verdict
 }
 
+// The first and last of these seven reports reach outside the drill, so any of their attempts may
+// or may not have met the fault.
+test "a task is proven just if it's within its tolerance with and without its first and last reports" {
+  (succeeded, failing_rounds) = (each(3, 4, 9, 10, 16, 17, 20), [each(0..=7), each(0..=7)])
+  var monitor = begin(32s)
+  for round in 1..=7 {
+    tally = Tally { succeeded, failed: failing_rounds.count(it => it == round) }
+    monitor.repeat([from_target(), from_web(tally)], round * 5, first: round * 5)
+  }
+
+  is_within = [(2, 6), (1, 6), (2, 7), (1, 7)].all(((first, last)) => {
+    failed = failing_rounds.count(round => first <= round <= last)
+    attempts = failed + succeeded * (last - first + 1)
+    attempts >= 20 and failed * 100 <= attempts * 2
+  })
+
+  expect (monitor.verdict_at(start + 35s) is :held_up) == is_within
+}
+
 expect begin().ending(start - 1h) == :interrupted
