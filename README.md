@@ -111,7 +111,7 @@ One that scores 0 doesn't run, and none runs twice within an hour.
 
 **The map.** A task is `proven` by a completed drill in which it had 20 attempts and stayed within
 its tolerance, both with and without the reports that may count attempts from before
-the drill. That's `outdated` after 30 days, or when the task's tolerance, its list of components
+the drill, and those that cover its last seconds and arrive after it. That's `outdated` after 30 days, or when the task's tolerance, its list of components
 or any of those components changes. A task that suffered is `weak` until a later drill proves it.
 
 ## What's proved, and what's tested

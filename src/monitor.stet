@@ -26,6 +26,7 @@ pub data Watch {
   latest_since: Moment,
   during: Tally = Tally {},
   under_fault: Tally = Tally {},  // the part of `during` that can't be from before the drill
+  closing: Tally = Tally {},      // reported after the drill, but partly from its last seconds
   latest: Tally = Tally {},
 }
 
@@ -34,7 +35,7 @@ pub fn Watch.new(baseline: Baseline, now: Moment) -> Watch {
 }
 
 // Which time a report's attempts are from, compared with the drill's.
-pub type Span = across_start | inside | past_end
+pub type Span = across_start | inside | across_end | past_end
 
 fn Watch.add(edit self, tally: Tally, now: Moment, span: Span) {
   claim @has_counted(old self, tally, now, span)
@@ -50,8 +51,9 @@ fn Watch.add(edit self, tally: Tally, now: Moment, span: Span) {
   @latest = @latest.plus(tally)
 
   // A report that reaches outside the drill can still fail it, but can't make it pass.
-  if span is not :past_end { @during = @during.plus(tally) }
+  if span is :across_start | :inside { @during = @during.plus(tally) }
   if span is :inside { @under_fault = @under_fault.plus(tally) }
+  if span is :across_end { @closing = @closing.plus(tally) }
 }
 
 // This is the `earlier` watch with the attempts added, once each. A report of none changes nothing.
@@ -60,7 +62,12 @@ pub spec fn Watch.has_counted(self, earlier: Watch, tally: Tally, now: Moment, s
 
   @baseline == earlier.baseline
     and @heard_at == now
-    and is_sum(@during, earlier.during, if span is :past_end { Tally {} } else { tally })
+    and is_sum(
+      @during,
+      earlier.during,
+      if span is :across_start | :inside { tally } else { Tally {} },
+    )
+    and is_sum(@closing, earlier.closing, if span is :across_end { tally } else { Tally {} })
     and is_sum(@under_fault, earlier.under_fault, if span is :inside { tally } else { Tally {} })
     and if now < earlier.latest_since + 15s {
       is_sum(@latest, earlier.latest, tally) and @latest_since == earlier.latest_since
@@ -77,6 +84,11 @@ spec fn is_sum(sum: Tally, one: Tally, other: Tally) -> Bool {
 pub spec fn Watch.has_held_up(self) -> Bool {
   success.holds_up(@baseline.before, @during, @baseline.tolerance)
     and success.holds_up(@baseline.before, @under_fault, @baseline.tolerance)
+    and every whole: Tally {
+      if is_sum(whole, @during, @closing) or is_sum(whole, @under_fault, @closing) {
+        success.holds_up(@baseline.before, whole, @baseline.tolerance)
+      }
+    }
 }
 
 pub fn Watch.suffers(self) -> Bool {
@@ -94,6 +106,8 @@ fn Watch.verdict(self, ending: Ending?) -> Verdict {
   Baseline { before, tolerance, heard_at: _ } = @baseline
   holds_up = success.holds_up(before, @during, tolerance)
     and success.holds_up(before, @under_fault, tolerance)
+    and success.holds_up(before, @during.plus(@closing), tolerance)
+    and success.holds_up(before, @under_fault.plus(@closing), tolerance)
   if ending == :completed and holds_up { :held_up } else { :inconclusive }
 }
 
@@ -298,8 +312,13 @@ pub fn Monitor.over_at(self) -> Moment {
 pub spec fn Monitor.has_heard(self, earlier: Monitor, report: Report, now: Moment) -> Bool {
   opaque
   is_denial = report.server == @target and report.drill != @drill_id and now <= @ends_at
-  is_inside = report.since is some(since) and since > @started_at
-  span: Span = if now > @ends_at { :past_end } else if is_inside { :inside } else { :across_start }
+  since = report.since else @started_at
+  span: Span = if now <= @ends_at {
+    if since > @started_at { :inside } else { :across_start }
+  } else {
+    if since > @ends_at { :past_end } else { :across_end }
+  }
+
   speaks_for = if is_denial {
     @started_at
   } else if report.measured_at <= @ends_at < now {
@@ -367,8 +386,12 @@ pub fn Monitor.hear(edit self, report: Report, now: Moment) {
 }
 
 fn Monitor.span_of(self, report: Report, now: Moment) -> Span {
-  if now > @ends_at { return :past_end }
-  if report.since is some(since) and since > @started_at { :inside } else { :across_start }
+  since = report.since else @started_at
+  if now > @ends_at {
+    return if since > @ends_at { :past_end } else { :across_end }
+  }
+
+  if since > @started_at { :inside } else { :across_start }
 }
 
 // A drill that's already over keeps its own ending.

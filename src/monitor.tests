@@ -173,4 +173,13 @@ test "a task is proven just if it's within its tolerance with and without its fi
   expect (monitor.verdict_at(start + 35s) is :held_up) == is_within
 }
 
+test "successes from after a drill don't make up for failures in its last seconds" {
+  var monitor = begin(32s)
+  monitor.repeat([from_target(), from_web(Tally { succeeded: 5 })], 30)
+  monitor.repeat([from_web(Tally { failed: 2 })], 35, first: 35)
+  monitor.repeat([from_web(good), from_target()], 40, first: 40)
+  expect monitor.ending(start + 40s) == :completed
+    and monitor.verdict_at(start + 40s) is :inconclusive
+}
+
 expect begin().ending(start - 1h) == :interrupted
