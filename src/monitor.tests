@@ -61,6 +61,21 @@ test "a late collapse isn't hidden by a good start, even if it's reported after 
   expect monitor.ending(now) == :task_suffered and monitor.verdict_at(now) is :suffered
 }
 
+test "twelve failures in two reports end a drill, whenever they come" {
+  second = each(135, 140, 145)
+  var monitor = begin(300s)
+  monitor.repeat([from_target(), from_web(good)], second - 5)
+  for (at, failed) in [(second, 8), (second + 5, 4)] {
+    monitor.repeat(
+      [from_target(), from_web(Tally { succeeded: 100 - failed, failed })],
+      at,
+      first: at,
+    )
+  }
+
+  expect monitor.ending(start + 1s * (second + 5)) == :task_suffered
+}
+
 test "a trickle of failures adds up" {
   var monitor = begin()
   for second in [1, 14, 15, 29, 30] {
