@@ -76,6 +76,28 @@ test "twelve failures in two reports end a drill, whenever they come" {
   expect monitor.ending(start + 1s * (second + 5)) == :task_suffered
 }
 
+type Gap = Int where 0 <= it <= 9
+type Failures = Int where 0 <= it <= 8
+type Steps = List<(Gap, Failures)> where it.size <= 25
+
+test "a drill ends just when the last 15 seconds have too many failures" (steps: Steps) {
+  // So good a start keeps the whole drill within its tolerance.
+  var monitor = begin(300s), second = 20, heard: List<(Int, Int)> = [(10, 0), (15, 0), (20, 0)]
+  monitor.repeat([from_target(), from_web(Tally { succeeded: 100_000 })], 5)
+  monitor.repeat([from_target(), from_web(good)], 20, first: 10)
+  for (gap, failed) in steps {
+    second += gap
+    heard.push((second, failed))
+    tally = Tally { succeeded: 100 - failed, failed }
+    monitor.repeat([from_target(), from_web(tally)], second, first: second)
+
+    recent = heard.filter(((at, _)) => at > second - 15)
+    is_too_many = recent.sum(((_, count)) => count) > 2 * recent.size + 2
+    expect (monitor.ending(start + 1s * second) == :task_suffered) == is_too_many
+    if is_too_many { break }
+  }
+}
+
 test "a trickle of failures adds up" {
   var monitor = begin()
   for second in [1, 14, 15, 29, 30] {
