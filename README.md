@@ -102,7 +102,7 @@ One that scores 0 doesn't run, and none runs twice within an hour.
 |-|-|
 | `completed` | Its time is up, and every server and task has been reported on since. A server's report has to have been measured since, too |
 | `partial` | The same, but its lease ran out on the way, or a report from the drilled server didn't name it. Reports in its first and last second are excused. It may run again in an hour |
-| `task_suffered` * | A task has over two more failures than its baseline plus its tolerance would give, in the whole drill or in a window of 15 seconds |
+| `task_suffered` * | A task has over two more failures than its baseline plus its tolerance would give, in the whole drill or in the 15 seconds up to any report of its attempts, to within a second |
 | `server_unhealthy` * | Any server behind its tasks says so |
 | `reports_missing` * | 15 seconds pass with no report from one of the enrolled servers behind its tasks, no attempt at one of the tasks, or no word from the drilled server that it's applying the fault |
 | `stopped` * | A person stopped it |
@@ -154,7 +154,8 @@ Finding which server a key is for is only tested.
 
 **Proved of the functions that decide:**
 - (5) Against a valid baseline, a task suffers if a third of 20 or more attempts fail. It never does
-  if it fares no worse than before. The exact thresholds, and adding up the baseline, are only tested.
+  if it fares no worse than before. The exact thresholds, and adding up the baseline and the last
+  15 seconds, are only tested.
 - (7) A row of the map only shows a result as proven if it passed, is at most 30 days old, and isn't
   marked as changed.
 - (9) The obstacle is `server_silent` only if an enrolled server behind the drill's own tasks hasn't

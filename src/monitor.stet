@@ -6,12 +6,10 @@ import ./catalog { ServerId, Tolerance }
 import ./drill { Comparison, Ending, Verdict }
 import ./health { Report, silence_limit }
 import ./names { Name }
-import ./success { Tally }
+import ./recent { Recent }
+import ./success { Tally, is_sum }
 
 const max_lease = 10s
-
-// Failures are also judged over windows this long, or a good start would hide a late collapse.
-const latest_window = 15s
 
 // Reports and leases take time to arrive, so an agent's idea of when a drill begins and ends may be
 // this far from ours.
@@ -23,15 +21,16 @@ pub data Baseline { before: Tally, tolerance: Tolerance, heard_at: Moment }
 pub data Watch {
   baseline: Baseline,
   heard_at: Moment,
-  latest_since: Moment,
   during: Tally = Tally {},
   under_fault: Tally = Tally {},  // the part of `during` that can't be from before the drill
   closing: Tally = Tally {},      // reported after the drill, but partly from its last seconds
-  latest: Tally = Tally {},
+
+  // Failures are also judged over the last 15 seconds, or a good start would hide a late collapse.
+  recent: Recent,
 }
 
-pub fn Watch.new(baseline: Baseline, now: Moment) -> Watch {
-  Watch { baseline, heard_at: baseline.heard_at, latest_since: now }
+pub fn Watch.new(baseline: Baseline) -> Watch {
+  Watch { baseline, heard_at: baseline.heard_at, recent: Recent() }
 }
 
 // Which time a report's attempts are from, compared with the drill's.
@@ -42,13 +41,8 @@ fn Watch.add(edit self, tally: Tally, now: Moment, span: Span) {
 
   if tally.attempts() == 0 { return }
 
-  if now >= @latest_since + latest_window {
-    @latest = Tally {}
-    @latest_since = now
-  }
-
   @heard_at = now
-  @latest = @latest.plus(tally)
+  @recent.add(tally, now)
 
   // A report that reaches outside the drill can still fail it, but can't make it pass.
   if span is :across_start | :inside { @during = @during.plus(tally) }
@@ -69,15 +63,7 @@ pub spec fn Watch.has_counted(self, earlier: Watch, tally: Tally, now: Moment, s
     )
     and is_sum(@closing, earlier.closing, if span is :across_end { tally } else { Tally {} })
     and is_sum(@under_fault, earlier.under_fault, if span is :inside { tally } else { Tally {} })
-    and if now < earlier.latest_since + 15s {
-      is_sum(@latest, earlier.latest, tally) and @latest_since == earlier.latest_since
-    } else {
-      @latest == tally and @latest_since == now
-    }
-}
-
-spec fn is_sum(sum: Tally, one: Tally, other: Tally) -> Bool {
-  sum.succeeded == one.succeeded + other.succeeded and sum.failed == one.failed + other.failed
+    and @recent.has_counted(earlier.recent, tally, now)
 }
 
 // The task had enough attempts under the fault, and fared about as well as before.
@@ -93,10 +79,10 @@ pub spec fn Watch.has_held_up(self) -> Bool {
 
 pub fn Watch.suffers(self) -> Bool {
   claim if success.suffers(@baseline.before, @during, @baseline.tolerance) { result }
-  claim if success.suffers(@baseline.before, @latest, @baseline.tolerance) { result }
+  claim if success.suffers(@baseline.before, @recent.total(), @baseline.tolerance) { result }
 
   Baseline { before, tolerance, heard_at: _ } = @baseline
-  success.suffers(before, @during, tolerance) or success.suffers(before, @latest, tolerance)
+  success.suffers(before, @during, tolerance) or success.suffers(before, @recent.total(), tolerance)
 }
 
 fn Watch.verdict(self, ending: Ending?) -> Verdict {
@@ -206,7 +192,7 @@ pub fn Monitor.new(
   claim result.started_at == now and result.ends_at == ends_at and result.leased_until == now
   claim every server: ServerId { result.heard_from(server) == servers.get(server) }
   claim every task: Name {
-    result.watch(task) == baselines.get(task).map(baseline => Watch(baseline, now))
+    result.watch(task) == baselines.get(task).map(baseline => Watch(baseline))
   }
 
   var roster = Roster { servers: Map(), tasks: Map() }
@@ -219,7 +205,7 @@ pub fn Monitor.new(
   var watches = List<Watch>()
   for name, baseline in baselines {
     roster.tasks[name] = watches.size
-    watches.push(Watch(baseline, now))
+    watches.push(Watch(baseline))
   }
 
   Monitor {
@@ -473,7 +459,13 @@ pub fn Monitor.comparisons(self, ending: Ending?) -> List<Comparison> {
 
   @roster.tasks.map((task, at) => {
     watch = @watches[at]
-    Watch { baseline, during, latest, .. } = watch
-    Comparison { task, before: baseline.before, during, latest, verdict: watch.verdict(ending) }
+    Watch { baseline, during, recent, .. } = watch
+    Comparison {
+      task,
+      before: baseline.before,
+      during,
+      latest: recent.total(),
+      verdict: watch.verdict(ending),
+    }
   })
 }

@@ -18,6 +18,10 @@ pub fn Tally.plus(self, other: Tally) -> Tally {
   Tally { succeeded: @succeeded + other.succeeded, failed: @failed + other.failed }
 }
 
+pub spec fn is_sum(sum: Tally, one: Tally, other: Tally) -> Bool {
+  sum.succeeded == one.succeeded + other.succeeded and sum.failed == one.failed + other.failed
+}
+
 // Whether the task works well enough, and is used enough, to compare a drill with.
 pub fn Tally.is_baseline(self) -> Bool {
   @attempts() >= min_attempts and @succeeded * 10 >= @attempts() * 9
