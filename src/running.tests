@@ -145,6 +145,21 @@ test "a restart ends a drill, and its task still gets its rest" {
   })
 }
 
+test "a task that moves to another component still gets its rest" {
+  with_server(() => {
+    var fleet = Fleet.drilling()
+    fleet.run(35s)
+    expect fleet.owner.put("/tasks/renew", task_json(["web"])).status() == 200
+    fleet.approve("web", "missing")
+    fleet.run(15s)
+    expect fleet.faults().is_empty() and fleet.obstacle("web", "missing") == "task_resting"
+
+    wait(10m)
+    fleet.run(15s)
+    expect fleet.faults() == ["web/a missing"]
+  })
+}
+
 test "moving the clock either way doesn't lengthen a drill" {
   with_server(() => {
     var fleet = Fleet.drilling()
