@@ -50,6 +50,12 @@ pub DrillIndexes is store.Indexes<Name, Drill> {
   fn add_keys(edit self, _component: Name, drill: Drill) { @id.add_unique(drill.id) }
 }
 
+pub data OutcomeIndexes { ended_at: store.Index<Moment> }
+
+pub OutcomeIndexes is store.Indexes<Text, Outcome> {
+  fn add_keys(edit self, _id: Text, outcome: Outcome) { @ended_at.add(outcome.ended_at) }
+}
+
 // An open drill's monitor, and the components whose servers' reports it needs.
 pub data Watched { components: Frozen<Set<Name>>, monitor: Monitor }
 
@@ -67,7 +73,8 @@ pub type State {
   pub tasks: store.Table<Name, Task, store.InMemory, TaskIndexes> = store.Table(),
   pub agents: store.Table<ServerId, Agent, store.InMemory, AgentIndexes> = store.Table(),
   pub coverage: store.Table<Name, Coverage> = store.Table(),  // by task
-  pub history: store.Table<Text, Outcome> = store.Table(),    // by drill id
+  // by drill id
+  pub history: store.Table<Text, Outcome, store.InMemory, OutcomeIndexes> = store.Table(),
 
   // By component, since each has at most one.
   pub open_drills: store.Table<Name, Drill, store.InMemory, DrillIndexes> = store.Table(),
@@ -130,6 +137,16 @@ pub fn State.has_drilled_since(self, component: Name, fault: Fault, since: Momen
 
 pub fn State.is_resting(self, component: Name, now: Moment) -> Bool {
   Fault.all.any(fault => @has_drilled_since(component, fault, now - rest_after_drill))
+}
+
+// The tasks of the drills that have just ended, whatever components they now depend on.
+pub fn State.resting_tasks(self, now: Moment) -> Set<Name> {
+  var names = Set<Name>()
+  for row in @history.all_by(it => it.ended_at).after(now - rest_after_drill).through(now) {
+    names.extend(row.value().drill.tasks)
+  }
+
+  names
 }
 
 pub State is saved_state.Stored {
@@ -223,7 +240,13 @@ pub State is saved_state.Stored {
         }))
     })
 
-    tx.guard_rule("a task has one drill at a time, and a rest after it", is_alone)
+    have_rested = open_drills.all_changes(before.open_drills, (name, _, drill) => {
+      if drill is none { return true }
+      resting = after.resting_tasks(tx.now)
+      not after.tasks_using(name).any(((task, _)) => resting.has(task))
+    })
+
+    tx.guard_rule("a task has one drill at a time, and a rest after it", is_alone and have_rested)
 
     tasks_are_fixed = tasks.all_changes(before.tasks, (_, _, changed) => {
       task = changed else return true

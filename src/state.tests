@@ -132,6 +132,20 @@ test "a task has one drill at a time, and a rest after it" {
   expect broken_by_start(state => state.last_drilled.put(("web", "missing"), now - 1m)) == rule
 }
 
+test "a task rests for ten minutes, even after a drill on a component that it no longer lists" {
+  (task, ago, is_resting) = each(("file", 599s, true), ("file", 600s, false), ("pay", 1s, false))
+  outcome = Outcome {
+    component: "gone",
+    drill: Drill { ..drill(), id: "d0", tasks: [task] },
+    ending: :completed,
+    ended_at: now - ago,
+    comparisons: [],
+  }
+
+  expect broken_by_start(state => state.history.put("d0", outcome))
+    == if is_resting { "a task has one drill at a time, and a rest after it" } else { "" }
+}
+
 fn drilling_portal() -> State {
   var state = approved_portal()
   state.open_drills.put("db", drill())
