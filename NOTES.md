@@ -41,6 +41,7 @@ None.
   healthy, or its agent is removed.
 - A server's 15 seconds to report in a drill run from its last report, even one from before the
   drill, or else from its enrollment. So a new agent that's slow to start ends the drill as `reports_missing`.
+- A task keeps its ten minutes' rest even if it moves to other components, or is listed again.
 - One task that's too quiet for a baseline holds back every drill on its components.
 - A drill that can't start yet doesn't reserve its tasks, so smaller ones may go before it.
 - A drill whose fault has lapsed goes on to its end. It can still find a weakness, but proves nothing.

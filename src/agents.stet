@@ -77,6 +77,11 @@ fn dismiss(edit state: State, edit tx: Tx, server: ServerId) {
 
 pub fn dismiss_all(edit state: State, edit tx: Tx, component: Name) {
   claim running.only_ends_drills(old state, state, tx.now)
+  claim every server: ServerId {
+    (state.agents.row(server) is none and state.pulses.row(server) is none)
+      or (state.agents.row(server) == (old state).agents.row(server)
+        and state.pulses.row(server) == (old state).pulses.row(server))
+  }
 
   for server in state.agents.all().under(component).keys() { dismiss(edit state, edit tx, server) }
 }

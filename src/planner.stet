@@ -109,6 +109,7 @@ pub fn plan(state: State, component: Name, fault: Fault, now: Moment) -> Plan {
   components = components_behind(tasks)
   if components.any(name => state.open_drills.has(name)) { fail Obstacle.task_in_drill }
   if components.any(name => state.is_resting(name, now)) { fail Obstacle.task_resting }
+  if state.has_resting_task(component, now) { fail Obstacle.task_resting }
 
   Heard { healthy: servers, has_stale } = reporting_servers(state, components, now)
   if not can_spare_one(state, component, servers) { fail Obstacle.no_spare_capacity }

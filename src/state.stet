@@ -139,14 +139,14 @@ pub fn State.is_resting(self, component: Name, now: Moment) -> Bool {
   Fault.all.any(fault => @has_drilled_since(component, fault, now - rest_after_drill))
 }
 
-// The tasks of the drills that have just ended, whatever components they now depend on.
-pub fn State.resting_tasks(self, now: Moment) -> Set<Name> {
-  var names = Set<Name>()
+// Whether one of the component's tasks has just had a drill, even on a component that it has left.
+pub fn State.has_resting_task(self, component: Name, now: Moment) -> Bool {
+  var resting = Set<Name>()
   for row in @history.all_by(it => it.ended_at).after(now - rest_after_drill).through(now) {
-    names.extend(row.value().drill.tasks)
+    resting.extend(row.value().drill.tasks)
   }
 
-  names
+  @tasks.all_with_key(it => it.component, component).keys().any(name => resting.has(name))
 }
 
 pub State is saved_state.Stored {
@@ -241,9 +241,7 @@ pub State is saved_state.Stored {
     })
 
     have_rested = open_drills.all_changes(before.open_drills, (name, _, drill) => {
-      if drill is none { return true }
-      resting = after.resting_tasks(tx.now)
-      not after.tasks_using(name).any(((task, _)) => resting.has(task))
+      drill is none or not after.has_resting_task(name, tx.now)
     })
 
     tx.guard_rule("a task has one drill at a time, and a rest after it", is_alone and have_rested)
