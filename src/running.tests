@@ -168,6 +168,15 @@ test "moving the clock either way doesn't lengthen a drill" {
   })
 }
 
+test "a clock that's set back ends a drill, even if it has caught up by the next poll" {
+  with_server(() => {
+    var fleet = Fleet.drilling()
+    move_clock(-4s)
+    fleet.run(5s)
+    expect fleet.faults().is_empty() and fleet.last_ending() == "interrupted"
+  })
+}
+
 test "a drill ends when anything that it was planned on changes" {
   with_server(() => {
     var fleet = Fleet.drilling()
