@@ -177,6 +177,25 @@ test "a clock that's set back ends a drill, even if it has caught up by the next
   })
 }
 
+type StepMs = Int where 0 <= it <= 4_900
+
+test "no steps back of the clock add over a second to a drill" (steps: [StepMs; 8]) {
+  set_time_limit(120s)
+  with_server(() => {
+    var fleet = Fleet.drilling()
+    for round, step in steps {
+      move_clock(-1ms * step)
+      fleet.report_all()
+      reply = fleet.poll("db/a")
+      if reply.json_at("drill") == "null" { break }
+
+      elapsed = 5s * (round + 1)
+      expect elapsed + 1ms * reply.int_at("drill.lease_ms") <= 31s
+      wait(5s)
+    }
+  })
+}
+
 test "a drill ends when anything that it was planned on changes" {
   with_server(() => {
     var fleet = Fleet.drilling()
