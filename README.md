@@ -106,7 +106,7 @@ One that scores 0 doesn't run, and none runs twice within an hour.
 | `server_unhealthy` * | Any server behind its tasks says so |
 | `reports_missing` * | 15 seconds pass with no report from one of the enrolled servers behind its tasks, no attempt at one of the tasks, or no word from the drilled server that it's applying the fault |
 | `stopped` * | A person stopped it |
-| `interrupted` * | This service restarted, or its clock was set back |
+| `interrupted` * | This service restarted, or its clock was set back by a second or more in all |
 | `portal_changed` | Its approval or its tasks changed, a component behind them did, or its approver or one of their agents was removed |
 
 **The map.** A task is `proven` by a completed drill in which it had 20 attempts and stayed within

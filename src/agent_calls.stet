@@ -162,7 +162,8 @@ fn poll(caller: SignedIn<Text>, request: Request) -> Response {
     }
 
     server = access.server(state, tx.user_id)
-    http.json_of(200, take_poll(edit state, edit tx, server, stopped, is_time_paused(tx.now)))
+    is_clock_set_back = is_time_paused(tx.now) or has_lost_time(state, server.0)
+    http.json_of(200, take_poll(edit state, edit tx, server, stopped, is_clock_set_back))
   })
 }
 
@@ -171,7 +172,7 @@ fn take_poll(
   edit tx: Tx,
   server: ServerId,
   stopped: [Text],
-  is_paused: Bool,
+  is_clock_set_back: Bool,
 ) -> PollReply {
   claim if result.drill is some(order) and (old state).monitors_match_drills() {
     order.is_allowed(state, server, tx.now)
@@ -180,7 +181,7 @@ fn take_poll(
   claim if (old state).monitors_match_drills() { state.monitors_match_drills() }
   claim drills_start_safely(old state, state, tx.now)
   claim results_are_earned(old state, state, tx.now)
-  claim if is_paused { result.drill is none }
+  claim if is_clock_set_back { result.drill is none }
 
   // A drill that's over, or whose stop couldn't be saved, gives no more leases.
   claim if (old state).open_drills.row(server.0) is some(drill) {
@@ -190,7 +191,7 @@ fn take_poll(
   }
 
   running.hear_stops(edit state, stopped, tx.now)
-  if is_paused {
+  if is_clock_set_back {
     running.end(edit state, edit tx, server.0, :interrupted)
   } else if state.open_drills.has(server.0) {
     running.end_if_over(edit state, edit tx, server.0)
@@ -219,6 +220,17 @@ spec fn Order.is_allowed(self, state: State, server: ServerId, now: Moment) -> B
 // If the clock is set back by up to a minute, the store's time stands still until it catches up. A
 // drill would then neither expire nor notice missing reports.
 fn is_time_paused(store_time: Moment) -> Bool { Clock.now() < store_time - 1s }
+
+// Whether the clock has been set back by a second in all since the component's drill began. It may
+// have caught up between two polls, but the drill would still last that much longer.
+fn has_lost_time(state: State, component: Name) -> Bool {
+  (began, started_at) =
+    state.monitors.read(component, it => (it.began, it.monitor.started_at)) else return false
+
+  // In this order, a delay between the two readings can't look like a step back.
+  elapsed = Clock.monotonic() - began
+  Clock.now() <= started_at + elapsed - 1s
+}
 
 fn order_for(edit state: State, server: ServerId, now: Moment) -> Order? {
   claim if (old state).monitors_match_drills() { state.monitors_match_drills() }

@@ -35,7 +35,8 @@ pub fn try_start(edit state: State, edit tx: Tx, target: ServerId) {
   servers = last_heard(state, plan.servers + [target])
   monitor = Monitor(drill.id, target, servers, plan.baselines, tx.now, plan.ends_at)
   tx.log_after_commit("drill {drill.id} started on {component}/{server}: {drill.fault}")
-  state.monitors.put(component, Watched { components: Frozen.of(plan.components), monitor })
+  watched = Watched { components: Frozen.of(plan.components), monitor, began: Clock.monotonic() }
+  state.monitors.put(component, watched)
   state.open_drills.insert(component, drill)
 }
 

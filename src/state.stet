@@ -56,8 +56,9 @@ pub OutcomeIndexes is store.Indexes<Text, Outcome> {
   fn add_keys(edit self, _id: Text, outcome: Outcome) { @ended_at.add(outcome.ended_at) }
 }
 
-// An open drill's monitor, and the components whose servers' reports it needs.
-pub data Watched { components: Frozen<Set<Name>>, monitor: Monitor }
+// An open drill's monitor, and the components whose servers' reports it needs. `began` is the
+// drill's start by a clock that nobody can set.
+pub data Watched { components: Frozen<Set<Name>>, monitor: Monitor, began: MonotonicTime }
 
 pub data WatchedIndexes { over_at: store.Due }
 
