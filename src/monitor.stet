@@ -26,12 +26,10 @@ pub data Watch {
   closing: Tally = Tally {},      // reported after the drill, but partly from its last seconds
 
   // Failures are also judged over the last 15 seconds, or a good start would hide a late collapse.
-  recent: Recent,
+  recent: Recent = Recent {},
 }
 
-pub fn Watch.new(baseline: Baseline) -> Watch {
-  Watch { baseline, heard_at: baseline.heard_at, recent: Recent() }
-}
+pub fn Watch.new(baseline: Baseline) -> Watch { Watch { baseline, heard_at: baseline.heard_at } }
 
 // Which time a report's attempts are from, compared with the drill's.
 pub type Span = across_start | inside | across_end | past_end
