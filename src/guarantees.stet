@@ -173,7 +173,7 @@ pub spec fn drills_start_safely(before: State, after: State, now: Moment) -> Boo
 }
 
 // A drill starts out watching every enrolled server behind its tasks. While it's going, it adds
-// each one that's enrolled there, and no other.
+// each one that's enrolled there, from that moment, and no other.
 spec fn drills_watch_new_agents(before: State, after: State, now: Moment) -> Bool {
   every name: Name {
     if before.open_drills.row(name) is not none
@@ -184,7 +184,10 @@ spec fn drills_watch_new_agents(before: State, after: State, now: Moment) -> Boo
         is_new =
           after.is_enrolled_in(watched.components, server) and before.agents.row(server) is none
         (watched.monitor.heard_from(server) is not none)
-          == (is_new or was.monitor.heard_from(server) is not none)
+            == (is_new or was.monitor.heard_from(server) is not none)
+          and if is_new and was.monitor.heard_from(server) is none {
+            watched.monitor.heard_from(server) == now
+          }
       }
     }
   }

@@ -352,7 +352,7 @@ pub spec fn has_joined(
   identical(watched.components, was.components)
     and watched.monitor.extends(was.monitor)
     and every other: ServerId {
-      (watched.monitor.heard_from(other) is not none)
-        == (other == server or was.monitor.heard_from(other) is not none)
+      watched.monitor.heard_from(other)
+        == (was.monitor.heard_from(other) else if other == server { some(now) } else { none })
     }
 }
