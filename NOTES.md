@@ -2,7 +2,28 @@
 
 ## Open questions about the spec
 
-None.
+1. **Should a bad report count even when it's overtaken, or over 10 seconds old?** It's ignored, so
+   a drill can prove a task though such a report said "unhealthy" with 500 failures. An agent that
+   follows README.md loses no counts this way. The alternative is to end the drill on one.
+2. **Can agents' clocks be required to be right within a second?** They may be 10 seconds off, so a
+   delay can't always be told from a wrong clock. If the drilled server drops the fault in the last
+   seconds, and its report of that arrives after the end, the drill still completes. The alternative
+   is to call it `partial`, which would do the same to drills on any server with a slow clock.
+3. **Should operators be able to remove a task, and should quotas be per agency?** Any agency can
+   list a task on another's component. That ends its drill, and with no attempts blocks all later
+   ones, and only that agency can remove it. One agency can also fill the portal's quotas.
+4. **Should a later doubt outdate a proven result?** If a task's attempts stop altogether in a later
+   drill of the same fault, the map still shows it as proven. Nor does a weakness survive its
+   component being taken off the task and put back: it's then `untested`.
+5. **Should a drill that keeps proving nothing give up?** A task with enough attempts for a baseline,
+   but under 20 in a drill, is drilled every hour for as long as the approval stands.
+6. **Should removing a person revoke the agents' keys that they were shown?** They keep working, so
+   a leaver who kept one can forge reports. Revoking them would silence those servers until they're
+   enrolled again. No route removes an operator, either.
+7. **Should enrolling a server end a drill as `portal_changed`?** The drill goes on, and a new agent
+   that's slow to start costs its approval, which may be another agency's.
+8. **Should an operator be able to clear a rest?** If the clock jumps days ahead during a drill and
+   is then put right, its tasks get no drill until that date comes.
 
 ## Rules that must always hold
 
@@ -48,7 +69,7 @@ None.
 - A drill that neither proves nor hurts a task leaves that task's result as it was.
 - A report that comes just after a drill can fail it, but its attempts don't help it pass. Each
   agent's first report is shown in `during`, but doesn't count toward the 20 attempts. Nor does one
-  that follows a report measured before the drill.
+  that follows a report which was measured before the drill.
 - Within 15 seconds of a drill's end, each server has to send a report that it measured after that.
   Otherwise the drill ends as `reports_missing`.
 - A report's counts for a task that doesn't depend on the agent's component are ignored, and the

@@ -11,7 +11,8 @@ keeps a map of what's proven. The agent isn't included: its protocol is below.
     OPERATOR_NAME=operator OPERATOR_PASSWORD='a long first password' tmp/main
 
 It listens on `HOST`:`PORT` (127.0.0.1:8080), and keeps its data in `DATA` (data/). Once it's
-deployed, `HOSTS` lists the names that it answers to. This runs a first drill:
+deployed, `HOSTS` lists the names that it answers to. Each report and poll logs a line to
+standard error, which is about 4 MB a day for each agent, so rotate the log. This runs a first drill:
 
 ```sh
 call() { curl -s -X "$2" "127.0.0.1:8080$3" -H "Authorization: Bearer $1" ${4:+--json "$4"}; echo; }
@@ -70,7 +71,8 @@ components, 1,000 tasks and 5,000 agents, and a task 50 components and 100 prote
 
 Its key is a bearer token, and `GET /agent` says which server that's for. Every 5 seconds:
 
-1. `POST /agent/report`, and send it again if it gets no answer or a 5xx. It has:
+1. `POST /agent/report`, and send it again if it gets no answer or a 5xx. Send one at a time, in
+   order. If one is refused as `stale_report`, add its counts to the next. It has:
    - `measured_at`, which is later than in the last report, and within 10 seconds of now.
    - `healthy`: whether the server is well, apart from any fault that the agent is applying.
    - `drill`: the id of the drill that it's applying, if any.
@@ -110,9 +112,10 @@ One that scores 0 doesn't run, and none runs twice within an hour.
 | `portal_changed` | Its approval or its tasks changed, a component behind them did, or its approver or one of their agents was removed |
 
 **The map.** A task is `proven` by a completed drill in which it had 20 attempts and stayed within
-its tolerance, both with and without the reports that may count attempts from before
-the drill, and those that cover its last seconds and arrive after it. That's `outdated` after 30 days, or when the task's tolerance, its list of components
-or any of those components changes. A task that suffered is `weak` until a later drill proves it.
+its tolerance. Reports that reach across the drill's start or end don't count toward the 20, and it
+has to be within its tolerance both with and without them. That's `outdated` after 30 days, or when
+the task's tolerance, its list of components or any of those components changes. A task that
+suffered is `weak` until a later drill proves it, or it stops depending on that component.
 
 ## What's proved, and what's tested
 
@@ -134,9 +137,8 @@ tables and the time zones, and go by this service's clock.
 - (6) A drill starts only on a healthy server of a component that has some to spare, and leaves it as
   many others as it needs. Healthy means enrolled, and reported as such in the last 15 seconds.
 - (7) A passing result comes only from a drill that ran to its end, whose lease never ran out, and
-  whose server didn't deny the fault between its first and last second. Every server has sent a
-  report that it measured after the end. The task had 20 attempts, with at least 80% success, in
-  reports that arrived in the drill and follow one that was measured in it. A change to the task's tolerance, its list of components
+  whose server didn't deny the fault between its first and last second. The task had 20 attempts
+  from within it, with at least 80% success. A change to the task's tolerance, its list of components
   or any of those components ends its drill, and marks all its results as changed.
 - (8) A drill starts only if every enrolled server behind its tasks has last reported healthy, in the
   last 15 seconds. That a restart forgets earlier reports is only tested.
@@ -151,6 +153,9 @@ Finding which server a key is for is only tested.
 - (5) A report is taken unless it's over 10 seconds off, or no newer than the last. It then reaches
   every drill on a task that depends on its server. Its counts go once to their own tasks, and it
   doesn't pass for word from any other server or task.
+- (7) Attempts count as from within a drill only if they arrive by its end, and the server's report
+  before was both measured and heard after its start. A report counts as its server's word on the
+  drill's last seconds only if it was measured after its end.
 
 **Proved of the functions that decide:**
 - (5) Against a valid baseline, a task suffers if a third of 20 or more attempts fail. It never does
@@ -169,11 +174,13 @@ between drills, and that the history is never rewritten.
 - That drills do start, their order, and that their endings are recorded and withdraw approvals.
 - That a stop ends a drill, even if the disk takes no writes, and that a clock set back does too.
 - One drill's leases and outcome, against a plain model, with generated lapses and interruptions.
+- That delayed reports neither hide a collapse nor keep a busy task from being proven.
 - Sign-in, who may call each route, and that only operators can tell who has an account.
 - Behavior under races, crashes and a failing disk.
-- That the largest portal that the quotas allow keeps up with its agents on four cores. It takes
-  about 80 MB, as measured by hand. If every component is bidding while some agent has yet to
-  report, a round of polls takes its full 5 seconds.
+- That the largest portal that the quotas allow gets through a drill. As measured by hand on four
+  cores, it takes about 80 MB, or 140 MB with a full map, besides its history. A round of reports
+  takes 1 to 4 seconds, and a round of polls about 1. If every component is bidding, the polls take
+  3 to 5 seconds, or up to 7 while some agent has yet to report, so the agents then fall behind.
 
-Nothing here can check that an agent obeys its lease or reports truthfully, or that the agencies'
-lists are complete.
+Nothing here can check that an agent obeys its lease, reports truthfully or has its clock exactly
+right, or that the agencies' lists are complete.

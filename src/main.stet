@@ -2,7 +2,8 @@
 // begin to suffer. NOTES.md lists the rules that must always hold, and these enforce them:
 // - Approval, protected dates, one drill for each task, spare capacity, and which silent servers to
 //   wait for: planner.stet decides, with calendar.stet.
-// - Expiry, and bad or missing reports: monitor.stet, through the routes in agent_calls.stet.
+// - Expiry, and bad or missing reports: monitor.stet and recent.stet, through the routes in
+//   agent_calls.stet.
 // - What counts as proven: success.stet, monitor.stet and coverage.stet.
 // `State.rules` holds every route to them, in the terms of guarantees.stet.
 
