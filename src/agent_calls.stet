@@ -71,10 +71,12 @@ fn take_report(edit state: State, server: ServerId, form: ReportForm, now: Momen
   claim if succeeds and not result.is_repeat {
     state.pulses.row(server) is some(pulse)
       and pulse.is_healthy == form.healthy
+      and pulse.measured_at == form.measured_at
       and pulse.heard_at == now
   }
 
   claim state.pulses.differs_only_at((old state).pulses, server)
+  claim running.monitors_continue(old state, state, now)
 
   // It reaches every drill that affects a task which depends on this server.
   claim if succeeds and not result.is_repeat and (old state).monitors_match_drills() {
@@ -98,7 +100,7 @@ fn take_report(edit state: State, server: ServerId, form: ReportForm, now: Momen
   }
 
   heard = form.as_report(state, server)
-  record(edit state, heard, form.measured_at, now)
+  record(edit state, heard, now)
   running.hear(edit state, heard, now)
   Receipt { ignored_tasks: form.tasks.keys().filter(name => not heard.tasks.has(name)) }
 }
@@ -133,8 +135,9 @@ fn ReportForm.as_report(self, state: State, server: ServerId) -> Report {
   Report { server, is_healthy: @healthy, measured_at: @measured_at, drill: @drill, since, tasks }
 }
 
-fn record(edit state: State, heard: Report, measured_at: Moment, now: Moment) {
-  state.pulses.put(heard.server, Pulse { is_healthy: heard.is_healthy, measured_at, heard_at: now })
+fn record(edit state: State, heard: Report, now: Moment) {
+  pulse = Pulse { is_healthy: heard.is_healthy, measured_at: heard.measured_at, heard_at: now }
+  state.pulses.put(heard.server, pulse)
   for name, tally in heard.tasks {
     var traffic = state.traffic.get(name) else Traffic()
     traffic.add(tally, now)

@@ -74,7 +74,8 @@ pub type State {
   pub tasks: store.Table<Name, Task, store.InMemory, TaskIndexes> = store.Table(),
   pub agents: store.Table<ServerId, Agent, store.InMemory, AgentIndexes> = store.Table(),
   pub coverage: store.Table<Name, Coverage> = store.Table(),  // by task
-  // by drill id
+
+  // By drill id.
   pub history: store.Table<Text, Outcome, store.InMemory, OutcomeIndexes> = store.Table(),
 
   // By component, since each has at most one.
