@@ -2,28 +2,7 @@
 
 ## Open questions about the spec
 
-1. **Should a bad report count even when it's overtaken, or over 10 seconds old?** It's ignored, so
-   a drill can prove a task though such a report said "unhealthy" with 500 failures. An agent that
-   follows README.md loses no counts this way. The alternative is to end the drill on one.
-2. **Can agents' clocks be required to be right within a second?** They may be 10 seconds off, so a
-   delay can't always be told from a wrong clock. If the drilled server drops the fault in the last
-   seconds, and its report of that arrives after the end, the drill still completes. The alternative
-   is to call it `partial`, which would do the same to drills on any server with a slow clock.
-3. **Should operators be able to remove a task, and should quotas be per agency?** Any agency can
-   list a task on another's component. That ends its drill, and with no attempts blocks all later
-   ones, and only that agency can remove it. One agency can also fill the portal's quotas.
-4. **Should a later doubt outdate a proven result?** If a task's attempts stop altogether in a later
-   drill of the same fault, the map still shows it as proven. Nor does a weakness survive its
-   component being taken off the task and put back: it's then `untested`.
-5. **Should a drill that keeps proving nothing give up?** A task with enough attempts for a baseline,
-   but under 20 in a drill, is drilled every hour for as long as the approval stands.
-6. **Should removing a person revoke the agents' keys that they were shown?** They keep working, so
-   a leaver who kept one can forge reports. Revoking them would silence those servers until they're
-   enrolled again. No route removes an operator, either.
-7. **Should enrolling a server end a drill as `portal_changed`?** The drill goes on, and a new agent
-   that's slow to start costs its approval, which may be another agency's.
-8. **Should an operator be able to clear a rest?** If the clock jumps days ahead during a drill and
-   is then put right, its tasks get no drill until that date comes.
+None.
 
 ## Rules that must always hold
 
@@ -61,7 +40,8 @@
 - Waiting for a silent server costs no approval or result. It's over once the server reports
   healthy, or its agent is removed.
 - A server's 15 seconds to report in a drill run from its last report, even one from before the
-  drill, or else from its enrollment. So a new agent that's slow to start ends the drill as `reports_missing`.
+  drill, or else from its enrollment. So a new agent that's slow to start ends the drill as
+  `reports_missing`, and costs its approval, which may be another agency's.
 - A task keeps its ten minutes' rest even if it moves to other components, or is listed again.
 - One task that's too quiet for a baseline holds back every drill on its components.
 - A drill that can't start yet doesn't reserve its tasks, so smaller ones may go before it.
@@ -75,3 +55,14 @@
 - A report's counts for a task that doesn't depend on the agent's component are ignored, and the
   reply lists that task. A repeated or overtaken report is ignored, and the reply says so.
 - Health isn't saved. After a restart, baselines start again, and an interrupted drill has no counts.
+- Agents' clocks may be 10 seconds off, so a delay can't always be told from a wrong clock. If the
+  drilled server drops the fault in the last seconds, and its report of that arrives after the end,
+  the drill still completes.
+- Any agency can list a task on another's component, which ends its drill. Only that agency can
+  remove the task. Operators can't, since its protected dates would go with it.
+- Quotas are for the whole portal, so one agency can fill them.
+- A weakness goes when its component is taken off the task. If that's put back, it's `untested`.
+- A drill that proves nothing may run every hour for as long as its approval stands.
+- No route removes an operator or clears a rest. If the clock jumps days ahead during a drill and is
+  then put right, its tasks get no drill until that date comes.
+- Enrolling a new server doesn't end a drill, though replacing a server's key does.
