@@ -23,10 +23,23 @@ pub fn Fleet.new(reporter: Str = "web/a", successes: Int = 100) -> Fleet {
 // Returns a fleet that has just begun a slow drill of 30 seconds on db/a.
 pub fn Fleet.drilling() -> Fleet {
   var fleet = Fleet()
-  fleet.approve("db", "slow")
-  fleet.run(15s)
-  expect fleet.faults() == ["db/a slow"]
+  fleet.begin_drill()
   fleet
+}
+
+// Returns a smaller fleet, in which renew depends on db alone, and db/b reports its attempts.
+pub fn Fleet.db_only() -> Fleet {
+  var fleet = Fleet { owner: hire("ann", "motor"), successes: 50 }
+  fleet.add_component("db")
+  fleet.add_task("renew", ["db"], "db/b")
+  fleet
+}
+
+// Approves a slow drill of 30 seconds, and runs until db/a has had it for 5.
+pub fn Fleet.begin_drill(edit self) {
+  @approve("db", "slow")
+  @run(15s)
+  expect @faults() == ["db/a slow"]
 }
 
 pub fn Fleet.add_component(edit self, name: Str) {
