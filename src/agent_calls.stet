@@ -50,6 +50,7 @@ fn report(caller: SignedIn<Text>, request: Request, form: ReportForm) -> Respons
   stopped = UnsavedStops.all()
   database.write(request, rules.caller(caller).ignore_idempotency_key(), (state, tx) => {
     claim if succeeds { take_report returned _ }
+    claim if fails { take_report never called }  // since failing would undo what it did
     claim before take_report(_, server, _, now) {
       now == old tx.now
         and last access.server(caller_id: old tx.user_id) returned found
@@ -90,6 +91,9 @@ fn take_report(edit state: State, server: ServerId, form: ReportForm, now: Momen
       }
     }
   }
+
+  // Taken or not, word that the server is unhealthy ends the drills that watch it.
+  claim if not form.healthy { running.ends_drills_near(old state, state, server.0, now) }
 
   if not health.is_timely(form.measured_at, now) {
     fail error.bad_request("measured_at must be within 10 seconds of now", code: "stale_report")

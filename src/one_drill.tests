@@ -30,6 +30,9 @@ type Slips = List<Slip> where it.size <= 3
 table Blow     | ending: Str {
   failures     | "task_suffered"
   unhealthy    | "server_unhealthy"
+  overtaken    | "server_unhealthy"
+  too_old      | "server_unhealthy"
+  too_new      | "server_unhealthy"
   stop         | "stopped"
   unsaved_stop | "stopped"
   withdrawal   | "portal_changed"
@@ -76,11 +79,20 @@ fn Model.lease_seconds(edit self, now: Int) -> Int? {
   @leased_until - now
 }
 
+// Returns the reply's status.
+fn say_unhealthy(fleet: Fleet, clock_error: Duration) -> Int {
+  body = report_json(is_healthy: false, clock_error: clock_error)
+  fleet.agent("web/b").post("/agent/report", body).status()
+}
+
 fn strike(fleet: Fleet, blow: Blow, id: Str) {
   ann = fleet.owner
   match blow {
     :failures => fleet.report("web/a", succeeded: 0, failed: 500)
     :unhealthy => fleet.report("web/b", is_healthy: false)
+    :overtaken => expect say_unhealthy(fleet, -9s) == 200
+    :too_old => expect say_unhealthy(fleet, -1h) == 400
+    :too_new => expect say_unhealthy(fleet, 1h) == 400
     :stop => expect ann.post("/drills/{id}/stop", "").status() == 200
     :unsaved_stop => {
       set_disk_fault(:full)

@@ -337,6 +337,18 @@ pub spec fn has_reached(
   }
 }
 
+// Each drill that listens to the component, and was still going, is over and has proven nothing.
+pub spec fn ends_drills_near(before: State, after: State, component: Name, now: Moment) -> Bool {
+  every name: Name {
+    if before.monitors.row(name) is some(was)
+        and was.components.has(component)
+        and was.monitor.ending(now) is none {
+      after.monitors.row(name) is some(watched)
+        and watched.monitor.ending(now) is some(:server_unhealthy | :task_suffered)
+    }
+  }
+}
+
 // If the component has a drill that was still going, it watches this server as well.
 pub spec fn has_joined(
   before: State,
