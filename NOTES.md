@@ -16,6 +16,9 @@ None.
 8. No drill starts unless every enrolled server behind its tasks has last reported healthy, within
    the past 15 seconds.
 9. A silent server that's behind none of a drill's tasks doesn't hold it back.
+10. No drill goes on, or proves anything, once a server that it watches has told us during it that
+    it's unhealthy.
+11. No attempt is counted twice.
 
 ## Other rules that a user would notice
 
@@ -53,7 +56,11 @@ None.
 - Within 15 seconds of a drill's end, each server has to send a report that it measured after that.
   Otherwise the drill ends as `reports_missing`.
 - A report's counts for a task that doesn't depend on the agent's component are ignored, and the
-  reply lists that task. A repeated or overtaken report is ignored, and the reply says so.
+  reply lists that task.
+- The reply to a repeated, overtaken or stale report says so. Its counts are ignored, and it changes
+  neither its server's `condition` nor when that was last heard from, even if it ends a drill.
+- If a report that's taken says unhealthy, and its counts also make a task suffer, the ending is
+  `task_suffered`.
 - Health isn't saved. After a restart, baselines start again, and an interrupted drill has no counts.
 - Agents' clocks may be 10 seconds off, so a delay can't always be told from a wrong clock. If the
   drilled server drops the fault in the last seconds, and its report of that arrives after the end,

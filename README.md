@@ -105,7 +105,7 @@ One that scores 0 doesn't run, and none runs twice within an hour.
 | `completed` | Its time is up, and every server and task has been reported on since. A server's report has to have been measured since, too |
 | `partial` | The same, but its lease ran out on the way, or a report from the drilled server didn't name it. Reports in its first and last second are excused. It may run again in an hour |
 | `task_suffered` * | A task has over two more failures than its baseline plus its tolerance would give, in the whole drill or in the 15 seconds up to any report of its attempts, to within a second |
-| `server_unhealthy` * | Any server behind its tasks says so |
+| `server_unhealthy` * | Any server behind its tasks says so, even in a report that's repeated, overtaken or stale |
 | `reports_missing` * | 15 seconds pass with no report from one of the enrolled servers behind its tasks, no attempt at one of the tasks, or no word from the drilled server that it's applying the fault |
 | `stopped` * | A person stopped it |
 | `interrupted` * | This service restarted, or its clock was set back by a second or more in all |
@@ -153,6 +153,9 @@ Finding which server a key is for is only tested.
 - (5) A report is taken unless it's over 10 seconds off, or no newer than the last. It then reaches
   every drill on a task that depends on its server. Its counts go once to their own tasks, and it
   doesn't pass for word from any other server or task.
+- (10) Taken or not, a report that says unhealthy ends every drill that's still going and watches its
+  server. That a late one's ending is `server_unhealthy`, and that other drills go on, is only tested.
+- (11) A report that isn't taken adds to no count, and changes nothing that's known of its server.
 - (7) Attempts count as from within a drill only if they arrive by its end, and the server's report
   before was both measured and heard after its start. A report counts as its server's word on the
   drill's last seconds only if it was measured after its end.

@@ -44,11 +44,11 @@ data ReportForm is Json {
 data Receipt is Json { is_repeat: Bool = false, ignored_tasks: List<Name> = [] }
 
 // A repeat is known by its `measured_at`, so no idempotency key has to be stored for each report.
-fn report(caller: SignedIn<Text>, request: Request, form: ReportForm) -> Response {
+fn report(caller: SignedIn<Text>, form: ReportForm) -> Receipt {
   claim before take_report(_, _, taken, _) { identical(taken, form) }
 
   stopped = UnsavedStops.all()
-  database.write(request, rules.caller(caller).ignore_idempotency_key(), (state, tx) => {
+  receipt = database.change(caller, (state, tx) => {
     claim if succeeds { take_report returned _ }
     claim if fails { take_report never called }  // since failing would undo what it did
     claim before take_report(_, server, _, now) {
@@ -59,17 +59,24 @@ fn report(caller: SignedIn<Text>, request: Request, form: ReportForm) -> Respons
 
     server = access.server(state, tx.user_id)
     running.hear_stops(edit state, stopped, tx.now)
-    http.json_of(200, take_report(edit state, server, form, tx.now))
+    take_report(edit state, server, form, tx.now)
   })
+
+  // This comes after the change, since even a stale report can end a drill.
+  receipt else fail error.bad_request(
+    "measured_at must be within 10 seconds of now",
+    code: "stale_report",
+  )
 }
 
-fn take_report(edit state: State, server: ServerId, form: ReportForm, now: Moment) -> Receipt {
-  claim succeeds == (now - 10s <= form.measured_at <= now + 10s)
-  claim if succeeds and result.is_repeat {
+// Returns none if the report is stale.
+fn take_report(edit state: State, server: ServerId, form: ReportForm, now: Moment) -> Receipt? {
+  claim (result is not none) == (now - 10s <= form.measured_at <= now + 10s)
+  claim if result?.is_repeat == true {
     (old state).pulses.row(server) is some(last) and form.measured_at <= last.measured_at
   }
 
-  claim if succeeds and not result.is_repeat {
+  claim if result?.is_repeat == false {
     state.pulses.row(server) is some(pulse)
       and pulse.is_healthy == form.healthy
       and pulse.measured_at == form.measured_at
@@ -80,7 +87,7 @@ fn take_report(edit state: State, server: ServerId, form: ReportForm, now: Momen
   claim running.monitors_continue(old state, state, now)
 
   // It reaches every drill that affects a task which depends on this server.
-  claim if succeeds and not result.is_repeat and (old state).monitors_match_drills() {
+  claim if result?.is_repeat == false and (old state).monitors_match_drills() {
     every name: Name {
       every drilled: Name {
         if state.tasks.row(name) is some(task)
@@ -95,12 +102,18 @@ fn take_report(edit state: State, server: ServerId, form: ReportForm, now: Momen
   // Taken or not, word that the server is unhealthy ends the drills that watch it.
   claim if not form.healthy { running.ends_drills_near(old state, state, server.0, now) }
 
-  if not health.is_timely(form.measured_at, now) {
-    fail error.bad_request("measured_at must be within 10 seconds of now", code: "stale_report")
+  // One that isn't taken adds to no count, and doesn't pass for word from its server.
+  claim if result?.is_repeat != false {
+    identical(state, State { ..old state, monitors: state.monitors })
+      and running.monitors_hear_nothing(old state, state)
   }
 
-  if state.pulses.get(server) is some(last) and last.supersedes(form.measured_at, now) {
-    return Receipt { is_repeat: true }
+  is_timely = health.is_timely(form.measured_at, now)
+  is_repeat = state.pulses.get(server) is some(last) and last.supersedes(form.measured_at, now)
+  if is_repeat or not is_timely {
+    // A struggling server is just the one whose reports come late.
+    if not form.healthy { running.hear_unhealthy(edit state, server.0, now) }
+    return if is_timely { Receipt { is_repeat } } else { none }
   }
 
   heard = form.as_report(state, server)

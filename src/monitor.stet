@@ -152,6 +152,10 @@ pub spec fn Monitor.continues(self, earlier: Monitor) -> Bool {
   }
 }
 
+pub spec fn Monitor.has_same_reports(self, earlier: Monitor) -> Bool {
+  identical(@watches, earlier.watches) and @servers_heard_at == earlier.servers_heard_at
+}
+
 // No task is suffering, and every server and task will have been heard from within 15 seconds at
 // any time up to `until`.
 pub spec fn Monitor.is_calm(self, until: Moment) -> Bool {
@@ -311,7 +315,7 @@ pub spec fn Monitor.has_heard(self, earlier: Monitor, report: Report, now: Momen
     now
   }
 
-  (report.is_healthy or @ending(now) is not none)
+  (report.is_healthy or @ending(now) is some(:server_unhealthy | :task_suffered))
     and (if is_denial and @started_at + 1s <= now <= @ends_at - 1s { @has_lapsed })
     and (every server: ServerId {
       if earlier.heard_from(server) is some(heard_at) {
@@ -378,19 +382,27 @@ fn Monitor.span_of(self, report: Report, now: Moment) -> Span {
   if since > @started_at { :inside } else { :across_start }
 }
 
+// What can end a drill without adding to its reports.
+pub table Cause    | ending: Ending {
+  person           | :stopped
+  unhealthy_server | :server_unhealthy
+}
+
 // A drill that's already over keeps its own ending.
-pub fn Monitor.stop(edit self, now: Moment) {
-  claim @ending(now) is not none
+pub fn Monitor.stop(edit self, cause: Cause, now: Moment) {
+  claim @ending(now) == ((old self).ending(now) else cause.ending)
   claim if (old self).ending(now) is not none { identical(self, old self) }
-  claim @continues(old self) and identical(@watches, old @watches)
-  claim @servers_heard_at == old @servers_heard_at
+  claim @continues(old self) and @has_same_reports(old self)
   claim every task: Name {
     if @has_proven(task) { (old self).has_proven(task) }
   }
 
   if @ending(now) is not none { return }
   @updated_at = now
-  @is_stopped = true
+  match cause {
+    :person => @is_stopped = true
+    :unhealthy_server => @has_unhealthy_server = true
+  }
 }
 
 // How much longer the agent may apply the fault without asking again.

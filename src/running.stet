@@ -95,6 +95,7 @@ pub fn hear(edit state: State, report: Report, now: Moment) {
     }
   }
 
+  claim if not report.is_healthy { ends_drills_near(old state, state, report.server.0, now) }
   claim every name: Name {
     if (old state).monitors.row(name) is some(was) and was.components.has(report.server.0) {
       has_reached(old state, state, name, report, now)
@@ -114,6 +115,27 @@ pub fn hear(edit state: State, report: Report, now: Moment) {
     }
 
     _ = state.monitors.update(component, watched => watched.monitor.hear(report, now))
+  }
+}
+
+// Passes on only that one of the component's servers is unhealthy. Like `hear`, this mustn't save
+// anything.
+pub fn hear_unhealthy(edit state: State, component: Name, now: Moment) {
+  claim monitors_continue(old state, state, now)
+  claim monitors_hear_nothing(old state, state)
+  claim ends_drills_near(old state, state, component, now)
+
+  drilled = drills_near(state, component)
+  for done, near in drilled {
+    invariant every name: Name {
+      if drilled[..done].has(name) {
+        has_ended_badly(old state, state, name, now)
+      } else {
+        identical(state.monitors.row(name), (old state).monitors.row(name))
+      }
+    }
+
+    _ = state.monitors.update(near, watched => watched.monitor.stop(:unhealthy_server, now))
   }
 }
 
@@ -163,7 +185,7 @@ pub fn hear_stops(edit state: State, drill_ids: [Text], now: Moment) {
 
   for id in drill_ids {
     (component, _) = state.open_drills.find(it => it.id, id) else continue
-    _ = state.monitors.update(component, watched => watched.monitor.stop(now))
+    _ = state.monitors.update(component, watched => watched.monitor.stop(:person, now))
   }
 }
 
@@ -320,6 +342,15 @@ pub spec fn monitors_continue(before: State, after: State, now: Moment) -> Bool 
   }
 }
 
+// Each monitor has the counts that it had, and last heard from each server when it had before.
+pub spec fn monitors_hear_nothing(before: State, after: State) -> Bool {
+  every name: Name {
+    if before.monitors.row(name) is some(was) and after.monitors.row(name) is some(watched) {
+      watched.monitor.has_same_reports(was.monitor)
+    }
+  }
+}
+
 // If the component has a drill that was still going, it has heard the report just once.
 pub spec fn has_reached(
   before: State,
@@ -337,15 +368,20 @@ pub spec fn has_reached(
   }
 }
 
-// Each drill that listens to the component, and was still going, is over and has proven nothing.
+// Each drill that listens to the component, and was still going, has ended badly.
 pub spec fn ends_drills_near(before: State, after: State, component: Name, now: Moment) -> Bool {
   every name: Name {
-    if before.monitors.row(name) is some(was)
-        and was.components.has(component)
-        and was.monitor.ending(now) is none {
-      after.monitors.row(name) is some(watched)
-        and watched.monitor.ending(now) is some(:server_unhealthy | :task_suffered)
+    if before.monitors.row(name) is some(was) and was.components.has(component) {
+      has_ended_badly(before, after, name, now)
     }
+  }
+}
+
+// If the component has a drill that was still going, a bad report has ended it.
+spec fn has_ended_badly(before: State, after: State, component: Name, now: Moment) -> Bool {
+  if before.monitors.row(component) is some(was) and was.monitor.ending(now) is none {
+    after.monitors.row(component) is some(watched)
+      and watched.monitor.ending(now) is some(:server_unhealthy | :task_suffered)
   }
 }
 
