@@ -228,3 +228,22 @@ test "a stop that couldn't be saved withdraws the approval, even in the drill's 
     expect fleet.last_ending() == "stopped" and fleet.obstacle("db", "slow") == "not_approved"
   })
 }
+
+test "word that a server is unhealthy gets through while other people's writes are failing" {
+  with_server(() => {
+    var fleet = Fleet.drilling()
+    (ann, agent) = (fleet.owner, fleet.agent("web/b"))
+    fleet.approve("web", "slow")
+    bad = portal.report_json(is_healthy: false, clock_error: each(0s, -7s, -11s))
+    set_disk_fault(each(DiskFault.full, DiskFault.error))
+    _ = simulate(only: [], () => tasks.map_index(4, at => {
+      if at == 3 { return agent.post("/agent/report", bad) }
+      ann.delete("/components/web/approvals/slow")
+    }))
+
+    set_disk_fault(:ok)
+    wait(1s)
+    expect not has_lease(fleet.agent("db/a").post("/agent/poll", ""))
+    expect fleet.last_ending() == "server_unhealthy"
+  })
+}
