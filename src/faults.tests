@@ -229,21 +229,39 @@ test "a stop that couldn't be saved withdraws the approval, even in the drill's 
   })
 }
 
-test "word that a server is unhealthy gets through while other people's writes are failing" {
-  with_server(() => {
-    var fleet = Fleet.drilling()
-    (ann, agent) = (fleet.owner, fleet.agent("web/b"))
-    fleet.approve("web", "slow")
-    bad = portal.report_json(is_healthy: false, clock_error: each(0s, -7s, -11s))
-    set_disk_fault(each(DiskFault.full, DiskFault.error))
-    _ = simulate(only: [], () => tasks.map_index(4, at => {
-      if at == 3 { return agent.post("/agent/report", bad) }
-      ann.delete("/components/web/approvals/slow")
-    }))
+// The server reports once, `lag` after three writes that the disk refuses.
+fn expect_word_gets_through(server: Str, clock_error: Duration, lag: Duration, is_full: Bool) {
+  fleet = Fleet.drilling()
+  (ann, agent) = (fleet.owner, fleet.agent(server))
+  fleet.approve("web", "slow")
+  bad = portal.report_json(is_healthy: false, clock_error: clock_error)
+  set_disk_fault(if is_full { :full } else { :error })
+  _ = simulate(only: [], () => tasks.map_index(4, at => {
+    if at < 3 { return ann.delete("/components/web/approvals/slow") }
+    wait(lag)
+    agent.post("/agent/report", bad)
+  }))
 
-    set_disk_fault(:ok)
-    wait(1s)
-    expect not has_lease(fleet.agent("db/a").post("/agent/poll", ""))
-    expect fleet.last_ending() == "server_unhealthy"
-  })
+  set_disk_fault(:ok)
+  wait(1s)
+  expect not has_lease(fleet.agent("db/a").post("/agent/poll", ""))
+  expect fleet.last_ending() == "server_unhealthy"
+}
+
+test "word that a server is unhealthy gets through while other people's writes are failing" {
+  (clock_error, is_full) = (each(0s, -7s, -11s), each(true, false))
+  with_server(() => expect_word_gets_through("web/b", clock_error, 0s, is_full))
+}
+
+type ServerIndex = Int where 0 <= it <= 3
+type LagMicros = Int where 0 <= it <= 5_000
+
+test "it does so from any server, at any time" (
+  at: ServerIndex,
+  seconds_off: i8,
+  lag: LagMicros,
+  is_full: Bool,
+) {
+  set_time_limit(120s)
+  with_server(() => expect_word_gets_through(servers[at], 1s * seconds_off, 1us * lag, is_full))
 }
