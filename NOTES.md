@@ -59,6 +59,7 @@ None.
   reply lists that task.
 - The reply to a repeated, overtaken or stale report says so. Its counts are ignored, and it changes
   neither its server's `condition` nor when that was last heard from, even if it ends a drill.
+- A report that says unhealthy ends its drills even if a failing disk gets it a 5xx.
 - If a report that's taken says unhealthy, and its counts also make a task suffer, the ending is
   `task_suffered`.
 - Health isn't saved. After a restart, baselines start again, and an interrupted drill has no counts.

@@ -175,7 +175,8 @@ between drills, and that the history is never rewritten.
 
 **Only tested:**
 - That drills do start, their order, and that their endings are recorded and withdraw approvals.
-- That a stop ends a drill, even if the disk takes no writes, and that a clock set back does too.
+- That a stop or an unhealthy server ends a drill even if the disk takes no writes, and that a clock
+  set back ends one too.
 - One drill's leases and outcome, against a plain model, with generated lapses and interruptions.
 - That delayed reports neither hide a collapse nor keep a busy task from being proven.
 - Sign-in, who may call each route, and that only operators can tell who has an account.

@@ -11,7 +11,7 @@ import ./health { Pulse, Report, Traffic }
 import ./names { Name }
 import ./running
 import ./state { State, database, drills_start_safely, results_are_earned }
-import ./stops { UnsavedStops }
+import ./stops { Stop, UnsavedStops }
 import ./success { Tally }
 
 pub fn add_routes(edit router: http.Router<Text>) {
@@ -60,13 +60,27 @@ fn report(caller: SignedIn<Text>, form: ReportForm) -> Receipt {
     server = access.server(state, tx.user_id)
     running.hear_stops(edit state, stopped, tx.now)
     take_report(edit state, server, form, tx.now)
-  })
+  }) catch failure {
+    if failure.status >= 500 and not form.healthy { stop_without_store(caller) }
+    fail failure
+  }
 
   // This comes after the change, since even a stale report can end a drill.
   receipt else fail error.bad_request(
     "measured_at must be within 10 seconds of now",
     code: "stale_report",
   )
+}
+
+// The agent has to send its report again, but the drills that watch its server mustn't wait for
+// that.
+fn stop_without_store(caller: SignedIn<Text>) {
+  state = database.state()
+  (component, _) = access.server(state, caller.id)
+  for name in running.drills_near(state, component) {
+    drill = state.open_drills.get(name) else panic("a monitor's drill is open")
+    UnsavedStops.add(name, drill.id, :unhealthy_server)
+  }
 }
 
 // Returns none if the report is stale.
@@ -191,7 +205,7 @@ fn take_poll(
   edit state: State,
   edit tx: Tx,
   server: ServerId,
-  stopped: [Text],
+  stopped: [Stop],
   is_clock_set_back: Bool,
 ) -> PollReply {
   claim if result.drill is some(order) and (old state).monitors_match_drills() {
@@ -207,7 +221,7 @@ fn take_poll(
   claim if (old state).open_drills.row(server.0) is some(drill) {
     was = (old state).monitors.row(server.0)
     is_going = was is some(watched) and watched.monitor.ending(tx.now) is none
-    if stopped.has(drill.id) or not is_going { result.drill is none }
+    if stopped.any(stop => stop.drill_id == drill.id) or not is_going { result.drill is none }
   }
 
   running.hear_stops(edit state, stopped, tx.now)

@@ -68,7 +68,7 @@ fn withdraw(caller: SignedIn<Text>, request: Request, name: Name, fault: Fault) 
     state = database.state()
     _ = access.own_component(state, caller.id, name)
     if state.open_drills.get(name) is some(drill) and drill.fault == fault {
-      UnsavedStops.add(name, drill.id)
+      UnsavedStops.add(name, drill.id, :person)
     }
 
     fail failure

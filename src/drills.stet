@@ -85,7 +85,7 @@ fn stop(caller: SignedIn<Text>, request: Request, id: Str) -> Response {
     state = database.state()
     (component, _) = state.open_drills.find(it => it.id, id) else fail failure
     access.check_may_stop(state, caller.id, caller.role, component)
-    UnsavedStops.add(component, id)
+    UnsavedStops.add(component, id, :person)
     http.empty(202)
   }
 }

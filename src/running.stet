@@ -11,6 +11,7 @@ import ./monitor { Monitor }
 import ./names { Name }
 import ./planner { Plan }
 import ./state { State, Watched, database, drills_start_safely, results_are_earned }
+import ./stops { Stop }
 
 // Starts a drill on this server, if one may start and is worth running.
 pub fn try_start(edit state: State, edit tx: Tx, target: ServerId) {
@@ -66,7 +67,7 @@ fn bid(edit state: State, component: Name, now: Moment) -> Plan? {
 }
 
 // The components whose open drills affect a task that depends on this one.
-fn drills_near(state: State, component: Name) -> List<Name> {
+pub fn drills_near(state: State, component: Name) -> List<Name> {
   claim every name: Name {
     result.has(name)
       == (state.monitors.row(name) is some(watched) and watched.components.has(component))
@@ -164,12 +165,12 @@ pub fn watch_server(edit state: State, server: ServerId, now: Moment) {
 }
 
 // Stops those of these drills that are still going. Like `hear`, this mustn't save anything.
-pub fn hear_stops(edit state: State, drill_ids: [Text], now: Moment) {
+pub fn hear_stops(edit state: State, stopped: [Stop], now: Moment) {
   claim if (old state).monitors_match_drills() { state.monitors_match_drills() }
   claim monitors_continue(old state, state, now)
   claim every name: Name {
     if state.open_drills.row(name) is some(drill)
-        and drill_ids.has(drill.id)
+        and stopped.any(stop => stop.drill_id == drill.id)
         and state.monitors.row(name) is some(watched) {
       watched.monitor.ending(now) is not none
     }
@@ -183,9 +184,9 @@ pub fn hear_stops(edit state: State, drill_ids: [Text], now: Moment) {
     }
   }
 
-  for id in drill_ids {
-    (component, _) = state.open_drills.find(it => it.id, id) else continue
-    _ = state.monitors.update(component, watched => watched.monitor.stop(:person, now))
+  for stop in stopped {
+    (component, _) = state.open_drills.find(it => it.id, stop.drill_id) else continue
+    _ = state.monitors.update(component, watched => watched.monitor.stop(stop.cause, now))
   }
 }
 
