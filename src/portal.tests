@@ -27,6 +27,14 @@ pub fn hire(name: Str, agency: Str) -> TestClient {
   signed_in(name)
 }
 
+// Returns the operator's request to remove a person.
+pub fn removal_of(name: Str) -> scenarios.Call {
+  id = try_login(name, "{name} password").text_at("id")
+  signed_in("operator").new_request("DELETE", "/people/{id}", "")
+}
+
+pub fn remove_person(name: Str) { expect removal_of(name).send().status() == 204 }
+
 // Lists a component that has two servers, and can spare one.
 pub fn add_component(owner: TestClient, name: Str) {
   expect owner.put("/components/{name}", `{"servers":2,"spare":1}`).status() == 201
