@@ -38,6 +38,8 @@ pub fn check_may_stop(state: State, user_id: Str, role: Int, component: Name) {
 
 // Returns the server whose agent is calling.
 pub fn server(state: State, caller_id: Str) -> ServerId {
+  claim if succeeds { state.has_valid_key(result) }
+
   (id, _) = state.agents.find(it => it.caller, caller_id)
     else fail error.forbidden("only an enrolled agent may do this", code: "not_an_agent")
   id

@@ -92,6 +92,16 @@ pub spec fn State.pulses_have_agents(self) -> Bool {
   }
 }
 
+// The server's key was issued to someone who hasn't been removed.
+pub spec fn State.has_valid_key(self, server: ServerId) -> Bool {
+  @agents.row(server) is some(agent) and @people.row(agent.enrolled_by) is not none
+}
+
+// Nothing that a leaver's key has said about its server's health counts, so that's silent.
+spec fn State.pulses_have_valid_keys(self) -> Bool {
+  every server: ServerId { @pulses.row(server) is none or @has_valid_key(server) }
+}
+
 pub spec fn State.is_enrolled_in(self, components: Set<Name>, server: ServerId) -> Bool {
   components.has(server.0) and @agents.row(server) is not none
 }
@@ -208,6 +218,19 @@ spec fn bad_reports_end_drills(before: State, after: State, now: Moment) -> Bool
   }
 }
 
+// The servers that a leaver enrolled stay enrolled, and no drill that listens to one is left open.
+spec fn leavers_leave_none_unwatched(before: State, after: State) -> Bool {
+  every server: ServerId {
+    if before.has_valid_key(server)
+        and before.agents.row(server) is some(agent)
+        and after.people.row(agent.enrolled_by) is none {
+      after.agents.row(server) == agent and every name: Name {
+        if after.monitors.row(name) is some(watched) { not watched.components.has(server.0) }
+      }
+    }
+  }
+}
+
 // A drill's monitor is never swapped for a new one, and doesn't change at all once the drill's
 // over.
 spec fn drills_stay_over(before: State, after: State, now: Moment) -> Bool {
@@ -292,4 +315,5 @@ pub proof fn new_state_is_safe() {
   claim State {}.drills_share_no_task()
   claim State {}.monitors_match_drills()
   claim State {}.pulses_have_agents()
+  claim State {}.pulses_have_valid_keys()
 }

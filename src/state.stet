@@ -295,6 +295,10 @@ pub State is saved_state.Stored {
       proved require if before.pulses_have_agents() { after.pulses_have_agents() }
       proved require drills_start_safely(before, after, tx.now)
 
+      // People who are removed.
+      proved require if before.pulses_have_valid_keys() { after.pulses_have_valid_keys() }
+      proved require leavers_leave_none_unwatched(before, after)
+
       // The map.
       proved require results_are_earned(before, after, tx.now)
       proved require changes_outdate_results(before, after)
