@@ -19,6 +19,8 @@ None.
 10. No drill goes on, or proves anything, once a server that it watches has told us during it that
     it's unhealthy.
 11. No attempt is counted twice.
+12. A removed person holds nothing that this service accepts, and removing them never leaves a
+    server unwatched.
 
 ## Other rules that a user would notice
 
@@ -33,7 +35,10 @@ None.
   10 seconds more, even into protected dates that were only just added.
 - Protected dates are whole days, including the last. They're turned into times when the task is
   saved, so save it again if its zone's rules change.
-- An approval lapses when the person who gave it is removed. Agents that they enrolled keep working.
+- An approval lapses when the person who gave it is removed.
+- An agent's key is revoked once the person who was shown it has been removed, however long ago that
+  was. It's refused as a replaced key is. Its server stays enrolled, and is `silent` at once, until
+  it reports with a new key. A new account with the same name doesn't bring the key back.
 - A withdrawal that the disk refuses gets a 5xx, and has to be sent again, but its open drill stops
   anyway. Any other edit that the disk refuses has no effect, so stop the drill by hand.
 - Approving a fault again ends a drill of it that's open. Saving a task or a component unchanged

@@ -57,7 +57,7 @@ letters, digits and hyphens. An error is `{"error": code, "message": text}`.
 | `GET /components`; `GET`, `PUT`, `DELETE /components/:name` | `servers`, how many of them are `spare`, and an optional `release` label. Change that at each deploy |
 | `GET /tasks`; `GET`, `PUT`, `DELETE /tasks/:name` | `components` of any agency, `time_zone`, `protected_dates`, and an optional `tolerance` of 0 to 10 percentage points (2) |
 | `GET /components/:name/approvals`; `PUT`, `DELETE …/approvals/:fault` | The fault is `slow` or `missing`. Each drill lasts `seconds` (30 to 300), and is over by `until` |
-| `GET /components/:name/agents`; `PUT`, `DELETE …/agents/:server` | `PUT` shows the agent's `key` once, and replaces any earlier one |
+| `GET /components/:name/agents`; `PUT`, `DELETE …/agents/:server` | `PUT` shows the agent's `key` once, and replaces any earlier one. An agent is `revoked`, and needs a new key, once the person who was shown its key is removed |
 | `GET /components/:name/readiness` | Each fault's `score`, and the `obstacle` that it's waiting on, if any |
 | `GET /drills`, `GET /drills/:id`, `GET /history` | Open and past drills, with each task's counts `before` and `during` |
 | `POST /drills/:id/stop` | For an operator, the component's agency, or that of an affected task. If the disk takes no writes, it still stops, and the reply is an empty 202 |
@@ -88,8 +88,8 @@ Its key is a bearer token, and `GET /agent` says which server that's for. Every 
 - A healthy server to spare. One that's silent, or has no agent, counts as down.
 - No unhealthy server behind any task that depends on the component.
 - No enrolled server behind those tasks that's `silent`: not heard from in the last 15 seconds, or
-  since it was enrolled, or since a restart. A server with no agent owes no reports. The obstacle
-  is `server_silent`, unless another applies too.
+  since it was enrolled, or since a restart, or its key is revoked. A server with no agent owes no
+  reports. The obstacle is `server_silent`, unless another applies too.
 - For each of those tasks, no other drill now or in the last 10 minutes.
 - For each, a baseline: 20 attempts in the last 5 minutes, some in the last 15 seconds, with 90%
   success and no fall in the last 30 seconds.
@@ -109,7 +109,7 @@ One that scores 0 doesn't run, and none runs twice within an hour.
 | `reports_missing` * | 15 seconds pass with no report from one of the enrolled servers behind its tasks, no attempt at one of the tasks, or no word from the drilled server that it's applying the fault |
 | `stopped` * | A person stopped it |
 | `interrupted` * | This service restarted, or its clock was set back by a second or more in all |
-| `portal_changed` | Its approval or its tasks changed, a component behind them did, or its approver or one of their agents was removed |
+| `portal_changed` | Its approval or its tasks changed, a component behind them did, its approver was removed, or an agent that it watches was removed, replaced or revoked |
 
 **The map.** A task is `proven` by a completed drill in which it had 20 attempts and stayed within
 its tolerance. Reports that reach across the drill's start or end don't count toward the 20, and it
@@ -142,9 +142,12 @@ tables and the time zones, and go by this service's clock.
   or any of those components ends its drill, and marks all its results as changed.
 - (8) A drill starts only if every enrolled server behind its tasks has last reported healthy, in the
   last 15 seconds. That a restart forgets earlier reports is only tested.
+- (12) When a person is removed, the servers that they enrolled stay enrolled, and no drill that
+  watches one goes on. None of them has a report on record until it has a new key, so rule 8 holds
+  their drills back.
 
 **Proved of the report and poll routes,** from the form that's been read to the reply's record.
-Finding which server a key is for is only tested.
+Finding which server a key is for is only tested, though it's proved never to be a revoked agent's.
 - (4) A poll gets a lease only for that server's own open drill. It's at most 10 seconds long, and
   lies within the drill, which lasts at most five minutes.
 - (5) There's no lease once the drill is over or while a task is suffering, and none that runs more

@@ -36,11 +36,16 @@ pub fn check_may_stop(state: State, user_id: Str, role: Int, component: Name) {
   }
 }
 
-// Returns the server whose agent is calling.
+pub fn has_revoked_key(state: State, caller_id: Str) -> Bool {
+  state.agents.find(it => it.caller, caller_id) is some((_, agent)) and state.is_revoked(agent)
+}
+
+// Returns the server whose agent is calling. Its key may have been revoked since it signed in.
 pub fn server(state: State, caller_id: Str) -> ServerId {
   claim if succeeds { state.has_valid_key(result) }
 
-  (id, _) = state.agents.find(it => it.caller, caller_id)
+  (id, agent) = state.agents.find(it => it.caller, caller_id)
     else fail error.forbidden("only an enrolled agent may do this", code: "not_an_agent")
+  if state.is_revoked(agent) { fail error.new(401) }
   id
 }

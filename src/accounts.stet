@@ -5,6 +5,7 @@ import server/account
 import server/http { Anyone, Created, NoLimit, Reply, Request, Response, SignedIn, Staff }
 import server/members
 import server/verbs { Verbs }
+import ./agents
 import ./names { Name }
 import ./running
 import ./state { Person, database }
@@ -69,6 +70,7 @@ fn remove_person(operator: Staff<Text>, request: Request, id: Str) -> Response {
     _ = error.found(state.people.get(id))
     members.remove_account(edit tx, id, members.as_staff(operator), database)
     running.end_drills_approved_by(edit state, edit tx, id)
+    agents.silence_enrolled_by(edit state, edit tx, id)
     state.people.remove(id)
     http.empty(204)
   })

@@ -19,7 +19,7 @@ pub fn add_routes(edit router: http.Router<Text>) {
   router.write("DELETE /components/:name/agents/:server", remove)
 }
 
-data AgentView is Json { server: Name, enrolled_by: Text, condition: Condition }
+data AgentView is Json { server: Name, enrolled_by: Text, condition: Condition, revoked: Bool }
 data AgentList is Json { agents: List<AgentView> }
 
 fn list(_: SignedIn<Text>, request: Request, name: Name) -> AgentList {
@@ -27,7 +27,9 @@ fn list(_: SignedIn<Text>, request: Request, name: Name) -> AgentList {
     _ = error.found(state.components.get(name))
     agents = state.agents.all().under(name).map(row => {
       condition = health.condition(state.pulses.get(row.key()), now)
-      AgentView { server: row.key().1, enrolled_by: row.value().enrolled_by, condition }
+      agent = row.value()
+      revoked = state.is_revoked(agent)
+      AgentView { server: row.key().1, enrolled_by: agent.enrolled_by, condition, revoked }
     })
 
     AgentList { agents }
@@ -49,7 +51,7 @@ fn enroll(caller: SignedIn<Text>, request: Request, name: Name, server: Name) ->
     key = api_keys.add(edit tx, caller, server, token, rights: :team(team((name, server))))
     state.agents.insert((name, server), Agent { key_id: key.id, enrolled_by: tx.user_id })
     running.watch_server(edit state, (name, server), tx.now)
-    view = AgentView { server, enrolled_by: tx.user_id, condition: :silent }
+    view = AgentView { server, enrolled_by: tx.user_id, condition: :silent, revoked: false }
     http.json_of(201, view).with_token("key", token)
   })
 }
@@ -84,4 +86,25 @@ pub fn dismiss_all(edit state: State, edit tx: Tx, component: Name) {
   }
 
   for server in state.agents.all().under(component).keys() { dismiss(edit state, edit tx, server) }
+}
+
+// Call this as a person is removed, which revokes the keys that they were shown. Those servers stay
+// enrolled, so that they hold drills back.
+pub fn silence_enrolled_by(edit state: State, edit tx: Tx, person: Str) {
+  claim running.only_ends_drills(old state, state, tx.now)
+  claim every server: ServerId {
+    is_theirs = state.agents.row(server)?.enrolled_by == person
+    state.pulses.row(server) == if is_theirs { none } else { (old state).pulses.row(server) }
+  }
+
+  claim if (old state).monitors_match_drills() {
+    every server: ServerId {
+      if state.agents.row(server)?.enrolled_by == person { state.no_drill_listens_to(server.0) }
+    }
+  }
+
+  theirs =
+    state.agents.all().keys().filter(server => state.agents.get(server)?.enrolled_by == person)
+  running.end_drills_near_any(edit state, edit tx, Set.of(theirs.map(server => server.0)))
+  for server in theirs { state.pulses.remove(server) }
 }

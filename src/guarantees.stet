@@ -102,6 +102,12 @@ spec fn State.pulses_have_valid_keys(self) -> Bool {
   every server: ServerId { @pulses.row(server) is none or @has_valid_key(server) }
 }
 
+pub spec fn State.no_drill_listens_to(self, component: Name) -> Bool {
+  every name: Name {
+    if @monitors.row(name) is some(watched) { not watched.components.has(component) }
+  }
+}
+
 pub spec fn State.is_enrolled_in(self, components: Set<Name>, server: ServerId) -> Bool {
   components.has(server.0) and @agents.row(server) is not none
 }
@@ -224,9 +230,7 @@ spec fn leavers_leave_none_unwatched(before: State, after: State) -> Bool {
     if before.has_valid_key(server)
         and before.agents.row(server) is some(agent)
         and after.people.row(agent.enrolled_by) is none {
-      after.agents.row(server) == agent and every name: Name {
-        if after.monitors.row(name) is some(watched) { not watched.components.has(server.0) }
-      }
+      after.agents.row(server) == agent and after.no_drill_listens_to(server.0)
     }
   }
 }

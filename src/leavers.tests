@@ -42,6 +42,7 @@ test "removing a person refuses their keys for good, and ends the drill that wat
 
     kill()
     start([])
+    _ = hire("lee", "motor")  // A new account of the same name doesn't bring them back either.
     expect statuses(fleet.agent("db/b")) == [401, 401, 401]
   })
 }

@@ -2,8 +2,10 @@
 // begin to suffer. NOTES.md lists the rules that must always hold, and these enforce them:
 // - Approval, protected dates, one drill for each task, spare capacity, and which silent servers to
 //   wait for: planner.stet decides, with calendar.stet.
-// - Expiry, and bad or missing reports: monitor.stet and recent.stet, through the routes in
-//   agent_calls.stet.
+// - Expiry, bad or missing reports, and counting each attempt once: monitor.stet and recent.stet,
+//   through the routes in agent_calls.stet. While the disk is failing, stops.stet keeps bad news.
+// - What a removed person loses: `sign_in` and access.stet refuse their keys, and agents.stet
+//   silences their servers.
 // - What counts as proven: success.stet, monitor.stet and coverage.stet.
 // `State.rules` holds every route to them, in the terms of guarantees.stet.
 
@@ -15,6 +17,7 @@ import server/config
 import server/http
 import server/members
 import server/saved_state
+import ./access
 import ./accounts
 import ./state { database, operator_role }
 import ./components
@@ -41,7 +44,12 @@ fn add_routes(edit router: http.Router<Text>) {
 }
 
 fn sign_in(request: http.SignInRequest) -> auth.SignIn<Text> {
-  members.identify_caller(request, database.members())
+  found = members.identify_caller(request, database.members())
+  if found is :known(caller) and access.has_revoked_key(database.state(), caller.caller_id) {
+    return :unknown
+  }
+
+  found
 }
 
 fn main() {

@@ -243,7 +243,7 @@ pub fn end(edit state: State, edit tx: Tx, component: Name, reason: Ending) {
   state.history.insert(drill.id, outcome)
 }
 
-// A drill was planned on the portal as it was, so an edit first calls one of the next four.
+// A drill was planned on the portal as it was, so an edit first calls one of the next five.
 pub fn end_drills_on(edit state: State, edit tx: Tx, components: [Name]) {
   claim every component in components { state.open_drills.row(component) is none }
   claim only_ends_drills(old state, state, tx.now)
@@ -255,16 +255,27 @@ pub fn end_drills_near(edit state: State, edit tx: Tx, component: Name) {
   claim state.open_drills.row(component) is none
   claim only_ends_drills(old state, state, tx.now)
 
-  claim if (old state).monitors_match_drills() {
-    every name: Name {
-      if state.monitors.row(name) is some(watched) { not watched.components.has(component) }
-    }
-  }
+  claim if (old state).monitors_match_drills() { state.no_drill_listens_to(component) }
 
   end_drills_on(edit state, edit tx, drills_near(state, component))
 
   // Just after a restart its own drill has no monitor, so isn't among those.
   end(edit state, edit tx, component, :portal_changed)
+}
+
+// This looks at each drill once, however many components there are.
+pub fn end_drills_near_any(edit state: State, edit tx: Tx, components: Set<Name>) {
+  claim if (old state).monitors_match_drills() {
+    every component in components { state.no_drill_listens_to(component) }
+  }
+
+  claim only_ends_drills(old state, state, tx.now)
+
+  near = state.monitors.all().keys().filter(name => {
+    state.monitors.read(name, watched => watched.components.has_any(components)) == true
+  })
+
+  end_drills_on(edit state, edit tx, near)
 }
 
 pub fn end_drills_approved_by(edit state: State, edit tx: Tx, person: Str) {

@@ -198,7 +198,14 @@ test "no steps back of the clock add over a second to a drill" (steps: [StepMs; 
 
 test "a drill ends when anything that it was planned on changes" {
   with_server(() => {
-    var fleet = Fleet.drilling()
+    // Lee enrolls the agents, so that removing Ann takes away only the approver.
+    var fleet = Fleet()
+    lee = hire("lee", "motor")
+    for (component, server) in [("db", "a"), ("db", "b"), ("web", "a"), ("web", "b")] {
+      fleet.plug_in("{component}/{server}", portal.enrolled(lee, component, server))
+    }
+
+    fleet.begin_drill()
     ann = fleet.owner
     ann_id = ann.get("/drills").text_at("drills.0.approved_by")
     reply = match each(0..10) {

@@ -133,6 +133,9 @@ pub fn State.approval(self, component: Name, fault: Fault) -> Approval? {
   if @components.get(component)?.agency == approver.agency { approval } else { none }
 }
 
+// An agent's key only works until the person who was shown it is removed.
+pub fn State.is_revoked(self, agent: Agent) -> Bool { not @people.has(agent.enrolled_by) }
+
 pub fn State.has_drilled_since(self, component: Name, fault: Fault, since: Moment) -> Bool {
   @last_drilled.get((component, fault.name)) is some(ended_at) and ended_at > since
 }
@@ -297,7 +300,9 @@ pub State is saved_state.Stored {
 
       // People who are removed.
       proved require if before.pulses_have_valid_keys() { after.pulses_have_valid_keys() }
-      proved require leavers_leave_none_unwatched(before, after)
+      proved require if before.monitors_match_drills() {
+        leavers_leave_none_unwatched(before, after)
+      }
 
       // The map.
       proved require results_are_earned(before, after, tx.now)
