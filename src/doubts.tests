@@ -1,5 +1,5 @@
 // What a drill that ends for missing reports does to the results that its tasks already have.
-import server/scenarios { kill, start, wait }
+import server/scenarios { kill, set_disk_fault, start, wait }
 import ./fleet { Fleet }
 import ./portal { map_of, report_json, task_json, with_server }
 
@@ -60,5 +60,38 @@ test "a task whose attempts stop in a drill is outdated for that fault, until it
     fleet.approve("db", "slow")
     run_with(edit fleet, ["renew", "pay", "file"], 50s)
     expect map_of(fleet.owner).has("renew db slow proven")
+  })
+}
+
+// The last round with a report. Round 0 is just before the drill, and round 6 is its last.
+type LastRound = Int where 0 <= it <= 6
+data Silences { renew: LastRound, pay: LastRound, file: LastRound, server: LastRound }
+
+test "just the tasks that were first to fall silent are outdated, however late that's saved" (
+  last: Silences,
+  is_saved_late: Bool,
+) {
+  set_time_limit(120s)
+  with_server(() => {
+    var fleet = drilling_again()
+    by_task: List<(Str, Int)> = [("renew", last.renew), ("pay", last.pay), ("file", last.file)]
+    if is_saved_late { set_disk_fault(:full) }
+    first_silence = min(min(last.renew, last.pay), min(last.file, last.server))
+    for round in 1..=min(6, first_silence + 2) {
+      report_attempts(fleet, by_task.filter(it => round <= it.1).map(it => it.0))
+      if round <= last.server { fleet.report("db/a") }
+      _ = fleet.poll("db/a")
+      wait(4s)
+    }
+
+    wait(1m)
+    set_disk_fault(:ok)
+    wait(2m)
+    expect fleet.last_ending() == "reports_missing"
+    map = map_of(fleet.owner)
+    for (task, last_round) in by_task[..2] {
+      status = if last_round == first_silence { "outdated" } else { "proven" }
+      expect map.has("{task} db slow {status}") and map.has("{task} db missing proven")
+    }
   })
 }

@@ -225,6 +225,7 @@ pub fn end(edit state: State, edit tx: Tx, component: Name, reason: Ending) {
   claim state.open_drills.row(component) is none
   claim state.open_drills.differs_only_at((old state).open_drills, component)
   claim only_ends_drills(old state, state, tx.now)
+  claim silence_outdates_results(old state, state, component, tx.now)
 
   drill = state.open_drills.get(component) else return
   ending = own_ending(state, component, tx.now) else reason
@@ -338,6 +339,32 @@ pub spec fn only_ends_drills(before: State, after: State, now: Moment) -> Bool {
   })
     and (if before.drills_are_approved() { after.drills_are_approved() })
     and results_are_earned(before, after, now)
+}
+
+// If the component's drill ended for missing reports, each task that had by then gone 15 seconds
+// without an attempt has no result for its fault that could show as proven. Other results stay.
+spec fn silence_outdates_results(
+  before: State,
+  after: State,
+  component: Name,
+  now: Moment,
+) -> Bool {
+  drill = before.open_drills.row(component) else return true
+  was = before.monitors.row(component) else return true
+  if was.monitor.ending(now) != :reports_missing { return true }
+
+  every task: Name {
+    every finding: Finding {
+      if finding.component == component
+          and finding.fault == drill.fault
+          and was.monitor.watch(task) is some(watch)
+          and watch.heard_at + 15s <= was.monitor.over_at() {
+        finding.has_changed_since or not after.has_result(task, finding)
+      } else {
+        after.has_result(task, finding) == before.has_result(task, finding)
+      }
+    }
+  }
 }
 
 // No monitor has come or gone, and each follows what it did before. One that's over is unchanged.
