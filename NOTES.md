@@ -2,7 +2,10 @@
 
 ## Open questions about the spec
 
-None.
+1. **Should a task be outdated if a server fell silent just before its attempts stopped?** If a whole
+   component goes dark, the server that reported first ends the drill. A task that another server
+   counted a moment later has then gone a little under 15 seconds without an attempt, so it stays
+   `proven`. The alternative is a shorter limit for this, such as 10 seconds.
 
 ## Rules that must always hold
 
@@ -54,7 +57,9 @@ None.
 - One task that's too quiet for a baseline holds back every drill on its components.
 - A drill that can't start yet doesn't reserve its tasks, so smaller ones may go before it.
 - A drill whose fault has lapsed goes on to its end. It can still find a weakness, but proves nothing.
-- A drill that neither proves nor hurts a task leaves that task's result as it was.
+- A drill that neither proves nor hurts a task leaves that task's result as it was, unless it ends
+  as `reports_missing` with that task's attempts missing too. That goes by when the drill's 15 seconds
+  ran out, however late its end is saved. The outdated result still names the drill that proved it.
 - A report that comes just after a drill can fail it, but its attempts don't help it pass. Each
   agent's first report is shown in `during`, but doesn't count toward the 20 attempts. Nor does one
   that follows a report which was measured before the drill.

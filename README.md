@@ -117,6 +117,10 @@ has to be within its tolerance both with and without them. That's `outdated` aft
 the task's tolerance, its list of components or any of those components changes. A task that
 suffered is `weak` until a later drill proves it, or it stops depending on that component.
 
+When a drill ends as `reports_missing`, each task that had by then gone 15 seconds without an attempt
+is in doubt. If it was `proven` for that component and fault, it's `outdated` until a later drill
+proves or hurts it.
+
 ## What's proved, and what's tested
 
 The numbers are those of the rules in NOTES.md. The proofs take the libraries' word for the store's
@@ -169,6 +173,8 @@ Finding which server a key is for is only tested, though it's proved never to be
   15 seconds, are only tested.
 - (7) A row of the map only shows a result as proven if it passed, is at most 30 days old, and isn't
   marked as changed.
+- (7) Recording a drill's end as `reports_missing` marks its fault's results in that way, for just the
+  tasks that had gone 15 seconds without an attempt when it ended. It changes no other result.
 - (9) The obstacle is `server_silent` only if an enrolled server behind the drill's own tasks hasn't
   just reported healthy. That other silent servers hold it back in no other way is only tested, and
   so is which obstacle is shown first.

@@ -19,7 +19,7 @@ pub data Finding {
   held_up: Bool,
   drill_id: Text,
   found_at: Moment,
-  has_changed_since: Bool = false,
+  has_changed_since: Bool = false,  // or a later drill has put it in doubt
 }
 
 // Time and changes don't clear a weakness. Only a later drill does.
@@ -61,4 +61,21 @@ pub fn Coverage.outdate(edit self, components: [Name]) {
 
   @findings.retain(finding => components.has(finding.component))
   for edit finding in @findings { finding.has_changed_since = true }
+}
+
+// Call this when the task's attempts stopped in a drill, since that may have been a total outage.
+pub fn Coverage.doubt(edit self, component: Name, fault: Fault) {
+  claim every finding: Finding {
+    if finding.component == component and finding.fault == fault {
+      finding.has_changed_since or not @findings.has(finding)
+    } else {
+      @findings.has(finding) == (old @findings).has(finding)
+    }
+  }
+
+  for edit finding in @findings {
+    if finding.component == component and finding.fault == fault {
+      finding.has_changed_since = true
+    }
+  }
 }

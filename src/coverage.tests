@@ -14,6 +14,7 @@ test "a weakness outlasts time and changes, until a drill passes" {
   var coverage = Coverage {}
   coverage.add(finding("db", false))
   coverage.outdate(["db"])
+  coverage.doubt("db", :slow)
   expect status(coverage.find("db", :slow), start + 9000h) is :weak
   coverage.add(finding("db", true))
   expect status(coverage.find("db", :slow), start) is :proven

@@ -293,7 +293,27 @@ pub proof fn stays_over(monitor: Monitor, now: Moment, later: Moment) {
 
 // When the drill was over, or will be if no more reports arrive.
 pub fn Monitor.over_at(self) -> Moment {
+  claim every now: Moment {
+    if now >= @updated_at { (@ending(now) is none) == (now < result) }
+  }
+
   if @ending(@updated_at) is none { @deadline() } else { @updated_at }
+}
+
+// The tasks that had gone 15 seconds without an attempt when the drill was over. Its end may be
+// recorded much later, and it hears of no attempts meanwhile.
+pub fn Monitor.silent_tasks(self) -> List<Name> {
+  claim every task: Name {
+    result.has(task) == (@watch(task) is some(watch) and watch.heard_at + 15s <= @over_at())
+  }
+
+  ended_at = @over_at()
+  var silent = List<Name>()
+  for task, at in @roster.tasks {
+    if @watches[at].heard_at + silence_limit <= ended_at { silent.push(task) }
+  }
+
+  silent
 }
 
 // What a report does to a drill that was still going, when this is the monitor afterward.
@@ -456,6 +476,8 @@ pub fn Monitor.final_comparisons(self, now: Moment) -> List<Comparison> {
   claim every comparison in result {
     if comparison.verdict is :held_up { @has_proven(comparison.task) }
   }
+
+  claim if @ending(now) == :reports_missing { result.all(it => it.verdict is :inconclusive) }
 
   @comparisons(@ending(now))
 }

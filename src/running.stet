@@ -232,6 +232,11 @@ pub fn end(edit state: State, edit tx: Tx, component: Name, reason: Ending) {
   comparisons =
     state.monitors.read(component, watched => watched.monitor.final_comparisons(tx.now)) else []
 
+  if ending is :reports_missing {
+    silent = state.monitors.read(component, watched => watched.monitor.silent_tasks()) else []
+    doubt_results(edit state, silent, component, drill.fault)
+  }
+
   tx.allow_when_full()
   tx.log_after_commit("drill {drill.id} ended: {ending}")
   state.open_drills.remove(component)
@@ -299,7 +304,27 @@ pub fn end_drill_of(edit state: State, edit tx: Tx, component: Name, fault: Faul
   }
 }
 
+fn doubt_results(edit state: State, tasks: [Name], component: Name, fault: Fault) {
+  claim every task: Name {
+    every finding: Finding {
+      if tasks.has(task) and finding.component == component and finding.fault == fault {
+        finding.has_changed_since or not state.has_result(task, finding)
+      } else {
+        state.has_result(task, finding) == (old state).has_result(task, finding)
+      }
+    }
+  }
+
+  for task in tasks {
+    _ = state.coverage.update(task, known => known.doubt(component, fault))
+  }
+}
+
 fn add_to_map(edit state: State, outcome: Outcome) {
+  claim if outcome.comparisons.all(it => it.verdict is :inconclusive) {
+    identical(state.coverage, (old state).coverage)
+  }
+
   claim every name: Name {
     if state.coverage.row(name) is some(known) {
       every finding in known.findings {
