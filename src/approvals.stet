@@ -75,7 +75,8 @@ fn withdraw(caller: SignedIn<Text>, request: Request, name: Name, fault: Fault) 
   }
 }
 
-data FaultReadiness is Json { fault: Fault, score: Int, obstacle: Obstacle? }
+// `tasks` are those that lack a baseline, if that's the obstacle.
+data FaultReadiness is Json { fault: Fault, score: Int, obstacle: Obstacle?, tasks: List<Name>? }
 data Readiness is Json { faults: List<FaultReadiness> }
 
 fn readiness(_: SignedIn<Text>, request: Request, name: Name) -> Readiness {
@@ -83,7 +84,14 @@ fn readiness(_: SignedIn<Text>, request: Request, name: Name) -> Readiness {
     _ = error.found(state.components.get(name))
     faults = Fault.all.map(fault => {
       score = planner.score(state, name, fault, now)
-      FaultReadiness { fault, score, obstacle: obstacle(state, name, fault, now) }
+      found = obstacle(state, name, fault, now)
+      tasks = if found == :no_baseline {
+        some(planner.tasks_without_baseline(state, name, now))
+      } else {
+        none
+      }
+
+      FaultReadiness { fault, score, obstacle: found, tasks }
     })
 
     Readiness { faults }

@@ -1,4 +1,5 @@
 import server/scenarios
+import ./fleet { Fleet }
 import ./portal { add_component, approval_json, hire, signed_in, task_json, with_server }
 
 with scenarios
@@ -62,5 +63,28 @@ test "an owner sees why a drill isn't starting" {
     reply = ann.get("/components/db/readiness")
     expect reply.json_at("faults.0") == `{"fault":"slow","score":2,"obstacle":"protected_dates"}`
     expect reply.text_at("faults.1.obstacle") == "not_approved"
+  })
+}
+
+test "an owner sees which tasks have no baseline, if that's the obstacle" {
+  with_server(() => {
+    var fleet = Fleet.db_only()
+    (ann, bo) = (fleet.owner, hire("bo", "tax"))
+    add_component(bo, "mail")
+    for (task, component) in [("old-form", "db"), ("archive", "db"), ("write", "mail")] {
+      expect bo.put("/tasks/{task}", task_json([component])).status() == 201
+    }
+
+    fleet.approve("db", "slow")
+    fleet.run(5s)
+    reply = ann.get("/components/db/readiness")
+    expect reply.json_at("faults.0")
+      == `{"fault":"slow","score":6,"obstacle":"no_baseline","tasks":["archive","old-form"]}`
+    expect reply.json_at("faults.1") == `{"fault":"missing","score":6,"obstacle":"not_approved"}`
+
+    // A task that's failing has none either.
+    fleet.report("db/b", succeeded: 0, failed: 50)
+    expect ann.get("/components/db/readiness").json_at("faults.0.tasks")
+      == `["archive","old-form","renew"]`
   })
 }

@@ -318,12 +318,23 @@ fn baselines_of(state: State, tasks: [(Name, Task)], now: Moment) -> Map<Name, B
 
   var baselines = Map<Name, Baseline>()
   for (name, task) in tasks {
-    traffic = state.traffic.get(name) else fail Obstacle.no_baseline
-    before = traffic.baseline(task.tolerance, now) else fail Obstacle.no_baseline
-    baselines[name] = Baseline { before, tolerance: task.tolerance, heard_at: traffic.heard_at }
+    baselines[name] = baseline_of(state, name, task, now) else fail Obstacle.no_baseline
   }
 
   baselines
+}
+
+fn baseline_of(state: State, name: Name, task: Task, now: Moment) -> Baseline? {
+  traffic = try state.traffic.get(name)
+  before = try traffic.baseline(task.tolerance, now)
+  Baseline { before, tolerance: task.tolerance, heard_at: traffic.heard_at }
+}
+
+// In alphabetical order.
+pub fn tasks_without_baseline(state: State, component: Name, now: Moment) -> List<Name> {
+  state.tasks_using(component).filter_map(((name, task)) => {
+    if baseline_of(state, name, task, now) is none { some(name) } else { none }
+  })
 }
 
 // Returns the component's drill that would add the most to the map, of those that may start.
