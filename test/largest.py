@@ -5,7 +5,7 @@ import random
 import time
 from concurrent.futures import ThreadPoolExecutor
 
-from support.service import call, from_now, hire, poll, report, start
+from support.service import OPERATOR, call, from_now, hire, poll, report, start
 
 components = [f"{number:064}" for number in range(1000)]
 tasks = components
@@ -69,7 +69,10 @@ try:
         assert not any(each(poll, keys))
 
     let_bids_age()
-    each(report, keys[1:-1])
+    each(report, keys[:-1])
+    with timed("GET readiness, with no baselines"):
+        faults = call(ann, "GET", f"/components/{shared}/readiness")["faults"]
+        assert [fault["tasks"] for fault in faults] == [tasks] * 2
     report(keys[0], tasks)
     with timed("GET readiness, with one server silent"):
         faults = call(ann, "GET", f"/components/{shared}/readiness")["faults"]
@@ -107,5 +110,12 @@ try:
             call(ann, "GET", path)
     with timed("release the shared component"):
         call(ann, "PUT", f"/components/{shared}", {"servers": 5, "spare": 1, "release": "2"})
+
+    operator = call(None, "POST", "/login", OPERATOR)["token"]
+    [person] = call(operator, "GET", "/people")["people"]
+    with timed("remove the person who enrolled every agent"):
+        call(operator, "DELETE", f"/people/{person['id']}")
+    with timed("5,000 polls with revoked keys"):
+        each(lambda key: call(key, "POST", "/agent/poll", refusal=401), keys)
 finally:
     service.kill()
