@@ -6,6 +6,9 @@
    component goes dark, the server that reported first ends the drill. A task that another server
    counted a moment later has then gone a little under 15 seconds without an attempt, so it stays
    `proven`. The alternative is a shorter limit for this, such as 10 seconds.
+2. **Should a report that's sent again after 10 seconds be told that it's a repeat?** It gets
+   `stale_report`, so an agent that missed the first reply can't tell whether it was counted. To keep
+   rule 11, README.md has it drop those counts, which loses them if it wasn't.
 
 ## Rules that must always hold
 

@@ -72,7 +72,8 @@ components, 1,000 tasks and 5,000 agents, and a task 50 components and 100 prote
 Its key is a bearer token, and `GET /agent` says which server that's for. Every 5 seconds:
 
 1. `POST /agent/report`, and send it again if it gets no answer or a 5xx. Send one at a time, in
-   order. If one is refused as `stale_report`, add its counts to the next. It has:
+   order. If its first try is refused as `stale_report`, add its counts to the next. Don't do that
+   after a later try, or send it again with a new key, since it may have been counted. It has:
    - `measured_at`, which is later than in the last report, and within 10 seconds of now.
    - `healthy`: whether the server is well, apart from any fault that the agent is applying.
    - `drill`: the id of the drill that it's applying, if any.
@@ -162,7 +163,8 @@ Finding which server a key is for is only tested, though it's proved never to be
   doesn't pass for word from any other server or task.
 - (10) Taken or not, a report that says unhealthy ends every drill that's still going and watches its
   server. That a late one's ending is `server_unhealthy`, and that other drills go on, is only tested.
-- (11) A report that isn't taken adds to no count, and changes nothing that's known of its server.
+- (11) A report that isn't taken adds to no count, and changes neither its server's condition nor
+  when that was last heard from. That a repeat is never taken is only tested.
 - (7) Attempts count as from within a drill only if they arrive by its end, and the server's report
   before was both measured and heard after its start. A report counts as its server's word on the
   drill's last seconds only if it was measured after its end.
@@ -189,11 +191,14 @@ between drills, and that the history is never rewritten.
 - One drill's leases and outcome, against a plain model, with generated lapses and interruptions.
 - That delayed reports neither hide a collapse nor keep a busy task from being proven.
 - Sign-in, who may call each route, and that only operators can tell who has an account.
+- That a revoked key gets the same 401 as a replaced one, and which agents are shown as `revoked`.
+- Which tasks readiness names as having no baseline.
 - Behavior under races, crashes and a failing disk.
 - That the largest portal that the quotas allow gets through a drill. As measured by hand on four
   cores, it takes about 80 MB, or 140 MB with a full map, besides its history. A round of reports
   takes 1 to 4 seconds, and a round of polls about 1. If every component is bidding, the polls take
-  3 to 5 seconds, or up to 7 while some agent has yet to report, so the agents then fall behind.
+  3 to 5 seconds, or up to 7 while some agent is revoked or has yet to report, so the agents then
+  fall behind.
 
 Nothing here can check that an agent obeys its lease, reports truthfully or has its clock exactly
 right, or that the agencies' lists are complete.
