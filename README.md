@@ -163,8 +163,9 @@ Finding which server a key is for is only tested, though it's proved never to be
   doesn't pass for word from any other server or task.
 - (10) Taken or not, a report that says unhealthy ends every drill that's still going and watches its
   server. That a late one's ending is `server_unhealthy`, and that other drills go on, is only tested.
-- (11) A report that isn't taken adds to no count, and changes neither its server's condition nor
-  when that was last heard from. That a repeat is never taken is only tested.
+- (11) A report that's no newer than the last isn't taken, unless this service's clock has gone back.
+  One that isn't taken adds to no count, and changes neither its server's condition nor when that was
+  last heard from. A new key or a restart forgets the last report.
 - (7) Attempts count as from within a drill only if they arrive by its end, and the server's report
   before was both measured and heard after its start. A report counts as its server's word on the
   drill's last seconds only if it was measured after its end.

@@ -97,6 +97,11 @@ fn take_report(edit state: State, server: ServerId, form: ReportForm, now: Momen
       and pulse.heard_at == now
   }
 
+  // No report is taken twice, unless our clock has gone back.
+  claim if (old state).pulses.row(server) is some(last) and last.heard_at <= now {
+    form.measured_at > last.measured_at or result?.is_repeat != false
+  }
+
   claim state.pulses.differs_only_at((old state).pulses, server)
   claim running.monitors_continue(old state, state, now)
 

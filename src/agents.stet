@@ -106,5 +106,12 @@ pub fn silence_enrolled_by(edit state: State, edit tx: Tx, person: Str) {
   theirs =
     state.agents.all().keys().filter(server => state.agents.get(server)?.enrolled_by == person)
   running.end_drills_near_any(edit state, edit tx, Set.of(theirs.map(server => server.0)))
-  for server in theirs { state.pulses.remove(server) }
+  for done, server in theirs {
+    invariant every other: ServerId {
+      state.pulses.row(other)
+        == if theirs[..done].has(other) { none } else { (old state).pulses.row(other) }
+    }
+
+    state.pulses.remove(server)
+  }
 }
