@@ -176,8 +176,9 @@ Finding which server a key is for is only tested, though it's proved never to be
   15 seconds, are only tested.
 - (7) A row of the map only shows a result as proven if it passed, is at most 30 days old, and isn't
   marked as changed.
-- (7) Recording a drill's end as `reports_missing` marks its fault's results in that way, for just the
-  tasks that had gone 15 seconds without an attempt when it ended. It changes no other result.
+- (7) When a drill's end is recorded as `reports_missing`, no task that had gone 15 seconds without an
+  attempt as it ended stays proven for that component and fault, and no other result changes. That
+  such a result is kept, as `outdated` or `weak`, is only tested.
 - (9) The obstacle is `server_silent` only if an enrolled server behind the drill's own tasks hasn't
   just reported healthy. That other silent servers hold it back in no other way is only tested, and
   so is which obstacle is shown first.
