@@ -2,13 +2,11 @@
 
 ## Open questions about the spec
 
-1. **Should a task be outdated if a server fell silent just before its attempts stopped?** If a whole
-   component goes dark, the server that reported first ends the drill. A task that another server
-   counted a moment later has then gone a little under 15 seconds without an attempt, so it stays
-   `proven`. The alternative is a shorter limit for this, such as 10 seconds.
-2. **Should a report that's sent again after 10 seconds be told that it's a repeat?** It gets
-   `stale_report`, so an agent that missed the first reply can't tell whether it was counted. To keep
-   rule 11, README.md has it drop those counts, which loses them if it wasn't.
+1. **Should failures that are reported just after a freeze, or after new hours, count against the
+   drill that those ended?** They don't, as after a stop, since the ending is already in the history.
+   So a collapse in the drill's last 5 seconds isn't marked `weak`, though nothing is proven either.
+   The alternative is to wait for one more round of reports, which would blame a real incident on
+   the drill, and cost its approval.
 
 ## Rules that must always hold
 
@@ -27,6 +25,9 @@
 11. No attempt is counted twice.
 12. A removed person holds nothing that this service accepts, and removing them never leaves a
     server unwatched.
+13. No drill runs outside the hours of its component, or of any task that it affects.
+14. While the portal is frozen, no drill starts and no poll gets a lease.
+15. Neither hours nor a freeze ever costs an approval or a result, or hides a weakness.
 
 ## Other rules that a user would notice
 
@@ -38,9 +39,16 @@
   README.md lists.
 - The history is kept for good, and results that are already saved stand.
 - When a drill ends early, its agent learns of that at its next poll. So the fault can last up to
-  10 seconds more, even into protected dates that were only just added.
+  10 seconds more, even into a freeze, or protected dates or hours that were only just set.
 - Protected dates are whole days, including the last. They're turned into times when the task is
   saved, so save it again if its zone's rules change.
+- New hours are held against the whole of an open drill, including the part that has already run.
+- Any agency's hours for its task can keep another's component from ever being drilled.
+- A drill whose time is up, but which is waiting for its last reports, is still going. So a freeze
+  ends it as `frozen`.
+- A freeze that the disk refuses ends its drills as they stood at that moment, but they're listed as
+  open until their endings can be saved. A restart before then makes them `interrupted`, which
+  withdraws their approvals. The freeze itself is only saved if it's sent again.
 - An approval lapses when the person who gave it is removed.
 - An agent's key is revoked once the person who was shown it has been removed, however long ago that
   was. It's refused as a replaced key is. Its server stays enrolled, and is `silent` at once, until
@@ -72,6 +80,7 @@
   reply lists that task.
 - The reply to a repeated, overtaken or stale report says so. Its counts are ignored, and it changes
   neither its server's `condition` nor when that was last heard from, even if it ends a drill.
+- A report that's sent again after 10 seconds gets `stale_report`, even if it had been counted.
 - A report that says unhealthy ends its drills even if a failing disk gets it a 5xx.
 - If a report that's taken says unhealthy, and its counts also make a task suffer, the ending is
   `task_suffered`.
