@@ -118,7 +118,7 @@ has to be within its tolerance both with and without them. That's `outdated` aft
 the task's tolerance, its list of components or any of those components changes. A task that
 suffered is `weak` until a later drill proves it, or it stops depending on that component.
 
-When a drill ends as `reports_missing`, each task that had by then gone 15 seconds without an attempt
+When a drill ends as `reports_missing`, each task that had by then gone 10 seconds without an attempt
 is in doubt. If it was `proven` for that component and fault, it's `outdated` until a later drill
 proves or hurts it.
 
@@ -176,7 +176,7 @@ Finding which server a key is for is only tested, though it's proved never to be
   15 seconds, are only tested.
 - (7) A row of the map only shows a result as proven if it passed, is at most 30 days old, and isn't
   marked as changed.
-- (7) When a drill's end is recorded as `reports_missing`, no task that had gone 15 seconds without an
+- (7) When a drill's end is recorded as `reports_missing`, no task that had gone 10 seconds without an
   attempt as it ended stays proven for that component and fault, and no other result changes. That
   such a result is kept, as `outdated` or `weak`, is only tested.
 - (9) The obstacle is `server_silent` only if an enrolled server behind the drill's own tasks hasn't

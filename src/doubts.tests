@@ -63,11 +63,35 @@ test "a task whose attempts stop in a drill is outdated for that fault, until it
   })
 }
 
+test "tasks are outdated if their component goes dark, even if their own server is the last to" {
+  with_server(() => {
+    var fleet = drilling_again()
+    fleet.report("db/a")
+    wait(2s)
+    keeps_counting = each(true, false)
+    for round in 0..3 {
+      if round == 0 or keeps_counting { report_attempts(fleet, ["renew", "pay", "file"]) }
+      wait(if round < 2 { 5s } else { 2s })
+    }
+
+    expect fleet.owner.get("/drills").int_at("drills.size") == 1
+    wait(2s)
+    expect fleet.last_ending() == "reports_missing"
+    status = if keeps_counting { "proven" } else { "outdated" }
+    for task in ["renew", "pay"] { expect map_of(fleet.owner).has("{task} db slow {status}") }
+  })
+}
+
 // The last round with a report. Round 0 is just before the drill, and round 6 is its last.
 type LastRound = Int where 0 <= it <= 6
 data Silences { renew: LastRound, pay: LastRound, file: LastRound, server: LastRound }
 
-test "just the tasks that were first to fall silent are outdated, however late that's saved" (
+// The calls themselves take a little time, so round 1 is just over 5 seconds after round 0.
+fn time_of(round: Int) -> Duration {
+  if round == 0 { 0s } else { 1001ms + 4s * round }
+}
+
+test "just the tasks that were silent for 10 seconds are outdated, however late that's saved" (
   last: Silences,
   is_saved_late: Bool,
 ) {
@@ -90,7 +114,8 @@ test "just the tasks that were first to fall silent are outdated, however late t
     expect fleet.last_ending() == "reports_missing"
     map = map_of(fleet.owner)
     for (task, last_round) in by_task[..2] {
-      status = if last_round == first_silence { "outdated" } else { "proven" }
+      silence = time_of(first_silence) + 15s - time_of(last_round)
+      status = if silence >= 10s { "outdated" } else { "proven" }
       expect map.has("{task} db slow {status}") and map.has("{task} db missing proven")
     }
   })

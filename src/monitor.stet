@@ -15,6 +15,10 @@ const max_lease = 10s
 // this far from ours.
 const transit_time = 1s
 
+// This is less than `silence_limit` by one round of reports. If a whole component goes dark, the
+// server that ends the drill may have last reported that long before the one that counts attempts.
+const doubt_after = 10s
+
 // How a task stood as its drill began. `heard_at` is when an attempt was last reported.
 pub data Baseline { before: Tally, tolerance: Tolerance, heard_at: Moment }
 
@@ -300,17 +304,17 @@ pub fn Monitor.over_at(self) -> Moment {
   if @ending(@updated_at) is none { @deadline() } else { @updated_at }
 }
 
-// The tasks that had gone 15 seconds without an attempt when the drill was over. Its end may be
+// The tasks that had gone 10 seconds without an attempt when the drill was over. Its end may be
 // recorded much later, and it hears of no attempts meanwhile.
 pub fn Monitor.silent_tasks(self) -> List<Name> {
   claim every task: Name {
-    result.has(task) == (@watch(task) is some(watch) and watch.heard_at + 15s <= @over_at())
+    result.has(task) == (@watch(task) is some(watch) and watch.heard_at + 10s <= @over_at())
   }
 
   ended_at = @over_at()
   var silent = List<Name>()
   for task, at in @roster.tasks {
-    if @watches[at].heard_at + silence_limit <= ended_at { silent.push(task) }
+    if @watches[at].heard_at + doubt_after <= ended_at { silent.push(task) }
   }
 
   silent

@@ -366,7 +366,7 @@ pub spec fn only_ends_drills(before: State, after: State, now: Moment) -> Bool {
     and results_are_earned(before, after, now)
 }
 
-// If the component's drill ended for missing reports, each task that had by then gone 15 seconds
+// If the component's drill ended for missing reports, each task that had by then gone 10 seconds
 // without an attempt has no result for its fault that could show as proven. Other results stay.
 spec fn silence_outdates_results(
   before: State,
@@ -383,7 +383,7 @@ spec fn silence_outdates_results(
       if finding.component == component
           and finding.fault == drill.fault
           and was.monitor.watch(task) is some(watch)
-          and watch.heard_at + 15s <= was.monitor.over_at() {
+          and watch.heard_at + 10s <= was.monitor.over_at() {
         finding.has_changed_since or not after.has_result(task, finding)
       } else {
         after.has_result(task, finding) == before.has_result(task, finding)
