@@ -56,6 +56,7 @@ letters, digits and hyphens. An error is `{"error": code, "message": text}`.
 | `GET`, `POST /people`, `DELETE /people/:id` | `name`, `password`, `agency`. For operators |
 | `GET /components`; `GET`, `PUT`, `DELETE /components/:name` | `servers`, how many of them are `spare`, and an optional `release` label. Change that at each deploy |
 | `GET /tasks`; `GET`, `PUT`, `DELETE /tasks/:name` | `components` of any agency, `time_zone`, `protected_dates`, and an optional `tolerance` of 0 to 10 percentage points (2) |
+| `GET`, `PUT`, `DELETE /components/:name/hours` or `/tasks/:name/hours` | `time_zone`, and 1 to 20 `windows` such as `{"days": ["mon", "tue"], "from": "09:00", "to": "17:00"}`. `to` may be `24:00`, and is on the next day if it's before `from`. `GET` gives `{}` if there are none |
 | `GET /components/:name/approvals`; `PUT`, `DELETE …/approvals/:fault` | The fault is `slow` or `missing`. Each drill lasts `seconds` (30 to 300), and is over by `until` |
 | `GET /components/:name/agents`; `PUT`, `DELETE …/agents/:server` | `PUT` shows the agent's `key` once, and replaces any earlier one. An agent is `revoked`, and needs a new key, once the person who was shown its key is removed |
 | `GET /components/:name/readiness` | Each fault's `score`, and the `obstacle` that it's waiting on, if any. With `no_baseline`, `tasks` names all those that lack one, in alphabetical order |

@@ -1,7 +1,7 @@
 // Who may do what. The agencies share one portal and depend on each other's components, so all of
 // their people may read everything. Only the agency that listed something may change it.
 import error
-import ./catalog { Component, ServerId }
+import ./catalog { Component, ServerId, Task }
 import ./names { Name }
 import ./state { State, operator_role }
 
@@ -22,6 +22,12 @@ pub fn own_component(state: State, user_id: Str, name: Name) -> Component {
   component = error.found(state.components.get(name))
   check_owner(state, user_id, component.agency)
   component
+}
+
+pub fn own_task(state: State, user_id: Str, name: Name) -> Task {
+  task = error.found(state.tasks.get(name))
+  check_owner(state, user_id, task.agency)
+  task
 }
 
 // A drill may be stopped by an operator, by the component's agency, or by that of an affected task.

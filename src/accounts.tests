@@ -54,5 +54,8 @@ test "only operators can tell who has an account" {
 
     expect try_login("bo", "a wrong password").status() == 401
     expect ann.put("/tasks/bo", task_json(["db"])).status() == 201
+    for path in ["/tasks/bo/hours", "/components/db/hours"] {
+      expect ann.put(path, portal.office_hours()).status() == 200
+    }
   })
 }

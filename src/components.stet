@@ -98,6 +98,7 @@ fn remove(caller: SignedIn<Text>, request: Request, name: Name) -> Response {
     }
 
     state.bids.remove(name)
+    state.component_hours.remove(name)
     state.components.remove(name)
     http.empty(204)
   })

@@ -27,6 +27,7 @@ import ./agents
 import ./agent_calls
 import ./coverage_map
 import ./drills
+import ./hours_routes
 import ./running
 import ./stops { StopList, UnsavedStops }
 
@@ -34,6 +35,7 @@ fn add_routes(edit router: http.Router<Text>) {
   accounts.add_routes(edit router)
   components.add_routes(edit router)
   public_tasks.add_routes(edit router)
+  hours_routes.add_routes(edit router)
   approvals.add_routes(edit router)
   agents.add_routes(edit router)
   agent_calls.add_routes(edit router)

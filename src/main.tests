@@ -5,15 +5,21 @@ import server/request_search
 import server/scenarios { TestClient }
 import ./portal {
   add_component, approval_json, enrolled, report_json, hire, task_json, signed_in, with_server,
+  hours_json, window_json,
 }
 
 with scenarios
 
-// Lists a component and its task, approves a drill, and returns the agents of its two servers.
+// Lists a component and its task with their hours, approves a drill, and returns its two agents.
 fn set_up_service(person: TestClient, name: Str) -> (TestClient, TestClient) {
   add_component(person, name)
   expect person.put("/tasks/{name}", task_json([name], "2027-04-15")).status() == 201
   expect person.put("/components/{name}/approvals/slow", approval_json(30)).status() == 200
+  hours = hours_json([window_json("mon", "09:00", "24:00")], "UTC")
+  for kind in ["components", "tasks"] {
+    expect person.put("/{kind}/{name}/hours", hours).status() == 200
+  }
+
   (enrolled(person, name, "a"), enrolled(person, name, "b"))
 }
 

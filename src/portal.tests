@@ -56,6 +56,23 @@ pub fn approval_json(seconds: Int, until: Str = "2028-01-01T00:00:00Z") -> Text 
   json.object().put("seconds", seconds).put("until", until).finish()
 }
 
+// `days` are separated by spaces.
+pub fn window_json(days: Str, from: Str, to: Str) -> Text {
+  json.object()
+    .put("days", days.words().map(day => "{day}"))
+    .put("from", from)
+    .put("to", to)
+    .finish()
+}
+
+pub fn hours_json(windows: [Text], time_zone: Str = "America/New_York") -> Text {
+  "\{\"time_zone\":\"{time_zone}\",\"windows\":[{windows.join(",")}]}"
+}
+
+pub fn office_hours() -> Text {
+  hours_json([window_json("mon tue wed thu fri", "09:00", "17:00")])
+}
+
 // Enrolls a server's agent, and returns a client that has its key.
 pub fn enrolled(owner: TestClient, component: Str, server: Str) -> TestClient {
   reply = owner.put("/components/{component}/agents/{server}", "")

@@ -115,10 +115,10 @@ fn save(caller: SignedIn<Text>, request: Request, name: Name, form: TaskForm) ->
 
 fn remove(caller: SignedIn<Text>, request: Request, name: Name) -> Response {
   database.write(request, caller, (state, tx) => {
-    task = error.found(state.tasks.get(name))
-    access.check_owner(state, tx.user_id, task.agency)
+    task = access.own_task(state, tx.user_id, name)
     running.end_drills_on(edit state, edit tx, task.components)
     state.tasks.remove(name)
+    state.task_hours.remove(name)
     state.coverage.remove(name)
     state.traffic.remove(name)
     http.empty(204)

@@ -8,6 +8,7 @@ import server/store
 import ./coverage { Coverage, Finding }
 import ./drill { Drill, Outcome }
 import ./health { Pulse, Traffic }
+import ./hours { Hours }
 import ./monitor { Monitor }
 import ./names { Name }
 import ./bidding { Bid }
@@ -74,6 +75,10 @@ pub type State {
   pub tasks: store.Table<Name, Task, store.InMemory, TaskIndexes> = store.Table(),
   pub agents: store.Table<ServerId, Agent, store.InMemory, AgentIndexes> = store.Table(),
   pub coverage: store.Table<Name, Coverage> = store.Table(),  // by task
+
+  // These aren't part of a component's or a task's own row, since changing that ends its drills.
+  pub component_hours: store.Table<Name, Hours> = store.Table(),
+  pub task_hours: store.Table<Name, Hours> = store.Table(),
 
   // By drill id.
   pub history: store.Table<Text, Outcome, store.InMemory, OutcomeIndexes> = store.Table(),
@@ -163,6 +168,8 @@ pub State is saved_state.Stored {
       people,
       components,
       tasks,
+      component_hours,
+      task_hours,
       approvals,
       agents,
       coverage: _,
@@ -201,6 +208,16 @@ pub State is saved_state.Stored {
     })
 
     tx.guard_rule("a task's components are listed", none_unknown and none_removed)
+
+    own_component_hours = component_hours.all_changes(before.component_hours, (name, _, _) => {
+      before.components.get(name) is some(component) and agency == component.agency
+    })
+
+    own_task_hours = task_hours.all_changes(before.task_hours, (name, _, _) => {
+      before.tasks.get(name) is some(task) and agency == task.agency
+    })
+
+    tx.guard_rule("only their agency changes hours", own_component_hours and own_task_hours)
 
     own_approvals = approvals.all_changes(before.approvals, ((name, _), _, changed) => {
       approval = changed else return true

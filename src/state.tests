@@ -3,6 +3,7 @@
 
 import time
 import ./calendar { ProtectedDates }
+import ./hours { ClockTime, Window }
 
 const now = Moment.from_seconds(1_800_000_000)
 
@@ -53,6 +54,18 @@ test "only its agency changes a task" {
   expect broken_rule(before, "bo", state => state.tasks.remove("file")) == ""
   expect broken_rule(before, "ann", state => state.tasks.remove("file"))
     == "only its agency changes a task"
+}
+
+test "only their agency changes hours" {
+  rule = "only their agency changes hours"
+  var before = portal()
+  before.tasks.put("file", task_on(["db"]))
+  window = Window { days: [:mon], from: ClockTime { minutes: 0 }, to: ClockTime { minutes: 60 } }
+  hours = Hours { time_zone: "UTC", windows: [window] }
+  expect broken_rule(before, "ann", state => state.component_hours.put("db", hours)) == ""
+  expect broken_rule(before, "bo", state => state.component_hours.put("db", hours)) == rule
+  expect broken_rule(before, "bo", state => state.task_hours.put("file", hours)) == ""
+  expect broken_rule(before, "ann", state => state.task_hours.put("file", hours)) == rule
 }
 
 test "a task's components are listed" {
