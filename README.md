@@ -87,6 +87,9 @@ Its key is a bearer token, and `GET /agent` says which server that's for. Every 
 ## How drills go
 
 **Starting.** Besides an approval and clear dates, a drill needs:
+- To lie, from its start to its planned end, within its component's hours and those of every task that
+  depends on it. Having no hours allows any time. Hours go by their zone's wall clock, and include
+  `from` but not `to`, so windows that touch join up. The obstacle is `outside_hours`.
 - A healthy server to spare. One that's silent, or has no agent, counts as down.
 - No unhealthy server behind any task that depends on the component.
 - No enrolled server behind those tasks that's `silent`: not heard from in the last 15 seconds, or
@@ -111,7 +114,7 @@ One that scores 0 doesn't run, and none runs twice within an hour.
 | `reports_missing` * | 15 seconds pass with no report from one of the enrolled servers behind its tasks, no attempt at one of the tasks, or no word from the drilled server that it's applying the fault |
 | `stopped` * | A person stopped it |
 | `interrupted` * | This service restarted, or its clock was set back by a second or more in all |
-| `portal_changed` | Its approval or its tasks changed, a component behind them did, its approver was removed, or an agent that it watches was removed, replaced or revoked |
+| `portal_changed` | Its approval or its tasks changed, a component behind them did, new hours leave out some of it, its approver was removed, or an agent that it watches was removed, replaced or revoked |
 
 **The map.** A task is `proven` by a completed drill in which it had 20 attempts and stayed within
 its tolerance. Reports that reach across the drill's start or end don't count toward the 20, and it

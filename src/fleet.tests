@@ -1,5 +1,6 @@
 // A small portal for scenes, whose agents follow the protocol in README.md. The renew task depends
 // on db and web, which have two servers each. By default, web/a reports its attempts.
+import json
 import server/scenarios { Reply, TestClient, wait }
 import ./portal { add_component, approval_json, enrolled, hire, report_json, task_json }
 
@@ -8,7 +9,7 @@ data Applied { drill_id: Text, fault: Text }
 pub type Fleet {
   pub owner: TestClient,
   agents: Map<Text, TestClient> = Map(),  // by component/server
-  tasks: Map<Text, Text> = Map(),         // the task that a server reports on
+  tasks: Map<Text, List<Text>> = Map(),   // the tasks that a server reports on
   applied: Map<Text, Applied> = Map(),
   pub successes: Int,  // how many each task has in a round
 }
@@ -35,6 +36,20 @@ pub fn Fleet.db_only() -> Fleet {
   fleet
 }
 
+// Returns a fleet at this time, in which Ann's renew and Bo's pay depend on db alone. Both of its
+// servers count both tasks, and a slow drill of 60 seconds is approved.
+pub fn Fleet.two_agencies(at: Str) -> Fleet {
+  portal.set_clock(at)
+  var fleet = Fleet { owner: hire("ann", "motor"), successes: 50 }
+  fleet.add_component("db")
+  body = task_json(["db"]).replace("UTC", "America/New_York")
+  expect fleet.owner.put("/tasks/renew", body).status() == 201
+  expect hire("bo", "tax").put("/tasks/pay", body).status() == 201
+  for server in ["db/a", "db/b"] { fleet.tasks[server] = ["renew", "pay"] }
+  fleet.approve("db", "slow", 60)
+  fleet
+}
+
 // Approves a slow drill of 30 seconds, and runs until db/a has had it for 5.
 pub fn Fleet.begin_drill(edit self) {
   @approve("db", "slow")
@@ -57,7 +72,7 @@ pub fn Fleet.add_task(edit self, name: Str, components: [Str], reporter: Str) {
 
 pub fn Fleet.add_task_json(edit self, owner: TestClient, name: Str, body: Str, reporter: Str) {
   expect owner.put("/tasks/{name}", body).status() == 201
-  @tasks[reporter] = name
+  @tasks[reporter] = [name]
 }
 
 pub fn Fleet.approve(self, component: Str, fault: Str, seconds: Int = 30) {
@@ -85,7 +100,7 @@ pub fn Fleet.report(
   is_healthy: Bool = true,
 ) {
   var counts = List<(Str, Int, Int)>()
-  if @tasks.get(server) is some(task) { counts.push((task, succeeded, failed)) }
+  for task in @tasks.get(server) else [] { counts.push((task, succeeded, failed)) }
   body = report_json(counts, is_healthy, @applied.get(server)?.drill_id)
   expect @agent(server).post("/agent/report", body).json_at("is_repeat") == "false"
 }
@@ -121,9 +136,14 @@ pub fn Fleet.run(edit self, length: Duration) {
 // The faults that the agents are applying, such as "db/a slow".
 pub fn Fleet.faults(self) -> List<Text> { @applied.map((server, it) => "{server} {it.fault}") }
 
-pub fn Fleet.obstacle(self, component: Str, fault: Str) -> Text {
+// The fault's part of the reply, as JSON.
+pub fn Fleet.readiness(self, component: Str, fault: Str) -> Text {
   at = if fault == "slow" { 0 } else { 1 }
-  @owner.get("/components/{component}/readiness").text_at("faults.{at}.obstacle")
+  @owner.get("/components/{component}/readiness").json_at("faults.{at}")
+}
+
+pub fn Fleet.obstacle(self, component: Str, fault: Str) -> Text {
+  json.parse(@readiness(component, fault)).at("obstacle").text()
 }
 
 // How the newest of the past drills ended.

@@ -21,6 +21,12 @@ spec fn State.drills_avoid_protected_dates(self) -> Bool {
   }
 }
 
+spec fn State.drills_keep_hours(self) -> Bool {
+  every name: Name {
+    if @open_drills.row(name) is some(drill) { @hours_allow(name, drill.started_at, drill.ends_at) }
+  }
+}
+
 spec fn State.drills_share_no_task(self) -> Bool {
   every task_name: Name {
     every one: Name {
@@ -44,6 +50,18 @@ pub spec fn State.dates_allow(self, component: Name, starts: Moment, ends: Momen
       every period in task.protected_dates { ends <= period.starts or period.ends <= starts }
     }
   }
+}
+
+// All of this time is within the component's hours, and those of each task that depends on it.
+pub spec fn State.hours_allow(self, component: Name, starts: Moment, ends: Moment) -> Bool {
+  (if @component_hours.row(component) is some(hours) { hours.include_all(starts, ends) })
+    and every name: Name {
+      if @tasks.row(name) is some(task)
+          and task.components.has(component)
+          and @task_hours.row(name) is some(hours) {
+        hours.include_all(starts, ends)
+      }
+    }
 }
 
 // No task that depends on the component is under a drill.

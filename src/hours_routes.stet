@@ -7,7 +7,9 @@ import server/verbs { Verbs }
 import ./access
 import ./hours { Hours, Windows }
 import ./names { Name }
+import ./running
 import ./state { database }
+import ./stops { UnsavedStops }
 
 pub fn add_routes(edit router: http.Router<Text>) {
   router.read("GET /components/:name/hours", show_for_component)
@@ -46,8 +48,11 @@ fn save_for_component(
   form: HoursForm,
 ) -> Response {
   hours = form.hours()
+  stopped = UnsavedStops.all()
   database.write(request, caller, (state, tx) => {
     _ = access.own_component(state, tx.user_id, name)
+    running.hear_stops(edit state, stopped, tx.now)
+    running.end_drills_outside(edit state, edit tx, [name], hours)
     state.component_hours.put(name, hours)
     http.json_of(200, view(hours))
   })
@@ -75,8 +80,11 @@ fn save_for_task(
   form: HoursForm,
 ) -> Response {
   hours = form.hours()
+  stopped = UnsavedStops.all()
   database.write(request, caller, (state, tx) => {
-    _ = access.own_task(state, tx.user_id, name)
+    task = access.own_task(state, tx.user_id, name)
+    running.hear_stops(edit state, stopped, tx.now)
+    running.end_drills_outside(edit state, edit tx, task.components, hours)
     state.task_hours.put(name, hours)
     http.json_of(200, view(hours))
   })

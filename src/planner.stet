@@ -16,6 +16,7 @@ pub type Obstacle =
   | nothing_to_test
   | tried_recently
   | protected_dates
+  | outside_hours
   | no_baseline
   | task_in_drill
   | task_resting
@@ -40,6 +41,7 @@ pub spec fn Plan.is_safe(self, state: State, component: Name, now: Moment) -> Bo
   state.approval(component, @fault) == some(@approval)
     and @ends_at <= @approval.until
     and state.dates_allow(component, now, @ends_at)
+    and state.hours_allow(component, now, @ends_at)
     and state.tasks_are_free(component)
     and @covers_tasks(state, component)
     and state.has_one_to_spare(component, @servers, now)
@@ -106,6 +108,8 @@ pub fn plan(state: State, component: Name, fault: Fault, now: Moment) -> Plan {
     fail Obstacle.protected_dates
   }
 
+  if not fits_hours(state, component, now, ends_at) { fail Obstacle.outside_hours }
+
   components = components_behind(tasks)
   if components.any(name => state.open_drills.has(name)) { fail Obstacle.task_in_drill }
   if components.any(name => state.is_resting(name, now)) { fail Obstacle.task_resting }
@@ -123,6 +127,20 @@ pub fn plan(state: State, component: Name, fault: Fault, now: Moment) -> Plan {
   }
 
   Plan { component, fault, approval, ends_at, score: untested, baselines, components, servers }
+}
+
+fn fits_hours(state: State, component: Name, starts: Moment, ends: Moment) -> Bool {
+  claim result == state.hours_allow(component, starts, ends)
+
+  if state.component_hours.read(component, hours => hours.allow(starts, ends)) == false {
+    return false
+  }
+
+  // A portal that has no hours needn't look up each task's.
+  state.task_hours.size() == 0
+    or state.tasks.all_with_key(it => it.component, component).keys().all(task => {
+      state.task_hours.read(task, hours => hours.allow(starts, ends)) != false
+    })
 }
 
 fn components_behind(tasks: [(Name, Task)]) -> Set<Name> {

@@ -1,6 +1,7 @@
 // Helpers for tests that run the real server on a simulated network, disk and clock. Each scene
 // begins just after 09:00 UTC on 2027-03-01.
 import json
+import time
 import server/scenarios { Reply, TestClient, anonymous, as_user, checkpoint }
 import ./main
 
@@ -80,6 +81,11 @@ pub fn enrolled(owner: TestClient, component: Str, server: Str) -> TestClient {
 }
 
 pub fn now() -> Moment { Moment.from_ms(checkpoint().at) }
+
+// A time in 2027, such as "01-09T15:00:00".
+pub fn utc(text: Str) -> Moment { time.parse("2027-{text}Z") else panic("not a time") }
+
+pub fn set_clock(text: Str) { scenarios.move_clock(utc(text) - now()) }
 
 // Each of `counts` is a task, with how many attempts succeeded and failed.
 pub fn report_json(

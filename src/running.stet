@@ -7,6 +7,7 @@ import ./catalog { Fault, ServerId }
 import ./coverage { Coverage, Finding }
 import ./drill { Drill, Ending, Outcome }
 import ./health { Report }
+import ./hours { Hours }
 import ./monitor { Monitor }
 import ./names { Name }
 import ./planner { Plan }
@@ -249,7 +250,7 @@ pub fn end(edit state: State, edit tx: Tx, component: Name, reason: Ending) {
   state.history.insert(drill.id, outcome)
 }
 
-// A drill was planned on the portal as it was, so an edit first calls one of the next five.
+// A drill was planned on the portal as it was, so an edit first calls one of the next six.
 pub fn end_drills_on(edit state: State, edit tx: Tx, components: [Name]) {
   claim every component in components { state.open_drills.row(component) is none }
   claim only_ends_drills(old state, state, tx.now)
@@ -302,6 +303,22 @@ pub fn end_drill_of(edit state: State, edit tx: Tx, component: Name, fault: Faul
   if state.open_drills.get(component)?.fault == fault {
     end(edit state, edit tx, component, :portal_changed)
   }
+}
+
+pub fn end_drills_outside(edit state: State, edit tx: Tx, components: [Name], hours: Hours) {
+  claim every component in components {
+    if state.open_drills.row(component) is some(drill) {
+      hours.include_all(drill.started_at, drill.ends_at)
+    }
+  }
+
+  claim only_ends_drills(old state, state, tx.now)
+
+  outside = components.filter(name => {
+    state.open_drills.get(name) is some(drill) and not hours.allow(drill.started_at, drill.ends_at)
+  })
+
+  end_drills_on(edit state, edit tx, outside)
 }
 
 fn doubt_results(edit state: State, tasks: [Name], component: Name, fault: Fault) {

@@ -302,6 +302,7 @@ pub State is saved_state.Stored {
         after.drills_avoid_protected_dates()
       }
 
+      proved require if before.drills_keep_hours() { after.drills_keep_hours() }
       proved require if before.drills_share_no_task() { after.drills_share_no_task() }
       proved require dates_are_saved_right(before, after)
 
