@@ -59,7 +59,7 @@ letters, digits and hyphens. An error is `{"error": code, "message": text}`.
 | `GET`, `PUT`, `DELETE /components/:name/hours` or `/tasks/:name/hours` | `time_zone`, and 1 to 20 `windows` such as `{"days": ["mon", "tue"], "from": "09:00", "to": "17:00"}`. `to` may be `24:00`, and is on the next day if it's before `from`. `GET` gives `{}` if there are none |
 | `GET /components/:name/approvals`; `PUT`, `DELETE …/approvals/:fault` | The fault is `slow` or `missing`. Each drill lasts `seconds` (30 to 300), and is over by `until` |
 | `GET /components/:name/agents`; `PUT`, `DELETE …/agents/:server` | `PUT` shows the agent's `key` once, and replaces any earlier one. An agent is `revoked`, and needs a new key, once the person who was shown its key is removed |
-| `GET /components/:name/readiness` | Each fault's `score`, and the `obstacle` that it's waiting on, if any. With `no_baseline`, `tasks` names all those that lack one, in alphabetical order |
+| `GET /components/:name/readiness` | Each fault's `score`, and the `obstacle` that it's waiting on, if any. With `no_baseline`, `tasks` names all those that lack one, in alphabetical order. `next_opening` is the first moment in the next 30 days, if there is one, at which a drill would fit its approval, the protected dates and the hours. It ignores other obstacles |
 | `GET /drills`, `GET /drills/:id`, `GET /history` | Open and past drills, with each task's counts `before` and `during` |
 | `POST /drills/:id/stop` | For an operator, the component's agency, or that of an affected task. If the disk takes no writes, it still stops, and the reply is an empty 202 |
 | `GET /map` | `untested`, `proven`, `outdated` or `weak`, for each task, component and fault |

@@ -6,6 +6,7 @@ import server/verbs { Verbs }
 import ./access
 import ./catalog { Approval, DrillSeconds, Fault }
 import ./names { Name }
+import ./openings
 import ./planner { Obstacle }
 import ./running
 import ./state { State, database, read_with_time }
@@ -76,7 +77,14 @@ fn withdraw(caller: SignedIn<Text>, request: Request, name: Name, fault: Fault) 
 }
 
 // `tasks` are those that lack a baseline, if that's the obstacle.
-data FaultReadiness is Json { fault: Fault, score: Int, obstacle: Obstacle?, tasks: List<Name>? }
+data FaultReadiness is Json {
+  fault: Fault,
+  score: Int,
+  obstacle: Obstacle?,
+  tasks: List<Name>?,
+  next_opening: Moment?,
+}
+
 data Readiness is Json { faults: List<FaultReadiness> }
 
 fn readiness(_: SignedIn<Text>, request: Request, name: Name) -> Readiness {
@@ -91,7 +99,8 @@ fn readiness(_: SignedIn<Text>, request: Request, name: Name) -> Readiness {
         none
       }
 
-      FaultReadiness { fault, score, obstacle: found, tasks }
+      next_opening = openings.next(state, name, fault, now)
+      FaultReadiness { fault, score, obstacle: found, tasks, next_opening }
     })
 
     Readiness { faults }

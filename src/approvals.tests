@@ -61,7 +61,9 @@ test "an owner sees why a drill isn't starting" {
     expect ann.put("/tasks/renew", task_json(["db"], "2027-03-01")).status() == 201
     expect ann.put(slow, approval_json(60)).status() == 200
     reply = ann.get("/components/db/readiness")
-    expect reply.json_at("faults.0") == `{"fault":"slow","score":2,"obstacle":"protected_dates"}`
+    expect reply.json_at("faults.0")
+      == `{"fault":"slow","score":2,"obstacle":"protected_dates",`
+        + `"next_opening":"2027-03-02T00:00:00.000Z"}`
     expect reply.text_at("faults.1.obstacle") == "not_approved"
   })
 }
@@ -78,7 +80,7 @@ test "an owner sees which tasks have no baseline, if that's the obstacle" {
     fleet.approve("db", "slow")
     fleet.run(5s)
     reply = ann.get("/components/db/readiness")
-    expect reply.json_at("faults.0")
+    expect fleet.readiness_while_open("db", "slow")
       == `{"fault":"slow","score":6,"obstacle":"no_baseline","tasks":["archive","old-form"]}`
     expect reply.json_at("faults.1") == `{"fault":"missing","score":6,"obstacle":"not_approved"}`
 

@@ -142,6 +142,15 @@ pub fn Fleet.readiness(self, component: Str, fault: Str) -> Text {
   @owner.get("/components/{component}/readiness").json_at("faults.{at}")
 }
 
+// Expects the next opening to be now, and returns the rest of the fault's readiness.
+pub fn Fleet.readiness_while_open(self, component: Str, fault: Str) -> Text {
+  asked_at = portal.now()
+  readiness = @readiness(component, fault)
+  opening = json.parse(readiness).at("next_opening").decode<Moment>()
+  expect asked_at <= opening < portal.now() + 1ms
+  readiness.replace(",\"next_opening\":\"{opening}\"", "")
+}
+
 pub fn Fleet.obstacle(self, component: Str, fault: Str) -> Text {
   json.parse(@readiness(component, fault)).at("obstacle").text()
 }

@@ -54,3 +54,8 @@ pub fn gaps(taken: [Interval], whole: Interval) -> List<Interval> {
   if starts < whole.ends { found.push(Interval { starts, ends: whole.ends }) }
   found
 }
+
+// The earliest start of a stretch of this length that's within `whole`, and none of which is taken.
+pub fn first_fit(taken: [Interval], whole: Interval, length: Duration) -> Moment? {
+  gaps(taken, whole).first_where(gap => gap.ends - gap.starts >= length)?.starts
+}

@@ -22,7 +22,7 @@ fn approve_after_25s(edit fleet: Fleet) {
 fn expect_wait(edit fleet: Fleet, obstacle: Str) {
   ann = fleet.owner
   for _ in 0..12 {
-    expect ann.get("/components/db/readiness").json_at("faults.1")
+    expect fleet.readiness_while_open("db", "missing")
       == "\{\"fault\":\"missing\",\"score\":2,\"obstacle\":\"{obstacle}\"}"
     fleet.run(5s)
     expect fleet.faults().is_empty()
