@@ -62,6 +62,7 @@ letters, digits and hyphens. An error is `{"error": code, "message": text}`.
 | `GET /components/:name/readiness` | Each fault's `score`, and the `obstacle` that it's waiting on, if any. With `no_baseline`, `tasks` names all those that lack one, in alphabetical order. `next_opening` is the first moment in the next 30 days, if there is one, at which a drill would fit its approval, the protected dates and the hours. It ignores other obstacles |
 | `GET /drills`, `GET /drills/:id`, `GET /history` | Open and past drills, with each task's counts `before` and `during` |
 | `POST /drills/:id/stop` | For an operator, the component's agency, or that of an affected task. If the disk takes no writes, it still stops, and the reply is an empty 202 |
+| `GET`, `PUT`, `DELETE /freeze` | An operator freezes the portal with a `reason` of 1 to 200 characters, which ends every drill, and lets none start until it's lifted. Freezing again changes the reason, but not `since`. The obstacle is `frozen` |
 | `GET /map` | `untested`, `proven`, `outdated` or `weak`, for each task, component and fault |
 | `GET /healthz` | Open to anyone |
 
@@ -114,6 +115,7 @@ One that scores 0 doesn't run, and none runs twice within an hour.
 | `reports_missing` * | 15 seconds pass with no report from one of the enrolled servers behind its tasks, no attempt at one of the tasks, or no word from the drilled server that it's applying the fault |
 | `stopped` * | A person stopped it |
 | `interrupted` * | This service restarted, or its clock was set back by a second or more in all |
+| `frozen` | An operator froze the portal while it was still going |
 | `portal_changed` | Its approval or its tasks changed, a component behind them did, new hours leave out some of it, its approver was removed, or an agent that it watches was removed, replaced or revoked |
 
 **The map.** A task is `proven` by a completed drill in which it had 20 attempts and stayed within

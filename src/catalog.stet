@@ -44,3 +44,8 @@ pub type ServerId = (Name, Name)
 // The program on a server that reports its health and carries out drills. `key_id` identifies its
 // key, and isn't a secret.
 pub data Agent { key_id: Text, enrolled_by: Text }
+
+pub type FreezeReason = Text where 1 <= it.char_count() <= 200, "must have 1 to 200 characters"
+
+// An operator's order that no drill may run.
+pub data Freeze { reason: FreezeReason, since: Moment }

@@ -25,6 +25,7 @@ pub table Ending   | withdraws_approval: Bool {
   portal_changed   | false  // Something that it was planned on was edited.
   interrupted      | true   // This service restarted, or its clock was set back.
   partial          | false  // Its time is up, but the fault wasn't applied for all of it.
+  frozen           | false  // An operator froze the whole portal.
 }
 
 pub type Verdict = held_up | suffered | inconclusive

@@ -27,6 +27,10 @@ spec fn State.drills_keep_hours(self) -> Bool {
   }
 }
 
+pub spec fn State.drills_obey_freeze(self) -> Bool {
+  @freeze is none or every name: Name { @open_drills.row(name) is none }
+}
+
 spec fn State.drills_share_no_task(self) -> Bool {
   every task_name: Name {
     every one: Name {
@@ -334,6 +338,8 @@ pub spec fn State.has_shown(self, task: Name, finding: Finding) -> Bool {
 pub proof fn new_state_is_safe() {
   claim State {}.drills_are_approved()
   claim State {}.drills_avoid_protected_dates()
+  claim State {}.drills_keep_hours()
+  claim State {}.drills_obey_freeze()
   claim State {}.drills_share_no_task()
   claim State {}.monitors_match_drills()
   claim State {}.pulses_have_agents()

@@ -27,6 +27,7 @@ import ./agents
 import ./agent_calls
 import ./coverage_map
 import ./drills
+import ./freezes
 import ./hours_routes
 import ./running
 import ./stops { StopList, UnsavedStops }
@@ -41,6 +42,7 @@ fn add_routes(edit router: http.Router<Text>) {
   agent_calls.add_routes(edit router)
   coverage_map.add_routes(edit router)
   drills.add_routes(edit router)
+  freezes.add_routes(edit router)
   router.background(running.record_endings)
   router.health("/healthz", () => true)
 }

@@ -52,7 +52,7 @@ fn set_up_agency(name: Str, leaves_one_open: Bool) -> Customer {
   Customer {
     people: [person, agents[1].0, agents[2].0],
     staff: [signed_in("operator")],
-    staff_only: ["/people/*"],
+    staff_only: ["/people/*", "PUT DELETE /freeze"],
     leavers: [(spare, spare.new_request("POST", "/logout", ""))],
   }
 }

@@ -123,6 +123,7 @@ pub type Monitor {
   watches: List<Watch>,
   has_unhealthy_server: Bool = false,
   is_stopped: Bool = false,
+  is_frozen: Bool = false,
   pub readonly has_lapsed: Bool = false,  // For some of the drill, the fault wasn't applied.
 }
   claim has_own_places(@roster.servers, @servers_heard_at.size)
@@ -178,6 +179,7 @@ pub spec fn Monitor.has_proven(self, task: Name) -> Bool {
     and @leased_until >= @ends_at
     and not @has_unhealthy_server
     and not @is_stopped
+    and not @is_frozen
     and (every server: ServerId {
       if @heard_from(server) is some(heard_at) { heard_at > @ends_at }
     })
@@ -268,6 +270,7 @@ pub fn Monitor.ending(self, now: Moment) -> Ending? {
   claim if result == :completed {
     not @has_unhealthy_server
       and not @is_stopped
+      and not @is_frozen
       and not @has_lapsed
       and @leased_until >= @ends_at
       and @servers_heard_at.all(heard_at => heard_at > @ends_at)
@@ -277,6 +280,7 @@ pub fn Monitor.ending(self, now: Moment) -> Ending? {
   if @watches.any(watch => watch.suffers()) { return :task_suffered }
   if @has_unhealthy_server { return :server_unhealthy }
   if @is_stopped { return :stopped }
+  if @is_frozen { return :frozen }
 
   heard_at = @all_heard_at()
   if heard_at > @ends_at {
@@ -410,6 +414,7 @@ fn Monitor.span_of(self, report: Report, now: Moment) -> Span {
 pub table Cause    | ending: Ending {
   person           | :stopped
   unhealthy_server | :server_unhealthy
+  freeze           | :frozen
 }
 
 // A drill that's already over keeps its own ending.
@@ -426,6 +431,7 @@ pub fn Monitor.stop(edit self, cause: Cause, now: Moment) {
   match cause {
     :person => @is_stopped = true
     :unhealthy_server => @has_unhealthy_server = true
+    :freeze => @is_frozen = true
   }
 }
 

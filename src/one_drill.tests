@@ -38,6 +38,8 @@ table Blow     | ending: Str {
   withdrawal   | "portal_changed"
   new_dates    | "portal_changed"
   new_release  | "portal_changed"
+  new_hours    | "portal_changed"
+  freeze       | "frozen"
   restart      | "interrupted"
 }
 
@@ -104,6 +106,12 @@ fn strike(fleet: Fleet, blow: Blow, id: Str) {
       expect ann.put("/tasks/renew", task_json(["db", "web"], "2027-03-01")).status() == 200
     :new_release =>
       expect ann.put("/components/web", `{"servers":2,"spare":1,"release":"2"}`).status() == 200
+    :new_hours => expect ann.put("/tasks/renew/hours", portal.office_hours()).status() == 200
+    :freeze => {
+      operator = portal.signed_in("operator")
+      expect operator.put("/freeze", `{"reason":"an outage"}`).status() == 200
+      expect operator.delete("/freeze").status() == 204
+    }
     :restart => {
       kill()
       start([])
@@ -164,7 +172,7 @@ fn play(slips: [Slip], blow: (Round, Blow)?) {
   }
 
   expect map_of(fleet.owner).has("renew db slow {status}")
-  keeps_approval = ending is "completed" | "partial"
+  keeps_approval = ending is "completed" | "partial" | "frozen"
     or (ending == "portal_changed" and blow is not some((_, :withdrawal)))
   expect (fleet.obstacle("db", "slow") != "not_approved") == keeps_approval
 }

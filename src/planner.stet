@@ -12,6 +12,7 @@ const repeat_after = 1h
 
 // Why a drill can't start now.
 pub type Obstacle =
+  | frozen
   | not_approved
   | nothing_to_test
   | tried_recently
@@ -38,7 +39,8 @@ pub check Plan {
 }
 
 pub spec fn Plan.is_safe(self, state: State, component: Name, now: Moment) -> Bool {
-  state.approval(component, @fault) == some(@approval)
+  state.freeze is none
+    and state.approval(component, @fault) == some(@approval)
     and @ends_at <= @approval.until
     and state.dates_allow(component, now, @ends_at)
     and state.hours_allow(component, now, @ends_at)
@@ -94,6 +96,8 @@ pub fn plan(state: State, component: Name, fault: Fault, now: Moment) -> Plan {
   claim if state.pulses_have_agents() and fails :server_silent {
     not state.all_said_healthy(component, now)
   }
+
+  if state.freeze is not none { fail Obstacle.frozen }
 
   approval = state.approval(component, fault) else fail Obstacle.not_approved
   ends_at = now + 1s * approval.seconds

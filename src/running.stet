@@ -250,6 +250,27 @@ pub fn end(edit state: State, edit tx: Tx, component: Name, reason: Ending) {
   state.history.insert(drill.id, outcome)
 }
 
+// Ends the component's drill as it stood when the portal was frozen. If it was over by then, or is
+// among those `stopped`, it keeps that ending.
+pub fn freeze_drill(
+  edit state: State,
+  edit tx: Tx,
+  component: Name,
+  stopped: [Stop],
+  since: Moment,
+) {
+  drill = state.open_drills.get(component) else return
+  cause = stopped.first_where(stop => stop.drill_id == drill.id)?.cause else :freeze
+  _ = state.monitors.update(component, watched => watched.monitor.stop(cause, since))
+  end(edit state, edit tx, component, cause.ending)
+}
+
+pub fn freeze_drills(edit state: State, edit tx: Tx, stopped: [Stop], since: Moment) {
+  for component in state.open_drills.all().keys() {
+    freeze_drill(edit state, edit tx, component, stopped, since)
+  }
+}
+
 // A drill was planned on the portal as it was, so an edit first calls one of the next six.
 pub fn end_drills_on(edit state: State, edit tx: Tx, components: [Name]) {
   claim every component in components { state.open_drills.row(component) is none }

@@ -13,7 +13,7 @@ import ./monitor { Monitor }
 import ./names { Name }
 import ./bidding { Bid }
 import ./calendar
-import ./catalog { Agent, Approval, Component, Fault, ServerId, Task }
+import ./catalog { Agent, Approval, Component, Fault, Freeze, ServerId, Task }
 
 // Operators run the portal. They manage accounts, but belong to no agency.
 pub const operator_role = 1
@@ -89,6 +89,8 @@ pub type State {
   // By component and fault. `last_drilled` is when the last such drill ended.
   pub approvals: store.Table<(Name, Text), Approval> = store.Table(),
   pub last_drilled: store.Table<(Name, Text), Moment> = store.Table(),
+
+  pub freeze: Freeze? = none,
 
   // The rest is out of date within seconds. It isn't saved, so reports don't wait for the disk.
   pub pulses: store.Table<ServerId, Pulse, store.Unsaved> = store.Table(),
@@ -177,6 +179,7 @@ pub State is saved_state.Stored {
       history,
       monitors: _,
       last_drilled,
+      freeze,
       pulses: _,
       bids: _,
       traffic: _,
@@ -184,6 +187,9 @@ pub State is saved_state.Stored {
 
     by_operator = people.all_changes(before.people, (_, _, _) => tx.role >= operator_role)
     tx.guard_rule("only an operator says who is in an agency", by_operator)
+
+    is_freeze_allowed = freeze == before.freeze or tx.role >= operator_role
+    tx.guard_rule("only an operator changes the freeze", is_freeze_allowed)
 
     agency = before.people.get(tx.user_id)?.agency
     own_components = components.all_changes(before.components, (_, was, component) => {
@@ -304,6 +310,7 @@ pub State is saved_state.Stored {
 
       proved require if before.drills_keep_hours() { after.drills_keep_hours() }
       proved require if before.drills_share_no_task() { after.drills_share_no_task() }
+      proved require if before.drills_obey_freeze() { after.drills_obey_freeze() }
       proved require dates_are_saved_right(before, after)
 
       // Expiry, and bad or missing reports. agent_calls.stet's claims build on these.

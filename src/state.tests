@@ -23,6 +23,13 @@ test "only an operator says who is in an agency" {
     == "only an operator says who is in an agency"
 }
 
+test "only an operator changes the freeze" {
+  freeze = Freeze { reason: "an outage", since: now }
+  expect broken_rule(State {}, "operator", state => state.freeze = freeze) == ""
+  expect broken_rule(State { freeze }, "ann", state => state.freeze = none)
+    == "only an operator changes the freeze"
+}
+
 const db = Component { agency: "motor", servers: 3, spare: 1, release: "" }
 
 // Ann is in the agency that owns db, and Bo is in another.

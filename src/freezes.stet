@@ -1,0 +1,43 @@
+// The routes by which an operator ends every drill, and keeps new ones from starting.
+import json { Json }
+import server/http { Request, Response, SignedIn, Staff }
+import server/verbs { Verbs }
+import ./catalog { Freeze, FreezeReason }
+import ./running
+import ./state { database }
+import ./stops { UnsavedStops }
+
+pub fn add_routes(edit router: http.Router<Text>) {
+  router.read("GET /freeze", show)
+  router.write("PUT /freeze", save)
+  router.write("DELETE /freeze", lift)
+}
+
+data FreezeView is Json { frozen: Bool, reason: Text?, since: Moment? }
+
+fn view(freeze: Freeze?) -> FreezeView {
+  FreezeView { frozen: freeze is not none, reason: freeze?.reason, since: freeze?.since }
+}
+
+fn show(_: SignedIn<Text>) -> FreezeView { view(database.state().freeze) }
+
+data FreezeForm is Json { reason: FreezeReason }
+
+fn save(operator: Staff<Text>, request: Request, form: FreezeForm) -> Response {
+  stopped = UnsavedStops.all()
+  database.write(request, operator, (state, tx) => {
+    tx.allow_when_full()
+    freeze = Freeze { reason: form.reason, since: state.freeze?.since else tx.now }
+    running.freeze_drills(edit state, edit tx, stopped, freeze.since)
+    state.freeze = freeze
+    http.json_of(200, view(freeze))
+  })
+}
+
+fn lift(operator: Staff<Text>, request: Request) -> Response {
+  database.write(request, operator, (state, tx) => {
+    tx.allow_when_full()
+    state.freeze = none
+    http.empty(204)
+  })
+}
