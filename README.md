@@ -62,7 +62,7 @@ letters, digits and hyphens. An error is `{"error": code, "message": text}`.
 | `GET /components/:name/readiness` | Each fault's `score`, and the `obstacle` that it's waiting on, if any. With `no_baseline`, `tasks` names all those that lack one, in alphabetical order. `next_opening` is the first moment in the next 30 days, if there is one, at which a drill would fit its approval, the protected dates and the hours. It ignores other obstacles |
 | `GET /drills`, `GET /drills/:id`, `GET /history` | Open and past drills, with each task's counts `before` and `during` |
 | `POST /drills/:id/stop` | For an operator, the component's agency, or that of an affected task. If the disk takes no writes, it still stops, and the reply is an empty 202 |
-| `GET`, `PUT`, `DELETE /freeze` | An operator freezes the portal with a `reason` of 1 to 200 characters, which ends every drill, and lets none start until it's lifted. Freezing again changes the reason, but not `since`. The obstacle is `frozen` |
+| `GET`, `PUT`, `DELETE /freeze` | An operator freezes the portal with a `reason` of 1 to 200 characters, which ends every drill, and lets none start until it's lifted. Freezing again changes the reason, but not `since`. The obstacle is `frozen`. If the disk takes no writes, the reply is a 5xx, but the freeze holds until it's lifted or this service restarts. A lifting that gets a 5xx has no effect |
 | `GET /map` | `untested`, `proven`, `outdated` or `weak`, for each task, component and fault |
 | `GET /healthz` | Open to anyone |
 

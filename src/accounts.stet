@@ -66,7 +66,7 @@ fn list_people(_: Staff<Text>) -> PersonList {
 }
 
 fn remove_person(operator: Staff<Text>, request: Request, id: Str) -> Response {
-  database.write(request, operator, (state, tx) => {
+  running.write(request, operator, (state, tx) => {
     _ = error.found(state.people.get(id))
     members.remove_account(edit tx, id, members.as_staff(operator), database)
     running.end_drills_approved_by(edit state, edit tx, id)

@@ -11,7 +11,7 @@ import ./health { Pulse, Report, Traffic }
 import ./names { Name }
 import ./running
 import ./state { State, database, drills_start_safely, results_are_earned }
-import ./stops { Stop, UnsavedStops }
+import ./stops { Unsaved, UnsavedStops }
 import ./success { Tally }
 
 pub fn add_routes(edit router: http.Router<Text>) {
@@ -47,7 +47,7 @@ data Receipt is Json { is_repeat: Bool = false, ignored_tasks: List<Name> = [] }
 fn report(caller: SignedIn<Text>, form: ReportForm) -> Receipt {
   claim before take_report(_, _, taken, _) { identical(taken, form) }
 
-  stopped = UnsavedStops.all()
+  unsaved = UnsavedStops.all()
   receipt = database.change(caller, (state, tx) => {
     claim if succeeds { take_report returned _ }
     claim if fails { take_report never called }  // since failing would undo what it did
@@ -58,7 +58,8 @@ fn report(caller: SignedIn<Text>, form: ReportForm) -> Receipt {
     }
 
     server = access.server(state, tx.user_id)
-    running.hear_stops(edit state, stopped, tx.now)
+    running.hear_stops(edit state, unsaved.stops, tx.now)
+    if unsaved.freeze is not none { running.hear_freeze(edit state, server.0, tx.now) }
     take_report(edit state, server, form, tx.now)
   }) catch failure {
     if failure.status >= 500 and not form.healthy { stop_without_store(caller) }
@@ -190,7 +191,7 @@ PollReply is Json { writes_null = true }
 
 // A stored reply would give out a lease for a drill that has ended, so every poll is answered anew.
 fn poll(caller: SignedIn<Text>, request: Request) -> Response {
-  stopped = UnsavedStops.all()
+  unsaved = UnsavedStops.all()
   database.write(request, rules.caller(caller).ignore_idempotency_key(), (state, tx) => {
     claim if succeeds {
       last take_poll returned reply and identical(result, http.json_of(200, reply))
@@ -202,15 +203,20 @@ fn poll(caller: SignedIn<Text>, request: Request) -> Response {
 
     server = access.server(state, tx.user_id)
     is_clock_set_back = is_time_paused(tx.now) or has_lost_time(state, server.0)
-    http.json_of(200, take_poll(edit state, edit tx, server, stopped, is_clock_set_back))
-  })
+    http.json_of(200, take_poll(edit state, edit tx, server, unsaved, is_clock_set_back))
+  }) catch failure {
+    if failure.status < 500 or unsaved.freeze is none { fail failure }
+
+    // After an error, the agent would keep its fault on until its lease ran out.
+    http.json_of(200, PollReply { drill: none })
+  }
 }
 
 fn take_poll(
   edit state: State,
   edit tx: Tx,
   server: ServerId,
-  stopped: [Stop],
+  unsaved: Unsaved,
   is_clock_set_back: Bool,
 ) -> PollReply {
   claim if result.drill is some(order) and (old state).monitors_match_drills() {
@@ -226,10 +232,15 @@ fn take_poll(
   claim if (old state).open_drills.row(server.0) is some(drill) {
     was = (old state).monitors.row(server.0)
     is_going = was is some(watched) and watched.monitor.ending(tx.now) is none
-    if stopped.any(stop => stop.drill_id == drill.id) or not is_going { result.drill is none }
+    if unsaved.stops.any(stop => stop.drill_id == drill.id) or not is_going { result.drill is none }
   }
 
-  running.hear_stops(edit state, stopped, tx.now)
+  if unsaved.freeze is some(freeze) {
+    running.freeze_drill(edit state, edit tx, server.0, unsaved.stops, freeze.since)
+    return PollReply { drill: none }
+  }
+
+  running.hear_stops(edit state, unsaved.stops, tx.now)
   if is_clock_set_back {
     running.end(edit state, edit tx, server.0, :interrupted)
   } else if state.open_drills.has(server.0) {

@@ -40,7 +40,7 @@ fn list(_: SignedIn<Text>, request: Request, name: Name) -> AgentList {
 // its key. The reply is the only place where the key is shown.
 fn enroll(caller: SignedIn<Text>, request: Request, name: Name, server: Name) -> Response {
   token = auth.new_token()
-  database.write(request, caller, (state, tx) => {
+  running.write(request, caller, (state, tx) => {
     _ = access.own_component(state, tx.user_id, name)
     if state.agents.has((name, server)) {
       dismiss(edit state, edit tx, (name, server))
@@ -57,7 +57,7 @@ fn enroll(caller: SignedIn<Text>, request: Request, name: Name, server: Name) ->
 }
 
 fn remove(caller: SignedIn<Text>, request: Request, name: Name, server: Name) -> Response {
-  database.write(request, caller, (state, tx) => {
+  running.write(request, caller, (state, tx) => {
     _ = access.own_component(state, tx.user_id, name)
     _ = error.found(state.agents.get((name, server)))
     dismiss(edit state, edit tx, (name, server))

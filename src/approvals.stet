@@ -44,7 +44,7 @@ fn approve(
   fault: Fault,
   form: ApprovalForm,
 ) -> Response {
-  database.write(request, caller, (state, tx) => {
+  running.write(request, caller, (state, tx) => {
     _ = access.own_component(state, tx.user_id, name)
     if form.until <= tx.now { fail error.bad_request("until must be in the future") }
 
@@ -56,7 +56,7 @@ fn approve(
 }
 
 fn withdraw(caller: SignedIn<Text>, request: Request, name: Name, fault: Fault) -> Response {
-  database.write(request, caller, (state, tx) => {
+  running.write(request, caller, (state, tx) => {
     _ = access.own_component(state, tx.user_id, name)
     tx.allow_when_full()
     running.end_drill_of(edit state, edit tx, name, fault)
@@ -88,11 +88,17 @@ data FaultReadiness is Json {
 data Readiness is Json { faults: List<FaultReadiness> }
 
 fn readiness(_: SignedIn<Text>, request: Request, name: Name) -> Readiness {
+  has_unsaved_freeze = UnsavedStops.all().freeze is not none
   read_with_time(request, (state, now) => {
     _ = error.found(state.components.get(name))
     faults = Fault.all.map(fault => {
       score = planner.score(state, name, fault, now)
-      found = obstacle(state, name, fault, now)
+      found: Obstacle? = if has_unsaved_freeze {
+        :frozen
+      } else {
+        obstacle(state, name, fault, now)
+      }
+
       tasks = if found == :no_baseline {
         some(planner.tasks_without_baseline(state, name, now))
       } else {

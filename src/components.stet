@@ -41,7 +41,7 @@ fn save(caller: SignedIn<Text>, request: Request, name: Name, form: ComponentFor
   ComponentForm { servers, spare, release } = form
   if spare >= servers { fail error.bad_request("spare must be less than servers") }
 
-  database.write(request, caller, (state, tx) => {
+  running.write(request, caller, (state, tx) => {
     component = Component { agency: access.agency(state, tx.user_id), servers, spare, release }
     previous = state.components.get(name)
     if previous is some(listed) {
@@ -84,7 +84,7 @@ fn outdate_results(edit state: State, component: Name) {
 }
 
 fn remove(caller: SignedIn<Text>, request: Request, name: Name) -> Response {
-  database.write(request, caller, (state, tx) => {
+  running.write(request, caller, (state, tx) => {
     _ = access.own_component(state, tx.user_id, name)
     if not state.tasks_using(name).is_empty() {
       fail error.conflict("a task still depends on it", code: "in_use")

@@ -68,7 +68,7 @@ fn show(_: SignedIn<Text>, request: Request, id: Str) -> DrillView {
 }
 
 fn stop(caller: SignedIn<Text>, request: Request, id: Str) -> Response {
-  database.write(request, caller, (state, tx) => {
+  running.write(request, caller, (state, tx) => {
     if state.history.has(id) {
       fail error.conflict("it's already over", code: "already_ended")
     }

@@ -19,25 +19,41 @@ fn view(freeze: Freeze?) -> FreezeView {
   FreezeView { frozen: freeze is not none, reason: freeze?.reason, since: freeze?.since }
 }
 
-fn show(_: SignedIn<Text>) -> FreezeView { view(database.state().freeze) }
+fn show(_: SignedIn<Text>) -> FreezeView {
+  view(UnsavedStops.all().freeze else database.state().freeze)
+}
 
 data FreezeForm is Json { reason: FreezeReason }
 
 fn save(operator: Staff<Text>, request: Request, form: FreezeForm) -> Response {
-  stopped = UnsavedStops.all()
-  database.write(request, operator, (state, tx) => {
+  unsaved = UnsavedStops.all()
+  response = database.write(request, operator, (state, tx) => {
     tx.allow_when_full()
-    freeze = Freeze { reason: form.reason, since: state.freeze?.since else tx.now }
-    running.freeze_drills(edit state, edit tx, stopped, freeze.since)
+    earlier = unsaved.freeze else state.freeze
+    freeze = Freeze { reason: form.reason, since: earlier?.since else tx.now }
+    running.freeze_drills(edit state, edit tx, unsaved.stops, freeze.since)
     state.freeze = freeze
     http.json_of(200, view(freeze))
-  })
+  }) catch failure {
+    if failure.status < 500 { fail failure }
+
+    // The freeze has to hold even if the disk takes no writes.
+    UnsavedStops.hold_freeze(form.reason, database.state().freeze?.since else Clock.now())
+    fail failure
+  }
+
+  if not response.is_repeat { UnsavedStops.drop_freeze(unsaved.freeze) }
+  response
 }
 
 fn lift(operator: Staff<Text>, request: Request) -> Response {
-  database.write(request, operator, (state, tx) => {
+  unsaved = UnsavedStops.all()
+  response = running.write(request, operator, (state, tx) => {
     tx.allow_when_full()
     state.freeze = none
     http.empty(204)
   })
+
+  if not response.is_repeat { UnsavedStops.drop_freeze(unsaved.freeze) }
+  response
 }

@@ -1,8 +1,8 @@
 import json
 import tasks
-import server/scenarios { Reply, TestClient, kill, set_disk_fault, start, wait }
+import server/scenarios { DiskFault, Reply, TestClient, kill, set_disk_fault, start, wait }
 import ./fleet { Fleet }
-import ./portal { hire, map_of, signed_in, with_server }
+import ./portal { approval_json, hire, map_of, report_json, signed_in, task_json, with_server }
 
 with scenarios
 
@@ -108,5 +108,131 @@ test "a poll that races with a freeze leaves no drill running" {
     )
     expect operator.get("/drills").int_at("drills.size") == 0
     expect fleet.poll("db/a").json_at("drill") == "null"
+  })
+}
+
+test "a freeze that the disk refuses holds until it's lifted, and reports don't change its endings" {
+  with_server(() => {
+    var (fleet, operator) = drilling()
+    add_service(edit fleet, "maps")
+    set_disk_fault(each(DiskFault.full, DiskFault.error))
+    expect freeze(operator).status() >= 500 and operator.delete("/freeze").status() >= 500
+    expect fleet.owner.get("/freeze").text_at("reason") == "an outage"
+    expect fleet.obstacle("db", "missing") == "frozen"
+    bad = report_json([("renew", 0, 500)], is_healthy: false)
+    _ = fleet.agent("db/b").post("/agent/report", bad)
+    expect fleet.poll("db/a").json_at("drill") == "null"
+
+    set_disk_fault(:ok)
+    wait(1s)
+    fleet.run(30s)
+    expect fleet.faults().is_empty() and ending_on(fleet, "maps") == "none"
+    expect_frozen_at_no_cost(fleet)
+    expect operator.delete("/freeze").status() == 204
+    fleet.run(15s)
+    expect fleet.faults() == ["maps/a slow"]
+
+    // The job that records endings has forgotten the freeze too.
+    wait(20s)
+    expect ending_on(fleet, "maps") == "reports_missing"
+  })
+}
+
+test "it costs no approval however long the disk is out, whatever comes first once it's back" {
+  set_time_limit(120s)
+  with_server(() => {
+    (fleet, operator) = drilling()
+    (ann, agent) = (fleet.owner, fleet.agent("db/a"))
+    id = ann.get("/drills").text_at("drills.0.id")
+    set_disk_fault(each(DiskFault.full, DiskFault.error))
+    expect freeze(operator).status() >= 500
+    wait(20s)
+    set_disk_fault(:ok)
+    saturdays = portal.hours_json([portal.window_json("sat", "00:00", "24:00")])
+    match each(0..10) {
+      0 => expect agent.post("/agent/poll", "").json_at("drill") == "null"
+      1 => expect agent.post("/agent/report", report_json()).status() == 200
+      2 => expect operator.delete("/freeze").status() == 204
+      3 => expect freeze(operator).status() == 200
+      4 => expect ann.post("/drills/{id}/stop", "").status() == 409
+      5 => expect ann.put("/tasks/renew", task_json(["db"])).status() == 200
+      6 => expect ann.put("/components/db", `{"servers":3,"spare":1}`).status() == 200
+      7 => expect ann.put("/components/db/hours", saturdays).status() == 200
+      8 => expect ann.delete("/components/db/agents/b").status() == 204
+      else => expect ann.put("/components/db/approvals/slow", approval_json(30)).status() == 200
+    }
+
+    wait(2m)
+    expect_frozen_at_no_cost(fleet)
+  })
+}
+
+test "a stop that couldn't be saved keeps its ending through a later freeze" {
+  with_server(() => {
+    (fleet, operator) = drilling()
+    id = operator.get("/drills").text_at("drills.0.id")
+    set_disk_fault(:error)
+    expect operator.post("/drills/{id}/stop", "").status() == 202
+    if each(false, true) {
+      expect freeze(operator).status() == 503
+      wait(20s)
+    }
+
+    set_disk_fault(:ok)
+    expect freeze(operator).status() == 200
+    expect ending_on(fleet, "db") == "stopped" and ending_on(fleet, "mail") == "frozen"
+  })
+}
+
+test "a refused freeze only outlasts a restart if it's sent again, and then keeps its time" {
+  with_server(() => {
+    operator = signed_in("operator")
+    set_disk_fault(:full)
+    expect freeze(operator).status() == 507
+    held = operator.get("/freeze").body
+    wait(1s)
+    is_saved = each(false, true)
+    if is_saved { set_disk_fault(:ok) }
+    expect freeze(operator).status() == if is_saved { 200 } else { 507 }
+    expect operator.get("/freeze").body == held
+
+    kill()
+    set_disk_fault(:ok)
+    start([])
+    expect operator.get("/freeze").body == if is_saved { held } else { `{"frozen":false}` }
+  })
+}
+
+test "a lifting that's refused, or that repeats an earlier one, has no effect" {
+  with_server(() => {
+    operator = signed_in("operator")
+    repeater = operator.with_header("idempotency-key", "k")
+    expect freeze(operator).status() == 200
+    set_disk_fault(:full)
+    expect repeater.delete("/freeze").status() == 507
+    expect operator.get("/freeze").json_at("frozen") == "true"
+    set_disk_fault(:ok)
+    expect repeater.delete("/freeze").status() == 204
+
+    set_disk_fault(:full)
+    expect freeze(operator).status() == 507
+    set_disk_fault(:ok)
+    expect repeater.delete("/freeze").status() == 204
+    expect operator.get("/freeze").json_at("frozen") == "true"
+  })
+}
+
+test "whatever fails, no poll gets a lease once the portal says that it's frozen" {
+  set_time_limit(120s)
+  with_server(() => {
+    var (fleet, operator) = drilling()
+    agent = fleet.agent("db/a")
+    _ = simulate(() => tasks.all(() => freeze(operator), () => agent.post("/agent/poll", "")))
+
+    // A crash or a lost request leaves it to be sent again.
+    if operator.get("/freeze").json_at("frozen") == "false" { _ = freeze(operator) }
+    wait(1s)
+    fleet.run(5s)
+    expect fleet.faults().is_empty() and operator.get("/drills").int_at("drills.size") == 0
   })
 }

@@ -48,8 +48,8 @@ fn save_for_component(
   form: HoursForm,
 ) -> Response {
   hours = form.hours()
-  stopped = UnsavedStops.all()
-  database.write(request, caller, (state, tx) => {
+  stopped = UnsavedStops.all().stops
+  running.write(request, caller, (state, tx) => {
     _ = access.own_component(state, tx.user_id, name)
     running.hear_stops(edit state, stopped, tx.now)
     running.end_drills_outside(edit state, edit tx, [name], hours)
@@ -80,8 +80,8 @@ fn save_for_task(
   form: HoursForm,
 ) -> Response {
   hours = form.hours()
-  stopped = UnsavedStops.all()
-  database.write(request, caller, (state, tx) => {
+  stopped = UnsavedStops.all().stops
+  running.write(request, caller, (state, tx) => {
     task = access.own_task(state, tx.user_id, name)
     running.hear_stops(edit state, stopped, tx.now)
     running.end_drills_outside(edit state, edit tx, task.components, hours)

@@ -4,6 +4,8 @@
 //   servers to wait for: planner.stet decides, with calendar.stet and hours.stet.
 // - Expiry, bad or missing reports, and counting each attempt once: monitor.stet and recent.stet,
 //   through the routes in agent_calls.stet. While the disk is failing, stops.stet keeps bad news.
+// - The freeze: freezes.stet ends every drill, and planner.stet starts none. stops.stet keeps one
+//   that the disk refused, and running.stet ends its drills as they stood when it began.
 // - What a removed person loses: `sign_in` and access.stet refuse their keys, and agents.stet
 //   silences their servers.
 // - What counts as proven: success.stet, monitor.stet and coverage.stet.

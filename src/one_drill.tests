@@ -27,20 +27,21 @@ data Slip { omits: Omission, first: Round, rounds: Rounds }
 type Slips = List<Slip> where it.size <= 3
 
 // What ends a drill at once.
-table Blow     | ending: Str {
-  failures     | "task_suffered"
-  unhealthy    | "server_unhealthy"
-  overtaken    | "server_unhealthy"
-  too_old      | "server_unhealthy"
-  too_new      | "server_unhealthy"
-  stop         | "stopped"
-  unsaved_stop | "stopped"
-  withdrawal   | "portal_changed"
-  new_dates    | "portal_changed"
-  new_release  | "portal_changed"
-  new_hours    | "portal_changed"
-  freeze       | "frozen"
-  restart      | "interrupted"
+table Blow       | ending: Str {
+  failures       | "task_suffered"
+  unhealthy      | "server_unhealthy"
+  overtaken      | "server_unhealthy"
+  too_old        | "server_unhealthy"
+  too_new        | "server_unhealthy"
+  stop           | "stopped"
+  unsaved_stop   | "stopped"
+  withdrawal     | "portal_changed"
+  new_dates      | "portal_changed"
+  new_release    | "portal_changed"
+  new_hours      | "portal_changed"
+  freeze         | "frozen"
+  unsaved_freeze | "frozen"
+  restart        | "interrupted"
 }
 
 // Times are in seconds from the drill's start.
@@ -107,9 +108,12 @@ fn strike(fleet: Fleet, blow: Blow, id: Str) {
     :new_release =>
       expect ann.put("/components/web", `{"servers":2,"spare":1,"release":"2"}`).status() == 200
     :new_hours => expect ann.put("/tasks/renew/hours", portal.office_hours()).status() == 200
-    :freeze => {
+    :freeze | :unsaved_freeze => {
       operator = portal.signed_in("operator")
-      expect operator.put("/freeze", `{"reason":"an outage"}`).status() == 200
+      if blow is :unsaved_freeze { set_disk_fault(:full) }
+      status = if blow is :freeze { 200 } else { 507 }
+      expect operator.put("/freeze", `{"reason":"an outage"}`).status() == status
+      set_disk_fault(:ok)
       expect operator.delete("/freeze").status() == 204
     }
     :restart => {

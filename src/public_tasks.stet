@@ -81,7 +81,7 @@ fn save(caller: SignedIn<Text>, request: Request, name: Name, form: TaskForm) ->
   var components = form.components.sorted()
   components.dedup()
 
-  database.write(request, caller, (state, tx) => {
+  running.write(request, caller, (state, tx) => {
     protected_dates = form.periods()
     agency = access.agency(state, tx.user_id)
     previous = state.tasks.get(name)
@@ -114,7 +114,7 @@ fn save(caller: SignedIn<Text>, request: Request, name: Name, form: TaskForm) ->
 }
 
 fn remove(caller: SignedIn<Text>, request: Request, name: Name) -> Response {
-  database.write(request, caller, (state, tx) => {
+  running.write(request, caller, (state, tx) => {
     task = access.own_task(state, tx.user_id, name)
     running.end_drills_on(edit state, edit tx, task.components)
     state.tasks.remove(name)

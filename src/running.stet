@@ -1,4 +1,6 @@
 // Starts and ends drills. Nothing else edits the open drills, their monitors or the history.
+import tasks { cancel_when, is_canceled }
+import server/http { Request, Response }
 import server/jobs
 import server/rules
 import server/saved_state { Tx }
@@ -12,7 +14,7 @@ import ./monitor { Monitor }
 import ./names { Name }
 import ./planner { Plan }
 import ./state { State, Watched, database, drills_start_safely, results_are_earned }
-import ./stops { Stop }
+import ./stops { Stop, Unsaved, UnsavedStops }
 
 // Starts a drill on this server, if one may start and is worth running.
 pub fn try_start(edit state: State, edit tx: Tx, target: ServerId) {
@@ -191,6 +193,16 @@ pub fn hear_stops(edit state: State, stopped: [Stop], now: Moment) {
   }
 }
 
+// Keeps the component's reports from reaching a drill that an unsaved freeze has ended. Like
+// `hear`, this mustn't save anything.
+pub fn hear_freeze(edit state: State, component: Name, now: Moment) {
+  claim monitors_continue(old state, state, now)
+
+  for near in drills_near(state, component) {
+    _ = state.monitors.update(near, watched => watched.monitor.stop(:freeze, now))
+  }
+}
+
 pub fn renew_lease(edit state: State, component: Name, now: Moment) -> Duration? {
   claim monitors_continue(old state, state, now)
 
@@ -207,7 +219,42 @@ pub fn record_endings() {
     database.change(rules.no_caller(), (state, tx) => end_if_over(edit state, edit tx, component))
   }
 
-  jobs.when_due(database, state => state.monitors.times(it => it.over_at), end_if_over)
+  // A change can't ask about an unsaved freeze, so the job starts again when one comes or goes.
+  while not is_canceled() {
+    unsaved = UnsavedStops.all()
+    cancel_when(() => end_when_due(unsaved), () => stops.wait_until_freeze_changes(unsaved.freeze))
+  }
+}
+
+fn end_when_due(unsaved: Unsaved) {
+  jobs.when_due(
+    database,
+    state => state.monitors.times(it => it.over_at),
+    (state, tx, name) => {
+      if unsaved.freeze is some(freeze) {
+        freeze_drill(edit state, edit tx, name, unsaved.stops, freeze.since)
+      } else {
+        end_if_over(edit state, edit tx, name)
+      }
+    },
+  )
+}
+
+// Use this for an edit that may end a drill. It first records those that an unsaved freeze has
+// ended, which would otherwise get a later ending, and might lose their approvals.
+pub inline fn write(
+  request: Request,
+  caller: any saved_state.Author,
+  change: saved_state.Edit<State, Response>,
+) -> Response {
+  unsaved = UnsavedStops.all()
+  database.write(request, caller, (state, tx) => {
+    if unsaved.freeze is some(freeze) {
+      freeze_drills(edit state, edit tx, unsaved.stops, freeze.since)
+    }
+
+    change(edit state, edit tx)
+  })
 }
 
 // Monitors aren't saved, so an open drill without one has been through a restart.
