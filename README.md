@@ -156,6 +156,10 @@ tables and the time zones, and go by this service's clock.
 - (12) When a person is removed, the servers that they enrolled stay enrolled, and no drill that
   watches one goes on. None of them has a report on record until it has a new key, so rule 8 holds
   their drills back.
+- (13) A drill starts only if all of it lies within its component's hours, and those of each task
+  that depends on that. It only stays open under new hours if it lies within them too. Reading the
+  form, and which weekday a date falls on, are only tested.
+- (14) No drill is open while a freeze is saved.
 
 **Proved of the report and poll routes,** from the form that's been read to the reply's record.
 Finding which server a key is for is only tested, though it's proved never to be a revoked agent's.
@@ -175,6 +179,8 @@ Finding which server a key is for is only tested, though it's proved never to be
 - (7) Attempts count as from within a drill only if they arrive by its end, and the server's report
   before was both measured and heard after its start. A report counts as its server's word on the
   drill's last seconds only if it was measured after its end.
+- (14) A poll gets no lease and starts no drill while a freeze is saved, or if it's told of one that
+  the disk refused. That it is told, until that's lifted, is only tested.
 
 **Proved of the functions that decide:**
 - (5) Against a valid baseline, a task suffers if a third of 20 or more attempts fail. It never does
@@ -188,14 +194,20 @@ Finding which server a key is for is only tested, though it's proved never to be
 - (9) The obstacle is `server_silent` only if an enrolled server behind the drill's own tasks hasn't
   just reported healthy. That other silent servers hold it back in no other way is only tested, and
   so is which obstacle is shown first.
+- (15) Recording a drill as `frozen` or `portal_changed` changes no approval and no result. One whose
+  task has suffered is recorded as `task_suffered` instead. One that was still going when a freeze
+  began ends as `frozen`, however late that freeze is applied to it. That every route and job applies
+  a refused freeze first, and that saving hours or a freeze costs nothing else, is only tested.
+- The next opening is the earliest moment in the next 30 days at which a drill would fit its approval,
+  the protected dates and the hours. It's left out only if there's no such moment.
 
 **Checked on every change as the service runs:** who may edit what, a drill's length, a task's rest
 between drills, and that the history is never rewritten.
 
 **Only tested:**
 - That drills do start, their order, and that their endings are recorded and withdraw approvals.
-- That a stop or an unhealthy server ends a drill even if the disk takes no writes, and that a clock
-  set back ends one too.
+- That a stop, a freeze or an unhealthy server ends a drill even if the disk takes no writes, and that
+  a clock set back ends one too.
 - One drill's leases and outcome, against a plain model, with generated lapses and interruptions.
 - That delayed reports neither hide a collapse nor keep a busy task from being proven.
 - Sign-in, who may call each route, and that only operators can tell who has an account.

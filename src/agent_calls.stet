@@ -228,6 +228,12 @@ fn take_poll(
   claim results_are_earned(old state, state, tx.now)
   claim if is_clock_set_back { result.drill is none }
 
+  // In a freeze, whether it's saved or not, there's no lease and no drill starts.
+  claim if unsaved.freeze is not none
+      or (state.freeze is not none and (old state).drills_obey_freeze()) {
+    result.drill is none and state.open_drills.row(server.0) is none
+  }
+
   // A drill that's over, or whose stop couldn't be saved, gives no more leases.
   claim if (old state).open_drills.row(server.0) is some(drill) {
     was = (old state).monitors.row(server.0)

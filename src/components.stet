@@ -2,13 +2,14 @@
 import error
 import json { Json }
 import server/http { Request, Response, SignedIn }
+import server/saved_state { Tx }
 import server/verbs { Verbs }
 import ./access
 import ./agents
 import ./catalog { Component, Fault, Release, ServerCount, max_components }
 import ./names { Name }
 import ./running
-import ./state { State, database }
+import ./state { State, database, results_are_earned }
 
 pub fn add_routes(edit router: http.Router<Text>) {
   router.read("GET /components", list)
@@ -90,16 +91,22 @@ fn remove(caller: SignedIn<Text>, request: Request, name: Name) -> Response {
       fail error.conflict("a task still depends on it", code: "in_use")
     }
 
-    agents.dismiss_all(edit state, edit tx, name)
-    running.end_drills_near(edit state, edit tx, name)
-    for fault in Fault.all {
-      state.approvals.remove((name, fault.name))
-      state.last_drilled.remove((name, fault.name))
-    }
-
-    state.bids.remove(name)
-    state.component_hours.remove(name)
-    state.components.remove(name)
+    unlist(edit state, edit tx, name)
     http.empty(204)
   })
+}
+
+fn unlist(edit state: State, edit tx: Tx, name: Name) {
+  claim results_are_earned(old state, state, tx.now)
+
+  agents.dismiss_all(edit state, edit tx, name)
+  running.end_drills_near(edit state, edit tx, name)
+  for fault in Fault.all {
+    state.approvals.remove((name, fault.name))
+    state.last_drilled.remove((name, fault.name))
+  }
+
+  state.bids.remove(name)
+  state.component_hours.remove(name)
+  state.components.remove(name)
 }

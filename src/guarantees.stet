@@ -21,12 +21,6 @@ spec fn State.drills_avoid_protected_dates(self) -> Bool {
   }
 }
 
-spec fn State.drills_keep_hours(self) -> Bool {
-  every name: Name {
-    if @open_drills.row(name) is some(drill) { @hours_allow(name, drill.started_at, drill.ends_at) }
-  }
-}
-
 pub spec fn State.drills_obey_freeze(self) -> Bool {
   @freeze is none or every name: Name { @open_drills.row(name) is none }
 }
@@ -56,15 +50,17 @@ pub spec fn State.dates_allow(self, component: Name, starts: Moment, ends: Momen
   }
 }
 
+// The task's hours, if it has some and depends on the component.
+spec fn State.hours_of_affected(self, name: Name, component: Name) -> Hours? {
+  task = try @tasks.row(name)
+  if task.components.has(component) { @task_hours.row(name) } else { none }
+}
+
 // All of this time is within the component's hours, and those of each task that depends on it.
 pub spec fn State.hours_allow(self, component: Name, starts: Moment, ends: Moment) -> Bool {
   (if @component_hours.row(component) is some(hours) { hours.include_all(starts, ends) })
     and every name: Name {
-      if @tasks.row(name) is some(task)
-          and task.components.has(component)
-          and @task_hours.row(name) is some(hours) {
-        hours.include_all(starts, ends)
-      }
+      if @hours_of_affected(name, component) is some(hours) { hours.include_all(starts, ends) }
     }
 }
 
@@ -269,6 +265,36 @@ spec fn drills_stay_over(before: State, after: State, now: Moment) -> Bool {
   }
 }
 
+// A drill starts within all the hours that apply to it, and only stays open under new ones if it
+// lies within those too.
+spec fn drills_keep_hours(before: State, after: State) -> Bool {
+  every name: Name {
+    if after.open_drills.row(name) is some(drill) {
+      if before.open_drills.row(name) == drill {
+        fits_new_hours(before, after, name, drill)
+      } else {
+        after.hours_allow(name, drill.started_at, drill.ends_at)
+      }
+    }
+  }
+}
+
+spec fn fits_new_hours(before: State, after: State, component: Name, drill: Drill) -> Bool {
+  fits_if_new(drill, before.component_hours.row(component), after.component_hours.row(component))
+    and every task: Name {
+      fits_if_new(
+        drill,
+        before.hours_of_affected(task, component),
+        after.hours_of_affected(task, component),
+      )
+    }
+}
+
+spec fn fits_if_new(drill: Drill, was: Hours?, current: Hours?) -> Bool {
+  hours = current else return true
+  was == hours or hours.include_all(drill.started_at, drill.ends_at)
+}
+
 spec fn dates_are_saved_right(before: State, after: State) -> Bool {
   every name: Name {
     if after.tasks.row(name) is some(task) and before.tasks.row(name) != task {
@@ -338,7 +364,6 @@ pub spec fn State.has_shown(self, task: Name, finding: Finding) -> Bool {
 pub proof fn new_state_is_safe() {
   claim State {}.drills_are_approved()
   claim State {}.drills_avoid_protected_dates()
-  claim State {}.drills_keep_hours()
   claim State {}.drills_obey_freeze()
   claim State {}.drills_share_no_task()
   claim State {}.monitors_match_drills()

@@ -1,6 +1,6 @@
 // The weekly hours in which a component or a task may be drilled, by the wall clock of one zone.
 import tzdata
-import zone { OffsetSeconds }
+import zone { OffsetSeconds, Zone }
 import ./intervals { Interval, is_in_any }
 
 const minutes_per_day = 1_440
@@ -71,10 +71,13 @@ spec fn Window.includes(self, moment: Moment, offset: OffsetSeconds) -> Bool {
     or (@days.has(weekday(today - 1)) and @is_open_from(today - 1, moment, offset))
 }
 
+spec fn shows_window(windows: [Window], time_zone: Zone, moment: Moment) -> Bool {
+  any window in windows { window.includes(moment, time_zone.offset_at(moment).seconds) }
+}
+
 pub spec fn Hours.include(self, moment: Moment) -> Bool {
   opaque
-  tzdata.load(@time_zone) is some(time_zone)
-    and any window in @windows { window.includes(moment, time_zone.offset_at(moment).seconds) }
+  tzdata.load(@time_zone) is some(time_zone) and shows_window(@windows, time_zone, moment)
 }
 
 // When the window would be open if it opened on this day.
@@ -157,9 +160,13 @@ pub fn Hours.closures(self, interval: Interval) -> List<Interval> {
 }
 
 pub spec fn Hours.include_all(self, starts: Moment, ends: Moment) -> Bool {
+  tzdata.load(@time_zone) is some(time_zone) and is_always_open(@windows, time_zone, starts, ends)
+}
+
+spec fn is_always_open(windows: [Window], time_zone: Zone, starts: Moment, ends: Moment) -> Bool {
   opaque
   every moment: Moment {
-    if starts <= moment < ends { @include(moment) }
+    if starts <= moment < ends { shows_window(windows, time_zone, moment) }
   }
 }
 

@@ -55,7 +55,19 @@ pub fn gaps(taken: [Interval], whole: Interval) -> List<Interval> {
   found
 }
 
-// The earliest start of a stretch of this length that's within `whole`, and none of which is taken.
+// A stretch of this length from `starts` is within `whole`, and none of it is taken.
+pub spec fn fits(taken: [Interval], whole: Interval, starts: Moment, length: Duration) -> Bool {
+  whole.starts <= starts and whole.ends - starts >= length and every moment: Moment {
+    if starts <= moment and moment - starts < length { not is_in_any(taken, moment) }
+  }
+}
+
 pub fn first_fit(taken: [Interval], whole: Interval, length: Duration) -> Moment? {
+  require length > 0s
+  claim if result is some(first) { fits(taken, whole, first, length) }
+  claim every starts: Moment {
+    if fits(taken, whole, starts, length) { result is some(first) and first <= starts }
+  }
+
   gaps(taken, whole).first_where(gap => gap.ends - gap.starts >= length)?.starts
 }

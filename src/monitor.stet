@@ -487,7 +487,9 @@ pub fn Monitor.final_comparisons(self, now: Moment) -> List<Comparison> {
     if comparison.verdict is :held_up { @has_proven(comparison.task) }
   }
 
-  claim if @ending(now) == :reports_missing { result.all(it => it.verdict is :inconclusive) }
+  claim if @ending(now) is none | some(:reports_missing | :frozen) {
+    result.all(it => it.verdict is :inconclusive)
+  }
 
   @comparisons(@ending(now))
 }

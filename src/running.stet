@@ -274,6 +274,13 @@ pub fn end(edit state: State, edit tx: Tx, component: Name, reason: Ending) {
   claim state.open_drills.differs_only_at((old state).open_drills, component)
   claim only_ends_drills(old state, state, tx.now)
   claim silence_outdates_results(old state, state, component, tx.now)
+  claim if (own_ending(old state, component, tx.now) else reason) is :frozen | :portal_changed {
+    costs_nothing(old state, state)
+  }
+
+  claim if (old state).open_drills.row(component) is some(drill) {
+    state.history.row(drill.id)?.ending == (own_ending(old state, component, tx.now) else reason)
+  }
 
   drill = state.open_drills.get(component) else return
   ending = own_ending(state, component, tx.now) else reason
@@ -306,6 +313,21 @@ pub fn freeze_drill(
   stopped: [Stop],
   since: Moment,
 ) {
+  claim state.open_drills.row(component) is none
+  claim only_ends_drills(old state, state, tx.now)
+
+  // However late this is, a drill that was still going ends as frozen, at no cost.
+  claim if (old state).open_drills.row(component) is some(drill)
+      and own_ending(old state, component, since) is none
+      and not stopped.any(stop => stop.drill_id == drill.id) {
+    state.history.row(drill.id)?.ending == :frozen and costs_nothing(old state, state)
+  }
+
+  claim if (old state).open_drills.row(component) is some(drill)
+      and own_ending(old state, component, tx.now) == :task_suffered {
+    state.history.row(drill.id)?.ending == :task_suffered
+  }
+
   drill = state.open_drills.get(component) else return
   cause = stopped.first_where(stop => stop.drill_id == drill.id)?.cause else :freeze
   _ = state.monitors.update(component, watched => watched.monitor.stop(cause, since))
@@ -313,6 +335,14 @@ pub fn freeze_drill(
 }
 
 pub fn freeze_drills(edit state: State, edit tx: Tx, stopped: [Stop], since: Moment) {
+  claim every name: Name { state.open_drills.row(name) is none }
+  claim only_ends_drills(old state, state, tx.now)
+
+  // This is for the edit that follows in `write`.
+  claim every later: State {
+    if results_are_earned(state, later, tx.now) { results_are_earned(old state, later, tx.now) }
+  }
+
   for component in state.open_drills.all().keys() {
     freeze_drill(edit state, edit tx, component, stopped, since)
   }
@@ -449,6 +479,10 @@ pub spec fn only_ends_drills(before: State, after: State, now: Moment) -> Bool {
   })
     and (if before.drills_are_approved() { after.drills_are_approved() })
     and results_are_earned(before, after, now)
+}
+
+spec fn costs_nothing(before: State, after: State) -> Bool {
+  identical(after.approvals, before.approvals) and identical(after.coverage, before.coverage)
 }
 
 // If the component's drill ended for missing reports, each task that had by then gone 10 seconds

@@ -308,7 +308,7 @@ pub State is saved_state.Stored {
         after.drills_avoid_protected_dates()
       }
 
-      proved require if before.drills_keep_hours() { after.drills_keep_hours() }
+      proved require drills_keep_hours(before, after)
       proved require if before.drills_share_no_task() { after.drills_share_no_task() }
       proved require if before.drills_obey_freeze() { after.drills_obey_freeze() }
       proved require dates_are_saved_right(before, after)
