@@ -218,7 +218,9 @@ between drills, and that the history is never rewritten.
   cores, it takes about 80 MB, or 140 MB with a full map, besides its history. A round of reports
   takes 1 to 4 seconds, and a round of polls about 1. If every component is bidding, the polls take
   3 to 5 seconds, or up to 7 while some agent is revoked or has yet to report, so the agents then
-  fall behind.
+  fall behind. Giving everything 20 windows of hours adds 1 to 2 seconds to a round of polls.
+- That a poll and readiness each take under a second with 1,000 tasks of 20 windows on one component.
+  They take about 0.02 and 0.2 seconds.
 
 Nothing here can check that an agent obeys its lease, reports truthfully or has its clock exactly
 right, or that the agencies' lists are complete.

@@ -29,6 +29,9 @@ fn set_up_agency(name: Str, leaves_one_open: Bool) -> Customer {
   same_password = "\{\"old_password\":\"{name} password\",\"password\":\"{name} password\"}"
   expect hire(name, name).put("/password", same_password).status() == 200
   (person, spare) = (signed_in(name), signed_in(name))
+  operator = signed_in("operator")
+  expect operator.put("/freeze", `{"reason":"an outage"}`).status() == 200
+  expect operator.delete("/freeze").status() == 204
   add_component(person, "{name}-unused")
   services: List<Text> = ["{name}-stopped", "{name}", "{name}-next"]
   agents = services.map(service => set_up_service(person, service))
@@ -51,7 +54,7 @@ fn set_up_agency(name: Str, leaves_one_open: Bool) -> Customer {
   expect person.post("/drills/{drill_ids[0]}/stop", "").status() == 200
   Customer {
     people: [person, agents[1].0, agents[2].0],
-    staff: [signed_in("operator")],
+    staff: [operator],
     staff_only: ["/people/*", "PUT DELETE /freeze"],
     leavers: [(spare, spare.new_request("POST", "/logout", ""))],
   }
@@ -73,5 +76,11 @@ test "no sequence of requests breaks a rule" (seed: request_search.Seed) {
   set_time_limit(120s)
 
   // The search sends reports too, but they only change what's in memory.
-  request_search.run(with_server, seed, set_up_for_search, except: ["POST /agent/report"])
+  request_search.run(
+    with_server,
+    seed,
+    set_up_for_search,
+    except: ["POST /agent/report"],
+    requests: 1_100,
+  )
 }
