@@ -33,6 +33,9 @@ fn set_up_agency(name: Str, leaves_one_open: Bool) -> Customer {
   expect operator.put("/freeze", `{"reason":"an outage"}`).status() == 200
   expect operator.delete("/freeze").status() == 204
   add_component(person, "{name}-unused")
+  withdrawn = "/components/{name}-unused/approvals/missing"
+  expect person.put(withdrawn, approval_json(30)).status() == 200
+  expect person.delete(withdrawn).status() == 204
   services: List<Text> = ["{name}-stopped", "{name}", "{name}-next"]
   agents = services.map(service => set_up_service(person, service))
 
