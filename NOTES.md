@@ -2,11 +2,7 @@
 
 ## Open questions about the spec
 
-1. **Should failures that are reported just after a freeze, or after new hours, count against the
-   drill that those ended?** They don't, as after a stop, since the ending is already in the history.
-   So a collapse in the drill's last 5 seconds isn't marked `weak`, though nothing is proven either.
-   The alternative is to wait for one more round of reports, which would blame a real incident on
-   the drill, and cost its approval.
+None.
 
 ## Rules that must always hold
 
@@ -28,6 +24,8 @@
 13. No drill runs outside the hours of its component, or of any task that it affects.
 14. While the portal is frozen, no drill starts and no poll gets a lease.
 15. Neither hours nor a freeze ever costs an approval or a result, or hides a weakness.
+16. The margin for chance never makes a task suffer on counts that a margin of 2 would overlook.
+17. No task is proven by a drill in which it went over its tolerance, even if that could be chance.
 
 ## Other rules that a user would notice
 
@@ -37,6 +35,10 @@
 - An affected task's agency needn't approve a drill. It can protect dates, and stop one.
 - The thresholds for a task that suffers, a missing report and an outdated result are those that
   README.md lists.
+- Rule 17 goes by the whole drill. One report, or 15 seconds, may be over the tolerance but within the
+  margin, and the task can still be proven.
+- A task that's over its tolerance for the whole drill, but within the margin, is `inconclusive`. The
+  drill runs to its end, and keeps its approval.
 - The history is kept for good, and results that are already saved stand.
 - When a drill ends early, its agent learns of that at its next poll. So the fault can last up to
   10 seconds more, even into a freeze, or protected dates or hours that were only just set.
@@ -46,6 +48,8 @@
 - Any agency's hours for its task can keep another's component from ever being drilled.
 - A drill whose time is up, but which is waiting for its last reports, is still going. So a freeze
   ends it as `frozen`.
+- Failures that are reported after a freeze, new hours or a stop ended a drill don't count against it.
+  So a collapse in its last 5 seconds isn't marked `weak`, though nothing is proven either.
 - A freeze that the disk refuses ends its drills as they stood at that moment, but they're listed as
   open until their endings can be saved. A restart before then makes them `interrupted`, which
   withdraws their approvals. The freeze itself is only saved if it's sent again.
