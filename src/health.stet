@@ -87,6 +87,6 @@ pub fn Traffic.baseline(self, tolerance: Tolerance, now: Moment) -> Tally? {
   before = @total(baseline_window, now)
   is_steady = is_fresh(@heard_at, now)
     and before.is_baseline()
-    and not success.suffers(before, @total(recent_window, now), tolerance)
+    and not success.has_fallen(before, @total(recent_window, now), tolerance)
   if is_steady { before } else { none }
 }

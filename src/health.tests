@@ -28,6 +28,15 @@ test "a task that has just begun to fail has no baseline" {
   expect traffic.baseline(2, start + 5s) is none
 }
 
+test "a fall is more than two failures over the tolerance, however busy the task is" {
+  // The last 30 seconds are half of the baseline, so half of their failures are expected anyway.
+  (failed, has_baseline) = each((404, true), (405, false))
+  var traffic = Traffic()
+  traffic.add(Tally { succeeded: 10_000 }, start - 1m)
+  traffic.add(Tally { succeeded: 10_000 - failed, failed }, start)
+  expect (traffic.baseline(2, start) is not none) == has_baseline
+}
+
 test "what was heard before the clock was set back doesn't count" {
   pulse = Pulse { is_healthy: true, measured_at: start, heard_at: start }
   expect condition(pulse, start) is :healthy and condition(pulse, start - 1h) is :silent

@@ -34,6 +34,11 @@ fn has_excess(before: Tally, during: Tally, tolerance: Tolerance, margin: u8) ->
   i128(during.failed - margin) * before.attempts() * 100 > allowed_rate * during.attempts()
 }
 
+// Whether the task is already doing worse than its baseline, so that no drill should start.
+pub fn has_fallen(before: Tally, latest: Tally, tolerance: Tolerance) -> Bool {
+  has_excess(before, latest, tolerance, stray_failures)
+}
+
 pub fn suffers(before: Tally, during: Tally, tolerance: Tolerance) -> Bool {
   // Whatever the tolerance, a task suffers once a third of its attempts fail, out of 20 or more.
   claim if before.is_baseline()
