@@ -98,7 +98,7 @@ Its key is a bearer token, and `GET /agent` says which server that's for. Every 
   reports. The obstacle is `server_silent`, unless another applies too.
 - For each of those tasks, no other drill now or in the last 10 minutes.
 - For each, a baseline: 20 attempts in the last 5 minutes, some in the last 15 seconds, with 90%
-  success and no fall in the last 30 seconds.
+  success and no fall in the last 30 seconds. A fall is over 2 more failures than are expected (below).
 
 **Choosing.** A drill scores 2 for each untested task, and 1 for each that's outdated or weak. Once
 it could start, it waits 10 seconds, and gives way to any that shares a task and scores higher.
@@ -110,7 +110,7 @@ One that scores 0 doesn't run, and none runs twice within an hour.
 |-|-|
 | `completed` | Its time is up, and every server and task has been reported on since. A server's report has to have been measured since, too |
 | `partial` | The same, but its lease ran out on the way, or a report from the drilled server didn't name it. Reports in its first and last second are excused. It may run again in an hour |
-| `task_suffered` * | A task has over two more failures than its baseline plus its tolerance would give, in the whole drill or in the 15 seconds up to any report of its attempts, to within a second |
+| `task_suffered` * | A task's failures are over those expected plus the margin (below), in the whole drill or in the 15 seconds up to any report of its attempts, to within a second |
 | `server_unhealthy` * | Any server behind its tasks says so, even in a report that's repeated, overtaken or stale |
 | `reports_missing` * | 15 seconds pass with no report from one of the enrolled servers behind its tasks, no attempt at one of the tasks, or no word from the drilled server that it's applying the fault |
 | `stopped` * | A person stopped it |
@@ -118,11 +118,17 @@ One that scores 0 doesn't run, and none runs twice within an hour.
 | `frozen` | An operator froze the portal while it was still going |
 | `portal_changed` | Its approval or its tasks changed, a component behind them did, new hours leave out some of it, its approver was removed, or an agent that it watches was removed, replaced or revoked |
 
+The *expected* failures are what the task's baseline rate plus its tolerance would give, for the
+attempts being judged. The *margin* allows for chance: it's three times the square root of the
+expected failures, or 2 if that's more. Nothing is rounded. So if 9 failures are expected, a task
+suffers at 19, and not at 18.
+
 **The map.** A task is `proven` by a completed drill in which it had 20 attempts and stayed within
-its tolerance. Reports that reach across the drill's start or end don't count toward the 20, and it
-has to be within its tolerance both with and without them. That's `outdated` after 30 days, or when
-the task's tolerance, its list of components or any of those components changes. A task that
-suffered is `weak` until a later drill proves it, or it stops depending on that component.
+its tolerance, over the whole drill and with no margin. Reports that reach across the drill's start or
+end don't count toward the 20, and it has to be within its tolerance both with and without them.
+That's `outdated` after 30 days, or when the task's tolerance, its list of components or any of those
+components changes. A task that suffered is `weak` until a later drill proves it, or it stops
+depending on that component.
 
 When a drill ends as `reports_missing`, each task that had by then gone 10 seconds without an attempt
 is in doubt. If it was `proven` for that component and fault, it's `outdated` until a later drill
@@ -183,9 +189,9 @@ Finding which server a key is for is only tested, though it's proved never to be
   the disk refused. That it is told, until that's lifted, is only tested.
 
 **Proved of the functions that decide:**
-- (5) Against a valid baseline, a task suffers if a third of 20 or more attempts fail. It never does
-  if it fares no worse than before. The exact thresholds, and adding up the baseline and the last
-  15 seconds, are only tested.
+- (5) Against a valid baseline, a task suffers if over half of 20 or more attempts fail, or a third of
+  102 or more. It never does if it fares no worse than before. The exact thresholds, and adding up the
+  baseline and the last 15 seconds, are only tested.
 - (7) A row of the map only shows a result as proven if it passed, is at most 30 days old, and isn't
   marked as changed.
 - (7) When a drill's end is recorded as `reports_missing`, no task that had gone 10 seconds without an

@@ -61,11 +61,11 @@ test "a late collapse isn't hidden by a good start, even if it's reported after 
   expect monitor.ending(now) == :task_suffered and monitor.verdict_at(now) is :suffered
 }
 
-test "twelve failures in two reports end a drill, whenever they come" {
+test "fourteen failures in two reports end a drill, whenever they come" {
   second = each(135, 140, 145)
   var monitor = begin(300s)
   monitor.repeat([from_target(), from_web(good)], second - 5)
-  for (at, failed) in [(second, 8), (second + 5, 4)] {
+  for (at, failed) in [(second, 8), (second + 5, 6)] {
     monitor.repeat(
       [from_target(), from_web(Tally { succeeded: 100 - failed, failed })],
       at,
@@ -77,7 +77,7 @@ test "twelve failures in two reports end a drill, whenever they come" {
 }
 
 type Gap = Int where 0 <= it <= 9
-type Failures = Int where 0 <= it <= 8
+type Failures = Int where 0 <= it <= 12
 type Steps = List<(Gap, Failures)> where it.size <= 25
 
 test "a drill ends just when the last 15 seconds have too many failures" (steps: Steps) {
@@ -92,7 +92,9 @@ test "a drill ends just when the last 15 seconds have too many failures" (steps:
     monitor.repeat([from_target(), from_web(tally)], second, first: second)
 
     recent = heard.filter(((at, _)) => at > second - 15)
-    is_too_many = recent.sum(((_, count)) => count) > 2 * recent.size + 2
+    expected = F64(2 * recent.size)
+    margin = max(3.0 * expected.sqrt(), 2.0)
+    is_too_many = F64(recent.sum(((_, count)) => count)) > expected + margin
     expect (monitor.ending(start + 1s * second) == :task_suffered) == is_too_many
     if is_too_many { break }
   }

@@ -4,7 +4,7 @@ import ./catalog { Tolerance }
 // Fewer attempts than this say too little about a task.
 const min_attempts = 20
 
-// A failure or two may be chance, so these don't end a drill.
+// A failure or two may be chance, however few were expected.
 const stray_failures = 2
 
 // The limit keeps the products below within an i128. It's a billion of the largest reports.
@@ -27,37 +27,54 @@ pub fn Tally.is_baseline(self) -> Bool {
   @attempts() >= min_attempts and @succeeded * 10 >= @attempts() * 9
 }
 
-// Whether `during` has more failures than the earlier rate plus the tolerance would give, by more
-// than `margin`. Both sides are multiplied out, so that nothing is rounded.
-fn has_excess(before: Tally, during: Tally, tolerance: Tolerance, margin: u8) -> Bool {
+// How many failures the earlier rate plus the tolerance would give, and how many more there were.
+// Both are multiplied by `scale`, so that nothing is rounded.
+data Failures { expected: i128, excess: i128, scale: i128 }
+
+fn compare(before: Tally, during: Tally, tolerance: Tolerance) -> Failures {
+  scale = i128(before.attempts()) * 100
   allowed_rate = i128(before.failed) * 100 + i128(before.attempts()) * tolerance
-  i128(during.failed - margin) * before.attempts() * 100 > allowed_rate * during.attempts()
+  expected = allowed_rate * during.attempts()
+  Failures { expected, excess: scale * during.failed - expected, scale }
+}
+
+fn Failures.are_over_by(self, margin: u8) -> Bool { @excess > @scale * margin }
+
+// Whether the excess is over both 2 and three times the square root of what was expected.
+fn Failures.are_beyond_chance(self) -> Bool {
+  if not @are_over_by(stray_failures) { return false }
+
+  // Both sides are squared. A fraction is over a whole number just when its ceiling is, so the
+  // answer is exact. A square that doesn't fit an i128 is over anything that does.
+  square = @excess.mul_div(@excess, @scale, :ceiling) else return true
+  square > 9 * @expected
 }
 
 // Whether the task is already doing worse than its baseline, so that no drill should start.
 pub fn has_fallen(before: Tally, latest: Tally, tolerance: Tolerance) -> Bool {
-  has_excess(before, latest, tolerance, stray_failures)
+  compare(before, latest, tolerance).are_over_by(stray_failures)
 }
 
 pub fn suffers(before: Tally, during: Tally, tolerance: Tolerance) -> Bool {
-  // Whatever the tolerance, a task suffers once a third of its attempts fail, out of 20 or more.
+  // Whatever the tolerance, a task suffers once over half of 20 or more attempts fail, or a third
+  // of 102 or more.
   claim if before.is_baseline()
-      and during.attempts() >= 20
-      and during.failed * 3 >= during.attempts() {
+      and ((during.attempts() >= 20 and during.failed * 2 > during.attempts())
+        or (during.attempts() >= 102 and during.failed * 3 >= during.attempts())) {
     result
   }
 
   // A task that does no worse than before doesn't suffer.
   claim if during.failed * before.attempts() <= before.failed * during.attempts() { not result }
 
-  has_excess(before, during, tolerance, stray_failures)
+  compare(before, during, tolerance).are_beyond_chance()
 }
 
-// This is more than not suffering: a stray failure doesn't end a drill, but it does count here.
+// This is more than not suffering: failures by chance don't end a drill, but they do count here.
 pub fn holds_up(before: Tally, during: Tally, tolerance: Tolerance) -> Bool {
   claim if result and before.is_baseline() {
     during.attempts() >= 20 and during.succeeded * 5 >= during.attempts() * 4
   }
 
-  during.attempts() >= min_attempts and not has_excess(before, during, tolerance, 0)
+  during.attempts() >= min_attempts and not compare(before, during, tolerance).are_over_by(0)
 }
