@@ -1,8 +1,9 @@
 // How many failures are put down to chance. The renew task depends on db alone, and db/b counts its
 // attempts.
+import json
 import server/scenarios { wait }
 import ./fleet { Fleet }
-import ./portal { with_server }
+import ./portal { map_of, with_server }
 import ./success { Tally }
 
 with scenarios
@@ -19,6 +20,86 @@ fn Fleet.play(edit self, tally: Tally, rounds: Int = 1) {
     for server in ["db/a", "db/b"] { @report(server, tally.succeeded, tally.failed) }
     for server in ["db/a", "db/b"] { _ = @poll(server) }
   }
+}
+
+// Returns a fleet that has just begun a slow drill of 60 seconds, with only such reports before it.
+fn drilling(before: Tally = usual, tolerance: Int = 2) -> Fleet {
+  var fleet = Fleet.db_only()
+  task = json.object()
+    .put("components", ["db"])
+    .put("time_zone", "UTC")
+    .put("protected_dates", List<Text>())
+    .put("tolerance", tolerance)
+  expect fleet.owner.put("/tasks/renew", task.finish()).status() == 200
+  fleet.approve("db", "slow", 60)
+  fleet.play(before, rounds: 3)
+  expect fleet.is_drilling()
+  fleet
+}
+
+fn Fleet.is_drilling(self) -> Bool { @faults() == ["db/a slow"] }
+
+fn Fleet.expect_outcome(self, ending: Str, verdict: Str, status: Str) {
+  expect @faults().is_empty() and @last_ending() == ending
+  expect @owner.get("/history").text_at("drills.0.comparisons.0.verdict") == verdict
+  expect map_of(@owner).has("renew db slow {status}")
+  approvals = @owner.get("/components/db/approvals").int_at("approvals.size")
+  expect approvals == if ending == "completed" { 1 } else { 0 }
+}
+
+fn Fleet.expect_weak(self) { @expect_outcome("task_suffered", "suffered", "weak") }
+
+test "failures that are exactly at the margin don't end a drill, and one more does" {
+  (before, tolerance, at_margin) = each<(Tally, Int, Tally)>(
+    (usual, 2, Tally { succeeded: 162, failed: 18 }),
+    (of_100(0), 2, Tally { succeeded: 8, failed: 2 }),
+    (Tally { succeeded: 970_000, failed: 30_000 }, 1, Tally { succeeded: 959_400, failed: 40_600 }),
+  )
+  extra = each(0, 1)
+  with_server(() => {
+    var fleet = drilling(before, tolerance)
+    fleet.play(Tally { succeeded: at_margin.succeeded - extra, failed: at_margin.failed + extra })
+    if extra == 0 { expect fleet.is_drilling() } else { fleet.expect_weak() }
+  })
+}
+
+test "one bad report within the margin doesn't keep a task from being proven" {
+  (round, bad) = each<(Int, Tally)>((1, Tally { succeeded: 162, failed: 18 }), (6, of_100(14)))
+  with_server(() => {
+    var fleet = drilling()
+    fleet.play(usual, rounds: round - 1)
+    fleet.play(bad)
+    fleet.play(usual, rounds: 13 - round)
+    fleet.expect_outcome("completed", "held_up", "proven")
+  })
+}
+
+test "a task that's over its tolerance but within the margin is neither proven nor weak" {
+  with_server(() => {
+    var fleet = drilling()
+    fleet.play(of_100(6), rounds: 13)
+    fleet.expect_outcome("completed", "inconclusive", "untested")
+  })
+}
+
+test "failures add up over the whole drill, though no 15 seconds are bad enough" {
+  with_server(() => {
+    var fleet = drilling()
+    fleet.play(of_100(8), rounds: 5)
+    expect fleet.is_drilling()
+    fleet.play(of_100(8))
+    fleet.expect_weak()
+  })
+}
+
+test "the last 15 seconds have a margin of their own" {
+  with_server(() => {
+    var fleet = drilling()
+    fleet.play(usual, rounds: 8)
+    expect fleet.is_drilling()
+    fleet.play(of_100(30))
+    fleet.expect_weak()
+  })
 }
 
 test "a fall that could be chance still keeps a drill from starting" {
