@@ -1,4 +1,5 @@
 // Compares how often citizens finish a task before a drill and during it.
+import hint
 import ./catalog { Tolerance }
 
 // Fewer attempts than this say too little about a task.
@@ -29,23 +30,28 @@ pub fn Tally.is_baseline(self) -> Bool {
 
 // How many failures the earlier rate plus the tolerance would give, and how many more there were.
 // Both are multiplied by `scale`, so that nothing is rounded.
-data Failures { expected: i128, excess: i128, scale: i128 }
+data Failures { expected: i128, excess: i128, scale: Int }
 
 fn compare(before: Tally, during: Tally, tolerance: Tolerance) -> Failures {
-  scale = i128(before.attempts()) * 100
+  scale = before.attempts() * 100
   allowed_rate = i128(before.failed) * 100 + i128(before.attempts()) * tolerance
   expected = allowed_rate * during.attempts()
-  Failures { expected, excess: scale * during.failed - expected, scale }
+  Failures { expected, excess: i128(scale) * during.failed - expected, scale }
 }
 
-fn Failures.are_over_by(self, margin: u8) -> Bool { @excess > @scale * margin }
+fn Failures.are_over_by(self, margin: u8) -> Bool { @excess > i128(@scale) * margin }
 
-// Whether the excess is over both 2 and three times the square root of what was expected.
-fn Failures.are_beyond_chance(self) -> Bool {
-  if not @are_over_by(stray_failures) { return false }
+// Whether an excess is over three times the square root of what was expected.
+fn Failures.are_over_three_roots(self) -> Bool {
+  hint.no_inline()  // Few tasks get this far, and the test for the rest stays small.
 
-  // Both sides are squared. A fraction is over a whole number just when its ceiling is, so the
-  // answer is exact. A square that doesn't fit an i128 is over anything that does.
+  // Both sides are squared. It only divides if the products may not fit, since that's slower.
+  if Int.of(@excess) is some(excess) and Int.of(@expected) is some(expected) {
+    return i128(excess) * excess > i128(expected) * (9 * @scale)
+  }
+
+  // This is exact too, since a fraction is over a whole number just when its ceiling is. A square
+  // that doesn't fit an i128 is over anything that does.
   square = @excess.mul_div(@excess, @scale, :ceiling) else return true
   square > 9 * @expected
 }
@@ -67,7 +73,8 @@ pub fn suffers(before: Tally, during: Tally, tolerance: Tolerance) -> Bool {
   // A task that does no worse than before doesn't suffer.
   claim if during.failed * before.attempts() <= before.failed * during.attempts() { not result }
 
-  compare(before, during, tolerance).are_beyond_chance()
+  failures = compare(before, during, tolerance)
+  failures.are_over_by(stray_failures) and failures.are_over_three_roots()
 }
 
 // This is more than not suffering: failures by chance don't end a drill, but they do count here.
