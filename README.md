@@ -157,6 +157,8 @@ tables and the time zones, and go by this service's clock.
   whose server didn't deny the fault between its first and last second. The task had 20 attempts
   from within it, with at least 80% success. A change to the task's tolerance, its list of components
   or any of those components ends its drill, and marks all its results as changed.
+- (17) A passing result comes only from a drill in which the task's counts, taken as a whole, were
+  within its tolerance with no margin.
 - (8) A drill starts only if every enrolled server behind its tasks has last reported healthy, in the
   last 15 seconds. That a restart forgets earlier reports is only tested.
 - (12) When a person is removed, the servers that they enrolled stay enrolled, and no drill that
@@ -189,9 +191,11 @@ Finding which server a key is for is only tested, though it's proved never to be
   the disk refused. That it is told, until that's lifted, is only tested.
 
 **Proved of the functions that decide:**
-- (5) Against a valid baseline, a task suffers if over half of 20 or more attempts fail, or a third of
-  102 or more. It never does if it fares no worse than before. The exact thresholds, and adding up the
-  baseline and the last 15 seconds, are only tested.
+- (5, 16) A task suffers just when its failures, in the whole drill or its last 15 seconds, are over
+  those expected plus the margin. That's exact at any count, and never so on counts that a margin of 2
+  would overlook. Against a valid baseline, it suffers if over half of 20 or more attempts fail, or a
+  third of 102 or more. It never does if it fares no worse than before. Adding up the baseline and the
+  last 15 seconds is only tested, and so is that a fall before a drill goes by a margin of 2.
 - (7) A row of the map only shows a result as proven if it passed, is at most 30 days old, and isn't
   marked as changed.
 - (7) When a drill's end is recorded as `reports_missing`, no task that had gone 10 seconds without an

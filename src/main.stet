@@ -8,7 +8,8 @@
 //   that the disk refused, and running.stet ends its drills as they stood when it began.
 // - What a removed person loses: `sign_in` and access.stet refuse their keys, and agents.stet
 //   silences their servers.
-// - What counts as proven: success.stet, monitor.stet and coverage.stet.
+// - The margin for chance, which is never under 2: success.stet.
+// - What counts as proven, with no margin: success.stet, monitor.stet and coverage.stet.
 // `State.rules` holds every route to them, in the terms of guarantees.stet.
 
 import cores

@@ -80,8 +80,9 @@ pub spec fn Watch.has_held_up(self) -> Bool {
 }
 
 pub fn Watch.suffers(self) -> Bool {
-  claim if success.suffers(@baseline.before, @during, @baseline.tolerance) { result }
-  claim if success.suffers(@baseline.before, @recent.total(), @baseline.tolerance) { result }
+  claim result
+    == (success.suffers(@baseline.before, @during, @baseline.tolerance)
+      or success.suffers(@baseline.before, @recent.total(), @baseline.tolerance))
 
   Baseline { before, tolerance, heard_at: _ } = @baseline
   success.suffers(before, @during, tolerance) or success.suffers(before, @recent.total(), tolerance)

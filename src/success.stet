@@ -43,6 +43,10 @@ fn Failures.are_over_by(self, margin: u8) -> Bool { @excess > i128(@scale) * mar
 
 // Whether an excess is over three times the square root of what was expected.
 fn Failures.are_over_three_roots(self) -> Bool {
+  proved require 0 < @scale <= Int.max_value() / 9 and 0 <= @expected <= i128.max_value() / 9
+  proved require @excess >= @scale
+  claim result == (@excess * @excess > 9 * @expected * @scale)
+
   hint.no_inline()  // Few tasks get this far, and the test for the rest stays small.
 
   // Both sides are squared. It only divides if the products may not fit, since that's slower.
@@ -50,18 +54,41 @@ fn Failures.are_over_three_roots(self) -> Bool {
     return i128(excess) * excess > i128(expected) * (9 * @scale)
   }
 
-  // This is exact too, since a fraction is over a whole number just when its ceiling is. A square
-  // that doesn't fit an i128 is over anything that does.
-  square = @excess.mul_div(@excess, @scale, :ceiling) else return true
-  square > 9 * @expected
+  // This is exact too, since a whole number is over a fraction just when it's over its floor.
+  limit = (9 * @expected).mul_div(@scale, @excess, :floor) else never
+  @excess > limit
+}
+
+// The failures are more than `margin` over the attempts times the earlier rate plus the tolerance.
+spec fn is_over_tolerance(before: Tally, during: Tally, tolerance: Tolerance, margin: Int) -> Bool {
+  (during.failed - margin) * before.attempts() * 100
+    > during.attempts() * (before.failed * 100 + tolerance * before.attempts())
+}
+
+// The failures are further from those expected than three times the root of those: (f - e)² > 9e,
+// with both sides multiplied by the square of e's denominator.
+spec fn is_three_roots_away(before: Tally, during: Tally, tolerance: Tolerance) -> Bool {
+  numerator = during.attempts() * (before.failed * 100 + tolerance * before.attempts())
+  denominator = before.attempts() * 100
+  distance = during.failed * denominator - numerator
+  distance * distance > 9 * numerator * denominator
 }
 
 // Whether the task is already doing worse than its baseline, so that no drill should start.
 pub fn has_fallen(before: Tally, latest: Tally, tolerance: Tolerance) -> Bool {
+  claim result == is_over_tolerance(before, latest, tolerance, 2)
+
   compare(before, latest, tolerance).are_over_by(stray_failures)
 }
 
 pub fn suffers(before: Tally, during: Tally, tolerance: Tolerance) -> Bool {
+  claim never panics
+
+  // So it never suffers on counts that a margin of 2 would overlook.
+  claim result
+    == (is_over_tolerance(before, during, tolerance, 2)
+      and is_three_roots_away(before, during, tolerance))
+
   // Whatever the tolerance, a task suffers once over half of 20 or more attempts fail, or a third
   // of 102 or more.
   claim if before.is_baseline()
@@ -74,11 +101,35 @@ pub fn suffers(before: Tally, during: Tally, tolerance: Tolerance) -> Bool {
   claim if during.failed * before.attempts() <= before.failed * during.attempts() { not result }
 
   failures = compare(before, during, tolerance)
+  proof if before.is_baseline() {
+    prove failures.expected * 5 <= during.attempts() * failures.scale
+    collapse_is_not_chance(during.attempts(), during.failed, failures.expected, failures.scale)
+  }
+
   failures.are_over_by(stray_failures) and failures.are_over_three_roots()
+}
+
+// Against a valid baseline, at most a fifth of the attempts are expected to fail.
+proof fn collapse_is_not_chance(attempts: Int, failed: Int, expected: Int, scale: Int) {
+  require scale > 0, 0 <= expected, expected * 5 <= attempts * scale
+
+  spec excess = scale * failed - expected
+  claim if (attempts >= 20 and failed * 2 > attempts)
+      or (attempts >= 102 and failed * 3 >= attempts) {
+    excess > scale * 2 and excess * excess > 9 * expected * scale
+  } by {
+    spec gap = 5 * failed - attempts
+    prove gap > 10 and gap * gap > 45 * attempts
+    prove 5 * excess >= gap * scale
+    prove 25 * excess * excess >= gap * gap * scale * scale
+    prove gap * gap * scale * scale > 45 * attempts * scale * scale
+    prove attempts * scale * scale >= 5 * expected * scale
+  }
 }
 
 // This is more than not suffering: failures by chance don't end a drill, but they do count here.
 pub fn holds_up(before: Tally, during: Tally, tolerance: Tolerance) -> Bool {
+  claim result == (during.attempts() >= 20 and not is_over_tolerance(before, during, tolerance, 0))
   claim if result and before.is_baseline() {
     during.attempts() >= 20 and during.succeeded * 5 >= during.attempts() * 4
   }
