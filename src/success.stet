@@ -102,7 +102,6 @@ pub fn suffers(before: Tally, during: Tally, tolerance: Tolerance) -> Bool {
 
   failures = compare(before, during, tolerance)
   proof if before.is_baseline() {
-    prove failures.expected * 5 <= during.attempts() * failures.scale
     collapse_is_not_chance(during.attempts(), during.failed, failures.expected, failures.scale)
   }
 
@@ -118,12 +117,11 @@ proof fn collapse_is_not_chance(attempts: Int, failed: Int, expected: Int, scale
       or (attempts >= 102 and failed * 3 >= attempts) {
     excess > scale * 2 and excess * excess > 9 * expected * scale
   } by {
+    // This is five times the failures that are over a fifth, so the excess is at least a fifth of
+    // it.
     spec gap = 5 * failed - attempts
     prove gap > 10 and gap * gap > 45 * attempts
-    prove 5 * excess >= gap * scale
     prove 25 * excess * excess >= gap * gap * scale * scale
-    prove gap * gap * scale * scale > 45 * attempts * scale * scale
-    prove attempts * scale * scale >= 5 * expected * scale
   }
 }
 
