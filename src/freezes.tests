@@ -96,6 +96,15 @@ test "a freeze doesn't hide a weakness, even one that has yet to be saved" {
   })
 }
 
+test "failures that are reported after a freeze don't count against the drill that it ended" {
+  with_server(() => {
+    (fleet, operator) = drilling()
+    expect freeze(operator).status() == 200
+    fleet.report("db/b", failed: 500)
+    expect_frozen_at_no_cost(fleet)
+  })
+}
+
 test "a poll that races with a freeze leaves no drill running" {
   with_server(() => {
     var fleet = Fleet.two_agencies("01-11T15:00:00")

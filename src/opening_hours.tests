@@ -104,6 +104,17 @@ test "new hours hide neither a weakness nor a stop that has yet to be saved" {
   })
 }
 
+test "failures that are reported after new hours don't count against the drill that they ended" {
+  with_server(() => {
+    fleet = drilling()
+    set_hours(fleet, saturdays())
+    fleet.report("db/b", failed: 500)
+    expect fleet.last_ending() == "portal_changed"
+    expect map_of(fleet.owner).has("renew db slow untested")
+    expect fleet.owner.get("/components/db/approvals").int_at("approvals.size") == 1
+  })
+}
+
 test "a poll that races with new hours leaves no drill running outside them" {
   with_server(() => {
     var fleet = Fleet.two_agencies("01-11T15:00:00")
