@@ -38,9 +38,9 @@ def approve(component):
         call(ann, "PUT", f"/components/{component}/approvals/{fault}", body)
 
 
-def report_all(drill=None):
+def report_all(drill=None, failed=0):
     each(lambda key: report(key, drill=drill), keys[1:])
-    report(keys[0], tasks, drill=drill)
+    report(keys[0], tasks, failed=failed, drill=drill)
 
 
 def let_bids_age():
@@ -94,12 +94,15 @@ try:
         time.sleep(1)
 
     drill = order["id"]
+
+    # Each task then has 5 failures, with 2 expected, so every call has to work out its margin.
     with timed("5,000 reports during it"):
-        report_all(drill)
+        report_all(drill, failed=5)
     with timed("5,000 polls during it"):
         assert not any(each(poll, keys[1:]))
     with timed("5,000 more reports"):
         report_all(drill)
+    assert "ending" not in call(ann, "GET", f"/drills/{drill}")
     with timed("end it with a bad report on every task"):
         report(keys[0], tasks, failed=50, drill=drill)
         assert poll(keys[0]) is None
