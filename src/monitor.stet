@@ -79,7 +79,7 @@ pub spec fn Watch.has_held_up(self) -> Bool {
     }
 }
 
-pub fn Watch.suffers(self) -> Bool {
+pub inline fn Watch.suffers(self) -> Bool {
   claim result
     == (success.suffers(@baseline.before, @during, @baseline.tolerance)
       or success.suffers(@baseline.before, @recent.total(), @baseline.tolerance))

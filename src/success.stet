@@ -1,5 +1,4 @@
 // Compares how often citizens finish a task before a drill and during it.
-import hint
 import ./catalog { Tolerance }
 
 // Fewer attempts than this say too little about a task.
@@ -47,8 +46,6 @@ fn Failures.are_over_three_roots(self) -> Bool {
   proved require @excess >= @scale
   claim result == (@excess * @excess > 9 * @expected * @scale)
 
-  hint.no_inline()  // Few tasks get this far, and the test for the rest stays small.
-
   // Both sides are squared. It only divides if the products may not fit, since that's slower.
   if Int.of(@excess) is some(excess) and Int.of(@expected) is some(expected) {
     return i128(excess) * excess > i128(expected) * (9 * @scale)
@@ -81,7 +78,8 @@ pub fn has_fallen(before: Tally, latest: Tally, tolerance: Tolerance) -> Bool {
   compare(before, latest, tolerance).are_over_by(stray_failures)
 }
 
-pub fn suffers(before: Tally, during: Tally, tolerance: Tolerance) -> Bool {
+// This and `Watch.suffers` are inline because every report and poll asks them of each task.
+pub inline fn suffers(before: Tally, during: Tally, tolerance: Tolerance) -> Bool {
   claim never panics
 
   // So it never suffers on counts that a margin of 2 would overlook.
