@@ -137,30 +137,41 @@ proves or hurts it.
 ## What's proved, and what's tested
 
 The numbers are those of the rules in NOTES.md. The proofs take the libraries' word for the store's
-tables and the time zones, and go by this service's clock.
+tables and the time zones, and go by this service's clock. Three gaps apply to several rules:
+- **A fault can outlast its drill.** A drill is *open* until its end is saved. If it ends early, the
+  agent's last *lease*, its permission to apply the fault, may have up to 10 seconds left. That can
+  reach into a freeze, or into protected dates or hours that were only just set.
+- **Only reports that are *taken* count.** One that's stale, repeated or overtaken can end a drill by
+  saying unhealthy, but is otherwise ignored. So it can't keep a drill from starting, and its failures
+  can't keep a task from being proven. A malformed report does nothing at all.
+- **A drill's counts are those that arrive by its end.** The report of its last seconds often arrives
+  after that. It's then left out of the whole drill's test for suffering, and successes from after the
+  drill can make up for its failures. So a weakness can be missed, and a task that went over its
+  tolerance can be proven. These are bugs 1 and 2 in REVIEWS.md.
 
 **Proved for every route and job:**
 - (1) Each open drill has an approval for its fault that lasts to its end, from a current member of
   the agency that owns the component.
-- (2) No open drill overlaps the protected time of a task that depends on its component. When a task
-  is saved, that time runs from when its zone's calendar first reaches a period's first date until
-  it first passes the last. Dates in the years 0, 9998 and 9999 are only tested, and so are that no
-  zone's calendar goes backward before 2100, and that the route saves the dates that it was sent.
+- (2) No open drill overlaps the saved protected dates of a task that depends on its component. They
+  run from the start of the first day to the end of the last, in the task's time zone. It's only tested
+  that the dates which were sent are the ones saved, that dates in the years 0, 9998 and 9999 work, and
+  that no zone's date goes backward before 2100.
 - (3) No task depends on two components that both have an open drill.
-- (5) A drill watches every task that depends on its component, against a valid baseline and by that
-  task's tolerance. It watches every enrolled server behind them, even one that's enrolled while it
-  runs. Once any server behind them is recorded as unhealthy, it's over. A drill that's over stays
-  over, unless the clock is set back.
+- (5) A drill watches every task that depends on its component, by that task's tolerance, against a
+  baseline of at least 20 attempts with 90% success. It watches every enrolled server behind them, even
+  one that's enrolled while it runs. Once any of those is recorded as unhealthy, it's over. A drill
+  that's over stays over, unless the clock is set back.
 - (6) A drill starts only on a healthy server of a component that has some to spare, and leaves it as
   many others as it needs. Healthy means enrolled, and reported as such in the last 15 seconds.
-- (7) A passing result comes only from a drill that ran to its end, whose lease never ran out, and
-  whose server didn't deny the fault between its first and last second. The task had 20 attempts
-  from within it, with at least 80% success. A change to the task's tolerance, its list of components
-  or any of those components ends its drill, and marks all its results as changed.
-- (17) A passing result comes only from a drill in which the task's counts, taken as a whole, were
-  within its tolerance with no margin.
-- (8) A drill starts only if every enrolled server behind its tasks has last reported healthy, in the
-  last 15 seconds. That a restart forgets earlier reports is only tested.
+- (7) A task is proven only by a drill that ran to its end with no gap in its lease. Every report taken
+  from the drilled server in that time named the drill, except in its first and last second. The
+  task had at least 20 attempts from within the drill, with at least 80% success.
+- (7) A change to a task's tolerance, its list of components or any of those components ends its drill,
+  and leaves none of its results proven.
+- (17) A task is proven only if the drill's counts for it, added up, are within its tolerance with no
+  margin. That's only part of the rule: see the third gap above.
+- (8) A drill starts only if the last report taken from each enrolled server behind its tasks says
+  healthy, and came in the last 15 seconds. That a restart forgets earlier reports is only tested.
 - (12) When a person is removed, the servers that they enrolled stay enrolled, and no drill that
   watches one goes on. None of them has a report on record until it has a new key, so rule 8 holds
   their drills back.
@@ -169,57 +180,62 @@ tables and the time zones, and go by this service's clock.
   form, and which weekday a date falls on, are only tested.
 - (14) No drill is open while a freeze is saved.
 
-**Proved of the report and poll routes,** from the form that's been read to the reply's record.
-Finding which server a key is for is only tested, though it's proved never to be a revoked agent's.
+**Proved of the report and poll routes,** apart from reading and writing their JSON. Finding which
+server a key is for is only tested, though it's proved never to be a revoked agent's.
 - (4) A poll gets a lease only for that server's own open drill. It's at most 10 seconds long, and
   lies within the drill, which lasts at most five minutes.
 - (5) There's no lease once the drill is over or while a task is suffering, and none that runs more
   than 15 seconds past the last report on any watched server or task, even if that came before
-  the drill. For a server that's enrolled during it, they run from then until its first report.
+  the drill. A server that's enrolled during it has 15 seconds from then for its first report.
 - (5) A report is taken unless it's over 10 seconds off, or no newer than the last. It then reaches
   every drill on a task that depends on its server. Its counts go once to their own tasks, and it
-  doesn't pass for word from any other server or task.
+  hides no other server's or task's silence.
 - (10) Taken or not, a report that says unhealthy ends every drill that's still going and watches its
   server. That a late one's ending is `server_unhealthy`, and that other drills go on, is only tested.
 - (11) A report that's no newer than the last isn't taken, unless this service's clock has gone back.
   One that isn't taken adds to no count, and changes neither its server's condition nor when that was
   last heard from. A new key or a restart forgets the last report.
 - (7) Attempts count as from within a drill only if they arrive by its end, and the server's report
-  before was both measured and heard after its start. A report counts as its server's word on the
-  drill's last seconds only if it was measured after its end.
-- (14) A poll gets no lease and starts no drill while a freeze is saved, or if it's told of one that
-  the disk refused. That it is told, until that's lifted, is only tested.
+  before was both measured and heard after its start. A server has reported on the drill's last
+  seconds only once it sends a report that it measured after the end.
+- (14) A poll gets no lease and starts no drill during a freeze. For a freeze that the disk refused,
+  it's only tested that the service remembers it, and passes it to each poll, until it's lifted.
 
 **Proved of the functions that decide:**
-- (5, 16) A task suffers just when its failures, in the whole drill or its last 15 seconds, are over
-  those expected plus the margin. That's exact at any count, and never so on counts that a margin of 2
-  would overlook. Against a valid baseline, it suffers if over half of 20 or more attempts fail, or a
-  third of 102 or more. It never does if it fares no worse than before. Adding up the baseline and the
-  last 15 seconds is only tested, and so is that a fall before a drill goes by a margin of 2.
-- (7) A row of the map only shows a result as proven if it passed, is at most 30 days old, and isn't
-  marked as changed.
+- (5, 16) A task suffers just when its failures, in the drill's counts or in its last 15 seconds, are
+  over those expected plus the margin. That's exact at any count, and never stricter than a margin of 2.
+  It always suffers if, in either period, over half of 20 or more attempts fail, or a third of 102 or
+  more. It never does if both periods are no worse than its baseline. Adding up the baseline and the
+  last 15 seconds is only tested.
+- (7) The map only shows a result as proven if the task passed that drill at most 30 days ago, and no
+  change or later drill has outdated it.
 - (7) When a drill's end is recorded as `reports_missing`, no task that had gone 10 seconds without an
   attempt as it ended stays proven for that component and fault, and no other result changes. That
   such a result is kept, as `outdated` or `weak`, is only tested.
 - (9) The obstacle is `server_silent` only if an enrolled server behind the drill's own tasks hasn't
   just reported healthy. That other silent servers hold it back in no other way is only tested, and
   so is which obstacle is shown first.
-- (15) Recording a drill as `frozen` or `portal_changed` changes no approval and no result. One whose
-  task has suffered is recorded as `task_suffered` instead. One that was still going when a freeze
-  began ends as `frozen`, however late that freeze is applied to it. That every route and job applies
-  a refused freeze first, and that saving hours or a freeze costs nothing else, is only tested.
+- (15) Recording a drill as `frozen` or `portal_changed` changes no approval and no result. One that
+  was already over as `task_suffered` keeps that ending. One that was still going when a freeze began
+  ends as `frozen`, however late that freeze is applied to it. It's only tested that every route and job
+  first applies a freeze that the disk refused, and that saving hours or a freeze costs nothing else.
 - The next opening is the earliest moment in the next 30 days at which a drill would fit its approval,
   the protected dates and the hours. It's left out only if there's no such moment.
 
 **Checked on every change as the service runs:** who may edit what, a drill's length, a task's rest
-between drills, and that the history is never rewritten.
+between drills, and that the history is never rewritten. Who may stop a drill or withdraw an approval
+is only tested.
 
 **Only tested:**
 - That drills do start, their order, and that their endings are recorded and withdraw approvals.
+- That a drill whose task suffers gets the ending `task_suffered`, and that the task is then `weak`.
+- That a recent fall in a task's success holds a drill back. One that's 20 to 30 seconds old can be
+  missed (bug 4 in REVIEWS.md).
 - That a stop, a freeze or an unhealthy server ends a drill even if the disk takes no writes, and that
-  a clock set back ends one too.
+  a clock set back ends one too. Such a stop can leave the approval standing (bug 3 in REVIEWS.md).
 - One drill's leases and outcome, against a plain model, with generated lapses and interruptions.
-- That delayed reports neither hide a collapse nor keep a busy task from being proven.
+- That reports which are delayed, but still taken, neither hide a collapse nor keep a busy task from
+  being proven.
 - Sign-in, who may call each route, and that only operators can tell who has an account.
 - That a revoked key gets the same 401 as a replaced one, and which agents are shown as `revoked`.
 - Which tasks readiness names as having no baseline.
