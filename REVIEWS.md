@@ -87,3 +87,58 @@ those marked † on a simulated clock.
 - **Enrolling an agent that's slow to start** ends a drill as `reports_missing`, and costs its approval.
 - **Some things can't be put right.** No route removes an operator. And after the clock jumped 3 days
   ahead in a drill and was set right, the drill was still `tried_recently` 2 hours later. †
+
+## 2027-01-08, second review, at 1d37f8f
+
+The code is as it was above, so those four bugs stand, and I looked elsewhere. In the built service I
+tried many drills that watch one shared component, unusual baselines and traffic, and an agent that
+can't undo its fault. I tried odd bodies, paths, hours and cursors, idempotency keys, password changes,
+SIGTERM, a second copy, a linked data folder, a journal cut short, a restart on a disk that takes no
+writes, and data saved by the first release (13bc498). While other writes were failing, 1,260 reports
+from 8 agents were each counted once. On a simulated disk I tried slow and failed syncs. Nothing panicked.
+
+### Bug
+
+**5. Many drills that watch one large component swamp the service, and lose their approvals.**
+- Input: `gateway` has 1,000 enrolled servers, and no approval. Each of 999 tasks depends on it and on
+  a component of its own, which has 2 servers and 1 spare. All 2,998 agents report healthy and poll
+  every 5 seconds, at random offsets. One server of each task's own component counts 100 successes and
+  no failures in each report. After 15 seconds, approve `slow` for 60 seconds on those 999 components.
+- Right answer: the drills complete and keep their approvals, whether they run together or in turn. The
+  portal is within the quotas, no two drills share a task, and every agent follows the protocol.
+- The program: nearly all start within 10 seconds, and calls then go from 1 ms to between 5 and 10
+  seconds. **997 drills ended as `reports_missing`, and lost their approvals.** 282 reports got 400.
+- With 700 servers in `gateway`, 836 ended that way, 162 were `partial` and 1 completed. With 400, calls
+  took up to 3.5 seconds, and 2 were `partial`. With 200 servers and 500 tasks, all was well.
+- If the tasks don't list `gateway`, the same 2,998 agents get all 999 drills completed, and calls take
+  about 1 ms. These runs were on four cores, which the agents shared.
+
+### For the owner to decide
+
+README.md or NOTES.md allows each of these, or says nothing. I saw them all, those marked † in a
+simulation. `db` has 2 servers and 1 spare, `renew` is on it with a tolerance of 2, and 90/10 means 90
+successes and 10 failures in a report.
+
+- **A server that says it's still under a fault counts as spare capacity.** After a `missing` drill, its
+  agent went on naming that drill in every report for over 10 minutes. It said `healthy`, which by the
+  protocol leaves the fault out. It was listed as healthy, and **the only other server got a drill**.
+  So if an agent fails to undo a fault and says so, nobody is told, and rule 6 doesn't hold.
+- **A recent outage in the baseline turns a weakness into a proof.** `renew` had 100/0 for 5 minutes,
+  but for five reports of 0/100 that ended 40 seconds before the approval. A drill with 90/10 throughout
+  made it `proven`. Without that outage, the same drill's first report made it `weak`.
+- **A task whose traffic all but vanishes is proven.** Its reports fell from 1,000/0 to 2/0 for the whole
+  of a 60-second `missing` drill, as they might if citizens couldn't reach the portal.
+- **A collapse is ignored if other bad news comes first.** One server said unhealthy, or reported
+  another task's collapse. Milliseconds later, the other reported 0/100 for `renew`, which stayed
+  `untested`, with no failures in the history. With both collapses in one report, both tasks were `weak`.
+- **Drills that can't prove anything can crowd out one that could.** `renew` and `pay` had 3/0, which
+  makes a baseline, but is too few for a 30-second drill. Both depended on three more components, each
+  with both faults approved for 30 seconds. Those drills ran 36 times in 6 hours, and proved nothing.
+  `db`'s drill of 300 seconds never ran, and its obstacle was only `task_resting`. †
+- **Nobody can sign in while the disk takes no writes.** Logins got 507, while the open drill went on
+  getting leases and `/healthz` said ok. So only someone who already has a token can stop or freeze then.
+- **A stalled disk costs approvals.** A report waited 16 seconds behind another agency's unrelated edit,
+  and its drill ended as `reports_missing`. †
+- **`next_opening` can name an opening that's never used.** With a window of one minute and a drill of
+  60 seconds, it named the window's start, and afterward the next week's. No drill ran, since the
+  10 seconds' wait only begins once the window opens.
