@@ -11,7 +11,8 @@ pub type Fleet {
   agents: Map<Text, TestClient> = Map(),  // by component/server
   tasks: Map<Text, List<Text>> = Map(),   // the tasks that a server reports on
   applied: Map<Text, Applied> = Map(),
-  pub successes: Int,  // how many each task has in a round
+  pub stuck: Map<Text, Text> = Map(),  // the drill that a server names, whatever its polls say
+  pub successes: Int,                  // how many each task has in a round
 }
 
 pub fn Fleet.new(reporter: Str = "web/a", successes: Int = 100) -> Fleet {
@@ -101,7 +102,7 @@ pub fn Fleet.report(
 ) {
   var counts = List<(Str, Int, Int)>()
   for task in @tasks.get(server) else [] { counts.push((task, succeeded, failed)) }
-  body = report_json(counts, is_healthy, @applied.get(server)?.drill_id)
+  body = report_json(counts, is_healthy, @stuck.get(server) else @applied.get(server)?.drill_id)
   expect @agent(server).post("/agent/report", body).json_at("is_repeat") == "false"
 }
 

@@ -1,0 +1,107 @@
+// A server whose agent fails to undo a fault, and says so. The renew task depends on db, and db/b
+// counts its attempts.
+import json
+import server/scenarios { kill, start, wait }
+import ./fleet { Fleet }
+import ./portal { map_of, task_json, with_server }
+
+with scenarios
+
+// Runs a missing drill on db/a, which goes on naming it after it has completed. Returns its id.
+fn Fleet.get_stuck(edit self) -> Text {
+  @approve("db", "missing", 60)
+  @run(15s)
+  expect @faults() == ["db/a missing"] and not @entry("db", 0).contains(`"drill"`)
+  id = @owner.get("/drills").text_at("drills.0.id")
+  @stuck["db/a"] = id
+  @run(65s)
+  expect @last_ending() == "completed"
+  id
+}
+
+fn Fleet.rest(edit self) {
+  wait(10m)
+  @run(20s)
+}
+
+// A server's entry in the list of agents, as JSON.
+fn Fleet.entry(self, component: Str, at: Int) -> Text {
+  @owner.get("/components/{component}/agents").json_at("agents.{at}")
+}
+
+test "a server that's still under a fault holds drills back, until it names none" {
+  with_server(() => {
+    var fleet = Fleet.db_only()
+    id = fleet.get_stuck()
+    fleet.approve("db", "slow", 60)
+    expect fleet.obstacle("db", "slow") == "task_resting"
+
+    fleet.rest()
+    expect fleet.faults().is_empty() and fleet.obstacle("db", "slow") == "fault_not_undone"
+    entry = json.parse(fleet.entry("db", 0))
+    expect entry.at("condition").text() == "healthy" and entry.at("drill").text() == id
+    expect not fleet.entry("db", 1).contains(`"drill"`)
+    expect map_of(fleet.owner).has("renew db missing proven")
+    expect fleet.owner.get("/components/db/approvals").int_at("approvals.size") == 2
+
+    fleet.stuck.clear()
+    fleet.run(10s)
+    expect fleet.faults().is_empty() and not fleet.entry("db", 0).contains(`"drill"`)
+    fleet.run(5s)
+    expect fleet.faults() == ["db/a slow"]
+  })
+}
+
+test "it holds back a drill on another component of its task, but not one that shares no task" {
+  with_server(() => {
+    var fleet = Fleet.db_only()
+    for component in ["cache", "mail"] { fleet.add_component(component) }
+    expect fleet.owner.put("/tasks/renew", task_json(["db", "cache"])).status() == 200
+    fleet.add_task("write", ["mail"], "mail/b")
+    _ = fleet.get_stuck()
+    fleet.approve("cache", "slow", 60)
+    fleet.rest()
+    expect fleet.faults().is_empty() and fleet.obstacle("cache", "slow") == "fault_not_undone"
+
+    fleet.approve("mail", "slow", 60)
+    fleet.run(15s)
+    expect fleet.faults() == ["mail/a slow"]
+  })
+}
+
+test "so does a server that names any other drill that isn't open, even after a restart" {
+  id = each("unknown", "", "x".repeat(200_000))
+  with_server(() => {
+    var fleet = Fleet.db_only()
+    fleet.stuck["db/b"] = id
+    fleet.approve("db", "slow")
+    for _ in 0..2 {
+      fleet.run(15s)
+      expect fleet.faults().is_empty() and fleet.obstacle("db", "slow") == "fault_not_undone"
+      kill()
+      start([])
+    }
+  })
+}
+
+test "a report that isn't taken doesn't show that the fault was undone" {
+  (clock_error, status) = each((-9s, 200), (-1h, 400))
+  with_server(() => {
+    var fleet = Fleet.db_only()
+    fleet.stuck["db/a"] = "d0"
+    fleet.approve("db", "slow")
+    fleet.run(5s)
+    body = portal.report_json(clock_error: clock_error)
+    expect fleet.agent("db/a").post("/agent/report", body).status() == status
+    expect fleet.obstacle("db", "slow") == "fault_not_undone"
+  })
+}
+
+test "an open drill goes on, though a server that it watches names an earlier one" {
+  with_server(() => {
+    var fleet = Fleet.drilling()
+    fleet.stuck["web/b"] = "d0"
+    fleet.run(35s)
+    expect fleet.last_ending() == "completed" and map_of(fleet.owner).has("renew db slow proven")
+  })
+}
