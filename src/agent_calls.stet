@@ -96,6 +96,7 @@ fn take_report(edit state: State, server: ServerId, form: ReportForm, now: Momen
       and pulse.is_healthy == form.healthy
       and pulse.measured_at == form.measured_at
       and pulse.heard_at == now
+      and pulse.drill == form.drill
   }
 
   // No report is taken twice, unless our clock has gone back.
@@ -173,8 +174,8 @@ fn ReportForm.as_report(self, state: State, server: ServerId) -> Report {
 }
 
 fn record(edit state: State, heard: Report, now: Moment) {
-  pulse = Pulse { is_healthy: heard.is_healthy, measured_at: heard.measured_at, heard_at: now }
-  state.pulses.put(heard.server, pulse)
+  Report { server, is_healthy, measured_at, drill, .. } = heard
+  state.pulses.put(server, Pulse { is_healthy, measured_at, heard_at: now, drill })
   for name, tally in heard.tasks {
     var traffic = state.traffic.get(name) else Traffic()
     traffic.add(tally, now)

@@ -174,9 +174,18 @@ pub spec fn State.all_said_healthy(self, drilled: Name, now: Moment) -> Bool {
   }
 }
 
+// No server behind the component's tasks has last said that it's under a drill's fault.
+pub spec fn State.none_is_under_fault(self, drilled: Name) -> Bool {
+  every server: ServerId {
+    if @pulses.row(server) is some(pulse) and @is_behind_tasks_of(server.0, drilled) {
+      pulse.drill is none
+    }
+  }
+}
+
 // A drill that has just started took a healthy server that could be spared. Every enrolled server
-// behind its tasks is healthy, and it watches them all. Its start doesn't pass for word from any
-// server or task.
+// behind its tasks is healthy and free of faults, and it watches them all. Its start doesn't pass
+// for word from any server or task.
 pub spec fn State.has_started_safely(self, name: Name, now: Moment) -> Bool {
   opaque
   @open_drills.row(name) is some(drill)
@@ -185,6 +194,7 @@ pub spec fn State.has_started_safely(self, name: Name, now: Moment) -> Bool {
     and @said_healthy((name, drill.server), now) == true
     and watched.monitor.heard_from((name, drill.server)) is not none
     and (if @pulses_have_agents() { @all_said_healthy(name, now) })
+    and @none_is_under_fault(name)
     and (any servers: List<ServerId> { @has_one_to_spare(name, servers, now) })
     and every server: ServerId {
       if watched.components.has(server.0) and @said_healthy(server, now) is some(is_healthy) {

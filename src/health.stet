@@ -34,7 +34,7 @@ pub fn is_timely(measured_at: Moment, now: Moment) -> Bool {
 }
 
 // A server's latest report. `measured_at` is by the agent's clock, and `heard_at` by ours.
-pub data Pulse { is_healthy: Bool, measured_at: Moment, heard_at: Moment }
+pub data Pulse { is_healthy: Bool, measured_at: Moment, heard_at: Moment, drill: Text? = none }
 
 pub type Condition = healthy | unhealthy | silent
 

@@ -48,6 +48,7 @@ pub spec fn Plan.is_safe(self, state: State, component: Name, now: Moment) -> Bo
     and @covers_tasks(state, component)
     and state.has_one_to_spare(component, @servers, now)
     and (if state.pulses_have_agents() { state.all_said_healthy(component, now) })
+    and state.none_is_under_fault(component)
     and every server: ServerId {
       if @components.has(server.0) and state.said_healthy(server, now) is some(is_healthy) {
         is_healthy and @servers.has(server)
