@@ -26,6 +26,7 @@ None.
 15. Neither hours nor a freeze ever costs an approval or a result, or hides a weakness.
 16. The margin for chance never makes a task suffer on counts that a margin of 2 would overlook.
 17. No task is proven by a drill in which it went over its tolerance, even if that could be chance.
+18. No drill starts while a server behind its tasks says that it's still under an earlier drill's fault.
 
 ## Other rules that a user would notice
 
@@ -65,6 +66,10 @@ None.
   agents, and removing a task removes its results. The history keeps both.
 - Waiting for a silent server costs no approval or result. It's over once the server reports
   healthy, or its agent is removed.
+- Waiting for a server to undo a fault costs no approval or result, and ends no drill that's open.
+  Any `drill` but null counts as a fault, even an empty or unknown id. So does another component's
+  open drill, though the list of agents doesn't show that one. A new key or a restart forgets the id,
+  but the server is then silent until it reports.
 - A server's 15 seconds to report in a drill run from its last report, even one from before the
   drill, or else from its enrollment. So a new agent that's slow to start ends the drill as
   `reports_missing`, and costs its approval, which may be another agency's.

@@ -58,7 +58,7 @@ letters, digits and hyphens. An error is `{"error": code, "message": text}`.
 | `GET /tasks`; `GET`, `PUT`, `DELETE /tasks/:name` | `components` of any agency, `time_zone`, `protected_dates`, and an optional `tolerance` of 0 to 10 percentage points (2) |
 | `GET`, `PUT`, `DELETE /components/:name/hours` or `/tasks/:name/hours` | `time_zone`, and 1 to 20 `windows` such as `{"days": ["mon", "tue"], "from": "09:00", "to": "17:00"}`. `to` may be `24:00`, and is on the next day if it's before `from`. `GET` gives `{}` if there are none |
 | `GET /components/:name/approvals`; `PUT`, `DELETE …/approvals/:fault` | The fault is `slow` or `missing`. Each drill lasts `seconds` (30 to 300), and is over by `until` |
-| `GET /components/:name/agents`; `PUT`, `DELETE …/agents/:server` | `PUT` shows the agent's `key` once, and replaces any earlier one. An agent is `revoked`, and needs a new key, once the person who was shown its key is removed |
+| `GET /components/:name/agents`; `PUT`, `DELETE …/agents/:server` | `PUT` shows the agent's `key` once, and replaces any earlier one. An agent is `revoked`, and needs a new key, once the person who was shown its key is removed. If its last report named a drill that isn't open, its entry has that id as `drill` |
 | `GET /components/:name/readiness` | Each fault's `score`, and the `obstacle` that it's waiting on, if any. With `no_baseline`, `tasks` names all those that lack one, in alphabetical order. `next_opening` is the first moment in the next 30 days, if there is one, at which a drill would fit its approval, the protected dates and the hours. It ignores other obstacles |
 | `GET /drills`, `GET /drills/:id`, `GET /history` | Open and past drills, with each task's counts `before` and `during` |
 | `POST /drills/:id/stop` | For an operator, the component's agency, or that of an affected task. If the disk takes no writes, it still stops, and the reply is an empty 202 |
@@ -78,7 +78,7 @@ Its key is a bearer token, and `GET /agent` says which server that's for. Every 
    after a later try, or send it again with a new key, since it may have been counted. It has:
    - `measured_at`, which is later than in the last report, and within 10 seconds of now.
    - `healthy`: whether the server is well, apart from any fault that the agent is applying.
-   - `drill`: the id of the drill that it's applying, if any.
+   - `drill`: the id of the drill that it's applying, if any. Go on naming it until the fault is undone.
    - `tasks`: how many attempts `succeeded` and `failed` since the last report, up to a million
      each. Only one agent should count each attempt. Probe a quiet task, so that it has some.
 2. `POST /agent/poll`. If the reply's `drill` is null, apply no fault. Otherwise apply its `fault`:
@@ -95,10 +95,13 @@ Its key is a bearer token, and `GET /agent` says which server that's for. Every 
 - No unhealthy server behind any task that depends on the component.
 - No enrolled server behind those tasks that's `silent`: not heard from in the last 15 seconds, or
   since it was enrolled, or since a restart, or its key is revoked. A server with no agent owes no
-  reports. The obstacle is `server_silent`, unless another applies too.
+  reports. The obstacle is `server_silent`.
+- No server behind those tasks whose last report named a drill. The obstacle is `fault_not_undone`.
 - For each of those tasks, no other drill now or in the last 10 minutes.
 - For each, a baseline: 20 attempts in the last 5 minutes, some in the last 15 seconds, with 90%
   success and no fall in the last 30 seconds. A fall is over 2 more failures than are expected (below).
+
+Any other obstacle is shown before `server_silent`, and that before `fault_not_undone`.
 
 **Choosing.** A drill scores 2 for each untested task, and 1 for each that's outdated or weak. Once
 it could start, it waits 10 seconds, and gives way to any that shares a task and scores higher.
@@ -172,6 +175,7 @@ tables and the time zones, and go by this service's clock. Three gaps apply to s
   margin. That's only part of the rule: see the third gap above.
 - (8) A drill starts only if the last report taken from each enrolled server behind its tasks says
   healthy, and came in the last 15 seconds. That a restart forgets earlier reports is only tested.
+- (18) A drill starts only if none of those reports names a drill.
 - (12) When a person is removed, the servers that they enrolled stay enrolled, and no drill that
   watches one goes on. None of them has a report on record until it has a new key, so rule 8 holds
   their drills back.
@@ -215,6 +219,8 @@ server a key is for is only tested, though it's proved never to be a revoked age
 - (9) The obstacle is `server_silent` only if an enrolled server behind the drill's own tasks hasn't
   just reported healthy. That other silent servers hold it back in no other way is only tested, and
   so is which obstacle is shown first.
+- (18) The obstacle is `fault_not_undone` only if a server behind the drill's own tasks has last named
+  a drill. What the list of agents shows of that is only tested.
 - (15) Recording a drill as `frozen` or `portal_changed` changes no approval and no result. One that
   was already over as `task_suffered` keeps that ending. One that was still going when a freeze began
   ends as `frozen`, however late that freeze is applied to it. It's only tested that every route and job

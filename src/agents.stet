@@ -19,21 +19,35 @@ pub fn add_routes(edit router: http.Router<Text>) {
   router.write("DELETE /components/:name/agents/:server", remove)
 }
 
-data AgentView is Json { server: Name, enrolled_by: Text, condition: Condition, revoked: Bool }
+// `drill` is one that isn't open, but whose fault the server last said that it's under.
+data AgentView is Json {
+  server: Name,
+  enrolled_by: Text,
+  condition: Condition,
+  revoked: Bool,
+  drill: Text? = none,
+}
+
 data AgentList is Json { agents: List<AgentView> }
 
 fn list(_: SignedIn<Text>, request: Request, name: Name) -> AgentList {
   read_with_time(request, (state, now) => {
     _ = error.found(state.components.get(name))
     agents = state.agents.all().under(name).map(row => {
-      condition = health.condition(state.pulses.get(row.key()), now)
+      pulse = state.pulses.get(row.key())
+      condition = health.condition(pulse, now)
       agent = row.value()
       revoked = state.is_revoked(agent)
-      AgentView { server: row.key().1, enrolled_by: agent.enrolled_by, condition, revoked }
+      drill = if pulse?.drill is some(id) and not is_open(state, id) { some(id) } else { none }
+      AgentView { server: row.key().1, enrolled_by: agent.enrolled_by, condition, revoked, drill }
     })
 
     AgentList { agents }
   })
+}
+
+fn is_open(state: State, drill_id: Str) -> Bool {
+  state.open_drills.find(it => it.id, drill_id) is not none
 }
 
 // A server has one agent, so that it's never counted twice as capacity. Enrolling it again replaces

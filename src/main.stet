@@ -1,7 +1,7 @@
 // Tells a portal's servers when to rehearse a failure, and ends the drill when citizens' tasks
 // begin to suffer. NOTES.md lists the rules that must always hold, and these enforce them:
-// - Approval, protected dates, hours, one drill for each task, spare capacity, and which silent
-//   servers to wait for: planner.stet decides, with calendar.stet and hours.stet.
+// - Approval, protected dates, hours, one drill for each task, spare capacity, and waiting for
+//   servers that are silent or under a fault: planner.stet, with calendar.stet and hours.stet.
 // - Expiry, bad or missing reports, and counting each attempt once: monitor.stet and recent.stet,
 //   through the routes in agent_calls.stet. While the disk is failing, stops.stet keeps bad news.
 // - The freeze: freezes.stet ends every drill, and planner.stet starts none. stops.stet keeps one

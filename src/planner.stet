@@ -24,6 +24,7 @@ pub type Obstacle =
   | server_unhealthy
   | no_spare_capacity
   | server_silent
+  | fault_not_undone
 
 // A drill that may start now. `components` are all those behind its tasks, and `servers` are their
 // enrolled servers.
@@ -98,6 +99,8 @@ pub fn plan(state: State, component: Name, fault: Fault, now: Moment) -> Plan {
     not state.all_said_healthy(component, now)
   }
 
+  claim if fails :fault_not_undone { not state.none_is_under_fault(component) }
+
   if state.freeze is not none { fail Obstacle.frozen }
 
   approval = state.approval(component, fault) else fail Obstacle.not_approved
@@ -120,16 +123,18 @@ pub fn plan(state: State, component: Name, fault: Fault, now: Moment) -> Plan {
   if components.any(name => state.is_resting(name, now)) { fail Obstacle.task_resting }
   if state.has_resting_task(component, now) { fail Obstacle.task_resting }
 
-  Heard { healthy: servers, has_stale } = reporting_servers(state, components, now)
+  Heard { healthy: servers, has_stale, has_fault } = reporting_servers(state, components, now)
   if not can_spare_one(state, component, servers) { fail Obstacle.no_spare_capacity }
 
   baselines = baselines_of(state, tasks, now)
 
-  // This comes last, since any other obstacle is shown before it. Counting the agents is slow on a
-  // large portal, and is only needed while one of them has yet to report.
+  // These come last, since any other obstacle is shown before them. Counting the agents is slow on
+  // a large portal, and is only needed while one of them has yet to report.
   if has_stale or (has_unheard_agent(state) and has_silent_server(state, components, servers)) {
     fail Obstacle.server_silent
   }
+
+  if has_fault { fail Obstacle.fault_not_undone }
 
   Plan { component, fault, approval, ends_at, score: untested, baselines, components, servers }
 }
@@ -166,8 +171,12 @@ fn components_behind(tasks: [(Name, Task)]) -> Set<Name> {
 }
 
 // Of the servers that have reported at all, those that are healthy, and whether any has gone
-// silent.
-data Heard { healthy: List<ServerId>, has_stale: Bool }
+// silent, or is under a fault. An agent's `healthy` leaves its fault out.
+data Heard { healthy: List<ServerId>, has_stale: Bool, has_fault: Bool }
+
+spec fn is_under_fault(state: State, server: ServerId) -> Bool {
+  state.pulses.row(server) is some(pulse) and pulse.drill is not none
+}
 
 spec fn is_stale(state: State, server: ServerId, now: Moment) -> Bool {
   state.pulses.row(server) is not none and state.said_healthy(server, now) is none
@@ -189,8 +198,17 @@ fn reporting_servers(state: State, components: Set<Name>, now: Moment) -> Heard 
       == any server: ServerId { components.has(server.0) and is_stale(state, server, now) }
   }
 
-  var servers = List<ServerId>(), has_stale = false
+  claim if succeeds {
+    result.has_fault
+      == any server: ServerId { components.has(server.0) and is_under_fault(state, server) }
+  }
+
+  var servers = List<ServerId>(), has_stale = false, has_fault = false
   for component in components {
+    invariant has_fault == any server: ServerId {
+      components.has(server.0) and not _rest.has(server.0) and is_under_fault(state, server)
+    }
+
     invariant has_stale == any server: ServerId {
       components.has(server.0) and not _rest.has(server.0) and is_stale(state, server, now)
     }
@@ -204,10 +222,11 @@ fn reporting_servers(state: State, components: Set<Name>, now: Moment) -> Heard 
 
     heard = reporting_in(state, component, now)
     if heard.has_stale { has_stale = true }
+    if heard.has_fault { has_fault = true }
     servers.append(heard.healthy)
   }
 
-  Heard { healthy: servers, has_stale }
+  Heard { healthy: servers, has_stale, has_fault }
 }
 
 fn reporting_in(state: State, component: Name, now: Moment) -> Heard {
@@ -225,8 +244,13 @@ fn reporting_in(state: State, component: Name, now: Moment) -> Heard {
       == any server: ServerId { server.0 == component and is_stale(state, server, now) }
   }
 
+  claim if succeeds {
+    result.has_fault
+      == any server: ServerId { server.0 == component and is_under_fault(state, server) }
+  }
+
   pulses = state.pulses.all().under(component).to_list()
-  var servers = List<ServerId>(), has_stale = false
+  var servers = List<ServerId>(), has_stale = false, has_fault = false
   for done, (server, pulse) in pulses {
     invariant every found in servers {
       any i in 0..done { pulses[i].0 == found }
@@ -241,9 +265,11 @@ fn reporting_in(state: State, component: Name, now: Moment) -> Heard {
     }
 
     invariant has_stale == any i in 0..done { is_stale(state, pulses[i].0, now) }
+    invariant has_fault == any i in 0..done { is_under_fault(state, pulses[i].0) }
 
     prove state.pulses.row(server) == pulse
     prove (health.condition(pulse, now) is :silent) == (state.said_healthy(server, now) is none)
+    if pulse.drill is not none { has_fault = true }
     match health.condition(pulse, now) {
       :healthy => servers.push(server)
       :unhealthy => fail Obstacle.server_unhealthy
@@ -251,7 +277,7 @@ fn reporting_in(state: State, component: Name, now: Moment) -> Heard {
     }
   }
 
-  Heard { healthy: servers, has_stale }
+  Heard { healthy: servers, has_stale, has_fault }
 }
 
 // Whether any agent of the portal hasn't reported since it was enrolled, or since a restart.
@@ -368,8 +394,8 @@ pub fn best_plan(state: State, component: Name, now: Moment) -> Plan? {
   for fault in Fault.all {
     if best is some(found) and score(state, component, fault, now) <= found.score { continue }
     best = plan(state, component, fault, now) catch obstacle {
-      // A silent server holds back every fault, and takes a whole plan to find.
-      if obstacle is :server_silent { break }
+      // These hold back every fault, and take a whole plan to find.
+      if obstacle is :server_silent | :fault_not_undone { break }
       continue
     }
   }

@@ -21,9 +21,15 @@ fn State.enroll(edit self, server: ServerId) {
   @agents.put(server, Agent { key_id: "{server}", enrolled_by: "ann" })
 }
 
-fn State.hear(edit self, server: ServerId, is_healthy: Bool, at: Moment = now) {
+fn State.hear(
+  edit self,
+  server: ServerId,
+  is_healthy: Bool,
+  at: Moment = now,
+  drill: Text? = none,
+) {
   @enroll(server)
-  @pulses.put(server, Pulse { is_healthy, measured_at: at, heard_at: at })
+  @pulses.put(server, Pulse { is_healthy, measured_at: at, heard_at: at, drill })
 }
 
 fn State.approve(edit self, component: Name, fault: Fault, until: Moment = now + 1h) {
@@ -116,6 +122,8 @@ table Standing    | is_silent: Bool {
   healthy         | false
   nearly_silent   | false
   unhealthy       | false
+  stuck           | false
+  was_stuck       | true
   never_heard     | true
   was_healthy     | true
   was_unhealthy   | true
@@ -129,6 +137,8 @@ fn State.set_standing(edit self, server: ServerId, standing: Standing) {
     :healthy => @hear(server, true)
     :nearly_silent => @hear(server, true, now - 14_999ms)
     :unhealthy => @hear(server, false)
+    :stuck => @hear(server, true, drill: "d0")
+    :was_stuck => @hear(server, true, now - 15s, "d0")
     :never_heard => @enroll(server)
     :was_healthy => @hear(server, true, now - 15s)
     :was_unhealthy => @hear(server, false, now - 15s)
@@ -170,6 +180,8 @@ fn expect_right_obstacle(standings: Standings, spare: Spare, has_baseline: Bool)
     "no_baseline"
   } else if by_server.any(((group, _), it) => group is not :mail and it.is_silent) {
     "server_silent"
+  } else if by_server.any(((group, _), it) => group is not :mail and it is :stuck) {
+    "fault_not_undone"
   } else {
     "none"
   }

@@ -78,6 +78,7 @@ test "so does a server that names any other drill that isn't open, even after a 
     for _ in 0..2 {
       fleet.run(15s)
       expect fleet.faults().is_empty() and fleet.obstacle("db", "slow") == "fault_not_undone"
+      expect json.parse(fleet.entry("db", 1)).at("drill").text() == id
       kill()
       start([])
     }
