@@ -102,6 +102,42 @@ test "the last 15 seconds have a margin of their own" {
   })
 }
 
+test "a drill ends once a third of 20 or more attempts fail, though that's within the margin" {
+  (tolerance, succeeded, failed, rounds) =
+    each((10, 10, 10, 1), (10, 66, 33, 1), (2, 13, 7, 1), (10, 4, 2, 4))
+  with_server(() => {
+    var fleet = drilling(of_100(10), tolerance)
+    for _ in 0..rounds {
+      expect fleet.is_drilling()
+      fleet.play(Tally { succeeded, failed })
+    }
+
+    fleet.expect_weak()
+  })
+}
+
+test "so it does if they're only a third of its last 15 seconds" {
+  with_server(() => {
+    var fleet = drilling(of_100(10), 10)
+    fleet.play(of_100(10), rounds: 5)
+    fleet.play(Tally { succeeded: 6, failed: 3 }, rounds: 2)
+    expect fleet.is_drilling()
+    wait(1s)  // so that the last good report is plainly over 15 seconds old
+    fleet.play(Tally { succeeded: 6, failed: 3 })
+    fleet.expect_weak()
+  })
+}
+
+test "but not at just under a third, or with fewer attempts" {
+  (succeeded, failed) = each((67, 32), (10, 9))
+  with_server(() => {
+    var fleet = drilling(of_100(10), 10)
+    fleet.play(Tally { succeeded, failed })
+    fleet.play(of_100(10), rounds: 12)
+    fleet.expect_outcome("completed", "held_up", "proven")
+  })
+}
+
 test "a fall that could be chance still keeps a drill from starting" {
   with_server(() => {
     var fleet = Fleet.db_only()
