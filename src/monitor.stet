@@ -278,6 +278,15 @@ pub fn Monitor.ending(self, now: Moment) -> Ending? {
       and @watches.all(watch => watch.heard_at > @ends_at and not watch.suffers())
   }
 
+  // No drill goes on once a third of a task's 20 or more attempts have failed.
+  claim every task: Name {
+    if @watch(task) is some(watch) and watch.baseline.before.is_baseline() {
+      if watch.during.has_collapsed() or watch.recent.total().has_collapsed() {
+        result == :task_suffered
+      }
+    }
+  }
+
   if @watches.any(watch => watch.suffers()) { return :task_suffered }
   if @has_unhealthy_server { return :server_unhealthy }
   if @is_stopped { return :stopped }

@@ -22,6 +22,11 @@ pub spec fn is_sum(sum: Tally, one: Tally, other: Tally) -> Bool {
   sum.succeeded == one.succeeded + other.succeeded and sum.failed == one.failed + other.failed
 }
 
+// A third or more of at least 20 attempts failed.
+pub spec fn Tally.has_collapsed(self) -> Bool {
+  @succeeded + @failed >= 20 and @failed * 3 >= @succeeded + @failed
+}
+
 // Whether the task works well enough, and is used enough, to compare a drill with.
 pub fn Tally.is_baseline(self) -> Bool {
   @attempts() >= min_attempts and @succeeded * 10 >= @attempts() * 9
@@ -87,13 +92,8 @@ pub inline fn suffers(before: Tally, during: Tally, tolerance: Tolerance) -> Boo
     == (is_over_tolerance(before, during, tolerance, 2)
       and is_three_roots_away(before, during, tolerance))
 
-  // Whatever the tolerance, a task suffers once over half of 20 or more attempts fail, or a third
-  // of 102 or more.
-  claim if before.is_baseline()
-      and ((during.attempts() >= 20 and during.failed * 2 > during.attempts())
-        or (during.attempts() >= 102 and during.failed * 3 >= during.attempts())) {
-    result
-  }
+  // Whatever the tolerance and the margin, a task suffers once a third of its attempts fail.
+  claim if before.is_baseline() and during.has_collapsed() { result }
 
   // A task that does no worse than before doesn't suffer.
   claim if during.failed * before.attempts() <= before.failed * during.attempts() { not result }
