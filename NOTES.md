@@ -27,6 +27,7 @@ None.
 16. The margin for chance never makes a task suffer on counts that a margin of 2 would overlook.
 17. No task is proven by a drill in which it went over its tolerance, even if that could be chance.
 18. No drill starts while a server behind its tasks says that it's still under an earlier drill's fault.
+19. A drill ends once a third of a task's 20 or more attempts fail.
 
 ## Other rules that a user would notice
 

@@ -113,7 +113,7 @@ One that scores 0 doesn't run, and none runs twice within an hour.
 |-|-|
 | `completed` | Its time is up, and every server and task has been reported on since. A server's report has to have been measured since, too |
 | `partial` | The same, but its lease ran out on the way, or a report from the drilled server didn't name it. Reports in its first and last second are excused. It may run again in an hour |
-| `task_suffered` * | A task's failures are over those expected plus the margin (below), in the whole drill or in the 15 seconds up to any report of its attempts, to within a second |
+| `task_suffered` * | A task's failures are over those expected plus the margin (below), or are a third of 20 or more attempts, in the whole drill or in the 15 seconds up to any report of its attempts, to within a second |
 | `server_unhealthy` * | Any server behind its tasks says so, even in a report that's repeated, overtaken or stale |
 | `reports_missing` * | 15 seconds pass with no report from one of the enrolled servers behind its tasks, no attempt at one of the tasks, or no word from the drilled server that it's applying the fault |
 | `stopped` * | A person stopped it |
@@ -124,7 +124,8 @@ One that scores 0 doesn't run, and none runs twice within an hour.
 The *expected* failures are what the task's baseline rate plus its tolerance would give, for the
 attempts being judged. The *margin* allows for chance: it's three times the square root of the
 expected failures, or 2 if that's more. Nothing is rounded. So if 9 failures are expected, a task
-suffers at 19, and not at 18.
+suffers at 19, and not at 18. Whatever its tolerance and margin, it suffers once a third of 20 or
+more attempts fail.
 
 **The map.** A task is `proven` by a completed drill in which it had 20 attempts and stayed within
 its tolerance, over the whole drill and with no margin. Reports that reach across the drill's start or
@@ -207,10 +208,11 @@ server a key is for is only tested, though it's proved never to be a revoked age
 
 **Proved of the functions that decide:**
 - (5, 16) A task suffers just when its failures, in the drill's counts or in its last 15 seconds, are
-  over those expected plus the margin. That's exact at any count, and never stricter than a margin of 2.
-  It always suffers if, in either period, over half of 20 or more attempts fail, or a third of 102 or
-  more. It never does if both periods are no worse than its baseline. Adding up the baseline and the
-  last 15 seconds is only tested.
+  over those expected plus the margin, or are a third of 20 or more attempts. That's exact at any
+  count, and never stricter than a margin of 2. It never suffers if both periods are no worse than its
+  baseline. Adding up the baseline and the last 15 seconds is only tested.
+- (19) Whatever a task's tolerance and margin, its drill is over as `task_suffered` once a third of 20
+  or more attempts have failed in either period.
 - (7) The map only shows a result as proven if the task passed that drill at most 30 days ago, and no
   change or later drill has outdated it.
 - (7) When a drill's end is recorded as `reports_missing`, no task that had gone 10 seconds without an
@@ -234,7 +236,7 @@ is only tested.
 
 **Only tested:**
 - That drills do start, their order, and that their endings are recorded and withdraw approvals.
-- That a drill whose task suffers gets the ending `task_suffered`, and that the task is then `weak`.
+- That a task which suffers is then `weak`, and that going over the margin gets the ending `task_suffered`.
 - That a recent fall in a task's success holds a drill back. One that's 20 to 30 seconds old can be
   missed (bug 4 in REVIEWS.md).
 - That a stop, a freeze or an unhealthy server ends a drill even if the disk takes no writes, and that

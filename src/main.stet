@@ -8,7 +8,7 @@
 //   that the disk refused, and running.stet ends its drills as they stood when it began.
 // - What a removed person loses: `sign_in` and access.stet refuse their keys, and agents.stet
 //   silences their servers.
-// - The margin for chance, which is never under 2: success.stet.
+// - The margin for chance, which is never under 2 and excuses no collapse: success.stet.
 // - What counts as proven, with no margin: success.stet, monitor.stet and coverage.stet.
 // `State.rules` holds every route to them, in the terms of guarantees.stet.
 

@@ -90,7 +90,7 @@ pub inline fn suffers(before: Tally, during: Tally, tolerance: Tolerance) -> Boo
   // So it never suffers on counts that a margin of 2 would overlook.
   claim result
     == (is_over_tolerance(before, during, tolerance, 2)
-      and is_three_roots_away(before, during, tolerance))
+      and (is_three_roots_away(before, during, tolerance) or during.has_collapsed()))
 
   // Whatever the tolerance and the margin, a task suffers once a third of its attempts fail.
   claim if before.is_baseline() and during.has_collapsed() { result }
@@ -99,28 +99,11 @@ pub inline fn suffers(before: Tally, during: Tally, tolerance: Tolerance) -> Boo
   claim if during.failed * before.attempts() <= before.failed * during.attempts() { not result }
 
   failures = compare(before, during, tolerance)
-  proof if before.is_baseline() {
-    collapse_is_not_chance(during.attempts(), during.failed, failures.expected, failures.scale)
-  }
 
-  failures.are_over_by(stray_failures) and failures.are_over_three_roots()
-}
-
-// Against a valid baseline, at most a fifth of the attempts are expected to fail.
-proof fn collapse_is_not_chance(attempts: Int, failed: Int, expected: Int, scale: Int) {
-  require scale > 0, 0 <= expected, expected * 5 <= attempts * scale
-
-  spec excess = scale * failed - expected
-  claim if (attempts >= 20 and failed * 2 > attempts)
-      or (attempts >= 102 and failed * 3 >= attempts) {
-    excess > scale * 2 and excess * excess > 9 * expected * scale
-  } by {
-    // This is five times the failures that are over a fifth, so the excess is at least a fifth of
-    // it.
-    spec gap = 5 * failed - attempts
-    prove gap > 10 and gap * gap > 45 * attempts
-    prove 25 * excess * excess >= gap * gap * scale * scale
-  }
+  // Against a valid baseline, a third of 20 or more attempts is always over 2 more than expected.
+  if not failures.are_over_by(stray_failures) { return false }
+  is_collapse = during.attempts() >= min_attempts and during.failed * 3 >= during.attempts()
+  is_collapse or failures.are_over_three_roots()
 }
 
 // This is more than not suffering: failures by chance don't end a drill, but they do count here.
