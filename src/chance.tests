@@ -3,15 +3,15 @@
 import json
 import server/scenarios { wait }
 import ./fleet { Fleet }
-import ./portal { map_of, with_server }
+import ./portal { with_server }
 import ./success { Tally }
 
 with scenarios
 
-fn of_100(failed: Int) -> Tally { Tally { succeeded: 100 - failed, failed } }
+pub fn of_100(failed: Int) -> Tally { Tally { succeeded: 100 - failed, failed } }
 
 // With a tolerance of 2, this makes 5% of attempts expected to fail.
-const usual = of_100(3)
+pub const usual = of_100(3)
 
 // Each round comes 5 seconds after the last. Both servers report, and then both poll.
 fn Fleet.play(edit self, tally: Tally, rounds: Int = 1) {
@@ -38,16 +38,6 @@ fn drilling(before: Tally = usual, tolerance: Int = 2) -> Fleet {
 }
 
 fn Fleet.is_drilling(self) -> Bool { @faults() == ["db/a slow"] }
-
-fn Fleet.expect_outcome(self, ending: Str, verdict: Str, status: Str) {
-  expect @faults().is_empty() and @last_ending() == ending
-  expect @owner.get("/history").text_at("drills.0.comparisons.0.verdict") == verdict
-  expect map_of(@owner).has("renew db slow {status}")
-  approvals = @owner.get("/components/db/approvals").int_at("approvals.size")
-  expect approvals == if ending == "completed" { 1 } else { 0 }
-}
-
-fn Fleet.expect_weak(self) { @expect_outcome("task_suffered", "suffered", "weak") }
 
 test "failures that are exactly at the margin don't end a drill, and one more does" {
   (before, tolerance, at_margin) = each<(Tally, Int, Tally)>(
