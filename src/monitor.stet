@@ -377,6 +377,15 @@ pub fn Monitor.hear(edit self, report: Report, now: Moment) {
   claim if not report.is_healthy { @ending(now) is not none }
   claim if (old self).ending(now) is none { @has_heard(old self, report, now) }
 
+  // However late it comes, what was measured by the drill's end is among the drill's own counts.
+  claim if (old self).ending(now) is none and report.measured_at <= @ends_at {
+    every task: Name {
+      if (old self).watch(task) is some(was) and @watch(task) is some(watch) {
+        is_sum(watch.during, was.during, report.tasks.get(task) else Tally {})
+      }
+    }
+  }
+
   // Only a report that was made after the drill's end lets its server off reporting again.
   claim every server: ServerId {
     if @heard_from(server) is some(last)

@@ -221,4 +221,55 @@ test "successes from after a drill don't make up for failures in its last second
     and monitor.verdict_at(start + 40s) is :inconclusive
 }
 
+type FewFailures = Int where 0 <= it <= 4
+type ManyFailures = Int where 0 <= it <= 20
+type Successes = Int where 0 <= it <= 5_000
+
+// The failures among 100 attempts in each of a drill's six reports.
+data Failing { earlier: [FewFailures; 5], last: ManyFailures }
+
+// Runs a drill of 30 seconds. web/a's last report is made at 29.8 seconds. web/b counts nothing in
+// the drill, and has only the successes `after` it, in a report that's made and taken at 30.05.
+fn verdict_with(failing: Failing, last_arrives_at: Duration, after: Successes) -> Verdict {
+  var monitor = begin(30s), reports = List<(Moment, Report)>()
+  for round in 0..6 {
+    failed: Int = failing.earlier.get(round) else failing.last
+    made_at = start + 5s * round + 4.8s
+    report = from_web(Tally { succeeded: 100 - failed, failed })
+    arrives_at = if round == 5 { start + last_arrives_at } else { made_at }
+    reports.push((arrives_at, Report { ..report, measured_at: made_at, since: made_at - 5s }))
+  }
+
+  closing = Report { ..from_web(Tally { succeeded: after }), server: ("web", "b") }
+  reports.push((start + 30.05s, Report { ..closing, measured_at: start + 30.05s }))
+  for (now, report) in reports.sorted_by(it => it.0) {
+    monitor.hear(report, now)
+    monitor.hear_fresh(from_target(), now)
+    _ = monitor.renew(now)
+  }
+
+  monitor.repeat([from_web(good)], 35, first: 35)
+  monitor.verdict_at(start + 35s)
+}
+
+fn expect_same_verdict(failing: Failing, after: Successes) {
+  on_time = verdict_with(failing, 29.9s, 0)
+  for arrives_at in [29.9s, 30.01s, 30.1s] {
+    expect verdict_with(failing, arrives_at, after) == on_time
+  }
+}
+
+test "neither a late report nor later successes change a verdict" (
+  failing: Failing,
+  after: Successes,
+) {
+  expect_same_verdict(failing, after)
+}
+
+test "not even if only the drill's last 15 seconds were bad" {
+  failing = Failing { earlier: [0; 5], last: 14 }
+  expect verdict_with(failing, 29.9s, 0) is :suffered
+  expect_same_verdict(failing, 5_000)
+}
+
 expect begin().ending(start - 1h) == :interrupted
