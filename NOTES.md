@@ -28,6 +28,7 @@ None.
 17. No task is proven by a drill in which it went over its tolerance, even if that could be chance.
 18. No drill starts while a server behind its tasks says that it's still under an earlier drill's fault.
 19. A drill ends once a third of a task's 20 or more attempts fail.
+20. Successes from after a drill never make up for failures measured in it.
 
 ## Other rules that a user would notice
 
@@ -81,9 +82,10 @@ None.
 - A drill that neither proves nor hurts a task leaves that task's result as it was, unless it ends
   as `reports_missing` with that task's attempts missing too. That goes by when the drill's 15 seconds
   ran out, however late its end is saved. The outdated result still names the drill that proved it.
-- A report that comes just after a drill can fail it, but its attempts don't help it pass. Each
-  agent's first report is shown in `during`, but doesn't count toward the 20 attempts. Nor does one
-  that follows a report which was measured before the drill.
+- A report that was measured in a drill, but comes just after it, can bring a task within its
+  tolerance. One that was measured after the drill can only fail it, and isn't shown in `during`.
+- Each agent's first report is shown in `during`, but doesn't count toward the 20 attempts. Nor does
+  one that follows a report which was measured before the drill.
 - Within 15 seconds of a drill's end, each server has to send a report that it measured after that.
   Otherwise the drill ends as `reports_missing`.
 - A report's counts for a task that doesn't depend on the agent's component are ignored, and the

@@ -127,10 +127,16 @@ expected failures, or 2 if that's more. Nothing is rounded. So if 9 failures are
 suffers at 19, and not at 18. Whatever its tolerance and margin, it suffers once a third of 20 or
 more attempts fail.
 
+A report that was measured by the drill's end belongs in `during`, even if it arrives after that, so
+long as the drill is still going. Reports that reach across the end can count against a task, but never
+for it. So the whole drill and its last 15 seconds are each judged both with and without them.
+
 **The map.** A task is `proven` by a completed drill in which it had 20 attempts and stayed within
-its tolerance, over the whole drill and with no margin. Reports that reach across the drill's start or
-end don't count toward the 20, and it has to be within its tolerance both with and without them.
-That's `outdated` after 30 days, or when the task's tolerance, its list of components or any of those
+its tolerance, over the whole drill and with no margin. It has to be within it both with and without
+the reports that reach across the drill's start or end. Those don't count toward the 20, and nor does
+any that arrives after the end.
+
+A proven task is `outdated` after 30 days, or when the task's tolerance, its list of components or any of those
 components changes. A task that suffered is `weak` until a later drill proves it, or it stops
 depending on that component.
 
@@ -148,10 +154,12 @@ tables and the time zones, and go by this service's clock. Three gaps apply to s
 - **Only reports that are *taken* count.** One that's stale, repeated or overtaken can end a drill by
   saying unhealthy, but is otherwise ignored. So it can't keep a drill from starting, and its failures
   can't keep a task from being proven. A malformed report does nothing at all.
-- **A drill's counts are those that arrive by its end.** The report of its last seconds often arrives
-  after that. It's then left out of the whole drill's test for suffering, and successes from after the
-  drill can make up for its failures. So a weakness can be missed, and a task that went over its
-  tolerance can be proven. These are bugs 1 and 2 in REVIEWS.md.
+- **A report that arrives after a drill's end is placed by its agent's clock,** which may be 10 seconds
+  off. If that's slow, up to 10 seconds of successes from after the drill pass for its own, and can make
+  up for its failures. If it's fast, a delayed report of the last seconds seems to reach across the end,
+  where other agents' later successes can make up for its failures. Either can hide a weakness, or prove
+  a task that went over its tolerance. Even by a right clock, the reports that do reach across the end
+  are added together, and nothing shows which of their attempts were in the drill.
 
 **Proved for every route and job:**
 - (1) Each open drill has an approval for its fault that lasts to its end, from a current member of
@@ -169,11 +177,11 @@ tables and the time zones, and go by this service's clock. Three gaps apply to s
   many others as it needs. Healthy means enrolled, and reported as such in the last 15 seconds.
 - (7) A task is proven only by a drill that ran to its end with no gap in its lease. Every report taken
   from the drilled server in that time named the drill, except in its first and last second. The
-  task had at least 20 attempts from within the drill, with at least 80% success.
+  task had at least 20 attempts from within the drill, and at least 80% success in it.
 - (7) A change to a task's tolerance, its list of components or any of those components ends its drill,
   and leaves none of its results proven.
-- (17) A task is proven only if the drill's counts for it, added up, are within its tolerance with no
-  margin. That's only part of the rule: see the third gap above.
+- (17, 20) A task is proven only if the drill's counts for it, added up, are within its tolerance with
+  no margin, both with and without the reports that reach across the end.
 - (8) A drill starts only if the last report taken from each enrolled server behind its tasks says
   healthy, and came in the last 15 seconds. That a restart forgets earlier reports is only tested.
 - (18) A drill starts only if none of those reports names a drill.
@@ -200,19 +208,22 @@ server a key is for is only tested, though it's proved never to be a revoked age
 - (11) A report that's no newer than the last isn't taken, unless this service's clock has gone back.
   One that isn't taken adds to no count, and changes neither its server's condition nor when that was
   last heard from. A new key or a restart forgets the last report.
-- (7) Attempts count as from within a drill only if they arrive by its end, and the server's report
+- (20) A report that's taken while a drill is going is among that drill's own counts just if it was
+  measured, or arrived, by the end.
+- (7) Attempts count toward the 20 only if they arrive by the drill's end, and the server's report
   before was both measured and heard after its start. A server has reported on the drill's last
   seconds only once it sends a report that it measured after the end.
 - (14) A poll gets no lease and starts no drill during a freeze. For a freeze that the disk refused,
   it's only tested that the service remembers it, and passes it to each poll, until it's lifted.
 
 **Proved of the functions that decide:**
-- (5, 16) A task suffers just when its failures, in the drill's counts or in its last 15 seconds, are
-  over those expected plus the margin, or are a third of 20 or more attempts. That's exact at any
-  count, and never stricter than a margin of 2. It never suffers if both periods are no worse than its
-  baseline. Adding up the baseline and the last 15 seconds is only tested.
+- (5, 16, 20) A task suffers just when its failures are over those expected plus the margin, or are a
+  third of 20 or more attempts, in any of four counts: the whole drill and its last 15 seconds, each
+  with and without the reports that reach across the end. That's exact at any count, and never stricter
+  than a margin of 2. It never suffers if all four are no worse than its baseline. Adding up the
+  baseline and the last 15 seconds is only tested.
 - (19) Whatever a task's tolerance and margin, its drill is over as `task_suffered` once a third of 20
-  or more attempts have failed in either period.
+  or more attempts have failed in any of those counts.
 - (7) The map only shows a result as proven if the task passed that drill at most 30 days ago, and no
   change or later drill has outdated it.
 - (7) When a drill's end is recorded as `reports_missing`, no task that had gone 10 seconds without an

@@ -30,8 +30,8 @@ pub table Ending   | withdraws_approval: Bool {
 
 pub type Verdict = held_up | suffered | inconclusive
 
-// `during` is what was reported while the drill ran. `latest` is its last 15 seconds or less, which
-// may include reports that came just after it.
+// `during` is what was measured or reported while the drill ran. `latest` is its last 15 seconds or
+// less, which may include reports that were made just after it.
 pub data Comparison { task: Name, before: Tally, during: Tally, latest: Tally, verdict: Verdict }
 
 // A drill that's over. It has no comparisons if a restart cut it short.

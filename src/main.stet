@@ -2,8 +2,9 @@
 // begin to suffer. NOTES.md lists the rules that must always hold, and these enforce them:
 // - Approval, protected dates, hours, one drill for each task, spare capacity, and waiting for
 //   servers that are silent or under a fault: planner.stet, with calendar.stet and hours.stet.
-// - Expiry, bad or missing reports, and counting each attempt once: monitor.stet and recent.stet,
-//   through the routes in agent_calls.stet. While the disk is failing, stops.stet keeps bad news.
+// - Expiry, bad or missing reports, and counting each attempt once, on its own side of a drill's
+//   end: monitor.stet and recent.stet, through the routes in agent_calls.stet. While the disk is
+//   failing, stops.stet keeps bad news.
 // - The freeze: freezes.stet ends every drill, and planner.stet starts none. stops.stet keeps one
 //   that the disk refused, and running.stet ends its drills as they stood when it began.
 // - What a removed person loses: `sign_in` and access.stet refuse their keys, and agents.stet

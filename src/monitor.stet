@@ -22,21 +22,29 @@ const doubt_after = 10s
 // How a task stood as its drill began. `heard_at` is when an attempt was last reported.
 pub data Baseline { before: Tally, tolerance: Tolerance, heard_at: Moment }
 
-pub data Watch {
-  baseline: Baseline,
-  heard_at: Moment,
-  during: Tally = Tally {},
+pub type Watch {
+  pub readonly baseline: Baseline,
+  pub readonly heard_at: Moment,
+  during: Tally = Tally {},       // measured or reported by the drill's end
   under_fault: Tally = Tally {},  // the part of `during` that can't be from before the drill
-  closing: Tally = Tally {},      // reported after the drill, but partly from its last seconds
+  certain: Tally = Tally {},      // the part of that which can't be from after it, by any clock
+  closing: Tally = Tally {},      // measured after the drill, but partly from its last seconds
 
   // Failures are also judged over the last 15 seconds, or a good start would hide a late collapse.
+  // Successes from after the drill mustn't hide one either, so the second has only `during`'s.
   recent: Recent = Recent {},
+  recent_during: Recent = Recent {},
+
+  // This is kept, since every report and poll asks it of each task.
+  pub readonly suffers: Bool = false,
 }
+  claim @suffers == @has_too_many_failures()
 
 pub fn Watch.new(baseline: Baseline) -> Watch { Watch { baseline, heard_at: baseline.heard_at } }
 
-// Which time a report's attempts are from, compared with the drill's.
-pub type Span = across_start | inside | across_end | past_end
+// Which time a report's attempts are from, compared with the drill's. A `late` one was measured in
+// the drill, but arrived after it.
+pub type Span = across_start | inside | late | across_end | past_end
 
 fn Watch.add(edit self, tally: Tally, now: Moment, span: Span) {
   claim @has_counted(old self, tally, now, span)
@@ -47,30 +55,65 @@ fn Watch.add(edit self, tally: Tally, now: Moment, span: Span) {
   @recent.add(tally, now)
 
   // A report that reaches outside the drill can still fail it, but can't make it pass.
-  if span is :across_start | :inside { @during = @during.plus(tally) }
-  if span is :inside { @under_fault = @under_fault.plus(tally) }
+  if span is :across_start | :inside | :late {
+    @during = @during.plus(tally)
+    @recent_during.add(tally, now)
+  }
+
+  if span is :inside | :late { @under_fault = @under_fault.plus(tally) }
+  if span is :inside { @certain = @certain.plus(tally) }
   if span is :across_end { @closing = @closing.plus(tally) }
+
+  Baseline { before, tolerance, heard_at: _ } = @baseline
+  @suffers = success.suffers(before, @during, tolerance)
+    or success.suffers(before, @during.plus(@closing), tolerance)
+    or success.suffers(before, @recent.total(), tolerance)
+    or success.suffers(before, @recent_during.total(), tolerance)
 }
 
 // This is the `earlier` watch with the attempts added, once each. A report of none changes nothing.
 pub spec fn Watch.has_counted(self, earlier: Watch, tally: Tally, now: Moment, span: Span) -> Bool {
   if tally.succeeded == 0 and tally.failed == 0 { return self == earlier }
 
+  is_during = span is :across_start | :inside | :late
   @baseline == earlier.baseline
     and @heard_at == now
-    and is_sum(
-      @during,
-      earlier.during,
-      if span is :across_start | :inside { tally } else { Tally {} },
-    )
+    and is_sum(@during, earlier.during, if is_during { tally } else { Tally {} })
     and is_sum(@closing, earlier.closing, if span is :across_end { tally } else { Tally {} })
-    and is_sum(@under_fault, earlier.under_fault, if span is :inside { tally } else { Tally {} })
+    and is_sum(
+      @under_fault,
+      earlier.under_fault,
+      if span is :inside | :late { tally } else { Tally {} },
+    )
+    and is_sum(@certain, earlier.certain, if span is :inside { tally } else { Tally {} })
     and @recent.has_counted(earlier.recent, tally, now)
+    and if is_during {
+      @recent_during.has_counted(earlier.recent_during, tally, now)
+    } else {
+      @recent_during == earlier.recent_during
+    }
+}
+
+// The counts that are judged: the whole drill and its last 15 seconds, each with and without the
+// reports that reach past its end.
+spec fn Watch.is_judged_on(self, tally: Tally) -> Bool {
+  tally == @during
+    or is_sum(tally, @during, @closing)
+    or tally == @recent.total()
+    or tally == @recent_during.total()
+}
+
+spec fn Watch.has_too_many_failures(self) -> Bool {
+  opaque
+  any tally: Tally {
+    @is_judged_on(tally) and success.suffers(@baseline.before, tally, @baseline.tolerance)
+  }
 }
 
 // The task had enough attempts under the fault, and fared about as well as before.
 pub spec fn Watch.has_held_up(self) -> Bool {
-  success.holds_up(@baseline.before, @during, @baseline.tolerance)
+  @certain.attempts() >= 20
+    and success.holds_up(@baseline.before, @during, @baseline.tolerance)
     and success.holds_up(@baseline.before, @under_fault, @baseline.tolerance)
     and every whole: Tally {
       if is_sum(whole, @during, @closing) or is_sum(whole, @under_fault, @closing) {
@@ -79,21 +122,13 @@ pub spec fn Watch.has_held_up(self) -> Bool {
     }
 }
 
-pub inline fn Watch.suffers(self) -> Bool {
-  claim result
-    == (success.suffers(@baseline.before, @during, @baseline.tolerance)
-      or success.suffers(@baseline.before, @recent.total(), @baseline.tolerance))
-
-  Baseline { before, tolerance, heard_at: _ } = @baseline
-  success.suffers(before, @during, tolerance) or success.suffers(before, @recent.total(), tolerance)
-}
-
 fn Watch.verdict(self, ending: Ending?) -> Verdict {
   claim if result is :held_up { ending == :completed and @has_held_up() }
 
-  if @suffers() { return :suffered }
+  if @suffers { return :suffered }
   Baseline { before, tolerance, heard_at: _ } = @baseline
-  holds_up = success.holds_up(before, @during, tolerance)
+  holds_up = @certain.attempts() >= success.min_attempts
+    and success.holds_up(before, @during, tolerance)
     and success.holds_up(before, @under_fault, tolerance)
     and success.holds_up(before, @during.plus(@closing), tolerance)
     and success.holds_up(before, @under_fault.plus(@closing), tolerance)
@@ -169,7 +204,7 @@ pub spec fn Monitor.is_calm(self, until: Moment) -> Bool {
     if @heard_from(server) is some(heard_at) { until <= heard_at + 15s }
   })
     and every task: Name {
-      if @watch(task) is some(watch) { until <= watch.heard_at + 15s and not watch.suffers() }
+      if @watch(task) is some(watch) { until <= watch.heard_at + 15s and not watch.suffers }
     }
 }
 
@@ -275,19 +310,19 @@ pub fn Monitor.ending(self, now: Moment) -> Ending? {
       and not @has_lapsed
       and @leased_until >= @ends_at
       and @servers_heard_at.all(heard_at => heard_at > @ends_at)
-      and @watches.all(watch => watch.heard_at > @ends_at and not watch.suffers())
+      and @watches.all(watch => watch.heard_at > @ends_at and not watch.suffers)
   }
 
   // No drill goes on once a third of a task's 20 or more attempts have failed.
   claim every task: Name {
     if @watch(task) is some(watch) and watch.baseline.before.is_baseline() {
-      if watch.during.has_collapsed() or watch.recent.total().has_collapsed() {
-        result == :task_suffered
+      every tally: Tally {
+        if watch.is_judged_on(tally) and tally.has_collapsed() { result == :task_suffered }
       }
     }
   }
 
-  if @watches.any(watch => watch.suffers()) { return :task_suffered }
+  if @watches.any(watch => watch.suffers) { return :task_suffered }
   if @has_unhealthy_server { return :server_unhealthy }
   if @is_stopped { return :stopped }
   if @is_frozen { return :frozen }
@@ -341,6 +376,8 @@ pub spec fn Monitor.has_heard(self, earlier: Monitor, report: Report, now: Momen
   since = report.since else @started_at
   span: Span = if now <= @ends_at {
     if since > @started_at { :inside } else { :across_start }
+  } else if report.measured_at <= @ends_at {
+    if since > @started_at { :late } else { :across_start }
   } else {
     if since > @ends_at { :past_end } else { :across_end }
   }
@@ -422,11 +459,12 @@ pub fn Monitor.hear(edit self, report: Report, now: Moment) {
 
 fn Monitor.span_of(self, report: Report, now: Moment) -> Span {
   since = report.since else @started_at
-  if now > @ends_at {
+  if min(now, report.measured_at) > @ends_at {
     return if since > @ends_at { :past_end } else { :across_end }
   }
 
-  if since > @started_at { :inside } else { :across_start }
+  if since <= @started_at { return :across_start }
+  if now <= @ends_at { :inside } else { :late }
 }
 
 // What can end a drill without adding to its reports.
@@ -457,7 +495,7 @@ pub fn Monitor.stop(edit self, cause: Cause, now: Moment) {
 // How much longer the agent may apply the fault without asking again.
 fn Monitor.lease(self, now: Moment) -> Duration? {
   claim if result is some(lease) { 0s < lease <= 10s and now + lease <= @ends_at }
-  claim if @has_unhealthy_server or @watches.any(watch => watch.suffers()) { result is none }
+  claim if @has_unhealthy_server or @watches.any(watch => watch.suffers) { result is none }
 
   // Silence stops the fault within 15 seconds, even if no later poll is answered.
   claim if result is some(lease) {

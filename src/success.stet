@@ -2,7 +2,7 @@
 import ./catalog { Tolerance }
 
 // Fewer attempts than this say too little about a task.
-const min_attempts = 20
+pub const min_attempts = 20
 
 // A failure or two may be chance, however few were expected.
 const stray_failures = 2
@@ -83,8 +83,7 @@ pub fn has_fallen(before: Tally, latest: Tally, tolerance: Tolerance) -> Bool {
   compare(before, latest, tolerance).are_over_by(stray_failures)
 }
 
-// This and `Watch.suffers` are inline because every report and poll asks them of each task.
-pub inline fn suffers(before: Tally, during: Tally, tolerance: Tolerance) -> Bool {
+pub fn suffers(before: Tally, during: Tally, tolerance: Tolerance) -> Bool {
   claim never panics
 
   // So it never suffers on counts that a margin of 2 would overlook.
