@@ -110,9 +110,11 @@ spec fn Watch.has_too_many_failures(self) -> Bool {
   }
 }
 
-// The task had enough attempts under the fault, and fared about as well as before.
-pub spec fn Watch.has_held_up(self) -> Bool {
+// In a drill this long, the task had enough attempts under the fault, and fared about as well as
+// before.
+pub spec fn Watch.has_held_up(self, length: Duration) -> Bool {
   @certain.attempts() >= 20
+    and @certain.attempts() * 1_200 >= @baseline.before.attempts() * length.seconds()
     and success.holds_up(@baseline.before, @during, @baseline.tolerance)
     and success.holds_up(@baseline.before, @under_fault, @baseline.tolerance)
     and every whole: Tally {
@@ -122,8 +124,8 @@ pub spec fn Watch.has_held_up(self) -> Bool {
     }
 }
 
-fn Watch.verdict(self, ending: Ending?) -> Verdict {
-  claim if result is :held_up { ending == :completed and @has_held_up() }
+fn Watch.verdict(self, ending: Ending?, length: Duration) -> Verdict {
+  claim if result is :held_up { ending == :completed and @has_held_up(length) }
 
   if @suffers { return :suffered }
   Baseline { before, tolerance, heard_at: _ } = @baseline
@@ -220,7 +222,7 @@ pub spec fn Monitor.has_proven(self, task: Name) -> Bool {
       if @heard_from(server) is some(heard_at) { heard_at > @ends_at }
     })
     and @watch(task) is some(watch)
-    and watch.has_held_up()
+    and watch.has_held_up(@ends_at - @started_at)
 }
 
 // `servers` are those that have to go on reporting, including the target, and when each last did.
@@ -554,7 +556,9 @@ pub fn Monitor.final_comparisons(self, now: Moment) -> List<Comparison> {
 pub fn Monitor.comparisons(self, ending: Ending?) -> List<Comparison> {
   claim every comparison in result {
     if comparison.verdict is :held_up {
-      ending == :completed and @watch(comparison.task) is some(watch) and watch.has_held_up()
+      ending == :completed
+        and @watch(comparison.task) is some(watch)
+        and watch.has_held_up(@ends_at - @started_at)
     }
   }
 
@@ -566,7 +570,7 @@ pub fn Monitor.comparisons(self, ending: Ending?) -> List<Comparison> {
       before: baseline.before,
       during,
       latest: recent.total(),
-      verdict: watch.verdict(ending),
+      verdict: watch.verdict(ending, @ends_at - @started_at),
     }
   })
 }
