@@ -136,6 +136,17 @@ its tolerance, over the whole drill and with no margin. It has to be within it b
 the reports that reach across the drill's start or end. Those don't count toward the 20, and nor does
 any that arrives after the end.
 
+The attempts that count toward the 20 must also number at least those in `before`, times the drill's
+seconds, divided by 1,200, with nothing rounded. That's a quarter of a five-minute baseline's pace.
+With fewer, the task is `inconclusive`, unless it suffered. A fall in traffic doesn't end a drill, or
+cost an approval or a result, unless there's no attempt at all for 15 seconds. The rule has limits:
+- Counts can't show why traffic fell. A quiet spell after a rush can keep a sound task from being proven.
+- It goes by the whole drill. A task that loses three quarters of its traffic, or nearly all of it for
+  part of the drill, can still be proven.
+- A baseline of under five minutes, as after a restart, asks for less. One of 15 seconds asks for an
+  eightieth of its pace.
+- The first and last reports don't count, so a drill of 30 seconds needs nearer a third of the pace.
+
 A proven task is `outdated` after 30 days, or when the task's tolerance, its list of components or any of those
 components changes. A task that suffered is `weak` until a later drill proves it, or it stops
 depending on that component.
@@ -177,7 +188,8 @@ tables and the time zones, and go by this service's clock. Three gaps apply to s
   many others as it needs. Healthy means enrolled, and reported as such in the last 15 seconds.
 - (7) A task is proven only by a drill that ran to its end with no gap in its lease. Every report taken
   from the drilled server in that time named the drill, except in its first and last second. The
-  task had at least 20 attempts from within the drill, and at least 80% success in it.
+  task had at least 20 attempts from within the drill, no fewer than its baseline's times the drill's
+  seconds divided by 1,200, and at least 80% success in it.
 - (7) A change to a task's tolerance, its list of components or any of those components ends its drill,
   and leaves none of its results proven.
 - (17, 20) A task is proven only if the drill's counts for it, added up, are within its tolerance with
@@ -253,6 +265,7 @@ is only tested.
 - That a stop, a freeze or an unhealthy server ends a drill even if the disk takes no writes, and that
   a clock set back ends one too. Such a stop can leave the approval standing (bug 3 in REVIEWS.md).
 - One drill's leases and outcome, against a plain model, with generated lapses and interruptions.
+- That a fall in traffic ends no drill, and costs no approval.
 - That reports which are delayed, but still taken, neither hide a collapse nor keep a busy task from
   being proven.
 - Sign-in, who may call each route, and that only operators can tell who has an account.

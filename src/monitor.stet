@@ -129,7 +129,7 @@ fn Watch.verdict(self, ending: Ending?, length: Duration) -> Verdict {
 
   if @suffers { return :suffered }
   Baseline { before, tolerance, heard_at: _ } = @baseline
-  holds_up = @certain.attempts() >= success.min_attempts
+  holds_up = success.is_enough(before, @certain, length)
     and success.holds_up(before, @during, tolerance)
     and success.holds_up(before, @under_fault, tolerance)
     and success.holds_up(before, @during.plus(@closing), tolerance)

@@ -3,7 +3,7 @@ const good = Tally { succeeded: 100 }
 
 // A drill on db/a. The renew task is reported by web/a. All were last heard at `heard_at`.
 fn begin(length: Duration = 60s, heard_at: Moment = start) -> Monitor {
-  baseline = Baseline { before: Tally { succeeded: 1000 }, tolerance: 2, heard_at }
+  baseline = Baseline { before: good, tolerance: 2, heard_at }
   baselines = Map<Name, Baseline>.of_pairs([("renew", baseline)])
   servers = Map<ServerId, Moment>.of_pairs([(("db", "a"), heard_at), (("web", "a"), heard_at)])
   var monitor = Monitor("d1", ("db", "a"), servers, baselines, start, start + length)

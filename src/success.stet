@@ -2,7 +2,7 @@
 import ./catalog { Tolerance }
 
 // Fewer attempts than this say too little about a task.
-pub const min_attempts = 20
+const min_attempts = 20
 
 // A failure or two may be chance, however few were expected.
 const stray_failures = 2
@@ -113,4 +113,11 @@ pub fn holds_up(before: Tally, during: Tally, tolerance: Tolerance) -> Bool {
   }
 
   during.attempts() >= min_attempts and not compare(before, during, tolerance).are_over_by(0)
+}
+
+// Whether these attempts are enough to prove a task, in a drill this long. Counts can't show why
+// traffic fell, so they have to keep up a quarter of a five-minute baseline's pace.
+pub fn is_enough(before: Tally, during: Tally, length: Duration) -> Bool {
+  during.attempts() >= min_attempts
+    and i128(during.attempts()) * (4 * 5 * 60) >= i128(before.attempts()) * length.seconds()
 }

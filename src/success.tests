@@ -22,6 +22,13 @@ test "a quiet task suffers at its third failure, and isn't proven by a few succe
   expect not holds_up(before, tally(19, 0), 2) and holds_up(before, tally(20, 0), 0)
 }
 
+test "the attempts that prove a task go by the drill's length, and aren't rounded" {
+  before = tally(23_000, 1_001)
+  expect not is_enough(before, tally(1_200, 0), 60s) and is_enough(before, tally(1_200, 1), 60s)
+  expect not is_enough(before, tally(6_000, 0), 300s) and is_enough(before, tally(6_001, 0), 300s)
+  expect not is_enough(tally(20, 0), tally(19, 0), 30s)
+}
+
 test "the margin is 2 until three times the root is more" {
   // With 0.4 expected, three times the root is 1.9. With 1, it's 3.
   before = tally(1000, 0)
