@@ -285,6 +285,8 @@ pub fn Monitor.add_server(edit self, server: ServerId, now: Moment) {
   @roster.edit_value(roster => roster.servers[server] = at)
 }
 
+pub fn Monitor.server_count(self) -> Size { @servers_heard_at.size }
+
 // The time by which every server and task has last been heard from.
 fn Monitor.all_heard_at(self) -> Moment {
   claim result <= @updated_at

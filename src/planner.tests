@@ -1,9 +1,11 @@
 import time
+import server/saved_state
 import ./calendar { ProtectedDates }
 import ./catalog { Agent, Component }
 import ./coverage { Coverage, Finding }
 import ./drill { Drill }
 import ./health { Pulse, Traffic }
+import ./running
 import ./state { Person }
 import ./success { Tally }
 
@@ -218,4 +220,49 @@ test "of a component's faults, the less tested goes first" {
   expect best_plan(state, "db", now)?.fault == :slow
   state.prove_task("file", now)
   expect best_plan(state, "db", now)?.fault == :missing
+}
+
+// Each task depends on the gateway, and on a component of its own, whose slow drill is approved.
+fn behind_gateway(tasks: Int, gateway_servers: Int) -> State {
+  var state = State {}
+  state.people.put("ann", Person { agency: "motor" })
+  for number in 0..gateway_servers { state.hear(("gateway", "{number}"), true) }
+  for number in 0..tasks {
+    name = "own-{number}"
+    state.components.put(name, Component { agency: "motor", servers: 2, spare: 1, release: "" })
+    for server in ["a", "b"] { state.hear((name, server), true) }
+    state.add_task(name, [name, "gateway"])
+    state.approve(name, :slow)
+  }
+
+  state
+}
+
+// Expects that the change breaks none of `State.rules`.
+fn State.change(edit self, at: Moment, change: fn(edit State, edit saved_state.Tx)) {
+  before = copy self
+  var tx = saved_state.fake_tx("ann", at, 0)
+  change(edit self, edit tx)
+  saved_state.run_rules(before, self, edit tx)
+  expect tx.broken_rule.map(rule => "{rule.text()}") == none
+}
+
+// Every component bids, and then polls again when its wait is over.
+fn State.start_all(edit self) {
+  for at in [now, now + 10s] {
+    @change(at, (state, tx) => {
+      for name in state.components.all().keys() {
+        running.try_start(edit state, edit tx, (name, "a"))
+      }
+    })
+  }
+}
+
+test "as many drills start as the service can keep up with, and the rest wait" {
+  set_time_limit(120s)
+  (tasks, gateway_servers, started) =
+    each((999, 1_000, 99), (45, 4_910, 20), (201, 498, 200), (999, 0, 999))
+  var state = behind_gateway(tasks, gateway_servers)
+  state.start_all()
+  expect state.open_drills.size() == started and state.approvals.size() == tasks
 }

@@ -22,6 +22,10 @@ pub const operator_role = 1
 // and the drill's failures leave the next one's baseline.
 const rest_after_drill = 10m
 
+// A report has to reach every drill that watches its server, so this bounds the work of a round of
+// reports, however the tasks share their components. See `watched_servers`.
+pub const max_watched = 200_000
+
 pub data Person { agency: Name }
 
 pub data TaskIndexes { component: store.Index<Name> }
@@ -140,6 +144,13 @@ pub fn State.approval(self, component: Name, fault: Fault) -> Approval? {
   if @components.get(component)?.agency == approver.agency { approval } else { none }
 }
 
+// How many servers the open drills watch. One counts once for each drill that watches it.
+pub fn State.watched_servers(self) -> Int {
+  var total = 0
+  for row in @monitors.all() { total += row.value().monitor.server_count() }
+  total
+}
+
 // An agent's key only works until the person who was shown it is removed.
 pub fn State.is_revoked(self, agent: Agent) -> Bool { not @people.has(agent.enrolled_by) }
 
@@ -177,7 +188,7 @@ pub State is saved_state.Stored {
       coverage: _,
       open_drills,
       history,
-      monitors: _,
+      monitors,
       last_drilled,
       freeze,
       pulses: _,
@@ -301,6 +312,10 @@ pub State is saved_state.Stored {
 
     history_is_fixed = history.all_old_rows(before.history, _ => false)
     tx.guard_rule("a drill's end is recorded for good", is_recorded and history_is_fixed)
+
+    newly_watched = monitors.total_change(before.monitors, it => it.monitor.server_count())
+    can_keep_up = newly_watched <= 0 or after.watched_servers() <= max_watched
+    tx.guard_rule("the drills watch no more servers than we can keep up with", can_keep_up)
 
     if not tx.skips_proof {
       proved require if before.drills_are_approved() { after.drills_are_approved() }

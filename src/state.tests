@@ -166,6 +166,28 @@ test "a task rests for ten minutes, even after a drill on a component that it no
     == if is_resting { "a task has one drill at a time, and a rest after it" } else { "" }
 }
 
+// A monitor of this many servers.
+fn watching(server_count: Int) -> Watched {
+  var servers = Map<ServerId, Moment>()
+  for number in 0..server_count { servers[("db", "{number}")] = now }
+  monitor = Monitor("d1", ("db", "0"), servers, Map(), now, now + 60s)
+  Watched { components: Frozen.of(Set()), monitor, began: Clock.monotonic() }
+}
+
+test "the drills watch no more servers than we can keep up with" {
+  rule = "the drills watch no more servers than we can keep up with"
+  var before = State {}
+  most = watching(5_000)
+  for number in 1..40 { before.monitors.put("own-{number}", most) }
+  expect broken_rule(before, "", state => state.monitors.put("db", most)) == ""
+
+  before.monitors.put("web", watching(1))
+  expect broken_rule(before, "", state => state.monitors.put("db", most)) == rule
+
+  before.monitors.put("db", watching(4_999))
+  expect broken_rule(before, "", state => state.monitors.put("db", most)) == rule
+}
+
 fn drilling_portal() -> State {
   var state = approved_portal()
   state.open_drills.put("db", drill())
