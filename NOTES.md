@@ -107,4 +107,7 @@ None.
 - A drill that proves nothing may run every hour for as long as its approval stands.
 - No route removes an operator or clears a rest. If the clock jumps days ahead during a drill and is
   then put right, its tasks get no drill until that date comes.
-- Enrolling a new server doesn't end a drill, though replacing a server's key does.
+- Enrolling a new server doesn't end a drill, though replacing a server's key does. But if the open
+  drills would then watch over 200,000 servers, all those that would watch it end as `portal_changed`.
+- Drills that are `service_busy` form no queue. Once there's room, each has its usual 10 seconds' wait,
+  and the first to poll starts. An approval's time runs on meanwhile.

@@ -100,8 +100,11 @@ Its key is a bearer token, and `GET /agent` says which server that's for. Every 
 - For each of those tasks, no other drill now or in the last 10 minutes.
 - For each, a baseline: 20 attempts in the last 5 minutes, some in the last 15 seconds, with 90%
   success and no fall in the last 30 seconds. A fall is over 2 more failures than are expected (below).
+- Room to watch those servers. It waits if the open drills would then watch over 100,000 in all, where
+  a server counts once for each drill that watches it. So 99 drills of 1,002 servers can run at once,
+  and any drill can run alone. The obstacle is `service_busy`, and waiting costs no approval or result.
 
-Any other obstacle is shown before `server_silent`, and that before `fault_not_undone`.
+The obstacles that are shown last are `server_silent`, then `fault_not_undone`, then `service_busy`.
 
 **Choosing.** A drill scores 2 for each untested task, and 1 for each that's outdated or weak. Once
 it could start, it waits 10 seconds, and gives way to any that shares a task and scores higher.
@@ -119,7 +122,7 @@ One that scores 0 doesn't run, and none runs twice within an hour.
 | `stopped` * | A person stopped it |
 | `interrupted` * | This service restarted, or its clock was set back by a second or more in all |
 | `frozen` | An operator froze the portal while it was still going |
-| `portal_changed` | Its approval or its tasks changed, a component behind them did, new hours leave out some of it, its approver was removed, or an agent that it watches was removed, replaced or revoked |
+| `portal_changed` | Its approval or its tasks changed, a component behind them did, new hours leave out some of it, its approver was removed, or an agent that it watches was removed, replaced or revoked. Or a new agent behind its tasks would have the open drills watch over 200,000 servers |
 
 The *expected* failures are what the task's baseline rate plus its tolerance would give, for the
 attempts being judged. The *margin* allows for chance: it's three times the square root of the
@@ -254,8 +257,8 @@ server a key is for is only tested, though it's proved never to be a revoked age
   the protected dates and the hours. It's left out only if there's no such moment.
 
 **Checked on every change as the service runs:** who may edit what, a drill's length, a task's rest
-between drills, and that the history is never rewritten. Who may stop a drill or withdraw an approval
-is only tested.
+between drills, that the open drills watch at most 200,000 servers, and that the history is never
+rewritten. Who may stop a drill or withdraw an approval is only tested.
 
 **Only tested:**
 - That drills do start, their order, and that their endings are recorded and withdraw approvals.
@@ -277,6 +280,10 @@ is only tested.
   takes 1 to 4 seconds, and a round of polls about 1. If every component is bidding, the polls take
   3 to 5 seconds, or up to 7 while some agent is revoked or has yet to report, so the agents then
   fall behind. Giving everything 20 windows of hours adds 1 to 2 seconds to a round of polls.
+- That a drill waits just when it would take the watched servers over 100,000.
+- That 999 drills behind one gateway of 1,000 servers all complete, 99 at a time. That takes about
+  13 minutes, so slow/gateway.py is run by hand. On four cores, a report and a poll together take under
+  0.3 seconds, or up to 1 with a gateway of 3,000.
 - That a poll and readiness each take under a second with 1,000 tasks of 20 windows on one component.
   They take about 0.02 and 0.2 seconds.
 

@@ -1,10 +1,11 @@
 #!/usr/bin/env python3
 """Runs a drill for each of 999 tasks that all depend on one gateway of 1,000 servers.
 
-    PROGRAM=tmp/main PORT=8090 slow/gateway.py [healthy | unhealthy | silent | unlisted]
+    PROGRAM=tmp/main PORT=8090 slow/gateway.py [healthy | unhealthy | silent | unlisted | growing]
 
 With `healthy`, every drill has to complete. With `unhealthy` or `silent`, one of the gateway's
-servers turns so during the first drills. With `unlisted`, the tasks don't depend on the gateway.
+servers turns so during the first drills. With `unlisted`, the tasks don't depend on the gateway. With
+`growing`, its servers are only enrolled once all the drills have begun.
 """
 import asyncio
 import collections
@@ -71,6 +72,10 @@ def open_drills():
     return len(call(ann, "GET", "/drills")["drills"])
 
 
+def all_approved():
+    return all(call(ann, "GET", f"/components/{name}/approvals")["approvals"] for name in names)
+
+
 def direct():
     global trouble
     time.sleep(15)
@@ -79,7 +84,13 @@ def direct():
 
     time.sleep(25)
     going = open_drills()
-    assert going == len(names) if scene == "unlisted" else going > 0, going
+    assert going == (len(names) if scene in ("unlisted", "growing") else 99), going
+    if scene == "growing":
+        for number in range(gateway_size):
+            enroll("gateway", number)
+        assert endings() == {"portal_changed": going} and all_approved(), endings()
+        return
+
     if scene in ("unhealthy", "silent"):
         trouble = scene
         time.sleep(20)
@@ -92,7 +103,7 @@ def direct():
         print(f"{open_drills()} open, {dict(ended)}, longest round {longest_round:.2f} s", flush=True)
         assert set(ended) <= {"completed"} and time.monotonic() < deadline, ended
         time.sleep(20)
-    assert all(call(ann, "GET", f"/components/{name}/approvals")["approvals"] for name in names)
+    assert all_approved()
 
 
 async def run_portal():
@@ -116,7 +127,8 @@ with tempfile.TemporaryDirectory() as folder:
     try:
         ann = hire()
         call(ann, "PUT", "/components/gateway", {"servers": gateway_size, "spare": 1})
-        fleet = [(enroll("gateway", number), None, number == 0) for number in range(gateway_size)]
+        first_servers = range(0 if scene == "growing" else gateway_size)
+        fleet = [(enroll("gateway", number), None, number == 0) for number in first_servers]
         for name in names:
             call(ann, "PUT", f"/components/{name}", {"servers": 2, "spare": 1})
             behind = [name] if scene == "unlisted" else [name, "gateway"]

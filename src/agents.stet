@@ -60,6 +60,8 @@ fn enroll(caller: SignedIn<Text>, request: Request, name: Name, server: Name) ->
       dismiss(edit state, edit tx, (name, server))
     } else if state.agents.size() >= max_agents {
       fail error.conflict("the portal has too many agents", code: "quota")
+    } else {
+      running.end_drills_without_room(edit state, edit tx, name)
     }
 
     key = api_keys.add(edit tx, caller, server, token, rights: :team(team((name, server))))

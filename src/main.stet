@@ -10,6 +10,8 @@
 // - What a removed person loses: `sign_in` and access.stet refuse their keys, and agents.stet
 //   silences their servers.
 // - The margin for chance, which is never under 2 and excuses no collapse: success.stet.
+// - No more drills than this service can keep up with: planner.stet, and running.stet for new
+//   servers.
 // - What counts as proven, with no margin: success.stet, monitor.stet and coverage.stet.
 // `State.rules` holds every route to them, in the terms of guarantees.stet.
 

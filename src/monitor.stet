@@ -456,8 +456,10 @@ pub fn Monitor.hear(edit self, report: Report, now: Moment) {
   }
 
   span = @span_of(report, now)
-  for name, tally in report.tasks {
-    if @roster.tasks.get(name) is some(at) { @watches[at].add(tally, now, span) }
+
+  // A gateway's report may count every task and reach every drill, so each looks up just its own.
+  for name, at in @roster.tasks {
+    if report.tasks.get(name) is some(tally) { @watches[at].add(tally, now, span) }
   }
 }
 

@@ -5,10 +5,14 @@ import ./coverage
 import ./health
 import ./monitor { Baseline }
 import ./names { Name }
-import ./state { State, is_distinct }
+import ./state { State, is_distinct, max_watched }
 
 // A drill that proves nothing mustn't keep the others waiting by running again and again.
 const repeat_after = 1h
+
+// A drill waits if more servers than this would then be watched. That leaves room for servers that
+// are enrolled while the drills run.
+const max_watched_at_start = max_watched / 2
 
 // Why a drill can't start now.
 pub type Obstacle =
@@ -25,6 +29,7 @@ pub type Obstacle =
   | no_spare_capacity
   | server_silent
   | fault_not_undone
+  | service_busy
 
 // A drill that may start now. `components` are all those behind its tasks, and `servers` are their
 // enrolled servers.
@@ -135,6 +140,7 @@ pub fn plan(state: State, component: Name, fault: Fault, now: Moment) -> Plan {
   }
 
   if has_fault { fail Obstacle.fault_not_undone }
+  if state.watched_servers() + servers.size > max_watched_at_start { fail Obstacle.service_busy }
 
   Plan { component, fault, approval, ends_at, score: untested, baselines, components, servers }
 }
@@ -395,7 +401,7 @@ pub fn best_plan(state: State, component: Name, now: Moment) -> Plan? {
     if best is some(found) and score(state, component, fault, now) <= found.score { continue }
     best = plan(state, component, fault, now) catch obstacle {
       // These hold back every fault, and take a whole plan to find.
-      if obstacle is :server_silent | :fault_not_undone { break }
+      if obstacle is :server_silent | :fault_not_undone | :service_busy { break }
       continue
     }
   }

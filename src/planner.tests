@@ -54,11 +54,15 @@ fn ready() -> State {
   state
 }
 
+fn State.obstacle_of(self, component: Name, at: Moment) -> Obstacle? {
+  _ = plan(self, component, :slow, at) catch obstacle { return obstacle }
+  none
+}
+
 fn obstacle_after(change: fn(edit State)) -> Obstacle? {
   var state = ready()
   change(edit state)
-  _ = plan(state, "db", :slow, now) catch obstacle { return obstacle }
-  none
+  state.obstacle_of("db", now)
 }
 
 test "a plan watches every server behind the component's tasks, and no others" {
@@ -265,4 +269,35 @@ test "as many drills start as the service can keep up with, and the rest wait" {
   var state = behind_gateway(tasks, gateway_servers)
   state.start_all()
   expect state.open_drills.size() == started and state.approvals.size() == tasks
+}
+
+test "a drill that waits is service_busy unless anything else holds it back, until there's room" {
+  set_time_limit(120s)
+  var state = behind_gateway(21, 4_958)
+  state.start_all()
+  later = now + 10s
+  expect state.obstacle_of("own-9", later) == :service_busy
+
+  state.hear(("own-9", "b"), true, drill: "d0")
+  expect state.obstacle_of("own-9", later) == :fault_not_undone
+
+  state.hear(("own-9", "b"), true)
+  state.change(later, (portal, tx) => running.end(edit portal, edit tx, "own-0", :portal_changed))
+  expect state.obstacle_of("own-9", later) is none
+}
+
+test "new servers end the drills that watch them only when there's no room, and at no cost" {
+  set_time_limit(120s)
+  var state = behind_gateway(400, 248)
+  state.start_all()
+  for number in 248..=498 {
+    expect state.open_drills.size() == 400
+    state.change(now + 10s, (portal, tx) => {
+      running.end_drills_without_room(edit portal, edit tx, "gateway")
+      running.watch_server(edit portal, ("gateway", "{number}"), tx.now)
+    })
+  }
+
+  expect state.history.all().values().count(it => it.ending is :portal_changed) == 400
+  expect state.approvals.size() == 400
 }

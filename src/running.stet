@@ -13,7 +13,7 @@ import ./hours { Hours }
 import ./monitor { Monitor }
 import ./names { Name }
 import ./planner { Plan }
-import ./state { State, Watched, database, drills_start_safely, results_are_earned }
+import ./state { State, Watched, database, drills_start_safely, max_watched, results_are_earned }
 import ./stops { Stop, Unsaved, UnsavedStops }
 
 // Starts a drill on this server, if one may start and is worth running.
@@ -348,7 +348,7 @@ pub fn freeze_drills(edit state: State, edit tx: Tx, stopped: [Stop], since: Mom
   }
 }
 
-// A drill was planned on the portal as it was, so an edit first calls one of the next six.
+// A drill was planned on the portal as it was, so an edit first calls one of the next seven.
 pub fn end_drills_on(edit state: State, edit tx: Tx, components: [Name]) {
   claim every component in components { state.open_drills.row(component) is none }
   claim only_ends_drills(old state, state, tx.now)
@@ -366,6 +366,15 @@ pub fn end_drills_near(edit state: State, edit tx: Tx, component: Name) {
 
   // Just after a restart its own drill has no monitor, so isn't among those.
   end(edit state, edit tx, component, :portal_changed)
+}
+
+// Call this before a server is enrolled there. Drills that we couldn't keep up with would end as
+// `reports_missing`, and lose their approvals.
+pub fn end_drills_without_room(edit state: State, edit tx: Tx, component: Name) {
+  claim only_ends_drills(old state, state, tx.now)
+
+  near = drills_near(state, component)
+  if state.watched_servers() + near.size > max_watched { end_drills_on(edit state, edit tx, near) }
 }
 
 // This looks at each drill once, however many components there are.
