@@ -459,6 +459,15 @@ pub fn Monitor.hear(edit self, report: Report, now: Moment) {
 
   // A gateway's report may count every task and reach every drill, so each looks up just its own.
   for name, at in @roster.tasks {
+    invariant every task, place in @roster.tasks {
+      was = (old @watches)[place]
+      if _rest.has(task) {
+        @watches[place] == was
+      } else {
+        @watches[place].has_counted(was, report.tasks.get(task) else Tally {}, now, span)
+      }
+    }
+
     if report.tasks.get(name) is some(tally) { @watches[at].add(tally, now, span) }
   }
 }
