@@ -41,7 +41,11 @@ None.
 - Rule 17 goes by the whole drill. One report, or 15 seconds, may be over the tolerance but within the
   margin, and the task can still be proven.
 - A task that's over its tolerance for the whole drill, but within the margin, is `inconclusive`. The
-  drill runs to its end, and keeps its approval.
+  drill runs to its end, and keeps its approval. If the task was already `proven`, it stays so.
+- The margin doesn't allow for chance in the baseline itself. With a short one, as after a restart,
+  several in a hundred harmless drills can end as `task_suffered`.
+- An outage that's over 30 seconds old stays in the baseline for 5 minutes, and raises the failures that
+  are expected. If the baseline still has 90% success, a weak task can then be proven.
 - The history is kept for good, and results that are already saved stand.
 - When a drill ends early, its agent learns of that at its next poll. So the fault can last up to
   10 seconds more, even into a freeze, or protected dates or hours that were only just set.
@@ -56,6 +60,15 @@ None.
 - A freeze that the disk refuses ends its drills as they stood at that moment, but they're listed as
   open until their endings can be saved. A restart before then makes them `interrupted`, which
   withdraws their approvals. The freeze itself is only saved if it's sent again.
+- A stop that the disk refused (202) only takes its ending at the next call from an agent. If an edit
+  ends the drill first, it's `portal_changed`, and the approval stands, so withdraw that too. If no
+  agent calls for 15 seconds, it's `reports_missing`.
+- A restart before a drill's end could be saved makes it `interrupted`, even if its task had suffered.
+  That task isn't marked `weak`.
+- Nobody can sign in while the disk takes no writes, though drills go on and `/healthz` says ok. Only
+  someone who already has a token can stop one or freeze the portal then.
+- If the disk stalls, reports wait behind any edit that's being saved. After 15 seconds of that, drills
+  end as `reports_missing`, and lose their approvals.
 - An approval lapses when the person who gave it is removed.
 - An agent's key is revoked once the person who was shown it has been removed, however long ago that
   was. It's refused as a replaced key is. Its server stays enrolled, and is `silent` at once, until
@@ -77,6 +90,10 @@ None.
   `reports_missing`, and costs its approval, which may be another agency's.
 - A task keeps its ten minutes' rest even if it moves to other components, or is listed again.
 - One task that's too quiet for a baseline holds back every drill on its components.
+- A component with no agents holds back no drill on another. Its tasks can be drilled and proven with no
+  word of its health.
+- `next_opening` leaves out the 10 seconds' wait, which only begins once a window opens. So it can name
+  a window that's too short ever to be used.
 - A drill that can't start yet doesn't reserve its tasks, so smaller ones may go before it.
 - A drill whose fault has lapsed goes on to its end. It can still find a weakness, but proves nothing.
 - A drill that neither proves nor hurts a task leaves that task's result as it was, unless it ends
@@ -94,6 +111,10 @@ None.
   neither its server's `condition` nor when that was last heard from, even if it ends a drill.
 - A report that's sent again after 10 seconds gets `stale_report`, even if it had been counted.
 - A report that says unhealthy ends its drills even if a failing disk gets it a 5xx.
+- A report with a count over a million is malformed, even if that came of adding a stale report's counts.
+  It's refused whole, so its word that the server is unhealthy ends no drill.
+- Once a drill is over, for whatever reason, it takes no more counts. So a task's collapse that's
+  reported a moment after other bad news isn't in the history, and doesn't make it `weak`.
 - If a report that's taken says unhealthy, and its counts also make a task suffer, the ending is
   `task_suffered`.
 - Health isn't saved. After a restart, baselines start again, and an interrupted drill has no counts.
@@ -104,7 +125,8 @@ None.
   remove the task. Operators can't, since its protected dates would go with it.
 - Quotas are for the whole portal, so one agency can fill them.
 - A weakness goes when its component is taken off the task. If that's put back, it's `untested`.
-- A drill that proves nothing may run every hour for as long as its approval stands.
+- A drill that proves nothing may run every hour for as long as its approval stands. Several such drills
+  can keep a task resting, and so keep out for good one that could prove it.
 - No route removes an operator or clears a rest. If the clock jumps days ahead during a drill and is
   then put right, its tasks get no drill until that date comes.
 - Enrolling a new server doesn't end a drill, though replacing a server's key does. But if the open

@@ -100,6 +100,7 @@ Its key is a bearer token, and `GET /agent` says which server that's for. Every 
 - For each of those tasks, no other drill now or in the last 10 minutes.
 - For each, a baseline: 20 attempts in the last 5 minutes, some in the last 15 seconds, with 90%
   success and no fall in the last 30 seconds. A fall is over 2 more failures than are expected (below).
+  Both periods go by steps of 10 seconds, so a fall that's 20 to 30 seconds old can be missed.
 - Room to watch those servers. It waits if the open drills would then watch over 100,000 in all, where
   a server counts once for each drill that watches it. So 99 drills of 1,002 servers can run at once,
   and any drill can run alone. The obstacle is `service_busy`, and waiting costs no approval or result.
@@ -119,7 +120,7 @@ One that scores 0 doesn't run, and none runs twice within an hour.
 | `task_suffered` * | A task's failures are over those expected plus the margin (below), or are a third of 20 or more attempts, in the whole drill or in the 15 seconds up to any report of its attempts, to within a second |
 | `server_unhealthy` * | Any server behind its tasks says so, even in a report that's repeated, overtaken or stale |
 | `reports_missing` * | 15 seconds pass with no report from one of the enrolled servers behind its tasks, no attempt at one of the tasks, or no word from the drilled server that it's applying the fault |
-| `stopped` * | A person stopped it |
+| `stopped` * | A person stopped it. NOTES.md has the limits of a stop that the disk refused |
 | `interrupted` * | This service restarted, or its clock was set back by a second or more in all |
 | `frozen` | An operator froze the portal while it was still going |
 | `portal_changed` | Its approval or its tasks changed, a component behind them did, new hours leave out some of it, its approver was removed, or an agent that it watches was removed, replaced or revoked. Or a new agent behind its tasks would have the open drills watch over 200,000 servers |
@@ -263,10 +264,9 @@ rewritten. Who may stop a drill or withdraw an approval is only tested.
 **Only tested:**
 - That drills do start, their order, and that their endings are recorded and withdraw approvals.
 - That a task which suffers is then `weak`, and that going over the margin gets the ending `task_suffered`.
-- That a recent fall in a task's success holds a drill back. One that's 20 to 30 seconds old can be
-  missed (bug 4 in REVIEWS.md).
+- That a recent fall in a task's success holds a drill back.
 - That a stop, a freeze or an unhealthy server ends a drill even if the disk takes no writes, and that
-  a clock set back ends one too. Such a stop can leave the approval standing (bug 3 in REVIEWS.md).
+  a clock set back ends one too.
 - One drill's leases and outcome, against a plain model, with generated lapses and interruptions.
 - That a fall in traffic ends no drill, and costs no approval.
 - That reports which are delayed, but still taken, neither hide a collapse nor keep a busy task from

@@ -1,5 +1,8 @@
 # Reviews
 
+Bugs 1, 2 and 5 have been fixed, and so have the gaps of a server that's still under a fault and of
+traffic that all but vanishes. The owner settled the rest as built, and README.md and NOTES.md state them.
+
 ## 2027-01-08, at 520c950
 
 I ran the built service on the real clock. I tried the margin ticket's eight cases, reports on either
