@@ -148,7 +148,8 @@ spec fn has_own_places<K: Key>(places: Map<K, Size>, size: Int) -> Bool {
 }
 
 // Every report copies the monitor, which may be watching thousands of servers. So their names are
-// shared between the copies, and the lists hold only plain values.
+// shared between the copies, and so are the watches until a report has counts. The lists hold only
+// plain values.
 pub type Monitor {
   pub readonly drill_id: Text,
   pub readonly target: ServerId,
@@ -158,7 +159,7 @@ pub type Monitor {
   updated_at: Moment,
   roster: Frozen<Roster>,
   servers_heard_at: List<Moment>,
-  watches: List<Watch>,
+  watches: Frozen<List<Watch>>,
   has_unhealthy_server: Bool = false,
   is_stopped: Bool = false,
   is_frozen: Bool = false,
@@ -263,7 +264,7 @@ pub fn Monitor.new(
     updated_at: now,
     roster: Frozen.of(roster),
     servers_heard_at,
-    watches,
+    watches: Frozen.of(watches),
   }
 }
 
@@ -455,21 +456,25 @@ pub fn Monitor.hear(edit self, report: Report, now: Moment) {
     @servers_heard_at[at] = max(@servers_heard_at[at], heard_at)
   }
 
-  span = @span_of(report, now)
+  if report.tasks.is_empty() { return }
 
   // A gateway's report may count every task and reach every drill, so each looks up just its own.
+  span = @span_of(report, now)
+  var watches: List<Watch> = copy @watches[..]
   for name, at in @roster.tasks {
     invariant every task, place in @roster.tasks {
-      was = (old @watches)[place]
+      was = @watches[place]
       if _rest.has(task) {
-        @watches[place] == was
+        watches[place] == was
       } else {
-        @watches[place].has_counted(was, report.tasks.get(task) else Tally {}, now, span)
+        watches[place].has_counted(was, report.tasks.get(task) else Tally {}, now, span)
       }
     }
 
-    if report.tasks.get(name) is some(tally) { @watches[at].add(tally, now, span) }
+    if report.tasks.get(name) is some(tally) { watches[at].add(tally, now, span) }
   }
+
+  @watches = Frozen.of(watches)
 }
 
 fn Monitor.span_of(self, report: Report, now: Moment) -> Span {
