@@ -2,7 +2,11 @@
 
 ## Open questions about the spec
 
-None.
+1. **Should a late report's successes help to prove a task?** They do, if it was measured by the drill's
+   end, so that a delay doesn't change the verdict. But rule 20 then rests on the agent's clock, since a
+   slow one dates later successes inside the drill. The alternative is to ask that the reports which
+   arrived by the end are also within the tolerance alone. A delay could then turn a close `proven`
+   into `inconclusive`.
 
 ## Rules that must always hold
 
@@ -99,8 +103,7 @@ None.
 - A drill that neither proves nor hurts a task leaves that task's result as it was, unless it ends
   as `reports_missing` with that task's attempts missing too. That goes by when the drill's 15 seconds
   ran out, however late its end is saved. The outdated result still names the drill that proved it.
-- A report that was measured in a drill, but comes just after it, can bring a task within its
-  tolerance. One that was measured after the drill can only fail it, and isn't shown in `during`.
+- A report that's both measured and taken after a drill's end can fail it, but isn't shown in `during`.
 - Each agent's first report is shown in `during`, but doesn't count toward the 20 attempts. Nor does
   one that follows a report which was measured before the drill.
 - Within 15 seconds of a drill's end, each server has to send a report that it measured after that.

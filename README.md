@@ -151,8 +151,8 @@ cost an approval or a result, unless there's no attempt at all for 15 seconds. T
   eightieth of its pace.
 - The first and last reports don't count, so a drill of 30 seconds needs nearer a third of the pace.
 
-A proven task is `outdated` after 30 days, or when the task's tolerance, its list of components or any of those
-components changes. A task that suffered is `weak` until a later drill proves it, or it stops
+A proven task is `outdated` after 30 days, or when its tolerance, its list of components or any of
+those components changes. A task that suffered is `weak` until a later drill proves it, or it stops
 depending on that component.
 
 When a drill ends as `reports_missing`, each task that had by then gone 10 seconds without an attempt
@@ -282,7 +282,7 @@ rewritten. Who may stop a drill or withdraw an approval is only tested.
   fall behind. Giving everything 20 windows of hours adds 1 to 2 seconds to a round of polls.
 - That a drill waits just when it would take the watched servers over 100,000.
 - That 999 drills behind one gateway of 1,000 servers all complete, 99 at a time. That takes about
-  13 minutes, so slow/gateway.py is run by hand. On four cores, a report and a poll together take under
+  15 minutes, so slow/gateway.py is run by hand. On four cores, a report and a poll together take under
   0.3 seconds, or up to 1 with a gateway of 3,000.
 - That a poll and readiness each take under a second with 1,000 tasks of 20 windows on one component.
   They take about 0.02 and 0.2 seconds.
