@@ -1,38 +1,28 @@
 # Notes
 
-## Open questions about the spec
-
-1. **Should a late report's successes help to prove a task?** They do, if it was measured by the drill's
-   end, so that a delay doesn't change the verdict. But rule 20 then rests on the agent's clock, since a
-   slow one dates later successes inside the drill. The alternative is to ask that the reports which
-   arrived by the end are also within the tolerance alone. A delay could then turn a close `proven`
-   into `inconclusive`.
-
 ## Rules that must always hold
 
 1. No drill runs on our component unless our agency has approved it.
 2. No drill runs during the protected dates of any task that it affects.
 3. No public task is under two drills at once.
 4. Every drill stops by itself within five minutes, even if this service is down.
-5. A drill ends when citizens' tasks begin to suffer, or when health reports are bad or missing.
+5. A drill ends when citizens' tasks begin to suffer, which is at the latest once a third of a task's
+   20 or more attempts fail. It also ends when health reports are missing. No drill goes on, or proves
+   anything, once a server that it watches has told us during it that it's unhealthy.
 6. No drill takes a server that its component can't spare.
-7. The map calls a result proven only if a whole drill showed it, and nothing has changed since.
+7. The map calls a result proven only if a whole drill showed it, and nothing has changed since. No task
+   is proven by a drill in which it went over its tolerance, even if that could be chance.
 8. No drill starts unless every enrolled server behind its tasks has last reported healthy, within
-   the past 15 seconds.
+   the past 15 seconds, and none of them says that it's still under an earlier drill's fault.
 9. A silent server that's behind none of a drill's tasks doesn't hold it back.
-10. No drill goes on, or proves anything, once a server that it watches has told us during it that
-    it's unhealthy.
-11. No attempt is counted twice.
-12. A removed person holds nothing that this service accepts, and removing them never leaves a
+10. No attempt is counted twice.
+11. A removed person holds nothing that this service accepts, and removing them never leaves a
     server unwatched.
-13. No drill runs outside the hours of its component, or of any task that it affects.
-14. While the portal is frozen, no drill starts and no poll gets a lease.
-15. Neither hours nor a freeze ever costs an approval or a result, or hides a weakness.
-16. The margin for chance never makes a task suffer on counts that a margin of 2 would overlook.
-17. No task is proven by a drill in which it went over its tolerance, even if that could be chance.
-18. No drill starts while a server behind its tasks says that it's still under an earlier drill's fault.
-19. A drill ends once a third of a task's 20 or more attempts fail.
-20. Successes from after a drill never make up for failures measured in it.
+12. No drill runs outside the hours of its component, or of any task that it affects.
+13. While the portal is frozen, no drill starts and no poll gets a lease.
+14. Neither hours nor a freeze ever costs an approval or a result, or hides a weakness.
+15. The margin for chance never makes a task suffer on counts that a margin of 2 would overlook.
+16. Successes from after a drill never make up for failures measured in it.
 
 ## Other rules that a user would notice
 
@@ -42,7 +32,7 @@
 - An affected task's agency needn't approve a drill. It can protect dates, and stop one.
 - The thresholds for a task that suffers, a missing report and an outdated result are those that
   README.md lists.
-- Rule 17 goes by the whole drill. One report, or 15 seconds, may be over the tolerance but within the
+- Rule 7 goes by the whole drill. One report, or 15 seconds, may be over the tolerance but within the
   margin, and the task can still be proven.
 - A task that's over its tolerance for the whole drill, but within the margin, is `inconclusive`. The
   drill runs to its end, and keeps its approval. If the task was already `proven`, it stays so.

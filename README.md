@@ -132,8 +132,9 @@ suffers at 19, and not at 18. Whatever its tolerance and margin, it suffers once
 more attempts fail.
 
 A report that was measured by the drill's end belongs in `during`, even if it arrives after that, so
-long as the drill is still going. Reports that reach across the end can count against a task, but never
-for it. So the whole drill and its last 15 seconds are each judged both with and without them.
+long as the drill is still going. Its successes then help to prove the task. Reports that reach across
+the end can count against a task, but never for it. So the whole drill and its last 15 seconds are each
+judged both with and without them.
 
 **The map.** A task is `proven` by a completed drill in which it had 20 attempts and stayed within
 its tolerance, over the whole drill and with no margin. It has to be within it both with and without
@@ -196,18 +197,18 @@ tables and the time zones, and go by this service's clock. Three gaps apply to s
   seconds divided by 1,200, and at least 80% success in it.
 - (7) A change to a task's tolerance, its list of components or any of those components ends its drill,
   and leaves none of its results proven.
-- (17, 20) A task is proven only if the drill's counts for it, added up, are within its tolerance with
+- (7, 16) A task is proven only if the drill's counts for it, added up, are within its tolerance with
   no margin, both with and without the reports that reach across the end.
 - (8) A drill starts only if the last report taken from each enrolled server behind its tasks says
   healthy, and came in the last 15 seconds. That a restart forgets earlier reports is only tested.
-- (18) A drill starts only if none of those reports names a drill.
-- (12) When a person is removed, the servers that they enrolled stay enrolled, and no drill that
+- (8) A drill starts only if none of those reports names a drill.
+- (11) When a person is removed, the servers that they enrolled stay enrolled, and no drill that
   watches one goes on. None of them has a report on record until it has a new key, so rule 8 holds
   their drills back.
-- (13) A drill starts only if all of it lies within its component's hours, and those of each task
+- (12) A drill starts only if all of it lies within its component's hours, and those of each task
   that depends on that. It only stays open under new hours if it lies within them too. Reading the
   form, and which weekday a date falls on, are only tested.
-- (14) No drill is open while a freeze is saved.
+- (13) No drill is open while a freeze is saved.
 
 **Proved of the report and poll routes,** apart from reading and writing their JSON. Finding which
 server a key is for is only tested, though it's proved never to be a revoked agent's.
@@ -219,26 +220,26 @@ server a key is for is only tested, though it's proved never to be a revoked age
 - (5) A report is taken unless it's over 10 seconds off, or no newer than the last. It then reaches
   every drill on a task that depends on its server. Its counts go once to their own tasks, and it
   hides no other server's or task's silence.
-- (10) Taken or not, a report that says unhealthy ends every drill that's still going and watches its
+- (5) Taken or not, a report that says unhealthy ends every drill that's still going and watches its
   server. That a late one's ending is `server_unhealthy`, and that other drills go on, is only tested.
-- (11) A report that's no newer than the last isn't taken, unless this service's clock has gone back.
+- (10) A report that's no newer than the last isn't taken, unless this service's clock has gone back.
   One that isn't taken adds to no count, and changes neither its server's condition nor when that was
   last heard from. A new key or a restart forgets the last report.
-- (20) A report that's taken while a drill is going is among that drill's own counts just if it was
+- (16) A report that's taken while a drill is going is among that drill's own counts just if it was
   measured, or arrived, by the end.
 - (7) Attempts count toward the 20 only if they arrive by the drill's end, and the server's report
   before was both measured and heard after its start. A server has reported on the drill's last
   seconds only once it sends a report that it measured after the end.
-- (14) A poll gets no lease and starts no drill during a freeze. For a freeze that the disk refused,
+- (13) A poll gets no lease and starts no drill during a freeze. For a freeze that the disk refused,
   it's only tested that the service remembers it, and passes it to each poll, until it's lifted.
 
 **Proved of the functions that decide:**
-- (5, 16, 20) A task suffers just when its failures are over those expected plus the margin, or are a
+- (5, 15, 16) A task suffers just when its failures are over those expected plus the margin, or are a
   third of 20 or more attempts, in any of four counts: the whole drill and its last 15 seconds, each
   with and without the reports that reach across the end. That's exact at any count, and never stricter
   than a margin of 2. It never suffers if all four are no worse than its baseline. Adding up the
   baseline and the last 15 seconds is only tested.
-- (19) Whatever a task's tolerance and margin, its drill is over as `task_suffered` once a third of 20
+- (5) Whatever a task's tolerance and margin, its drill is over as `task_suffered` once a third of 20
   or more attempts have failed in any of those counts.
 - (7) The map only shows a result as proven if the task passed that drill at most 30 days ago, and no
   change or later drill has outdated it.
@@ -248,9 +249,9 @@ server a key is for is only tested, though it's proved never to be a revoked age
 - (9) The obstacle is `server_silent` only if an enrolled server behind the drill's own tasks hasn't
   just reported healthy. That other silent servers hold it back in no other way is only tested, and
   so is which obstacle is shown first.
-- (18) The obstacle is `fault_not_undone` only if a server behind the drill's own tasks has last named
+- (8) The obstacle is `fault_not_undone` only if a server behind the drill's own tasks has last named
   a drill. What the list of agents shows of that is only tested.
-- (15) Recording a drill as `frozen` or `portal_changed` changes no approval and no result. One that
+- (14) Recording a drill as `frozen` or `portal_changed` changes no approval and no result. One that
   was already over as `task_suffered` keeps that ending. One that was still going when a freeze began
   ends as `frozen`, however late that freeze is applied to it. It's only tested that every route and job
   first applies a freeze that the disk refused, and that saving hours or a freeze costs nothing else.
