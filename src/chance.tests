@@ -1,41 +1,11 @@
 // How many failures are put down to chance. The renew task depends on db alone, and db/b counts its
 // attempts.
-import json
 import server/scenarios { wait }
-import ./fleet { Fleet }
+import ./fleet { Fleet, of_100, usual }
 import ./portal { with_server }
 import ./success { Tally }
 
 with scenarios
-
-pub fn of_100(failed: Int) -> Tally { Tally { succeeded: 100 - failed, failed } }
-
-// With a tolerance of 2, this makes 5% of attempts expected to fail.
-pub const usual = of_100(3)
-
-// Each round comes 5 seconds after the last. Both servers report, and then both poll.
-fn Fleet.play(edit self, tally: Tally, rounds: Int = 1) {
-  for _ in 0..rounds {
-    wait(5s)
-    for server in ["db/a", "db/b"] { @report(server, tally.succeeded, tally.failed) }
-    for server in ["db/a", "db/b"] { _ = @poll(server) }
-  }
-}
-
-// Returns a fleet that has just begun a slow drill of 60 seconds, with only such reports before it.
-fn drilling(before: Tally = usual, tolerance: Int = 2) -> Fleet {
-  var fleet = Fleet.db_only()
-  task = json.object()
-    .put("components", ["db"])
-    .put("time_zone", "UTC")
-    .put("protected_dates", List<Text>())
-    .put("tolerance", tolerance)
-  expect fleet.owner.put("/tasks/renew", task.finish()).status() == 200
-  fleet.approve("db", "slow", 60)
-  fleet.play(before, rounds: 3)
-  expect fleet.is_drilling()
-  fleet
-}
 
 fn Fleet.is_drilling(self) -> Bool { @faults() == ["db/a slow"] }
 
@@ -47,8 +17,9 @@ test "failures that are exactly at the margin don't end a drill, and one more do
   )
   extra = each(0, 1)
   with_server(() => {
-    var fleet = drilling(before, tolerance)
-    fleet.play(Tally { succeeded: at_margin.succeeded - extra, failed: at_margin.failed + extra })
+    var fleet = Fleet.db_only(before, tolerance).drilling(60)
+    Tally { succeeded, failed } = at_margin
+    fleet.play_round(Tally { succeeded: succeeded - extra, failed: failed + extra })
     if extra == 0 { expect fleet.is_drilling() } else { fleet.expect_weak() }
   })
 }
@@ -56,38 +27,38 @@ test "failures that are exactly at the margin don't end a drill, and one more do
 test "one bad report within the margin doesn't keep a task from being proven" {
   (round, bad) = each<(Int, Tally)>((1, Tally { succeeded: 162, failed: 18 }), (6, of_100(14)))
   with_server(() => {
-    var fleet = drilling()
-    fleet.play(usual, rounds: round - 1)
-    fleet.play(bad)
-    fleet.play(usual, rounds: 13 - round)
+    var fleet = Fleet.db_only(usual).drilling(60)
+    fleet.run(5s * (round - 1))
+    fleet.run(5s, bad)
+    fleet.run(5s * (13 - round))
     fleet.expect_outcome("completed", "held_up", "proven")
   })
 }
 
 test "a task that's over its tolerance but within the margin is neither proven nor weak" {
   with_server(() => {
-    var fleet = drilling()
-    fleet.play(of_100(6), rounds: 13)
+    var fleet = Fleet.db_only(usual).drilling(60)
+    fleet.run(65s, of_100(6))
     fleet.expect_outcome("completed", "inconclusive", "untested")
   })
 }
 
 test "failures add up over the whole drill, though no 15 seconds are bad enough" {
   with_server(() => {
-    var fleet = drilling()
-    fleet.play(of_100(8), rounds: 5)
+    var fleet = Fleet.db_only(usual).drilling(60)
+    fleet.run(25s, of_100(8))
     expect fleet.is_drilling()
-    fleet.play(of_100(8))
+    fleet.play_round(of_100(8))
     fleet.expect_weak()
   })
 }
 
 test "the last 15 seconds have a margin of their own" {
   with_server(() => {
-    var fleet = drilling()
-    fleet.play(usual, rounds: 8)
+    var fleet = Fleet.db_only(usual).drilling(60)
+    fleet.run(40s)
     expect fleet.is_drilling()
-    fleet.play(of_100(30))
+    fleet.play_round(of_100(30))
     fleet.expect_weak()
   })
 }
@@ -96,10 +67,10 @@ test "a drill ends once a third of 20 or more attempts fail, though that's withi
   (tolerance, succeeded, failed, rounds) =
     each((10, 10, 10, 1), (10, 66, 33, 1), (2, 13, 7, 1), (10, 4, 2, 4))
   with_server(() => {
-    var fleet = drilling(of_100(10), tolerance)
+    var fleet = Fleet.db_only(of_100(10), tolerance).drilling(60)
     for _ in 0..rounds {
       expect fleet.is_drilling()
-      fleet.play(Tally { succeeded, failed })
+      fleet.run(5s, Tally { succeeded, failed })
     }
 
     fleet.expect_weak()
@@ -108,12 +79,12 @@ test "a drill ends once a third of 20 or more attempts fail, though that's withi
 
 test "so it does if they're only a third of its last 15 seconds" {
   with_server(() => {
-    var fleet = drilling(of_100(10), 10)
-    fleet.play(of_100(10), rounds: 5)
-    fleet.play(Tally { succeeded: 6, failed: 3 }, rounds: 2)
+    var fleet = Fleet.db_only(of_100(10), 10).drilling(60)
+    fleet.run(25s)
+    fleet.run(10s, Tally { succeeded: 6, failed: 3 })
     expect fleet.is_drilling()
     wait(1s)  // so that the last good report is plainly over 15 seconds old
-    fleet.play(Tally { succeeded: 6, failed: 3 })
+    fleet.play_round(Tally { succeeded: 6, failed: 3 })
     fleet.expect_weak()
   })
 }
@@ -121,18 +92,18 @@ test "so it does if they're only a third of its last 15 seconds" {
 test "but not at just under a third, or with fewer attempts" {
   (succeeded, failed) = each((67, 32), (10, 9))
   with_server(() => {
-    var fleet = drilling(of_100(10), 10)
-    fleet.play(Tally { succeeded, failed })
-    fleet.play(of_100(10), rounds: 12)
+    var fleet = Fleet.db_only(of_100(10), 10).drilling(60)
+    fleet.run(5s, Tally { succeeded, failed })
+    fleet.run(60s)
     fleet.expect_outcome("completed", "held_up", "proven")
   })
 }
 
 test "a fall that could be chance still keeps a drill from starting" {
   with_server(() => {
-    var fleet = Fleet.db_only()
-    fleet.play(usual, rounds: 24)
-    fleet.play(of_100(30))
+    var fleet = Fleet.db_only(usual)
+    fleet.run(2m)
+    fleet.play_round(of_100(30))
     fleet.approve("db", "slow", 60)
     expect fleet.obstacle("db", "slow") == "no_baseline"
     expect fleet.readiness("db", "slow").contains(`"tasks":["renew"]`)

@@ -1,46 +1,34 @@
 // What a drill that ends for missing reports does to the results that its tasks already have.
 import server/scenarios { kill, set_disk_fault, start, wait }
 import ./fleet { Fleet }
-import ./portal { map_of, report_json, task_json, with_server }
+import ./portal { map_of, task_json, with_server }
 
 with scenarios
 
-fn report_attempts(fleet: Fleet, tasks: [Str]) {
-  body = report_json(tasks.map(task => (task, 50, 0)))
-  expect fleet.agent("db/b").post("/agent/report", body).status() == 200
-}
+fn Fleet.count_only(edit self, tasks: [Str]) { @tasks["db/b"] = tasks.map(task => "{task}") }
 
-// Like `Fleet.run`, with attempts at just these tasks.
-fn run_with(edit fleet: Fleet, tasks: [Str], length: Duration) {
-  for _ in 0..length.seconds() / 5 {
-    report_attempts(fleet, tasks)
-    fleet.report("db/a")
-    _ = fleet.poll("db/a")
-    wait(5s)
-  }
-}
-
-// Proves renew and pay for both faults. Over an hour later, a third task is listed, and the fleet
-// is returned 5 seconds into another slow drill.
-fn drilling_again() -> Fleet {
+// Proves renew and pay for both faults. Over an hour later, it lists a third task, which is
+// untested.
+fn with_proven_tasks() -> Fleet {
   var fleet = Fleet.db_only()
   expect fleet.owner.put("/tasks/pay", task_json(["db"])).status() == 201
+  fleet.count_only(["renew", "pay"])
   for fault in ["slow", "missing"] {
     fleet.approve("db", fault)
-    run_with(edit fleet, ["renew", "pay"], 50s)
+    fleet.run(50s)
     wait(31m)
   }
 
   expect fleet.owner.put("/tasks/file", task_json(["db"])).status() == 201
-  run_with(edit fleet, ["renew", "pay", "file"], 15s)
-  expect fleet.faults() == ["db/a slow"]
+  fleet.count_only(["renew", "pay", "file"])
   fleet
 }
 
 test "a task whose attempts stop in a drill is outdated for that fault, until it's proven again" {
   with_server(() => {
-    var fleet = drilling_again()
-    run_with(edit fleet, ["pay"], 15s)
+    var fleet = with_proven_tasks().drilling()
+    fleet.count_only(["pay"])
+    fleet.run(15s)
     expect fleet.last_ending() == "reports_missing"
     expected: List<Text> = [
       "file db slow untested",
@@ -58,19 +46,20 @@ test "a task whose attempts stop in a drill is outdated for that fault, until it
 
     wait(1h)
     fleet.approve("db", "slow")
-    run_with(edit fleet, ["renew", "pay", "file"], 50s)
+    fleet.count_only(["renew", "pay", "file"])
+    fleet.run(50s)
     expect map_of(fleet.owner).has("renew db slow proven")
   })
 }
 
 test "tasks are outdated if their component goes dark, even if their own server is the last to" {
   with_server(() => {
-    var fleet = drilling_again()
+    var fleet = with_proven_tasks().drilling()
     fleet.report("db/a")
     wait(2s)
     keeps_counting = each(true, false)
     for round in 0..3 {
-      if round == 0 or keeps_counting { report_attempts(fleet, ["renew", "pay", "file"]) }
+      if round == 0 or keeps_counting { fleet.report("db/b", 50) }
       wait(if round < 2 { 5s } else { 2s })
     }
 
@@ -97,12 +86,13 @@ test "just the tasks that were silent for 10 seconds are outdated, however late 
 ) {
   set_time_limit(120s)
   with_server(() => {
-    var fleet = drilling_again()
+    var fleet = with_proven_tasks().drilling()
     by_task: List<(Str, Int)> = [("renew", last.renew), ("pay", last.pay), ("file", last.file)]
     if is_saved_late { set_disk_fault(:full) }
     first_silence = min(min(last.renew, last.pay), min(last.file, last.server))
     for round in 1..=min(6, first_silence + 2) {
-      report_attempts(fleet, by_task.filter(it => round <= it.1).map(it => it.0))
+      fleet.count_only(by_task.filter(it => round <= it.1).map(it => it.0))
+      fleet.report("db/b", 50)
       if round <= last.server { fleet.report("db/a") }
       _ = fleet.poll("db/a")
       wait(4s)

@@ -6,7 +6,7 @@ with scenarios
 
 test "a drill shows its task's success before and during it, and moves to the history" {
   with_server(() => {
-    var fleet = Fleet.drilling()
+    var fleet = Fleet().drilling()
     fleet.report("web/a", succeeded: 99, failed: 1)
     id = fleet.owner.get("/drills").text_at("drills.0.id")
     open = fleet.owner.get("/drills/{id}")
@@ -49,7 +49,7 @@ test "a drill can be stopped by those whom it concerns, and by nobody else" {
 
 test "an agent with no part in a drill can't end it, feed it or take its lease" {
   with_server(() => {
-    var fleet = Fleet.drilling()
+    var fleet = Fleet().drilling()
     cy = hire("cy", "parks")
     add_component(cy, "trails")
     stranger = enrolled(cy, "trails", "a")

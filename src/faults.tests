@@ -87,7 +87,7 @@ test "a poll that races with the enrolling of a silent server proves nothing" {
 
 test "a drill doesn't wait for a server that the disk refused to enroll" {
   with_server(() => {
-    var fleet = Fleet.drilling()
+    var fleet = Fleet().drilling()
     set_disk_fault(:full)
     expect fleet.owner.put("/components/web/agents/c", "").status() == 507
     set_disk_fault(:ok)
@@ -114,7 +114,7 @@ test "whatever fails, a drill that was handed out is on record, and no second on
 
 test "whatever fails, a drill doesn't go on after a bad report" {
   with_server(() => {
-    var fleet = Fleet.drilling()
+    var fleet = Fleet().drilling()
     reporter = fleet.agent("web/a")
     bad = portal.report_json([("renew", 0, 50)])
 
@@ -129,7 +129,7 @@ test "whatever fails, a drill doesn't go on after a bad report" {
 
 test "a bad report ends a drill when the disk is full" {
   with_server(() => {
-    var fleet = Fleet.drilling()
+    var fleet = Fleet().drilling()
     set_disk_fault(:full)
     fleet.report("web/a", succeeded: 0, failed: 50)
     expect not has_lease(fleet.agent("db/a").post("/agent/poll", ""))
@@ -142,7 +142,7 @@ test "a bad report ends a drill when the disk is full" {
 
 test "a stop or a withdrawal ends a drill when the disk takes no writes" {
   with_server(() => {
-    var fleet = Fleet.drilling()
+    var fleet = Fleet().drilling()
     id = fleet.owner.get("/drills").text_at("drills.0.id")
     (fault, status) = each((DiskFault.full, 507), (DiskFault.error, 503))
     set_disk_fault(fault)
@@ -171,7 +171,7 @@ test "a stop or a withdrawal ends a drill when the disk takes no writes" {
 
 test "a full disk doesn't let anyone else stop a drill" {
   with_server(() => {
-    var fleet = Fleet.drilling()
+    var fleet = Fleet().drilling()
     cy = hire("cy", "parks")
     id = cy.get("/drills").text_at("drills.0.id")
     fleet.approve("db", "missing")
@@ -185,7 +185,7 @@ test "a full disk doesn't let anyone else stop a drill" {
 
 test "a stop gets through while other people's writes are failing too" {
   with_server(() => {
-    fleet = Fleet.drilling()
+    fleet = Fleet().drilling()
     id = fleet.owner.get("/drills").text_at("drills.0.id")
     ann = fleet.owner
     fleet.approve("web", "slow")
@@ -203,7 +203,7 @@ test "a stop gets through while other people's writes are failing too" {
 
 test "whatever fails, a drill doesn't go on once a stop has been accepted" {
   with_server(() => {
-    var fleet = Fleet.drilling()
+    var fleet = Fleet().drilling()
     id = fleet.owner.get("/drills").text_at("drills.0.id")
     ann = fleet.owner
     reply = simulate(() => ann.post("/drills/{id}/stop", ""))
@@ -216,7 +216,7 @@ test "whatever fails, a drill doesn't go on once a stop has been accepted" {
 
 test "a stop that couldn't be saved withdraws the approval, even in the drill's last seconds" {
   with_server(() => {
-    var fleet = Fleet.drilling()
+    var fleet = Fleet().drilling()
     fleet.run(20s)
     fleet.report_all()
     id = fleet.poll("db/a").text_at("drill.id")
@@ -231,7 +231,7 @@ test "a stop that couldn't be saved withdraws the approval, even in the drill's 
 
 // The server reports once, `lag` after three writes that the disk refuses.
 fn expect_word_gets_through(server: Str, clock_error: Duration, lag: Duration, is_full: Bool) {
-  fleet = Fleet.drilling()
+  fleet = Fleet().drilling()
   (ann, agent) = (fleet.owner, fleet.agent(server))
   fleet.approve("web", "slow")
   bad = portal.report_json(is_healthy: false, clock_error: clock_error)

@@ -1,49 +1,54 @@
-// A small portal for scenes, whose agents follow the protocol in README.md. The renew task depends
-// on db and web, which have two servers each. By default, web/a reports its attempts.
+// Fake agents for scenes, which follow the protocol in README.md. A scene takes one of three
+// portals, in which each component has the servers a and b, and can spare one:
+// - `Fleet()`: the renew task depends on db and web, and web/a counts its attempts.
+// - `Fleet.db_only()`: renew depends on db alone, and db/b counts its attempts.
+// - `Fleet.two_agencies()`: Ann's renew and Bo's pay depend on db, whose servers both count both.
+//
+// `play_round` has every agent report and poll, `run` does that every 5 seconds, and `drilling`
+// runs until a drill is under way.
 import json
 import server/scenarios { Reply, TestClient, wait }
 import ./portal { add_component, approval_json, enrolled, hire, report_json, task_json }
+import ./success { Tally }
+
+pub fn of_100(failed: Int) -> Tally { Tally { succeeded: 100 - failed, failed } }
+
+// With a tolerance of 2, this makes 5% of attempts expected to fail.
+pub const usual = of_100(3)
 
 data Applied { drill_id: Text, fault: Text }
 
+// The maps go by server, such as "db/a".
 pub type Fleet {
   pub owner: TestClient,
-  agents: Map<Text, TestClient> = Map(),  // by component/server
-  tasks: Map<Text, List<Text>> = Map(),   // the tasks that a server reports on
+  pub tally: Tally,  // what a round counts for each task, unless it's given another
+  agents: Map<Text, TestClient> = Map(),
   applied: Map<Text, Applied> = Map(),
+  pub tasks: Map<Text, List<Text>> = Map(),  // the tasks whose attempts a server counts
   pub stuck: Map<Text, Text> = Map(),  // the drill that a server names, whatever its polls say
-  pub successes: Int,                  // how many each task has in a round
+  pub clock_errors: Map<Text, Duration> = Map(),
 }
 
-pub fn Fleet.new(reporter: Str = "web/a", successes: Int = 100) -> Fleet {
-  var fleet = Fleet { owner: hire("ann", "motor"), successes }
+pub fn Fleet.new(reporter: Str = "web/a", tally: Tally = of_100(0)) -> Fleet {
+  var fleet = Fleet { owner: hire("ann", "motor"), tally }
   for component in ["db", "web"] { fleet.add_component(component) }
   fleet.add_task("renew", ["db", "web"], reporter)
   fleet
 }
 
-// Returns a fleet that has just begun a slow drill of 30 seconds on db/a.
-pub fn Fleet.drilling() -> Fleet {
-  var fleet = Fleet()
-  fleet.begin_drill()
-  fleet
-}
-
-// Returns a smaller fleet, in which renew depends on db alone, and db/b reports its attempts.
-pub fn Fleet.db_only() -> Fleet {
-  var fleet = Fleet { owner: hire("ann", "motor"), successes: 50 }
+pub fn Fleet.db_only(tally: Tally = Tally { succeeded: 50 }, tolerance: Int? = none) -> Fleet {
+  var fleet = Fleet { owner: hire("ann", "motor"), tally }
   fleet.add_component("db")
-  fleet.add_task("renew", ["db"], "db/b")
+  fleet.add_task_json(fleet.owner, "renew", task_json(["db"], tolerance: tolerance), "db/b")
   fleet
 }
 
-// Returns a fleet at this time, in which Ann's renew and Bo's pay depend on db alone. Both of its
-// servers count both tasks, and a slow drill of 60 seconds is approved.
+// It sets the clock to this time, and approves a slow drill of 60 seconds.
 pub fn Fleet.two_agencies(at: Str) -> Fleet {
   portal.set_clock(at)
-  var fleet = Fleet { owner: hire("ann", "motor"), successes: 50 }
+  var fleet = Fleet { owner: hire("ann", "motor"), tally: Tally { succeeded: 50 } }
   fleet.add_component("db")
-  body = task_json(["db"]).replace("UTC", "America/New_York")
+  body = task_json(["db"], time_zone: "America/New_York")
   expect fleet.owner.put("/tasks/renew", body).status() == 201
   expect hire("bo", "tax").put("/tasks/pay", body).status() == 201
   for server in ["db/a", "db/b"] { fleet.tasks[server] = ["renew", "pay"] }
@@ -51,11 +56,24 @@ pub fn Fleet.two_agencies(at: Str) -> Fleet {
   fleet
 }
 
-// Approves a slow drill of 30 seconds, and runs until db/a has had it for 5.
-pub fn Fleet.begin_drill(edit self) {
-  @approve("db", "slow")
-  @run(15s)
-  expect @faults() == ["db/a slow"]
+// Approves a drill on each of these components, and stops at the round in which their a gets it.
+pub fn Fleet.begin_drill(edit self, seconds: Int = 30, fault: Str = "slow", on: [Str] = ["db"]) {
+  for component in on { @approve(component, fault, seconds) }
+  @run(10s)
+  @play_round()
+  expect @faults() == on.map(component => "{component}/a {fault}")
+}
+
+// Returns the fleet 5 seconds into such a drill, when its next round is due.
+pub fn Fleet.drilling(
+  take self,
+  seconds: Int = 30,
+  fault: Str = "slow",
+  on: [Str] = ["db"],
+) -> Fleet {
+  @begin_drill(seconds, fault, on)
+  wait(5s)
+  self
 }
 
 pub fn Fleet.add_component(edit self, name: Str) {
@@ -102,7 +120,8 @@ pub fn Fleet.report(
 ) {
   var counts = List<(Str, Int, Int)>()
   for task in @tasks.get(server) else [] { counts.push((task, succeeded, failed)) }
-  body = report_json(counts, is_healthy, @stuck.get(server) else @applied.get(server)?.drill_id)
+  drill = @stuck.get(server) else @applied.get(server)?.drill_id
+  body = report_json(counts, is_healthy, drill, @clock_errors.get(server) else 0s)
   expect @agent(server).post("/agent/report", body).json_at("is_repeat") == "false"
 }
 
@@ -121,15 +140,21 @@ pub fn Fleet.poll(edit self, server: Str) -> Reply {
   reply
 }
 
-pub fn Fleet.report_all(self) {
-  for server in @agents.keys() { @report(server, @successes) }
+pub fn Fleet.report_all(self, tally: Tally? = none) {
+  counted = tally else @tally
+  for server in @agents.keys() { @report(server, counted.succeeded, counted.failed) }
 }
 
-// Every 5 seconds, all the agents report, and then they all poll.
-pub fn Fleet.run(edit self, length: Duration) {
+// All the agents report, and then they all poll.
+pub fn Fleet.play_round(edit self, tally: Tally? = none) {
+  @report_all(tally)
+  for server in @agents.keys() { _ = @poll(server) }
+}
+
+// Plays a round now, and another every 5 seconds until this much time has passed.
+pub fn Fleet.run(edit self, length: Duration, tally: Tally? = none) {
   for _ in 0..length.seconds() / 5 {
-    @report_all()
-    for server in @agents.keys() { _ = @poll(server) }
+    @play_round(tally)
     wait(5s)
   }
 }

@@ -18,13 +18,11 @@ fn add_service(edit fleet: Fleet, name: Str) {
 }
 
 // Returns a fleet that has drills on db and mail, and an operator.
-fn drilling() -> (Fleet, TestClient) {
+fn two_drills_and_operator() -> (Fleet, TestClient) {
   var fleet = Fleet.two_agencies("01-11T15:00:00")
   add_service(edit fleet, "mail")
   operator = signed_in("operator")
-  fleet.run(15s)
-  expect fleet.faults() == ["db/a slow", "mail/a slow"]
-  (fleet, operator)
+  (fleet.drilling(60, on: ["db", "mail"]), operator)
 }
 
 fn ending_on(fleet: Fleet, component: Str) -> Text {
@@ -61,7 +59,7 @@ test "only an operator freezes or lifts, and has to give a reason" {
 
 test "a freeze ends every drill, outlasts a restart, and holds others back until it's lifted" {
   with_server(() => {
-    var (fleet, operator) = drilling()
+    var (fleet, operator) = two_drills_and_operator()
     since = freeze(operator).text_at("since")
     expect_frozen_at_no_cost(fleet)
     fleet.run(5s)
@@ -85,7 +83,7 @@ test "a freeze ends every drill, outlasts a restart, and holds others back until
 
 test "a freeze doesn't hide a weakness, even one that has yet to be saved" {
   with_server(() => {
-    (fleet, operator) = drilling()
+    (fleet, operator) = two_drills_and_operator()
     if each(false, true) { set_disk_fault(:full) }
     fleet.report("db/b", failed: 500)
     wait(100ms)
@@ -98,7 +96,7 @@ test "a freeze doesn't hide a weakness, even one that has yet to be saved" {
 
 test "failures that are reported after a freeze don't count against the drill that it ended" {
   with_server(() => {
-    (fleet, operator) = drilling()
+    (fleet, operator) = two_drills_and_operator()
     expect freeze(operator).status() == 200
     fleet.report("db/b", failed: 500)
     expect_frozen_at_no_cost(fleet)
@@ -122,7 +120,7 @@ test "a poll that races with a freeze leaves no drill running" {
 
 test "a freeze that the disk refuses holds until it's lifted, and reports don't change its endings" {
   with_server(() => {
-    var (fleet, operator) = drilling()
+    var (fleet, operator) = two_drills_and_operator()
     add_service(edit fleet, "maps")
     set_disk_fault(each(DiskFault.full, DiskFault.error))
     expect freeze(operator).status() >= 500 and operator.delete("/freeze").status() >= 500
@@ -150,7 +148,7 @@ test "a freeze that the disk refuses holds until it's lifted, and reports don't 
 test "it costs no approval however long the disk is out, whatever comes first once it's back" {
   set_time_limit(120s)
   with_server(() => {
-    (fleet, operator) = drilling()
+    (fleet, operator) = two_drills_and_operator()
     (ann, agent) = (fleet.owner, fleet.agent("db/a"))
     id = ann.get("/drills").text_at("drills.0.id")
     set_disk_fault(each(DiskFault.full, DiskFault.error))
@@ -178,7 +176,7 @@ test "it costs no approval however long the disk is out, whatever comes first on
 
 test "a stop that couldn't be saved keeps its ending through a later freeze" {
   with_server(() => {
-    (fleet, operator) = drilling()
+    (fleet, operator) = two_drills_and_operator()
     id = operator.get("/drills").text_at("drills.0.id")
     set_disk_fault(:error)
     expect operator.post("/drills/{id}/stop", "").status() == 202
@@ -234,7 +232,7 @@ test "a lifting that's refused, or that repeats an earlier one, has no effect" {
 test "whatever fails, no poll gets a lease once the portal says that it's frozen" {
   set_time_limit(120s)
   with_server(() => {
-    var (fleet, operator) = drilling()
+    var (fleet, operator) = two_drills_and_operator()
     agent = fleet.agent("db/a")
     _ = simulate(() => tasks.all(() => freeze(operator), () => agent.post("/agent/poll", "")))
 

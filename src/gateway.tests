@@ -14,11 +14,9 @@ test "one of a gateway's servers ends every drill behind it" {
     for name in ["tax", "mail"] {
       fleet.add_component(name)
       fleet.add_task(name, [name, "gateway"], "{name}/b")
-      fleet.approve(name, "slow", 60)
     }
 
-    fleet.run(15s)
-    expect fleet.faults() == ["tax/a slow", "mail/a slow"]
+    fleet = fleet.drilling(60, on: ["tax", "mail"])
     if ending == "server_unhealthy" { fleet.report("gateway/b", is_healthy: false) }
     fleet.unplug("gateway/b")
     fleet.run(5s)

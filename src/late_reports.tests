@@ -5,16 +5,6 @@ import ./portal { map_of, report_json, with_server }
 
 with scenarios
 
-// Returns a fleet that's 15 seconds into a drill, and has just sent its usual reports.
-fn halfway() -> Fleet {
-  var fleet = Fleet.db_only()
-  fleet.add_component("mail")
-  fleet.begin_drill()
-  fleet.run(10s)
-  fleet.report_all()
-  fleet
-}
-
 // Sends a report of 500 failures that was measured this far from now, and so isn't taken.
 fn send_late(fleet: Fleet, server: Str, offset: Duration, is_healthy: Bool) {
   body = report_json([("renew", 0, 500)], is_healthy, clock_error: offset)
@@ -32,7 +22,9 @@ fn failures_in_drill(fleet: Fleet) -> Int {
 
 test "a late report that says unhealthy ends the drill, and does nothing else" {
   with_server(() => {
-    var fleet = halfway()
+    var fleet = Fleet.db_only().drilling()
+    fleet.run(10s)
+    fleet.report_all()
     send_late(fleet, "db/b", each(-2s, -11s, 11s), is_healthy: false)
     expect fleet.poll("db/a").json_at("drill") == "null"
     expect fleet.last_ending() == "server_unhealthy" and failures_in_drill(fleet) == 0
@@ -48,7 +40,10 @@ test "a late report changes nothing if it says healthy, or the drill doesn't wat
   (server, offset, is_healthy) =
     each(("db/b", -2s, true), ("db/b", -11s, true), ("db/b", 11s, true), ("mail/a", -2s, false))
   with_server(() => {
-    var fleet = halfway()
+    var fleet = Fleet.db_only().drilling()
+    fleet.add_component("mail")
+    fleet.run(10s)
+    fleet.report_all()
     send_late(fleet, server, offset, is_healthy)
     expect fleet.poll("db/a").text_at("drill.fault") == "slow"
     wait(5s)
@@ -60,7 +55,9 @@ test "a late report changes nothing if it says healthy, or the drill doesn't wat
 
 test "a late report that says unhealthy doesn't put off its server's silence" {
   with_server(() => {
-    fleet = halfway()
+    var fleet = Fleet.db_only().drilling()
+    fleet.run(10s)
+    fleet.report_all()
     wait(5s)
     send_late(fleet, "db/b", each(-7s, -11s, 11s), is_healthy: false)
     wait(10s)

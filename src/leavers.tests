@@ -29,8 +29,7 @@ fn with_b_enrolled_by_lee() -> Fleet {
 
 test "removing a person refuses their keys for good, and ends the drill that watches one" {
   with_server(() => {
-    var fleet = with_b_enrolled_by_lee()
-    fleet.begin_drill()
+    var fleet = with_b_enrolled_by_lee().drilling()
     remove_person("lee")
     expect statuses(fleet.agent("db/b")) == [401, 401, 401]
     expect statuses(fleet.agent("db/a")) == [200, 200, 200]
@@ -102,7 +101,7 @@ test "a drill goes on if the leaver's key was replaced, or is for a server that 
     fleet.enroll("db", "b")
     portal.add_component(fleet.owner, "mail")
     _ = enrolled(portal.signed_in("lee"), "mail", "a")
-    fleet.begin_drill()
+    fleet = fleet.drilling()
     remove_person("lee")
     fleet.run(35s)
     expect fleet.last_ending() == "completed"
@@ -111,8 +110,7 @@ test "a drill goes on if the leaver's key was replaced, or is for a server that 
 
 test "a removal that the disk refuses silences no server" {
   with_server(() => {
-    var fleet = with_b_enrolled_by_lee()
-    fleet.begin_drill()
+    var fleet = with_b_enrolled_by_lee().drilling()
     removal = removal_of("lee")
     set_disk_fault(:full)
     expect removal.send().status() == 507

@@ -51,17 +51,13 @@ test "a drill has to be over by the time that any of its hours close" {
   })
 }
 
-// Returns a fleet that's 20 seconds into a drill, which began just after 10:00:30 in New York.
-fn drilling() -> Fleet {
-  var fleet = Fleet.two_agencies("01-11T15:00:20")
-  fleet.run(30s)
-  expect fleet.faults() == ["db/a slow"]
-  fleet
-}
+// A drill that's approved at this time begins just after 10:00:30 in New York.
+const monday_morning = "01-11T15:00:20"
 
 test "a drill goes on under new hours that it fits, and later hours leave its results alone" {
   with_server(() => {
-    var fleet = drilling()
+    var fleet = Fleet.two_agencies(monday_morning).drilling(60)
+    fleet.run(15s)
     set_hours(fleet, office_hours())
     fleet.run(50s)
     expect fleet.last_ending() == "completed"
@@ -76,8 +72,8 @@ test "a drill goes on under new hours that it fits, and later hours leave its re
 
 test "new hours end a drill if they leave out any of it, and its approval stands" {
   with_server(() => {
-    var fleet = drilling()
-    fleet.run(15s)
+    var fleet = Fleet.two_agencies(monday_morning).drilling(60)
+    fleet.run(30s)
     (day, from, to) =
       each(("sat", "00:00", "24:00"), ("mon", "10:01", "17:00"), ("mon", "09:00", "10:01"))
     (name, path) = each(("bo", "/tasks/pay/hours"), ("ann", "/components/db/hours"))
@@ -90,7 +86,8 @@ test "new hours end a drill if they leave out any of it, and its approval stands
 
 test "new hours hide neither a weakness nor a stop that has yet to be saved" {
   with_server(() => {
-    fleet = drilling()
+    var fleet = Fleet.two_agencies(monday_morning).drilling(60)
+    fleet.run(15s)
     id = fleet.owner.get("/drills").text_at("drills.0.id")
     set_disk_fault(:full)
     suffers = each(true, false)
@@ -106,7 +103,8 @@ test "new hours hide neither a weakness nor a stop that has yet to be saved" {
 
 test "failures that are reported after new hours don't count against the drill that they ended" {
   with_server(() => {
-    fleet = drilling()
+    var fleet = Fleet.two_agencies(monday_morning).drilling(60)
+    fleet.run(15s)
     set_hours(fleet, saturdays())
     fleet.report("db/b", failed: 500)
     expect fleet.last_ending() == "portal_changed"

@@ -39,7 +39,7 @@ test "it fits every agency's hours, the protected dates and the approval" {
     fleet = fleet_with_hours("01-09T15:00:00", office_hours())
     (ann, bo) = (fleet.owner, signed_in("bo"))
     afternoons = hours_json([window_json("tue wed", "13:00", "18:00")], "America/Los_Angeles")
-    protected = task_json(["db"], "2027-01-12").replace("UTC", "America/New_York")
+    protected = task_json(["db"], "2027-01-12", "America/New_York")
     slow = "/components/db/approvals/slow"
     steps: List<(scenarios.TestClient, Text, Text, Moment?)> = [
       (bo, "/tasks/pay/hours", afternoons, utc("01-12T21:00:00")),

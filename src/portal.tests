@@ -43,14 +43,20 @@ pub fn add_component(owner: TestClient, name: Str) {
 
 data Dates is json.Json { first: Text, last: Text }
 
-pub fn task_json(components: [Str], protected_date: Str? = none) -> Text {
+pub fn task_json(
+  components: [Str],
+  protected_date: Str? = none,
+  time_zone: Str = "UTC",
+  tolerance: Int? = none,
+) -> Text {
   var dates = List<Dates>()
   if protected_date is some(date) { dates.push(Dates { first: date, last: date }) }
-  json.object()
+  var task = json.object()
     .put("components", components.map(name => "{name}"))
-    .put("time_zone", "UTC")
+    .put("time_zone", time_zone)
     .put("protected_dates", dates)
-    .finish()
+  if tolerance is some(points) { task = task.put("tolerance", points) }
+  task.finish()
 }
 
 pub fn approval_json(seconds: Int, until: Str = "2028-01-01T00:00:00Z") -> Text {

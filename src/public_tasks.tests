@@ -38,7 +38,7 @@ test "a task that makes no sense is refused" {
     good = task_json(["db"], "2027-04-15")
     bad = [
       task_json([]),
-      good.replace("UTC", "Mars/Olympus"),
+      task_json(["db"], "2027-04-15", "Mars/Olympus"),
       good.replace(`"last":"2027-04-15"`, `"last":"2027-04-14"`),
       good.replace("04-15", "02-30"),
       `{"components":["db"],"time_zone":"UTC"}`,

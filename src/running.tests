@@ -32,7 +32,7 @@ test "an approved drill runs on one server, expires, and proves its task" {
 
 test "a drill proves nothing if its server only sometimes says that it's applying the fault" {
   with_server(() => {
-    var fleet = Fleet.drilling()
+    var fleet = Fleet().drilling()
     id = fleet.owner.get("/drills").text_at("drills.0.id")
     confirmed: List<List<Int>> = [[2, 4], [2, 3, 4, 5], [1, 2, 4, 5], [1, 2, 3, 4]]
     rounds = confirmed[each(0..4)]
@@ -51,7 +51,7 @@ test "a drill proves nothing if its server only sometimes says that it's applyin
 
 test "a drill proves nothing if its lease ran out on the way, whatever its server says" {
   with_server(() => {
-    var fleet = Fleet.drilling()
+    var fleet = Fleet().drilling()
     first_missed = each(1, 3, 4)
     for round in 1..=7 {
       fleet.report_all()
@@ -66,7 +66,7 @@ test "a drill proves nothing if its lease ran out on the way, whatever its serve
 
 test "attempts from just before a drill don't prove a task that only failed under the fault" {
   with_server(() => {
-    var fleet = Fleet.drilling()
+    var fleet = Fleet().drilling()
     fleet.report("web/a", succeeded: 1000)
     for round in 1..=5 {
       for server in ["db/a", "db/b", "web/b"] { fleet.report(server) }
@@ -83,7 +83,7 @@ test "attempts from just before a drill don't prove a task that only failed unde
 
 test "a drill that hurts a task ends at once, and isn't repeated without a new approval" {
   with_server(() => {
-    var fleet = Fleet.drilling()
+    var fleet = Fleet().drilling()
     fleet.report("web/a", succeeded: 80, failed: 20)
     expect fleet.poll("db/a").json_at("drill") == "null"
     expect map_of(fleet.owner).has("renew db slow weak")
@@ -99,7 +99,7 @@ test "a drill that hurts a task ends at once, and isn't repeated without a new a
 
 test "a drill ends when any server behind its task stops reporting" {
   with_server(() => {
-    var fleet = Fleet.drilling()
+    var fleet = Fleet().drilling()
     fleet.unplug(each("db/b", "web/a", "web/b"))
     fleet.run(20s)
     expect fleet.faults().is_empty() and fleet.obstacle("db", "slow") == "not_approved"
@@ -109,7 +109,7 @@ test "a drill ends when any server behind its task stops reporting" {
 
 test "a poll that's repeated doesn't get an old lease again" {
   with_server(() => {
-    var fleet = Fleet.drilling()
+    var fleet = Fleet().drilling()
     agent = fleet.agent("db/a").with_header("idempotency-key", "k")
     expect agent.post("/agent/poll", "").int_at("drill.delay_ms") == 2000
     fleet.report("web/b", is_healthy: false)
@@ -119,7 +119,7 @@ test "a poll that's repeated doesn't get an old lease again" {
 
 test "a drill ends by itself when nobody calls at all" {
   with_server(() => {
-    fleet = Fleet.drilling()
+    fleet = Fleet().drilling()
     wait(9s)
     expect fleet.owner.get("/drills").int_at("drills.size") == 1
     wait(2s)
@@ -129,7 +129,7 @@ test "a drill ends by itself when nobody calls at all" {
 
 test "a restart ends a drill, and its task still gets its rest" {
   with_server(() => {
-    var fleet = Fleet.drilling()
+    var fleet = Fleet().drilling()
     fleet.approve("web", "missing")
     match each(0..3) {
       0 => kill()
@@ -147,7 +147,7 @@ test "a restart ends a drill, and its task still gets its rest" {
 
 test "a task that moves to another component still gets its rest" {
   with_server(() => {
-    var fleet = Fleet.drilling()
+    var fleet = Fleet().drilling()
     fleet.run(35s)
     expect fleet.owner.put("/tasks/renew", task_json(["web"])).status() == 200
     fleet.approve("web", "missing")
@@ -162,7 +162,7 @@ test "a task that moves to another component still gets its rest" {
 
 test "moving the clock either way doesn't lengthen a drill" {
   with_server(() => {
-    var fleet = Fleet.drilling()
+    var fleet = Fleet().drilling()
     move_clock(each(-1h, -50s, 1h))
     expect fleet.poll("db/a").json_at("drill") == "null"
   })
@@ -170,7 +170,7 @@ test "moving the clock either way doesn't lengthen a drill" {
 
 test "a clock that's set back ends a drill, even if it has caught up by the next poll" {
   with_server(() => {
-    var fleet = Fleet.drilling()
+    var fleet = Fleet().drilling()
     move_clock(-4s)
     fleet.run(5s)
     expect fleet.faults().is_empty() and fleet.last_ending() == "interrupted"
@@ -182,7 +182,7 @@ type StepMs = Int where 0 <= it <= 4_900
 test "no steps back of the clock add over a second to a drill" (steps: [StepMs; 8]) {
   set_time_limit(120s)
   with_server(() => {
-    var fleet = Fleet.drilling()
+    var fleet = Fleet().drilling()
     for round, step in steps {
       move_clock(-1ms * step)
       fleet.report_all()
@@ -205,7 +205,7 @@ test "a drill ends when anything that it was planned on changes" {
       fleet.plug_in("{component}/{server}", portal.enrolled(lee, component, server))
     }
 
-    fleet.begin_drill()
+    fleet = fleet.drilling()
     ann = fleet.owner
     ann_id = ann.get("/drills").text_at("drills.0.approved_by")
     reply = match each(0..10) {
@@ -229,7 +229,7 @@ test "a drill ends when anything that it was planned on changes" {
 
 test "a drill goes on through edits that don't concern it" {
   with_server(() => {
-    var fleet = Fleet.drilling()
+    var fleet = Fleet().drilling()
     expect fleet.owner.put("/tasks/renew", task_json(["web", "db"])).status() == 200
     expect fleet.owner.put("/components/db", `{"servers":2,"spare":1}`).status() == 200
     fleet.approve("db", "missing")
@@ -242,7 +242,7 @@ test "a drill goes on through edits that don't concern it" {
 
 test "a change behind a task outdates its result, but new protected dates don't" {
   with_server(() => {
-    var fleet = Fleet.drilling()
+    var fleet = Fleet().drilling()
     fleet.run(35s)
     ann = fleet.owner
     expect ann.put("/tasks/renew", task_json(["db", "web"], "2027-04-15")).status() == 200
@@ -251,7 +251,7 @@ test "a change behind a task outdates its result, but new protected dates don't"
     reply = match each(0..3) {
       0 => ann.put("/components/web", `{"servers":2,"spare":1,"release":"v2"}`)
       1 => ann.put("/tasks/renew", task_json(["db"]))
-      else => ann.put("/tasks/renew", task_json(["db", "web"]).replace("\{", `{"tolerance":0,`))
+      else => ann.put("/tasks/renew", task_json(["db", "web"], tolerance: 0))
     }
 
     expect reply.status() == 200 and map_of(ann).has("renew db slow outdated")
@@ -282,7 +282,7 @@ test "another agency's protected dates hold a drill back, by that task's own clo
     var fleet = Fleet()
 
     // It's still 23:00 on February 28 in Honolulu.
-    protected = task_json(["db"], "2027-02-28").replace("UTC", "Pacific/Honolulu")
+    protected = task_json(["db"], "2027-02-28", "Pacific/Honolulu")
     bo = hire("bo", "tax")
     fleet.add_task_json(bo, "file", protected, "db/b")
     fleet.approve("db", "slow")

@@ -2,11 +2,12 @@
 import server/scenarios { kill, start }
 import ./fleet { Fleet }
 import ./portal { map_of, with_server }
+import ./success { Tally }
 
 with scenarios
 
 // A db agent counts the attempts, so the task has a baseline whatever web's agents do.
-fn counted_by_db() -> Fleet { Fleet(reporter: "db/b", successes: 50) }
+fn counted_by_db() -> Fleet { Fleet(reporter: "db/b", tally: Tally { succeeded: 50 }) }
 
 fn list_three_servers(fleet: Fleet, component: Str, spare: Int) {
   body = "\{\"servers\":3,\"spare\":{spare}}"
@@ -139,7 +140,7 @@ test "after a restart, no drill starts until every server behind its task has re
 
 test "a server that's enrolled during a drill has to report, as the others do" {
   with_server(() => {
-    var fleet = Fleet.drilling()
+    var fleet = Fleet().drilling()
     component = each("db", "web")
     fleet.enroll(component, "c")
     if each(false, true) { fleet.report("{component}/c") }
@@ -155,7 +156,7 @@ test "a server that's enrolled during a drill has to report, as the others do" {
 
 test "the drill goes on if that server does report, or is behind none of its tasks" {
   with_server(() => {
-    var fleet = Fleet.drilling()
+    var fleet = Fleet().drilling()
     fleet.enroll(each("db", "web"), "c")
     fleet.add_component("mail")
     fleet.unplug("mail/a")
@@ -169,7 +170,7 @@ test "a silence that began just before a drill ends it after 15 seconds, like an
     var fleet = Fleet()
     fleet.approve("db", "missing")
     fleet.run(5s)
-    if each(true, false) { fleet.unplug("web/b") } else { fleet.successes = 0 }
+    if each(true, false) { fleet.unplug("web/b") } else { fleet.tally = Tally {} }
     fleet.run(10s)
     expect fleet.faults() == ["db/a missing"]
 

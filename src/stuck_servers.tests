@@ -100,7 +100,7 @@ test "a report that isn't taken doesn't show that the fault was undone" {
 
 test "an open drill goes on, though a server that it watches names an earlier one" {
   with_server(() => {
-    var fleet = Fleet.drilling()
+    var fleet = Fleet().drilling()
     fleet.stuck["web/b"] = "d0"
     fleet.run(35s)
     expect fleet.last_ending() == "completed" and map_of(fleet.owner).has("renew db slow proven")
