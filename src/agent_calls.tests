@@ -1,4 +1,4 @@
-import server/scenarios { checkpoint, count_writes_containing, wait }
+import server/scenarios { wait }
 import ./portal { add_component, enrolled, hire, report_json, task_json, with_server }
 
 with scenarios

@@ -6,7 +6,7 @@ import server/verbs { Verbs }
 import ./access
 import ./catalog { Approval, DrillSeconds, Fault }
 import ./names { Name }
-import ./openings
+import ./next_opening
 import ./planner { Obstacle }
 import ./running
 import ./state { State, database, read_with_time }
@@ -105,8 +105,8 @@ fn readiness(_: SignedIn<Text>, request: Request, name: Name) -> Readiness {
         none
       }
 
-      next_opening = openings.next(state, name, fault, now)
-      FaultReadiness { fault, score, obstacle: found, tasks, next_opening }
+      opening = next_opening.find(state, name, fault, now)
+      FaultReadiness { fault, score, obstacle: found, tasks, next_opening: opening }
     })
 
     Readiness { faults }

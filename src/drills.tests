@@ -8,7 +8,7 @@ test "a drill shows its task's success before and during it, and moves to the hi
   with_server(() => {
     var fleet = Fleet().drilling()
     fleet.report("web/a", succeeded: 99, failed: 1)
-    id = fleet.owner.get("/drills").text_at("drills.0.id")
+    id = fleet.drill_id()
     open = fleet.owner.get("/drills/{id}")
     expect open.json_at("comparisons.0.before") == `{"succeeded":300,"failed":0}`
     expect open.json_at("comparisons.0.during") == `{"succeeded":99,"failed":1}`
@@ -37,7 +37,7 @@ test "a drill can be stopped by those whom it concerns, and by nobody else" {
     wait(1s)
     fleet.run(5s)
 
-    path = "/drills/{bo.get("/drills").text_at("drills.0.id")}/stop"
+    path = "/drills/{portal.drill_id(bo)}/stop"
     expect cy.post(path, "").status() == 403
     allowed = [fleet.owner, bo, signed_in("operator")][each(0..3)]
     expect allowed.post(path, "").text_at("ending") == "stopped"
@@ -53,7 +53,7 @@ test "an agent with no part in a drill can't end it, feed it or take its lease" 
     cy = hire("cy", "parks")
     add_component(cy, "trails")
     stranger = enrolled(cy, "trails", "a")
-    id = cy.get("/drills").text_at("drills.0.id")
+    id = portal.drill_id(cy)
 
     bad = report_json([("renew", 0, 50)], is_healthy: false, drill: id)
     expect stranger.post("/agent/report", bad).json_at("ignored_tasks") == `["renew"]`

@@ -162,6 +162,8 @@ pub fn Fleet.run(edit self, length: Duration, tally: Tally? = none) {
 // The faults that the agents are applying, such as "db/a slow".
 pub fn Fleet.faults(self) -> List<Text> { @applied.map((server, it) => "{server} {it.fault}") }
 
+pub fn Fleet.drill_id(self) -> Text { portal.drill_id(@owner) }
+
 // The fault's part of the reply, as JSON.
 pub fn Fleet.readiness(self, component: Str, fault: Str) -> Text {
   at = if fault == "slow" { 0 } else { 1 }

@@ -150,7 +150,7 @@ test "it costs no approval however long the disk is out, whatever comes first on
   with_server(() => {
     (fleet, operator) = two_drills_and_operator()
     (ann, agent) = (fleet.owner, fleet.agent("db/a"))
-    id = ann.get("/drills").text_at("drills.0.id")
+    id = portal.drill_id(ann)
     set_disk_fault(each(DiskFault.full, DiskFault.error))
     expect freeze(operator).status() >= 500
     wait(20s)
@@ -177,7 +177,7 @@ test "it costs no approval however long the disk is out, whatever comes first on
 test "a stop that couldn't be saved keeps its ending through a later freeze" {
   with_server(() => {
     (fleet, operator) = two_drills_and_operator()
-    id = operator.get("/drills").text_at("drills.0.id")
+    id = portal.drill_id(operator)
     set_disk_fault(:error)
     expect operator.post("/drills/{id}/stop", "").status() == 202
     if each(false, true) {

@@ -35,7 +35,7 @@ test "a drill can't run across a change of the clocks that takes it out of its w
   expect not night.allow(at("11-07T05:58:00"), at("11-07T06:03:00"))
 }
 
-// The ticket's words, by the libraries' own calendar.
+// A plain model of when a window is open, by the libraries' own calendar.
 fn is_open(windows: [Window], wall: zone.LocalTime) -> Bool {
   minutes = wall.time.hour * 60 + wall.time.minute
   today = wall.date.weekday() - 1

@@ -113,6 +113,13 @@ pub fn report_json(
     .finish()
 }
 
+// The id of the first open drill, by its component's name.
+pub fn drill_id(client: TestClient) -> Text { client.get("/drills").text_at("drills.0.id") }
+
+pub fn has_lease(poll: Reply) -> Bool {
+  poll.end is :status(200) and poll.json_at("drill") != "null"
+}
+
 // Returns a line for each result on the map, such as "renew db slow proven".
 pub fn map_of(client: TestClient) -> List<Text> {
   page = json.parse(client.get("/map").body)

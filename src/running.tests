@@ -33,7 +33,7 @@ test "an approved drill runs on one server, expires, and proves its task" {
 test "a drill proves nothing if its server only sometimes says that it's applying the fault" {
   with_server(() => {
     var fleet = Fleet().drilling()
-    id = fleet.owner.get("/drills").text_at("drills.0.id")
+    id = fleet.drill_id()
     confirmed: List<List<Int>> = [[2, 4], [2, 3, 4, 5], [1, 2, 4, 5], [1, 2, 3, 4]]
     rounds = confirmed[each(0..4)]
     for round in 1..=7 {

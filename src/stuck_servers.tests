@@ -12,7 +12,7 @@ fn Fleet.get_stuck(edit self) -> Text {
   @approve("db", "missing", 60)
   @run(15s)
   expect @faults() == ["db/a missing"] and not @entry("db", 0).contains(`"drill"`)
-  id = @owner.get("/drills").text_at("drills.0.id")
+  id = @drill_id()
   @stuck["db/a"] = id
   @run(65s)
   expect @last_ending() == "completed"

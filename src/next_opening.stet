@@ -30,7 +30,7 @@ spec fn could_start(state: State, component: Name, fault: Fault, starts: Moment)
     }
 }
 
-pub fn next(state: State, component: Name, fault: Fault, now: Moment) -> Moment? {
+pub fn find(state: State, component: Name, fault: Fault, now: Moment) -> Moment? {
   claim if result is some(first) {
     now <= first <= now + 720h and could_start(state, component, fault, first)
   }

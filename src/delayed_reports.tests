@@ -1,4 +1,4 @@
-// What the map makes of a task's counts, whenever they arrive.
+// What the map makes of reports that are delayed at any time in a drill, but still taken.
 import server/scenarios { wait }
 import ./fleet { Fleet }
 import ./portal { report_json, with_server }

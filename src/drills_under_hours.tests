@@ -1,10 +1,8 @@
-// What hours do to drills.
+// What hours do to drills. next_opening.tests has what readiness says of when they next allow one.
 import tasks
 import server/scenarios { set_disk_fault, wait }
 import ./fleet { Fleet }
-import ./portal {
-  hours_json, map_of, office_hours, set_clock, task_json, utc, window_json, with_server,
-}
+import ./portal { hours_json, map_of, office_hours, set_clock, task_json, window_json, with_server }
 
 with scenarios
 
@@ -88,7 +86,7 @@ test "new hours hide neither a weakness nor a stop that has yet to be saved" {
   with_server(() => {
     var fleet = Fleet.two_agencies(monday_morning).drilling(60)
     fleet.run(15s)
-    id = fleet.owner.get("/drills").text_at("drills.0.id")
+    id = fleet.drill_id()
     set_disk_fault(:full)
     suffers = each(true, false)
     if suffers { fleet.report("db/b", failed: 500) }

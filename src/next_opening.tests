@@ -97,8 +97,8 @@ test "an opening may be this very moment, or just 30 days ahead" {
 
   state.component_hours.put("db", Hours { time_zone: "America/New_York", windows: [window] })
   now = utc("01-11T21:59:00")
-  expect next(state, "db", :slow, now) == now
-  expect next(state, "db", :slow, now + 1us) == utc("01-18T14:00:00")
+  expect find(state, "db", :slow, now) == now
+  expect find(state, "db", :slow, now + 1us) == utc("01-18T14:00:00")
 
   ends = utc("03-01T15:00:00")
   dates = calendar.ProtectedDates {
@@ -116,6 +116,6 @@ test "an opening may be this very moment, or just 30 days ahead" {
     protected_dates: [dates],
   })
 
-  expect next(state, "db", :slow, ends - 720h) == ends
-  expect next(state, "db", :slow, ends - 720h - 1us) is none
+  expect find(state, "db", :slow, ends - 720h) == ends
+  expect find(state, "db", :slow, ends - 720h - 1us) is none
 }

@@ -1,4 +1,4 @@
-// Reports that are repeated, overtaken, too old or too far ahead.
+// Reports that aren't taken, because they're repeated, overtaken, too old or too far ahead.
 import server/scenarios { wait }
 import ./fleet { Fleet }
 import ./portal { map_of, report_json, with_server }
@@ -6,7 +6,7 @@ import ./portal { map_of, report_json, with_server }
 with scenarios
 
 // Sends a report of 500 failures that was measured this far from now, and so isn't taken.
-fn send_late(fleet: Fleet, server: Str, offset: Duration, is_healthy: Bool) {
+fn send_untaken(fleet: Fleet, server: Str, offset: Duration, is_healthy: Bool) {
   body = report_json([("renew", 0, 500)], is_healthy, clock_error: offset)
   reply = fleet.agent(server).post("/agent/report", body)
   if -10s < offset < 10s {
@@ -25,7 +25,7 @@ test "a late report that says unhealthy ends the drill, and does nothing else" {
     var fleet = Fleet.db_only().drilling()
     fleet.run(10s)
     fleet.report_all()
-    send_late(fleet, "db/b", each(-2s, -11s, 11s), is_healthy: false)
+    send_untaken(fleet, "db/b", each(-2s, -11s, 11s), is_healthy: false)
     expect fleet.poll("db/a").json_at("drill") == "null"
     expect fleet.last_ending() == "server_unhealthy" and failures_in_drill(fleet) == 0
 
@@ -44,7 +44,7 @@ test "a late report changes nothing if it says healthy, or the drill doesn't wat
     fleet.add_component("mail")
     fleet.run(10s)
     fleet.report_all()
-    send_late(fleet, server, offset, is_healthy)
+    send_untaken(fleet, server, offset, is_healthy)
     expect fleet.poll("db/a").text_at("drill.fault") == "slow"
     wait(5s)
     fleet.run(20s)
@@ -59,7 +59,7 @@ test "a late report that says unhealthy doesn't put off its server's silence" {
     fleet.run(10s)
     fleet.report_all()
     wait(5s)
-    send_late(fleet, "db/b", each(-7s, -11s, 11s), is_healthy: false)
+    send_untaken(fleet, "db/b", each(-7s, -11s, 11s), is_healthy: false)
     wait(10s)
     expect fleet.owner.get("/components/db/agents").text_at("agents.1.condition") == "silent"
   })

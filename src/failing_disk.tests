@@ -1,89 +1,10 @@
-// Agents and people who act at the same time, and a service whose machine fails.
+// Bad news while the disk takes no writes. freezes.tests has the freezes that it refuses.
 import tasks
-import server/scenarios { DiskFault, Reply, kill, set_disk_fault, start, wait }
+import server/scenarios { DiskFault, kill, set_disk_fault, start, wait }
 import ./fleet { Fleet }
-import ./portal { hire, map_of, task_json, with_server }
+import ./portal { has_lease, hire, with_server }
 
 with scenarios
-
-const servers: List<Text> = ["db/a", "db/b", "web/a", "web/b"]
-
-// Each of the four agents could start a drill on the one task.
-fn contested() -> Fleet {
-  var fleet = Fleet()
-  for component in ["db", "web"] { fleet.approve(component, "missing") }
-  fleet.run(10s)
-  fleet.report_all()
-  fleet
-}
-
-fn poll_together(fleet: Fleet) -> List<Reply> {
-  clients = servers.map(server => fleet.agent(server))
-  tasks.map_index(clients.size, at => clients[at].post("/agent/poll", ""))
-}
-
-fn has_lease(reply: Reply) -> Bool {
-  reply.end is :status(200) and reply.json_at("drill") != "null"
-}
-
-test "of the agents that poll together, just one gets a drill" {
-  with_server(() => {
-    fleet = contested()
-    expect simulate(only: [], () => poll_together(fleet)).count(has_lease) == 1
-  })
-}
-
-test "a poll that races with new protected dates, or a withdrawal, leaves no drill running" {
-  with_server(() => {
-    var fleet = Fleet()
-    fleet.approve("db", "slow")
-    fleet.run(10s)
-    fleet.report_all()
-    (ann, agent, adds_dates) = (fleet.owner, fleet.agent("db/a"), each(true, false))
-    (_, edited) = simulate(
-      only: [],
-      () => tasks.all(
-        () => agent.post("/agent/poll", ""),
-        () => {
-          if adds_dates {
-            ann.put("/tasks/renew", task_json(["db", "web"], "2027-03-01"))
-          } else {
-            ann.delete("/components/db/approvals/slow")
-          }
-        },
-      ),
-    )
-
-    expect edited.status() < 300 and not poll_together(fleet).any(has_lease)
-  })
-}
-
-test "a poll that races with the enrolling of a silent server proves nothing" {
-  with_server(() => {
-    var fleet = Fleet()
-    fleet.approve("db", "slow")
-    fleet.run(10s)
-    fleet.report_all()
-    (ann, agent) = (fleet.owner, fleet.agent("db/a"))
-    (polled, enrolled) = simulate(
-      only: [],
-      () => tasks.all(
-        () => agent.post("/agent/poll", ""),
-        () => ann.put("/components/web/agents/c", ""),
-      ),
-    )
-
-    expect enrolled.status() == 201 and has_lease(fleet.poll("db/a")) == has_lease(polled)
-    wait(5s)
-    fleet.run(40s)
-    expect map_of(ann).has("renew db slow untested")
-    if has_lease(polled) {
-      expect fleet.last_ending() == "reports_missing"
-    } else {
-      expect fleet.obstacle("db", "slow") == "server_silent"
-    }
-  })
-}
 
 test "a drill doesn't wait for a server that the disk refused to enroll" {
   with_server(() => {
@@ -93,37 +14,6 @@ test "a drill doesn't wait for a server that the disk refused to enroll" {
     set_disk_fault(:ok)
     fleet.run(35s)
     expect fleet.last_ending() == "completed"
-  })
-}
-
-test "whatever fails, a drill that was handed out is on record, and no second one joins it" {
-  with_server(() => {
-    fleet = contested()
-    var replies = simulate(() => poll_together(fleet))
-    for _ in 0..3 {
-      wait(5s)
-      fleet.report_all()
-      replies += poll_together(fleet)
-    }
-
-    ids = Set.of(replies.filter(has_lease).map(it => it.text_at("drill.id")))
-    expect ids.size <= 1
-    for id in ids { expect fleet.owner.get("/drills/{id}").status() == 200 }
-  })
-}
-
-test "whatever fails, a drill doesn't go on after a bad report" {
-  with_server(() => {
-    var fleet = Fleet().drilling()
-    reporter = fleet.agent("web/a")
-    bad = portal.report_json([("renew", 0, 50)])
-
-    // An agent sends a report again until it's taken.
-    reply = simulate(() => reporter.post("/agent/report", bad))
-    if reply.end is not :status(200) { _ = reporter.post("/agent/report", bad) }
-    expect fleet.poll("db/a").json_at("drill") == "null"
-    wait(1s)
-    expect fleet.obstacle("db", "slow") == "not_approved"
   })
 }
 
@@ -143,7 +33,7 @@ test "a bad report ends a drill when the disk is full" {
 test "a stop or a withdrawal ends a drill when the disk takes no writes" {
   with_server(() => {
     var fleet = Fleet().drilling()
-    id = fleet.owner.get("/drills").text_at("drills.0.id")
+    id = fleet.drill_id()
     (fault, status) = each((DiskFault.full, 507), (DiskFault.error, 503))
     set_disk_fault(fault)
     if each(true, false) {
@@ -173,7 +63,7 @@ test "a full disk doesn't let anyone else stop a drill" {
   with_server(() => {
     var fleet = Fleet().drilling()
     cy = hire("cy", "parks")
-    id = cy.get("/drills").text_at("drills.0.id")
+    id = portal.drill_id(cy)
     fleet.approve("db", "missing")
     set_disk_fault(:full)
     expect cy.post("/drills/{id}/stop", "").status() == 403
@@ -186,7 +76,7 @@ test "a full disk doesn't let anyone else stop a drill" {
 test "a stop gets through while other people's writes are failing too" {
   with_server(() => {
     fleet = Fleet().drilling()
-    id = fleet.owner.get("/drills").text_at("drills.0.id")
+    id = fleet.drill_id()
     ann = fleet.owner
     fleet.approve("web", "slow")
     set_disk_fault(:full)
@@ -198,19 +88,6 @@ test "a stop gets through while other people's writes are failing too" {
 
     expect replies[0].status() == 202
     expect not has_lease(fleet.agent("db/a").post("/agent/poll", ""))
-  })
-}
-
-test "whatever fails, a drill doesn't go on once a stop has been accepted" {
-  with_server(() => {
-    var fleet = Fleet().drilling()
-    id = fleet.owner.get("/drills").text_at("drills.0.id")
-    ann = fleet.owner
-    reply = simulate(() => ann.post("/drills/{id}/stop", ""))
-    if reply.end is not :status(200 | 202) { _ = ann.post("/drills/{id}/stop", "") }
-    expect fleet.poll("db/a").json_at("drill") == "null"
-    wait(1s)
-    expect fleet.obstacle("db", "slow") == "not_approved"
   })
 }
 
@@ -252,6 +129,8 @@ test "word that a server is unhealthy gets through while other people's writes a
   (clock_error, is_full) = (each(0s, -7s, -11s), each(true, false))
   with_server(() => expect_word_gets_through("web/b", clock_error, 0s, is_full))
 }
+
+const servers: List<Text> = ["db/a", "db/b", "web/a", "web/b"]
 
 type ServerIndex = Int where 0 <= it <= 3
 type LagMicros = Int where 0 <= it <= 5_000
