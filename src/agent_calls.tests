@@ -1,5 +1,6 @@
 import server/scenarios { wait }
-import ./portal { add_component, enrolled, hire, report_json, task_json, with_server }
+import ./fleet { Fleet, usual }
+import ./portal { add_component, enrolled, has_lease, hire, report_json, task_json, with_server }
 
 with scenarios
 
@@ -55,5 +56,35 @@ test "only a server's current key can report" {
     expect ann.delete("/tasks/renew").status() == 204
     expect ann.delete("/components/db").status() == 204
     expect second.post("/agent/report", report_json()).status() == 401
+  })
+}
+
+test "a count over a million is refused with its whole report, even one that says unhealthy" {
+  with_server(() => {
+    var fleet = Fleet.db_only(usual).drilling(60)
+    fleet.run(5s)
+    too_many = report_json([("renew", 1_000_001, 0)], is_healthy: false)
+    expect fleet.agent("db/b").post("/agent/report", too_many).status() == 400
+    expect has_lease(fleet.poll("db/a"))
+
+    most = report_json([("renew", 1_000_000, 0)])
+    expect fleet.agent("db/b").post("/agent/report", most).status() == 200
+    expect fleet.owner.get("/drills").json_at("drills.0.comparisons.0.during")
+      == `{"succeeded":1000097,"failed":3}`
+  })
+}
+
+test "failures count if they come with word that a server is unhealthy, but not just after it" {
+  (unhealthy, ending, verdict, status) = each(
+    ("db/b", "task_suffered", "suffered", "weak"),
+    ("db/a", "server_unhealthy", "inconclusive", "untested"),
+  )
+
+  with_server(() => {
+    var fleet = Fleet.db_only(usual).drilling(60)
+    fleet.report("db/a", is_healthy: unhealthy != "db/a")
+    fleet.report("db/b", succeeded: 0, failed: 100, is_healthy: unhealthy != "db/b")
+    _ = fleet.poll("db/a")
+    fleet.expect_outcome(ending, verdict, status)
   })
 }

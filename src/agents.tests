@@ -1,4 +1,5 @@
 import server/scenarios { checkpoint, count_writes_containing }
+import ./fleet { Fleet, usual }
 import ./portal { add_component, approval_json, enrolled, hire, signed_in, with_server }
 
 with scenarios
@@ -36,5 +37,15 @@ test "an agent's key is neither saved nor logged" {
     since = checkpoint()
     key = ann.with_header("idempotency-key", "k").put("/components/db/agents/a", "").text_at("key")
     expect count_writes_containing(key) == 0 and not since.was_logged(key)
+  })
+}
+
+test "a new key for a server ends the drill that watches it, at no cost, and replaces the old" {
+  with_server(() => {
+    var fleet = Fleet.db_only(usual).drilling(60)
+    _ = enrolled(fleet.owner, "db", "b")
+    expect fleet.poll("db/a").json_at("drill") == "null"
+    expect fleet.last_ending() == "portal_changed" and fleet.approval_count() == 1
+    expect fleet.agent("db/b").post("/agent/report", portal.report_json()).status() == 401
   })
 }

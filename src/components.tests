@@ -1,3 +1,4 @@
+import json
 import server/scenarios
 import ./portal { hire, signed_in, with_server }
 
@@ -32,5 +33,13 @@ test "other agencies and operators see a component, but can't change it" {
       expect other.delete("/components/db").status() == 403
       expect other.get("/components/db").int_at("spare") == 1
     }
+  })
+}
+
+test "a release may have 100 characters, however many bytes they take" {
+  (length, status) = each((100, 201), (101, 400))
+  with_server(() => {
+    body = json.object().put("servers", 2).put("spare", 1).put("release", "é".repeat(length))
+    expect hire("ann", "motor").put("/components/db", body.finish()).status() == status
   })
 }

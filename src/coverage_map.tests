@@ -16,3 +16,16 @@ test "each fault on each of a task's components starts out untested" {
     ]
   })
 }
+
+test "the map comes in pages of 100 tasks, in order" {
+  with_server(() => {
+    ann = hire("ann", "motor")
+    add_component(ann, "db")
+    names = List<Text>.filled_by(101, number => "t{number.zero_pad(3)}")
+    for name in names.reversed() {
+      expect ann.put("/tasks/{name}", task_json(["db"])).status() == 201
+    }
+
+    expect portal.pages_of(ann, "/map", "tasks", "task") == [names[..100], names[100..]]
+  })
+}

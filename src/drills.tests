@@ -1,5 +1,5 @@
 import server/scenarios { anonymous, wait }
-import ./fleet { Fleet }
+import ./fleet { Fleet, usual }
 import ./portal { add_component, enrolled, hire, report_json, signed_in, task_json, with_server }
 
 with scenarios
@@ -69,5 +69,49 @@ test "an agent with no part in a drill can't end it, feed it or take its lease" 
 
     expect cy.get("/drills/{id}").json_at("comparisons.0.during") == `{"succeeded":0,"failed":0}`
     expect fleet.poll("db/a").text_at("drill.id") == id
+  })
+}
+
+test "an open drill shows all of its counts, and those of its last 15 seconds" {
+  with_server(() => {
+    var fleet = Fleet.db_only(usual)
+    fleet.begin_drill(60, "missing")
+    expect not fleet.poll("db/a").contains("delay_ms")
+    for second in 1..=24 {
+      wait(1s)
+      if second % 5 == 0 {
+        fleet.report("db/a")
+        for server in ["db/a", "db/b"] { _ = fleet.poll(server) }
+      }
+
+      failed = second / 6 - 1
+      if second % 6 == 0 { fleet.report("db/b", 100 - failed, failed) }
+    }
+
+    open = fleet.owner.get("/drills")
+    expect open.json_at("drills.0.comparisons.0.during") == `{"succeeded":394,"failed":6}`
+    expect open.json_at("drills.0.comparisons.0.latest") == `{"succeeded":294,"failed":6}`
+  })
+}
+
+test "the history comes in pages of 50 drills, the latest start first" {
+  with_server(() => {
+    var fleet = Fleet.db_only(usual), components: List<Text> = ["db"]
+    for number in 1..=50 {
+      name = "c{number}"
+      fleet.add_component(name)
+      fleet.add_task(name, [name], "{name}/b")
+      components.push(name)
+    }
+
+    fleet.begin_drill(60, on: components.map(name => name[..]))
+    ann = fleet.owner
+    for component in components.reversed() {
+      id = fleet.poll("{component}/a").text_at("drill.id")
+      expect ann.post("/drills/{id}/stop", "").status() == 200
+    }
+
+    expect portal.pages_of(ann, "/history", "drills", "component")
+      == [components[1..].reversed(), ["db"]]
   })
 }

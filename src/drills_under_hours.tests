@@ -107,7 +107,7 @@ test "failures that are reported after new hours don't count against the drill t
     fleet.report("db/b", failed: 500)
     expect fleet.last_ending() == "portal_changed"
     expect map_of(fleet.owner).has("renew db slow untested")
-    expect fleet.owner.get("/components/db/approvals").int_at("approvals.size") == 1
+    expect fleet.approval_count() == 1
   })
 }
 

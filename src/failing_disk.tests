@@ -1,7 +1,7 @@
 // Bad news while the disk takes no writes. freezes.tests has the freezes that it refuses.
 import tasks
 import server/scenarios { DiskFault, kill, set_disk_fault, start, wait }
-import ./fleet { Fleet }
+import ./fleet { Fleet, usual }
 import ./portal { has_lease, hire, with_server }
 
 with scenarios
@@ -103,6 +103,25 @@ test "a stop that couldn't be saved withdraws the approval, even in the drill's 
     wait(5s)
     fleet.run(5s)
     expect fleet.last_ending() == "stopped" and fleet.obstacle("db", "slow") == "not_approved"
+  })
+}
+
+test "a stop that couldn't be saved keeps its ending through new hours, but not a new release" {
+  saturdays = portal.hours_json([portal.window_json("sat", "00:00", "24:00")])
+  (path, body, ending, approvals) = each<(Str, Text, Str, Int)>(
+    ("/components/db/hours", saturdays, "stopped", 0),
+    ("/tasks/renew/hours", saturdays, "stopped", 0),
+    ("/components/db", `{"servers":2,"spare":1,"release":"2"}`, "portal_changed", 1),
+  )
+
+  with_server(() => {
+    fleet = Fleet.db_only(usual).drilling(60)
+    set_disk_fault(:full)
+    expect fleet.owner.post("/drills/{fleet.drill_id()}/stop", "").status() == 202
+    set_disk_fault(:ok)
+    wait(2s)
+    expect fleet.owner.put(path, body).status() == 200
+    expect fleet.last_ending() == ending and fleet.approval_count() == approvals
   })
 }
 

@@ -186,14 +186,17 @@ pub fn Fleet.obstacle(self, component: Str, fault: Str) -> Text {
 // How the newest of the past drills ended.
 pub fn Fleet.last_ending(self) -> Text { @owner.get("/history").text_at("drills.0.ending") }
 
+pub fn Fleet.approval_count(self, component: Str = "db") -> Int {
+  @owner.get("/components/{component}/approvals").int_at("approvals.size")
+}
+
 // What came of the one drill that was approved on db, for the renew task.
 pub fn Fleet.expect_outcome(self, ending: Str, verdict: Str, status: Str) {
   expect @faults().is_empty() and @last_ending() == ending
   history = @owner.get("/history")
   expect history.text_at("drills.0.comparisons.0.verdict") == verdict
   expect portal.map_of(@owner).has("renew db {history.text_at("drills.0.fault")} {status}")
-  approvals = @owner.get("/components/db/approvals").int_at("approvals.size")
-  expect approvals == if ending == "completed" { 1 } else { 0 }
+  expect @approval_count() == if ending == "completed" { 1 } else { 0 }
 }
 
 pub fn Fleet.expect_weak(self) { @expect_outcome("task_suffered", "suffered", "weak") }

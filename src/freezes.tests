@@ -37,7 +37,7 @@ fn ending_on(fleet: Fleet, component: Str) -> Text {
 fn expect_frozen_at_no_cost(fleet: Fleet) {
   for component in ["db", "mail"] {
     expect ending_on(fleet, component) == "frozen"
-    expect fleet.owner.get("/components/{component}/approvals").int_at("approvals.size") == 1
+    expect fleet.approval_count(component) == 1
   }
 
   expect map_of(fleet.owner).all(line => line.ends_with("untested"))
@@ -90,7 +90,7 @@ test "a freeze doesn't hide a weakness, even one that has yet to be saved" {
     set_disk_fault(:ok)
     expect freeze(operator).status() == 200 and ending_on(fleet, "db") == "task_suffered"
     expect map_of(fleet.owner).has("renew db slow weak")
-    expect fleet.owner.get("/components/db/approvals").int_at("approvals.size") == 0
+    expect fleet.approval_count() == 0
   })
 }
 

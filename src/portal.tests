@@ -120,6 +120,17 @@ pub fn has_lease(poll: Reply) -> Bool {
   poll.end is :status(200) and poll.json_at("drill") != "null"
 }
 
+// Follows each reply's `next` until there's none. Returns one field of each item, page by page.
+pub fn pages_of(client: TestClient, path: Str, items: Str, field: Str) -> List<List<Text>> {
+  var pages = List<List<Text>>(), query = ""
+  loop {
+    page = json.parse(client.get("{path}{query}").body)
+    pages.push(page.at(items).items().map(item => item.at(field).text()))
+    next = page.at("next").opt_text() else return pages
+    query = "?from={next.percent_encode()}"
+  }
+}
+
 // Returns a line for each result on the map, such as "renew db slow proven".
 pub fn map_of(client: TestClient) -> List<Text> {
   page = json.parse(client.get("/map").body)

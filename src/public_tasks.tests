@@ -1,3 +1,4 @@
+import json
 import server/scenarios
 import ./portal { add_component, hire, signed_in, task_json, with_server }
 
@@ -46,5 +47,23 @@ test "a task that makes no sense is refused" {
     for body in bad { expect ann.put("/tasks/renew", body).status() == 400 }
     expect ann.put("/tasks/renew", task_json(["web"])).text_at("error") == "unknown_component"
     expect ann.get("/tasks/renew").status() == 404
+  })
+}
+
+test "a task may have 50 components, 100 protected periods and a tolerance of 10, and no more" {
+  (extra, status) = each((0, 201), (1, 400))
+  with_server(() => {
+    ann = hire("ann", "motor")
+    names = List<Text>.filled_by(50 + extra, number => "c{number}")
+    for name in names { add_component(ann, name) }
+    days = List<Text>.filled_by(100 + extra, number => "{2030 + number}-04-15")
+    periods = days.map(day => json.object().put("first", day).put("last", day).finish())
+    bodies: List<Text> = [
+      task_json(names.map(name => name[..])),
+      "\{\"components\":[\"c0\"],\"time_zone\":\"UTC\",\"protected_dates\":[{periods.join(",")}]}",
+      task_json(["c0"], tolerance: 10 + extra),
+    ]
+
+    for at, body in bodies { expect ann.put("/tasks/t{at}", body).status() == status }
   })
 }

@@ -2,7 +2,7 @@
 // counts its attempts.
 import json
 import server/scenarios { kill, start, wait }
-import ./fleet { Fleet }
+import ./fleet { Fleet, usual }
 import ./portal { map_of, task_json, with_server }
 
 with scenarios
@@ -42,7 +42,7 @@ test "a server that's still under a fault holds drills back, until it names none
     expect entry.at("condition").text() == "healthy" and entry.at("drill").text() == id
     expect not fleet.entry("db", 1).contains(`"drill"`)
     expect map_of(fleet.owner).has("renew db missing proven")
-    expect fleet.owner.get("/components/db/approvals").int_at("approvals.size") == 2
+    expect fleet.approval_count() == 2
 
     fleet.stuck.clear()
     fleet.run(10s)
@@ -104,5 +104,22 @@ test "an open drill goes on, though a server that it watches names an earlier on
     fleet.stuck["web/b"] = "d0"
     fleet.run(35s)
     expect fleet.last_ending() == "completed" and map_of(fleet.owner).has("renew db slow proven")
+  })
+}
+
+test "a server that names another component's open drill holds back its own, but isn't shown to" {
+  with_server(() => {
+    var fleet = Fleet.db_only(usual)
+    fleet.add_component("mail")
+    fleet.add_task("write", ["mail"], "mail/b")
+    fleet = fleet.drilling(60)
+    fleet.approve("mail", "slow", 60)
+    fleet.stuck["mail/a"] = fleet.drill_id()
+    fleet.run(20s)
+    expect fleet.obstacle("mail", "slow") == "fault_not_undone"
+    for at in 0..2 { expect not fleet.entry("mail", at).contains(`"drill"`) }
+
+    expect portal.has_lease(fleet.poll("db/a")) and fleet.faults() == ["db/a slow"]
+    expect fleet.owner.get("/history").int_at("drills.size") == 0
   })
 }
