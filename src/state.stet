@@ -1,5 +1,6 @@
-// The stored data, and the rules that every change to it has to follow.
-part guarantees
+// The stored data, and the rules that every change to it has to follow. state_rules.stet has those
+// that are checked as the service runs, and guarantees.stet those that are proved.
+part guarantees, state_rules
 
 import error
 import server/http { Request }
@@ -176,148 +177,11 @@ pub State is saved_state.Stored {
   keeps_members = true
 
   fn rules(before: State, after: State, edit tx: Tx) {
-    // A new table won't compile until it's listed here. Give it a rule, or write `name: _`.
-    State {
-      people,
-      components,
-      tasks,
-      component_hours,
-      task_hours,
-      approvals,
-      agents,
-      coverage: _,
-      open_drills,
-      history,
-      monitors,
-      last_drilled,
-      freeze,
-      pulses: _,
-      bids: _,
-      traffic: _,
-    } = after
+    guard_change(before, after, edit tx)
 
-    by_operator = people.all_changes(before.people, (_, _, _) => tx.role >= operator_role)
-    tx.guard_rule("only an operator says who is in an agency", by_operator)
-
-    is_freeze_allowed = freeze == before.freeze or tx.role >= operator_role
-    tx.guard_rule("only an operator changes the freeze", is_freeze_allowed)
-
-    agency = before.people.get(tx.user_id)?.agency
-    own_components = components.all_changes(before.components, (_, was, component) => {
-      (was is none or was?.agency == agency) and (component is none or component?.agency == agency)
-    })
-
-    tx.guard_rule("only its agency changes a component", own_components)
-
-    own_tasks = tasks.all_changes(before.tasks, (_, was, task) => {
-      (was is none or was?.agency == agency) and (task is none or task?.agency == agency)
-    })
-
-    tx.guard_rule("only its agency changes a task", own_tasks)
-
-    none_unknown = tasks.all_changes(before.tasks, (_, _, changed) => {
-      task = changed else return true
-      task.components.all(name => components.has(name))
-    })
-
-    none_removed = components.all_changes(before.components, (name, _, component) => {
-      component is not none or after.tasks_using(name).is_empty()
-    })
-
-    tx.guard_rule("a task's components are listed", none_unknown and none_removed)
-
-    own_component_hours = component_hours.all_changes(before.component_hours, (name, _, _) => {
-      before.components.get(name) is some(component) and agency == component.agency
-    })
-
-    own_task_hours = task_hours.all_changes(before.task_hours, (name, _, _) => {
-      before.tasks.get(name) is some(task) and agency == task.agency
-    })
-
-    tx.guard_rule("only their agency changes hours", own_component_hours and own_task_hours)
-
-    own_approvals = approvals.all_changes(before.approvals, ((name, _), _, changed) => {
-      approval = changed else return true
-      approval.approved_by == tx.user_id
-        and components.get(name) is some(component)
-        and agency == component.agency
-    })
-
-    tx.guard_rule("only a component's agency approves its drills", own_approvals)
-
-    own_agents = agents.all_changes(before.agents, ((name, _), _, _) => {
-      before.components.get(name) is some(component) and agency == component.agency
-    })
-
-    tx.guard_rule("only a component's agency enrolls its agents", own_agents)
-
-    // Each of the next three is tested as a drill starts. The one after them keeps it true.
-    is_approved = open_drills.all_changes(before.open_drills, (name, _, changed) => {
-      drill = changed else return true
-      after.approval(name, drill.fault) is some(approval)
-        and approval.approved_by == drill.approved_by
-        and drill.ends_at <= min(approval.until, tx.now + 1s * approval.seconds)
-    })
-
-    tx.guard_rule("a drill is approved by its component's owner", is_approved)
-
-    avoids_dates = open_drills.all_changes(before.open_drills, (name, _, changed) => {
-      drill = changed else return true
-      after.tasks_using(name).all(((_, task)) => {
-        not calendar.is_protected(task.protected_dates, tx.now, drill.ends_at)
-      })
-    })
-
-    tx.guard_rule("a drill avoids its tasks' protected dates", avoids_dates)
-
-    is_alone = open_drills.all_changes(before.open_drills, (name, was, drill) => {
-      drill is none
-        or (was is none and after.tasks_using(name).all(((_, task)) => {
-          task.components.all(other => {
-            (other == name or not open_drills.has(other)) and not after.is_resting(other, tx.now)
-          })
-        }))
-    })
-
-    have_rested = open_drills.all_changes(before.open_drills, (name, _, drill) => {
-      drill is none or not after.has_resting_task(name, tx.now)
-    })
-
-    tx.guard_rule("a task has one drill at a time, and a rest after it", is_alone and have_rested)
-
-    tasks_are_fixed = tasks.all_changes(before.tasks, (_, _, changed) => {
-      task = changed else return true
-      not task.components.any(name => open_drills.has(name))
-    })
-
-    approvals_are_fixed = approvals.all_changes(before.approvals, ((name, fault), _, _) => {
-      open_drills.get(name)?.fault.name != fault
-    })
-
-    approvers_are_fixed = people.all_changes(before.people, (id, _, _) => {
-      open_drills.all().values().all(drill => drill.approved_by != id)
-    })
-
-    components_are_fixed =
-      components.all_changes(before.components, (name, _, _) => not open_drills.has(name))
-    tx.guard_rule(
-      "what a drill was planned on doesn't change under it",
-      tasks_are_fixed and approvals_are_fixed and approvers_are_fixed and components_are_fixed,
-    )
-
-    is_recorded = open_drills.all_changes(before.open_drills, (name, was, _) => {
-      drill = was else return true
-      history.has(drill.id) and last_drilled.get((name, drill.fault.name)) == tx.now
-    })
-
-    history_is_fixed = history.all_old_rows(before.history, _ => false)
-    tx.guard_rule("a drill's end is recorded for good", is_recorded and history_is_fixed)
-
-    newly_watched = monitors.total_change(before.monitors, it => it.monitor.server_count())
-    can_keep_up = newly_watched <= 0 or after.watched_servers() <= max_watched
-    tx.guard_rule("the drills watch no more servers than we can keep up with", can_keep_up)
-
+    // These have to stand here, and not in a helper, to be proved of each route and job.
     if not tx.skips_proof {
+      // Approval, protected dates, hours, one drill for each task, and the freeze.
       proved require if before.drills_are_approved() { after.drills_are_approved() }
       proved require if before.drills_avoid_protected_dates() {
         after.drills_avoid_protected_dates()
