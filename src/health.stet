@@ -1,7 +1,7 @@
 // What the agents have lately said about their servers and the tasks on them.
 import ./catalog { ServerId, Tolerance }
 import ./names { Name }
-import ./success { Tally }
+import ./success { Tally, baseline_window }
 
 // Agents report every 5 seconds. After this long, a report is missing.
 pub const silence_limit = 15s
@@ -9,7 +9,6 @@ pub const silence_limit = 15s
 // How far a report's own time may be from this service's clock.
 const clock_margin = 10s
 
-const baseline_window = 5m
 const recent_window = 30s
 const bucket_length = 10s
 

@@ -2,12 +2,12 @@
 //
 // An agent never gets a whole drill, only a short lease that it has to keep renewing. So the fault
 // stops even if the agent can't reach this service.
-import ./catalog { ServerId, Tolerance }
-import ./drill { Comparison, Ending, Verdict }
+import ./catalog { ServerId }
+import ./drill { Comparison, Ending }
 import ./health { Report, silence_limit }
 import ./names { Name }
-import ./recent { Recent }
-import ./success { Tally, is_sum }
+import ./success { Tally }
+import ./watch { Baseline, Span, Watch }
 
 const max_lease = 10s
 
@@ -18,124 +18,6 @@ const transit_time = 1s
 // This is less than `silence_limit` by one round of reports. If a whole component goes dark, the
 // server that ends the drill may have last reported that long before the one that counts attempts.
 const doubt_after = 10s
-
-// How a task stood as its drill began. `heard_at` is when an attempt was last reported.
-pub data Baseline { before: Tally, tolerance: Tolerance, heard_at: Moment }
-
-pub type Watch {
-  pub readonly baseline: Baseline,
-  pub readonly heard_at: Moment,
-  during: Tally = Tally {},       // measured or reported by the drill's end
-  under_fault: Tally = Tally {},  // the part of `during` that can't be from before the drill
-  certain: Tally = Tally {},      // the part of that which can't be from after it, by any clock
-  closing: Tally = Tally {},      // measured after the drill, but partly from its last seconds
-
-  // Failures are also judged over the last 15 seconds, or a good start would hide a late collapse.
-  // Successes from after the drill mustn't hide one either, so the second has only `during`'s.
-  recent: Recent = Recent {},
-  recent_during: Recent = Recent {},
-
-  // This is kept, since every report and poll asks it of each task.
-  pub readonly suffers: Bool = false,
-}
-  claim @suffers == @has_too_many_failures()
-
-pub fn Watch.new(baseline: Baseline) -> Watch { Watch { baseline, heard_at: baseline.heard_at } }
-
-// Which time a report's attempts are from, compared with the drill's. A `late` one was measured in
-// the drill, but arrived after it.
-pub type Span = across_start | inside | late | across_end | past_end
-
-fn Watch.add(edit self, tally: Tally, now: Moment, span: Span) {
-  claim @has_counted(old self, tally, now, span)
-
-  if tally.attempts() == 0 { return }
-
-  @heard_at = now
-  @recent.add(tally, now)
-
-  // A report that reaches outside the drill can still fail it, but can't make it pass.
-  if span is :across_start | :inside | :late {
-    @during = @during.plus(tally)
-    @recent_during.add(tally, now)
-  }
-
-  if span is :inside | :late { @under_fault = @under_fault.plus(tally) }
-  if span is :inside { @certain = @certain.plus(tally) }
-  if span is :across_end { @closing = @closing.plus(tally) }
-
-  Baseline { before, tolerance, heard_at: _ } = @baseline
-  @suffers = success.suffers(before, @during, tolerance)
-    or success.suffers(before, @during.plus(@closing), tolerance)
-    or success.suffers(before, @recent.total(), tolerance)
-    or success.suffers(before, @recent_during.total(), tolerance)
-}
-
-// This is the `earlier` watch with the attempts added, once each. A report of none changes nothing.
-pub spec fn Watch.has_counted(self, earlier: Watch, tally: Tally, now: Moment, span: Span) -> Bool {
-  if tally.succeeded == 0 and tally.failed == 0 { return self == earlier }
-
-  is_during = span is :across_start | :inside | :late
-  @baseline == earlier.baseline
-    and @heard_at == now
-    and is_sum(@during, earlier.during, if is_during { tally } else { Tally {} })
-    and is_sum(@closing, earlier.closing, if span is :across_end { tally } else { Tally {} })
-    and is_sum(
-      @under_fault,
-      earlier.under_fault,
-      if span is :inside | :late { tally } else { Tally {} },
-    )
-    and is_sum(@certain, earlier.certain, if span is :inside { tally } else { Tally {} })
-    and @recent.has_counted(earlier.recent, tally, now)
-    and if is_during {
-      @recent_during.has_counted(earlier.recent_during, tally, now)
-    } else {
-      @recent_during == earlier.recent_during
-    }
-}
-
-// The counts that are judged: the whole drill and its last 15 seconds, each with and without the
-// reports that reach past its end.
-spec fn Watch.is_judged_on(self, tally: Tally) -> Bool {
-  tally == @during
-    or is_sum(tally, @during, @closing)
-    or tally == @recent.total()
-    or tally == @recent_during.total()
-}
-
-spec fn Watch.has_too_many_failures(self) -> Bool {
-  opaque
-  any tally: Tally {
-    @is_judged_on(tally) and success.suffers(@baseline.before, tally, @baseline.tolerance)
-  }
-}
-
-// In a drill this long, the task had enough attempts under the fault, and fared about as well as
-// before.
-pub spec fn Watch.has_held_up(self, length: Duration) -> Bool {
-  @certain.attempts() >= 20
-    and @certain.attempts() * 1_200 >= @baseline.before.attempts() * length.seconds()
-    and success.holds_up(@baseline.before, @during, @baseline.tolerance)
-    and success.holds_up(@baseline.before, @under_fault, @baseline.tolerance)
-    and every whole: Tally {
-      if is_sum(whole, @during, @closing) or is_sum(whole, @under_fault, @closing) {
-        success.holds_up(@baseline.before, whole, @baseline.tolerance)
-      }
-    }
-}
-
-fn Watch.verdict(self, ending: Ending?, length: Duration) -> Verdict {
-  claim if result is :held_up { ending == :completed and @has_held_up(length) }
-
-  if @suffers { return :suffered }
-  Baseline { before, tolerance, heard_at: _ } = @baseline
-  holds_up = success.is_enough(before, @certain, length)
-    and success.holds_up(before, @during, tolerance)
-    and success.holds_up(before, @under_fault, tolerance)
-    and success.holds_up(before, @during.plus(@closing), tolerance)
-    and success.holds_up(before, @under_fault.plus(@closing), tolerance)
-  if ending == :completed and holds_up { :held_up } else { :inconclusive }
-}
 
 // Where each server and task is in a Monitor's lists.
 data Roster { servers: Map<ServerId, Size>, tasks: Map<Name, Size> }
@@ -423,7 +305,7 @@ pub fn Monitor.hear(edit self, report: Report, now: Moment) {
   claim if (old self).ending(now) is none and report.measured_at <= @ends_at {
     every task: Name {
       if (old self).watch(task) is some(was) and @watch(task) is some(watch) {
-        is_sum(watch.during, was.during, report.tasks.get(task) else Tally {})
+        watch.has_gained_during(was, report.tasks.get(task) else Tally {})
       }
     }
   }
@@ -582,12 +464,11 @@ pub fn Monitor.comparisons(self, ending: Ending?) -> List<Comparison> {
 
   @roster.tasks.map((task, at) => {
     watch = @watches[at]
-    Watch { baseline, during, recent, .. } = watch
     Comparison {
       task,
-      before: baseline.before,
-      during,
-      latest: recent.total(),
+      before: watch.baseline.before,
+      during: watch.during(),
+      latest: watch.latest(),
       verdict: watch.verdict(ending, @ends_at - @started_at),
     }
   })

@@ -1,3 +1,5 @@
+import ./drill { Verdict }
+
 const start = Moment.from_seconds(1_800_000_000)
 const good = Tally { succeeded: 100 }
 

@@ -3,9 +3,9 @@ import ./calendar
 import ./catalog { Approval, Fault, ServerId, Task }
 import ./coverage
 import ./health
-import ./monitor { Baseline }
 import ./names { Name }
 import ./state { State, is_distinct, max_watched }
+import ./watch { Baseline }
 
 // A drill that proves nothing mustn't keep the others waiting by running again and again.
 const repeat_after = 1h

@@ -1,6 +1,12 @@
 // Compares how often citizens finish a task before a drill and during it.
 import ./catalog { Tolerance }
 
+// A task's baseline is its attempts in this long before a drill.
+pub const baseline_window = 5m
+
+// To prove a task, its attempts may come this many times more slowly than in its baseline.
+const max_slowdown = 4
+
 // Fewer attempts than this say too little about a task.
 const min_attempts = 20
 
@@ -116,8 +122,11 @@ pub fn holds_up(before: Tally, during: Tally, tolerance: Tolerance) -> Bool {
 }
 
 // Whether these attempts are enough to prove a task, in a drill this long. Counts can't show why
-// traffic fell, so they have to keep up a quarter of a five-minute baseline's pace.
+// traffic fell, so they have to keep up with the pace of a whole `baseline_window`, within
+// `max_slowdown`.
 pub fn is_enough(before: Tally, during: Tally, length: Duration) -> Bool {
+  slowest_window = baseline_window * max_slowdown
   during.attempts() >= min_attempts
-    and i128(during.attempts()) * (4 * 5 * 60) >= i128(before.attempts()) * length.seconds()
+    and i128(during.attempts()) * slowest_window.seconds()
+      >= i128(before.attempts()) * length.seconds()
 }
