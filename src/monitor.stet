@@ -19,6 +19,13 @@ const transit_time = 1s
 // server that ends the drill may have last reported that long before the one that counts attempts.
 const doubt_after = 10s
 
+// What can end a drill at once, whatever its counts.
+pub table Cause    | ending: Ending {
+  person           | :stopped
+  unhealthy_server | :server_unhealthy
+  freeze           | :frozen
+}
+
 // Where each server and task is in a Monitor's lists.
 data Roster { servers: Map<ServerId, Size>, tasks: Map<Name, Size> }
 
@@ -42,9 +49,7 @@ pub type Monitor {
   roster: Frozen<Roster>,
   servers_heard_at: List<Moment>,
   watches: Frozen<List<Watch>>,
-  has_unhealthy_server: Bool = false,
-  is_stopped: Bool = false,
-  is_frozen: Bool = false,
+  stopped_by: Cause? = none,
   pub readonly has_lapsed: Bool = false,  // For some of the drill, the fault wasn't applied.
 }
   claim has_own_places(@roster.servers, @servers_heard_at.size)
@@ -98,9 +103,7 @@ pub spec fn Monitor.has_proven(self, task: Name) -> Bool {
   opaque
   not @has_lapsed
     and @leased_until >= @ends_at
-    and not @has_unhealthy_server
-    and not @is_stopped
-    and not @is_frozen
+    and @stopped_by is none
     and (every server: ServerId {
       if @heard_from(server) is some(heard_at) { heard_at > @ends_at }
     })
@@ -191,9 +194,7 @@ fn Monitor.is_whole(self) -> Bool { not @has_lapsed and @leased_until >= @ends_a
 // seconds.
 pub fn Monitor.ending(self, now: Moment) -> Ending? {
   claim if result == :completed {
-    not @has_unhealthy_server
-      and not @is_stopped
-      and not @is_frozen
+    @stopped_by is none
       and not @has_lapsed
       and @leased_until >= @ends_at
       and @servers_heard_at.all(heard_at => heard_at > @ends_at)
@@ -210,9 +211,7 @@ pub fn Monitor.ending(self, now: Moment) -> Ending? {
   }
 
   if @watches.any(watch => watch.suffers) { return :task_suffered }
-  if @has_unhealthy_server { return :server_unhealthy }
-  if @is_stopped { return :stopped }
-  if @is_frozen { return :frozen }
+  if @stopped_by is some(cause) { return cause.ending }
 
   heard_at = @all_heard_at()
   if heard_at > @ends_at {
@@ -322,20 +321,39 @@ pub fn Monitor.hear(edit self, report: Report, now: Moment) {
   if @ending(now) is not none { return }
 
   @updated_at = now
-  if not report.is_healthy { @has_unhealthy_server = true }
+  if not report.is_healthy { @stopped_by = :unhealthy_server }
+  if @shows_lapse(report, now) { @has_lapsed = true }
+  @note_server(report, now)
+  @count_attempts(report, now)
+}
 
-  // The target has to say that it's applying the fault, or a drill that never happened could pass.
-  is_confirmed = report.server != @target or report.drill == @drill_id or now > @ends_at
-  is_midway = @started_at + transit_time <= now <= @ends_at - transit_time
-  if is_midway and not is_confirmed { @has_lapsed = true }
+// The target has to say that it's applying the fault, or a drill that never happened could pass.
+fn Monitor.is_denied_by(self, report: Report, now: Moment) -> Bool {
+  report.server == @target and report.drill != @drill_id and now <= @ends_at
+}
 
-  // Its 15 seconds to say so run from the start.
-  var heard_at = if is_confirmed { now } else { @started_at }
+fn Monitor.shows_lapse(self, report: Report, now: Moment) -> Bool {
+  @is_denied_by(report, now) and @started_at + transit_time <= now <= @ends_at - transit_time
+}
+
+// Puts off the time by which the report's server has to report again.
+fn Monitor.note_server(edit self, report: Report, now: Moment) {
+  // The target's 15 seconds to confirm the fault run from the start.
+  var heard_at = if @is_denied_by(report, now) { @started_at } else { now }
 
   // However late it comes, a report that was made in the drill leaves its last seconds untold.
   if report.measured_at <= @ends_at { heard_at = min(heard_at, @ends_at) }
   if @roster.servers.get(report.server) is some(at) {
     @servers_heard_at[at] = max(@servers_heard_at[at], heard_at)
+  }
+}
+
+fn Monitor.count_attempts(edit self, report: Report, now: Moment) {
+  claim identical(self, Monitor { ..old self, watches: @watches })
+  claim @watches.size == (old self).watches.size
+  claim every task, place in @roster.tasks {
+    tally = report.tasks.get(task) else Tally {}
+    @watches[place].has_counted((old self).watches[place], tally, now, @span_of(report, now))
   }
 
   if report.tasks.is_empty() { return }
@@ -369,13 +387,6 @@ fn Monitor.span_of(self, report: Report, now: Moment) -> Span {
   if now <= @ends_at { :inside } else { :late }
 }
 
-// What can end a drill without adding to its reports.
-pub table Cause    | ending: Ending {
-  person           | :stopped
-  unhealthy_server | :server_unhealthy
-  freeze           | :frozen
-}
-
 // A drill that's already over keeps its own ending.
 pub fn Monitor.stop(edit self, cause: Cause, now: Moment) {
   claim @ending(now) == ((old self).ending(now) else cause.ending)
@@ -387,17 +398,13 @@ pub fn Monitor.stop(edit self, cause: Cause, now: Moment) {
 
   if @ending(now) is not none { return }
   @updated_at = now
-  match cause {
-    :person => @is_stopped = true
-    :unhealthy_server => @has_unhealthy_server = true
-    :freeze => @is_frozen = true
-  }
+  @stopped_by = cause
 }
 
 // How much longer the agent may apply the fault without asking again.
 fn Monitor.lease(self, now: Moment) -> Duration? {
   claim if result is some(lease) { 0s < lease <= 10s and now + lease <= @ends_at }
-  claim if @has_unhealthy_server or @watches.any(watch => watch.suffers) { result is none }
+  claim if @stopped_by is not none or @watches.any(watch => watch.suffers) { result is none }
 
   // Silence stops the fault within 15 seconds, even if no later poll is answered.
   claim if result is some(lease) {
