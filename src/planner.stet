@@ -2,9 +2,9 @@
 import ./calendar
 import ./catalog { Approval, Fault, ServerId, Task }
 import ./coverage
-import ./health
 import ./names { Name }
-import ./state { State, is_distinct, max_watched }
+import ./roll_call { UnhealthyServer }
+import ./state { State, max_watched }
 import ./watch { Baseline }
 
 // A drill that proves nothing mustn't keep the others waiting by running again and again.
@@ -128,18 +128,20 @@ pub fn plan(state: State, component: Name, fault: Fault, now: Moment) -> Plan {
   if components.any(name => state.is_resting(name, now)) { fail Obstacle.task_resting }
   if state.has_resting_task(component, now) { fail Obstacle.task_resting }
 
-  Heard { healthy: servers, has_stale, has_fault } = reporting_servers(state, components, now)
-  if not can_spare_one(state, component, servers) { fail Obstacle.no_spare_capacity }
+  // A drill mustn't add to real trouble.
+  roll = roll_call.check_health_and_faults(state, components, now) catch UnhealthyServer {} {
+    fail Obstacle.server_unhealthy
+  }
+
+  if not can_spare_one(state, component, roll.healthy) { fail Obstacle.no_spare_capacity }
 
   baselines = baselines_of(state, tasks, now)
 
-  // These come last, since any other obstacle is shown before them. Counting the agents is slow on
-  // a large portal, and is only needed while one of them has yet to report.
-  if has_stale or (has_unheard_agent(state) and has_silent_server(state, components, servers)) {
-    fail Obstacle.server_silent
-  }
+  // These come last, since any other obstacle is shown before them.
+  if roll.has_silent_server(state, components) { fail Obstacle.server_silent }
+  if roll.has_fault { fail Obstacle.fault_not_undone }
 
-  if has_fault { fail Obstacle.fault_not_undone }
+  servers = take roll.healthy
   if state.watched_servers() + servers.size > max_watched_at_start { fail Obstacle.service_busy }
 
   Plan { component, fault, approval, ends_at, score: untested, baselines, components, servers }
@@ -174,180 +176,6 @@ fn components_behind(tasks: [(Name, Task)]) -> Set<Name> {
   }
 
   components
-}
-
-// Of the servers that have reported at all, those that are healthy, and whether any has gone
-// silent, or is under a fault. An agent's `healthy` leaves its fault out.
-data Heard { healthy: List<ServerId>, has_stale: Bool, has_fault: Bool }
-
-spec fn is_under_fault(state: State, server: ServerId) -> Bool {
-  state.pulses.row(server) is some(pulse) and pulse.drill is not none
-}
-
-spec fn is_stale(state: State, server: ServerId, now: Moment) -> Bool {
-  state.pulses.row(server) is not none and state.said_healthy(server, now) is none
-}
-
-// Fails if one of them is unhealthy, since a drill mustn't add to real trouble.
-fn reporting_servers(state: State, components: Set<Name>, now: Moment) -> Heard {
-  claim if succeeds { is_distinct(result.healthy) } else { fails :server_unhealthy }
-  claim if succeeds {
-    every server: ServerId {
-      result.healthy.has(server)
-          == (components.has(server.0) and state.said_healthy(server, now) == true)
-        and not (components.has(server.0) and state.said_healthy(server, now) == false)
-    }
-  }
-
-  claim if succeeds {
-    result.has_stale
-      == any server: ServerId { components.has(server.0) and is_stale(state, server, now) }
-  }
-
-  claim if succeeds {
-    result.has_fault
-      == any server: ServerId { components.has(server.0) and is_under_fault(state, server) }
-  }
-
-  var servers = List<ServerId>(), has_stale = false, has_fault = false
-  for component in components {
-    invariant has_fault == any server: ServerId {
-      components.has(server.0) and not _rest.has(server.0) and is_under_fault(state, server)
-    }
-
-    invariant has_stale == any server: ServerId {
-      components.has(server.0) and not _rest.has(server.0) and is_stale(state, server, now)
-    }
-
-    invariant every server: ServerId {
-      servers.has(server)
-        == (components.has(server.0)
-          and not _rest.has(server.0)
-          and state.said_healthy(server, now) == true)
-    }
-
-    heard = reporting_in(state, component, now)
-    if heard.has_stale { has_stale = true }
-    if heard.has_fault { has_fault = true }
-    servers.append(heard.healthy)
-  }
-
-  Heard { healthy: servers, has_stale, has_fault }
-}
-
-fn reporting_in(state: State, component: Name, now: Moment) -> Heard {
-  claim if succeeds { is_distinct(result.healthy) } else { fails :server_unhealthy }
-  claim if succeeds {
-    every server: ServerId {
-      result.healthy.has(server)
-          == (server.0 == component and state.said_healthy(server, now) == true)
-        and not (server.0 == component and state.said_healthy(server, now) == false)
-    }
-  }
-
-  claim if succeeds {
-    result.has_stale
-      == any server: ServerId { server.0 == component and is_stale(state, server, now) }
-  }
-
-  claim if succeeds {
-    result.has_fault
-      == any server: ServerId { server.0 == component and is_under_fault(state, server) }
-  }
-
-  pulses = state.pulses.all().under(component).to_list()
-  var servers = List<ServerId>(), has_stale = false, has_fault = false
-  for done, (server, pulse) in pulses {
-    invariant every found in servers {
-      any i in 0..done { pulses[i].0 == found }
-    }
-
-    invariant every found in servers {
-      found.0 == component and state.said_healthy(found, now) == true
-    }
-
-    invariant every i in 0..done {
-      state.said_healthy(pulses[i].0, now) is none or servers.has(pulses[i].0)
-    }
-
-    invariant has_stale == any i in 0..done { is_stale(state, pulses[i].0, now) }
-    invariant has_fault == any i in 0..done { is_under_fault(state, pulses[i].0) }
-
-    prove state.pulses.row(server) == pulse
-    prove (health.condition(pulse, now) is :silent) == (state.said_healthy(server, now) is none)
-    if pulse.drill is not none { has_fault = true }
-    match health.condition(pulse, now) {
-      :healthy => servers.push(server)
-      :unhealthy => fail Obstacle.server_unhealthy
-      :silent => has_stale = true
-    }
-  }
-
-  Heard { healthy: servers, has_stale, has_fault }
-}
-
-// Whether any agent of the portal hasn't reported since it was enrolled, or since a restart.
-fn has_unheard_agent(state: State) -> Bool {
-  claim if state.pulses_have_agents() and not result {
-    every server: ServerId {
-      state.agents.row(server) is none or state.pulses.row(server) is not none
-    }
-  } by {
-    pigeonhole(state.pulses.contents().keys(), server => server, state.agents.contents().keys())
-  }
-
-  state.agents.size() > state.pulses.size()
-}
-
-// A crashed server can't say that it's unhealthy, so every agent has to be among the `healthy`.
-// They're only counted, since looking each one up would double a large portal's time to plan.
-fn has_silent_server(state: State, components: Set<Name>, healthy: [ServerId]) -> Bool {
-  spec are_enrolled = is_distinct(healthy)
-    and every server in healthy { state.is_enrolled_in(components, server) }
-  claim if are_enrolled {
-    result == any server: ServerId {
-      state.is_enrolled_in(components, server) and not healthy.has(server)
-    }
-  }
-
-  var agent_count = 0
-  spec var enrolled: [ServerId] = []
-  for name in components {
-    invariant min(agent_count, 1 << 50) == min(enrolled.size, 1 << 50) and is_distinct(enrolled)
-    invariant every server: ServerId {
-      enrolled.has(server) == (state.is_enrolled_in(components, server) and not _rest.has(server.0))
-    }
-
-    agent_count += count_agents(state, name)
-    spec enrolled += enrolled_in(state, name)
-  }
-
-  prove if are_enrolled and agent_count <= healthy.size {
-    every server in enrolled { healthy.has(server) }
-  } by {
-    pigeonhole(healthy, server => server, enrolled)
-  }
-
-  prove if (every server in enrolled { healthy.has(server) }) { agent_count <= healthy.size } by {
-    pigeonhole(enrolled, server => server, healthy)
-  }
-
-  agent_count > healthy.size
-}
-
-fn count_agents(state: State, component: Name) -> Int {
-  claim result == min(enrolled_in(state, component).size, 1 << 50)  // where the store's counts stop
-
-  state.agents.all().under(component).count()
-}
-
-spec fn enrolled_in(state: State, component: Name) -> [ServerId] {
-  claim is_distinct(result)
-  claim every server: ServerId {
-    result.has(server) == (server.0 == component and state.agents.row(server) is not none)
-  }
-
-  state.agents.contents().filter((server, _) => server.0 == component).keys()
 }
 
 // A server that's silent, or has no agent, may be down, so it uses up spare capacity too.
