@@ -9,9 +9,9 @@ import ./access
 import ./catalog { Fault, ServerId }
 import ./health { Pulse, Report, Traffic }
 import ./names { Name }
+import ./refusals { Refusals, Refused }
 import ./running
 import ./state { State, database, drills_start_safely, results_are_earned }
-import ./stops { Unsaved, UnsavedStops }
 import ./success { Tally }
 
 pub fn add_routes(edit router: http.Router<Text>) {
@@ -47,7 +47,7 @@ data Receipt is Json { is_repeat: Bool = false, ignored_tasks: List<Name> = [] }
 fn report(caller: SignedIn<Text>, form: ReportForm) -> Receipt {
   claim before take_report(_, _, taken, _) { identical(taken, form) }
 
-  unsaved = UnsavedStops.all()
+  refused = Refusals.all()
   receipt = database.change(caller, (state, tx) => {
     claim if succeeds { take_report returned _ }
     claim if fails { take_report never called }  // since failing would undo what it did
@@ -58,8 +58,7 @@ fn report(caller: SignedIn<Text>, form: ReportForm) -> Receipt {
     }
 
     server = access.server(state, tx.user_id)
-    running.hear_stops(edit state, unsaved.stops, tx.now)
-    if unsaved.freeze is not none { running.hear_freeze(edit state, server.0, tx.now) }
+    refused.apply_to_report(edit state, server.0, tx.now)
     take_report(edit state, server, form, tx.now)
   }) catch failure {
     if failure.status >= 500 and not form.healthy { stop_without_store(caller) }
@@ -80,7 +79,7 @@ fn stop_without_store(caller: SignedIn<Text>) {
   (component, _) = access.server(state, caller.id)
   for name in running.drills_near(state, component) {
     drill = state.open_drills.get(name) else panic("a monitor's drill is open")
-    UnsavedStops.add(name, drill.id, :unhealthy_server)
+    Refusals.hold_stop(name, drill.id, :unhealthy_server)
   }
 }
 
@@ -192,7 +191,7 @@ PollReply is Json { writes_null = true }
 
 // A stored reply would give out a lease for a drill that has ended, so every poll is answered anew.
 fn poll(caller: SignedIn<Text>, request: Request) -> Response {
-  unsaved = UnsavedStops.all()
+  refused = Refusals.all()
   database.write(request, rules.caller(caller).ignore_idempotency_key(), (state, tx) => {
     claim if succeeds {
       last take_poll returned reply and identical(result, http.json_of(200, reply))
@@ -204,9 +203,9 @@ fn poll(caller: SignedIn<Text>, request: Request) -> Response {
 
     server = access.server(state, tx.user_id)
     is_clock_set_back = is_time_paused(tx.now) or has_lost_time(state, server.0)
-    http.json_of(200, take_poll(edit state, edit tx, server, unsaved, is_clock_set_back))
+    http.json_of(200, take_poll(edit state, edit tx, server, refused, is_clock_set_back))
   }) catch failure {
-    if failure.status < 500 or unsaved.freeze is none { fail failure }
+    if failure.status < 500 or refused.freeze is none { fail failure }
 
     // After an error, the agent would keep its fault on until its lease ran out.
     http.json_of(200, PollReply { drill: none })
@@ -217,7 +216,7 @@ fn take_poll(
   edit state: State,
   edit tx: Tx,
   server: ServerId,
-  unsaved: Unsaved,
+  refused: Refused,
   is_clock_set_back: Bool,
 ) -> PollReply {
   claim if result.drill is some(order) and (old state).monitors_match_drills() {
@@ -230,7 +229,7 @@ fn take_poll(
   claim if is_clock_set_back { result.drill is none }
 
   // In a freeze, whether it's saved or not, there's no lease and no drill starts.
-  claim if unsaved.freeze is not none
+  claim if refused.freeze is not none
       or (state.freeze is not none and (old state).drills_obey_freeze()) {
     result.drill is none and state.open_drills.row(server.0) is none
   }
@@ -239,15 +238,12 @@ fn take_poll(
   claim if (old state).open_drills.row(server.0) is some(drill) {
     was = (old state).monitors.row(server.0)
     is_going = was is some(watched) and watched.monitor.ending(tx.now) is none
-    if unsaved.stops.any(stop => stop.drill_id == drill.id) or not is_going { result.drill is none }
+    if refused.has_stopped(drill.id) or not is_going { result.drill is none }
   }
 
-  if unsaved.freeze is some(freeze) {
-    running.freeze_drill(edit state, edit tx, server.0, unsaved.stops, freeze.since)
-    return PollReply { drill: none }
-  }
+  refused.apply_to_poll(edit state, edit tx, server.0)
+  if refused.freeze is not none { return PollReply { drill: none } }
 
-  running.hear_stops(edit state, unsaved.stops, tx.now)
   if is_clock_set_back {
     running.end(edit state, edit tx, server.0, :interrupted)
   } else if state.open_drills.has(server.0) {

@@ -8,9 +8,9 @@ import ./catalog { Approval, DrillSeconds, Fault }
 import ./names { Name }
 import ./next_opening
 import ./planner { Obstacle }
+import ./refusals { Refusals }
 import ./running
 import ./state { State, database, read_with_time }
-import ./stops { UnsavedStops }
 
 pub fn add_routes(edit router: http.Router<Text>) {
   router.read("GET /components/:name/approvals", list)
@@ -69,7 +69,7 @@ fn withdraw(caller: SignedIn<Text>, request: Request, name: Name, fault: Fault) 
     state = database.state()
     _ = access.own_component(state, caller.id, name)
     if state.open_drills.get(name) is some(drill) and drill.fault == fault {
-      UnsavedStops.add(name, drill.id, :person)
+      Refusals.hold_stop(name, drill.id, :person)
     }
 
     fail failure
@@ -88,12 +88,12 @@ data FaultReadiness is Json {
 data Readiness is Json { faults: List<FaultReadiness> }
 
 fn readiness(_: SignedIn<Text>, request: Request, name: Name) -> Readiness {
-  has_unsaved_freeze = UnsavedStops.all().freeze is not none
+  has_refused_freeze = Refusals.all().freeze is not none
   read_with_time(request, (state, now) => {
     _ = error.found(state.components.get(name))
     faults = Fault.all.map(fault => {
       score = planner.score(state, name, fault, now)
-      found: Obstacle? = if has_unsaved_freeze {
+      found: Obstacle? = if has_refused_freeze {
         :frozen
       } else {
         obstacle(state, name, fault, now)

@@ -7,9 +7,9 @@ import ./access
 import ./catalog { Fault }
 import ./drill { Comparison, Drill, Ending, Outcome }
 import ./names { Name }
+import ./refusals { Refusals }
 import ./running
 import ./state { State, database }
-import ./stops { UnsavedStops }
 
 pub fn add_routes(edit router: http.Router<Text>) {
   router.read("GET /drills", list_open)
@@ -85,7 +85,7 @@ fn stop(caller: SignedIn<Text>, request: Request, id: Str) -> Response {
     state = database.state()
     (component, _) = state.open_drills.find(it => it.id, id) else fail failure
     access.check_may_stop(state, caller.id, caller.role, component)
-    UnsavedStops.add(component, id, :person)
+    Refusals.hold_stop(component, id, :person)
     http.empty(202)
   }
 }

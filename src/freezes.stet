@@ -3,9 +3,9 @@ import json { Json }
 import server/http { Request, Response, SignedIn, Staff }
 import server/verbs { Verbs }
 import ./catalog { Freeze, FreezeReason }
+import ./refusals { Refusals }
 import ./running
 import ./state { database }
-import ./stops { UnsavedStops }
 
 pub fn add_routes(edit router: http.Router<Text>) {
   router.read("GET /freeze", show)
@@ -20,40 +20,37 @@ fn view(freeze: Freeze?) -> FreezeView {
 }
 
 fn show(_: SignedIn<Text>) -> FreezeView {
-  view(UnsavedStops.all().freeze else database.state().freeze)
+  view(Refusals.all().freeze else database.state().freeze)
 }
 
 data FreezeForm is Json { reason: FreezeReason }
 
 fn save(operator: Staff<Text>, request: Request, form: FreezeForm) -> Response {
-  unsaved = UnsavedStops.all()
+  refused = Refusals.all()
   response = database.write(request, operator, (state, tx) => {
     tx.allow_when_full()
-    earlier = unsaved.freeze else state.freeze
-    freeze = Freeze { reason: form.reason, since: earlier?.since else tx.now }
-    running.freeze_drills(edit state, edit tx, unsaved.stops, freeze.since)
-    state.freeze = freeze
-    http.json_of(200, view(freeze))
+    refused.save_freeze(edit state, edit tx, form.reason)
+    http.json_of(200, view(state.freeze))
   }) catch failure {
     if failure.status < 500 { fail failure }
 
     // The freeze has to hold even if the disk takes no writes.
-    UnsavedStops.hold_freeze(form.reason, database.state().freeze?.since else Clock.now())
+    Refusals.hold_freeze(form.reason, database.state().freeze?.since else Clock.now())
     fail failure
   }
 
-  if not response.is_repeat { UnsavedStops.drop_freeze(unsaved.freeze) }
+  if not response.is_repeat { Refusals.drop_freeze(refused.freeze) }
   response
 }
 
 fn lift(operator: Staff<Text>, request: Request) -> Response {
-  unsaved = UnsavedStops.all()
+  refused = Refusals.all()
   response = running.write(request, operator, (state, tx) => {
     tx.allow_when_full()
     state.freeze = none
     http.empty(204)
   })
 
-  if not response.is_repeat { UnsavedStops.drop_freeze(unsaved.freeze) }
+  if not response.is_repeat { Refusals.drop_freeze(refused.freeze) }
   response
 }

@@ -9,7 +9,6 @@ import ./hours { Hours, Windows }
 import ./names { Name }
 import ./running
 import ./state { database }
-import ./stops { UnsavedStops }
 
 pub fn add_routes(edit router: http.Router<Text>) {
   router.read("GET /components/:name/hours", show_for_component)
@@ -48,10 +47,8 @@ fn save_for_component(
   form: HoursForm,
 ) -> Response {
   hours = form.hours()
-  stopped = UnsavedStops.all().stops
-  running.write(request, caller, (state, tx) => {
+  running.write_hours(request, caller, (state, tx) => {
     _ = access.own_component(state, tx.user_id, name)
-    running.hear_stops(edit state, stopped, tx.now)
     running.end_drills_outside(edit state, edit tx, [name], hours)
     state.component_hours.put(name, hours)
     http.json_of(200, view(hours))
@@ -80,10 +77,8 @@ fn save_for_task(
   form: HoursForm,
 ) -> Response {
   hours = form.hours()
-  stopped = UnsavedStops.all().stops
-  running.write(request, caller, (state, tx) => {
+  running.write_hours(request, caller, (state, tx) => {
     task = access.own_task(state, tx.user_id, name)
-    running.hear_stops(edit state, stopped, tx.now)
     running.end_drills_outside(edit state, edit tx, task.components, hours)
     state.task_hours.put(name, hours)
     http.json_of(200, view(hours))

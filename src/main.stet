@@ -4,9 +4,9 @@
 //   servers that are silent or under a fault: planner.stet, with calendar.stet and hours.stet.
 // - Expiry, bad or missing reports, and counting each attempt once, on its own side of a drill's
 //   end: monitor.stet and recent.stet, through the routes in agent_calls.stet. While the disk is
-//   failing, stops.stet keeps bad news.
-// - The freeze: freezes.stet ends every drill, and planner.stet starts none. stops.stet keeps one
-//   that the disk refused, and running.stet ends its drills as they stood when it began.
+//   failing, refusals.stet keeps bad news.
+// - The freeze: freezes.stet ends every drill, and planner.stet starts none. refusals.stet keeps
+//   one that the disk refused, and ends its drills as they stood when it began.
 // - What a removed person loses: `sign_in` and access.stet refuse their keys, and agents.stet
 //   silences their servers.
 // - The margin for chance, which is never under 2 and excuses no collapse: success.stet.
@@ -35,8 +35,8 @@ import ./coverage_map
 import ./drills
 import ./freezes
 import ./hours_routes
+import ./refusals { Refusals, Refused }
 import ./running
-import ./stops { StopList, UnsavedStops }
 
 fn add_routes(edit router: http.Router<Text>) {
   accounts.add_routes(edit router)
@@ -70,7 +70,7 @@ fn main() {
 
   // Check the settings first, since opening the data may upgrade it, and that can't be undone.
   http_config.validate(host)
-  with saved_state.Store = database.open(), UnsavedStops = StopList() {
+  with saved_state.Store = database.open(), Refusals = Refused() {
     members.add_admin_from_env("OPERATOR_NAME", "OPERATOR_PASSWORD", database, operator_role)
     cores.each(config.core_count(port), _ => {
       http.serve(

@@ -13,8 +13,8 @@ import ./hours { Hours }
 import ./monitor { Monitor }
 import ./names { Name }
 import ./planner { Plan }
+import ./refusals { Refusals, Refused }
 import ./state { State, Watched, database, drills_start_safely, max_watched, results_are_earned }
-import ./stops { Stop, Unsaved, UnsavedStops }
 
 // Starts a drill on this server, if one may start and is worth running.
 pub fn try_start(edit state: State, edit tx: Tx, target: ServerId) {
@@ -167,42 +167,6 @@ pub fn watch_server(edit state: State, server: ServerId, now: Moment) {
   }
 }
 
-// Stops those of these drills that are still going. Like `hear`, this mustn't save anything.
-pub fn hear_stops(edit state: State, stopped: [Stop], now: Moment) {
-  claim if (old state).monitors_match_drills() { state.monitors_match_drills() }
-  claim monitors_continue(old state, state, now)
-  claim every name: Name {
-    if state.open_drills.row(name) is some(drill)
-        and stopped.any(stop => stop.drill_id == drill.id)
-        and state.monitors.row(name) is some(watched) {
-      watched.monitor.ending(now) is not none
-    }
-  }
-
-  claim every name: Name {
-    every task: Name {
-      if state.monitors.row(name) is some(watched) and watched.monitor.has_proven(task) {
-        (old state).monitors.row(name) is some(was) and was.monitor.has_proven(task)
-      }
-    }
-  }
-
-  for stop in stopped {
-    (component, _) = state.open_drills.find(it => it.id, stop.drill_id) else continue
-    _ = state.monitors.update(component, watched => watched.monitor.stop(stop.cause, now))
-  }
-}
-
-// Keeps the component's reports from reaching a drill that an unsaved freeze has ended. Like
-// `hear`, this mustn't save anything.
-pub fn hear_freeze(edit state: State, component: Name, now: Moment) {
-  claim monitors_continue(old state, state, now)
-
-  for near in drills_near(state, component) {
-    _ = state.monitors.update(near, watched => watched.monitor.stop(:freeze, now))
-  }
-}
-
 pub fn renew_lease(edit state: State, component: Name, now: Moment) -> Duration? {
   claim monitors_continue(old state, state, now)
 
@@ -219,46 +183,52 @@ pub fn record_endings() {
     database.change(rules.no_caller(), (state, tx) => end_if_over(edit state, edit tx, component))
   }
 
-  // A change can't ask about an unsaved freeze, so the job starts again when one comes or goes.
+  // A change can't ask what the disk refused, so the job starts again when a freeze comes or goes.
   while not is_canceled() {
-    unsaved = UnsavedStops.all()
-    cancel_when(() => end_when_due(unsaved), () => stops.wait_until_freeze_changes(unsaved.freeze))
+    refused = Refusals.all()
+    cancel_when(
+      () => end_when_due(refused),
+      () => refusals.wait_until_freeze_changes(refused.freeze),
+    )
   }
 }
 
-fn end_when_due(unsaved: Unsaved) {
+fn end_when_due(refused: Refused) {
   jobs.when_due(
     database,
     state => state.monitors.times(it => it.over_at),
-    (state, tx, name) => {
-      if unsaved.freeze is some(freeze) {
-        freeze_drill(edit state, edit tx, name, unsaved.stops, freeze.since)
-      } else {
-        end_if_over(edit state, edit tx, name)
-      }
-    },
+    (state, tx, name) => refused.apply_at_deadline(edit state, edit tx, name),
   )
 }
 
-// Use this for an edit that may end a drill. It first records those that an unsaved freeze has
-// ended, which would otherwise get a later ending, and might lose their approvals.
+// Use this in place of `database.write` for an edit that may end a drill. refusals.stet says why.
 pub inline fn write(
   request: Request,
   caller: any saved_state.Author,
   change: saved_state.Edit<State, Response>,
 ) -> Response {
-  unsaved = UnsavedStops.all()
+  refused = Refusals.all()
   database.write(request, caller, (state, tx) => {
-    if unsaved.freeze is some(freeze) {
-      freeze_drills(edit state, edit tx, unsaved.stops, freeze.since)
-    }
+    refused.apply_to_edit(edit state, edit tx)
+    change(edit state, edit tx)
+  })
+}
 
+// The same for an edit that sets hours.
+pub inline fn write_hours(
+  request: Request,
+  caller: any saved_state.Author,
+  change: saved_state.Edit<State, Response>,
+) -> Response {
+  refused = Refusals.all()
+  database.write(request, caller, (state, tx) => {
+    refused.apply_to_new_hours(edit state, edit tx)
     change(edit state, edit tx)
   })
 }
 
 // Monitors aren't saved, so an open drill without one has been through a restart.
-fn own_ending(state: State, component: Name, now: Moment) -> Ending? {
+pub fn own_ending(state: State, component: Name, now: Moment) -> Ending? {
   state.monitors.read(component, watched => watched.monitor.ending(now)) else some(:interrupted)
 }
 
@@ -302,50 +272,6 @@ pub fn end(edit state: State, edit tx: Tx, component: Name, reason: Ending) {
   outcome = Outcome { component, drill, ending, ended_at: tx.now, comparisons }
   add_to_map(edit state, outcome)
   state.history.insert(drill.id, outcome)
-}
-
-// Ends the component's drill as it stood when the portal was frozen. If it was over by then, or is
-// among those `stopped`, it keeps that ending.
-pub fn freeze_drill(
-  edit state: State,
-  edit tx: Tx,
-  component: Name,
-  stopped: [Stop],
-  since: Moment,
-) {
-  claim state.open_drills.row(component) is none
-  claim only_ends_drills(old state, state, tx.now)
-
-  // However late this is, a drill that was still going ends as frozen, at no cost.
-  claim if (old state).open_drills.row(component) is some(drill)
-      and own_ending(old state, component, since) is none
-      and not stopped.any(stop => stop.drill_id == drill.id) {
-    state.history.row(drill.id)?.ending == :frozen and costs_nothing(old state, state)
-  }
-
-  claim if (old state).open_drills.row(component) is some(drill)
-      and own_ending(old state, component, tx.now) == :task_suffered {
-    state.history.row(drill.id)?.ending == :task_suffered
-  }
-
-  drill = state.open_drills.get(component) else return
-  cause = stopped.first_where(stop => stop.drill_id == drill.id)?.cause else :freeze
-  _ = state.monitors.update(component, watched => watched.monitor.stop(cause, since))
-  end(edit state, edit tx, component, cause.ending)
-}
-
-pub fn freeze_drills(edit state: State, edit tx: Tx, stopped: [Stop], since: Moment) {
-  claim every name: Name { state.open_drills.row(name) is none }
-  claim only_ends_drills(old state, state, tx.now)
-
-  // This is for the edit that follows in `write`.
-  claim every later: State {
-    if results_are_earned(state, later, tx.now) { results_are_earned(old state, later, tx.now) }
-  }
-
-  for component in state.open_drills.all().keys() {
-    freeze_drill(edit state, edit tx, component, stopped, since)
-  }
 }
 
 // A drill was planned on the portal as it was, so an edit first calls one of the next seven.
@@ -490,7 +416,7 @@ pub spec fn only_ends_drills(before: State, after: State, now: Moment) -> Bool {
     and results_are_earned(before, after, now)
 }
 
-spec fn costs_nothing(before: State, after: State) -> Bool {
+pub spec fn costs_nothing(before: State, after: State) -> Bool {
   identical(after.approvals, before.approvals) and identical(after.coverage, before.coverage)
 }
 
