@@ -10,7 +10,9 @@ import ./catalog { Fault, ServerId }
 import ./health { Pulse, Report, Traffic }
 import ./names { Name }
 import ./refusals { Refusals, Refused }
+import ./relay
 import ./running
+import ./starting
 import ./state { State, database, drills_start_safely, results_are_earned }
 import ./success { Tally }
 
@@ -77,7 +79,7 @@ fn report(caller: SignedIn<Text>, form: ReportForm) -> Receipt {
 fn stop_without_store(caller: SignedIn<Text>) {
   state = database.state()
   (component, _) = access.server(state, caller.id)
-  for name in running.drills_near(state, component) {
+  for name in relay.drills_watching(state, component) {
     drill = state.open_drills.get(name) else panic("a monitor's drill is open")
     Refusals.hold_stop(name, drill.id, :unhealthy_server)
   }
@@ -104,7 +106,7 @@ fn take_report(edit state: State, server: ServerId, form: ReportForm, now: Momen
   }
 
   claim state.pulses.differs_only_at((old state).pulses, server)
-  claim running.monitors_continue(old state, state, now)
+  claim relay.monitors_continue(old state, state, now)
 
   // It reaches every drill that affects a task which depends on this server.
   claim if result?.is_repeat == false and (old state).monitors_match_drills() {
@@ -113,32 +115,32 @@ fn take_report(edit state: State, server: ServerId, form: ReportForm, now: Momen
         if state.tasks.row(name) is some(task)
             and task.components.has(server.0)
             and task.components.has(drilled) {
-          running.has_reached(old state, state, drilled, form.as_report(old state, server), now)
+          relay.has_reached(old state, state, drilled, form.as_report(old state, server), now)
         }
       }
     }
   }
 
   // Taken or not, word that the server is unhealthy ends the drills that watch it.
-  claim if not form.healthy { running.ends_drills_near(old state, state, server.0, now) }
+  claim if not form.healthy { relay.ends_drills_watching(old state, state, server.0, now) }
 
   // One that isn't taken adds to no count, and doesn't pass for word from its server.
   claim if result?.is_repeat != false {
     identical(state, State { ..old state, monitors: state.monitors })
-      and running.monitors_hear_nothing(old state, state)
+      and relay.monitors_hear_nothing(old state, state)
   }
 
   is_timely = health.is_timely(form.measured_at, now)
   is_repeat = state.pulses.get(server) is some(last) and last.supersedes(form.measured_at, now)
   if is_repeat or not is_timely {
     // A struggling server is just the one whose reports come late.
-    if not form.healthy { running.hear_unhealthy(edit state, server.0, now) }
+    if not form.healthy { relay.hear_unhealthy(edit state, server.0, now) }
     return if is_timely { Receipt { is_repeat } } else { none }
   }
 
   heard = form.as_report(state, server)
   record(edit state, heard, now)
-  running.hear(edit state, heard, now)
+  relay.hear(edit state, heard, now)
   Receipt { ignored_tasks: form.tasks.keys().filter(name => not heard.tasks.has(name)) }
 }
 
@@ -249,7 +251,7 @@ fn take_poll(
   } else if state.open_drills.has(server.0) {
     running.end_if_over(edit state, edit tx, server.0)
   } else {
-    running.try_start(edit state, edit tx, server)
+    starting.try_start(edit state, edit tx, server)
   }
 
   PollReply { drill: order_for(edit state, server, tx.now) }
@@ -305,7 +307,7 @@ fn order_for(edit state: State, server: ServerId, now: Moment) -> Order? {
   drill = try state.open_drills.get(server.0)
   if drill.server != server.1 { return none }
 
-  lease = try running.renew_lease(edit state, server.0, now)
+  lease = try relay.renew_lease(edit state, server.0, now)
   delay_ms = if drill.fault is :slow { some(slow_delay_ms) } else { none }
   Order { id: drill.id, fault: drill.fault, delay_ms, lease_ms: lease.ms(), ends_at: drill.ends_at }
 }

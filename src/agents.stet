@@ -10,6 +10,7 @@ import ./access
 import ./catalog { Agent, ServerId, max_agents }
 import ./health { Condition }
 import ./names { Name }
+import ./relay
 import ./running
 import ./state { State, database, read_with_time }
 
@@ -66,7 +67,7 @@ fn enroll(caller: SignedIn<Text>, request: Request, name: Name, server: Name) ->
 
     key = api_keys.add(edit tx, caller, server, token, rights: :team(team((name, server))))
     state.agents.insert((name, server), Agent { key_id: key.id, enrolled_by: tx.user_id })
-    running.watch_server(edit state, (name, server), tx.now)
+    relay.watch_server(edit state, (name, server), tx.now)
     view = AgentView { server, enrolled_by: tx.user_id, condition: :silent, revoked: false }
     http.json_of(201, view).with_token("key", token)
   })
@@ -115,7 +116,7 @@ pub fn silence_enrolled_by(edit state: State, edit tx: Tx, person: Str) {
 
   claim if (old state).monitors_match_drills() {
     every server: ServerId {
-      if state.agents.row(server)?.enrolled_by == person { state.no_drill_listens_to(server.0) }
+      if state.agents.row(server)?.enrolled_by == person { state.no_drill_watches(server.0) }
     }
   }
 

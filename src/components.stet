@@ -8,6 +8,7 @@ import ./access
 import ./agents
 import ./catalog { Component, Fault, Release, ServerCount, max_components }
 import ./names { Name }
+import ./results
 import ./running
 import ./state { State, database, results_are_earned }
 
@@ -53,35 +54,12 @@ fn save(caller: SignedIn<Text>, request: Request, name: Name, form: ComponentFor
 
     if previous != component {
       running.end_drills_near(edit state, edit tx, name)
-      outdate_results(edit state, name)
+      results.outdate(edit state, name)
     }
 
     state.components.put(name, component)
     http.json_of(if previous is none { 201 } else { 200 }, view(name, component))
   })
-}
-
-fn outdate_results(edit state: State, component: Name) {
-  claim every name: Name {
-    if state.tasks.row(name) is some(task) and task.components.has(component) {
-      if state.coverage.row(name) is some(known) {
-        every finding in known.findings { finding.has_changed_since }
-      }
-    } else {
-      state.coverage.row(name) == (old state).coverage.row(name)
-    }
-  }
-
-  tasks = state.tasks_using(component)
-  for done, (name, task) in tasks {
-    invariant every i in 0..done {
-      if state.coverage.row(tasks[i].0) is some(known) {
-        every finding in known.findings { finding.has_changed_since }
-      }
-    }
-
-    _ = state.coverage.update(name, known => known.outdate(task.components))
-  }
 }
 
 fn remove(caller: SignedIn<Text>, request: Request, name: Name) -> Response {

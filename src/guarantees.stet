@@ -89,7 +89,7 @@ pub spec fn State.monitors_match_drills(self) -> Bool {
 }
 
 // It watches just the tasks that depend on the component, each against a valid baseline and its
-// own tolerance, and listens to every component behind them.
+// own tolerance, and every component behind them.
 pub spec fn State.is_covered_by(self, watched: Watched, component: Name) -> Bool {
   every name: Name {
     if @tasks.row(name) is some(task) and task.components.has(component) {
@@ -120,7 +120,7 @@ spec fn State.pulses_have_valid_keys(self) -> Bool {
   every server: ServerId { @pulses.row(server) is none or @has_valid_key(server) }
 }
 
-pub spec fn State.no_drill_listens_to(self, component: Name) -> Bool {
+pub spec fn State.no_drill_watches(self, component: Name) -> Bool {
   every name: Name {
     if @monitors.row(name) is some(watched) { not watched.components.has(component) }
   }
@@ -237,7 +237,7 @@ spec fn drills_watch_new_agents(before: State, after: State, now: Moment) -> Boo
   }
 }
 
-// An unhealthy report ends every drill that listens to its server.
+// An unhealthy report ends every drill that watches its server.
 spec fn bad_reports_end_drills(before: State, after: State, now: Moment) -> Bool {
   every server: ServerId {
     if after.pulses.row(server) is some(pulse)
@@ -252,13 +252,13 @@ spec fn bad_reports_end_drills(before: State, after: State, now: Moment) -> Bool
   }
 }
 
-// The servers that a leaver enrolled stay enrolled, and no drill that listens to one is left open.
+// The servers that a leaver enrolled stay enrolled, and no drill that watches one is left open.
 spec fn leavers_leave_none_unwatched(before: State, after: State) -> Bool {
   every server: ServerId {
     if before.has_valid_key(server)
         and before.agents.row(server) is some(agent)
         and after.people.row(agent.enrolled_by) is none {
-      after.agents.row(server) == agent and after.no_drill_listens_to(server.0)
+      after.agents.row(server) == agent and after.no_drill_watches(server.0)
     }
   }
 }

@@ -5,7 +5,9 @@ import ./catalog { Agent, Component }
 import ./coverage { Coverage, Finding }
 import ./drill { Drill }
 import ./health { Pulse, Traffic }
+import ./relay
 import ./running
+import ./starting
 import ./state { Person }
 import ./success { Tally }
 
@@ -256,7 +258,7 @@ fn State.start_all(edit self) {
   for at in [now, now + 10s] {
     @change(at, (state, tx) => {
       for name in state.components.all().keys() {
-        running.try_start(edit state, edit tx, (name, "a"))
+        starting.try_start(edit state, edit tx, (name, "a"))
       }
     })
   }
@@ -294,7 +296,7 @@ test "new servers end the drills that watch them only when there's no room, and 
     expect state.open_drills.size() == 400
     state.change(now + 10s, (portal, tx) => {
       running.end_drills_without_room(edit portal, edit tx, "gateway")
-      running.watch_server(edit portal, ("gateway", "{number}"), tx.now)
+      relay.watch_server(edit portal, ("gateway", "{number}"), tx.now)
     })
   }
 

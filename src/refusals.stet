@@ -20,7 +20,8 @@ import server/saved_state { Tx }
 import ./catalog { Freeze, FreezeReason }
 import ./monitor { Cause }
 import ./names { Name }
-import ./running { costs_nothing, monitors_continue, only_ends_drills, own_ending }
+import ./relay
+import ./running { costs_nothing, only_ends_drills, own_ending }
 import ./state { State, results_are_earned }
 
 data Stop { drill_id: Text, cause: Cause }
@@ -115,7 +116,7 @@ pub fn Refused.save_freeze(self, edit state: State, edit tx: Tx, reason: FreezeR
 // A drill that's already over keeps its own ending.
 fn Refused.stop_monitors(self, edit state: State, now: Moment) {
   claim if (old state).monitors_match_drills() { state.monitors_match_drills() }
-  claim monitors_continue(old state, state, now)
+  claim relay.monitors_continue(old state, state, now)
   claim every name: Name {
     if state.open_drills.row(name) is some(drill)
         and @has_stopped(drill.id)
@@ -149,9 +150,9 @@ fn Refused.stop_monitors(self, edit state: State, now: Moment) {
 }
 
 fn freeze_monitors_watching(edit state: State, component: Name, now: Moment) {
-  claim monitors_continue(old state, state, now)
+  claim relay.monitors_continue(old state, state, now)
 
-  for drilled in running.drills_near(state, component) {
+  for drilled in relay.drills_watching(state, component) {
     _ = state.monitors.update(drilled, watched => watched.monitor.stop(:freeze, now))
   }
 }
