@@ -6,8 +6,8 @@ import server/http { Anyone, Created, NoLimit, Reply, Request, Response, SignedI
 import server/members
 import server/verbs { Verbs }
 import ./agents
+import ./edits
 import ./names { Name }
-import ./running
 import ./state { Person, database }
 
 pub fn add_routes(edit router: http.Router<Text>) {
@@ -66,10 +66,10 @@ fn list_people(_: Staff<Text>) -> PersonList {
 }
 
 fn remove_person(operator: Staff<Text>, request: Request, id: Str) -> Response {
-  running.write(request, operator, (state, tx) => {
+  edits.write(request, operator, (state, tx) => {
     _ = error.found(state.people.get(id))
     members.remove_account(edit tx, id, members.as_staff(operator), database)
-    running.end_drills_approved_by(edit state, edit tx, id)
+    edits.before_removing_person(edit state, edit tx, id)
     agents.silence_enrolled_by(edit state, edit tx, id)
     state.people.remove(id)
     http.empty(204)

@@ -7,11 +7,11 @@ import server/saved_state { Tx }
 import server/verbs { Verbs }
 import ./access
 import ./catalog { Fault, ServerId }
+import ./endings
 import ./health { Pulse, Report, Traffic }
 import ./names { Name }
 import ./refusals { Refusals, Refused }
 import ./relay
-import ./running
 import ./starting
 import ./state { State, database, drills_start_safely, results_are_earned }
 import ./success { Tally }
@@ -247,9 +247,9 @@ fn take_poll(
   if refused.freeze is not none { return PollReply { drill: none } }
 
   if is_clock_set_back {
-    running.end(edit state, edit tx, server.0, :interrupted)
+    endings.end(edit state, edit tx, server.0, :interrupted)
   } else if state.open_drills.has(server.0) {
-    running.end_if_over(edit state, edit tx, server.0)
+    endings.end_if_over(edit state, edit tx, server.0)
   } else {
     starting.try_start(edit state, edit tx, server)
   }

@@ -8,11 +8,12 @@ import server/saved_state { Tx }
 import server/verbs { Verbs }
 import ./access
 import ./catalog { Agent, ServerId, max_agents }
+import ./edits
+import ./endings
 import ./health { Condition }
 import ./names { Name }
 import ./relay
-import ./running
-import ./state { State, database, read_with_time }
+import ./state { State, read_with_time }
 
 pub fn add_routes(edit router: http.Router<Text>) {
   router.read("GET /components/:name/agents", list)
@@ -55,14 +56,14 @@ fn is_open(state: State, drill_id: Str) -> Bool {
 // its key. The reply is the only place where the key is shown.
 fn enroll(caller: SignedIn<Text>, request: Request, name: Name, server: Name) -> Response {
   token = auth.new_token()
-  running.write(request, caller, (state, tx) => {
+  edits.write(request, caller, (state, tx) => {
     _ = access.own_component(state, tx.user_id, name)
     if state.agents.has((name, server)) {
       dismiss(edit state, edit tx, (name, server))
     } else if state.agents.size() >= max_agents {
       fail error.conflict("the portal has too many agents", code: "quota")
     } else {
-      running.end_drills_without_room(edit state, edit tx, name)
+      edits.before_adding_agent(edit state, edit tx, name)
     }
 
     key = api_keys.add(edit tx, caller, server, token, rights: :team(team((name, server))))
@@ -74,7 +75,7 @@ fn enroll(caller: SignedIn<Text>, request: Request, name: Name, server: Name) ->
 }
 
 fn remove(caller: SignedIn<Text>, request: Request, name: Name, server: Name) -> Response {
-  running.write(request, caller, (state, tx) => {
+  edits.write(request, caller, (state, tx) => {
     _ = access.own_component(state, tx.user_id, name)
     _ = error.found(state.agents.get((name, server)))
     dismiss(edit state, edit tx, (name, server))
@@ -86,16 +87,16 @@ fn remove(caller: SignedIn<Text>, request: Request, name: Name, server: Name) ->
 fn team(server: ServerId) -> Text { "{server.0}/{server.1}" }
 
 fn dismiss(edit state: State, edit tx: Tx, server: ServerId) {
-  claim running.only_ends_drills(old state, state, tx.now)
+  claim endings.only_ends_drills(old state, state, tx.now)
 
-  running.end_drills_near(edit state, edit tx, server.0)
+  edits.before_removing_agent(edit state, edit tx, server)
   api_keys.revoke_team_keys(edit tx, team(server))
   state.agents.remove(server)
   state.pulses.remove(server)
 }
 
 pub fn dismiss_all(edit state: State, edit tx: Tx, component: Name) {
-  claim running.only_ends_drills(old state, state, tx.now)
+  claim endings.only_ends_drills(old state, state, tx.now)
   claim every server: ServerId {
     (state.agents.row(server) is none and state.pulses.row(server) is none)
       or (state.agents.row(server) == (old state).agents.row(server)
@@ -108,7 +109,7 @@ pub fn dismiss_all(edit state: State, edit tx: Tx, component: Name) {
 // Call this as a person is removed, which revokes the keys that they were shown. Those servers stay
 // enrolled, so that they hold drills back.
 pub fn silence_enrolled_by(edit state: State, edit tx: Tx, person: Str) {
-  claim running.only_ends_drills(old state, state, tx.now)
+  claim endings.only_ends_drills(old state, state, tx.now)
   claim every server: ServerId {
     is_theirs = state.agents.row(server)?.enrolled_by == person
     state.pulses.row(server) == if is_theirs { none } else { (old state).pulses.row(server) }
@@ -122,7 +123,7 @@ pub fn silence_enrolled_by(edit state: State, edit tx: Tx, person: Str) {
 
   theirs =
     state.agents.all().keys().filter(server => state.agents.get(server)?.enrolled_by == person)
-  running.end_drills_near_any(edit state, edit tx, Set.of(theirs.map(server => server.0)))
+  edits.before_revoking_keys(edit state, edit tx, Set.of(theirs.map(server => server.0)))
   for done, server in theirs {
     invariant every other: ServerId {
       state.pulses.row(other)

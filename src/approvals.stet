@@ -5,11 +5,11 @@ import server/http { Request, Response, SignedIn }
 import server/verbs { Verbs }
 import ./access
 import ./catalog { Approval, DrillSeconds, Fault }
+import ./edits
 import ./names { Name }
 import ./next_opening
 import ./planner { Obstacle }
 import ./refusals { Refusals }
-import ./running
 import ./state { State, database, read_with_time }
 
 pub fn add_routes(edit router: http.Router<Text>) {
@@ -44,22 +44,22 @@ fn approve(
   fault: Fault,
   form: ApprovalForm,
 ) -> Response {
-  running.write(request, caller, (state, tx) => {
+  edits.write(request, caller, (state, tx) => {
     _ = access.own_component(state, tx.user_id, name)
     if form.until <= tx.now { fail error.bad_request("until must be in the future") }
 
     approval = Approval { seconds: form.seconds, until: form.until, approved_by: tx.user_id }
-    running.end_drill_of(edit state, edit tx, name, fault)
+    edits.before_changing_approval(edit state, edit tx, name, fault)
     state.approvals.put((name, fault.name), approval)
     http.json_of(200, view(fault, approval))
   })
 }
 
 fn withdraw(caller: SignedIn<Text>, request: Request, name: Name, fault: Fault) -> Response {
-  running.write(request, caller, (state, tx) => {
+  edits.write(request, caller, (state, tx) => {
     _ = access.own_component(state, tx.user_id, name)
     tx.allow_when_full()
-    running.end_drill_of(edit state, edit tx, name, fault)
+    edits.before_changing_approval(edit state, edit tx, name, fault)
     state.approvals.remove((name, fault.name))
     http.empty(204)
   }) catch failure {

@@ -7,9 +7,9 @@ import server/verbs { Verbs }
 import ./access
 import ./agents
 import ./catalog { Component, Fault, Release, ServerCount, max_components }
+import ./edits
 import ./names { Name }
 import ./results
-import ./running
 import ./state { State, database, results_are_earned }
 
 pub fn add_routes(edit router: http.Router<Text>) {
@@ -43,7 +43,7 @@ fn save(caller: SignedIn<Text>, request: Request, name: Name, form: ComponentFor
   ComponentForm { servers, spare, release } = form
   if spare >= servers { fail error.bad_request("spare must be less than servers") }
 
-  running.write(request, caller, (state, tx) => {
+  edits.write(request, caller, (state, tx) => {
     component = Component { agency: access.agency(state, tx.user_id), servers, spare, release }
     previous = state.components.get(name)
     if previous is some(listed) {
@@ -53,7 +53,7 @@ fn save(caller: SignedIn<Text>, request: Request, name: Name, form: ComponentFor
     }
 
     if previous != component {
-      running.end_drills_near(edit state, edit tx, name)
+      edits.before_changing_component(edit state, edit tx, name)
       results.outdate(edit state, name)
     }
 
@@ -63,7 +63,7 @@ fn save(caller: SignedIn<Text>, request: Request, name: Name, form: ComponentFor
 }
 
 fn remove(caller: SignedIn<Text>, request: Request, name: Name) -> Response {
-  running.write(request, caller, (state, tx) => {
+  edits.write(request, caller, (state, tx) => {
     _ = access.own_component(state, tx.user_id, name)
     if not state.tasks_using(name).is_empty() {
       fail error.conflict("a task still depends on it", code: "in_use")
@@ -78,7 +78,7 @@ fn unlist(edit state: State, edit tx: Tx, name: Name) {
   claim results_are_earned(old state, state, tx.now)
 
   agents.dismiss_all(edit state, edit tx, name)
-  running.end_drills_near(edit state, edit tx, name)
+  edits.before_changing_component(edit state, edit tx, name)
   for fault in Fault.all {
     state.approvals.remove((name, fault.name))
     state.last_drilled.remove((name, fault.name))

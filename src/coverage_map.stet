@@ -5,7 +5,7 @@ import server/verbs { Verbs }
 import ./catalog { Fault, Task }
 import ./coverage { Coverage, Status }
 import ./names { Name }
-import ./state { State, database, read_with_time }
+import ./state { State, read_with_time }
 
 pub fn add_routes(edit router: http.Router<Text>) { router.read("GET /map", show) }
 

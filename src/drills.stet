@@ -6,9 +6,10 @@ import server/verbs { Verbs }
 import ./access
 import ./catalog { Fault }
 import ./drill { Comparison, Drill, Ending, Outcome }
+import ./edits
+import ./endings
 import ./names { Name }
 import ./refusals { Refusals }
-import ./running
 import ./state { State, database }
 
 pub fn add_routes(edit router: http.Router<Text>) {
@@ -68,14 +69,14 @@ fn show(_: SignedIn<Text>, request: Request, id: Str) -> DrillView {
 }
 
 fn stop(caller: SignedIn<Text>, request: Request, id: Str) -> Response {
-  running.write(request, caller, (state, tx) => {
+  edits.write(request, caller, (state, tx) => {
     if state.history.has(id) {
       fail error.conflict("it's already over", code: "already_ended")
     }
 
     (component, _) = error.found(state.open_drills.find(it => it.id, id))
     access.check_may_stop(state, tx.user_id, tx.role, component)
-    running.end(edit state, edit tx, component, :stopped)
+    endings.end(edit state, edit tx, component, :stopped)
     outcome = state.history.get(id) else panic("a drill that has ended is in the history")
     http.json_of(200, past_view(outcome))
   }) catch failure {

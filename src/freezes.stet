@@ -3,8 +3,8 @@ import json { Json }
 import server/http { Request, Response, SignedIn, Staff }
 import server/verbs { Verbs }
 import ./catalog { Freeze, FreezeReason }
+import ./edits
 import ./refusals { Refusals }
-import ./running
 import ./state { database }
 
 pub fn add_routes(edit router: http.Router<Text>) {
@@ -45,7 +45,7 @@ fn save(operator: Staff<Text>, request: Request, form: FreezeForm) -> Response {
 
 fn lift(operator: Staff<Text>, request: Request) -> Response {
   refused = Refusals.all()
-  response = running.write(request, operator, (state, tx) => {
+  response = edits.write(request, operator, (state, tx) => {
     tx.allow_when_full()
     state.freeze = none
     http.empty(204)

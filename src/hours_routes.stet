@@ -5,9 +5,9 @@ import tzdata
 import server/http { Request, Response, SignedIn }
 import server/verbs { Verbs }
 import ./access
+import ./edits
 import ./hours { Hours, Windows }
 import ./names { Name }
-import ./running
 import ./state { database }
 
 pub fn add_routes(edit router: http.Router<Text>) {
@@ -47,9 +47,9 @@ fn save_for_component(
   form: HoursForm,
 ) -> Response {
   hours = form.hours()
-  running.write_hours(request, caller, (state, tx) => {
+  edits.write_hours(request, caller, (state, tx) => {
     _ = access.own_component(state, tx.user_id, name)
-    running.end_drills_outside(edit state, edit tx, [name], hours)
+    edits.before_setting_hours(edit state, edit tx, [name], hours)
     state.component_hours.put(name, hours)
     http.json_of(200, view(hours))
   })
@@ -77,9 +77,9 @@ fn save_for_task(
   form: HoursForm,
 ) -> Response {
   hours = form.hours()
-  running.write_hours(request, caller, (state, tx) => {
+  edits.write_hours(request, caller, (state, tx) => {
     task = access.own_task(state, tx.user_id, name)
-    running.end_drills_outside(edit state, edit tx, task.components, hours)
+    edits.before_setting_hours(edit state, edit tx, task.components, hours)
     state.task_hours.put(name, hours)
     http.json_of(200, view(hours))
   })

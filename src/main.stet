@@ -10,7 +10,7 @@
 // - What a removed person loses: `sign_in` and access.stet refuse their keys, and agents.stet
 //   silences their servers.
 // - The margin for chance, which is never under 2 and excuses no collapse: success.stet.
-// - No more drills than this service can keep up with: planner.stet, and running.stet for new
+// - No more drills than this service can keep up with: planner.stet, and edits.stet for new
 //   servers.
 // - What counts as proven, with no margin: success.stet, monitor.stet and coverage.stet.
 // `State.rules` holds every route to them, in the terms of guarantees.stet.
@@ -25,18 +25,18 @@ import server/members
 import server/saved_state
 import ./access
 import ./accounts
-import ./state { database, operator_role }
-import ./components
-import ./public_tasks
-import ./approvals
-import ./agents
 import ./agent_calls
+import ./agents
+import ./approvals
+import ./components
 import ./coverage_map
 import ./drills
+import ./endings
 import ./freezes
 import ./hours_routes
+import ./public_tasks
 import ./refusals { Refusals, Refused }
-import ./running
+import ./state { database, operator_role }
 
 fn add_routes(edit router: http.Router<Text>) {
   accounts.add_routes(edit router)
@@ -49,7 +49,7 @@ fn add_routes(edit router: http.Router<Text>) {
   coverage_map.add_routes(edit router)
   drills.add_routes(edit router)
   freezes.add_routes(edit router)
-  router.background(running.record_endings)
+  router.background(endings.record_endings)
   router.health("/healthz", () => true)
 }
 

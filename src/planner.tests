@@ -4,9 +4,10 @@ import ./calendar { ProtectedDates }
 import ./catalog { Agent, Component }
 import ./coverage { Coverage, Finding }
 import ./drill { Drill }
+import ./edits
+import ./endings
 import ./health { Pulse, Traffic }
 import ./relay
-import ./running
 import ./starting
 import ./state { Person }
 import ./success { Tally }
@@ -284,7 +285,7 @@ test "a drill that waits is service_busy unless anything else holds it back, unt
   expect state.obstacle_of("own-9", later) == :fault_not_undone
 
   state.hear(("own-9", "b"), true)
-  state.change(later, (portal, tx) => running.end(edit portal, edit tx, "own-0", :portal_changed))
+  state.change(later, (portal, tx) => endings.end(edit portal, edit tx, "own-0", :portal_changed))
   expect state.obstacle_of("own-9", later) is none
 }
 
@@ -295,7 +296,7 @@ test "new servers end the drills that watch them only when there's no room, and 
   for number in 248..=498 {
     expect state.open_drills.size() == 400
     state.change(now + 10s, (portal, tx) => {
-      running.end_drills_without_room(edit portal, edit tx, "gateway")
+      edits.before_adding_agent(edit portal, edit tx, "gateway")
       relay.watch_server(edit portal, ("gateway", "{number}"), tx.now)
     })
   }

@@ -9,8 +9,8 @@ import server/verbs { Verbs }
 import ./access
 import ./calendar { ProtectedDates }
 import ./catalog { ComponentNames, Task, Tolerance, max_tasks }
+import ./edits
 import ./names { Name }
-import ./running
 import ./state { database }
 
 pub fn add_routes(edit router: http.Router<Text>) {
@@ -81,7 +81,7 @@ fn save(caller: SignedIn<Text>, request: Request, name: Name, form: TaskForm) ->
   var components = form.components.sorted()
   components.dedup()
 
-  running.write(request, caller, (state, tx) => {
+  edits.write(request, caller, (state, tx) => {
     protected_dates = form.periods()
     agency = access.agency(state, tx.user_id)
     previous = state.tasks.get(name)
@@ -98,10 +98,8 @@ fn save(caller: SignedIn<Text>, request: Request, name: Name, form: TaskForm) ->
     TaskForm { tolerance, time_zone, .. } = form
     task = Task { agency, components, tolerance, time_zone, protected_dates }
     if previous != task {
-      running.end_drills_on(edit state, edit tx, components)
-      if previous is some(listed) {
-        running.end_drills_on(edit state, edit tx, listed.components)
-      }
+      edits.before_changing_task(edit state, edit tx, task)
+      if previous is some(listed) { edits.before_changing_task(edit state, edit tx, listed) }
     }
 
     if previous?.components != task.components or previous?.tolerance != tolerance {
@@ -114,9 +112,9 @@ fn save(caller: SignedIn<Text>, request: Request, name: Name, form: TaskForm) ->
 }
 
 fn remove(caller: SignedIn<Text>, request: Request, name: Name) -> Response {
-  running.write(request, caller, (state, tx) => {
+  edits.write(request, caller, (state, tx) => {
     task = access.own_task(state, tx.user_id, name)
-    running.end_drills_on(edit state, edit tx, task.components)
+    edits.before_changing_task(edit state, edit tx, task)
     state.tasks.remove(name)
     state.task_hours.remove(name)
     state.coverage.remove(name)

@@ -18,10 +18,10 @@
 import tasks
 import server/saved_state { Tx }
 import ./catalog { Freeze, FreezeReason }
+import ./endings { costs_nothing, only_ends_drills, own_ending }
 import ./monitor { Cause }
 import ./names { Name }
 import ./relay
-import ./running { costs_nothing, only_ends_drills, own_ending }
 import ./state { State, results_are_earned }
 
 data Stop { drill_id: Text, cause: Cause }
@@ -100,7 +100,7 @@ pub fn Refused.apply_at_deadline(self, edit state: State, edit tx: Tx, component
   if @freeze is some(freeze) {
     @freeze_drill(edit state, edit tx, component, freeze.since)
   } else {
-    running.end_if_over(edit state, edit tx, component)
+    endings.end_if_over(edit state, edit tx, component)
   }
 }
 
@@ -177,7 +177,7 @@ fn Refused.freeze_drill(self, edit state: State, edit tx: Tx, component: Name, s
   drill = state.open_drills.get(component) else return
   cause = @cause_of(component, drill.id) else :freeze
   _ = state.monitors.update(component, watched => watched.monitor.stop(cause, since))
-  running.end(edit state, edit tx, component, cause.ending)
+  endings.end(edit state, edit tx, component, cause.ending)
 }
 
 fn Refused.freeze_drills(self, edit state: State, edit tx: Tx, since: Moment) {

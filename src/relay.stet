@@ -3,7 +3,7 @@
 // too.
 //
 // Nothing here may save anything. If the disk failed, a bad report would be undone, and the drill
-// would go on. running.stet saves the end of a drill that's over.
+// would go on. endings.stet saves the end of a drill that's over.
 import ./catalog { ServerId }
 import ./health { Report }
 import ./names { Name }

@@ -1,18 +1,14 @@
 // Ends drills. Nothing else closes an open drill, or adds to the history.
 import tasks { cancel_when, is_canceled }
-import server/http { Request, Response }
 import server/jobs
 import server/rules
 import server/saved_state { Tx }
-import ./catalog { Fault }
 import ./coverage { Finding }
 import ./drill { Ending, Outcome }
-import ./hours { Hours }
 import ./names { Name }
 import ./refusals { Refusals, Refused }
-import ./relay
 import ./results
-import ./state { State, database, max_watched, results_are_earned }
+import ./state { State, database, results_are_earned }
 
 // Records the end of each drill that a restart cut short, and then of each as its monitor ends it.
 // This only keeps the records up to date. If it's late, no lease is any longer for it.
@@ -37,32 +33,6 @@ fn end_when_due(refused: Refused) {
     state => state.monitors.times(it => it.over_at),
     (state, tx, name) => refused.apply_at_deadline(edit state, edit tx, name),
   )
-}
-
-// Use this in place of `database.write` for an edit that may end a drill. refusals.stet says why.
-pub inline fn write(
-  request: Request,
-  caller: any saved_state.Author,
-  change: saved_state.Edit<State, Response>,
-) -> Response {
-  refused = Refusals.all()
-  database.write(request, caller, (state, tx) => {
-    refused.apply_to_edit(edit state, edit tx)
-    change(edit state, edit tx)
-  })
-}
-
-// The same for an edit that sets hours.
-pub inline fn write_hours(
-  request: Request,
-  caller: any saved_state.Author,
-  change: saved_state.Edit<State, Response>,
-) -> Response {
-  refused = Refusals.all()
-  database.write(request, caller, (state, tx) => {
-    refused.apply_to_new_hours(edit state, edit tx)
-    change(edit state, edit tx)
-  })
 }
 
 // Monitors aren't saved, so an open drill without one has been through a restart.
@@ -110,86 +80,6 @@ pub fn end(edit state: State, edit tx: Tx, component: Name, reason: Ending) {
   outcome = Outcome { component, drill, ending, ended_at: tx.now, comparisons }
   results.add(edit state, outcome)
   state.history.insert(drill.id, outcome)
-}
-
-// A drill was planned on the portal as it was, so an edit first calls one of the next seven.
-pub fn end_drills_on(edit state: State, edit tx: Tx, components: [Name]) {
-  claim every component in components { state.open_drills.row(component) is none }
-  claim only_ends_drills(old state, state, tx.now)
-
-  for component in components { end(edit state, edit tx, component, :portal_changed) }
-}
-
-pub fn end_drills_near(edit state: State, edit tx: Tx, component: Name) {
-  claim state.open_drills.row(component) is none
-  claim only_ends_drills(old state, state, tx.now)
-
-  claim if (old state).monitors_match_drills() { state.no_drill_watches(component) }
-
-  end_drills_on(edit state, edit tx, relay.drills_watching(state, component))
-
-  // Just after a restart its own drill has no monitor, so isn't among those.
-  end(edit state, edit tx, component, :portal_changed)
-}
-
-// Call this before a server is enrolled there. Drills that we couldn't keep up with would end as
-// `reports_missing`, and lose their approvals.
-pub fn end_drills_without_room(edit state: State, edit tx: Tx, component: Name) {
-  claim only_ends_drills(old state, state, tx.now)
-
-  near = relay.drills_watching(state, component)
-  if state.watched_servers() + near.size > max_watched { end_drills_on(edit state, edit tx, near) }
-}
-
-// This looks at each drill once, however many components there are.
-pub fn end_drills_near_any(edit state: State, edit tx: Tx, components: Set<Name>) {
-  claim if (old state).monitors_match_drills() {
-    every component in components { state.no_drill_watches(component) }
-  }
-
-  claim only_ends_drills(old state, state, tx.now)
-
-  near = state.monitors.all().keys().filter(name => {
-    state.monitors.read(name, watched => watched.components.has_any(components)) == true
-  })
-
-  end_drills_on(edit state, edit tx, near)
-}
-
-pub fn end_drills_approved_by(edit state: State, edit tx: Tx, person: Str) {
-  claim every name: Name {
-    if state.open_drills.row(name) is some(drill) { drill.approved_by != person }
-  }
-
-  claim only_ends_drills(old state, state, tx.now)
-
-  theirs = state.open_drills.all().keys().filter(name => {
-    state.open_drills.get(name) is some(drill) and drill.approved_by == person
-  })
-
-  end_drills_on(edit state, edit tx, theirs)
-}
-
-pub fn end_drill_of(edit state: State, edit tx: Tx, component: Name, fault: Fault) {
-  if state.open_drills.get(component)?.fault == fault {
-    end(edit state, edit tx, component, :portal_changed)
-  }
-}
-
-pub fn end_drills_outside(edit state: State, edit tx: Tx, components: [Name], hours: Hours) {
-  claim every component in components {
-    if state.open_drills.row(component) is some(drill) {
-      hours.include_all(drill.started_at, drill.ends_at)
-    }
-  }
-
-  claim only_ends_drills(old state, state, tx.now)
-
-  outside = components.filter(name => {
-    state.open_drills.get(name) is some(drill) and not hours.allow(drill.started_at, drill.ends_at)
-  })
-
-  end_drills_on(edit state, edit tx, outside)
 }
 
 // The drills that are still open are as they were, and have kept their approvals and monitors.
