@@ -1,19 +1,21 @@
 // Tells a portal's servers when to rehearse a failure, and ends the drill when citizens' tasks
 // begin to suffer. NOTES.md lists the rules that must always hold, and these enforce them:
 // - Approval, protected dates, hours, one drill for each task, spare capacity, and waiting for
-//   servers that are silent or under a fault: planner.stet, with calendar.stet and hours.stet.
+//   servers that are silent or under a fault (1 to 3, 6, 8, 9 and 12): planner.stet, with
+//   calendar.stet, hours.stet and roll_call.stet. edits.stet ends a drill if its portal changes.
 // - Expiry, bad or missing reports, and counting each attempt once, on its own side of a drill's
-//   end: monitor.stet and recent.stet, through the routes in agent_calls.stet. While the disk is
-//   failing, refusals.stet keeps bad news.
-// - The freeze: freezes.stet ends every drill, and planner.stet starts none. refusals.stet keeps
-//   one that the disk refused, and ends its drills as they stood when it began.
-// - What a removed person loses: `sign_in` and access.stet refuse their keys, and agents.stet
+//   end (4, 5, 10 and 16): monitor.stet and watch.stet, through agent_calls.stet and relay.stet.
+//   While the disk is failing, refusals.stet keeps bad news.
+// - What counts as proven, with no margin (7): success.stet, watch.stet, results.stet and
+//   coverage.stet.
+// - What a removed person loses (11): `sign_in` and access.stet refuse their keys, and agents.stet
 //   silences their servers.
-// - The margin for chance, which is never under 2 and excuses no collapse: success.stet.
-// - No more drills than this service can keep up with: planner.stet, and edits.stet for new
-//   servers.
-// - What counts as proven, with no margin: success.stet, monitor.stet and coverage.stet.
-// `State.rules` holds every route to them, in the terms of guarantees.stet.
+// - The freeze, and that neither it nor hours cost anything (13 and 14): refusals.stet ends every
+//   drill, even if the disk refused the freeze, and planner.stet starts none. endings.stet lets a
+//   drill that was already over keep its own ending.
+// - The margin for chance, which is never under 2 and excuses no collapse (5 and 15): success.stet.
+// planner.stet and edits.stet also allow no more drills than this service can keep up with.
+// `State.rules` holds every route to these rules, through state_rules.stet and guarantees.stet.
 
 import cores
 import settings

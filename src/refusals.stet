@@ -9,12 +9,12 @@
 // | a report   | stops its monitor       | stops the monitors that the report would reach |
 // | a poll     | stops its monitor       | ends the drill of the poll's component         |
 // | new hours  | stops its monitor       | ends every drill                               |
-// | an edit    | has no effect by itself | ends every drill                               |
+// | other edit | has no effect by itself | ends every drill                               |
 // | a deadline | has no effect by itself | ends the drill that's due                      |
 //
 // A monitor that's stopped gives no more leases, and its drill's end is saved once the disk allows.
-// A freeze ends a drill as it stood when the freeze began, so one that was stopped keeps that
-// ending.
+// Under a freeze, a poll applies only the freeze. That ends a drill as it stood when the freeze
+// began, so one whose stop was refused before then still gets the stop's ending.
 import tasks
 import server/saved_state { Tx }
 import ./catalog { Freeze, FreezeReason }

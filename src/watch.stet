@@ -1,8 +1,8 @@
 // Counts one task's attempts during a drill, and judges them against its baseline.
 //
 // A report covers the time since its agent's last one, so it may reach outside the drill, and
-// nothing shows which of its attempts met the fault. Such a report can count against a task, but
-// never for it.
+// nothing shows which of its attempts met the fault. Such a report can keep a task from being
+// proven, but can't prove it.
 import ./catalog { Tolerance }
 import ./drill { Ending, Verdict }
 import ./recent { Recent }
