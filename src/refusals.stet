@@ -9,6 +9,7 @@
 // | a report   | stops its monitor       | stops the monitors that the report would reach |
 // | a poll     | stops its monitor       | ends the drill of the poll's component         |
 // | new hours  | stops its monitor       | ends every drill                               |
+// | a freeze   | ends its drill          | keeps its time, and ends every drill           |
 // | other edit | has no effect by itself | ends every drill                               |
 // | a deadline | has no effect by itself | ends the drill that's due                      |
 //

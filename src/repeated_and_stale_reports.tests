@@ -20,7 +20,7 @@ fn failures_in_drill(fleet: Fleet) -> Int {
   fleet.owner.get("/history").int_at("drills.0.comparisons.0.during.failed")
 }
 
-test "a late report that says unhealthy ends the drill, and does nothing else" {
+test "an untaken report that says unhealthy ends the drill, and does nothing else" {
   with_server(() => {
     var fleet = Fleet.db_only().drilling()
     fleet.run(10s)
@@ -36,7 +36,7 @@ test "a late report that says unhealthy ends the drill, and does nothing else" {
   })
 }
 
-test "a late report changes nothing if it says healthy, or the drill doesn't watch its server" {
+test "an untaken report changes nothing if it says healthy, or no drill watches its server" {
   (server, offset, is_healthy) =
     each(("db/b", -2s, true), ("db/b", -11s, true), ("db/b", 11s, true), ("mail/a", -2s, false))
   with_server(() => {
@@ -53,7 +53,7 @@ test "a late report changes nothing if it says healthy, or the drill doesn't wat
   })
 }
 
-test "a late report that says unhealthy doesn't put off its server's silence" {
+test "an untaken report that says unhealthy doesn't put off its server's silence" {
   with_server(() => {
     var fleet = Fleet.db_only().drilling()
     fleet.run(10s)
